@@ -1,0 +1,63 @@
+const full_hd = Extent { width: 1920, height: 1080 }
+const caption_band = Rect { x: 160, y: 930, width: 1600, height: 120 }
+
+test "with no captions, the interpreter stands right in the corner" {
+  size = Extent { width: 400, height: 450 }
+  places = Corner.all.filter_map(corner => place_near(corner, size, full_hd, []))
+  expect places.map(place => (place.x, place.y)) == [(1520, 630), (0, 630), (1520, 0), (0, 0)]
+}
+
+test "a caption band lifts the bottom corners" {
+  size = Extent { width: 400, height: 450 }
+  places = Corner.all.filter_map(corner => place_near(corner, size, full_hd, [caption_band]))
+  expect places.map(place => (place.x, place.y)) == [(1520, 480), (0, 480), (1520, 0), (0, 0)]
+}
+
+// A world that's small enough to search pixel by pixel.
+const small_frame = Extent { width: 12, height: 9 }
+
+data Sketch { x: u8, y: u8, width: u8, height: u8 }
+type Sketches = List<Sketch> where it.size <= 4
+
+fn Sketch.rect(self) -> Rect {
+  x = Int(@x) % small_frame.width
+  y = Int(@y) % small_frame.height
+  width = 1 + Int(@width) % (small_frame.width - x)
+  Rect { x, y, width, height: 1 + Int(@height) % (small_frame.height - y) }
+}
+
+fn is_open(place: Rect, taken: [Rect]) -> Bool {
+  for y in place.y..place.y + place.height {
+    for x in place.x..place.x + place.width {
+      if x >= small_frame.width or y >= small_frame.height { return false }
+      if taken.any(area => 0 <= x - area.x < area.width and 0 <= y - area.y < area.height) {
+        return false
+      }
+    }
+  }
+
+  true
+}
+
+fn open_places(size: Extent, taken: [Rect]) -> List<Rect> {
+  var places = List<Rect>()
+  for y in 0..small_frame.height {
+    for x in 0..small_frame.width {
+      places.push(Rect { x, y, width: size.width, height: size.height })
+    }
+  }
+
+  places.filter(place => is_open(place, taken))
+}
+
+test "no open place is nearer to the corner" (corner: Corner, shape: Sketch, sketches: Sketches) {
+  captions = sketches.map(sketch => sketch.rect())
+  size = Extent { width: shape.rect().width, height: shape.rect().height }
+  nearest = open_places(size, captions).min_by(place => {
+    side_gap = if corner.is_left { place.x } else { small_frame.width - place.x - place.width }
+    end_gap = if corner.is_top { place.y } else { small_frame.height - place.y - place.height }
+    (side_gap + end_gap, side_gap)
+  })
+
+  expect place_near(corner, size, small_frame, captions) == nearest
+}
