@@ -61,3 +61,40 @@ test "no open place is nearer to the corner" (corner: Corner, shape: Sketch, ske
 
   expect place_near(corner, size, small_frame, captions) == nearest
 }
+
+test "no larger slide would fit in what's left" (sketches: Sketches) {
+  taken = sketches.map(sketch => sketch.rect())
+  sizes = List.filled_by(small_frame.width, i => Extent {
+    width: i + 1,
+    height: ((i + 1) * 3).ceil_div(4),
+  })
+
+  largest = sizes.last_where(size => not open_places(size, taken).is_empty())
+  room = room_for_slide(small_frame, taken)
+  expect room.map(rect => Extent { width: rect.width, height: rect.height }) == largest
+  if room is some(rect) { expect is_open(rect, taken) }
+}
+
+fn stage_with(min_height: Side, captions: [Rect]) -> Stage {
+  Stage { frame: full_hd, signer: Extent { width: 640, height: 720 }, min_height, captions }
+}
+
+test "the shrunk slide sits beside the interpreter, midway between the top and the captions" {
+  layout = Layout.find(stage_with(300, [caption_band]), 450) else panic("there's room")
+  expect layout.spot(:bottom_left) == Spot {
+    signer: Rect { x: 0, y: 480, width: 400, height: 450 },
+    shrunk_slide: Rect { x: 400, y: 37, width: 1520, height: 855 },
+  }
+}
+
+test "the interpreter gives up height for captions, but only down to the minimum" {
+  captions = [Rect { x: 0, y: 400, width: 1920, height: 680 }]
+  expect Layout.find(stage_with(300, captions), 450)?.spot(:top_left).signer.height == 400
+  expect Layout.find(stage_with(400, captions), 450)?.spot(:top_left).signer.height == 400
+  expect Layout.find(stage_with(401, captions), 450) is none
+}
+
+test "an interpreter who would fill the frame leaves no room for the slide" {
+  stage = Stage { frame: full_hd, signer: full_hd, min_height: 1080, captions: [] }
+  expect Layout.find(stage, 1080) is none
+}
