@@ -1,0 +1,87 @@
+// Decides, frame by frame, which corner the interpreter is in and whether the slide is shrunk.
+
+import ./geometry { Corner }
+
+pub data Position { corner: Corner, is_slide_shrunk: Bool }
+
+// What one frame offers. Each array has an item for each corner.
+pub data Survey {
+  hidden: [Size; 4],  // The pixels of content that the interpreter would hide.
+  free_limit: Size,   // A corner is free if it hides no more than this.
+  shrunk_widths: [Size; 4],
+}
+
+pub fn Survey.hidden_at(self, corner: Corner) -> Size { @hidden[Int(corner)] }
+
+// Whether no position would serve this frame better. That's the free corner that hides the least,
+// or if none is free, the one that shrinks the slide the least.
+pub spec fn Survey.is_best(self, position: Position) -> Bool {
+  at = Int(position.corner)
+  if position.is_slide_shrunk {
+    every other in 0..4 {
+      @hidden[other] > @free_limit and @shrunk_widths[at] >= @shrunk_widths[other]
+    }
+  } else {
+    @hidden[at] <= @free_limit and every other in 0..4 { @hidden[at] <= @hidden[other] }
+  }
+}
+
+// A tie goes to the current corner, so that nobody is moved for nothing.
+fn Survey.best(self, current: Corner) -> Position {
+  claim @is_best(result)
+  claim if @is_best(Position { ..result, corner: current }) { result.corner == current }
+
+  var emptiest = current, roomiest = current
+  for corner in Corner.all {
+    if @hidden_at(corner) < @hidden_at(emptiest) { emptiest = corner }
+    if @shrunk_widths[Int(corner)] > @shrunk_widths[Int(roomiest)] { roomiest = corner }
+  }
+
+  is_slide_shrunk = @hidden_at(emptiest) > @free_limit
+  Position { corner: if is_slide_shrunk { roomiest } else { emptiest }, is_slide_shrunk }
+}
+
+const customary_position = Position { corner: :bottom_right, is_slide_shrunk: false }
+
+pub type Director {
+  pub readonly min_hold_frames: Size,
+  pub readonly position: Position = customary_position,
+
+  // How many frames in a row have had this position. It's only 0 before the first frame.
+  pub readonly frames_held: Int where it >= 0 = 0,
+  last_best: Position = customary_position,
+}
+
+pub fn Director.new(min_hold_frames: Size) -> Director {
+  claim result.min_hold_frames == min_hold_frames and result.frames_held == 0
+
+  Director { min_hold_frames }
+}
+
+// Returns the position for the next frame.
+pub fn Director.advance(edit self, survey: Survey) -> Position {
+  spec has_moved = old @frames_held > 0 and result != old @position
+
+  claim result == @position and @min_hold_frames == old @min_hold_frames
+  claim @frames_held == if has_moved { 1 } else { old @frames_held + 1 }
+  claim if has_moved {
+    old @frames_held >= @min_hold_frames and not survey.is_best(old @position)
+  }
+
+  claim if has_moved or old @frames_held == 0 { survey.is_best(result) }
+
+  best = survey.best(@position.corner)
+  if best != @position and @may_move_to(best) { (@position, @frames_held) = (best, 0) }
+  @frames_held += 1
+  @last_best = best
+  @position
+}
+
+// On the frame where one slide replaces another, everything has just changed and no corner looks
+// free. So a new choice waits for a second frame. It never waits for a third, or a video whose best
+// corner keeps changing could leave the interpreter over its content for good.
+fn Director.may_move_to(self, best: Position) -> Bool {
+  if @frames_held == 0 { return true }
+  has_waited = @last_best != @position and @frames_held > @min_hold_frames
+  @frames_held >= @min_hold_frames and (best == @last_best or has_waited)
+}

@@ -1,0 +1,47 @@
+fn hiding(hidden: [Size; 4]) -> Survey {
+  Survey { hidden, free_limit: 10, shrunk_widths: [100; 4] }
+}
+
+const all_free = hiding([0, 0, 0, 0])
+const all_busy = hiding([50, 40, 30, 20])
+const only_bottom_left = hiding([50, 0, 50, 50])
+const only_top_left = hiding([50, 50, 50, 0])
+
+// Names each frame's position by its corner's number, with an s if the slide is shrunk.
+fn positions(min_hold_frames: Size, surveys: [Survey]) -> Text {
+  var director = Director(min_hold_frames), names = List<Text>()
+  for survey in surveys {
+    position = director.advance(survey)
+    names.push("{Int(position.corner)}{if position.is_slide_shrunk { "s" } else { "" }}")
+  }
+
+  names.join(" ")
+}
+
+test "the first frame gets the corner that hides the least" {
+  expect positions(9, [all_free]) == "0"
+  expect positions(9, [hiding([9, 4, 3, 3])]) == "2"
+}
+
+test "the slide shrinks only when every corner is over the limit" {
+  expect positions(9, [hiding([11, 11, 10, 11])]) == "2"
+  expect positions(9, [hiding([11, 11, 11, 11])]) == "0s"
+}
+
+test "the slide shrinks as little as it can, and around the interpreter if that's as good" {
+  expect positions(1, [Survey { ..all_busy, shrunk_widths: [80, 90, 100, 90] }]) == "2s"
+  expect positions(1, [only_top_left, all_busy, all_busy, all_free, all_free]) == "3 3 3s 3s 3"
+}
+
+test "a move comes as soon as the hold is over, and no sooner" {
+  expect positions(3, [all_free] + List.filled(4, only_top_left)) == "0 0 0 3 3"
+}
+
+test "one frame of a slide change moves nobody, even just as the hold ends" {
+  expect positions(each(0..4), [all_free, all_free, all_busy, all_free]) == "0 0 0 0"
+  expect positions(2, [all_free, only_top_left, all_busy, only_bottom_left]) == "0 0 0 1"
+}
+
+test "two corners that take turns at being best don't keep the interpreter over content" {
+  expect positions(1, [all_free, only_top_left, only_bottom_left]) == "0 0 1"
+}
