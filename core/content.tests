@@ -1,0 +1,49 @@
+import random
+import ./geometry { Extent }
+import ../plain { Image }
+import ../samples { gray }
+
+fn count(edit watch: Watch, slide: Image, background: Color) -> Int {
+  watch.count_content(Picture { pixels: slide.bytes(), size: slide.size }, background, 10)
+}
+
+test "content is what differs from the background, or has just changed" {
+  white = Color { red: 255, green: 255, blue: 255 }
+  blank = plain.image(Extent { width: 30, height: 4 }, (_, _) => gray(255))
+  bar = Rect { x: 0, y: 1, width: 30, height: 2 }
+  var watch = Watch(Rect { x: 3, y: 0, width: 11, height: 4 })
+
+  expect count(edit watch, samples.painted(blank, bar, gray(244)), white) == 22
+  expect count(edit watch, blank, white) == 22
+  expect count(edit watch, blank, white) == 0
+  expect count(edit watch, samples.painted(blank, bar, gray(245)), white) == 0
+}
+
+test "a flat chart doesn't outvote a grainy background" {
+  var rng = random.new(1)
+  size = Extent { width: 64, height: 64 }
+  slide = samples.painted(
+    samples.grainy(edit rng, size, gray(128), 4),
+    Rect { x: 0, y: 0, width: 64, height: 28 },
+    gray(0),
+  )
+  expect 124 <= background_of(Picture { pixels: slide.bytes(), size }, 10).red <= 132
+}
+
+test "the background and the counts are the plain version's" (seed: u32, tolerance: u8) {
+  var rng = random.new(seed)
+  size = samples.any_size(edit rng, 40)
+  area = samples.any_area(edit rng, size)
+  base = samples.any_pixel(edit rng)
+  slides = List.filled_by(3, i => samples.grainy(edit rng, size, base, Int(tolerance) * i / 2 + 1))
+  var watch = Watch(area)
+  for i, slide in slides {
+    bytes = slide.bytes()
+    found = background_of(Picture { pixels: bytes, size }, tolerance)
+    expected = plain.background(slide, tolerance)
+    expect found
+      == Color { red: u8(expected.red), green: u8(expected.green), blue: u8(expected.blue) }
+    expect watch.count_content(Picture { pixels: bytes, size }, found, tolerance)
+      == plain.content_count(slide, slides[max(i - 1, 0)], area, expected, tolerance)
+  }
+}

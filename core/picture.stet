@@ -1,0 +1,25 @@
+// Pixels are four bytes each: red, green, blue and alpha. Rows run from the top, with no padding.
+
+import ./geometry { Extent, Rect }
+
+pub data Color { red: u8, green: u8, blue: u8 }
+
+// Someone else's pixels, with their size.
+pub data Picture { pixels: [u8], size: Extent } where pixels.size == 4 * size.width * size.height
+
+// Returns one row of the area, counting from the area's top.
+pub fn Picture.row_of(self, area: Rect, y: Int) -> [u8] {
+  require area.fits_in(@size), 0 <= y < area.height
+
+  start = 4 * ((area.y + y) * @size.width + area.x)
+  @pixels[start..start + 4 * area.width]
+}
+
+pub fn Picture.color_at(self, x: Int, y: Int) -> Color {
+  require 0 <= x < @size.width, 0 <= y < @size.height
+
+  at = 4 * (y * @size.width + x)
+  Color { red: @pixels[at], green: @pixels[at + 1], blue: @pixels[at + 2] }
+}
+
+pub inline fn difference(a: u8, b: u8) -> u8 { max(a, b) - min(a, b) }

@@ -1,0 +1,56 @@
+// Pictures for the tests.
+
+import random { Rng }
+import ./core/geometry { Extent, Rect }
+import ./plain { Image, Pixel }
+
+pub fn gray(level: Int) -> Pixel { Pixel { red: level, green: level, blue: level, alpha: 255 } }
+
+pub fn any_size(edit rng: Rng, longest_side: Int) -> Extent {
+  Extent { width: 1 + rng.below(longest_side), height: 1 + rng.below(longest_side) }
+}
+
+pub fn any_area(edit rng: Rng, within: Extent) -> Rect {
+  width = 1 + rng.below(within.width)
+  height = 1 + rng.below(within.height)
+  Rect {
+    x: rng.below(within.width - width + 1),
+    y: rng.below(within.height - height + 1),
+    width,
+    height,
+  }
+}
+
+// Favors the two ends of the range, where rounding and overflow go wrong.
+fn any_level(edit rng: Rng) -> Int { rng.between(-60, 315).clamp(0, 255) }
+
+pub fn any_pixel(edit rng: Rng) -> Pixel {
+  Pixel {
+    red: any_level(edit rng),
+    green: any_level(edit rng),
+    blue: any_level(edit rng),
+    alpha: any_level(edit rng),
+  }
+}
+
+pub fn noise(edit rng: Rng, size: Extent) -> Image {
+  plain.image(size, (_, _) => any_pixel(edit rng))
+}
+
+// One color, with each channel off by up to `spread`, and any alpha.
+pub fn grainy(edit rng: Rng, size: Extent, base: Pixel, spread: Int) -> Image {
+  plain.image(size, (_, _) => Pixel {
+    red: (base.red + rng.below(2 * spread + 1) - spread).clamp(0, 255),
+    green: (base.green + rng.below(2 * spread + 1) - spread).clamp(0, 255),
+    blue: (base.blue + rng.below(2 * spread + 1) - spread).clamp(0, 255),
+    alpha: rng.below(256),
+  })
+}
+
+pub fn painted(take image: Image, area: Rect, pixel: Pixel) -> Image {
+  for y in area.y..area.y + area.height {
+    for x in area.x..area.x + area.width { image.pixels[y * image.size.width + x] = pixel }
+  }
+
+  image
+}
