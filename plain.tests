@@ -60,3 +60,52 @@ pub fn content_count(
 
   count
 }
+
+fn each_channel(a: Pixel, b: Pixel, f: fn(Int, Int) -> Int) -> Pixel {
+  Pixel {
+    red: f(a.red, b.red),
+    green: f(a.green, b.green),
+    blue: f(a.blue, b.blue),
+    alpha: f(a.alpha, b.alpha),
+  }
+}
+
+fn rounded(numerator: Int, denominator: Int) -> Int { (numerator + denominator / 2) / denominator }
+
+pub fn opaque(source: Image) -> Image {
+  image(source.size, (x, y) => Pixel { ..source.at(x, y), alpha: 255 })
+}
+
+pub fn premultiplied(source: Image) -> Image {
+  image(source.size, (x, y) => {
+    pixel = source.at(x, y)
+    Pixel {
+      ..each_channel(pixel, pixel, (level, _) => rounded(level * pixel.alpha, 255)),
+      alpha: pixel.alpha,
+    }
+  })
+}
+
+// Pixel `i` of a line that's resized from `from` pixels to `to`.
+fn mean(i: Int, from: Int, to: Int, pixel_at: fn(Int) -> Pixel) -> Pixel {
+  var sum = Pixel { red: 0, green: 0, blue: 0, alpha: 0 }
+  for source in 0..from {
+    // Where the source pixel starts and ends within the new one, in 256ths of that.
+    start = rounded(256 * (source * to - i * from).clamp(0, from), from)
+    end = rounded(256 * ((source + 1) * to - i * from).clamp(0, from), from)
+    if end > start {
+      sum = each_channel(sum, pixel_at(source), (total, level) => total + (end - start) * level)
+    }
+  }
+
+  each_channel(sum, sum, (total, _) => rounded(total, 256))
+}
+
+pub fn resized(source: Image, to: Extent) -> Image {
+  from = source.size
+  squat = image(
+    Extent { width: from.width, height: to.height },
+    (x, y) => mean(y, from.height, to.height, row => source.at(x, row)),
+  )
+  image(to, (x, y) => mean(x, from.width, to.width, column => squat.at(column, y)))
+}

@@ -23,3 +23,11 @@ pub fn Picture.color_at(self, x: Int, y: Int) -> Color {
 }
 
 pub inline fn difference(a: u8, b: u8) -> u8 { max(a, b) - min(a, b) }
+
+// Rounds to the nearest, with no division.
+pub inline fn divide_by_255(n: u16) -> u16 {
+  require n <= 255 * 255
+  claim result == (n + 127) / 255
+
+  (n + 128 + ((n + 128) >> 8)) >> 8
+}
