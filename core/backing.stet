@@ -1,0 +1,89 @@
+// Chooses the panel that goes between the slide and the interpreter.
+
+import ./picture { divide_by_255 }
+
+// A black or a white panel. A name gives its opacity in percent, and `strength` in 255ths.
+pub table Backing | level: u8 | strength: u8 {
+  off             | 0         | 0
+  dark_25         | 0         | 64
+  light_25        | 255       | 64
+  dark_50         | 0         | 128
+  light_50        | 255       | 128
+  dark_75         | 0         | 191
+  light_75        | 255       | 191
+  dark_100        | 0         | 255
+  light_100       | 255       | 255
+}
+
+pub const backing_count = 9
+
+// Returns what one of the slide's bytes looks like through the backing.
+pub inline fn Backing.over(self, slide: u8) -> u8 {
+  u8(divide_by_255(u16(slide) * u16(255 - @strength) + u16(@level) * u16(@strength)))
+}
+
+// How many pixels the interpreter's outline has, and how many each backing would leave unclear.
+pub data Contrast { outline: Size, unclear: [Size; backing_count] }
+
+pub fn Contrast.unclear_with(self, backing: Backing) -> Size { @unclear[Int(backing)] }
+
+// A fiftieth of the outline may be unclear, since some stray hair or fringe matches any backing.
+pub fn Contrast.allowance(self) -> Size { @outline / 50 }
+
+pub fn Contrast.is_clear_with(self, backing: Backing) -> Bool {
+  @unclear_with(backing) <= @allowance()
+}
+
+// Whether the backing is clear if any is, and is otherwise within the allowance of the clearest.
+pub spec fn Contrast.is_served_by(self, backing: Backing) -> Bool {
+  every other in @unclear {
+    @unclear[Int(backing)]
+      <= if other <= @outline / 50 { @outline / 50 } else { other + @outline / 50 }
+  }
+}
+
+// Returns the weakest backing that's clear, or if none is, the clearest. A tie goes to `current`.
+fn Contrast.best(self, current: Backing) -> Backing {
+  claim every other in @unclear { @is_clear_with(result) or @unclear_with(result) <= other }
+
+  var best = current
+  for backing in Backing.all {
+    if @rank(backing) < @rank(best) { best = backing }
+  }
+
+  best
+}
+
+fn Contrast.rank(self, backing: Backing) -> (Size, u8) {
+  (if @is_clear_with(backing) { 0 } else { @unclear_with(backing) }, backing.strength)
+}
+
+// A backing that followed every frame would flicker as the hands moved. So this changes it at once
+// when the hands need that, but otherwise only when another has been better for a whole hold.
+pub type Dimmer { hold_frames: Size, current: Backing? = none, frames_bettered: Size = 0 }
+
+pub fn Dimmer.new(hold_frames: Size) -> Dimmer { Dimmer { hold_frames } }
+
+// Has the next frame start afresh, as it should when the interpreter has moved.
+pub fn Dimmer.reset(edit self) { @current = none }
+
+// Returns the backing for the next frame.
+pub fn Dimmer.advance(edit self, contrast: Contrast) -> Backing {
+  claim contrast.is_served_by(result)
+
+  best = contrast.best(@current else :off)
+  current = @current else best
+  is_urgent = if contrast.is_clear_with(best) {
+    not contrast.is_clear_with(current)
+  } else {
+    contrast.unclear_with(current) - contrast.unclear_with(best) > contrast.allowance()
+  }
+
+  if best != current and not is_urgent and @frames_bettered < @hold_frames {
+    @frames_bettered += 1
+    return current
+  }
+
+  (@current, @frames_bettered) = (best, 0)
+  best
+}

@@ -1,0 +1,48 @@
+// An outline of 1,000 pixels, of which 20 may be unclear.
+fn clear_with(backings: [Backing]) -> Contrast {
+  var unclear: [Size; backing_count] = [21; backing_count]
+  for backing in backings { unclear[Int(backing)] = 20 }
+  Contrast { outline: 1000, unclear }
+}
+
+fn backings(hold_frames: Size, frames: [Contrast]) -> List<Backing> {
+  var dimmer = Dimmer(hold_frames)
+  frames.map(contrast => dimmer.advance(contrast))
+}
+
+const easy = clear_with(Backing.all)
+const hard = clear_with([:light_100, :dark_75, :light_50])
+
+expect Backing.all.size == backing_count
+
+expect Backing.dark_50.over(255) == 127
+  and Backing.light_25.over(0) == 64
+  and Backing.off.over(9) == 9
+
+test "the backing is the weakest that's clear" {
+  expect backings(9, [easy]) == [:off]
+  expect backings(9, [hard]) == [:light_50]
+}
+
+test "it strengthens at once, and weakens only after a whole hold without the need" {
+  expect backings(2, [easy, hard, easy, easy, hard, easy, easy, easy])
+    == [:off, :light_50, :light_50, :light_50, :light_50, :light_50, :light_50, :off]
+}
+
+test "it doesn't swap tones for nothing" {
+  expect backings(0, [hard, clear_with([:dark_50, :light_50])]) == [:light_50, :light_50]
+}
+
+test "if none is clear it takes the clearest, and ignores small changes" {
+  first = Contrast { outline: 1000, unclear: [900, 800, 700, 100, 500, 400, 300, 200, 110] }
+  near = Contrast { ..first, unclear: [900, 800, 700, 130, 500, 400, 300, 200, 110] }
+  far = Contrast { ..first, unclear: [900, 800, 700, 131, 500, 400, 300, 200, 110] }
+  expect backings(9, [first, near, far]) == [:dark_50, :dark_50, :light_100]
+}
+
+test "after a reset it doesn't linger" {
+  var dimmer = Dimmer(9)
+  expect dimmer.advance(hard) == :light_50
+  dimmer.reset()
+  expect dimmer.advance(easy) == :off
+}
