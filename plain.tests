@@ -109,3 +109,35 @@ pub fn resized(source: Image, to: Extent) -> Image {
   )
   image(to, (x, y) => mean(x, from.width, to.width, column => squat.at(column, y)))
 }
+
+// A flat panel of gray at `level`, whose opacity is `strength` in 255ths.
+pub data Panel { level: Int, strength: Int }
+
+fn Panel.over(self, behind: Int) -> Int {
+  rounded(behind * (255 - @strength) + @level * @strength, 255)
+}
+
+fn luma(pixel: Pixel) -> Int {
+  rounded(54 * pixel.red + 183 * pixel.green + 19 * pixel.blue, 256)
+}
+
+// Returns the difference in brightness from the backed canvas, for each pixel on the outline of a
+// premultiplied signer.
+pub fn outline_contrasts(signer: Image, canvas: Image, area: Rect, panel: Panel) -> List<Int> {
+  var contrasts = List<Int>()
+  for y in 0..area.height {
+    for x in 0..area.width {
+      pixel = signer.at(x, y)
+      has_gap_beside = [(x - 1, y), (x + 1, y), (x, y - 1), (x, y + 1)].any(((column, row)) => {
+        0 <= column < area.width and 0 <= row < area.height and signer.at(column, row).alpha < 128
+      })
+
+      if pixel.alpha >= 128 and has_gap_beside {
+        behind = panel.over(luma(canvas.at(area.x + x, area.y + y)))
+        contrasts.push((luma(pixel) * 255 / pixel.alpha - behind).abs())
+      }
+    }
+  }
+
+  contrasts
+}

@@ -54,3 +54,7 @@ pub fn painted(take image: Image, area: Rect, pixel: Pixel) -> Image {
 
   image
 }
+
+pub const transparent = Pixel { red: 0, green: 0, blue: 0, alpha: 0 }
+
+pub fn flat(size: Extent, pixel: Pixel) -> Image { plain.image(size, (_, _) => pixel) }

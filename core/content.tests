@@ -9,7 +9,7 @@ fn count(edit watch: Watch, slide: Image, background: Color) -> Int {
 
 test "content is what differs from the background, or has just changed" {
   white = Color { red: 255, green: 255, blue: 255 }
-  blank = plain.image(Extent { width: 30, height: 4 }, (_, _) => gray(255))
+  blank = samples.flat(Extent { width: 30, height: 4 }, gray(255))
   bar = Rect { x: 0, y: 1, width: 30, height: 2 }
   var watch = Watch(Rect { x: 3, y: 0, width: 11, height: 4 })
 

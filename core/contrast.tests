@@ -1,0 +1,46 @@
+import random
+import ./geometry { Extent }
+import ../plain { Image, Panel }
+import ../samples { flat, gray, painted, transparent }
+
+fn measured(signer: Image, canvas: Image, area: Rect, min_contrast: u8) -> Contrast {
+  measure(
+    Picture { pixels: signer.bytes(), size: signer.size },
+    Picture { pixels: canvas.bytes(), size: canvas.size },
+    area,
+    min_contrast,
+  )
+}
+
+const size = Extent { width: 20, height: 8 }
+const whole = Rect { x: 0, y: 0, width: 20, height: 8 }
+
+test "a pale hand on a white slide needs half of the light shut out" {
+  hand = painted(flat(size, transparent), Rect { x: 5, y: 2, width: 10, height: 4 }, gray(220))
+  expect measured(hand, flat(size, gray(255)), whole, 48)
+    == Contrast { outline: 24, unclear: [24, 24, 24, 0, 24, 0, 24, 0, 24] }
+}
+
+test "a picture that's all solid or all transparent has no outline" {
+  signer = flat(size, each(gray(220), transparent))
+  expect measured(signer, flat(size, gray(220)), whole, 48)
+    == Contrast { outline: 0, unclear: [0; 9] }
+}
+
+test "the counts are the plain version's" (seed: u32, min_contrast: u8) {
+  var rng = random.new(seed)
+  canvas = samples.noise(edit rng, samples.any_size(edit rng, 50))
+  area = samples.any_area(edit rng, canvas.size)
+  signer =
+    plain.premultiplied(samples.noise(edit rng, Extent { width: area.width, height: area.height }))
+  contrast = measured(signer, canvas, area, min_contrast)
+  for backing in Backing.all {
+    expected = plain.outline_contrasts(signer, canvas, area, Panel {
+      level: backing.level,
+      strength: backing.strength,
+    })
+
+    expect contrast.outline == expected.size
+    expect contrast.unclear_with(backing) == expected.count(gap => gap < min_contrast)
+  }
+}
