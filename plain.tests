@@ -141,3 +141,28 @@ pub fn outline_contrasts(signer: Image, canvas: Image, area: Rect, panel: Panel)
 
   contrasts
 }
+
+fn is_inside(area: Rect, x: Int, y: Int) -> Bool {
+  area.x <= x < area.x + area.width and area.y <= y < area.y + area.height
+}
+
+pub fn with_slide_shrunk(slide: Image, place: Rect, surround: Pixel, captions: [Rect]) -> Image {
+  small = resized(slide, Extent { width: place.width, height: place.height })
+  opaque(image(slide.size, (x, y) => {
+    if captions.any(area => is_inside(area, x, y)) { return slide.at(x, y) }
+    if is_inside(place, x, y) { small.at(x - place.x, y - place.y) } else { surround }
+  }))
+}
+
+// The signer is premultiplied, and is the size of `place`.
+pub fn with_signer(canvas: Image, signer: Image, place: Rect, panel: Panel) -> Image {
+  opaque(image(canvas.size, (x, y) => {
+    if not is_inside(place, x, y) { return canvas.at(x, y) }
+    pixel = signer.at(x - place.x, y - place.y)
+    each_channel(
+      pixel,
+      canvas.at(x, y),
+      (front, back) => front + rounded(panel.over(back) * (255 - pixel.alpha), 255),
+    )
+  }))
+}

@@ -3,7 +3,7 @@
 // along the rows, with weights in 256ths, and rounds to bytes after each.
 
 import ./geometry { Extent, Side }
-import ./picture { Picture, divide_by_255 }
+import ./picture { Picture, alpha_mask, divide_by_255 }
 
 // How a source's fourth byte is read. A signer's colors come out multiplied by their alpha, so that
 // the color of a transparent pixel, such as a green screen's, can't bleed into the hands.
@@ -135,10 +135,6 @@ inline fn blend_block<n>(rows: [u8], weights: [u16], alpha: Alpha, at: Size, edi
   }
 
   for k in 0..n { out[at + k] = u8(sums[k] >> 8) }
-}
-
-inline fn alpha_mask(k: Int) -> u8 {
-  if k % 4 == 3 { 255 } else { 0 }
 }
 
 inline fn blend_columns(
