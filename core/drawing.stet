@@ -57,7 +57,7 @@ pub fn draw_shrunk_slide(
 
 // Resizes the signer, and multiplies its colors by its alpha.
 pub fn resize_signer(signer: Picture, scaler: Scaler, edit out: [u8]) {
-  require out.size == 4 * scaler.to.width * scaler.to.height
+  require out.size == scaler.to.byte_count()
 
   stride = 4 * scaler.to.width
   out.parallel_chunks(band_rows * stride, (start, edit band) => {

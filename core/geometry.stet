@@ -17,6 +17,10 @@ pub table Corner | is_left: Bool | is_top: Bool {
   top_left       | true          | true
 }
 
+// Each pixel takes four bytes.
+pub fn Extent.byte_count(self) -> Size { 4 * @width * @height }
+
+pub fn Rect.size(self) -> Extent { Extent { width: @width, height: @height } }
 pub fn Rect.right(self) -> Int { @x + @width }
 pub fn Rect.bottom(self) -> Int { @y + @height }
 

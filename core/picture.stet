@@ -5,7 +5,7 @@ import ./geometry { Extent, Rect }
 pub data Color { red: u8, green: u8, blue: u8 }
 
 // Someone else's pixels, with their size.
-pub data Picture { pixels: [u8], size: Extent } where pixels.size == 4 * size.width * size.height
+pub data Picture { pixels: [u8], size: Extent } where pixels.size == size.byte_count()
 
 // Returns one row of the area, counting from the area's top.
 pub fn Picture.row_of(self, area: Rect, y: Int) -> [u8] {

@@ -1,0 +1,116 @@
+import ./plain { Image }
+import ./samples { flat, gray, painted, transparent }
+
+const slide_size = Extent { width: 64, height: 36 }
+const signer_size = Extent { width: 24, height: 24 }
+const caption_band = Rect { x: 4, y: 30, width: 56, height: 4 }
+
+const usual = Settings {
+  slide_size,
+  signer_size,
+  min_height: 12,
+  min_hold_frames: 3,
+  captions: [caption_band],
+}
+
+fn slide_with(charts: [Rect]) -> Image {
+  var slide = flat(slide_size, gray(255))
+  for chart in charts { slide = painted(slide, chart, gray(90)) }
+  slide
+}
+
+const right_chart = Rect { x: 44, y: 2, width: 18, height: 26 }
+const left_chart = Rect { x: 2, y: 2, width: 18, height: 26 }
+
+fn hand(level: Int) -> Image {
+  painted(flat(signer_size, transparent), Rect { x: 6, y: 6, width: 12, height: 12 }, gray(level))
+}
+
+fn Compositor.show(edit self, slide: Image, signer: Image) -> Placement {
+  var out = List.filled(4 * slide.pixels.size, u8(0))
+  @compose_into(slide.bytes(), signer.bytes(), edit out)
+}
+
+test "the interpreter stands clear of the chart, and above the captions" {
+  var compositor = Compositor(usual)
+  expect compositor.show(slide_with([right_chart]), hand(120)) == Placement {
+    frame: 0,
+    corner: :bottom_left,
+    signer_area: Rect { x: 0, y: 18, width: 12, height: 12 },
+    shrunk_slide: none,
+    frames_held: 1,
+    backing: :off,
+    hidden_pixels: 0,
+  }
+}
+
+test "a chart that appears behind the interpreter is only hidden until the hold is over" {
+  var compositor = Compositor(usual)
+  shown = [slide_with([])] + List.filled(3, slide_with([right_chart]))
+  placements = shown.map(slide => compositor.show(slide, hand(170)))
+  expect placements.map(each => (each.corner, each.hidden_pixels))
+    == [(:bottom_right, 0), (:bottom_right, 100), (:bottom_right, 100), (:bottom_left, 0)]
+}
+
+test "the slide shrinks when no corner is free" {
+  var compositor = Compositor(usual)
+  placement = compositor.show(slide_with([left_chart, right_chart]), hand(120))
+  expect placement.shrunk_slide == Rect { x: 0, y: 0, width: 52, height: 30 }
+  expect placement.hidden_pixels == 0
+}
+
+test "a page number may be hidden, but only up to the limit" {
+  dots = [(0, 0), (63, 0), (0, 20), (63, 20)].map(((x, y)) => Rect { x, y, width: 1, height: 1 })
+  var strict = Compositor(Settings { ..usual, free_per_mille: 6 })
+  var lenient = Compositor(Settings { ..usual, free_per_mille: 7 })
+  expect strict.show(slide_with(dots), hand(120)).shrunk_slide is not none
+  expect lenient.show(slide_with(dots), hand(120)).shrunk_slide is none
+}
+
+test "pale hands get a dark backing on white, and dark hands a light one on black" {
+  var on_white = Compositor(usual), on_black = Compositor(usual)
+  expect on_white.show(flat(slide_size, gray(255)), hand(220)).backing == :dark_50
+  expect on_black.show(flat(slide_size, gray(0)), hand(40)).backing == :light_50
+}
+
+test "a backing doesn't follow the interpreter to a corner that has no need of it" {
+  var compositor = Compositor(Settings { ..usual, min_hold_frames: 1 })
+  shown = [slide_with([])] + List.filled(2, slide_with([right_chart]))
+  expect shown.map(slide => compositor.show(slide, hand(90)).backing) == [:off, :light_50, :off]
+}
+
+test "settings that can't be met are refused" {
+  outside = Rect { ..caption_band, x: 9 }
+  expect Compositor(Settings {
+    ..usual,
+    captions: [caption_band, outside],
+  }) fails :caption_outside_slide(1)
+
+  expect Compositor(Settings { ..usual, min_height: 31 }) fails :no_room
+  expect Compositor(Settings { ..usual, min_height: 30 }) succeeds
+}
+
+test "a frame of the wrong size is refused, and isn't counted" {
+  var compositor = Compositor(usual), out = List.filled(9216, u8(0))
+  slide = slide_with([]).bytes()
+  signer = hand(120).bytes()
+  expect compositor.compose_into(slide[4..], signer, edit out) fails WrongSize {
+    kind: :slide,
+    expected: 9216,
+    actual: 9212,
+  }
+
+  expect compositor.compose_into(slide, [], edit out) fails WrongSize {
+    kind: :signer,
+    expected: 2304,
+    actual: 0,
+  }
+
+  expect compositor.compose_into(slide, signer, edit out[1..]) fails WrongSize {
+    kind: :output,
+    expected: 9216,
+    actual: 9215,
+  }
+
+  expect compositor.compose_into(slide, signer, edit out).frame == 0
+}
