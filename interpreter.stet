@@ -87,6 +87,15 @@ pub data Placement {
   hidden_pixels: Size,  // How much content is inside `signer_area`.
 }
 
+Placement is Shown {
+  fn text(self) -> Text {
+    slide = if @shrunk_slide is some(area) { ", slide shrunk to {area}" } else { "" }
+    "frame {@frame}: {@corner.name} {@signer_area}{slide}, backing {@backing.name}, {@hidden_pixels} pixels hidden"
+  }
+}
+
+pub data Frame { pixels: List<u8>, placement: Placement }
+
 // Composes one presentation. Give it the frames in order.
 pub type Compositor {
   pub readonly settings: Settings,
@@ -100,6 +109,7 @@ pub type Compositor {
 
   // The last frame's placement.
   pub readonly latest: Placement? = none,
+  log: List<Placement> = [],
 }
 
 pub fn Compositor.new(take settings: Settings) -> Compositor fails SettingsError {
@@ -129,7 +139,18 @@ pub fn Compositor.new(take settings: Settings) -> Compositor fails SettingsError
   }
 }
 
-// Composes the next frame into `out`, which has the slide's size. A failure changes nothing.
+// Composes the next frame. A failure changes nothing.
+pub fn Compositor.compose(edit self, slide: [u8], signer: [u8]) -> Frame fails WrongSize {
+  var pixels = List.filled(@settings.slide_size.byte_count(), u8(0))
+  placement = @compose_into(slide, signer, edit pixels)
+  Frame { pixels, placement }
+}
+
+// Returns the log since the last call. It has the first frame's placement, and each one whose
+// position or backing differs from the frame's before.
+pub fn Compositor.take_log(edit self) -> List<Placement> { replace(edit @log, []) }
+
+// Like `compose`, but overwrites `out`, which has the slide's size. That saves allocating a frame.
 pub fn Compositor.compose_into(edit self, slide: [u8], signer: [u8], edit out: [u8]) -> Placement
     fails WrongSize {
   check_size(:slide, slide, @settings.slide_size)
@@ -158,6 +179,7 @@ pub fn Compositor.compose_into(edit self, slide: [u8], signer: [u8], edit out: [
     hidden_pixels: if position.is_slide_shrunk { 0 } else { survey.hidden_at(position.corner) },
   }
 
+  if placement.frames_held == 1 or placement.backing != @latest?.backing { @log.push(placement) }
   @latest = placement
   placement
 }

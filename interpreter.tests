@@ -27,8 +27,7 @@ fn hand(level: Int) -> Image {
 }
 
 fn Compositor.show(edit self, slide: Image, signer: Image) -> Placement {
-  var out = List.filled(4 * slide.pixels.size, u8(0))
-  @compose_into(slide.bytes(), signer.bytes(), edit out)
+  @compose(slide.bytes(), signer.bytes()).placement
 }
 
 test "the interpreter stands clear of the chart, and above the captions" {
@@ -113,4 +112,22 @@ test "a frame of the wrong size is refused, and isn't counted" {
   }
 
   expect compositor.compose_into(slide, signer, edit out).frame == 0
+}
+
+test "the log has a line for each change of position or backing" {
+  var compositor = Compositor(usual)
+  _ = compositor.show(slide_with([]), hand(120))
+  for _ in 0..5 { _ = compositor.show(slide_with([]), hand(220)) }
+  for _ in 0..2 {
+    _ = compositor.show(slide_with([left_chart, right_chart]), hand(220))
+  }
+
+  expect compositor.take_log().map(placement => "{placement}") == [
+    "frame 0: bottom_right 12x12+52+18, backing off, 0 pixels hidden",
+    "frame 1: bottom_right 12x12+52+18, backing dark_50, 0 pixels hidden",
+    "frame 7: bottom_right 12x12+52+18, slide shrunk to 52x30+0+0, backing off, 0 pixels hidden",
+  ]
+
+  _ = compositor.show(slide_with([left_chart, right_chart]), hand(220))
+  expect compositor.take_log().is_empty()
 }

@@ -9,6 +9,10 @@ pub type Offset = Int where 0 <= it <= max_side
 pub data Extent { width: Side, height: Side }
 pub data Rect { x: Offset, y: Offset, width: Side, height: Side }
 
+Rect is Shown {
+  fn text(self) -> Text { "{@width}x{@height}+{@x}+{@y}" }
+}
+
 // Corners that are otherwise equal are chosen in this order, which begins with the customary one.
 pub table Corner | is_left: Bool | is_top: Bool {
   bottom_right   | false         | false
