@@ -131,3 +131,11 @@ test "the log has a line for each change of position or backing" {
   _ = compositor.show(slide_with([left_chart, right_chart]), hand(220))
   expect compositor.take_log().is_empty()
 }
+
+test "a failure says what's wrong" {
+  expect "{SettingsError.caption_outside_slide(1)}" == "caption area 1 isn't inside the slide"
+  expect "{SettingsError.no_room}"
+    == "the captions, the slide and an interpreter of min_height don't all fit"
+  expect "{WrongSize { kind: :signer, expected: 8, actual: 6 }}"
+    == "the signer frame has 6 bytes, and should have 8"
+}

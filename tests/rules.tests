@@ -1,0 +1,186 @@
+// Checks the rules on whole presentations, by looking only at what a caller gets back.
+
+import interpreter { Backing, Compositor, Corner, Extent, Frame, Placement, Rect, Settings }
+import random { Rng }
+import ../plain { Image, Panel, Pixel }
+import ../samples { flat, gray, painted, transparent }
+
+fn any_settings(edit rng: Rng) -> Settings {
+  slide_size = Extent { width: 24 + rng.below(24), height: 16 + rng.below(24) }
+  Settings {
+    slide_size,
+    signer_size: Extent { width: 6 + rng.below(12), height: 10 + rng.below(12) },
+    min_height: 2 + rng.below(5),
+    preferred_height: 1 + rng.below(14),
+    min_hold_frames: rng.below(5),
+    captions: List.filled_by(rng.below(3), _ => samples.any_area(edit rng, slide_size)),
+    color_tolerance: u8(rng.below(20)),
+    free_per_mille: rng.below(200),
+    min_contrast: u8(rng.below(90)),
+  }
+}
+
+// A grainy picture with a few flat shapes on it.
+fn any_picture(edit rng: Rng, size: Extent) -> Image {
+  base = samples.any_pixel(edit rng)
+  var picture = samples.grainy(edit rng, size, base, 3)
+  for _ in 0..rng.below(4) {
+    picture = painted(picture, samples.any_area(edit rng, size), samples.any_pixel(edit rng))
+  }
+
+  picture
+}
+
+data Shot { slide: Image, signer: Image, frame: Frame }
+
+// Returns no shots if the settings leave no room.
+fn any_presentation(edit rng: Rng, settings: Settings) -> List<Shot> {
+  var compositor = Compositor(settings) catch :no_room { return [] }
+  var slide = any_picture(edit rng, settings.slide_size), shots = List<Shot>()
+  for _ in 0..12 {
+    if rng.chance(0.4) { slide = any_picture(edit rng, settings.slide_size) }
+    signer = any_picture(edit rng, settings.signer_size)
+    shots.push(Shot { slide, signer, frame: compositor.compose(slide.bytes(), signer.bytes()) })
+  }
+
+  shots
+}
+
+fn panel(backing: Backing) -> Panel { Panel { level: backing.level, strength: backing.strength } }
+
+test "every frame is the plain version's, and has a clear backing if there is one" (seed: u32) {
+  var rng = random.new(seed)
+  settings = any_settings(edit rng)
+  shots = any_presentation(edit rng, settings)
+  for i, shot in shots {
+    placement = shot.frame.placement
+    area = placement.signer_area
+    signer = plain.resized(plain.premultiplied(shot.signer), Extent {
+      width: area.width,
+      height: area.height,
+    })
+
+    canvas = if placement.shrunk_slide is some(place) {
+      plain.with_slide_shrunk(shot.slide, place, gray(32), settings.captions)
+    } else {
+      shot.slide
+    }
+
+    expect shot.frame.pixels
+      == plain.with_signer(canvas, signer, area, panel(placement.backing)).bytes()
+
+    clear = Backing.all.filter(backing => {
+      gaps = plain.outline_contrasts(signer, canvas, area, panel(backing))
+      50 * gaps.count(gap => gap < settings.min_contrast) <= gaps.size
+    })
+
+    expect clear.is_empty() or clear.has(placement.backing)
+
+    if placement.shrunk_slide is none {
+      tolerance = settings.color_tolerance
+      background = plain.background(shot.slide, tolerance)
+      expect placement.hidden_pixels
+        == plain.content_count(shot.slide, shots[max(i - 1, 0)].slide, area, background, tolerance)
+    }
+  }
+}
+
+test "captions stay uncovered, and the interpreter stays large enough and still" (seed: u32) {
+  var rng = random.new(seed)
+  settings = any_settings(edit rng)
+  shots = any_presentation(edit rng, settings)
+  var last_move = 0
+  for i, shot in shots {
+    slide = plain.opaque(shot.slide).bytes()
+    for area in settings.captions {
+      for y in area.y..area.y + area.height {
+        start = 4 * (y * settings.slide_size.width + area.x)
+        expect shot.frame.pixels[start..start + 4 * area.width]
+          == slide[start..start + 4 * area.width]
+      }
+    }
+
+    now = shot.frame.placement
+    before = shots[max(i - 1, 0)].frame.placement
+    expect now.frame == i and now.signer_area.height >= settings.min_height
+    if now.signer_area != before.signer_area or now.shrunk_slide != before.shrunk_slide {
+      expect i - last_move >= settings.min_hold_frames
+      last_move = i
+    }
+  }
+}
+
+const screen = Extent { width: 64, height: 36 }
+
+// Top left, top right, bottom left and bottom right.
+fn corners_of(area: Rect) -> List<Rect> {
+  (right, bottom) = (area.x + area.width - 1, area.y + area.height - 1)
+  [(area.x, area.y), (right, area.y), (area.x, bottom), (right, bottom)].map(((x, y)) => Rect {
+    x,
+    y,
+    width: 1,
+    height: 1,
+  })
+}
+
+test "each corner of the interpreter's picture shows, in its own corner" {
+  corner = each(Corner.all)
+  height = each(5, 12, 17)
+
+  // The four corners are opaque and differ in brightness, and the slide behind them is black.
+  signer_size = Extent { width: 9, height: 12 }
+  var signer = flat(signer_size, transparent)
+  for i, dot in corners_of(Rect { x: 0, y: 0, width: 9, height: 12 }) {
+    signer = painted(signer, dot, gray(240 - 60 * i))
+  }
+
+  // Content in the other three corners sends the interpreter to this one.
+  var slide = flat(screen, gray(0))
+  for i, dot in corners_of(Rect { x: 0, y: 0, width: 64, height: 36 }) {
+    if [Corner.top_left, :top_right, :bottom_left, :bottom_right][i] != corner {
+      slide = painted(slide, dot, gray(255))
+    }
+  }
+
+  var compositor = Compositor(Settings {
+    slide_size: screen,
+    signer_size,
+    min_height: height,
+    min_hold_frames: 1,
+    min_contrast: 0,
+  })
+
+  frame = compositor.compose(slide.bytes(), signer.bytes())
+  levels =
+    corners_of(frame.placement.signer_area).map(dot => frame.pixels[4 * (64 * dot.y + dot.x)])
+  expect frame.placement.corner == corner
+  expect levels[0] > levels[1] > levels[2] > levels[3] > 0
+}
+
+test "the first frame hides the least that any corner would, or else shrinks the slide" (
+  seed: u32,
+) {
+  var rng = random.new(seed)
+  slide = any_picture(edit rng, screen)
+  signer = flat(Extent { width: 20, height: 15 }, gray(0))
+  var compositor = Compositor(Settings {
+    slide_size: screen,
+    signer_size: signer.size,
+    min_height: 15,
+    min_hold_frames: 9,
+    free_per_mille: 100,
+  })
+
+  placement = compositor.compose(slide.bytes(), signer.bytes()).placement
+
+  background = plain.background(slide, 10)
+  least = [(0, 0), (44, 0), (0, 21), (44, 21)]
+      .map(((x, y)) => {
+        plain.content_count(slide, slide, Rect { x, y, width: 20, height: 15 }, background, 10)
+      })
+      .min()
+    else panic("there are four corners")
+
+  expect (placement.shrunk_slide is not none) == (least > 30)
+  expect placement.hidden_pixels == if least > 30 { 0 } else { least }
+}
