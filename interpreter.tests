@@ -1,5 +1,5 @@
-import ./plain { Image }
-import ./samples { flat, gray, painted, transparent }
+import ./tests/plain { Image }
+import ./tests/samples { flat, gray, painted, transparent }
 
 const slide_size = Extent { width: 64, height: 36 }
 const signer_size = Extent { width: 24, height: 24 }

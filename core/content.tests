@@ -1,7 +1,7 @@
 import random
 import ./geometry { Extent }
-import ../plain { Image }
-import ../samples { gray }
+import ../tests/plain { Image }
+import ../tests/samples { gray }
 
 fn count(edit watch: Watch, slide: Image, background: Color) -> Int {
   watch.count_content(Picture { pixels: slide.bytes(), size: slide.size }, background, 10)

@@ -1,7 +1,7 @@
 import random
 import ./geometry { Extent }
-import ../plain { Image, Panel }
-import ../samples { flat, gray, painted, transparent }
+import ../tests/plain { Image, Panel }
+import ../tests/samples { flat, gray, painted, transparent }
 
 fn measured(signer: Image, canvas: Image, area: Rect, min_contrast: u8) -> Contrast {
   measure(

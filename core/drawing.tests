@@ -1,6 +1,6 @@
 import random
-import ../plain { Image, Panel, Pixel }
-import ../samples { flat, gray, transparent }
+import ../tests/plain { Image, Panel, Pixel }
+import ../tests/samples { flat, gray, transparent }
 
 // Tall enough for several bands.
 const longest_side = 2 * band_rows + 8

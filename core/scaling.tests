@@ -1,6 +1,6 @@
 import random
-import ../plain { Image, Pixel }
-import ../samples { gray }
+import ../tests/plain { Image, Pixel }
+import ../tests/samples { gray }
 
 fn resized(source: Image, alpha: Alpha, to: Extent) -> List<u8> {
   scaler = Scaler(source.size, to)

@@ -2,8 +2,8 @@
 
 import interpreter { Backing, Compositor, Corner, Extent, Frame, Placement, Rect, Settings }
 import random { Rng }
-import ../plain { Image, Panel, Pixel }
-import ../samples { flat, gray, painted, transparent }
+import ./plain { Image, Panel, Pixel }
+import ./samples { flat, gray, painted, transparent }
 
 fn any_settings(edit rng: Rng) -> Settings {
   slide_size = Extent { width: 24 + rng.below(24), height: 16 + rng.below(24) }

@@ -1,7 +1,7 @@
 // The plain version of all the pixel work: one pixel at a time, in whole Ints. It says what the
 // fast code has to compute, so it must never call that code.
 
-import ./core/geometry { Extent, Rect }
+import ../core/geometry { Extent, Rect }
 
 pub data Pixel { red: Int, green: Int, blue: Int, alpha: Int }
 pub data Image { size: Extent, pixels: List<Pixel> }
@@ -89,13 +89,11 @@ pub fn premultiplied(source: Image) -> Image {
 // Pixel `i` of a line that's resized from `from` pixels to `to`.
 fn mean(i: Int, from: Int, to: Int, pixel_at: fn(Int) -> Pixel) -> Pixel {
   var sum = Pixel { red: 0, green: 0, blue: 0, alpha: 0 }
-  for source in 0..from {
+  for source in i * from / to..((i + 1) * from).ceil_div(to) {
     // Where the source pixel starts and ends within the new one, in 256ths of that.
     start = rounded(256 * (source * to - i * from).clamp(0, from), from)
     end = rounded(256 * ((source + 1) * to - i * from).clamp(0, from), from)
-    if end > start {
-      sum = each_channel(sum, pixel_at(source), (total, level) => total + (end - start) * level)
-    }
+    sum = each_channel(sum, pixel_at(source), (total, level) => total + (end - start) * level)
   }
 
   each_channel(sum, sum, (total, _) => rounded(total, 256))
@@ -165,4 +163,24 @@ pub fn with_signer(canvas: Image, signer: Image, place: Rect, panel: Panel) -> I
       (front, back) => front + rounded(panel.over(back) * (255 - pixel.alpha), 255),
     )
   }))
+}
+
+// A whole frame, given where things go and which backing is behind the signer.
+pub fn composed(
+  slide: Image,
+  signer: Image,
+  place: Rect,
+  panel: Panel,
+  shrunk_slide: Rect?,
+  surround: Pixel,
+  captions: [Rect],
+) -> Image {
+  canvas = if shrunk_slide is some(area) {
+    with_slide_shrunk(slide, area, surround, captions)
+  } else {
+    slide
+  }
+
+  shown = resized(premultiplied(signer), Extent { width: place.width, height: place.height })
+  with_signer(canvas, shown, place, panel)
 }

@@ -1,7 +1,7 @@
 // Pictures for the tests.
 
 import random { Rng }
-import ./core/geometry { Extent, Rect }
+import ../core/geometry { Extent, Rect }
 import ./plain { Image, Pixel }
 
 pub fn gray(level: Int) -> Pixel { Pixel { red: level, green: level, blue: level, alpha: 255 } }

@@ -1,0 +1,66 @@
+// Compares large frames with the plain version in a built program. Unlike the tests, that runs the
+// real vector instructions, on several threads.
+
+import interpreter { Compositor, Extent, Rect, Settings }
+import random
+import ../demo/scene
+import ../tests/plain { Image, Panel, Pixel }
+
+data Mismatch { slide_size: Extent, what: Text }
+
+fn image_of(bytes: [u8], size: Extent) -> Image {
+  pixels = bytes.chunks(4)
+    .map(pixel => Pixel { red: pixel[0], green: pixel[1], blue: pixel[2], alpha: pixel[3] })
+  Image { size, pixels }
+}
+
+fn compare(settings: Settings, slide: [u8], signer: [u8], should_shrink: Bool) {
+  var compositor = Compositor(settings)
+  frame = compositor.compose(slide, signer)
+  placement = frame.placement
+  if (placement.shrunk_slide is not none) != should_shrink {
+    fail Mismatch { slide_size: settings.slide_size, what: "{placement}" }
+  }
+
+  expected = plain.composed(
+    image_of(slide, settings.slide_size),
+    image_of(signer, settings.signer_size),
+    placement.signer_area,
+    Panel { level: placement.backing.level, strength: placement.backing.strength },
+    placement.shrunk_slide,
+    Pixel { red: 32, green: 32, blue: 32, alpha: 255 },
+    settings.captions,
+  )
+
+  if frame.pixels != expected.bytes() {
+    fail Mismatch { slide_size: settings.slide_size, what: "pixels" }
+  }
+}
+
+fn main() {
+  var rng = random.new(1)
+  slide_size = Extent { width: 3840, height: 2160 }
+  signer_size = Extent { width: 961, height: 1080 }
+  settings = Settings {
+    slide_size,
+    signer_size,
+    min_height: 811,
+    min_hold_frames: 90,
+    captions: [scene.caption_area(slide_size)],
+  }
+
+  compare(settings, scene.slide(:chart_on_right, slide_size), scene.signer(0, signer_size), false)
+  compare(settings, rng.bytes(slide_size.byte_count()), rng.bytes(signer_size.byte_count()), true)
+
+  // The longest sides that there can be.
+  for size in [Extent { width: 65_535, height: 40 }, Extent { width: 40, height: 65_535 }] {
+    thin = Settings {
+      slide_size: size,
+      signer_size: size,
+      min_height: size.height / 2,
+      min_hold_frames: 0,
+    }
+
+    compare(thin, rng.bytes(size.byte_count()), rng.bytes(size.byte_count()), true)
+  }
+}
