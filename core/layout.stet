@@ -87,13 +87,10 @@ fn place_near(corner: Corner, size: Extent, frame: Extent, captions: [Rect]) -> 
   }
 
   // On each axis, the nearest place rests against either the frame's edge or a caption's.
-  var side_gaps =
-    captions.map(area => if corner.is_left { area.right() } else { frame.width - area.x })
-  var end_gaps =
-    captions.map(area => if corner.is_top { area.bottom() } else { frame.height - area.y })
-  side_gaps.push(0)
-  end_gaps.push(0)
-  side_gaps.sort()
+  side_gaps =
+    edges(captions, area => if corner.is_left { area.right() } else { frame.width - area.x })
+  end_gaps =
+    edges(captions, area => if corner.is_top { area.bottom() } else { frame.height - area.y })
 
   var nearest: Rect? = none, least_distance = Int.max_value()
   for side_gap in side_gaps {
@@ -105,6 +102,15 @@ fn place_near(corner: Corner, size: Extent, frame: Extent, captions: [Rect]) -> 
   }
 
   nearest
+}
+
+// Returns 0 and an edge of each area, in order. Captions mostly share their tops and bottoms, so
+// dropping repeats keeps the searches quick when there are many.
+fn edges(areas: [Rect], edge_of: fn(Rect) -> Int) -> List<Int> {
+  var found = areas.map(edge_of) + [0]
+  found.sort()
+  found.dedup()
+  found
 }
 
 // Returns the rectangle that leaves these gaps to the corner's two edges, if it's inside the frame.
@@ -126,8 +132,8 @@ fn room_for_slide(frame: Extent, taken: [Rect]) -> Rect? {
   claim if result is some(room) { room.fits_in(frame) and room.avoids(taken) }
 
   // A rectangle can always be pushed up and left until it rests against something on both sides.
-  lefts = taken.map(area => area.right()) + [0]
-  tops = taken.map(area => area.bottom()) + [0]
+  lefts = edges(taken, area => area.right())
+  tops = edges(taken, area => area.bottom())
   var largest: Rect? = none
   for x in lefts {
     for y in tops {

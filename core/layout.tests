@@ -98,3 +98,15 @@ test "an interpreter who would fill the frame leaves no room for the slide" {
   stage = Stage { frame: full_hd, signer: full_hd, min_height: 1080, captions: [] }
   expect Layout.find(stage, 1080) is none
 }
+
+test "an area for each of many caption lines is the same as the band that they fill" {
+  lines = List.filled_by(201, i => Rect {
+    x: 160 + 4 * (i / 2),
+    y: 930 + 60 * (i % 2),
+    width: 1600 - 8 * (i / 2),
+    height: 60,
+  })
+
+  expect Layout.find(stage_with(450, lines), 450)?.spots
+    == Layout.find(stage_with(450, [caption_band]), 450)?.spots
+}
