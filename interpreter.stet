@@ -7,15 +7,13 @@
 
 pub module
 
-import ./core/backing { Dimmer }
+import ./core/backing
 import ./core/content { Watch }
-import ./core/contrast
-import ./core/director { Director, Position, Survey }
-import ./core/drawing
+import ./core/director { Director, Survey }
 import ./core/geometry
 import ./core/layout { Layout, Stage }
+import ./core/painter { Painter }
 import ./core/picture { Picture }
-import ./core/scaling { Scaler }
 
 pub type Offset = geometry.Offset
 
@@ -101,11 +99,8 @@ pub type Compositor {
   pub readonly settings: Settings,
   layout: Layout,
   director: Director,
-  dimmer: Dimmer,
-  watches: List<Watch>,         // One for each corner.
-  slide_scalers: List<Scaler>,  // One for each corner.
-  signer_scaler: Scaler,
-  resized_signer: List<u8>,
+  watches: List<Watch>,  // One for each corner.
+  painter: Painter,
 
   // The last frame's placement.
   pub readonly latest: Placement? = none,
@@ -125,16 +120,11 @@ pub fn Compositor.new(take settings: Settings) -> Compositor fails SettingsError
   }
 
   found = Layout.find(stage, settings.preferred_height else settings.min_height) else fail :no_room
-  spots = Corner.all.map(corner => found.spot(corner))
-  shown_size = spots[0].signer.size()
   Compositor {
-    layout: found,
     director: Director(settings.min_hold_frames),
-    dimmer: Dimmer(settings.min_hold_frames),
-    watches: spots.map(spot => Watch(spot.signer)),
-    slide_scalers: spots.map(spot => Scaler(settings.slide_size, spot.shrunk_slide.size())),
-    signer_scaler: Scaler(settings.signer_size, shown_size),
-    resized_signer: List.filled(shown_size.byte_count(), 0),
+    watches: Corner.all.map(corner => Watch(found.spot(corner).signer)),
+    painter: Painter(found, settings.surround, settings.min_contrast, settings.min_hold_frames),
+    layout: found,
     settings,
   }
 }
@@ -160,13 +150,8 @@ pub fn Compositor.compose_into(edit self, slide: [u8], signer: [u8], edit out: [
   slide_picture = Picture { pixels: slide, size: @settings.slide_size }
   survey = @survey(slide_picture)
   position = @director.advance(survey)
-  if @director.frames_held == 1 { @dimmer.reset() }
-  chosen_backing = @draw(
-    slide_picture,
-    Picture { pixels: signer, size: @settings.signer_size },
-    position,
-    edit out,
-  )
+  signer_picture = Picture { pixels: signer, size: @settings.signer_size }
+  chosen_backing = @painter.paint(@layout, position, slide_picture, signer_picture, edit out)
 
   spot = @layout.spot(position.corner)
   placement = Placement {
@@ -199,41 +184,10 @@ fn Compositor.survey(edit self, slide: Picture) -> Survey {
     shrunk_widths[at] = @layout.spot(corner).shrunk_slide.width
   }
 
-  shown = @signer_scaler.to
+  shown = @layout.shown_size()
   Survey {
     hidden,
     free_limit: shown.width * shown.height * @settings.free_per_mille / 1000,
     shrunk_widths,
   }
-}
-
-// Returns the backing that it drew. That's chosen last, against what's really behind the signer.
-fn Compositor.draw(
-  edit self,
-  slide: Picture,
-  signer: Picture,
-  position: Position,
-  edit out: [u8],
-) -> Backing {
-  spot = @layout.spot(position.corner)
-  if position.is_slide_shrunk {
-    scaler = @slide_scalers[Int(position.corner)]
-    drawing.draw_shrunk_slide(
-      slide,
-      scaler,
-      spot.shrunk_slide,
-      @settings.surround,
-      @settings.captions,
-      edit out,
-    )
-  } else {
-    drawing.draw_slide(slide, edit out)
-  }
-
-  drawing.resize_signer(signer, @signer_scaler, edit @resized_signer)
-  resized = Picture { pixels: @resized_signer, size: @signer_scaler.to }
-  canvas = Picture { pixels: out, size: slide.size }
-  chosen = @dimmer.advance(contrast.measure(resized, canvas, spot.signer, @settings.min_contrast))
-  drawing.draw_signer(resized, chosen, spot.signer, slide.size, edit out)
-  chosen
 }

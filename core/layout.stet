@@ -55,6 +55,9 @@ pub fn Layout.spot(self, corner: Corner) -> Spot {
   @spots[Int(corner)]
 }
 
+// The interpreter has this size in every corner.
+pub fn Layout.shown_size(self) -> Extent { @spots[0].signer.size() }
+
 fn Stage.layout_at(self, height: Side) -> Layout? {
   proved require height >= @min_height
   claim if result is some(layout) { layout.stage == self }
