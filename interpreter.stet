@@ -52,6 +52,10 @@ pub data Settings {
   surround: Color = Color { red: 32, green: 32, blue: 32 },
 }
 
+fn Settings.stage(self) -> Stage {
+  Stage { frame: @slide_size, signer: @signer_size, min_height: @min_height, captions: @captions }
+}
+
 pub type SettingsError = caption_outside_slide(Int) | no_room
 
 SettingsError is Shown {
@@ -106,20 +110,29 @@ pub type Compositor {
   pub readonly latest: Placement? = none,
   log: List<Placement> = [],
 }
+  claim @layout.stage == @settings.stage()
+    and @director.min_hold_frames == @settings.min_hold_frames
+  claim if @latest is some(last) {
+    spot = @layout.spot(@director.position.corner)
+    last.frames_held == @director.frames_held
+      and last.frames_held > 0
+      and last.corner == @director.position.corner
+      and last.signer_area == spot.signer
+      and last.shrunk_slide
+        == if @director.position.is_slide_shrunk { some(spot.shrunk_slide) } else { none }
+  } else {
+    @director.frames_held == 0
+  }
 
 pub fn Compositor.new(take settings: Settings) -> Compositor fails SettingsError {
+  claim if succeeds { result.settings == old settings and result.latest is none }
+
   if settings.captions.find_where(area => not area.fits_in(settings.slide_size)) is some(index) {
     fail :caption_outside_slide(index)
   }
 
-  stage = Stage {
-    frame: settings.slide_size,
-    signer: settings.signer_size,
-    min_height: settings.min_height,
-    captions: settings.captions,
-  }
-
-  found = Layout.find(stage, settings.preferred_height else settings.min_height) else fail :no_room
+  found = Layout.find(settings.stage(), settings.preferred_height else settings.min_height)
+    else fail :no_room
   Compositor {
     director: Director(settings.min_hold_frames),
     watches: Corner.all.map(corner => Watch(found.spot(corner).signer)),
@@ -131,6 +144,15 @@ pub fn Compositor.new(take settings: Settings) -> Compositor fails SettingsError
 
 // Composes the next frame. A failure changes nothing.
 pub fn Compositor.compose(edit self, slide: [u8], signer: [u8]) -> Frame fails WrongSize {
+  claim succeeds
+    == (is_frame_of(slide, @settings.slide_size) and is_frame_of(signer, @settings.signer_size))
+  claim @settings == old @settings
+  claim if succeeds {
+    @latest == result.placement and @settings.allow(old @latest, result.placement)
+  }
+
+  claim if fails { identical(self, old self) }
+
   var pixels = List.filled(@settings.slide_size.byte_count(), u8(0))
   placement = @compose_into(slide, signer, edit pixels)
   Frame { pixels, placement }
@@ -143,6 +165,14 @@ pub fn Compositor.take_log(edit self) -> List<Placement> { replace(edit @log, []
 // Like `compose`, but overwrites `out`, which has the slide's size. That saves allocating a frame.
 pub fn Compositor.compose_into(edit self, slide: [u8], signer: [u8], edit out: [u8]) -> Placement
     fails WrongSize {
+  claim succeeds
+    == (is_frame_of(slide, @settings.slide_size)
+      and is_frame_of(signer, @settings.signer_size)
+      and is_frame_of(old out, @settings.slide_size))
+  claim @settings == old @settings
+  claim if succeeds { @latest == result and @settings.allow(old @latest, result) }
+  claim if fails { identical(self, old self) and out == old out }
+
   check_size(:slide, slide, @settings.slide_size)
   check_size(:signer, signer, @settings.signer_size)
   check_size(:output, out, @settings.slide_size)
@@ -189,5 +219,48 @@ fn Compositor.survey(edit self, slide: Picture) -> Survey {
     hidden,
     free_limit: shown.width * shown.height * @settings.free_per_mille / 1000,
     shrunk_widths,
+  }
+}
+
+// The claims above are written in these terms.
+
+spec fn is_frame_of(pixels: [u8], size: Extent) -> Bool {
+  pixels.size == 4 * size.width * size.height
+}
+
+// Whether a placement keeps every rule, given the one for the frame before.
+pub spec fn Settings.allow(self, last: Placement?, next: Placement) -> Bool {
+  @show_whole_signer(next) and @leave_uncovered(next) and @hold_still(last, next)
+}
+
+spec fn Settings.show_whole_signer(self, placement: Placement) -> Bool {
+  area = placement.signer_area
+  area.fits_in(@slide_size)
+    and area.height >= @min_height
+    and layout.has_shape_of(area, @signer_size)
+}
+
+// No pixel of a caption is under the interpreter or a shrunk slide, and all of a shrunk slide
+// shows.
+spec fn Settings.leave_uncovered(self, placement: Placement) -> Bool {
+  placement.signer_area.avoids(@captions)
+    and if placement.shrunk_slide is some(slide) {
+      slide.avoids(@captions)
+        and slide.fits_in(@slide_size)
+        and not slide.overlaps(placement.signer_area)
+    } else {
+      true
+    }
+}
+
+// Nothing moves until a position has had its frames, and `frames_held` counts those truly.
+spec fn Settings.hold_still(self, last: Placement?, next: Placement) -> Bool {
+  before = last else return next.frames_held == 1
+  if next.corner == before.corner
+      and next.signer_area == before.signer_area
+      and next.shrunk_slide == before.shrunk_slide {
+    next.frames_held == before.frames_held + 1
+  } else {
+    before.frames_held >= @min_hold_frames and next.frames_held == 1
   }
 }

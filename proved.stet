@@ -1,6 +1,36 @@
 // Laws about several frames in a row. This file is only here for its proofs.
 
 import ./core/director { Director, Survey }
+import ./interpreter { Compositor, Placement }
+
+pub data Input { slide: List<u8>, signer: List<u8> }
+
+// Whatever a viewer is shown after a move, nothing moves again for the rest of the hold. Unlike the
+// claims on `compose`, this counts the frames for itself.
+pub fn stays_still_after_a_move(edit compositor: Compositor, first: Input, rest: [Input]) -> Bool {
+  require rest.size < compositor.settings.min_hold_frames
+  claim if succeeds { result }
+
+  last = compositor.latest
+  moved = compositor.compose(first.slide, first.signer).placement
+  if last is some(before) and looks_the_same(before, moved) { return true }
+  for at, input in rest {
+    invariant rest.size < compositor.settings.min_hold_frames
+    invariant compositor.latest is some(now)
+      and now.frames_held == at + 1
+      and looks_the_same(now, moved)
+
+    if not looks_the_same(compositor.compose(input.slide, input.signer).placement, moved) {
+      return false
+    }
+  }
+
+  true
+}
+
+fn looks_the_same(a: Placement, b: Placement) -> Bool {
+  a.signer_area == b.signer_area and a.shrunk_slide == b.shrunk_slide
+}
 
 // Once the hold is over, the interpreter is in the best position on one of the next two frames.
 pub fn is_best_within_two_frames(
