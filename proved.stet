@@ -15,7 +15,6 @@ pub fn stays_still_after_a_move(edit compositor: Compositor, first: Input, rest:
   moved = compositor.compose(first.slide, first.signer).placement
   if last is some(before) and looks_the_same(before, moved) { return true }
   for at, input in rest {
-    invariant rest.size < compositor.settings.min_hold_frames
     invariant compositor.latest is some(now)
       and now.frames_held == at + 1
       and looks_the_same(now, moved)

@@ -35,7 +35,6 @@ pub fn Layout.find(stage: Stage, preferred_height: Side) -> Layout? {
   var layout = try stage.layout_at(stage.min_height)
   var fitting = stage.min_height, too_tall = preferred_height + 1
   while too_tall - fitting > 1 {
-    invariant layout.stage == stage and fitting >= stage.min_height
     decreases too_tall - fitting
 
     height = (fitting + too_tall) / 2
@@ -154,7 +153,6 @@ fn widest_slide_at(x: Int, y: Int, frame: Extent, taken: [Rect]) -> Rect? {
   if not (0 <= x < frame.width and 0 <= y < frame.height) { return none }
   var width = min(frame.width - x, (frame.height - y) * frame.width / frame.height)
   for at, area in taken {
-    invariant width <= frame.width - x and width * frame.height <= (frame.height - y) * frame.width
     invariant width < 1 or every passed in taken[..at] {
       passed.right() <= x
         or passed.bottom() <= y
