@@ -12,3 +12,13 @@
 5. The interpreter goes where the least content is hidden, and if no corner is free, the slide shrinks so that none is.
 6. If some backing would keep the hands clear, I get one that does.
 7. The fast code gives exactly the plain version's pixels.
+
+## Other rules
+- The interpreter has one size for the whole presentation. It's the preferred height if that fits, even where that makes a shrunk slide very small. A preferred height below the minimum is ignored.
+- Settings are refused with `:no_room` if any corner would leave no room at all for a shrunk slide.
+- Shrinking the slide and restoring it are changes of position, so they wait for the hold too. Until then, the interpreter may hide content, and the placement says how much.
+- A newly best position waits one frame, so that the change from one slide to the next moves nobody.
+- A tie keeps the current corner. Otherwise the order is bottom right, bottom left, top right, top left.
+- When the slide shrinks, the interpreter changes corner only if that leaves a larger slide.
+- The backing changes at once when it stops being clear and another is, or when the position changes. If none is clear, it changes at once for one that clears over 2% more of the outline. Any other change waits until it has been bettered for `min_hold_frames` frames in a row.
+- The outline is the pixels that are at least half opaque and are beside one that isn't. An interpreter's frame with no transparency has none, and needs no backing.

@@ -15,12 +15,12 @@ import ./core/layout { Layout, Stage }
 import ./core/painter { Painter }
 import ./core/picture { Picture }
 
-pub type Offset = geometry.Offset
-
+// README.md describes these.
 pub type Backing = backing.Backing
 pub type Color = picture.Color
 pub type Corner = geometry.Corner
 pub type Extent = geometry.Extent
+pub type Offset = geometry.Offset
 pub type Rect = geometry.Rect
 pub type Side = geometry.Side
 
