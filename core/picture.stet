@@ -29,7 +29,7 @@ pub inline fn divide_by_255(n: u16) -> u16 {
   require n <= 255 * 255
   claim result == (n + 127) / 255
 
-  (n + 128 + ((n + 128) >> 8)) >> 8
+  u16((u32(n + 128) * 257) >> 16)
 }
 
 // Or-ing this into byte `k` of some pixels makes them opaque.

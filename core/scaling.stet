@@ -2,79 +2,99 @@
 // point sampling, that doesn't lose a finger or a thin line. It blends down the columns and then
 // along the rows, with weights in 256ths, and rounds to bytes after each.
 
-import ./geometry { Extent, Side }
-import ./picture { Picture, alpha_mask, divide_by_255 }
+import hint
+import ./blocks { Block, Channels, Lanes, block_bytes, block_pixels, opaque }
+import ./geometry { Extent, Offset, Side }
+import ./picture { Picture }
 
 // How a source's fourth byte is read. A signer's colors come out multiplied by their alpha, so that
 // the color of a transparent pixel, such as a green screen's, can't bleed into the hands.
 pub type Alpha = ignored | straight
 
-// A run of source pixels, along one axis, that make one new pixel. The weights add up to 256.
-type Span { first: Size, weights: List<u16> }
-
-// Four source pixels in a row, and a weight for each of their bytes.
-const window_pixels = 4
-const window_bytes = 4 * window_pixels
-type Window = [u16; window_bytes]
+// A row is resized a group of new pixels at a time. Each picks its first source pixel out of a
+// window of two blocks, and then the window moves along by one pixel for each further tap.
+const window_pixels = 2 * block_pixels
+type Pick = u32 where it < window_pixels
 
 pub type Scaler {
   from: Extent,
   pub readonly to: Extent,
-  rows: List<Span>,
-  first_columns: List<u16>,
-  windows_per_pixel: Size,
-  windows: List<Window>,
+
+  // The weights of each new row's source rows, and where they end in that list.
+  row_weights: List<u16>,
+  row_ends: List<u32>,
+  group_pixels: Int where 1 <= it <= block_pixels,
+  taps: Side,  // The most source pixels that a new one lies over, along a row.
+  window_starts: List<u16>,
+  picks: List<[Pick; block_pixels]>,
+  column_weights: List<Lanes>,  // For each tap of each group.
 }
 
 pub fn Scaler.new(from: Extent, to: Extent) -> Scaler {
-  columns = spans(from.width, to.width)
-  var windows_per_pixel: Size = 1
-  for span in columns {
-    windows_per_pixel = max(windows_per_pixel, span.weights.size.ceil_div(window_pixels))
+  var row_weights = List<u16>(), row_ends = List<u32>()
+  for y in 0..to.height {
+    each_weight(y, from.height, to.height, (_, weight) => row_weights.push(weight))
+    row_ends.push(u32(row_weights.size))
   }
 
-  var windows = List<Window>.filled(to.width * windows_per_pixel, [0; window_bytes])
-  for x, span in columns {
-    for i, weight in span.weights {
-      windows[x * windows_per_pixel + i / window_pixels].chunk(i % window_pixels, 4).fill(weight)
-    }
+  var taps: Side = 1
+  for x in 0..to.width { taps = max(taps, source_count(x, from.width, to.width)) }
+
+  group_pixels = min(block_pixels, (window_pixels - 1) * to.width / from.width + 1)
+  window_starts = List.filled_by(
+    to.width.ceil_div(group_pixels),
+    group => u16(first_source(group * group_pixels, from.width, to.width)),
+  )
+  var picks = List<[Pick; block_pixels]>.filled(window_starts.size, [0; block_pixels])
+  var column_weights = List<Lanes>.filled(window_starts.size * taps, [0; 32])
+  for x in 0..to.width {
+    (group, k) = (x / group_pixels, x % group_pixels)
+    picks[group][k] = u32(first_source(x, from.width, to.width) - window_starts[group])
+    each_weight(x, from.width, to.width, (tap, weight) => {
+      column_weights[group * taps + tap].chunk(k, 2).fill(weight)
+    })
   }
 
-  first_columns = columns.map(span => u16(span.first))
   Scaler {
     from,
     to,
-    rows: spans(from.height, to.height),
-    first_columns,
-    windows_per_pixel,
-    windows,
+    row_weights,
+    row_ends,
+    group_pixels,
+    taps,
+    window_starts,
+    picks,
+    column_weights,
   }
 }
 
-// Lengths here are in units that make a source pixel `to` long, and a new pixel `from` long.
-fn spans(from: Side, to: Side) -> List<Span> {
-  List.filled_by(to, i => {
-    start = i * from
-    first = start / to
-    var weights = List<u16>(), weight_so_far = 0
-    for source in first..(start + from).ceil_div(to) {
-      covered = min((source + 1) * to - start, from)
-      total = (256 * covered + from / 2) / from
-      weights.push(u16(total - weight_so_far))
-      weight_so_far = total
-    }
+// New pixel `i`, of a line that's resized from `from` pixels to `to`, lies over a run of sources.
+fn first_source(i: Int, from: Side, to: Side) -> Int { i * from / to }
 
-    Span { first, weights }
-  })
+fn source_count(i: Int, from: Side, to: Side) -> Int {
+  ((i + 1) * from).ceil_div(to) - first_source(i, from, to)
+}
+
+// Gives the weight of each source in that run. They add up to 256. Lengths here are in units that
+// make a source pixel `to` long, and a new pixel `from` long.
+fn each_weight(i: Int, from: Side, to: Side, visit: fn(Int, u16)) {
+  first = first_source(i, from, to)
+  var weight_so_far = 0
+  for tap in 0..source_count(i, from, to) {
+    covered = min((first + tap + 1) * to - i * from, from)
+    total = (256 * covered + from / 2) / from
+    visit(tap, u16(total - weight_so_far))
+    weight_so_far = total
+  }
 }
 
 // Working space for `draw_row`. It's longer than a source row, since a window may run off the end.
 pub fn Scaler.new_scratch(self) -> List<u8> {
-  List.filled(4 * @from.width + window_bytes * @windows_per_pixel, 0)
+  List.filled(4 * (@from.width + @taps + window_pixels), 0)
 }
 
 // Draws row `y` of the resized picture.
-pub simd fn Scaler.draw_row(
+pub fn Scaler.draw_row(
   self,
   source: Picture,
   alpha: Alpha,
@@ -84,79 +104,157 @@ pub simd fn Scaler.draw_row(
 ) {
   require source.size == @from, y < @to.height, out.size == 4 * @to.width
 
-  span = @rows[y]
+  weights = @row_weights[if y == 0 { 0 } else { @row_ends[y - 1] }..@row_ends[y]]
   stride = 4 * @from.width
-  rows = source.pixels[span.first * stride..(span.first + span.weights.size) * stride]
+  rows = source.pixels[first_source(y, @from.height, @to.height) * stride..]
   match alpha {
-    :ignored => blend_rows(rows, span.weights, :ignored, edit scratch[..stride])
-    :straight => blend_rows(rows, span.weights, :straight, edit scratch[..stride])
+    :ignored => blend_slide_rows(rows, stride, weights, edit scratch)
+    :straight => blend_signer_rows(rows, stride, weights, edit scratch)
   }
 
-  // One window is enough to shrink by up to three times, and a constant count drops a loop.
-  if @windows_per_pixel == 1 {
-    blend_columns(scratch, @first_columns, @windows, 1, edit out)
-  } else {
-    blend_columns(scratch, @first_columns, @windows, @windows_per_pixel, edit out)
+  @blend_columns(scratch, if alpha is :ignored { opaque } else { 0 }, edit out)
+}
+
+type Stride = Int where 4 <= it <= 4 * 65_535
+
+simd fn blend_slide_rows(rows: [u8], stride: Stride, weights: [u16], edit out: [u8]) {
+  match weights.size {
+    2 => blend_rows(rows, stride, weights, 2, :ignored, edit out)
+    3 => blend_rows(rows, stride, weights, 3, :ignored, edit out)
+    else => blend_rows(rows, stride, weights, weights.size, :ignored, edit out)
   }
 }
 
-inline fn blend_rows(rows: [u8], weights: [u16], alpha: Alpha, edit out: [u8]) {
-  var at: Size = 0
-  while at + 32 <= out.size {
-    blend_block<32>(rows, weights, alpha, at, edit out)
-    at += 32
-  }
-
-  while at + 4 <= out.size {
-    blend_block<4>(rows, weights, alpha, at, edit out)
-    at += 4
+simd fn blend_signer_rows(rows: [u8], stride: Stride, weights: [u16], edit out: [u8]) {
+  match weights.size {
+    2 => blend_rows(rows, stride, weights, 2, :straight, edit out)
+    3 => blend_rows(rows, stride, weights, 3, :straight, edit out)
+    4 => blend_rows(rows, stride, weights, 4, :straight, edit out)
+    else => blend_rows(rows, stride, weights, weights.size, :straight, edit out)
   }
 }
 
-// No sum wraps here or in `blend_columns`: it's at most 256 * 255, plus 128 for rounding.
-inline fn blend_block<n>(rows: [u8], weights: [u16], alpha: Alpha, at: Size, edit out: [u8]) {
-  require at + n <= out.size
-
-  var sums = [u16(128); n], start = at
-  for weight in weights {
-    block = rows[start..start + n]
-    start += out.size
-    var bytes = [u8(0); n], factors = [u8(0); n]
-    for k in 0..n { bytes[k] = block[k] }
-    if alpha is :straight {
-      for k in 0..n { factors[k] = bytes[k | 3] }
-      for k in 0..n { bytes[k] |= alpha_mask(k) }
-      for k in 0..n {
-        sums[k] = sums[k] +% divide_by_255(u16(bytes[k]) * u16(factors[k])) *% weight
-      }
-    } else {
-      for k in 0..n { sums[k] = sums[k] +% u16(bytes[k] | alpha_mask(k)) *% weight }
-    }
-  }
-
-  for k in 0..n { out[at + k] = u8(sums[k] >> 8) }
-}
-
-inline fn blend_columns(
-  row: [u8],
-  first_columns: [u16],
-  windows: [Window],
-  windows_per_pixel: Size,
+inline fn blend_rows(
+  rows: [u8],
+  stride: Stride,
+  weights: [u16],
+  count: Offset,
+  alpha: Alpha,
   edit out: [u8],
 ) {
-  require out.size == 4 * first_columns.size, windows.size == windows_per_pixel * first_columns.size
+  require weights.size == count, count * stride <= rows.size, stride + block_bytes <= out.size
 
-  for x, first in first_columns {
-    var sums = [u16(0); window_bytes]
-    for i in 0..windows_per_pixel {
-      at = 4 * Int(first) + window_bytes * i
-      bytes = row[at..at + window_bytes]
-      weights = windows[x * windows_per_pixel + i]
-      for k in 0..window_bytes { sums[k] = sums[k] +% u16(bytes[k]) *% weights[k] }
+  var at: Size = 0
+  while at + block_bytes <= stride {
+    block = mean_of(weights, count, alpha, tap => blocks.load(rows, tap * stride + at))
+    blocks.store(block, edit out, at)
+    at += block_bytes
+  }
+
+  if at < stride {
+    block =
+      mean_of(weights, weights.size, alpha, tap => blocks.load_part(rows.chunk(tap, stride)[at..]))
+    blocks.store(block, edit out, at)
+  }
+}
+
+// Most of a signer's blocks are all transparent or all opaque, and need no multiplying by alpha.
+inline fn mean_of(
+  weights: [u16],
+  count: Offset,
+  alpha: Alpha,
+  block_at: fn(Offset) -> Block,
+) -> Block {
+  require weights.size == count
+
+  var sums = no_sums
+  if alpha is :straight {
+    var in_any = [u8(0); block_bytes], in_all = [u8(255); block_bytes]
+    for tap in 0..count {
+      block = block_at(tap)
+      for k in 0..block_bytes { in_any[k] |= block[k] }
+      for k in 0..block_bytes { in_all[k] &= block[k] }
     }
 
-    var pairs = [u16(0); 8]
-    for k in 0..8 { pairs[k] = sums[k] +% sums[k + 8] }
-    for k in 0..4 { out[4 * x + k] = u8((pairs[k] +% pairs[k + 4] +% 128) >> 8) }
+    if blocks.mask_of(in_any, pixel => pixel & opaque != 0) == 0 { return [0; block_bytes] }
+    if blocks.mask_of(in_all, pixel => pixel < opaque) != 0 {
+      for tap in 0..count {
+        add(edit sums, blocks.premultiplied(block_at(tap)), [weights[tap]; 32])
+      }
+
+      return rounded(sums)
+    }
   }
+
+  for tap in 0..count {
+    add(edit sums, blocks.channels_of(block_at(tap)), [weights[tap]; 32])
+  }
+
+  rounded(sums)
+}
+
+simd fn Scaler.blend_columns(self, row: [u8], set_bits: u32, edit out: [u8]) {
+  match @taps {
+    2 => @blend_groups(row, 2, set_bits, edit out)
+    3 => @blend_groups(row, 3, set_bits, edit out)
+    4 => @blend_groups(row, 4, set_bits, edit out)
+    else => @blend_groups(row, @taps, set_bits, edit out)
+  }
+}
+
+// Each group is stored as a whole block, and the next one overwrites what was spare.
+inline fn Scaler.blend_groups(self, row: [u8], taps: Side, set_bits: u32, edit out: [u8]) {
+  (starts, all_picks, weights, step) =
+    (@window_starts[..], @picks[..], @column_weights[..], 4 * @group_pixels)
+  var at: Size = 0
+  for group, start in starts {
+    sources = row[4 * Int(start)..4 * (Int(start) + taps - 1 + window_pixels)]
+    group_weights = weights[group * taps..group * taps + taps]
+    picks = all_picks[group]
+    var sums = no_sums
+    for tap in 0..taps {
+      var window = [u32(0); window_pixels]
+      for k in 0..window_pixels { window[k] = sources.load_le32(4 * (tap + k)) }
+      add(
+        edit sums,
+        blocks.channels_of(blocks.block_of(k => window[Int(picks[k])])),
+        group_weights[tap],
+      )
+    }
+
+    pixels = blocks.pixels_of(rounded(sums))
+    block = blocks.block_of(k => pixels[k] | set_bits)
+    if at + block_bytes <= out.size {
+      blocks.store(block, edit out, at)
+    } else {
+      hint.cold_path()
+      blocks.store_part(block, edit out[at..])
+    }
+
+    at += step
+  }
+}
+
+// The sums are in 256ths, and start at a half so that they round to the nearest.
+const no_sums = Channels { red_blue: [128; 32], green_alpha: [128; 32] }
+
+// No sum wraps: the weights add up to 256, so it's at most 256 * 255, plus 128 for rounding.
+inline fn add(edit sums: Channels, channels: Channels, weights: Lanes) {
+  for k in 0..32 {
+    sums.red_blue[k] = sums.red_blue[k] +% channels.red_blue[k] *% weights[k]
+  }
+
+  for k in 0..32 {
+    sums.green_alpha[k] = sums.green_alpha[k] +% channels.green_alpha[k] *% weights[k]
+  }
+}
+
+inline fn rounded(sums: Channels) -> Block {
+  var pairs = [u16(0); 32], block = [u8(0); block_bytes]
+  for k in 0..32 {
+    pairs[k] = (sums.red_blue[k] >> 8) | (sums.green_alpha[k] & 0xff00)
+  }
+
+  for k in 0..32 { block.store_le16(2 * k, pairs[k]) }
+  block
 }

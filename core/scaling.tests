@@ -48,6 +48,14 @@ test "resized pixels are the plain version's" (seed: u32) {
   expect resized(source, :straight, to) == plain.resized(plain.premultiplied(source), to).bytes()
 }
 
+test "a cut-out that's several blocks wide is resized as in the plain version" (seed: u32) {
+  var rng = random.new(seed)
+  source =
+    samples.cut_out(edit rng, Extent { width: 1 + rng.below(150), height: 1 + rng.below(10) })
+  to = Extent { width: 1 + rng.below(100), height: 1 + rng.below(4) }
+  expect resized(source, :straight, to) == plain.resized(plain.premultiplied(source), to).bytes()
+}
+
 test "the longest and shortest sides resize to each other" {
   var rng = random.new(1)
   (from, to) = each((65_535, 1), (1, 65_535), (65_535, 3))

@@ -58,3 +58,19 @@ pub fn painted(take image: Image, area: Rect, pixel: Pixel) -> Image {
 pub const transparent = Pixel { red: 0, green: 0, blue: 0, alpha: 0 }
 
 pub fn flat(size: Extent, pixel: Pixel) -> Image { plain.image(size, (_, _) => pixel) }
+
+// Noise that's transparent, apart from some patches that are opaque, faint or of any alpha.
+pub fn cut_out(edit rng: Rng, size: Extent) -> Image {
+  var image = plain.image(size, (_, _) => Pixel { ..any_pixel(edit rng), alpha: 0 })
+  for _ in 0..rng.below(5) {
+    area = any_area(edit rng, size)
+    (least, most) = [(255, 255), (255, 255), (254, 255), (0, 1), (0, 255)][rng.below(5)]
+    for y in area.y..area.bottom() {
+      for x in area.x..area.right() {
+        image.pixels[y * size.width + x].alpha = least + rng.below(most - least + 1)
+      }
+    }
+  }
+
+  image
+}

@@ -1,0 +1,106 @@
+// A block is 16 pixels: one vector with AVX-512, and two with AVX2. Reading its bytes as wider
+// numbers costs no instructions.
+
+import masks
+import ./picture { divide_by_255 }
+
+pub const block_pixels = 16
+pub const block_bytes = 4 * block_pixels
+
+pub type Block = [u8; block_bytes]
+
+// Each pixel as one number, with red in the lowest byte and alpha in the highest.
+pub type Pixels = [u32; block_pixels]
+
+pub const opaque: u32 = 0xff00_0000
+
+// Two channels of each pixel, with room to multiply them.
+pub type Lanes = [u16; 2 * block_pixels]
+pub data Channels { red_blue: Lanes, green_alpha: Lanes }
+
+pub inline fn load(bytes: [u8], at: Size) -> Block {
+  require at + block_bytes <= bytes.size
+
+  var block = [u8(0); block_bytes]
+  for k in 0..block_bytes { block[k] = bytes[at + k] }
+  block
+}
+
+pub inline fn store(block: Block, edit bytes: [u8], at: Size) {
+  require at + block_bytes <= bytes.size
+
+  for k in 0..block_bytes { bytes[at + k] = block[k] }
+}
+
+// Returns less than a block's bytes, followed by zeros.
+pub inline fn load_part(bytes: [u8]) -> Block {
+  require bytes.size <= block_bytes
+
+  var block = [u8(0); block_bytes]
+  block[..bytes.size].copy_from(bytes)
+  block
+}
+
+// Stores as much of the block as there's room for.
+pub inline fn store_part(block: Block, edit bytes: [u8]) {
+  require bytes.size <= block_bytes
+
+  var spilled = [u8(0); block_bytes]
+  store(block, edit spilled, 0)
+  bytes.copy_from(spilled[..bytes.size])
+}
+
+pub inline fn pixels_of(block: Block) -> Pixels {
+  var pixels = [u32(0); block_pixels]
+  for k in 0..block_pixels { pixels[k] = block.load_le32(4 * k) }
+  pixels
+}
+
+pub inline fn block_of(pixel_at: fn(masks.Lane16) -> u32) -> Block {
+  var pixels = [u32(0); block_pixels], block = [u8(0); block_bytes]
+  for k in 0..block_pixels { pixels[k] = pixel_at(k) }
+  for k in 0..block_pixels { block.store_le32(4 * k, pixels[k]) }
+  block
+}
+
+// Returns a bit for each pixel that passes the test.
+pub inline fn mask_of(block: Block, test: fn(u32) -> Bool) -> u16 {
+  pixels = pixels_of(block)
+  masks.bitmask_x16(k => test(pixels[k]))
+}
+
+pub inline fn made_opaque(block: Block) -> Block {
+  pixels = pixels_of(block)
+  block_of(k => pixels[k] | opaque)
+}
+
+pub inline fn channels_of(block: Block) -> Channels {
+  var pairs = [u16(0); 32], red_blue = [u16(0); 32], green_alpha = [u16(0); 32]
+  for k in 0..32 { pairs[k] = block.load_le16(2 * k) }
+  for k in 0..32 { red_blue[k] = pairs[k] & 255 }
+  for k in 0..32 { green_alpha[k] = pairs[k] >> 8 }
+  Channels { red_blue, green_alpha }
+}
+
+// Each pixel's alpha, in both of its lanes.
+pub inline fn alphas_of(block: Block) -> Lanes {
+  var bytes = [u8(0); block_bytes], alphas = [u16(0); 32]
+  for k in 0..block_bytes { bytes[k] = block[k | 3] }
+  for k in 0..32 { alphas[k] = bytes.load_le16(2 * k) >> 8 }
+  alphas
+}
+
+// Multiplies each pixel's colors by its alpha.
+pub inline fn premultiplied(block: Block) -> Channels {
+  alphas = alphas_of(block)
+  var channels = channels_of(made_opaque(block))
+  for k in 0..32 {
+    channels.red_blue[k] = divide_by_255(channels.red_blue[k] * alphas[k])
+  }
+
+  for k in 0..32 {
+    channels.green_alpha[k] = divide_by_255(channels.green_alpha[k] * alphas[k])
+  }
+
+  channels
+}
