@@ -63,6 +63,15 @@ pub inline fn block_of(pixel_at: fn(masks.Lane16) -> u32) -> Block {
   block
 }
 
+pub inline fn filled(pixel: u32) -> Block { block_of(_ => pixel) }
+
+// A mask of a block's first pixels.
+pub inline fn first_lanes(count: Int) -> u16 {
+  require 0 <= count <= block_pixels
+
+  u16((1 << count) - 1)
+}
+
 // Returns a bit for each pixel that passes the test.
 pub inline fn mask_of(block: Block, test: fn(u32) -> Bool) -> u16 {
   pixels = pixels_of(block)

@@ -1,7 +1,7 @@
 // Finds a slide's content: the pixels that differ from its background or have just changed.
 // Two colors differ if red, green or blue is more than the tolerance apart.
 
-import masks
+import ./blocks { Block, block_bytes, block_pixels, opaque }
 import ./geometry { Rect }
 import ./picture { Color, Picture, difference }
 
@@ -38,64 +38,135 @@ pub simd fn background_of(slide: Picture, tolerance: u8) -> Color {
 }
 
 // Watches one area of the slides. It remembers only that area of the last one.
-pub type Watch { area: Rect, last_seen: List<u8> = [] }
+pub type Watch { area: Rect, rows: List<Seen>, colors: List<u8> = [] }
 
-pub fn Watch.new(area: Rect) -> Watch { Watch { area } }
+// Most rows of a slide's corners are one flat color. Only the others have their pixels in `colors`.
+type Seen = nothing | flat(u32) | varied
+
+pub fn Watch.new(area: Rect) -> Watch { Watch { area, rows: List.filled(area.height, :nothing) } }
 
 // Returns how many of the area's pixels are content. Nothing has changed on the first slide.
 pub fn Watch.count_content(edit self, slide: Picture, background: Color, tolerance: u8) -> Size {
-  if @last_seen.is_empty() {
-    for y in 0..@area.height { @last_seen.extend(slide.row_of(@area, y)) }
-  }
-
-  pixel = [background.red, background.green, background.blue, 0]
-  var backgrounds = [u8(0); block_bytes]
-  for k in 0..block_bytes { backgrounds[k] = pixel[k % 4] }
-
   var count: Size = 0
   for y in 0..@area.height {
-    count += count_in_row(
-      slide.row_of(@area, y),
-      edit @last_seen.chunk(y, 4 * @area.width),
-      backgrounds,
-      tolerance,
-    )
+    count += @count_row(slide.row_of(@area, y), y, background.pixel(), tolerance)
   }
 
   count
 }
 
-// A block is eight pixels.
-const block_bytes = 32
-type Block = [u8; block_bytes]
+simd fn Watch.count_row(edit self, row: [u8], y: Size, background: u32, tolerance: u8) -> Size {
+  require row.size == 4 * @area.width
 
-// Counts the row's content, and leaves a copy of the row in `last_seen`.
-simd fn count_in_row(row: [u8], edit last_seen: [u8], backgrounds: Block, tolerance: u8) -> Size {
-  require row.size == last_seen.size
+  color = row.load_le32(0) | opaque
+  is_flat = is_all(row, color)
+  seen = replace(edit @rows[y], if is_flat { :flat(color) } else { :varied })
+  if is_flat and seen is not :varied {
+    before = if seen is :flat(last) { last } else { color }
+    gaps = larger(
+      gaps_between(blocks.filled(color), blocks.filled(background)),
+      gaps_between(blocks.filled(color), blocks.filled(before)),
+    )
+    return if marks(gaps, tolerance) == 0 { 0 } else { @area.width }
+  }
 
-  var count: Size = 0, at: Size = 0
+  // The last row is followed by enough padding to load a whole block.
+  stride = packed_bytes * @area.width.ceil_div(block_pixels)
+  if @colors.is_empty() {
+    @colors = List.filled(stride * @area.height + block_bytes, 0)
+  }
+
+  edit colors = @colors[y * stride..(y + 1) * stride + block_bytes]
+  match seen {
+    :nothing => {
+      _ = count_and_remember(row, edit colors, background, tolerance)
+    }
+    :flat(last) => {
+      for at in 0..stride by packed_bytes { pack(blocks.filled(last), edit colors, at) }
+    }
+    :varied => {}
+  }
+
+  count_and_remember(row, edit colors, background, tolerance)
+}
+
+inline fn is_all(row: [u8], color: u32) -> Bool {
+  var at: Size = 0
   while at + block_bytes <= row.size {
-    marks =
-      masks.bitmask_x32(k => is_marked(row[at + k], last_seen[at + k], backgrounds[k], tolerance))
-    for k in 0..block_bytes { last_seen[at + k] = row[at + k] }
-    count += marked_pixels(marks)
+    if blocks.mask_of(blocks.load(row, at), pixel => pixel | opaque != color) != 0 { return false }
     at += block_bytes
   }
 
-  var marks: u32 = 0
-  for k in 0..row.size - at {
-    marks |= u32(is_marked(row[at + k], last_seen[at + k], backgrounds[k], tolerance)) << k
-    last_seen[at + k] = row[at + k]
+  others = blocks.mask_of(blocks.load_part(row[at..]), pixel => pixel | opaque != color)
+  others & blocks.first_lanes((row.size - at) / 4) == 0
+}
+
+inline fn count_and_remember(row: [u8], edit colors: [u8], background: u32, tolerance: u8) -> Size {
+  var count: Size = 0, at: Size = 0, packed_at: Size = 0
+  while at + block_bytes <= row.size {
+    found = mark_block(blocks.load(row, at), edit colors, packed_at, background, tolerance)
+    count += found.count_ones()
+    (at, packed_at) = (at + block_bytes, packed_at + packed_bytes)
   }
 
-  count + marked_pixels(marks)
+  if at == row.size { return count }
+  found = mark_block(blocks.load_part(row[at..]), edit colors, packed_at, background, tolerance)
+  count + (found & blocks.first_lanes((row.size - at) / 4)).count_ones()
 }
 
-inline fn is_marked(now: u8, before: u8, background: u8, tolerance: u8) -> Bool {
-  max(difference(now, background), difference(now, before)) > tolerance
+// Returns a bit for each pixel that's content. A block that hasn't changed isn't written again.
+inline fn mark_block(
+  now: Block,
+  edit colors: [u8],
+  at: Size,
+  background: u32,
+  tolerance: u8,
+) -> u16 {
+  require at + block_bytes <= colors.size
+
+  var gaps = gaps_between(now, blocks.filled(background))
+  changes = gaps_between(now, unpacked(colors, at))
+  if marks(changes, 0) != 0 {
+    pack(now, edit colors, at)
+    gaps = larger(gaps, changes)
+  }
+
+  marks(gaps, tolerance)
 }
 
-// Given a bit for each byte of a block, counts the pixels whose red, green or blue is marked.
-inline fn marked_pixels(marks: u32) -> Size {
-  ((marks | (marks >> 1) | (marks >> 2)) & 0x1111_1111).count_ones()
+inline fn gaps_between(a: Block, b: Block) -> Block {
+  var gaps = [u8(0); block_bytes]
+  for k in 0..block_bytes { gaps[k] = difference(a[k], b[k]) }
+  gaps
+}
+
+inline fn larger(a: Block, b: Block) -> Block {
+  var bytes = [u8(0); block_bytes]
+  for k in 0..block_bytes { bytes[k] = max(a[k], b[k]) }
+  bytes
+}
+
+// Returns a bit for each pixel whose red, green or blue is over the tolerance.
+inline fn marks(gaps: Block, tolerance: u8) -> u16 {
+  var excess = [u8(0); block_bytes]
+  for k in 0..block_bytes { excess[k] = gaps[k].saturating_sub(tolerance) }
+  blocks.mask_of(excess, pixel => pixel & ~opaque != 0)
+}
+
+// A slide's alpha is ignored, so it isn't remembered.
+const packed_bytes = 3 * block_pixels
+
+inline fn pack(block: Block, edit colors: [u8], at: Size) {
+  var packed = [u8(0); block_bytes]
+  for k in 0..block_bytes { packed[k] = block[min(k + k / 3, block_bytes - 1)] }
+  blocks.store_part(packed, edit colors[at..at + packed_bytes])
+}
+
+inline fn unpacked(colors: [u8], at: Size) -> Block {
+  require at + block_bytes <= colors.size
+
+  packed = blocks.load(colors, at)
+  var block = [u8(0); block_bytes]
+  for k in 0..block_bytes { block[k] = packed[k - k / 4] }
+  block
 }

@@ -47,3 +47,22 @@ test "the background and the counts are the plain version's" (seed: u32, toleran
       == plain.content_count(slide, slides[max(i - 1, 0)], area, expected, tolerance)
   }
 }
+
+test "the counts are the plain version's as rows become flat, change color and stop being flat" (
+  seed: u32,
+) {
+  var rng = random.new(seed)
+  size = Extent { width: 1 + rng.below(70), height: 1 + rng.below(4) }
+  area = samples.any_area(edit rng, size)
+  var watch = Watch(area), slide = samples.flat(size, gray(255)), before = slide
+  for i in 0..12 {
+    whole_rows = Rect { ..samples.any_area(edit rng, size), x: 0, width: size.width }
+    patch = if rng.chance(0.6) { whole_rows } else { samples.any_area(edit rng, size) }
+    var pixel = gray(255 - 6 * rng.below(4))
+    pixel.alpha = rng.below(256)
+    slide = samples.painted(slide, patch, pixel)
+    expect count(edit watch, slide, Color { red: 249, green: 249, blue: 249 })
+      == plain.content_count(slide, if i == 0 { slide } else { before }, area, gray(249), 10)
+    before = slide
+  }
+}
