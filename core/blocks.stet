@@ -63,6 +63,13 @@ pub inline fn block_of(pixel_at: fn(masks.Lane16) -> u32) -> Block {
   block
 }
 
+// Each lane has two channels, with the first in its low byte.
+pub inline fn block_of_pairs(pairs: Lanes) -> Block {
+  var block = [u8(0); block_bytes]
+  for k in 0..32 { block.store_le16(2 * k, pairs[k]) }
+  block
+}
+
 pub inline fn filled(pixel: u32) -> Block { block_of(_ => pixel) }
 
 // A mask of a block's first pixels.

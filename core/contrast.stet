@@ -6,17 +6,19 @@
 
 import masks
 import ./backing { Backing, Contrast, backing_count }
+import ./blocks { Block, block_bytes, block_pixels }
 import ./geometry { Rect }
 import ./picture { Picture, difference }
 
 // A pixel with at least this much alpha is part of the interpreter.
 const solid: u8 = 128
 
-// The brightness of each pixel on the outline, and of the pixel behind it.
-type Outline { fronts: List<u8> = [], backs: List<u8> = [] }
+// Each pixel on the outline, and the pixel behind it.
+pub type Outline { fronts: List<u8> = [], backs: List<u8> = [] }
 
-// Measures a premultiplied signer that's about to be drawn over `area` of the canvas. A pixel is
-// unclear if its brightness is less than `min_contrast` from what would be behind it.
+pub fn Outline.new() -> Outline { Outline {} }
+
+// Measures a premultiplied signer that's about to be drawn over `area` of the canvas.
 pub fn measure(signer: Picture, canvas: Picture, area: Rect, min_contrast: u8) -> Contrast {
   require signer.size.width == area.width, signer.size.height == area.height
 
@@ -29,78 +31,84 @@ pub fn measure(signer: Picture, canvas: Picture, area: Rect, min_contrast: u8) -
     outline.add_row(above, signer.row_of(whole, y), below, canvas.row_of(area, y))
   }
 
-  var unclear: [Size; backing_count] = [0; backing_count]
-  for backing in Backing.all {
-    unclear[Int(backing)] = count_unclear(outline.fronts, outline.backs, backing, min_contrast)
-  }
-
-  Contrast { outline: outline.fronts.size, unclear }
+  outline.contrast(min_contrast)
 }
 
-simd fn Outline.add_row(edit self, above: [u8], row: [u8], below: [u8], behind: [u8]) {
-  require row.size >= 4, above.size == row.size, below.size == row.size
+// Adds the outline in one row of a premultiplied signer.
+pub simd fn Outline.add_row(edit self, above: [u8], row: [u8], below: [u8], behind: [u8]) {
+  require above.size == row.size, below.size == row.size, behind.size == row.size
 
-  // Blocks of eight pixels cover the middle, where each pixel has a neighbor on both sides.
-  var at: Size = 4
-  while at + 36 <= row.size {
-    var found = 0x8888_8888 & masks.bitmask_x32(k => {
-      is_on_outline(row[at + k], above[at + k], below[at + k], row[at + k - 4], row[at + k + 4])
-    })
-
-    while found != 0 {
-      @add_pixel(row, behind, at + found.trailing_zeros() - 3)
-      found &= found - 1
+  var at: Size = 0
+  while at + block_bytes <= row.size {
+    here = solids(blocks.load(row, at))
+    if here != 0 {
+      enclosed = solids(blocks.load(above, at)) & solids(blocks.load(below, at))
+      @add_pixels(here & ~(enclosed & between_solids(here, row, at)), row, behind, at)
     }
 
-    at += 32
+    at += block_bytes
   }
 
-  @add_if_on_outline(above, row, below, behind, 0)
-  for start in at..row.size by 4 { @add_if_on_outline(above, row, below, behind, start) }
+  if at == row.size { return }
+  here = solids(blocks.load_part(row[at..]))
+  enclosed = solids(blocks.load_part(above[at..])) & solids(blocks.load_part(below[at..]))
+  outside = ~blocks.first_lanes((row.size - at) / 4)
+  @add_pixels(here & ~(enclosed & between_solids(here | outside, row, at)), row, behind, at)
 }
 
-fn Outline.add_if_on_outline(
-  edit self,
-  above: [u8],
-  row: [u8],
-  below: [u8],
-  behind: [u8],
-  start: Size,
-) {
-  at = start + 3
-  if is_on_outline(
-    row[at],
-    above[at],
-    below[at],
-    row[max(at - 4, 3)],
-    row[min(at + 4, row.size - 1)],
-  ) {
-    @add_pixel(row, behind, start)
+inline fn solids(block: Block) -> u16 { blocks.mask_of(block, pixel => pixel >= u32(solid) << 24) }
+
+// Given a block's solid pixels, returns those that have no gap to the left or to the right.
+inline fn between_solids(here: u16, row: [u8], at: Size) -> u16 {
+  is_left_solid = at == 0 or row[at - 1] >= solid
+  is_right_solid = at + block_bytes + 3 >= row.size or row[at + block_bytes + 3] >= solid
+  (((here & 0x7fff) << 1) | u16(is_left_solid)) & ((here >> 1) | (u16(is_right_solid) << 15))
+}
+
+inline fn Outline.add_pixels(edit self, lanes: u16, row: [u8], behind: [u8], at: Size) {
+  var left = u64(lanes)
+  while left != 0 {
+    start = at + 4 * masks.first_set_bit(left)
+    @fronts.put_le32(row.load_le32(start))
+    @backs.put_le32(behind.load_le32(start))
+    left = masks.clear_first_set_bit(left)
   }
 }
 
-inline fn is_on_outline(alpha: u8, above: u8, below: u8, left: u8, right: u8) -> Bool {
-  (alpha >= solid) & (min(min(above, below), min(left, right)) < solid)
+// A pixel is unclear if its brightness is less than `min_contrast` from what would be behind it.
+pub simd fn Outline.contrast(self, min_contrast: u8) -> Contrast {
+  var unclear: [Size; backing_count] = [0; backing_count]
+  for at in 0..@fronts.size by block_bytes {
+    end = min(at + block_bytes, @fronts.size)
+    front_pixels = blocks.pixels_of(blocks.load_part(@fronts[at..end]))
+    back_pixels = blocks.pixels_of(blocks.load_part(@backs[at..end]))
+    var fronts = [u8(0); block_pixels], backs = [u8(0); block_pixels]
+    for k in 0..block_pixels { fronts[k] = own_brightness(front_pixels[k]) }
+    for k in 0..block_pixels { backs[k] = u8(brightness(back_pixels[k])) }
+    for backing in Backing.all {
+      found = masks.bitmask_x16(k => difference(fronts[k], backing.over(backs[k])) < min_contrast)
+      unclear[Int(backing)] += (found & blocks.first_lanes((end - at) / 4)).count_ones()
+    }
+  }
+
+  Contrast { outline: @fronts.size / 4, unclear }
 }
 
-fn Outline.add_pixel(edit self, row: [u8], behind: [u8], start: Size) {
-  // Dividing by alpha gives the brightness of the hand itself, and not of its faded edge.
-  @fronts.push(u8(brightness(row, start) * 255 / row[start + 3]))
-  @backs.push(u8(brightness(behind, start)))
+// Dividing by alpha gives the brightness of the hand itself, and not of its faded edge. Vectors
+// can't divide, so this finds the quotient a bit at a time. It has only eight, since a
+// premultiplied color is at most its alpha.
+inline fn own_brightness(pixel: u32) -> u8 {
+  (dividend, alpha) = (u16(brightness(pixel) * 255), u16(pixel >> 24))
+  var quotient: u8 = 0
+  for bit in reverse 0..8 {
+    guess = quotient | (u8(1) << bit)
+    quotient = if u16(guess) * alpha <= dividend { guess } else { quotient }
+  }
+
+  quotient
 }
 
 // Luma, by the weights of Rec. 709 in 256ths.
-fn brightness(row: [u8], start: Size) -> Int {
-  (54 * Int(row[start]) + 183 * Int(row[start + 1]) + 19 * Int(row[start + 2]) + 128) >> 8
-}
-
-simd fn count_unclear(fronts: [u8], backs: [u8], backing: Backing, min_contrast: u8) -> Size {
-  require fronts.size == backs.size
-
-  var count: Size = 0
-  for i, front in fronts {
-    count += Int(difference(front, backing.over(backs[i])) < min_contrast)
-  }
-
-  count
+inline fn brightness(pixel: u32) -> u32 {
+  (54 * (pixel & 255) + 183 * ((pixel >> 8) & 255) + 19 * ((pixel >> 16) & 255) + 128) >> 8
 }

@@ -31,8 +31,10 @@ test "the counts are the plain version's" (seed: u32, min_contrast: u8) {
   var rng = random.new(seed)
   canvas = samples.noise(edit rng, samples.any_size(edit rng, 50))
   area = samples.any_area(edit rng, canvas.size)
-  signer =
-    plain.premultiplied(samples.noise(edit rng, Extent { width: area.width, height: area.height }))
+  shown = Extent { width: area.width, height: area.height }
+  signer = plain.premultiplied(
+    if seed % 2 == 0 { samples.noise(edit rng, shown) } else { samples.cut_out(edit rng, shown) }
+  )
   contrast = measured(signer, canvas, area, min_contrast)
   for backing in Backing.all {
     expected = plain.outline_contrasts(signer, canvas, area, Panel {
@@ -42,5 +44,13 @@ test "the counts are the plain version's" (seed: u32, min_contrast: u8) {
 
     expect contrast.outline == expected.size
     expect contrast.unclear_with(backing) == expected.count(gap => gap < min_contrast)
+  }
+}
+
+test "an edge's own brightness is its brightness divided by its alpha" {
+  for alpha in 128..=255 {
+    for level in 0..=alpha {
+      expect own_brightness(u32(level * 0x01_0101 + (alpha << 24))) == level * 255 / alpha
+    }
   }
 }

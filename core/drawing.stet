@@ -1,8 +1,9 @@
 // Draws the final picture. Each step works on bands of rows, which the cores share.
 
 import ./backing { Backing }
+import ./blocks { Block, block_bytes }
 import ./geometry { Extent, Rect }
-import ./picture { Color, Picture, alpha_mask, divide_by_255 }
+import ./picture { Color, Picture, divide_by_255 }
 import ./scaling { Scaler }
 
 const band_rows = 32
@@ -98,34 +99,41 @@ pub fn draw_signer(signer: Picture, backing: Backing, place: Rect, frame: Extent
 simd fn copy_opaque(pixels: [u8], edit out: [u8]) {
   require pixels.size == out.size
 
-  for x in 0..pixels.size / 4 { out.store_le32(4 * x, pixels.load_le32(4 * x) | 0xff00_0000) }
+  var at: Size = 0
+  while at + block_bytes <= out.size {
+    blocks.store(blocks.made_opaque(blocks.load(pixels, at)), edit out, at)
+    at += block_bytes
+  }
+
+  blocks.store_part(blocks.made_opaque(blocks.load_part(pixels[at..])), edit out[at..])
 }
 
 simd fn blend(signer: [u8], backing: Backing, edit out: [u8]) {
   require signer.size == out.size
 
   var at: Size = 0
-  while at + 32 <= out.size {
-    blend_block<32>(signer, backing, at, edit out)
-    at += 32
+  while at + block_bytes <= out.size {
+    blocks.store(blended(blocks.load(signer, at), backing, blocks.load(out, at)), edit out, at)
+    at += block_bytes
   }
 
-  while at + 4 <= out.size {
-    blend_block<4>(signer, backing, at, edit out)
-    at += 4
-  }
+  if at == out.size { return }
+  last = blended(blocks.load_part(signer[at..]), backing, blocks.load_part(out[at..]))
+  blocks.store_part(last, edit out[at..])
 }
 
 // The sum can't wrap: a premultiplied color is at most its alpha, and the rest at most 255 - alpha.
-inline fn blend_block<n>(signer: [u8], backing: Backing, at: Size, edit out: [u8]) {
-  require at + n <= out.size, signer.size == out.size
-
-  var front = [u8(0); n], gaps = [u8(0); n], back = [u8(0); n]
-  for k in 0..n { front[k] = signer[at + k] }
-  for k in 0..n { gaps[k] = 255 - front[k | 3] }
-  for k in 0..n {
-    back[k] = u8(divide_by_255(u16(backing.over(out[at + k])) * u16(gaps[k])))
+inline fn blended(front: Block, backing: Backing, back: Block) -> Block {
+  alphas = blocks.alphas_of(front)
+  channels = blocks.channels_of(back)
+  var pairs = [u16(0); 32]
+  for k in 0..32 {
+    red_blue = divide_by_255(u16(backing.over(u8(channels.red_blue[k]))) * (255 - alphas[k]))
+    green_alpha = divide_by_255(u16(backing.over(u8(channels.green_alpha[k]))) * (255 - alphas[k]))
+    pairs[k] = red_blue | (green_alpha << 8)
   }
 
-  for k in 0..n { out[at + k] = (front[k] +% back[k]) | alpha_mask(k) }
+  var block = blocks.block_of_pairs(pairs)
+  for k in 0..block_bytes { block[k] = block[k] +% front[k] }
+  blocks.made_opaque(block)
 }

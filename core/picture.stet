@@ -34,8 +34,3 @@ pub inline fn divide_by_255(n: u16) -> u16 {
 
   u16((u32(n + 128) * 257) >> 16)
 }
-
-// Or-ing this into byte `k` of some pixels makes them opaque.
-pub inline fn alpha_mask(k: Int) -> u8 {
-  if k % 4 == 3 { 255 } else { 0 }
-}

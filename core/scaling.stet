@@ -250,11 +250,10 @@ inline fn add(edit sums: Channels, channels: Channels, weights: Lanes) {
 }
 
 inline fn rounded(sums: Channels) -> Block {
-  var pairs = [u16(0); 32], block = [u8(0); block_bytes]
+  var pairs = [u16(0); 32]
   for k in 0..32 {
     pairs[k] = (sums.red_blue[k] >> 8) | (sums.green_alpha[k] & 0xff00)
   }
 
-  for k in 0..32 { block.store_le16(2 * k, pairs[k]) }
-  block
+  blocks.block_of_pairs(pairs)
 }
