@@ -8,11 +8,10 @@
 pub module
 
 import ./core/backing
-import ./core/content { Watch }
 import ./core/director { Director, Survey }
 import ./core/geometry
 import ./core/layout { Layout, Stage }
-import ./core/painter { Painter }
+import ./core/painter { Painter, Sources }
 import ./core/picture { Picture }
 
 // README.md describes these.
@@ -103,7 +102,6 @@ pub type Compositor {
   pub readonly settings: Settings,
   layout: Layout,
   director: Director,
-  watches: List<Watch>,  // One for each corner.
   painter: Painter,
 
   // The last frame's placement.
@@ -135,8 +133,10 @@ pub fn Compositor.new(take settings: Settings) -> Compositor fails SettingsError
     else fail :no_room
   Compositor {
     director: Director(settings.min_hold_frames),
-    watches: Corner.all.map(corner => Watch(found.spot(corner).signer)),
-    painter: Painter(found, settings.surround, settings.min_contrast, settings.min_hold_frames),
+    painter: Painter(
+      found, settings.surround, settings.color_tolerance, settings.min_contrast,
+      settings.min_hold_frames,
+    ),
     layout: found,
     settings,
   }
@@ -177,11 +177,14 @@ pub fn Compositor.compose_into(edit self, slide: [u8], signer: [u8], edit out: [
   check_size(:signer, signer, @settings.signer_size)
   check_size(:output, out, @settings.slide_size)
 
-  slide_picture = Picture { pixels: slide, size: @settings.slide_size }
-  survey = @survey(slide_picture)
+  sources = Sources {
+    slide: Picture { pixels: slide, size: @settings.slide_size },
+    signer: Picture { pixels: signer, size: @settings.signer_size },
+  }
+
+  survey = @survey(@painter.draft(@layout, sources, edit out))
   position = @director.advance(survey)
-  signer_picture = Picture { pixels: signer, size: @settings.signer_size }
-  chosen_backing = @painter.paint(@layout, position, slide_picture, signer_picture, edit out)
+  chosen_backing = @painter.finish(@layout, position, sources, edit out)
 
   spot = @layout.spot(position.corner)
   placement = Placement {
@@ -205,14 +208,9 @@ fn check_size(kind: FrameKind, pixels: [u8], size: Extent) fails WrongSize {
   }
 }
 
-fn Compositor.survey(edit self, slide: Picture) -> Survey {
-  tolerance = @settings.color_tolerance
-  background = content.background_of(slide, tolerance)
-  var hidden: [Size; 4] = [0; 4], shrunk_widths: [Size; 4] = [0; 4]
-  for at, corner in Corner.all {
-    hidden[at] = @watches[at].count_content(slide, background, tolerance)
-    shrunk_widths[at] = @layout.spot(corner).shrunk_slide.width
-  }
+fn Compositor.survey(self, hidden: [Size; 4]) -> Survey {
+  var shrunk_widths: [Size; 4] = [0; 4]
+  for at, corner in Corner.all { shrunk_widths[at] = @layout.spot(corner).shrunk_slide.width }
 
   shown = @layout.shown_size()
   Survey {

@@ -25,6 +25,14 @@ pub inline fn Backing.over(self, slide: u8) -> u8 {
 // How many pixels the interpreter's outline has, and how many each backing would leave unclear.
 pub data Contrast { outline: Size, unclear: [Size; backing_count] }
 
+pub const no_outline = Contrast { outline: 0, unclear: [0; backing_count] }
+
+// Adds the counts for another part of the outline.
+pub fn Contrast.add(edit self, part: Contrast) {
+  @outline += part.outline
+  for at in 0..backing_count { @unclear[at] += part.unclear[at] }
+}
+
 pub fn Contrast.unclear_with(self, backing: Backing) -> Size { @unclear[Int(backing)] }
 
 // A fiftieth of the outline may be unclear, since some stray hair or fringe matches any backing.

@@ -45,14 +45,17 @@ type Seen = nothing | flat(u32) | varied
 
 pub fn Watch.new(area: Rect) -> Watch { Watch { area, rows: List.filled(area.height, :nothing) } }
 
-// Returns how many of the area's pixels are content. Nothing has changed on the first slide.
-pub fn Watch.count_content(edit self, slide: Picture, background: Color, tolerance: u8) -> Size {
-  var count: Size = 0
-  for y in 0..@area.height {
-    count += @count_row(slide.row_of(@area, y), y, background.pixel(), tolerance)
-  }
-
-  count
+// Returns how many of the area's pixels are content, in row `y` of the slide. Nothing has changed
+// on the first slide.
+pub inline fn Watch.count_content(
+  edit self,
+  slide: Picture,
+  y: Size,
+  background: Color,
+  tolerance: u8,
+) -> Size {
+  if not (@area.y <= y < @area.bottom()) { return 0 }
+  @count_row(slide.row_of(@area, y - @area.y), y - @area.y, background.pixel(), tolerance)
 }
 
 simd fn Watch.count_row(edit self, row: [u8], y: Size, background: u32, tolerance: u8) -> Size {

@@ -3,8 +3,19 @@ import ./geometry { Extent }
 import ../tests/plain { Image }
 import ../tests/samples { gray }
 
-fn count(edit watch: Watch, slide: Image, background: Color) -> Int {
-  watch.count_content(Picture { pixels: slide.bytes(), size: slide.size }, background, 10)
+fn count(edit watch: Watch, slide: Image, background: Color, tolerance: u8 = 10) -> Int {
+  bytes = slide.bytes()
+  var total = 0
+  for y in 0..slide.size.height {
+    total += watch.count_content(
+      Picture { pixels: bytes, size: slide.size },
+      y,
+      background,
+      tolerance,
+    )
+  }
+
+  total
 }
 
 test "content is what differs from the background, or has just changed" {
@@ -43,7 +54,7 @@ test "the background and the counts are the plain version's" (seed: u32, toleran
     expected = plain.background(slide, tolerance)
     expect found
       == Color { red: u8(expected.red), green: u8(expected.green), blue: u8(expected.blue) }
-    expect watch.count_content(Picture { pixels: bytes, size }, found, tolerance)
+    expect count(edit watch, slide, found, tolerance)
       == plain.content_count(slide, slides[max(i - 1, 0)], area, expected, tolerance)
   }
 }

@@ -7,8 +7,7 @@
 import masks
 import ./backing { Backing, Contrast, backing_count }
 import ./blocks { Block, block_bytes, block_pixels }
-import ./geometry { Rect }
-import ./picture { Picture, difference }
+import ./picture { difference }
 
 // A pixel with at least this much alpha is part of the interpreter.
 const solid: u8 = 128
@@ -17,22 +16,6 @@ const solid: u8 = 128
 pub type Outline { fronts: List<u8> = [], backs: List<u8> = [] }
 
 pub fn Outline.new() -> Outline { Outline {} }
-
-// Measures a premultiplied signer that's about to be drawn over `area` of the canvas.
-pub fn measure(signer: Picture, canvas: Picture, area: Rect, min_contrast: u8) -> Contrast {
-  require signer.size.width == area.width, signer.size.height == area.height
-
-  // A neighbor that's outside the picture doesn't make an outline, so the pixel stands in for it.
-  whole = Rect { ..area, x: 0, y: 0 }
-  var outline = Outline {}
-  for y in 0..area.height {
-    above = signer.row_of(whole, max(y - 1, 0))
-    below = signer.row_of(whole, min(y + 1, area.height - 1))
-    outline.add_row(above, signer.row_of(whole, y), below, canvas.row_of(area, y))
-  }
-
-  outline.contrast(min_contrast)
-}
 
 // Adds the outline in one row of a premultiplied signer.
 pub simd fn Outline.add_row(edit self, above: [u8], row: [u8], below: [u8], behind: [u8]) {

@@ -1,15 +1,22 @@
 import random
-import ./geometry { Extent }
+import ./geometry { Extent, Rect }
+import ./picture { Picture }
 import ../tests/plain { Image, Panel }
 import ../tests/samples { flat, gray, painted, transparent }
 
 fn measured(signer: Image, canvas: Image, area: Rect, min_contrast: u8) -> Contrast {
-  measure(
-    Picture { pixels: signer.bytes(), size: signer.size },
-    Picture { pixels: canvas.bytes(), size: canvas.size },
-    area,
-    min_contrast,
-  )
+  (front, back, stride) = (signer.bytes(), canvas.bytes(), 4 * area.width)
+  var outline = Outline()
+  for y in 0..area.height {
+    outline.add_row(
+      front.chunk(max(y - 1, 0), stride),
+      front.chunk(y, stride),
+      front.chunk(min(y + 1, area.height - 1), stride),
+      Picture { pixels: back, size: canvas.size }.row_of(area, y),
+    )
+  }
+
+  outline.contrast(min_contrast)
 }
 
 const size = Extent { width: 20, height: 8 }

@@ -1,99 +1,118 @@
-// Draws the final picture. Each step works on bands of rows, which the cores share.
+// Draws the final picture, a row at a time, so that each step finds the last one's work in the
+// cache.
 
 import ./backing { Backing }
 import ./blocks { Block, block_bytes }
-import ./geometry { Extent, Rect }
+import ./contrast { Outline }
+import ./geometry { Rect }
 import ./picture { Color, Picture, divide_by_255 }
 import ./scaling { Scaler }
 
-const band_rows = 32
+// The slide as it's shown, at its full size or shrunk.
+pub data Backdrop { slide: Picture, shrinking: Shrinking? }
 
-pub fn draw_slide(slide: Picture, edit out: [u8]) {
-  require out.size == slide.pixels.size
+// The slide goes in `place`, with the surround's color around it. Caption areas keep the pixels of
+// the full-size slide.
+pub data Shrinking { scaler: read Scaler, place: Rect, surround: Color, captions: [Rect] }
 
-  out.parallel_chunks(band_rows * 4 * slide.size.width, (start, edit band) => {
-    copy_opaque(slide.pixels[start..start + band.size], edit band)
-  })
+// The interpreter and the backing, which go over the backdrop in `place`.
+pub data Overlay { signer: Picture, scaler: read Scaler, place: Rect, backing: Backing }
+
+// Draws whole rows of the frame into `out`, starting at row `top`, and calls `after_row` with the
+// number of each. Returns the part of the interpreter's outline that's in them.
+pub inline fn draw_rows(
+  backdrop: Backdrop,
+  overlay: Overlay,
+  top: Size,
+  edit out: [u8],
+  after_row: fn(Size),
+) -> Outline {
+  stride = 4 * backdrop.slide.size.width
+  var scratch = List<u8>(), resized = ResizedRows {}, outline = Outline()
+  for i in 0..out.size / stride {
+    edit row = out.chunk(i, stride)
+    backdrop.draw_row(top + i, edit scratch, edit row)
+    after_row(top + i)
+    overlay.draw_row(top + i, edit resized, edit scratch, edit outline, edit row)
+  }
+
+  outline
 }
 
-// Draws the slide into `place`, with the surround's color around it. Caption areas keep the pixels
-// of the full-size slide.
-pub fn draw_shrunk_slide(
-  slide: Picture,
-  scaler: Scaler,
-  place: Rect,
-  surround: Color,
-  captions: [Rect],
+fn Backdrop.draw_row(self, y: Size, edit scratch: List<u8>, edit out: [u8]) {
+  source = @slide.pixels.chunk(y, out.size)
+  shrinking = @shrinking else return copy_opaque(source, edit out)
+  place = shrinking.place
+  surround = shrinking.surround.pixel()
+  if place.y <= y < place.bottom() {
+    fill(surround, edit out[..4 * place.x])
+    shrinking.scaler.draw_row(
+      @slide,
+      :ignored,
+      y - place.y,
+      edit scratch,
+      edit out[4 * place.x..4 * place.right()],
+    )
+    fill(surround, edit out[4 * place.right()..])
+  } else {
+    fill(surround, edit out)
+  }
+
+  for area in shrinking.captions {
+    if area.y <= y < area.bottom() {
+      copy_opaque(source[4 * area.x..4 * area.right()], edit out[4 * area.x..4 * area.right()])
+    }
+  }
+}
+
+// The last three rows of the signer that were resized, since a row's outline depends on the rows
+// above and below it. Row `y` is chunk `y % 3`, and `next` is the first that's still to do.
+type ResizedRows { pixels: List<u8> = [], next: Size = 0 }
+
+fn Overlay.draw_row(
+  self,
+  frame_y: Size,
+  edit resized: ResizedRows,
+  edit scratch: List<u8>,
+  edit outline: Outline,
   edit out: [u8],
 ) {
-  require out.size == slide.pixels.size
+  y = frame_y - @place.y
+  if not (0 <= y < @place.height) { return }
 
-  stride = 4 * slide.size.width
-  pixel = [surround.red, surround.green, surround.blue, 255]
-  blank_row = List.filled_by(stride, k => pixel[k % 4])
-  out.parallel_chunks(band_rows * stride, (start, edit band) => {
-    var scratch = scaler.new_scratch()
-    for i in 0..band.size / stride {
-      y = start / stride + i
-      edit row = band.chunk(i, stride)
-      row.copy_from(blank_row)
-      if place.y <= y < place.bottom() {
-        scaler.draw_row(
-          slide,
-          :ignored,
-          y - place.y,
-          edit scratch,
-          edit row[4 * place.x..4 * place.right()],
-        )
-      }
+  // A neighbor that's outside the picture doesn't make an outline, so the row stands in for it.
+  (above, below, stride) = (max(y - 1, 0), min(y + 1, @place.height - 1), 4 * @place.width)
+  resized.pixels.grow_to(3 * stride, 0)
+  for missing in max(above, resized.next)..=below {
+    @scaler.draw_row(
+      @signer,
+      :straight,
+      missing,
+      edit scratch,
+      edit resized.pixels.chunk(missing % 3, stride),
+    )
+  }
 
-      for area in captions {
-        if area.y <= y < area.bottom() {
-          copy_opaque(slide.row_of(area, y - area.y), edit row[4 * area.x..4 * area.right()])
-        }
-      }
-    }
-  })
-}
-
-// Resizes the signer, and multiplies its colors by its alpha.
-pub fn resize_signer(signer: Picture, scaler: Scaler, edit out: [u8]) {
-  require out.size == scaler.to.byte_count()
-
-  stride = 4 * scaler.to.width
-  out.parallel_chunks(band_rows * stride, (start, edit band) => {
-    var scratch = scaler.new_scratch()
-    for i in 0..band.size / stride {
-      scaler.draw_row(
-        signer,
-        :straight,
-        start / stride + i,
-        edit scratch,
-        edit band.chunk(i, stride),
-      )
-    }
-  })
-}
-
-// Draws the backing and then a premultiplied signer, over `place` in an opaque frame.
-pub fn draw_signer(signer: Picture, backing: Backing, place: Rect, frame: Extent, edit out: [u8]) {
-  require signer.size.width == place.width, signer.size.height == place.height
-
-  stride = 4 * frame.width
-  whole = Rect { ..place, x: 0, y: 0 }
-  out[place.y * stride..place.bottom() * stride].parallel_chunks(
-    band_rows * stride,
-    (start, edit band) => {
-      for i in 0..band.size / stride {
-        edit row = band.chunk(i, stride)
-        blend(
-          signer.row_of(whole, start / stride + i),
-          backing,
-          edit row[4 * place.x..4 * place.right()],
-        )
-      }
-    },
+  resized.next = below + 1
+  row = resized.pixels.chunk(y % 3, stride)
+  edit behind = out[4 * @place.x..4 * @place.right()]
+  outline.add_row(
+    resized.pixels.chunk(above % 3, stride),
+    row,
+    resized.pixels.chunk(below % 3, stride),
+    behind,
   )
+  blend(row, @backing, edit behind)
+}
+
+simd fn fill(pixel: u32, edit out: [u8]) {
+  var at: Size = 0
+  while at + block_bytes <= out.size {
+    blocks.store(blocks.filled(pixel), edit out, at)
+    at += block_bytes
+  }
+
+  blocks.store_part(blocks.filled(pixel), edit out[at..])
 }
 
 simd fn copy_opaque(pixels: [u8], edit out: [u8]) {

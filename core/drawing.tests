@@ -1,22 +1,38 @@
 import random
+import ./backing { Contrast, no_outline }
+import ./geometry { Extent }
 import ../tests/plain { Image, Panel, Pixel }
 import ../tests/samples { flat, gray, transparent }
 
-// Tall enough for several bands.
-const longest_side = 2 * band_rows + 8
+const longest_side = 72
 
-fn with_signer(canvas: Image, signer: Image, place: Rect, backing: Backing) -> List<u8> {
-  size = Extent { width: place.width, height: place.height }
-  var shown = List.filled(4 * size.width * size.height, u8(7))
-  var out = List.filled(4 * canvas.pixels.size, u8(7))
-  resize_signer(
-    Picture { pixels: signer.bytes(), size: signer.size },
-    Scaler(signer.size, size),
-    edit shown,
+// Draws the frame in bands of 32 rows, and returns it with the counts for the whole outline.
+fn drawn(backdrop: Backdrop, signer: Image, place: Rect, backing: Backing) -> (List<u8>, Contrast) {
+  (bytes, scaler) = (signer.bytes(), Scaler(signer.size, place.size()))
+  overlay = Overlay { signer: Picture { pixels: bytes, size: signer.size }, scaler, place, backing }
+  size = backdrop.slide.size
+  var out = List.filled(size.byte_count(), u8(7)), contrast = no_outline
+  for band in 0..size.height.ceil_div(32) {
+    edit rows = out.chunk_up_to(band, 32 * 4 * size.width)
+    contrast.add(draw_rows(backdrop, overlay, 32 * band, edit rows, _ => {}).contrast(48))
+  }
+
+  (out, contrast)
+}
+
+fn with_signer(
+  canvas: Image,
+  signer: Image,
+  place: Rect,
+  backing: Backing,
+) -> (List<u8>, Contrast) {
+  bytes = canvas.bytes()
+  drawn(
+    Backdrop { slide: Picture { pixels: bytes, size: canvas.size }, shrinking: none },
+    signer,
+    place,
+    backing,
   )
-  draw_slide(Picture { pixels: canvas.bytes(), size: canvas.size }, edit out)
-  draw_signer(Picture { pixels: shown, size }, backing, place, canvas.size, edit out)
-  out
 }
 
 test "the backing shows where the signer doesn't, and only in the signer's place" {
@@ -26,11 +42,11 @@ test "the backing shows where the signer doesn't, and only in the signer's place
   }
 
   slide = flat(Extent { width: 4, height: 1 }, gray(200))
-  expect with_signer(slide, signer, Rect { x: 1, y: 0, width: 3, height: 1 }, :dark_50)
+  expect with_signer(slide, signer, Rect { x: 1, y: 0, width: 3, height: 1 }, :dark_50).0
     == Image { ..slide, pixels: [gray(200), gray(20), gray(60), gray(100)] }.bytes()
 }
 
-test "a blended signer is the plain version's" (seed: u32, backing: Backing) {
+test "a blended signer and its outline are the plain version's" (seed: u32, backing: Backing) {
   var rng = random.new(seed)
   slide = samples.noise(edit rng, samples.any_size(edit rng, longest_side))
   signer = samples.noise(edit rng, samples.any_size(edit rng, 30))
@@ -38,8 +54,12 @@ test "a blended signer is the plain version's" (seed: u32, backing: Backing) {
   shown =
     plain.resized(plain.premultiplied(signer), Extent { width: place.width, height: place.height })
   panel = Panel { level: backing.level, strength: backing.strength }
-  expect with_signer(slide, signer, place, backing)
-    == plain.with_signer(slide, shown, place, panel).bytes()
+  (pixels, contrast) = with_signer(slide, signer, place, backing)
+  expect pixels == plain.with_signer(slide, shown, place, panel).bytes()
+
+  gaps = plain.outline_contrasts(shown, slide, place, panel)
+  expect contrast.outline == gaps.size
+  expect contrast.unclear_with(backing) == gaps.count(gap => gap < 48)
 }
 
 test "a shrunk slide is the plain version's" (seed: u32, surround: Color) {
@@ -48,15 +68,14 @@ test "a shrunk slide is the plain version's" (seed: u32, surround: Color) {
   place = samples.any_area(edit rng, slide.size)
   captions = List.filled_by(rng.below(3), _ => samples.any_area(edit rng, slide.size))
   scaler = Scaler(slide.size, Extent { width: place.width, height: place.height })
-  var out = List.filled(4 * slide.pixels.size, u8(7))
-  draw_shrunk_slide(
-    Picture { pixels: slide.bytes(), size: slide.size },
-    scaler,
-    place,
-    surround,
-    captions,
-    edit out,
-  )
+  bytes = slide.bytes()
+  backdrop = Backdrop {
+    slide: Picture { pixels: bytes, size: slide.size },
+    shrinking: Shrinking { scaler, place, surround, captions },
+  }
+
+  dot = Rect { x: 0, y: 0, width: 1, height: 1 }
+  (out, _) = drawn(backdrop, flat(dot.size(), transparent), dot, :off)
   pixel = Pixel { red: surround.red, green: surround.green, blue: surround.blue, alpha: 255 }
   expect out == plain.with_slide_shrunk(slide, place, pixel, captions).bytes()
 }

@@ -1,73 +1,153 @@
 // Turns a position into a finished frame.
+//
+// Most of a frame's time goes on fetching its pixels from memory, so they're only visited once. The
+// position and the backing can't be chosen until the whole frame has been measured, but they seldom
+// change. So a frame is drawn with the last one's as it's measured, and again if they did change.
 
-import ./backing { Backing, Dimmer }
-import ./contrast
+import parallel
+import ./backing { Backing, Contrast, Dimmer, no_outline }
+import ./content { Watch }
 import ./director { Position }
-import ./drawing
-import ./geometry { Corner }
+import ./drawing { Backdrop, Overlay, Shrinking }
+import ./geometry { Corner, Rect }
 import ./layout { Layout }
 import ./picture { Color, Picture }
 import ./scaling { Scaler }
 
+// The cores share out bands of this many rows.
+const band_rows = 32
+
+type Band {
+  watches: List<(Corner, Watch)>,  // For the part of each corner that's in the band.
+  hidden: [Size; 4] = [0; 4],
+  contrast: Contrast = no_outline,
+}
+
+pub data Sources { slide: Picture, signer: Picture }
+
 pub type Painter {
   surround: Color,
+  tolerance: u8,
   min_contrast: u8,
   dimmer: Dimmer,
-  slide_scalers: List<Scaler>,  // One for each corner.
   signer_scaler: Scaler,
-  resized_signer: List<u8>,
-  last_position: Position? = none,
+  slide_scaler: Scaler? = none,
+  bands: List<Band>,
+
+  // These are what was last drawn.
+  position: Position = Position { corner: :bottom_right, is_slide_shrunk: false },
+  backing: Backing = :off,
 }
 
 pub fn Painter.new(
   layout: Layout,
   surround: Color,
+  tolerance: u8,
   min_contrast: u8,
   hold_frames: Size,
 ) -> Painter {
   Painter {
     surround,
+    tolerance,
     min_contrast,
     dimmer: Dimmer(hold_frames),
-    slide_scalers: Corner.all.map(
-      corner => Scaler(layout.stage.frame, layout.spot(corner).shrunk_slide.size())
-    ),
     signer_scaler: Scaler(layout.stage.signer, layout.shown_size()),
-    resized_signer: List.filled(layout.shown_size().byte_count(), 0),
+    bands: List.filled_by(layout.stage.frame.height.ceil_div(band_rows), k => Band {
+      watches: Corner.all.filter_map(corner => {
+        (corner, Watch(try part_in_band(layout.spot(corner).signer, k)))
+      }),
+    }),
   }
 }
 
-// Returns the backing that it drew. That's chosen last, against what's really behind the signer.
-pub fn Painter.paint(
+fn part_in_band(area: Rect, band: Int) -> Rect? {
+  (top, bottom) = (max(area.y, band * band_rows), min(area.bottom(), (band + 1) * band_rows))
+  if top < bottom { Rect { ..area, y: top, height: bottom - top } } else { none }
+}
+
+// Starts the next frame. Returns how much content the interpreter would hide in each corner.
+pub fn Painter.draft(edit self, layout: Layout, sources: Sources, edit out: [u8]) -> [Size; 4] {
+  @paint(layout, sources, :draft(content.background_of(sources.slide, @tolerance)), edit out)
+  var hidden: [Size; 4] = [0; 4]
+  for band in @bands {
+    for at in 0..4 { hidden[at] += band.hidden[at] }
+  }
+
+  hidden
+}
+
+// Corrects the draft that's in `out`, and returns the backing. That's chosen last, against what's
+// really behind the signer.
+pub fn Painter.finish(
   edit self,
   layout: Layout,
   position: Position,
-  slide: Picture,
-  signer: Picture,
+  sources: Sources,
   edit out: [u8],
 ) -> Backing {
-  spot = layout.spot(position.corner)
-  if position.is_slide_shrunk {
-    scaler = @slide_scalers[Int(position.corner)]
-    drawing.draw_shrunk_slide(
-      slide,
-      scaler,
-      spot.shrunk_slide,
-      @surround,
-      layout.stage.captions,
-      edit out,
-    )
-  } else {
-    drawing.draw_slide(slide, edit out)
+  if position != @position {
+    @position = position
+    @dimmer.reset()
+    size = layout.spot(position.corner).shrunk_slide.size()
+    if position.is_slide_shrunk and @slide_scaler?.to != size {
+      @slide_scaler = Scaler(layout.stage.frame, size)
+    }
+
+    @paint(layout, sources, :every_band, edit out)
   }
 
-  if position != @last_position { @dimmer.reset() }
-  @last_position = position
+  var contrast = no_outline
+  for band in @bands { contrast.add(band.contrast) }
+  chosen = @dimmer.advance(contrast)
+  if chosen != @backing {
+    @backing = chosen
+    @paint(layout, sources, :signer_bands, edit out)
+  }
 
-  drawing.resize_signer(signer, @signer_scaler, edit @resized_signer)
-  resized = Picture { pixels: @resized_signer, size: @signer_scaler.to }
-  canvas = Picture { pixels: out, size: slide.size }
-  chosen = @dimmer.advance(contrast.measure(resized, canvas, spot.signer, @min_contrast))
-  drawing.draw_signer(resized, chosen, spot.signer, slide.size, edit out)
   chosen
+}
+
+// Only a draft counts the content, so it needs the slide's background.
+type Pass = draft(Color) | every_band | signer_bands
+
+fn Painter.paint(edit self, layout: Layout, sources: Sources, pass: Pass, edit out: [u8]) {
+  spot = layout.spot(@position.corner)
+  backdrop = Backdrop {
+    slide: sources.slide,
+    shrinking: if @position.is_slide_shrunk and @slide_scaler is some(scaler) {
+      Shrinking {
+        scaler,
+        place: spot.shrunk_slide,
+        surround: @surround,
+        captions: layout.stage.captions,
+      }
+    } else {
+      none
+    },
+  }
+
+  overlay = Overlay {
+    signer: sources.signer,
+    scaler: @signer_scaler,
+    place: spot.signer,
+    backing: @backing,
+  }
+
+  (tolerance, min_contrast) = (@tolerance, @min_contrast)
+  band_bytes = band_rows * 4 * sources.slide.size.width
+  edit bands = @bands[..]
+  parallel.each_index(bands.size, k => {
+    if pass is :signer_bands and part_in_band(spot.signer, k) is none { return }
+    edit band = bands[k]
+    edit pixels = out.chunk_up_to(k, band_bytes)
+    var hidden: [Size; 4] = [0; 4]
+    outline = drawing.draw_rows(backdrop, overlay, k * band_rows, edit pixels, y => {
+      :draft(background) = pass else return
+      for edit watch in band.watches {
+        hidden[Int(watch.0)] += watch.1.count_content(sources.slide, y, background, tolerance)
+      }
+    })
+
+    (band.hidden, band.contrast) = (hidden, outline.contrast(min_contrast))
+  })
 }

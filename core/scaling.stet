@@ -88,22 +88,19 @@ fn each_weight(i: Int, from: Side, to: Side, visit: fn(Int, u16)) {
   }
 }
 
-// Working space for `draw_row`. It's longer than a source row, since a window may run off the end.
-pub fn Scaler.new_scratch(self) -> List<u8> {
-  List.filled(4 * (@from.width + @taps + window_pixels), 0)
-}
-
 // Draws row `y` of the resized picture.
 pub fn Scaler.draw_row(
   self,
   source: Picture,
   alpha: Alpha,
   y: Size,
-  edit scratch: [u8],
+  edit scratch: List<u8>,
   edit out: [u8],
 ) {
   require source.size == @from, y < @to.height, out.size == 4 * @to.width
 
+  // The scratch space is longer than a source row, since a window may run off the end.
+  scratch.grow_to(4 * (@from.width + @taps + window_pixels), 0)
   weights = @row_weights[if y == 0 { 0 } else { @row_ends[y - 1] }..@row_ends[y]]
   stride = 4 * @from.width
   rows = source.pixels[first_source(y, @from.height, @to.height) * stride..]

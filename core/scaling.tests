@@ -5,7 +5,7 @@ import ../tests/samples { gray }
 fn resized(source: Image, alpha: Alpha, to: Extent) -> List<u8> {
   scaler = Scaler(source.size, to)
   bytes = source.bytes()
-  var scratch = scaler.new_scratch(), out = List.filled(4 * to.width * to.height, u8(0))
+  var scratch = List<u8>(), out = List.filled(4 * to.width * to.height, u8(0))
   for y in 0..to.height {
     scaler.draw_row(
       Picture { pixels: bytes, size: source.size },
