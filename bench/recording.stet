@@ -2,6 +2,7 @@
 // a pointer, fades and a video, and an interpreter who moves in every frame.
 
 import interpreter { Extent, Rect, Settings }
+import parallel
 import ../demo/scene
 
 const frames_per_slide = 450
@@ -58,7 +59,7 @@ pub fn Recording.new(scale: Int) -> Recording {
     still: blank,
     previous: blank,
     shown: blank,
-    signers: List.filled_by(signer_frame_count, frame => filmed_signer(frame, size)),
+    signers: parallel.filled_by(signer_frame_count, frame => filmed_signer(frame, size)),
     pointer: Rect { x: 0, y: 0, width: 16, height: 16 },
   }
 }

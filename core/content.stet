@@ -1,6 +1,7 @@
 // Finds a slide's content: the pixels that differ from its background or have just changed.
 // Two colors differ if red, green or blue is more than the tolerance apart.
 
+import masks
 import ./blocks { Block, block_bytes, block_pixels, opaque }
 import ./geometry { Rect }
 import ./picture { Color, Picture, difference }
@@ -12,23 +13,30 @@ const sample_count = grid_side * grid_side
 // exact matches instead would let a flat chart outvote a background with compression noise.
 pub simd fn background_of(slide: Picture, tolerance: u8) -> Color {
   var reds = [u8(0); sample_count], greens = [u8(0); sample_count], blues = [u8(0); sample_count]
-  for i in 0..sample_count {
-    color = slide.color_at(
-      (2 * (i % grid_side) + 1) * slide.size.width / (2 * grid_side),
-      (2 * (i / grid_side) + 1) * slide.size.height / (2 * grid_side),
-    )
-    (reds[i], greens[i], blues[i]) = (color.red, color.green, color.blue)
+  for row in 0..grid_side {
+    y = (2 * row + 1) * slide.size.height / (2 * grid_side)
+    for column in 0..grid_side {
+      color = slide.color_at((2 * column + 1) * slide.size.width / (2 * grid_side), y)
+      i = row * grid_side + column
+      (reds[i], greens[i], blues[i]) = (color.red, color.green, color.blue)
+    }
   }
 
-  var winner: Size = 0, most_votes: u16 = 0
+  var winner: Size = 0, most_votes = 0
   for i in 0..sample_count {
-    var votes: u16 = 0
-    for k in 0..sample_count {
-      gap = max(
-        max(difference(reds[k], reds[i]), difference(greens[k], greens[i])),
-        difference(blues[k], blues[i]),
-      )
-      votes += if gap <= tolerance { 1 } else { 0 }
+    // The winner's own color would get the same votes again.
+    if i > 0 and (reds[i], greens[i], blues[i]) == (reds[winner], greens[winner], blues[winner]) {
+      continue
+    }
+
+    var votes = 0
+    for at in 0..sample_count by 64 {
+      voters = masks.bitmask_x64(k => {
+        gap = max(difference(reds[at + k], reds[i]), difference(greens[at + k], greens[i]))
+        max(gap, difference(blues[at + k], blues[i])) <= tolerance
+      })
+
+      votes += voters.count_ones()
     }
 
     if votes > most_votes { (winner, most_votes) = (i, votes) }

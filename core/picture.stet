@@ -5,7 +5,9 @@ import ./geometry { Extent, Rect }
 pub data Color { red: u8, green: u8, blue: u8 }
 
 // The color as an opaque pixel, with red in the lowest byte.
-pub fn Color.pixel(self) -> u32 { [@red, @green, @blue, 255].load_le32(0) }
+pub fn Color.pixel(self) -> u32 {
+  u32(@red) | (u32(@green) << 8) | (u32(@blue) << 16) | 0xff00_0000
+}
 
 // Someone else's pixels, with their size.
 pub data Picture { pixels: [u8], size: Extent } where pixels.size == size.byte_count()

@@ -145,6 +145,7 @@ inline fn blend_rows(
   while at + block_bytes <= stride {
     block = mean_of(weights, count, alpha, tap => blocks.load(rows, tap * stride + at))
     blocks.store(block, edit out, at)
+    for tap in 0..count - 1 { rows.prefetch((count + tap) * stride + at) }
     at += block_bytes
   }
 
