@@ -11,10 +11,13 @@ import ./picture { Picture }
 // the color of a transparent pixel, such as a green screen's, can't bleed into the hands.
 pub type Alpha = ignored | straight
 
-// A row is resized a group of new pixels at a time. Each picks its first source pixel out of a
-// window of two blocks, and then the window moves along by one pixel for each further tap.
+// A row is resized a group of new pixels at a time. Each picks its sources out of a window of two
+// blocks. If it has more than four, the window moves along for each further four.
 const window_pixels = 2 * block_pixels
-type Pick = u32 where it < window_pixels
+const window_taps = 4
+const last_pick = window_pixels - window_taps
+type Taps = Int where 1 <= it <= 65_536
+type Pick = u32 where it <= last_pick
 
 pub type Scaler {
   from: Extent,
@@ -24,7 +27,7 @@ pub type Scaler {
   row_weights: List<u16>,
   row_ends: List<u32>,
   group_pixels: Int where 1 <= it <= block_pixels,
-  taps: Side,  // The most source pixels that a new one lies over, along a row.
+  taps: Taps,  // The most source pixels that a new one lies over, along a row.
   window_starts: List<u16>,
   picks: List<[Pick; block_pixels]>,
   column_weights: List<Lanes>,  // For each tap of each group.
@@ -37,10 +40,11 @@ pub fn Scaler.new(from: Extent, to: Extent) -> Scaler {
     row_ends.push(u32(row_weights.size))
   }
 
-  var taps: Side = 1
+  var taps: Taps = 1
   for x in 0..to.width { taps = max(taps, source_count(x, from.width, to.width)) }
 
-  group_pixels = min(block_pixels, (window_pixels - 1) * to.width / from.width + 1)
+  if taps > window_taps { taps = taps.round_up(window_taps) }
+  group_pixels = min(block_pixels, last_pick * to.width / from.width + 1)
   window_starts = List.filled_by(
     to.width.ceil_div(group_pixels),
     group => u16(first_source(group * group_pixels, from.width, to.width)),
@@ -193,31 +197,40 @@ inline fn mean_of(
 
 simd fn Scaler.blend_columns(self, row: [u8], set_bits: u32, edit out: [u8]) {
   match @taps {
-    2 => @blend_groups(row, 2, set_bits, edit out)
-    3 => @blend_groups(row, 3, set_bits, edit out)
-    4 => @blend_groups(row, 4, set_bits, edit out)
-    else => @blend_groups(row, @taps, set_bits, edit out)
+    1 => @blend_groups(row, 1, 1, set_bits, edit out)
+    2 => @blend_groups(row, 1, 2, set_bits, edit out)
+    3 => @blend_groups(row, 1, 3, set_bits, edit out)
+    4 => @blend_groups(row, 1, 4, set_bits, edit out)
+    else => @blend_groups(row, @taps / window_taps, window_taps, set_bits, edit out)
   }
 }
 
 // Each group is stored as a whole block, and the next one overwrites what was spare.
-inline fn Scaler.blend_groups(self, row: [u8], taps: Side, set_bits: u32, edit out: [u8]) {
-  (starts, all_picks, weights, step) =
-    (@window_starts[..], @picks[..], @column_weights[..], 4 * @group_pixels)
+inline fn Scaler.blend_groups(
+  self,
+  row: [u8],
+  windows: Offset,
+  taps: Int,
+  set_bits: u32,
+  edit out: [u8],
+) {
+  require 1 <= taps <= window_taps,
+    @picks.size == @window_starts.size,
+    @column_weights.size == windows * taps * @picks.size
+
+  (starts, picks, weights) = (@window_starts[..], @picks[..], @column_weights[..])
+  step = 4 * @group_pixels
   var at: Size = 0
   for group, start in starts {
-    sources = row[4 * Int(start)..4 * (Int(start) + taps - 1 + window_pixels)]
-    group_weights = weights[group * taps..group * taps + taps]
-    picks = all_picks[group]
     var sums = no_sums
-    for tap in 0..taps {
+    for i in 0..windows {
+      sources = row[4 * (Int(start) + window_taps * i)..][..4 * window_pixels]
       var window = [u32(0); window_pixels]
-      for k in 0..window_pixels { window[k] = sources.load_le32(4 * (tap + k)) }
-      add(
-        edit sums,
-        blocks.channels_of(blocks.block_of(k => window[Int(picks[k])])),
-        group_weights[tap],
-      )
+      for k in 0..window_pixels { window[k] = sources.load_le32(4 * k) }
+      for tap in 0..taps {
+        picked = blocks.block_of(k => window[Int(picks[group][k] + u32(tap))])
+        add(edit sums, blocks.channels_of(picked), weights[(group * windows + i) * taps + tap])
+      }
     }
 
     pixels = blocks.pixels_of(rounded(sums))
