@@ -50,6 +50,19 @@ pub inline fn store_part(block: Block, edit bytes: [u8]) {
   bytes.copy_from(spilled[..bytes.size])
 }
 
+// Visits each block of a row, with its position and a mask of the pixels that are in the row.
+pub inline fn each_block(row: [u8], visit: fn(Size, Block, u16)) {
+  var at: Size = 0
+  while at + block_bytes <= row.size {
+    visit(at, load(row, at), 0xffff)
+    at += block_bytes
+  }
+
+  if at < row.size {
+    visit(at, load_part(row[at..]), first_lanes((row.size - at) / 4))
+  }
+}
+
 pub inline fn pixels_of(block: Block) -> Pixels {
   var pixels = [u32(0); block_pixels]
   for k in 0..block_pixels { pixels[k] = block.load_le32(4 * k) }

@@ -2,7 +2,7 @@
 // Two colors differ if red, green or blue is more than the tolerance apart.
 
 import masks
-import ./blocks { Block, block_bytes, block_pixels, opaque }
+import ./blocks { Block, block_bytes, opaque }
 import ./geometry { Rect }
 import ./picture { Color, Picture, difference }
 
@@ -46,115 +46,112 @@ pub simd fn background_of(slide: Picture, tolerance: u8) -> Color {
 }
 
 // Watches one area of the slides. It remembers only that area of the last one.
-pub type Watch { area: Rect, rows: List<Seen>, colors: List<u8> = [] }
+pub type Watch { area: Rect, tolerance: u8, rows: List<Seen>, colors: List<u8> = [] }
 
 // Most rows of a slide's corners are one flat color. Only the others have their pixels in `colors`.
-type Seen = nothing | flat(u32) | varied
+// Most don't change either, and then their count is the same until the background changes.
+type Seen = nothing | flat(u32) | varied(Tally?)
+data Tally { background: u32, count: u16 }
 
-pub fn Watch.new(area: Rect) -> Watch { Watch { area, rows: List.filled(area.height, :nothing) } }
+pub fn Watch.new(area: Rect, tolerance: u8) -> Watch {
+  Watch { area, tolerance, rows: List.filled(area.height, :nothing) }
+}
 
 // Returns how many of the area's pixels are content, in row `y` of the slide. Nothing has changed
 // on the first slide.
-pub inline fn Watch.count_content(
-  edit self,
-  slide: Picture,
-  y: Size,
-  background: Color,
-  tolerance: u8,
-) -> Size {
+pub inline fn Watch.count_content(edit self, slide: Picture, y: Size, background: Color) -> Size {
   if not (@area.y <= y < @area.bottom()) { return 0 }
-  @count_row(slide.row_of(@area, y - @area.y), y - @area.y, background.pixel(), tolerance)
+  (index, pixel) = (y - @area.y, background.pixel())
+  row = slide.row_of(@area, index)
+  match @rows[index] {
+    :flat(color) if is_all(row, color) => if differs(color, pixel, @tolerance) {
+      @area.width
+    } else {
+      0
+    }
+    :varied(some(tally)) if tally.background == pixel and is_same(row, @colors_of(index)) =>
+      tally.count
+    else => @recount(row, index, pixel)
+  }
 }
 
-simd fn Watch.count_row(edit self, row: [u8], y: Size, background: u32, tolerance: u8) -> Size {
+// A row's colors are followed by enough others, or padding, to load them as whole blocks.
+fn Watch.colors_of(self, y: Size) -> edit [u8] { @colors[3 * @area.width * y..] }
+
+simd fn Watch.recount(edit self, row: [u8], y: Size, background: u32) -> Size {
   require row.size == 4 * @area.width
 
-  color = row.load_le32(0) | opaque
+  (color, seen, tolerance) = (row.load_le32(0) | opaque, @rows[y], @tolerance)
   is_flat = is_all(row, color)
-  seen = replace(edit @rows[y], if is_flat { :flat(color) } else { :varied })
-  if is_flat and seen is not :varied {
-    before = if seen is :flat(last) { last } else { color }
-    gaps = larger(
-      gaps_between(blocks.filled(color), blocks.filled(background)),
-      gaps_between(blocks.filled(color), blocks.filled(before)),
-    )
-    return if marks(gaps, tolerance) == 0 { 0 } else { @area.width }
+  if is_flat and seen is not :varied(_) {
+    @rows[y] = :flat(color)
+    has_changed = seen is :flat(last) and differs(color, last, tolerance)
+    return if has_changed or differs(color, background, tolerance) { @area.width } else { 0 }
   }
 
-  // The last row is followed by enough padding to load a whole block.
-  stride = packed_bytes * @area.width.ceil_div(block_pixels)
   if @colors.is_empty() {
-    @colors = List.filled(stride * @area.height + block_bytes, 0)
+    @colors = List.filled(3 * @area.width * @area.height + block_bytes, 0)
   }
 
-  edit colors = @colors[y * stride..(y + 1) * stride + block_bytes]
-  match seen {
-    :nothing => {
-      _ = count_and_remember(row, edit colors, background, tolerance)
+  edit colors = @colors_of(y)
+  var count: Size = 0, still_count: Size = 0
+  blocks.each_block(row, (at, now, lanes) => {
+    before = match seen {
+      :nothing => now
+      :flat(last) => blocks.filled(last)
+      :varied(_) => unpacked(colors, at)
     }
-    :flat(last) => {
-      for at in 0..stride by packed_bytes { pack(blocks.filled(last), edit colors, at) }
-    }
-    :varied => {}
+
+    unlike_background = marks(gaps_between(now, blocks.filled(background)), tolerance) & lanes
+    changed = marks(gaps_between(now, before), tolerance) & lanes
+    count += (unlike_background | changed).count_ones()
+    still_count += unlike_background.count_ones()
+    blocks.store_part(packed(now), edit colors[at / 4 * 3..][..3 * lanes.count_ones()])
+  })
+
+  @rows[y] = if is_flat {
+    :flat(color)
+  } else {
+    :varied(Tally { background, count: u16(still_count) })
   }
 
-  count_and_remember(row, edit colors, background, tolerance)
+  count
 }
 
-inline fn is_all(row: [u8], color: u32) -> Bool {
-  var at: Size = 0
+simd fn is_all(row: [u8], color: u32) -> Bool { matches(row, _ => blocks.filled(color)) }
+
+simd fn is_same(row: [u8], colors: [u8]) -> Bool {
+  require row.size / 4 * 3 + block_bytes <= colors.size
+
+  matches(row, at => unpacked(colors, at))
+}
+
+// Whether the row has exactly these colors. Most do, so it doesn't stop early.
+inline fn matches(row: [u8], expected_at: fn(Size) -> Block) -> Bool {
+  var unlike = [u8(0); block_bytes], at: Size = 0
   while at + block_bytes <= row.size {
-    if blocks.mask_of(blocks.load(row, at), pixel => pixel | opaque != color) != 0 { return false }
+    (now, expected) = (blocks.load(row, at), expected_at(at))
+    for k in 0..block_bytes { unlike[k] |= now[k] ^ expected[k] }
     at += block_bytes
   }
 
-  others = blocks.mask_of(blocks.load_part(row[at..]), pixel => pixel | opaque != color)
-  others & blocks.first_lanes((row.size - at) / 4) == 0
+  if marks(unlike, 0) != 0 { return false }
+  if at == row.size { return true }
+  last = gaps_between(blocks.load_part(row[at..]), expected_at(at))
+  marks(last, 0) & blocks.first_lanes((row.size - at) / 4) == 0
 }
 
-inline fn count_and_remember(row: [u8], edit colors: [u8], background: u32, tolerance: u8) -> Size {
-  var count: Size = 0, at: Size = 0, packed_at: Size = 0
-  while at + block_bytes <= row.size {
-    found = mark_block(blocks.load(row, at), edit colors, packed_at, background, tolerance)
-    count += found.count_ones()
-    (at, packed_at) = (at + block_bytes, packed_at + packed_bytes)
-  }
-
-  if at == row.size { return count }
-  found = mark_block(blocks.load_part(row[at..]), edit colors, packed_at, background, tolerance)
-  count + (found & blocks.first_lanes((row.size - at) / 4)).count_ones()
-}
-
-// Returns a bit for each pixel that's content. A block that hasn't changed isn't written again.
-inline fn mark_block(
-  now: Block,
-  edit colors: [u8],
-  at: Size,
-  background: u32,
-  tolerance: u8,
-) -> u16 {
-  require at + block_bytes <= colors.size
-
-  var gaps = gaps_between(now, blocks.filled(background))
-  changes = gaps_between(now, unpacked(colors, at))
-  if marks(changes, 0) != 0 {
-    pack(now, edit colors, at)
-    gaps = larger(gaps, changes)
-  }
-
-  marks(gaps, tolerance)
+inline fn differs(a: u32, b: u32, tolerance: u8) -> Bool {
+  a != b
+    and [0, 8, 16].any(
+      shift => difference(u8((a >> shift) & 255), u8((b >> shift) & 255)) > tolerance
+    )
 }
 
 inline fn gaps_between(a: Block, b: Block) -> Block {
   var gaps = [u8(0); block_bytes]
   for k in 0..block_bytes { gaps[k] = difference(a[k], b[k]) }
   gaps
-}
-
-inline fn larger(a: Block, b: Block) -> Block {
-  var bytes = [u8(0); block_bytes]
-  for k in 0..block_bytes { bytes[k] = max(a[k], b[k]) }
-  bytes
 }
 
 // Returns a bit for each pixel whose red, green or blue is over the tolerance.
@@ -164,20 +161,17 @@ inline fn marks(gaps: Block, tolerance: u8) -> u16 {
   blocks.mask_of(excess, pixel => pixel & ~opaque != 0)
 }
 
-// A slide's alpha is ignored, so it isn't remembered.
-const packed_bytes = 3 * block_pixels
-
-inline fn pack(block: Block, edit colors: [u8], at: Size) {
-  var packed = [u8(0); block_bytes]
-  for k in 0..block_bytes { packed[k] = block[min(k + k / 3, block_bytes - 1)] }
-  blocks.store_part(packed, edit colors[at..at + packed_bytes])
+// A slide's alpha is ignored, so only three bytes of each pixel are remembered.
+inline fn packed(block: Block) -> Block {
+  var colors = [u8(0); block_bytes]
+  for k in 0..block_bytes { colors[k] = block[min(k + k / 3, block_bytes - 1)] }
+  colors
 }
 
+// Returns the block that was at byte `at` of its row.
 inline fn unpacked(colors: [u8], at: Size) -> Block {
-  require at + block_bytes <= colors.size
-
-  packed = blocks.load(colors, at)
+  bytes = blocks.load(colors, at / 4 * 3)
   var block = [u8(0); block_bytes]
-  for k in 0..block_bytes { block[k] = packed[k - k / 4] }
+  for k in 0..block_bytes { block[k] = bytes[k - k / 4] }
   block
 }

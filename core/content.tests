@@ -3,16 +3,11 @@ import ./geometry { Extent }
 import ../tests/plain { Image }
 import ../tests/samples { gray }
 
-fn count(edit watch: Watch, slide: Image, background: Color, tolerance: u8 = 10) -> Int {
+fn count(edit watch: Watch, slide: Image, background: Color) -> Int {
   bytes = slide.bytes()
   var total = 0
   for y in 0..slide.size.height {
-    total += watch.count_content(
-      Picture { pixels: bytes, size: slide.size },
-      y,
-      background,
-      tolerance,
-    )
+    total += watch.count_content(Picture { pixels: bytes, size: slide.size }, y, background)
   }
 
   total
@@ -22,7 +17,7 @@ test "content is what differs from the background, or has just changed" {
   white = Color { red: 255, green: 255, blue: 255 }
   blank = samples.flat(Extent { width: 30, height: 4 }, gray(255))
   bar = Rect { x: 0, y: 1, width: 30, height: 2 }
-  var watch = Watch(Rect { x: 3, y: 0, width: 11, height: 4 })
+  var watch = Watch(Rect { x: 3, y: 0, width: 11, height: 4 }, 10)
 
   expect count(edit watch, samples.painted(blank, bar, gray(244)), white) == 22
   expect count(edit watch, blank, white) == 22
@@ -47,33 +42,34 @@ test "the background and the counts are the plain version's" (seed: u32, toleran
   area = samples.any_area(edit rng, size)
   base = samples.any_pixel(edit rng)
   slides = List.filled_by(3, i => samples.grainy(edit rng, size, base, Int(tolerance) * i / 2 + 1))
-  var watch = Watch(area)
+  var watch = Watch(area, tolerance)
   for i, slide in slides {
     bytes = slide.bytes()
     found = background_of(Picture { pixels: bytes, size }, tolerance)
     expected = plain.background(slide, tolerance)
     expect found
       == Color { red: u8(expected.red), green: u8(expected.green), blue: u8(expected.blue) }
-    expect count(edit watch, slide, found, tolerance)
+    expect count(edit watch, slide, found)
       == plain.content_count(slide, slides[max(i - 1, 0)], area, expected, tolerance)
   }
 }
 
-test "the counts are the plain version's as rows become flat, change color and stop being flat" (
+test "the counts are the plain version's as rows stay still, become flat or stop being flat" (
   seed: u32,
 ) {
   var rng = random.new(seed)
   size = Extent { width: 1 + rng.below(70), height: 1 + rng.below(4) }
   area = samples.any_area(edit rng, size)
-  var watch = Watch(area), slide = samples.flat(size, gray(255)), before = slide
+  var watch = Watch(area, 10), slide = samples.flat(size, gray(255)), before = slide
   for i in 0..12 {
     whole_rows = Rect { ..samples.any_area(edit rng, size), x: 0, width: size.width }
     patch = if rng.chance(0.6) { whole_rows } else { samples.any_area(edit rng, size) }
     var pixel = gray(255 - 6 * rng.below(4))
     pixel.alpha = rng.below(256)
     slide = samples.painted(slide, patch, pixel)
-    expect count(edit watch, slide, Color { red: 249, green: 249, blue: 249 })
-      == plain.content_count(slide, if i == 0 { slide } else { before }, area, gray(249), 10)
+    level: u8 = if rng.chance(0.7) { 249 } else { 237 }
+    expect count(edit watch, slide, Color { red: level, green: level, blue: level })
+      == plain.content_count(slide, if i == 0 { slide } else { before }, area, gray(level), 10)
     before = slide
   }
 }

@@ -54,7 +54,7 @@ pub fn Painter.new(
     signer_scaler: Scaler(layout.stage.signer, layout.shown_size()),
     bands: List.filled_by(layout.stage.frame.height.ceil_div(band_rows), k => Band {
       watches: Corner.all.filter_map(corner => {
-        (corner, Watch(try part_in_band(layout.spot(corner).signer, k)))
+        (corner, Watch(try part_in_band(layout.spot(corner).signer, k), tolerance))
       }),
     }),
   }
@@ -133,7 +133,7 @@ fn Painter.paint(edit self, layout: Layout, sources: Sources, pass: Pass, edit o
     backing: @backing,
   }
 
-  (tolerance, min_contrast) = (@tolerance, @min_contrast)
+  min_contrast = @min_contrast
   band_bytes = band_rows * 4 * sources.slide.size.width
   edit bands = @bands[..]
   parallel.each_index(bands.size, k => {
@@ -144,7 +144,7 @@ fn Painter.paint(edit self, layout: Layout, sources: Sources, pass: Pass, edit o
     outline = drawing.draw_rows(backdrop, overlay, k * band_rows, edit pixels, y => {
       :draft(background) = pass else return
       for edit watch in band.watches {
-        hidden[Int(watch.0)] += watch.1.count_content(sources.slide, y, background, tolerance)
+        hidden[Int(watch.0)] += watch.1.count_content(sources.slide, y, background)
       }
     })
 
