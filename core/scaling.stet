@@ -74,9 +74,10 @@ pub fn Scaler.new(from: Extent, to: Extent) -> Scaler {
 
 // New pixel `i`, of a line that's resized from `from` pixels to `to`, lies over a run of sources.
 fn first_source(i: Int, from: Side, to: Side) -> Int { i * from / to }
+fn end_of_sources(i: Int, from: Side, to: Side) -> Int { ((i + 1) * from).ceil_div(to) }
 
 fn source_count(i: Int, from: Side, to: Side) -> Int {
-  ((i + 1) * from).ceil_div(to) - first_source(i, from, to)
+  end_of_sources(i, from, to) - first_source(i, from, to)
 }
 
 // Gives the weight of each source in that run. They add up to 256. Lengths here are in units that
@@ -107,13 +108,18 @@ pub fn Scaler.draw_row(
   scratch.grow_to(4 * (@from.width + @taps + window_pixels), 0)
   weights = @row_weights[if y == 0 { 0 } else { @row_ends[y - 1] }..@row_ends[y]]
   stride = 4 * @from.width
-  rows = source.pixels[first_source(y, @from.height, @to.height) * stride..]
+  first = first_source(y, @from.height, @to.height)
+  rows = source.pixels[first * stride..]
   match alpha {
     :ignored => blend_slide_rows(rows, stride, weights, edit scratch)
     :straight => blend_signer_rows(rows, stride, weights, edit scratch)
   }
 
-  @blend_columns(scratch, if alpha is :ignored { opaque } else { 0 }, edit out)
+  // The next row's sources are fetched meanwhile: the first by the step above, and the rest by
+  // this.
+  end = min(end_of_sources(y + 1, @from.height, @to.height), @from.height) - first
+  ahead = rows[min(weights.size + 1, end) * stride..end * stride]
+  @blend_columns(scratch, ahead, if alpha is :ignored { opaque } else { 0 }, edit out)
 }
 
 type Stride = Int where 4 <= it <= 4 * 65_535
@@ -149,7 +155,7 @@ inline fn blend_rows(
   while at + block_bytes <= stride {
     block = mean_of(weights, count, alpha, tap => blocks.load(rows, tap * stride + at))
     blocks.store(block, edit out, at)
-    for tap in 0..count - 1 { rows.prefetch((count + tap) * stride + at) }
+    rows.prefetch(count * stride + at)
     at += block_bytes
   }
 
@@ -195,13 +201,13 @@ inline fn mean_of(
   rounded(sums)
 }
 
-simd fn Scaler.blend_columns(self, row: [u8], set_bits: u32, edit out: [u8]) {
+simd fn Scaler.blend_columns(self, row: [u8], ahead: [u8], set_bits: u32, edit out: [u8]) {
   match @taps {
-    1 => @blend_groups(row, 1, 1, set_bits, edit out)
-    2 => @blend_groups(row, 1, 2, set_bits, edit out)
-    3 => @blend_groups(row, 1, 3, set_bits, edit out)
-    4 => @blend_groups(row, 1, 4, set_bits, edit out)
-    else => @blend_groups(row, @taps / window_taps, window_taps, set_bits, edit out)
+    1 => @blend_groups(row, ahead, 1, 1, set_bits, edit out)
+    2 => @blend_groups(row, ahead, 1, 2, set_bits, edit out)
+    3 => @blend_groups(row, ahead, 1, 3, set_bits, edit out)
+    4 => @blend_groups(row, ahead, 1, 4, set_bits, edit out)
+    else => @blend_groups(row, ahead, @taps / window_taps, window_taps, set_bits, edit out)
   }
 }
 
@@ -209,6 +215,7 @@ simd fn Scaler.blend_columns(self, row: [u8], set_bits: u32, edit out: [u8]) {
 inline fn Scaler.blend_groups(
   self,
   row: [u8],
+  ahead: [u8],
   windows: Offset,
   taps: Int,
   set_bits: u32,
@@ -220,6 +227,7 @@ inline fn Scaler.blend_groups(
 
   (starts, picks, weights) = (@window_starts[..], @picks[..], @column_weights[..])
   step = 4 * @group_pixels
+  fetches = ahead.size.ceil_div(block_bytes * starts.size)
   var at: Size = 0
   for group, start in starts {
     var sums = no_sums
@@ -243,6 +251,7 @@ inline fn Scaler.blend_groups(
     }
 
     at += step
+    for i in 0..fetches { ahead.prefetch((group * fetches + i) * block_bytes) }
   }
 }
 
