@@ -6,7 +6,7 @@ import ./blocks { Block, block_bytes }
 import ./contrast { Outline }
 import ./geometry { Rect }
 import ./picture { Color, Picture, divide_by_255 }
-import ./scaling { Scaler }
+import ./scaling { Repeats, Scaler }
 
 // The slide as it's shown, at its full size or shrunk.
 pub data Backdrop { slide: Picture, shrinking: Shrinking? }
@@ -28,10 +28,10 @@ pub inline fn draw_rows(
   after_row: fn(Size),
 ) -> Outline {
   stride = 4 * backdrop.slide.size.width
-  var scratch = List<u8>(), resized = ResizedRows {}, outline = Outline()
+  var scratch = List<u8>(), repeats = Repeats(), resized = ResizedRows {}, outline = Outline()
   for i in 0..out.size / stride {
     edit row = out.chunk(i, stride)
-    backdrop.draw_row(top + i, edit scratch, edit row)
+    backdrop.draw_row(top + i, edit repeats, edit scratch, edit row)
     after_row(top + i)
     overlay.draw_row(top + i, edit resized, edit scratch, edit outline, edit row)
   }
@@ -39,17 +39,17 @@ pub inline fn draw_rows(
   outline
 }
 
-fn Backdrop.draw_row(self, y: Size, edit scratch: List<u8>, edit out: [u8]) {
+fn Backdrop.draw_row(self, y: Size, edit repeats: Repeats, edit scratch: List<u8>, edit out: [u8]) {
   source = @slide.pixels.chunk(y, out.size)
   shrinking = @shrinking else return copy_opaque(source, edit out)
   place = shrinking.place
   surround = shrinking.surround.pixel()
   if place.y <= y < place.bottom() {
     fill(surround, edit out[..4 * place.x])
-    shrinking.scaler.draw_row(
+    shrinking.scaler.draw_slide_row(
       @slide,
-      :ignored,
       y - place.y,
+      edit repeats,
       edit scratch,
       edit out[4 * place.x..4 * place.right()],
     )

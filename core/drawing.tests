@@ -64,7 +64,13 @@ test "a blended signer and its outline are the plain version's" (seed: u32, back
 
 test "a shrunk slide is the plain version's" (seed: u32, surround: Color) {
   var rng = random.new(seed)
-  slide = samples.noise(edit rng, samples.any_size(edit rng, longest_side))
+  size = samples.any_size(edit rng, longest_side)
+  slide = if seed % 2 == 0 {
+    samples.noise(edit rng, size)
+  } else {
+    samples.streaked(edit rng, size)
+  }
+
   place = samples.any_area(edit rng, slide.size)
   captions = List.filled_by(rng.below(3), _ => samples.any_area(edit rng, slide.size))
   scaler = Scaler(slide.size, Extent { width: place.width, height: place.height })

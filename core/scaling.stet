@@ -3,6 +3,7 @@
 // along the rows, with weights in 256ths, and rounds to bytes after each.
 
 import hint
+import masks
 import ./blocks { Block, Channels, Lanes, block_bytes, block_pixels, opaque }
 import ./geometry { Extent, Offset, Side }
 import ./picture { Picture }
@@ -120,6 +121,57 @@ pub fn Scaler.draw_row(
   end = min(end_of_sources(y + 1, @from.height, @to.height), @from.height) - first
   ahead = rows[min(weights.size + 1, end) * stride..end * stride]
   @blend_columns(scratch, ahead, if alpha is :ignored { opaque } else { 0 }, edit out)
+}
+
+// Blank space and bar charts have runs of rows that are all alike. Every new row that lies within
+// one is the same, so it's resized only once. The run is the source rows from `start` up to `end`.
+pub type Repeats { start: Size = 0, end: Size = 0, resized: List<u8> = [] }
+
+pub fn Repeats.new() -> Repeats { Repeats {} }
+
+// Like `draw_row`, for the rows of one slide in order.
+pub fn Scaler.draw_slide_row(
+  self,
+  slide: Picture,
+  y: Size,
+  edit repeats: Repeats,
+  edit scratch: List<u8>,
+  edit out: [u8],
+) {
+  first = first_source(y, @from.height, @to.height)
+  for row in max(first, repeats.end)..end_of_sources(y, @from.height, @to.height) {
+    is_repeat = row > 0
+      and row == repeats.end
+      and are_equal(
+        slide.pixels.chunk(row - 1, 4 * @from.width),
+        slide.pixels.chunk(row, 4 * @from.width),
+      )
+    if not is_repeat {
+      repeats.start = row
+      repeats.resized.clear()
+    }
+
+    repeats.end = row + 1
+  }
+
+  if repeats.resized.is_empty() {
+    @draw_row(slide, :ignored, y, edit scratch, edit out)
+    if repeats.start <= first { repeats.resized.extend(out) }
+  } else {
+    out.copy_from(repeats.resized)
+  }
+}
+
+simd fn are_equal(a: [u8], b: [u8]) -> Bool {
+  require a.size == b.size
+
+  var at: Size = 0
+  while at + block_bytes <= a.size {
+    if masks.bitmask_x64(k => a[at + k] != b[at + k]) != 0 { return false }
+    at += block_bytes
+  }
+
+  a[at..] == b[at..]
 }
 
 type Stride = Int where 4 <= it <= 4 * 65_535

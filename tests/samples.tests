@@ -74,3 +74,14 @@ pub fn cut_out(edit rng: Rng, size: Extent) -> Image {
 
   image
 }
+
+// Noise in which most rows repeat the one above, and the rest differ from it by one pixel.
+pub fn streaked(edit rng: Rng, size: Extent) -> Image {
+  var row = noise(edit rng, Extent { ..size, height: 1 }).pixels, pixels = List<Pixel>()
+  for _ in 0..size.height {
+    if rng.chance(0.2) { row[rng.below(size.width)] = any_pixel(edit rng) }
+    pixels.extend(row)
+  }
+
+  Image { size, pixels }
+}
