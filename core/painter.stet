@@ -15,7 +15,7 @@ import ./picture { Color, Picture }
 import ./scaling { Scaler }
 
 // The cores share out bands of this many rows.
-const band_rows = 32
+const band_rows = 16
 
 type Band {
   watches: List<(Corner, Watch)>,  // For the part of each corner that's in the band.
