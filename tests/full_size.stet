@@ -1,8 +1,9 @@
 // Compares large frames with the plain version in a built program. Unlike the tests, that runs the
 // real vector instructions, on several threads.
 
-import interpreter { Compositor, Extent, Rect, Settings }
+import interpreter { Compositor, Extent, Frame, Rect, Settings }
 import random
+import ../bench/recording { Recording }
 import ../demo/scene
 import ../tests/plain { Image, Panel, Pixel }
 
@@ -22,6 +23,11 @@ fn compare(settings: Settings, slide: [u8], signer: [u8], should_shrink: Bool) {
     fail Mismatch { slide_size: settings.slide_size, what: "{placement}" }
   }
 
+  compare_pixels(settings, slide, signer, frame)
+}
+
+fn compare_pixels(settings: Settings, slide: [u8], signer: [u8], frame: Frame) {
+  placement = frame.placement
   expected = plain.composed(
     image_of(slide, settings.slide_size),
     image_of(signer, settings.signer_size),
@@ -37,7 +43,41 @@ fn compare(settings: Settings, slide: [u8], signer: [u8], should_shrink: Bool) {
   }
 }
 
+// Plays the start of the benchmark's talk. It compares the frames around a cut to a full slide, in
+// the fade from that to a chart, and as the slide gets its size back.
+fn compare_talk() {
+  var recording = Recording(1), compositor = Compositor(recording.settings())
+  var before = List<u8>(), shrunk_count = 0
+  (settings, compared) = (recording.settings(), [1, 449, 450, 451, 452, 905, 915, 916, 917, 999])
+  for number in 0..1000 {
+    if compared.has(number) { before = copy recording.slide() }
+    recording.advance()
+    frame = compositor.compose(recording.slide(), recording.signer())
+    if not compared.has(number) { continue }
+
+    compare_pixels(settings, recording.slide(), recording.signer(), frame)
+    if frame.placement.shrunk_slide is not none {
+      shrunk_count += 1
+      continue
+    }
+
+    slide = image_of(recording.slide(), settings.slide_size)
+    last = image_of(before, settings.slide_size)
+    area = frame.placement.signer_area
+    if frame.placement.hidden_pixels
+        != plain.content_count(slide, last, area, plain.background(slide, 10), 10) {
+      fail Mismatch { slide_size: settings.slide_size, what: "{frame.placement}" }
+    }
+  }
+
+  if not (0 < shrunk_count < compared.size) {
+    fail Mismatch { slide_size: settings.slide_size, what: "{shrunk_count} shrunk frames" }
+  }
+}
+
 fn main() {
+  compare_talk()
+
   var rng = random.new(1)
   slide_size = Extent { width: 3840, height: 2160 }
   signer_size = Extent { width: 961, height: 1080 }
