@@ -15,7 +15,8 @@ pub type Pixels = [u32; block_pixels]
 pub const opaque: u32 = 0xff00_0000
 
 // Two channels of each pixel, with room to multiply them.
-pub type Lanes = [u16; 2 * block_pixels]
+pub const lane_count = 2 * block_pixels
+pub type Lanes = [u16; lane_count]
 pub data Channels { red_blue: Lanes, green_alpha: Lanes }
 
 pub inline fn load(bytes: [u8], at: Size) -> Block {
@@ -32,7 +33,7 @@ pub inline fn store(block: Block, edit bytes: [u8], at: Size) {
   for k in 0..block_bytes { bytes[at + k] = block[k] }
 }
 
-// Returns less than a block's bytes, followed by zeros.
+// Returns the bytes as a block, padded with zeros.
 pub inline fn load_part(bytes: [u8]) -> Block {
   require bytes.size <= block_bytes
 
@@ -79,7 +80,7 @@ pub inline fn block_of(pixel_at: fn(masks.Lane16) -> u32) -> Block {
 // Each lane has two channels, with the first in its low byte.
 pub inline fn block_of_pairs(pairs: Lanes) -> Block {
   var block = [u8(0); block_bytes]
-  for k in 0..32 { block.store_le16(2 * k, pairs[k]) }
+  for k in 0..lane_count { block.store_le16(2 * k, pairs[k]) }
   block
 }
 
@@ -104,18 +105,20 @@ pub inline fn made_opaque(block: Block) -> Block {
 }
 
 pub inline fn channels_of(block: Block) -> Channels {
-  var pairs = [u16(0); 32], red_blue = [u16(0); 32], green_alpha = [u16(0); 32]
-  for k in 0..32 { pairs[k] = block.load_le16(2 * k) }
-  for k in 0..32 { red_blue[k] = pairs[k] & 255 }
-  for k in 0..32 { green_alpha[k] = pairs[k] >> 8 }
+  var pairs = [u16(0); lane_count]
+  var red_blue = [u16(0); lane_count]
+  var green_alpha = [u16(0); lane_count]
+  for k in 0..lane_count { pairs[k] = block.load_le16(2 * k) }
+  for k in 0..lane_count { red_blue[k] = pairs[k] & 255 }
+  for k in 0..lane_count { green_alpha[k] = pairs[k] >> 8 }
   Channels { red_blue, green_alpha }
 }
 
 // Each pixel's alpha, in both of its lanes.
 pub inline fn alphas_of(block: Block) -> Lanes {
-  var bytes = [u8(0); block_bytes], alphas = [u16(0); 32]
+  var bytes = [u8(0); block_bytes], alphas = [u16(0); lane_count]
   for k in 0..block_bytes { bytes[k] = block[k | 3] }
-  for k in 0..32 { alphas[k] = bytes.load_le16(2 * k) >> 8 }
+  for k in 0..lane_count { alphas[k] = bytes.load_le16(2 * k) >> 8 }
   alphas
 }
 
@@ -123,11 +126,11 @@ pub inline fn alphas_of(block: Block) -> Lanes {
 pub inline fn premultiplied(block: Block) -> Channels {
   alphas = alphas_of(block)
   var channels = channels_of(made_opaque(block))
-  for k in 0..32 {
+  for k in 0..lane_count {
     channels.red_blue[k] = divide_by_255(channels.red_blue[k] * alphas[k])
   }
 
-  for k in 0..32 {
+  for k in 0..lane_count {
     channels.green_alpha[k] = divide_by_255(channels.green_alpha[k] * alphas[k])
   }
 

@@ -2,7 +2,7 @@
 // cache.
 
 import ./backing { Backing }
-import ./blocks { Block, block_bytes }
+import ./blocks { Block, block_bytes, lane_count }
 import ./contrast { Outline }
 import ./geometry { Rect }
 import ./picture { Color, Picture, divide_by_255 }
@@ -145,8 +145,8 @@ simd fn blend(signer: [u8], backing: Backing, edit out: [u8]) {
 inline fn blended(front: Block, backing: Backing, back: Block) -> Block {
   alphas = blocks.alphas_of(front)
   channels = blocks.channels_of(back)
-  var pairs = [u16(0); 32]
-  for k in 0..32 {
+  var pairs = [u16(0); lane_count]
+  for k in 0..lane_count {
     red_blue = divide_by_255(u16(backing.over(u8(channels.red_blue[k]))) * (255 - alphas[k]))
     green_alpha = divide_by_255(u16(backing.over(u8(channels.green_alpha[k]))) * (255 - alphas[k]))
     pairs[k] = red_blue | (green_alpha << 8)

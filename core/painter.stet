@@ -14,7 +14,8 @@ import ./layout { Layout }
 import ./picture { Color, Picture }
 import ./scaling { Scaler }
 
-// The cores share out bands of this many rows.
+// The cores share out bands of this many rows. Each resizes two of the signer's rows that aren't
+// its own, so thinner ones repeat more work, but 32 rows measured slower at 4K.
 const band_rows = 16
 
 type Band {
@@ -31,7 +32,7 @@ pub type Painter {
   min_contrast: u8,
   dimmer: Dimmer,
   signer_scaler: Scaler,
-  slide_scaler: Scaler? = none,
+  slide_scaler: Scaler? = none,  // This is made when the slide first shrinks.
   bands: List<Band>,
 
   // These are what was last drawn.

@@ -4,7 +4,7 @@
 
 import hint
 import masks
-import ./blocks { Block, Channels, Lanes, block_bytes, block_pixels, opaque }
+import ./blocks { Block, Channels, Lanes, block_bytes, block_pixels, lane_count, opaque }
 import ./geometry { Extent, Offset, Side }
 import ./picture { Picture }
 
@@ -17,7 +17,7 @@ pub type Alpha = ignored | straight
 const window_pixels = 2 * block_pixels
 const window_taps = 4
 const last_pick = window_pixels - window_taps
-type Taps = Int where 1 <= it <= 65_536
+type Taps = Int where 1 <= it <= 65_536  // The longest side, in whole windows.
 type Pick = u32 where it <= last_pick
 
 pub type Scaler {
@@ -51,7 +51,7 @@ pub fn Scaler.new(from: Extent, to: Extent) -> Scaler {
     group => u16(first_source(group * group_pixels, from.width, to.width)),
   )
   var picks = List<[Pick; block_pixels]>.filled(window_starts.size, [0; block_pixels])
-  var column_weights = List<Lanes>.filled(window_starts.size * taps, [0; 32])
+  var column_weights = List<Lanes>.filled(window_starts.size * taps, [0; lane_count])
   for x in 0..to.width {
     (group, k) = (x / group_pixels, x % group_pixels)
     picks[group][k] = u32(first_source(x, from.width, to.width) - window_starts[group])
@@ -116,8 +116,8 @@ pub fn Scaler.draw_row(
     :straight => blend_signer_rows(rows, stride, weights, edit scratch)
   }
 
-  // The next row's sources are fetched meanwhile: the first by the step above, and the rest by
-  // this.
+  // Memory would be idle while the columns are blended, so that step fetches the next row's
+  // sources. The step above has fetched the first of them.
   end = min(end_of_sources(y + 1, @from.height, @to.height), @from.height) - first
   ahead = rows[min(weights.size + 1, end) * stride..end * stride]
   @blend_columns(scratch, ahead, if alpha is :ignored { opaque } else { 0 }, edit out)
@@ -176,6 +176,7 @@ simd fn are_equal(a: [u8], b: [u8]) -> Bool {
 
 type Stride = Int where 4 <= it <= 4 * 65_535
 
+// Here and in `blend_columns`, the usual counts are literals so that their loops are unrolled.
 simd fn blend_slide_rows(rows: [u8], stride: Stride, weights: [u16], edit out: [u8]) {
   match weights.size {
     2 => blend_rows(rows, stride, weights, 2, :ignored, edit out)
@@ -239,7 +240,7 @@ inline fn mean_of(
     if blocks.mask_of(in_any, pixel => pixel & opaque != 0) == 0 { return [0; block_bytes] }
     if blocks.mask_of(in_all, pixel => pixel < opaque) != 0 {
       for tap in 0..count {
-        add(edit sums, blocks.premultiplied(block_at(tap)), [weights[tap]; 32])
+        add(edit sums, blocks.premultiplied(block_at(tap)), [weights[tap]; lane_count])
       }
 
       return rounded(sums)
@@ -247,12 +248,13 @@ inline fn mean_of(
   }
 
   for tap in 0..count {
-    add(edit sums, blocks.channels_of(block_at(tap)), [weights[tap]; 32])
+    add(edit sums, blocks.channels_of(block_at(tap)), [weights[tap]; lane_count])
   }
 
   rounded(sums)
 }
 
+// Prefetches `ahead` as it goes, and ors `set_bits` into each new pixel.
 simd fn Scaler.blend_columns(self, row: [u8], ahead: [u8], set_bits: u32, edit out: [u8]) {
   match @taps {
     1 => @blend_groups(row, ahead, 1, 1, set_bits, edit out)
@@ -308,22 +310,22 @@ inline fn Scaler.blend_groups(
 }
 
 // The sums are in 256ths, and start at a half so that they round to the nearest.
-const no_sums = Channels { red_blue: [128; 32], green_alpha: [128; 32] }
+const no_sums = Channels { red_blue: [128; lane_count], green_alpha: [128; lane_count] }
 
 // No sum wraps: the weights add up to 256, so it's at most 256 * 255, plus 128 for rounding.
 inline fn add(edit sums: Channels, channels: Channels, weights: Lanes) {
-  for k in 0..32 {
+  for k in 0..lane_count {
     sums.red_blue[k] = sums.red_blue[k] +% channels.red_blue[k] *% weights[k]
   }
 
-  for k in 0..32 {
+  for k in 0..lane_count {
     sums.green_alpha[k] = sums.green_alpha[k] +% channels.green_alpha[k] *% weights[k]
   }
 }
 
 inline fn rounded(sums: Channels) -> Block {
-  var pairs = [u16(0); 32]
-  for k in 0..32 {
+  var pairs = [u16(0); lane_count]
+  for k in 0..lane_count {
     pairs[k] = (sums.red_blue[k] >> 8) | (sums.green_alpha[k] & 0xff00)
   }
 
