@@ -2,7 +2,6 @@
 // point sampling, that doesn't lose a finger or a thin line. It blends down the columns and then
 // along the rows, with weights in 256ths, and rounds to bytes after each.
 
-import hint
 import masks
 import ./blocks { Block, Channels, Lanes, block_bytes, block_pixels, lane_count, opaque }
 import ./geometry { Extent, Offset, Side }
@@ -300,7 +299,6 @@ inline fn Scaler.blend_groups(
     if at + block_bytes <= out.size {
       blocks.store(block, edit out, at)
     } else {
-      hint.cold_path()
       blocks.store_part(block, edit out[at..])
     }
 
