@@ -124,6 +124,7 @@ pub type Compositor {
 
 pub fn Compositor.new(take settings: Settings) -> Compositor fails SettingsError {
   claim if succeeds { result.settings == old settings and result.latest is none }
+  claim if succeeds { result.unread_log().is_empty() }
 
   if settings.captions.find_where(area => not area.fits_in(settings.slide_size)) is some(index) {
     fail :caption_outside_slide(index)
@@ -151,6 +152,7 @@ pub fn Compositor.compose(edit self, slide: [u8], signer: [u8]) -> Frame fails W
     @latest == result.placement and @settings.allow(old @latest, result.placement)
   }
 
+  claim if succeeds { @unread_log() == (old self).log_with(result.placement) }
   claim if fails { identical(self, old self) }
 
   var pixels = List.filled(@settings.slide_size.byte_count(), u8(0))
@@ -160,7 +162,12 @@ pub fn Compositor.compose(edit self, slide: [u8], signer: [u8]) -> Frame fails W
 
 // Returns the log since the last call. It has the first frame's placement, and each one whose
 // position or backing differs from the frame's before.
-pub fn Compositor.take_log(edit self) -> List<Placement> { replace(edit @log, []) }
+pub fn Compositor.take_log(edit self) -> List<Placement> {
+  claim result == (old self).unread_log()
+  claim identical(self, Compositor { ..old self, log: [] })
+
+  replace(edit @log, [])
+}
 
 // Like `compose`, but overwrites `out`, which has the slide's size. That saves allocating a frame.
 pub fn Compositor.compose_into(edit self, slide: [u8], signer: [u8], edit out: [u8]) -> Placement
@@ -171,6 +178,7 @@ pub fn Compositor.compose_into(edit self, slide: [u8], signer: [u8], edit out: [
       and is_frame_of(old out, @settings.slide_size))
   claim @settings == old @settings
   claim if succeeds { @latest == result and @settings.allow(old @latest, result) }
+  claim if succeeds { @unread_log() == (old self).log_with(result) }
   claim if fails { identical(self, old self) and out == old out }
 
   check_size(:slide, slide, @settings.slide_size)
@@ -226,6 +234,22 @@ spec fn is_frame_of(pixels: [u8], size: Extent) -> Bool {
   pixels.size == 4 * size.width * size.height
 }
 
+// What `take_log` would return.
+pub spec fn Compositor.unread_log(self) -> [Placement] { @log }
+
+// What the log has to be once the next frame has had this placement.
+spec fn Compositor.log_with(self, next: Placement) -> [Placement] {
+  if @latest is some(last) and is_same_position(last, next) and last.backing == next.backing {
+    @log
+  } else {
+    @log + [next]
+  }
+}
+
+spec fn is_same_position(a: Placement, b: Placement) -> Bool {
+  a.corner == b.corner and a.signer_area == b.signer_area and a.shrunk_slide == b.shrunk_slide
+}
+
 // Whether a placement keeps every rule, given the one for the frame before.
 pub spec fn Settings.allow(self, last: Placement?, next: Placement) -> Bool {
   @show_whole_signer(next) and @leave_uncovered(next) and @hold_still(last, next)
@@ -251,12 +275,11 @@ spec fn Settings.leave_uncovered(self, placement: Placement) -> Bool {
     }
 }
 
-// Nothing moves until a position has had its frames, and `frames_held` counts those truly.
+// Nothing moves until a position has had its frames, and `frame` and `frames_held` count truly.
 spec fn Settings.hold_still(self, last: Placement?, next: Placement) -> Bool {
-  before = last else return next.frames_held == 1
-  if next.corner == before.corner
-      and next.signer_area == before.signer_area
-      and next.shrunk_slide == before.shrunk_slide {
+  before = last else return next.frame == 0 and next.frames_held == 1
+  if next.frame != before.frame + 1 { return false }
+  if is_same_position(before, next) {
     next.frames_held == before.frames_held + 1
   } else {
     before.frames_held >= @min_hold_frames and next.frames_held == 1

@@ -50,9 +50,21 @@ pub spec fn Contrast.is_served_by(self, backing: Backing) -> Bool {
   }
 }
 
-// Returns the weakest backing that's clear, or if none is, the clearest. A tie goes to `current`.
+// Whether it's the weakest backing that's clear, or if none is, the clearest.
+pub spec fn Contrast.is_best(self, backing: Backing) -> Bool {
+  every other: Backing {
+    if 50 * @unclear[Int(other)] <= @outline {
+      50 * @unclear[Int(backing)] <= @outline and backing.strength <= other.strength
+    } else {
+      @unclear[Int(backing)] <= @unclear[Int(other)]
+    }
+  }
+}
+
+// A tie goes to `current`.
 fn Contrast.best(self, current: Backing) -> Backing {
-  claim every other in @unclear { @is_clear_with(result) or @unclear_with(result) <= other }
+  claim @is_best(result)
+  claim if @is_best(current) and @is_clear_with(current) { result == current }
 
   var best = current
   for backing in Backing.all {
@@ -68,7 +80,12 @@ fn Contrast.rank(self, backing: Backing) -> (Size, u8) {
 
 // A backing that followed every frame would flicker as the hands moved. So this changes it at once
 // when the hands need that, but otherwise only when another has been better for a whole hold.
-pub type Dimmer { hold_frames: Size, current: Backing? = none, frames_bettered: Size = 0 }
+pub type Dimmer {
+  pub readonly hold_frames: Size,
+  pub readonly current: Backing? = none,
+  pub readonly frames_bettered: Size = 0,
+}
+  claim @frames_bettered <= @hold_frames
 
 pub fn Dimmer.new(hold_frames: Size) -> Dimmer { Dimmer { hold_frames } }
 
@@ -78,6 +95,11 @@ pub fn Dimmer.reset(edit self) { @current = none }
 // Returns the backing for the next frame.
 pub fn Dimmer.advance(edit self, contrast: Contrast) -> Backing {
   claim contrast.is_served_by(result)
+  claim @current == result and @hold_frames == old @hold_frames
+
+  // Any backing but the best is the last one, lingering for no longer than the hold.
+  claim contrast.is_best(result)
+    or (old @current == result and @frames_bettered == old @frames_bettered + 1)
 
   best = contrast.best(@current else :off)
   current = @current else best
