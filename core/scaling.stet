@@ -4,7 +4,8 @@
 
 import masks
 import ./blocks { Block, Channels, Lanes, block_bytes, block_pixels, lane_count, opaque }
-import ./geometry { Extent, Offset, Side }
+import ./geometry { Extent, Offset, Side, max_side }
+import ./model
 import ./picture { Picture }
 
 // How a source's fourth byte is read. A signer's colors come out multiplied by their alpha, so that
@@ -20,7 +21,7 @@ type Taps = Int where 1 <= it <= 65_536  // The longest side, in whole windows.
 type Pick = u32 where it <= last_pick
 
 pub type Scaler {
-  from: Extent,
+  pub readonly from: Extent,
   pub readonly to: Extent,
 
   // The weights of each new row's source rows, and where they end in that list.
@@ -32,33 +33,66 @@ pub type Scaler {
   picks: List<[Pick; block_pixels]>,
   column_weights: List<Lanes>,  // For each tap of each group.
 }
+  claim @row_ends.size == @to.height
+  claim every y in 0..@to.height {
+    has_row_weights(@row_weights, @row_ends, y, @from.height, @to.height)
+  }
+  claim @taps <= window_taps or @taps % window_taps == 0
+  claim every x in 0..@to.width { model.run_size(x, @from.width, @to.width) <= @taps }
+  claim @window_starts.size == @to.width.ceil_div(@group_pixels)
+    and @picks.size == @window_starts.size
+    and @column_weights.size == @taps * @window_starts.size
+  claim every group, start in @window_starts {
+    start < @from.width and every k in 0..min(@group_pixels, @to.width - group * @group_pixels) {
+      start + @picks[group][k] == model.run_start(group * @group_pixels + k, @from.width, @to.width)
+    }
+  }
+  claim every i, lanes in @column_weights {
+    are_weights(lanes, i / @taps * @group_pixels, @from.width, @to.width, i % @taps)
+  }
+
+spec fn has_row_weights(weights: [u16], ends: [u32], y: Int, from: Side, to: Side) -> Bool {
+  require 0 <= y < ends.size
+
+  start = if y == 0 { 0 } else { ends[y - 1] }
+  ends[y] <= weights.size
+    and ends[y] - start == model.run_size(y, from, to)
+    and every i in start..ends[y] { weights[i] == model.weight(y, from, to, i - start) }
+}
+
+// Whether the lanes have one tap's weights, for a block of new pixels that starts at `x`.
+spec fn are_weights(lanes: Lanes, x: Int, from: Side, to: Side, tap: Int) -> Bool {
+  every k in 0..lane_count { lanes[k] == model.weight(x + k / 2, from, to, tap) }
+}
 
 pub fn Scaler.new(from: Extent, to: Extent) -> Scaler {
+  claim result.from == from and result.to == to
+
   var row_weights = List<u16>(), row_ends = List<u32>()
   for y in 0..to.height {
-    each_weight(y, from.height, to.height, (_, weight) => row_weights.push(weight))
+    invariant row_ends.size == y and row_weights.size <= y * 65_535
+    invariant row_weights.size == if y == 0 { 0 } else { row_ends[y - 1] }
+    invariant every done in 0..y {
+      has_row_weights(row_weights, row_ends, done, from.height, to.height)
+    }
+
+    proof model.run_is_whole(y, from.height, to.height)
+    count = source_count(y, from.height, to.height)
+    row_weights.append(List.filled_by(count, tap => weight(y, from.height, to.height, tap)))
     row_ends.push(u32(row_weights.size))
   }
 
   var taps: Taps = 1
-  for x in 0..to.width { taps = max(taps, source_count(x, from.width, to.width)) }
+  for x in 0..to.width {
+    invariant every done in 0..x { model.run_size(done, from.width, to.width) <= taps }
+
+    proof model.run_is_whole(x, from.width, to.width)
+    taps = max(taps, source_count(x, from.width, to.width))
+  }
 
   if taps > window_taps { taps = taps.round_up(window_taps) }
   group_pixels = min(block_pixels, last_pick * to.width / from.width + 1)
-  window_starts = List.filled_by(
-    to.width.ceil_div(group_pixels),
-    group => u16(first_source(group * group_pixels, from.width, to.width)),
-  )
-  var picks = List<[Pick; block_pixels]>.filled(window_starts.size, [0; block_pixels])
-  var column_weights = List<Lanes>.filled(window_starts.size * taps, [0; lane_count])
-  for x in 0..to.width {
-    (group, k) = (x / group_pixels, x % group_pixels)
-    picks[group][k] = u32(first_source(x, from.width, to.width) - window_starts[group])
-    each_weight(x, from.width, to.width, (tap, weight) => {
-      column_weights[group * taps + tap].chunk(k, 2).fill(weight)
-    })
-  }
-
+  groups = to.width.ceil_div(group_pixels)
   Scaler {
     from,
     to,
@@ -66,32 +100,65 @@ pub fn Scaler.new(from: Extent, to: Extent) -> Scaler {
     row_ends,
     group_pixels,
     taps,
-    window_starts,
-    picks,
-    column_weights,
+    window_starts: List.filled_by(
+      groups,
+      group => u16(first_source(group * group_pixels, from.width, to.width)),
+    ),
+    picks: List.filled_by(
+      groups,
+      group => picks_from(group * group_pixels, group_pixels, from.width, to.width),
+    ),
+    column_weights: List.filled_by(
+      taps * groups,
+      i => weights_from(i / taps * group_pixels, from.width, to.width, i % taps),
+    ),
   }
 }
 
-// New pixel `i`, of a line that's resized from `from` pixels to `to`, lies over a run of sources.
-fn first_source(i: Int, from: Side, to: Side) -> Int { i * from / to }
-fn end_of_sources(i: Int, from: Side, to: Side) -> Int { ((i + 1) * from).ceil_div(to) }
+// Where each of a group's runs starts, counting from the first one's start.
+fn picks_from(x: Offset, count: Int, from: Side, to: Side) -> [Pick; block_pixels] {
+  require 1 <= count <= block_pixels, (count - 1) * from <= last_pick * to
+  claim every k in 0..count {
+    model.run_start(x, from, to) + result[k] == model.run_start(x + k, from, to)
+  }
 
-fn source_count(i: Int, from: Side, to: Side) -> Int {
+  var picks: [Pick; block_pixels] = [0; block_pixels]
+  for k in 0..count {
+    picks[k] = u32(first_source(x + k, from, to) - first_source(x, from, to))
+  }
+
+  picks
+}
+
+fn weights_from(x: Offset, from: Side, to: Side, tap: Offset) -> Lanes {
+  claim are_weights(result, x, from, to, tap)
+
+  var lanes = [u16(0); lane_count]
+  for k in 0..lane_count { lanes[k] = weight(x + k / 2, from, to, tap) }
+  lanes
+}
+
+// A group's spare lanes may lie past the end of the line.
+type NewPixel = Int where 0 <= it <= max_side + block_pixels
+
+// New pixel `i`, of a line that's resized from `from` pixels to `to`, lies over a run of sources.
+fn first_source(i: NewPixel, from: Side, to: Side) -> Int { i * from / to }
+fn end_of_sources(i: NewPixel, from: Side, to: Side) -> Int { ((i + 1) * from).ceil_div(to) }
+
+fn source_count(i: NewPixel, from: Side, to: Side) -> Int {
   end_of_sources(i, from, to) - first_source(i, from, to)
 }
 
-// Gives the weight of each source in that run. They add up to 256. Lengths here are in units that
-// make a source pixel `to` long, and a new pixel `from` long.
-fn each_weight(i: Int, from: Side, to: Side, visit: fn(Int, u16)) {
-  first = first_source(i, from, to)
-  var weight_so_far = 0
-  for tap in 0..source_count(i, from, to) {
-    covered = min((first + tap + 1) * to - i * from, from)
-    total = (256 * covered + from / 2) / from
-    visit(tap, u16(total - weight_so_far))
-    weight_so_far = total
-  }
+// The weight of a source in that run, or 0 past its end. Lengths here are in units that make a
+// source pixel `to` long, and a new pixel `from` long.
+fn weight(i: NewPixel, from: Side, to: Side, tap: Offset) -> u16 {
+  claim result == model.weight(i, from, to, tap)
+
+  start = tap * to - i * from % to
+  u16(in_256ths(start + to, from) - in_256ths(start, from))
 }
+
+fn in_256ths(part: Int, whole: Side) -> Int { (256 * part.clamp(0, whole) + whole / 2) / whole }
 
 // Draws row `y` of the resized picture.
 pub fn Scaler.draw_row(
