@@ -2,6 +2,8 @@
 // point sampling, that doesn't lose a finger or a thin line. It blends down the columns and then
 // along the rows, with weights in 256ths, and rounds to bytes after each.
 
+part proofs/scaling
+
 import masks
 import ./blocks { Block, Channels, Lanes, block_bytes, block_pixels, lane_count, opaque }
 import ./geometry { Extent, Offset, Side, max_side }
@@ -170,6 +172,9 @@ pub fn Scaler.draw_row(
   edit out: [u8],
 ) {
   require source.size == @from, y < @to.height, out.size == 4 * @to.width
+  claim is_resized_row(out, source, alpha, @to, y)
+
+  proof model.run_is_whole(y, @from.height, @to.height)
 
   // The scratch space is longer than a source row, since a window may run off the end.
   scratch.grow_to(4 * (@from.width + @taps + window_pixels), 0)
@@ -177,9 +182,17 @@ pub fn Scaler.draw_row(
   stride = 4 * @from.width
   first = first_source(y, @from.height, @to.height)
   rows = source.pixels[first * stride..]
+  prove has_row_weights(@row_weights, @row_ends, y, @from.height, @to.height)
+  proof weights_are_shares(weights, y, @from.height, @to.height, weights.size)
   match alpha {
     :ignored => blend_slide_rows(rows, stride, weights, edit scratch)
     :straight => blend_signer_rows(rows, stride, weights, edit scratch)
+  }
+
+  prove every i in 0..stride {
+    scratch[i] == model.squat(source, alpha, @to.height, i / 4, y, i % 4)
+  } by {
+    sums_down_agree(source, alpha, @to.height, y, rows, weights, i, weights.size)
   }
 
   // Memory would be idle while the columns are blended, so that step fetches the next row's
@@ -187,6 +200,15 @@ pub fn Scaler.draw_row(
   end = min(end_of_sources(y + 1, @from.height, @to.height), @from.height) - first
   ahead = rows[min(weights.size + 1, end) * stride..end * stride]
   @blend_columns(scratch, ahead, if alpha is :ignored { opaque } else { 0 }, edit out)
+  prove every i in 0..out.size { out[i] == model.resized(source, alpha, @to, i / 4, y, i % 4) } by {
+    model.run_is_whole(i / 4, @from.width, @to.width)
+    sums_across_agree(source, alpha, @to, y, scratch, i / 4, i % 4, @taps)
+  }
+}
+
+pub spec fn is_resized_row(row: [u8], source: Picture, alpha: Alpha, to: Extent, y: Int) -> Bool {
+  row.size == 4 * to.width
+    and every i in 0..row.size { row[i] == model.resized(source, alpha, to, i / 4, y, i % 4) }
 }
 
 // Blank space and bar charts have runs of rows that are all alike. Every new row that lies within
@@ -230,9 +252,12 @@ pub fn Scaler.draw_slide_row(
 
 simd fn are_equal(a: [u8], b: [u8]) -> Bool {
   require a.size == b.size
+  claim if result { a == b }
 
   var at: Size = 0
   while at + block_bytes <= a.size {
+    invariant every i in 0..at { a[i] == b[i] }
+
     if masks.bitmask_x64(k => a[at + k] != b[at + k]) != 0 { return false }
     at += block_bytes
   }
@@ -244,6 +269,12 @@ type Stride = Int where 4 <= it <= 4 * 65_535
 
 // Here and in `blend_columns`, the usual counts are literals so that their loops are unrolled.
 simd fn blend_slide_rows(rows: [u8], stride: Stride, weights: [u16], edit out: [u8]) {
+  require weights.size <= max_side,
+    weights.size * stride <= rows.size,
+    stride + block_bytes <= out.size
+  proved require stride % 4 == 0 and weights.sum() == 256
+  claim every i in 0..stride { out[i] == mean_down(rows, stride, weights, :ignored, i) }
+
   match weights.size {
     2 => blend_rows(rows, stride, weights, 2, :ignored, edit out)
     3 => blend_rows(rows, stride, weights, 3, :ignored, edit out)
@@ -252,6 +283,12 @@ simd fn blend_slide_rows(rows: [u8], stride: Stride, weights: [u16], edit out: [
 }
 
 simd fn blend_signer_rows(rows: [u8], stride: Stride, weights: [u16], edit out: [u8]) {
+  require weights.size <= max_side,
+    weights.size * stride <= rows.size,
+    stride + block_bytes <= out.size
+  proved require stride % 4 == 0 and weights.sum() == 256
+  claim every i in 0..stride { out[i] == mean_down(rows, stride, weights, :straight, i) }
+
   match weights.size {
     2 => blend_rows(rows, stride, weights, 2, :straight, edit out)
     3 => blend_rows(rows, stride, weights, 3, :straight, edit out)
@@ -269,59 +306,139 @@ inline fn blend_rows(
   edit out: [u8],
 ) {
   require weights.size == count, count * stride <= rows.size, stride + block_bytes <= out.size
+  proved require stride % 4 == 0 and weights.sum() == 256
+  claim every i in 0..stride { out[i] == mean_down(rows, stride, weights, alpha, i) }
 
   var at: Size = 0
   while at + block_bytes <= stride {
-    block = mean_of(weights, count, alpha, tap => blocks.load(rows, tap * stride + at))
+    invariant at % 4 == 0 and at <= stride
+    invariant every i in 0..at { out[i] == mean_down(rows, stride, weights, alpha, i) }
+
+    block = mean_of(rows, stride, at, block_bytes, weights, count, alpha)
     blocks.store(block, edit out, at)
     rows.prefetch(count * stride + at)
     at += block_bytes
   }
 
   if at < stride {
-    block =
-      mean_of(weights, weights.size, alpha, tap => blocks.load_part(rows.chunk(tap, stride)[at..]))
+    block = mean_of(rows, stride, at, stride - at, weights, weights.size, alpha)
     blocks.store(block, edit out, at)
   }
 }
 
-// Most of a signer's blocks are all transparent or all opaque, and need no multiplying by alpha.
+// Blends `size` bytes of each row, starting at `at`. Most of a signer's blocks are all transparent
+// or all opaque, and need no multiplying by alpha.
 inline fn mean_of(
+  rows: [u8],
+  stride: Stride,
+  at: Size,
+  size: Size,
   weights: [u16],
   count: Offset,
   alpha: Alpha,
-  block_at: fn(Offset) -> Block,
 ) -> Block {
-  require weights.size == count
+  require weights.size == count,
+    count * stride <= rows.size,
+    at + size <= stride,
+    size <= block_bytes
+  proved require at % 4 == 0 and size % 4 == 0 and weights.sum() == 256
+  claim every k in 0..size { result[k] == mean_down(rows, stride, weights, alpha, at + k) }
 
   var sums = no_sums
   if alpha is :straight {
     var in_any = [u8(0); block_bytes], in_all = [u8(255); block_bytes]
     for tap in 0..count {
-      block = block_at(tap)
+      invariant every k in 0..size {
+        every done in 0..tap {
+          in_all[k] <= byte_at(rows, stride, done, at + k) <= in_any[k]
+        }
+      }
+
+      block = block_at(rows, stride, tap, at, size)
       for k in 0..block_bytes { in_any[k] |= block[k] }
       for k in 0..block_bytes { in_all[k] &= block[k] }
     }
 
-    if blocks.mask_of(in_any, pixel => pixel & opaque != 0) == 0 { return [0; block_bytes] }
+    if blocks.mask_of(in_any, pixel => pixel & opaque != 0) == 0 {
+      prove every k in 0..size { mean_down(rows, stride, weights, alpha, at + k) == 0 } by {
+        prove in_any[k / 4 * 4 + 3] == 0
+        prove (at + k) / 4 * 4 + 3 == at + (k / 4 * 4 + 3)
+        transparent_adds_nothing(rows, stride, weights, at + k, count)
+      }
+
+      return [0; block_bytes]
+    }
+
     if blocks.mask_of(in_all, pixel => pixel < opaque) != 0 {
       for tap in 0..count {
-        add(edit sums, blocks.premultiplied(block_at(tap)), [weights[tap]; lane_count])
+        invariant every k in 0..size {
+          sums.at(k) == 128 + sum_down(rows, stride, weights, alpha, at + k, tap)
+        }
+
+        prove every k in 0..size {
+          sum_down(rows, stride, weights, alpha, at + k, tap + 1) <= 255 * 256
+        } by {
+          sum_down_fits(rows, stride, weights, alpha, at + k, tap + 1)
+        }
+
+        add(
+          edit sums,
+          blocks.premultiplied(block_at(rows, stride, tap, at, size)),
+          [weights[tap]; lane_count],
+        )
       }
 
       return rounded(sums)
     }
+
+    prove every k in 0..size { in_all[k / 4 * 4 + 3] == 255 }
+  }
+
+  prove every k in 0..size {
+    every tap in 0..count {
+      level_at(rows, stride, alpha, tap, at + k) == byte_at(rows, stride, tap, at + k)
+    }
   }
 
   for tap in 0..count {
-    add(edit sums, blocks.channels_of(block_at(tap)), [weights[tap]; lane_count])
+    invariant every k in 0..size {
+      sums.at(k) == 128 + sum_down(rows, stride, weights, alpha, at + k, tap)
+    }
+
+    prove every k in 0..size {
+      sum_down(rows, stride, weights, alpha, at + k, tap + 1) <= 255 * 256
+    } by {
+      sum_down_fits(rows, stride, weights, alpha, at + k, tap + 1)
+    }
+
+    add(
+      edit sums,
+      blocks.channels_of(block_at(rows, stride, tap, at, size)),
+      [weights[tap]; lane_count],
+    )
   }
 
   rounded(sums)
 }
 
+inline fn block_at(rows: [u8], stride: Stride, row: Offset, at: Size, size: Size) -> Block {
+  require row * stride + at + size <= rows.size, size <= block_bytes
+  claim every k in 0..size { result[k] == byte_at(rows, stride, row, at + k) }
+
+  start = row * stride + at
+  if size == block_bytes {
+    blocks.load(rows, start)
+  } else {
+    blocks.load_part(rows[start..start + size])
+  }
+}
+
 // Prefetches `ahead` as it goes, and ors `set_bits` into each new pixel.
 simd fn Scaler.blend_columns(self, row: [u8], ahead: [u8], set_bits: u32, edit out: [u8]) {
+  require row.size >= 4 * (@from.width + @taps + window_pixels), out.size == 4 * @to.width
+  proved require set_bits is 0 | blocks.opaque
+  claim every i in 0..out.size { out[i] == @mean_across(row, set_bits, i) }
+
   match @taps {
     1 => @blend_groups(row, ahead, 1, 1, set_bits, edit out)
     2 => @blend_groups(row, ahead, 1, 2, set_bits, edit out)
@@ -344,25 +461,67 @@ inline fn Scaler.blend_groups(
   require 1 <= taps <= window_taps,
     @picks.size == @window_starts.size,
     @column_weights.size == windows * taps * @picks.size
+  proved require windows * taps == @taps and (windows == 1 or taps == window_taps)
+  proved require row.size >= 4 * (@from.width + @taps + window_pixels) and out.size == 4 * @to.width
+  proved require set_bits is 0 | blocks.opaque
+  claim every i in 0..out.size { out[i] == @mean_across(row, set_bits, i) }
 
   (starts, picks, weights) = (@window_starts[..], @picks[..], @column_weights[..])
   step = 4 * @group_pixels
   fetches = ahead.size.ceil_div(block_bytes * starts.size)
   var at: Size = 0
   for group, start in starts {
+    invariant at == 4 * group * @group_pixels
+    invariant every i in 0..min(at, out.size) { out[i] == @mean_across(row, set_bits, i) }
+
+    spec x = group * @group_pixels
+    spec size = min(step, out.size - at)
     var sums = no_sums
     for i in 0..windows {
+      invariant every k in 0..size {
+        sums.at(k) == 128 + sum_across(row, @from.width, @to.width, at + k, i * taps)
+      }
+
       sources = row[4 * (Int(start) + window_taps * i)..][..4 * window_pixels]
       var window = [u32(0); window_pixels]
       for k in 0..window_pixels { window[k] = sources.load_le32(4 * k) }
       for tap in 0..taps {
+        spec done = i * taps + tap
+
+        invariant every k in 0..size {
+          sums.at(k) == 128 + sum_across(row, @from.width, @to.width, at + k, done)
+        }
+
         picked = blocks.block_of(k => window[Int(picks[group][k] + u32(tap))])
+        prove every k in 0..size {
+          picked[k] == source_byte(row, @from.width, @to.width, at + k, done)
+        }
+
+        proof index_splits(group, done, @taps)
+        prove are_weights(
+          weights[(group * windows + i) * taps + tap],
+          x,
+          @from.width,
+          @to.width,
+          done,
+        )
+        prove every k in 0..size {
+          sum_across(row, @from.width, @to.width, at + k, done + 1) <= 255 * 256
+        } by {
+          sum_across_fits(row, @from.width, @to.width, at + k, done + 1)
+        }
+
         add(edit sums, blocks.channels_of(picked), weights[(group * windows + i) * taps + tap])
       }
     }
 
-    pixels = blocks.pixels_of(rounded(sums))
-    block = blocks.block_of(k => pixels[k] | set_bits)
+    prove every k in 0..size {
+      sums.at(k) == 128 + sum_across(row, @from.width, @to.width, at + k, @taps)
+    }
+
+    block = with_bits(rounded(sums), set_bits)
+    prove every k in 0..size { (at + k) % 4 == k % 4 }
+    prove every k in 0..size { block[k] == @mean_across(row, set_bits, at + k) }
     if at + block_bytes <= out.size {
       blocks.store(block, edit out, at)
     } else {
@@ -374,11 +533,26 @@ inline fn Scaler.blend_groups(
   }
 }
 
+inline fn with_bits(block: Block, bits: u32) -> Block {
+  proved require bits is 0 | blocks.opaque
+  claim every k in 0..block_bytes {
+    result[k] == if bits != 0 and k % 4 == 3 { 255 } else { block[k] }
+  }
+
+  pixels = blocks.pixels_of(block)
+  blocks.block_of(k => pixels[k] | bits)
+}
+
 // The sums are in 256ths, and start at a half so that they round to the nearest.
 const no_sums = Channels { red_blue: [128; lane_count], green_alpha: [128; lane_count] }
 
-// No sum wraps: the weights add up to 256, so it's at most 256 * 255, plus 128 for rounding.
+// The callers prove that no sum which they use wraps, since the weights add up to 256.
 inline fn add(edit sums: Channels, channels: Channels, weights: Lanes) {
+  claim every k in 0..block_bytes {
+    exact = (old sums).at(k) + channels.at(k) * weights[k / 2]
+    exact > 65_535 or sums.at(k) == exact
+  }
+
   for k in 0..lane_count {
     sums.red_blue[k] = sums.red_blue[k] +% channels.red_blue[k] *% weights[k]
   }
@@ -389,6 +563,8 @@ inline fn add(edit sums: Channels, channels: Channels, weights: Lanes) {
 }
 
 inline fn rounded(sums: Channels) -> Block {
+  claim every k in 0..block_bytes { result[k] == sums.at(k) / 256 }
+
   var pairs = [u16(0); lane_count]
   for k in 0..lane_count {
     pairs[k] = (sums.red_blue[k] >> 8) | (sums.green_alpha[k] & 0xff00)
