@@ -110,6 +110,7 @@ pub type Compositor {
 }
   claim @layout.stage == @settings.stage()
     and @director.min_hold_frames == @settings.min_hold_frames
+  claim @painter.suits(@layout)
   claim if @latest is some(last) {
     spot = @layout.spot(@director.position.corner)
     last.frames_held == @director.frames_held

@@ -5,6 +5,7 @@ import ./backing { Backing }
 import ./blocks { Block, block_bytes, lane_count }
 import ./contrast { Outline }
 import ./geometry { Rect }
+import ./model { Canvas, Shrunk }
 import ./picture { Color, Picture, divide_by_255 }
 import ./scaling { Repeats, Scaler }
 
@@ -14,6 +15,31 @@ pub data Backdrop { slide: Picture, shrinking: Shrinking? }
 // The slide goes in `place`, with the surround's color around it. Caption areas keep the pixels of
 // the full-size slide.
 pub data Shrinking { scaler: read Scaler, place: Rect, surround: Color, captions: [Rect] }
+
+pub spec fn Backdrop.canvas(self) -> Canvas {
+  shrinking = @shrinking else return Canvas { slide: @slide, shrunk: none }
+  shrunk = Shrunk {
+    place: shrinking.place,
+    surround: shrinking.surround,
+    captions: shrinking.captions,
+  }
+
+  Canvas { slide: @slide, shrunk }
+}
+
+pub spec fn Backdrop.is_valid(self) -> Bool {
+  shrinking = @shrinking else return true
+  shrinking.scaler.from == @slide.size
+    and shrinking.scaler.to == model.size_of(shrinking.place)
+    and shrinking.place.fits_in(@slide.size)
+    and every area in shrinking.captions { area.fits_in(@slide.size) }
+}
+
+spec fn Backdrop.is_ready(self, repeats: Repeats, y: Int) -> Bool {
+  shrinking = @shrinking else return true
+  y >= shrinking.place.bottom()
+    or repeats.is_ready(@slide, shrinking.scaler.to, max(y - shrinking.place.y, 0))
+}
 
 // The interpreter and the backing, which go over the backdrop in `place`.
 pub data Overlay { signer: Picture, scaler: read Scaler, place: Rect, backing: Backing }
@@ -27,9 +53,14 @@ pub inline fn draw_rows(
   edit out: [u8],
   after_row: fn(Size),
 ) -> Outline {
+  proved require backdrop.is_valid()
+    and top + out.size / (4 * backdrop.slide.size.width) <= backdrop.slide.size.height
+
   stride = 4 * backdrop.slide.size.width
   var scratch = List<u8>(), repeats = Repeats(), resized = ResizedRows {}, outline = Outline()
   for i in 0..out.size / stride {
+    invariant backdrop.is_ready(repeats, top + i)
+
     edit row = out.chunk(i, stride)
     backdrop.draw_row(top + i, edit repeats, edit scratch, edit row)
     after_row(top + i)
@@ -40,7 +71,13 @@ pub inline fn draw_rows(
 }
 
 fn Backdrop.draw_row(self, y: Size, edit repeats: Repeats, edit scratch: List<u8>, edit out: [u8]) {
+  require y < @slide.size.height, out.size == 4 * @slide.size.width
+  proved require @is_valid() and @is_ready(repeats, y)
+  claim every i in 0..out.size { out[i] == @canvas().level(i / 4, y, i % 4) }
+  claim @is_ready(repeats, y + 1)
+
   source = @slide.pixels.chunk(y, out.size)
+  prove every i in 0..out.size { source[i] == model.level(@slide, i / 4, y, i % 4) }
   shrinking = @shrinking else return copy_opaque(source, edit out)
   place = shrinking.place
   surround = shrinking.surround.pixel()
@@ -58,7 +95,20 @@ fn Backdrop.draw_row(self, y: Size, edit repeats: Repeats, edit scratch: List<u8
     fill(surround, edit out)
   }
 
-  for area in shrinking.captions {
+  for at, area in shrinking.captions {
+    invariant every i in 0..out.size {
+      out[i]
+        == if i % 4 == 3 {
+          255
+        } else if any done in shrinking.captions[..at] { done.has_pixel(i / 4, y) } {
+          source[i]
+        } else if place.has_pixel(i / 4, y) {
+          model.resized(@slide, :ignored, shrinking.scaler.to, i / 4 - place.x, y - place.y, i % 4)
+        } else {
+          model.color_level(shrinking.surround, i % 4)
+        }
+    }
+
     if area.y <= y < area.bottom() {
       copy_opaque(source[4 * area.x..4 * area.right()], edit out[4 * area.x..4 * area.right()])
     }
@@ -106,8 +156,12 @@ fn Overlay.draw_row(
 }
 
 simd fn fill(pixel: u32, edit out: [u8]) {
+  claim every i in 0..out.size { out[i] == blocks.channel_of(pixel, i % 4) }
+
   var at: Size = 0
   while at + block_bytes <= out.size {
+    invariant at % 4 == 0 and every i in 0..at { out[i] == blocks.channel_of(pixel, i % 4) }
+
     blocks.store(blocks.filled(pixel), edit out, at)
     at += block_bytes
   }
@@ -117,9 +171,16 @@ simd fn fill(pixel: u32, edit out: [u8]) {
 
 simd fn copy_opaque(pixels: [u8], edit out: [u8]) {
   require pixels.size == out.size
+  claim every i in 0..out.size {
+    out[i] == if i % 4 == 3 { 255 } else { pixels[i] }
+  }
 
   var at: Size = 0
   while at + block_bytes <= out.size {
+    invariant at % 4 == 0 and every i in 0..at {
+      out[i] == if i % 4 == 3 { 255 } else { pixels[i] }
+    }
+
     blocks.store(blocks.made_opaque(blocks.load(pixels, at)), edit out, at)
     at += block_bytes
   }

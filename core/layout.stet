@@ -11,6 +11,7 @@ pub data Spot { signer: Rect, shrunk_slide: Rect }
 // A spot for each corner.
 pub type Layout { pub readonly stage: Stage, spots: [Spot; 4] }
   claim every spot in @spots { @stage.allows(spot) }
+  claim every spot in @spots { spot.signer.size() == @spots[0].signer.size() }
 
 pub spec fn Stage.allows(self, spot: Spot) -> Bool {
   spot.signer.fits_in(@frame)
@@ -49,7 +50,7 @@ pub fn Layout.find(stage: Stage, preferred_height: Side) -> Layout? {
 }
 
 pub fn Layout.spot(self, corner: Corner) -> Spot {
-  claim @stage.allows(result)
+  claim @stage.allows(result) and result.signer.size() == @shown_size()
 
   @spots[Int(corner)]
 }

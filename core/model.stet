@@ -1,8 +1,8 @@
 // What every pixel has to be, as formulas in exact arithmetic. The claims on the fast code are
 // written in these terms, so nothing here may call that code.
 
-import ./geometry { Extent, Side }
-import ./picture { Picture }
+import ./geometry { Extent, Rect, Side }
+import ./picture { Color, Picture }
 import ./scaling { Alpha }
 
 pub spec fn rounded(numerator: Int, denominator: Int) -> Int {
@@ -122,6 +122,36 @@ pub spec fn sum_across(
       y,
       channel,
     )
+}
+
+// The slide as it's shown, before the interpreter is drawn over it.
+pub spec data Canvas { slide: Picture, shrunk: Shrunk? }
+pub spec data Shrunk { place: Rect, surround: Color, captions: [Rect] }
+
+pub spec fn Canvas.level(self, x: Int, y: Int, channel: Int) -> Int {
+  opaque
+
+  if channel == 3 { return 255 }
+  shrunk = @shrunk else return level(@slide, x, y, channel)
+  place = shrunk.place
+  if any area in shrunk.captions { area.has_pixel(x, y) } {
+    level(@slide, x, y, channel)
+  } else if place.has_pixel(x, y) {
+    resized(@slide, :ignored, size_of(place), x - place.x, y - place.y, channel)
+  } else {
+    color_level(shrunk.surround, channel)
+  }
+}
+
+pub spec fn size_of(area: Rect) -> Extent { Extent { width: area.width, height: area.height } }
+
+pub spec fn color_level(color: Color, channel: Int) -> Int {
+  match channel {
+    0 => color.red
+    1 => color.green
+    2 => color.blue
+    else => 255
+  }
 }
 
 // A run is inside the line, and its weights add up to 256.

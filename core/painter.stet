@@ -40,6 +40,22 @@ pub type Painter {
   backing: Backing = :off,
 }
 
+// Whether the painter was made for this layout.
+pub spec fn Painter.suits(self, layout: Layout) -> Bool {
+  frame = layout.stage.frame
+  (every area in layout.stage.captions { area.fits_in(frame) })
+    and @bands.size == frame.height.ceil_div(band_rows)
+    and @signer_scaler.from == layout.stage.signer
+    and @signer_scaler.to == layout.shown_size()
+    and (@slide_scaler is none or @slide_scaler?.from == frame)
+    and (not @position.is_slide_shrunk
+      or @slide_scaler?.to == layout.spot(@position.corner).shrunk_slide.size())
+}
+
+pub spec fn Sources.suit(self, layout: Layout) -> Bool {
+  @slide.size == layout.stage.frame and @signer.size == layout.stage.signer
+}
+
 pub fn Painter.new(
   layout: Layout,
   surround: Color,
@@ -47,6 +63,9 @@ pub fn Painter.new(
   min_contrast: u8,
   hold_frames: Size,
 ) -> Painter {
+  proved require every area in layout.stage.captions { area.fits_in(layout.stage.frame) }
+  claim result.suits(layout)
+
   Painter {
     surround,
     tolerance,
@@ -68,6 +87,9 @@ fn part_in_band(area: Rect, band: Int) -> Rect? {
 
 // Starts the next frame. Returns how much content the interpreter would hide in each corner.
 pub fn Painter.draft(edit self, layout: Layout, sources: Sources, edit out: [u8]) -> [Size; 4] {
+  proved require @suits(layout) and sources.suit(layout) and out.size == sources.slide.pixels.size
+  claim @suits(layout)
+
   @paint(layout, sources, :draft(content.background_of(sources.slide, @tolerance)), edit out)
   var hidden: [Size; 4] = [0; 4]
   for band in @bands {
@@ -86,6 +108,9 @@ pub fn Painter.finish(
   sources: Sources,
   edit out: [u8],
 ) -> Backing {
+  proved require @suits(layout) and sources.suit(layout) and out.size == sources.slide.pixels.size
+  claim @suits(layout)
+
   if position != @position {
     @position = position
     @dimmer.reset()
@@ -112,6 +137,9 @@ pub fn Painter.finish(
 type Pass = draft(Color) | every_band | signer_bands
 
 fn Painter.paint(edit self, layout: Layout, sources: Sources, pass: Pass, edit out: [u8]) {
+  proved require @suits(layout) and sources.suit(layout) and out.size == sources.slide.pixels.size
+  claim @suits(layout)
+
   spot = layout.spot(@position.corner)
   backdrop = Backdrop {
     slide: sources.slide,

@@ -1,11 +1,17 @@
 // Pixels are four bytes each: red, green, blue and alpha. Rows run from the top, with no padding.
 
+import ./blocks
 import ./geometry { Extent, Rect }
+import ./model
 
 pub data Color { red: u8, green: u8, blue: u8 }
 
 // The color as an opaque pixel, with red in the lowest byte.
 pub fn Color.pixel(self) -> u32 {
+  claim every channel in 0..4 {
+    blocks.channel_of(result, channel) == model.color_level(self, channel)
+  }
+
   u32(@red) | (u32(@green) << 8) | (u32(@blue) << 16) | 0xff00_0000
 }
 

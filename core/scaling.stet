@@ -217,6 +217,16 @@ pub type Repeats { start: Size = 0, end: Size = 0, resized: List<u8> = [] }
 
 pub fn Repeats.new() -> Repeats { Repeats {} }
 
+// Whether it's fit to use for row `y`, as it is if it's new or was last used for the row above.
+pub spec fn Repeats.is_ready(self, slide: Picture, to: Extent, y: Int) -> Bool {
+  are_alike(slide, @start, @end)
+    and @start <= @end
+    and (@resized.is_empty()
+      or (0 < y <= to.height
+        and lies_within(y - 1, slide, to, @start, @end)
+        and is_resized_row(@resized, slide, :ignored, to, y - 1)))
+}
+
 // Like `draw_row`, for the rows of one slide in order.
 pub fn Scaler.draw_slide_row(
   self,
@@ -226,14 +236,23 @@ pub fn Scaler.draw_slide_row(
   edit scratch: List<u8>,
   edit out: [u8],
 ) {
+  require slide.size == @from, y < @to.height, out.size == 4 * @to.width
+  proved require repeats.is_ready(slide, @to, y)
+  claim is_resized_row(out, slide, :ignored, @to, y) and repeats.is_ready(slide, @to, y + 1)
+
+  proof model.run_is_whole(y, @from.height, @to.height)
   first = first_source(y, @from.height, @to.height)
   for row in max(first, repeats.end)..end_of_sources(y, @from.height, @to.height) {
+    invariant repeats.is_ready(slide, @to, y)
+    invariant row == max(first, repeats.end)
+
     is_repeat = row > 0
       and row == repeats.end
       and are_equal(
         slide.pixels.chunk(row - 1, 4 * @from.width),
         slide.pixels.chunk(row, 4 * @from.width),
       )
+    proof if is_repeat { one_more_alike(slide, repeats.start, row) }
     if not is_repeat {
       repeats.start = row
       repeats.resized.clear()
@@ -246,6 +265,23 @@ pub fn Scaler.draw_slide_row(
     @draw_row(slide, :ignored, y, edit scratch, edit out)
     if repeats.start <= first { repeats.resized.extend(out) }
   } else {
+    prove model.run_start(y - 1, @from.height, @to.height) <= first
+    prove every i in 0..out.size {
+      repeats.resized[i] == model.resized(slide, :ignored, @to, i / 4, y, i % 4)
+    } by {
+      model.run_is_whole(i / 4, @from.width, @to.width)
+      alike_across(
+        slide,
+        @to,
+        repeats.start,
+        repeats.end,
+        y,
+        i / 4,
+        i % 4,
+        model.run_size(i / 4, @from.width, @to.width),
+      )
+    }
+
     out.copy_from(repeats.resized)
   }
 }

@@ -160,3 +160,100 @@ proof fn sums_across_agree(
     }
   }
 }
+
+// Repeated rows: two new rows that lie within a run of identical source rows are the same.
+
+spec fn are_alike(slide: Picture, start: Int, end: Int) -> Bool {
+  every row in start..end { is_like(slide, row, start) }
+}
+
+spec fn is_like(slide: Picture, row: Int, other: Int) -> Bool {
+  every x in 0..slide.size.width {
+    every channel in 0..4 {
+      model.level(slide, x, row, channel) == model.level(slide, x, other, channel)
+    }
+  }
+}
+
+spec fn lies_within(y: Int, slide: Picture, to: Extent, start: Int, end: Int) -> Bool {
+  first = model.run_start(y, slide.size.height, to.height)
+  start <= first and first + model.run_size(y, slide.size.height, to.height) <= end
+}
+
+proof fn one_more_alike(slide: Picture, start: Int, row: Int) {
+  spec stride = 4 * slide.size.width
+
+  require 0 <= start <= row, 0 < row < slide.size.height, are_alike(slide, start, row)
+  require slide.pixels[(row - 1) * stride..row * stride]
+    == slide.pixels[row * stride..(row + 1) * stride]
+
+  claim are_alike(slide, start, row + 1)
+
+  prove is_like(slide, row, row - 1)
+}
+
+proof fn alike_down(
+  slide: Picture,
+  height: Side,
+  x: Int,
+  y: Int,
+  channel: Int,
+  level: Int,
+  taps: Int,
+) {
+  spec first = model.run_start(y, slide.size.height, height)
+
+  require 0 <= y < height, 0 <= taps
+  require every row in first..first + taps { model.level(slide, x, row, channel) == level }
+
+  claim model.sum_down(slide, :ignored, height, x, y, channel, taps)
+    == level * model.share(y, slide.size.height, height, taps)
+
+  model.run_is_whole(y, slide.size.height, height)
+  if taps > 0 { alike_down(slide, height, x, y, channel, level, taps - 1) }
+}
+
+proof fn alike_squat(
+  slide: Picture,
+  to: Extent,
+  start: Int,
+  end: Int,
+  x: Int,
+  y: Int,
+  channel: Int,
+) {
+  require 0 <= x < slide.size.width, 0 <= y < to.height, 0 <= channel < 4
+  require are_alike(slide, start, end), lies_within(y, slide, to, start, end)
+  claim model.squat(slide, :ignored, to.height, x, y, channel)
+    == model.level(slide, x, start, channel)
+
+  model.run_is_whole(y, slide.size.height, to.height)
+  taps = model.run_size(y, slide.size.height, to.height)
+  alike_down(slide, to.height, x, y, channel, model.level(slide, x, start, channel), taps)
+}
+
+proof fn alike_across(
+  slide: Picture,
+  to: Extent,
+  start: Int,
+  end: Int,
+  y: Int,
+  x: Int,
+  channel: Int,
+  taps: Int,
+) {
+  require 0 <= x < to.width, 0 < y < to.height, 0 <= channel < 4
+  require taps <= model.run_size(x, slide.size.width, to.width)
+  require are_alike(slide, start, end)
+  require lies_within(y - 1, slide, to, start, end), lies_within(y, slide, to, start, end)
+  claim model.sum_across(slide, :ignored, to, x, y, channel, taps)
+    == model.sum_across(slide, :ignored, to, x, y - 1, channel, taps)
+
+  if taps > 0 {
+    model.run_is_whole(x, slide.size.width, to.width)
+    column = model.run_start(x, slide.size.width, to.width) + taps - 1
+    alike_squat(slide, to, start, end, column, y - 1, channel)
+    alike_squat(slide, to, start, end, column, y, channel)
+    alike_across(slide, to, start, end, y, x, channel, taps - 1)
+  }
+}
