@@ -11,6 +11,7 @@ import ./core/backing
 import ./core/director { Director, Survey }
 import ./core/geometry
 import ./core/layout { Layout, Stage }
+import ./core/model { Canvas, Scene, Shrunk }
 import ./core/painter { Painter, Sources }
 import ./core/picture { Picture }
 
@@ -110,7 +111,7 @@ pub type Compositor {
 }
   claim @layout.stage == @settings.stage()
     and @director.min_hold_frames == @settings.min_hold_frames
-  claim @painter.suits(@layout)
+  claim @painter.suits(@layout) and @painter.surround == @settings.surround
   claim if @latest is some(last) {
     spot = @layout.spot(@director.position.corner)
     last.frames_held == @director.frames_held
@@ -153,6 +154,11 @@ pub fn Compositor.compose(edit self, slide: [u8], signer: [u8]) -> Frame fails W
     @latest == result.placement and @settings.allow(old @latest, result.placement)
   }
 
+  claim if succeeds {
+    @settings.scene(slide, signer, result.placement)
+      .is_drawn(result.placement.backing, result.pixels)
+  }
+
   claim if succeeds { @unread_log() == (old self).log_with(result.placement) }
   claim if fails { identical(self, old self) }
 
@@ -179,6 +185,10 @@ pub fn Compositor.compose_into(edit self, slide: [u8], signer: [u8], edit out: [
       and is_frame_of(old out, @settings.slide_size))
   claim @settings == old @settings
   claim if succeeds { @latest == result and @settings.allow(old @latest, result) }
+  claim if succeeds {
+    @settings.scene(slide, signer, result).is_drawn(result.backing, out)
+  }
+
   claim if succeeds { @unread_log() == (old self).log_with(result) }
   claim if fails { identical(self, old self) and out == old out }
 
@@ -233,6 +243,24 @@ fn Compositor.survey(self, hidden: [Size; 4]) -> Survey {
 
 spec fn is_frame_of(pixels: [u8], size: Extent) -> Bool {
   pixels.size == 4 * size.width * size.height
+}
+
+// The picture that a placement calls for. core/model.stet says what its pixels are.
+spec fn Settings.scene(self, slide: [u8], signer: [u8], placement: Placement) -> Scene {
+  require is_frame_of(slide, @slide_size), is_frame_of(signer, @signer_size)
+
+  Scene {
+    canvas: Canvas {
+      slide: Picture { pixels: slide, size: @slide_size },
+      shrunk: if placement.shrunk_slide is some(place) {
+        some(Shrunk { place, surround: @surround, captions: @captions })
+      } else {
+        none
+      },
+    },
+    signer: Picture { pixels: signer, size: @signer_size },
+    place: placement.signer_area,
+  }
 }
 
 // What `take_log` would return.

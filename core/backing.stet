@@ -1,5 +1,6 @@
 // Chooses the panel that goes between the slide and the interpreter.
 
+import ./model
 import ./picture { divide_by_255 }
 
 // A black or a white panel. A name gives its opacity in percent, and `strength` in 255ths.
@@ -19,6 +20,8 @@ pub const backing_count = 9
 
 // Returns what one of the slide's bytes looks like through the backing.
 pub inline fn Backing.over(self, slide: u8) -> u8 {
+  claim result == model.backed(self, slide)
+
   u8(divide_by_255(u16(slide) * u16(255 - @strength) + u16(@level) * u16(@strength)))
 }
 

@@ -2,10 +2,10 @@
 // cache.
 
 import ./backing { Backing }
-import ./blocks { Block, block_bytes, lane_count }
+import ./blocks { Block, Lanes, block_bytes, lane_count }
 import ./contrast { Outline }
-import ./geometry { Rect }
-import ./model { Canvas, Shrunk }
+import ./geometry { Extent, Rect }
+import ./model { Canvas, Scene, Shrunk }
 import ./picture { Color, Picture, divide_by_255 }
 import ./scaling { Repeats, Scaler }
 
@@ -44,6 +44,14 @@ spec fn Backdrop.is_ready(self, repeats: Repeats, y: Int) -> Bool {
 // The interpreter and the backing, which go over the backdrop in `place`.
 pub data Overlay { signer: Picture, scaler: read Scaler, place: Rect, backing: Backing }
 
+pub spec fn Overlay.over(self, backdrop: Backdrop) -> Scene {
+  Scene { canvas: backdrop.canvas(), signer: @signer, place: @place }
+}
+
+pub spec fn Overlay.is_valid_in(self, frame: Extent) -> Bool {
+  @scaler.from == @signer.size and @scaler.to == model.size_of(@place) and @place.fits_in(frame)
+}
+
 // Draws whole rows of the frame into `out`, starting at row `top`, and calls `after_row` with the
 // number of each. Returns the part of the interpreter's outline that's in them.
 pub inline fn draw_rows(
@@ -53,18 +61,32 @@ pub inline fn draw_rows(
   edit out: [u8],
   after_row: fn(Size),
 ) -> Outline {
-  proved require backdrop.is_valid()
-    and top + out.size / (4 * backdrop.slide.size.width) <= backdrop.slide.size.height
+  spec size = backdrop.slide.size
+  spec scene = overlay.over(backdrop)
+  proved require backdrop.is_valid() and overlay.is_valid_in(size)
+  proved require out.size % (4 * size.width) == 0
+    and top + out.size / (4 * size.width) <= size.height
+  claim every at in 0..out.size {
+    out[at] == scene.byte(overlay.backing, top * 4 * size.width + at)
+  }
 
   stride = 4 * backdrop.slide.size.width
   var scratch = List<u8>(), repeats = Repeats(), resized = ResizedRows {}, outline = Outline()
   for i in 0..out.size / stride {
-    invariant backdrop.is_ready(repeats, top + i)
+    invariant backdrop.is_ready(repeats, top + i) and overlay.is_ready(resized, top + i)
+    invariant every at in 0..i * stride {
+      out[at] == scene.byte(overlay.backing, top * stride + at)
+    }
 
     edit row = out.chunk(i, stride)
     backdrop.draw_row(top + i, edit repeats, edit scratch, edit row)
     after_row(top + i)
-    overlay.draw_row(top + i, edit resized, edit scratch, edit outline, edit row)
+    overlay.draw_row(proof_only(scene), top + i, edit resized, edit scratch, edit outline, edit row)
+    prove every at in i * stride..(i + 1) * stride {
+      out[at] == scene.byte(overlay.backing, top * stride + at)
+    } by {
+      model.byte_in_row(scene, overlay.backing, top + i, at - i * stride)
+    }
   }
 
   outline
@@ -119,21 +141,52 @@ fn Backdrop.draw_row(self, y: Size, edit repeats: Repeats, edit scratch: List<u8
 // above and below it. Row `y` is chunk `y % 3`, and `next` is the first that's still to do.
 type ResizedRows { pixels: List<u8> = [], next: Size = 0 }
 
+spec fn Overlay.is_ready(self, resized: ResizedRows, frame_y: Int) -> Bool {
+  y = frame_y - @place.y
+  resized.pixels.size == (if resized.next == 0 { 0 } else { 12 * @place.width })
+    and resized.next <= min(max(y + 1, 0), @place.height)
+    and every row in max(y - 1, 0)..resized.next { @has_row(resized.pixels, row) }
+}
+
+spec fn Overlay.has_row(self, pixels: [u8], y: Int) -> Bool {
+  stride = 4 * @place.width
+  y >= 0
+    and pixels.size == 3 * stride
+    and scaling.is_resized_row(
+      pixels[y % 3 * stride..(y % 3 + 1) * stride],
+      @signer,
+      :straight,
+      @scaler.to,
+      y,
+    )
+}
+
 fn Overlay.draw_row(
   self,
+  scene: ProofOnly<Scene>,
   frame_y: Size,
   edit resized: ResizedRows,
   edit scratch: List<u8>,
   edit outline: Outline,
   edit out: [u8],
 ) {
+  proved require scene.signer == @signer and scene.place == @place
+  proved require @is_valid_in(scene.canvas.slide.size) and @is_ready(resized, frame_y)
+  proved require out.size == 4 * scene.canvas.slide.size.width
+  proved require every i in 0..out.size { out[i] == scene.canvas.level(i / 4, frame_y, i % 4) }
+  claim every i in 0..out.size { out[i] == scene.level(@backing, i / 4, frame_y, i % 4) }
+  claim @is_ready(resized, frame_y + 1)
+
   y = frame_y - @place.y
   if not (0 <= y < @place.height) { return }
 
   // A neighbor that's outside the picture doesn't make an outline, so the row stands in for it.
   (above, below, stride) = (max(y - 1, 0), min(y + 1, @place.height - 1), 4 * @place.width)
   resized.pixels.grow_to(3 * stride, 0)
-  for missing in max(above, resized.next)..=below {
+  for missing in max(above, resized.next)..below + 1 {
+    invariant resized.pixels.size == 3 * stride
+    invariant every done in above..missing { @has_row(resized.pixels, done) }
+
     @scaler.draw_row(
       @signer,
       :straight,
@@ -152,6 +205,11 @@ fn Overlay.draw_row(
     resized.pixels.chunk(below % 3, stride),
     behind,
   )
+  prove scaling.is_resized_row(row, @signer, :straight, @scaler.to, y)
+  prove every i in 0..stride { row[i] <= row[i / 4 * 4 + 3] } by {
+    model.color_is_within_alpha(@signer, @scaler.to, i / 4, y, i % 4)
+  }
+
   blend(row, @backing, edit behind)
 }
 
@@ -190,9 +248,16 @@ simd fn copy_opaque(pixels: [u8], edit out: [u8]) {
 
 simd fn blend(signer: [u8], backing: Backing, edit out: [u8]) {
   require signer.size == out.size
+  proved require signer.size % 4 == 0 and is_premultiplied(signer)
+  claim every i in 0..out.size { out[i] == over(signer, backing, old out, i) }
 
   var at: Size = 0
   while at + block_bytes <= out.size {
+    invariant at % 4 == 0 and at <= out.size
+    invariant every i in 0..out.size {
+      out[i] == if i < at { over(signer, backing, old out, i) } else { (old out)[i] }
+    }
+
     blocks.store(blended(blocks.load(signer, at), backing, blocks.load(out, at)), edit out, at)
     at += block_bytes
   }
@@ -202,18 +267,51 @@ simd fn blend(signer: [u8], backing: Backing, edit out: [u8]) {
   blocks.store_part(last, edit out[at..])
 }
 
+spec fn is_premultiplied(pixels: [u8]) -> Bool {
+  every i in 0..pixels.size { pixels[i] <= (pixels.get(i / 4 * 4 + 3) else 0) }
+}
+
+spec fn over(front: [u8], backing: Backing, back: [u8], i: Int) -> Int {
+  require 0 <= i < front.size, front.size == back.size, front.size % 4 == 0
+
+  if i % 4 == 3 {
+    255
+  } else {
+    model.blended(front[i], front[i / 4 * 4 + 3], backing, back[i])
+  }
+}
+
 // The sum can't wrap: a premultiplied color is at most its alpha, and the rest at most 255 - alpha.
 inline fn blended(front: Block, backing: Backing, back: Block) -> Block {
-  alphas = blocks.alphas_of(front)
+  proved require is_premultiplied(front)
+  claim every k in 0..block_bytes { result[k] == over(front, backing, back, k) }
+
+  var block = showing_through(back, backing, blocks.alphas_of(front))
+  for k in 0..block_bytes { block[k] = block[k] +% front[k] }
+  blocks.made_opaque(block)
+}
+
+inline fn showing_through(back: Block, backing: Backing, alphas: Lanes) -> Block {
+  proved require every alpha in alphas { alpha <= 255 }
+  claim every k in 0..block_bytes {
+    result[k] == model.blended(0, alphas[k / 2], backing, back[k])
+      and result[k] <= 255 - alphas[k / 2]
+  }
+
   channels = blocks.channels_of(back)
   var pairs = [u16(0); lane_count]
   for k in 0..lane_count {
-    red_blue = divide_by_255(u16(backing.over(u8(channels.red_blue[k]))) * (255 - alphas[k]))
-    green_alpha = divide_by_255(u16(backing.over(u8(channels.green_alpha[k]))) * (255 - alphas[k]))
+    red_blue = dimmed(u8(channels.red_blue[k]), backing, alphas[k])
+    green_alpha = dimmed(u8(channels.green_alpha[k]), backing, alphas[k])
     pairs[k] = red_blue | (green_alpha << 8)
   }
 
-  var block = blocks.block_of_pairs(pairs)
-  for k in 0..block_bytes { block[k] = block[k] +% front[k] }
-  blocks.made_opaque(block)
+  blocks.block_of_pairs(pairs)
+}
+
+inline fn dimmed(level: u8, backing: Backing, alpha: u16) -> u16 {
+  require alpha <= 255
+  claim result == model.blended(0, alpha, backing, level) and result <= 255 - alpha
+
+  divide_by_255(u16(backing.over(level)) * (255 - alpha))
 }

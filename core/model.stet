@@ -1,6 +1,7 @@
 // What every pixel has to be, as formulas in exact arithmetic. The claims on the fast code are
 // written in these terms, so nothing here may call that code.
 
+import ./backing { Backing }
 import ./geometry { Extent, Rect, Side }
 import ./picture { Color, Picture }
 import ./scaling { Alpha }
@@ -151,6 +152,104 @@ pub spec fn color_level(color: Color, channel: Int) -> Int {
     1 => color.green
     2 => color.blue
     else => 255
+  }
+}
+
+// A whole frame, apart from the choice of backing.
+pub spec data Scene { canvas: Canvas, signer: Picture, place: Rect }
+
+// The interpreter as shown, premultiplied, counting from the top left of its place.
+pub spec fn Scene.front(self, x: Int, y: Int, channel: Int) -> Int {
+  resized(@signer, :straight, size_of(@place), x, y, channel)
+}
+
+pub spec fn backed(backing: Backing, behind: Int) -> Int {
+  rounded(behind * (255 - backing.strength) + Int(backing.level) * backing.strength, 255)
+}
+
+pub spec fn blended(front: Int, alpha: Int, backing: Backing, behind: Int) -> Int {
+  opaque
+
+  front + rounded(backed(backing, behind) * (255 - alpha), 255)
+}
+
+pub spec fn Scene.level(self, backing: Backing, x: Int, y: Int, channel: Int) -> Int {
+  opaque
+
+  behind = @canvas.level(x, y, channel)
+  if channel == 3 or not @place.has_pixel(x, y) { return behind }
+  (column, row) = (x - @place.x, y - @place.y)
+  blended(@front(column, row, channel), @front(column, row, 3), backing, behind)
+}
+
+// Byte `i` of the frame.
+pub spec fn Scene.byte(self, backing: Backing, i: Int) -> Int {
+  opaque
+
+  stride = 4 * @canvas.slide.size.width
+  @level(backing, i % stride / 4, i / stride, i % 4)
+}
+
+pub spec fn Scene.is_drawn(self, backing: Backing, pixels: [u8]) -> Bool {
+  pixels.size == @canvas.slide.pixels.size
+    and every i in 0..pixels.size { pixels[i] == @byte(backing, i) }
+}
+
+pub proof fn backing_stays_in_its_rows(scene: Scene, backing: Backing, i: Int) {
+  require not (scene.place.y
+    <= i / (4 * scene.canvas.slide.size.width)
+    < scene.place.y + scene.place.height)
+  claim every other: Backing { scene.byte(other, i) == scene.byte(backing, i) }
+}
+
+pub proof fn byte_in_row(scene: Scene, backing: Backing, y: Int, i: Int) {
+  spec stride = 4 * scene.canvas.slide.size.width
+
+  require 0 <= y, 0 <= i < stride
+
+  claim scene.byte(backing, y * stride + i) == scene.level(backing, i / 4, y, i % 4)
+
+  index_splits(y, i, stride)
+}
+
+// A premultiplied color is still at most its alpha once it has been resized.
+pub proof fn color_is_within_alpha(signer: Picture, to: Extent, x: Int, y: Int, channel: Int) {
+  claim resized(signer, :straight, to, x, y, channel) <= resized(signer, :straight, to, x, y, 3)
+
+  within_alpha_across(signer, to, x, y, channel, run_size(x, signer.size.width, to.width))
+}
+
+proof fn within_alpha_across(signer: Picture, to: Extent, x: Int, y: Int, channel: Int, taps: Int) {
+  claim sum_across(signer, :straight, to, x, y, channel, taps)
+    <= sum_across(signer, :straight, to, x, y, 3, taps)
+
+  if taps > 0 {
+    within_alpha_across(signer, to, x, y, channel, taps - 1)
+    weight_is_in_range(x, signer.size.width, to.width, taps - 1)
+    column = run_start(x, signer.size.width, to.width) + taps - 1
+    within_alpha_down(
+      signer,
+      to.height,
+      column,
+      y,
+      channel,
+      run_size(y, signer.size.height, to.height),
+    )
+    prove squat(signer, :straight, to.height, column, y, channel)
+      <= squat(signer, :straight, to.height, column, y, 3)
+  }
+}
+
+proof fn within_alpha_down(signer: Picture, height: Side, x: Int, y: Int, channel: Int, taps: Int) {
+  claim sum_down(signer, :straight, height, x, y, channel, taps)
+    <= sum_down(signer, :straight, height, x, y, 3, taps)
+
+  if taps > 0 {
+    within_alpha_down(signer, height, x, y, channel, taps - 1)
+    weight_is_in_range(y, signer.size.height, height, taps - 1)
+    row = run_start(y, signer.size.height, height) + taps - 1
+    prove source_level(signer, :straight, x, row, channel)
+      <= source_level(signer, :straight, x, row, 3)
   }
 }
 

@@ -11,6 +11,7 @@ import ./director { Position }
 import ./drawing { Backdrop, Overlay, Shrinking }
 import ./geometry { Corner, Rect }
 import ./layout { Layout }
+import ./model { Canvas, Scene, Shrunk }
 import ./picture { Color, Picture }
 import ./scaling { Scaler }
 
@@ -27,7 +28,7 @@ type Band {
 pub data Sources { slide: Picture, signer: Picture }
 
 pub type Painter {
-  surround: Color,
+  pub readonly surround: Color,
   tolerance: u8,
   min_contrast: u8,
   dimmer: Dimmer,
@@ -36,8 +37,8 @@ pub type Painter {
   bands: List<Band>,
 
   // These are what was last drawn.
-  position: Position = Position { corner: :bottom_right, is_slide_shrunk: false },
-  backing: Backing = :off,
+  pub readonly position: Position = Position { corner: :bottom_right, is_slide_shrunk: false },
+  pub readonly backing: Backing = :off,
 }
 
 // Whether the painter was made for this layout.
@@ -52,6 +53,20 @@ pub spec fn Painter.suits(self, layout: Layout) -> Bool {
       or @slide_scaler?.to == layout.spot(@position.corner).shrunk_slide.size())
 }
 
+// The frame that's being drawn.
+pub spec fn Painter.scene(self, layout: Layout, sources: Sources) -> Scene {
+  spot = layout.spot(@position.corner)
+  shrunk = Shrunk { place: spot.shrunk_slide, surround: @surround, captions: layout.stage.captions }
+  Scene {
+    canvas: Canvas {
+      slide: sources.slide,
+      shrunk: if @position.is_slide_shrunk { some(shrunk) } else { none },
+    },
+    signer: sources.signer,
+    place: spot.signer,
+  }
+}
+
 pub spec fn Sources.suit(self, layout: Layout) -> Bool {
   @slide.size == layout.stage.frame and @signer.size == layout.stage.signer
 }
@@ -64,7 +79,7 @@ pub fn Painter.new(
   hold_frames: Size,
 ) -> Painter {
   proved require every area in layout.stage.captions { area.fits_in(layout.stage.frame) }
-  claim result.suits(layout)
+  claim result.suits(layout) and result.surround == surround
 
   Painter {
     surround,
@@ -88,7 +103,7 @@ fn part_in_band(area: Rect, band: Int) -> Rect? {
 // Starts the next frame. Returns how much content the interpreter would hide in each corner.
 pub fn Painter.draft(edit self, layout: Layout, sources: Sources, edit out: [u8]) -> [Size; 4] {
   proved require @suits(layout) and sources.suit(layout) and out.size == sources.slide.pixels.size
-  claim @suits(layout)
+  claim @suits(layout) and @scene(layout, sources).is_drawn(@backing, out)
 
   @paint(layout, sources, :draft(content.background_of(sources.slide, @tolerance)), edit out)
   var hidden: [Size; 4] = [0; 4]
@@ -109,7 +124,9 @@ pub fn Painter.finish(
   edit out: [u8],
 ) -> Backing {
   proved require @suits(layout) and sources.suit(layout) and out.size == sources.slide.pixels.size
-  claim @suits(layout)
+  proved require @scene(layout, sources).is_drawn(@backing, out)
+  claim @suits(layout) and @position == position and @backing == result
+  claim @scene(layout, sources).is_drawn(result, out)
 
   if position != @position {
     @position = position
@@ -138,8 +155,13 @@ type Pass = draft(Color) | every_band | signer_bands
 
 fn Painter.paint(edit self, layout: Layout, sources: Sources, pass: Pass, edit out: [u8]) {
   proved require @suits(layout) and sources.suit(layout) and out.size == sources.slide.pixels.size
-  claim @suits(layout)
+  proved require if pass is :signer_bands {
+    any drafted: Backing { @scene(layout, sources).is_drawn(drafted, out) }
+  }
 
+  claim @suits(layout) and @scene(layout, sources).is_drawn(@backing, out)
+
+  spec scene = @scene(layout, sources)
   spot = layout.spot(@position.corner)
   backdrop = Backdrop {
     slide: sources.slide,
@@ -162,11 +184,26 @@ fn Painter.paint(edit self, layout: Layout, sources: Sources, pass: Pass, edit o
     backing: @backing,
   }
 
+  prove overlay.over(backdrop) == scene
   min_contrast = @min_contrast
   band_bytes = band_rows * 4 * sources.slide.size.width
   edit bands = @bands[..]
   parallel.each_index(bands.size, k => {
-    if pass is :signer_bands and part_in_band(spot.signer, k) is none { return }
+    invariant every i in 0..out.size {
+      out[i] == if i < k * band_bytes { scene.byte(overlay.backing, i) } else { (old out)[i] }
+    }
+
+    if pass is :signer_bands and part_in_band(spot.signer, k) is none {
+      prove every i in k * band_bytes..min((k + 1) * band_bytes, out.size) {
+        (old out)[i] == scene.byte(overlay.backing, i)
+      } by {
+        prove k * band_rows <= i / (4 * sources.slide.size.width) < (k + 1) * band_rows
+        model.backing_stays_in_its_rows(scene, overlay.backing, i)
+      }
+
+      return
+    }
+
     edit band = bands[k]
     edit pixels = out.chunk_up_to(k, band_bytes)
     var hidden: [Size; 4] = [0; 4]
