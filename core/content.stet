@@ -4,6 +4,7 @@
 import masks
 import ./blocks { Block, block_bytes, opaque }
 import ./geometry { Rect }
+import ./model
 import ./picture { Color, Picture, difference }
 
 const grid_side = 16
@@ -12,30 +13,56 @@ const sample_count = grid_side * grid_side
 // Samples the slide on a grid, and returns the first sample that the most others are like. Counting
 // exact matches instead would let a flat chart outvote a background with compression noise.
 pub simd fn background_of(slide: Picture, tolerance: u8) -> Color {
+  claim result == model.background(slide, tolerance)
+
   var reds = [u8(0); sample_count], greens = [u8(0); sample_count], blues = [u8(0); sample_count]
   for row in 0..grid_side {
+    invariant are_samples(reds, greens, blues, slide, row * grid_side)
+
     y = (2 * row + 1) * slide.size.height / (2 * grid_side)
     for column in 0..grid_side {
+      invariant are_samples(reds, greens, blues, slide, row * grid_side + column)
+
       color = slide.color_at((2 * column + 1) * slide.size.width / (2 * grid_side), y)
       i = row * grid_side + column
+      prove color == model.sample(slide, i)
       (reds[i], greens[i], blues[i]) = (color.red, color.green, color.blue)
     }
   }
 
   var winner: Size = 0, most_votes = 0
   for i in 0..sample_count {
+    invariant winner < sample_count
+      and model.sample(slide, winner) == model.leader(slide, tolerance, i)
+    invariant if i == 0 {
+      winner == 0 and most_votes == 0
+    } else {
+      most_votes == model.votes(slide, tolerance, model.sample(slide, winner))
+    }
+
     // The winner's own color would get the same votes again.
     if i > 0 and (reds[i], greens[i], blues[i]) == (reds[winner], greens[winner], blues[winner]) {
       continue
     }
 
     var votes = 0
-    for at in 0..sample_count by 64 {
+    spec candidate = model.sample(slide, i)
+    for part in 0..sample_count / 64 {
+      invariant votes == range_list(0, 64 * part)
+        .count(j => not model.differ(model.sample(slide, j), candidate, tolerance))
+
+      at = 64 * part
       voters = masks.bitmask_x64(k => {
         gap = max(difference(reds[at + k], reds[i]), difference(greens[at + k], greens[i]))
         max(gap, difference(blues[at + k], blues[i])) <= tolerance
       })
 
+      proof blocks.count_bits(
+        voters,
+        at,
+        64,
+        j => not model.differ(model.sample(slide, j), candidate, tolerance),
+      )
       votes += voters.count_ones()
     }
 
@@ -43,6 +70,12 @@ pub simd fn background_of(slide: Picture, tolerance: u8) -> Color {
   }
 
   Color { red: reds[winner], green: greens[winner], blue: blues[winner] }
+}
+
+spec fn are_samples(reds: [u8], greens: [u8], blues: [u8], slide: Picture, count: Int) -> Bool {
+  count <= min(reds.size, min(greens.size, blues.size)) and every i in 0..count {
+    model.sample(slide, i) == Color { red: reds[i], green: greens[i], blue: blues[i] }
+  }
 }
 
 // Watches one area of the slides. It remembers only that area of the last one.

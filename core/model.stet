@@ -253,6 +253,46 @@ proof fn within_alpha_down(signer: Picture, height: Side, x: Int, y: Int, channe
   }
 }
 
+pub spec fn color_at(picture: Picture, x: Int, y: Int) -> Color {
+  Color {
+    red: u8(level(picture, x, y, 0)),
+    green: u8(level(picture, x, y, 1)),
+    blue: u8(level(picture, x, y, 2)),
+  }
+}
+
+pub spec fn differ(a: Color, b: Color, tolerance: u8) -> Bool {
+  not (-tolerance <= Int(a.red) - b.red <= tolerance
+    and -tolerance <= Int(a.green) - b.green <= tolerance
+    and -tolerance <= Int(a.blue) - b.blue <= tolerance)
+}
+
+// The slide is sampled at the middle of each cell of a grid of 16 by 16.
+pub spec fn sample(slide: Picture, i: Int) -> Color {
+  opaque
+
+  color_at(
+    slide,
+    (2 * (i % 16) + 1) * slide.size.width / 32,
+    (2 * (i / 16) + 1) * slide.size.height / 32,
+  )
+}
+
+pub spec fn votes(slide: Picture, tolerance: u8, color: Color) -> Int {
+  opaque
+
+  range_list(0, 256).count(i => not differ(sample(slide, i), color, tolerance))
+}
+
+// Of the first `count` samples, the earliest that has the most votes.
+pub spec fn leader(slide: Picture, tolerance: u8, count: Int) -> Color {
+  if count <= 1 { return sample(slide, 0) }
+  (so_far, next) = (leader(slide, tolerance, count - 1), sample(slide, count - 1))
+  if votes(slide, tolerance, next) > votes(slide, tolerance, so_far) { next } else { so_far }
+}
+
+pub spec fn background(slide: Picture, tolerance: u8) -> Color { leader(slide, tolerance, 256) }
+
 // A run is inside the line, and its weights add up to 256.
 pub proof fn run_is_whole(i: Int, from: Side, to: Side) {
   require 0 <= i < to

@@ -28,6 +28,7 @@ pub fn Picture.row_of(self, area: Rect, y: Int) -> [u8] {
 
 pub fn Picture.color_at(self, x: Int, y: Int) -> Color {
   require 0 <= x < @size.width, 0 <= y < @size.height
+  claim result == model.color_at(self, x, y)
 
   at = 4 * (y * @size.width + x)
   Color { red: @pixels[at], green: @pixels[at + 1], blue: @pixels[at + 2] }
