@@ -77,7 +77,7 @@ pub inline fn store_part(block: Block, edit bytes: [u8]) {
 }
 
 // Visits each block of a row, with its position and a mask of the pixels that are in the row.
-pub inline fn each_block(row: [u8], visit: fn(Size, Block, u16)) {
+pub inline fn each_block(row: [u8], visit: fn(Int, Block, u16)) {
   var at: Size = 0
   while at + block_bytes <= row.size {
     visit(at, load(row, at), 0xffff)

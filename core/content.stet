@@ -1,10 +1,12 @@
 // Finds a slide's content: the pixels that differ from its background or have just changed.
 // Two colors differ if red, green or blue is more than the tolerance apart.
 
+part proofs/content
+
 import masks
-import ./blocks { Block, block_bytes, opaque }
+import ./blocks { Block, block_bytes, block_pixels, opaque }
 import ./geometry { Rect }
-import ./model
+import ./model { Look }
 import ./picture { Color, Picture, difference }
 
 const grid_side = 16
@@ -79,7 +81,27 @@ spec fn are_samples(reds: [u8], greens: [u8], blues: [u8], slide: Picture, count
 }
 
 // Watches one area of the slides. It remembers only that area of the last one.
-pub type Watch { area: Rect, tolerance: u8, rows: List<Seen>, colors: List<u8> = [] }
+pub type Watch {
+  pub readonly area: Rect,
+  pub readonly tolerance: u8,
+  rows: List<Seen>,
+  colors: List<u8> = [],
+}
+  claim @rows.size == @area.height
+  claim @colors.size == 3 * @area.width * @area.height + block_bytes
+    or (@colors.is_empty() and every seen in @rows { seen is not :varied(_) })
+
+// Whether it remembers the rows above `y` as they are in `slide`, and the rest as they were in
+// `last`.
+pub spec fn Watch.has_reached(self, y: Int, slide: Picture?, last: Picture?) -> Bool {
+  every index in 0..@area.height {
+    @remembers(index, if @area.y + index < y { slide } else { last })
+  }
+}
+
+pub spec fn Watch.has_seen(self, slide: Picture?) -> Bool {
+  every index in 0..@area.height { @remembers(index, slide) }
+}
 
 // Most rows of a slide's corners are one flat color. Only the others have their pixels in `colors`.
 // Most don't change either, and then their count is the same until the background changes.
@@ -87,38 +109,79 @@ type Seen = nothing | flat(u32) | varied(Tally?)
 data Tally { background: u32, count: u16 }
 
 pub fn Watch.new(area: Rect, tolerance: u8) -> Watch {
+  claim result.area == area and result.tolerance == tolerance and result.has_seen(none)
+
   Watch { area, tolerance, rows: List.filled(area.height, :nothing) }
 }
 
 // Returns how many of the area's pixels are content, in row `y` of the slide. Nothing has changed
 // on the first slide.
-pub inline fn Watch.count_content(edit self, slide: Picture, y: Size, background: Color) -> Size {
+pub inline fn Watch.count_content(
+  edit self,
+  slide: Picture,
+  y: Size,
+  background: Color,
+  last: ProofOnly<Picture?>,
+) -> Size {
+  spec look = Look { slide, last, background, tolerance: old @tolerance }
+  proved require @area.fits_in(slide.size) and @has_reached(y, slide, last)
+  claim result == look.content_in_row(@area, y) and @has_reached(y + 1, slide, last)
+  claim @area == old @area and @tolerance == old @tolerance
+
   if not (@area.y <= y < @area.bottom()) { return 0 }
   (index, pixel) = (y - @area.y, background.pixel())
   row = slide.row_of(@area, index)
+  prove color_of(pixel) == background and @remembers(index, last)
+  proof row_has_colors(row, slide, @area, index)
   match @rows[index] {
-    :flat(color) if is_all(row, color) => if differs(color, pixel, @tolerance) {
-      @area.width
-    } else {
-      0
+    :flat(color) if is_all(row, color) => {
+      proof count_of_flat_row(look, @area, y, differs(color, pixel, @tolerance))
+      prove @remembers(index, slide)
+      if differs(color, pixel, @tolerance) { @area.width } else { 0 }
     }
-    :varied(some(tally)) if tally.background == pixel and is_same(row, @colors_of(index)) =>
+    :varied(some(tally)) if tally.background == pixel and is_same(row, @colors_of(index)) => {
+      proof count_of_still_row(look, @area, y)
+      prove @remembers(index, slide)
       tally.count
-    else => @recount(row, index, pixel)
+    }
+    else => @recount(row, index, pixel, proof_only(look))
   }
 }
 
 // A row's colors are followed by enough others, or padding, to load them as whole blocks.
 fn Watch.colors_of(self, y: Size) -> edit [u8] { @colors[3 * @area.width * y..] }
 
-simd fn Watch.recount(edit self, row: [u8], y: Size, background: u32) -> Size {
-  require row.size == 4 * @area.width
+simd fn Watch.recount(
+  edit self,
+  row: [u8],
+  y: Size,
+  background: u32,
+  look: ProofOnly<Look>,
+) -> Size {
+  require row.size == 4 * @area.width, y < @area.height
+  proved require look.background == color_of(background) and look.tolerance == @tolerance
+  proved require has_colors(row, look.slide, @area, y)
+    and @has_reached(@area.y + y, look.slide, look.last)
+  claim result == look.content_in_row(@area, @area.y + y)
+    and @has_reached(@area.y + y + 1, look.slide, look.last)
+  claim @area == old @area and @tolerance == old @tolerance
 
+  spec (area, frame_y) = (@area, @area.y + y)
+  spec still = Look { ..look, last: none }
+  prove @remembers(y, look.last)
   (color, seen, tolerance) = (row.load_le32(0) | opaque, @rows[y], @tolerance)
   is_flat = is_all(row, color)
   if is_flat and seen is not :varied(_) {
     @rows[y] = :flat(color)
     has_changed = seen is :flat(last) and differs(color, last, tolerance)
+    proof count_of_flat_row(
+      look,
+      area,
+      frame_y,
+      has_changed or differs(color, background, tolerance),
+    )
+    prove @remembers(y, look.slide)
+    proof others_are_kept(old self, self, y, look)
     return if has_changed or differs(color, background, tolerance) { @area.width } else { 0 }
   }
 
@@ -127,19 +190,51 @@ simd fn Watch.recount(edit self, row: [u8], y: Size, background: u32) -> Size {
   }
 
   edit colors = @colors_of(y)
+  spec earlier = colors
+  spec var done = 0
   var count: Size = 0, still_count: Size = 0
   blocks.each_block(row, (at, now, lanes) => {
+    invariant at == 4 * done and done <= area.width
+    invariant count == range_list(0, done).count(x => look.is_content(area.x + x, frame_y))
+    invariant still_count == range_list(0, done).count(x => still.is_content(area.x + x, frame_y))
+    invariant colors.size == earlier.size
+      and every i in 3 * done..colors.size { colors[i] == earlier[i] }
+    invariant every x in 0..done { packed_color(colors, x) == color_in(row, x) }
+
+    spec size = min(block_pixels, area.width - done)
+    prove every k in 0..size {
+      color_in(now, k) == model.color_at(look.slide, area.x + done + k, frame_y)
+    }
+
+    prove lanes.count_ones() == size
     before = match seen {
       :nothing => now
       :flat(last) => blocks.filled(last)
       :varied(_) => unpacked(colors, at)
     }
 
-    unlike_background = marks(gaps_between(now, blocks.filled(background)), tolerance) & lanes
-    changed = marks(gaps_between(now, before), tolerance) & lanes
+    prove every k in 0..size {
+      color_in(before, k) == model.color_at(look.last else look.slide, area.x + done + k, frame_y)
+    }
+
+    unlike_background = unlike(now, blocks.filled(background), tolerance, lanes)
+    changed = unlike(now, before, tolerance, lanes)
+    proof blocks.count_bits(
+      unlike_background | changed,
+      done,
+      size,
+      x => look.is_content(area.x + x, frame_y),
+    )
+    proof blocks.count_bits(
+      unlike_background,
+      done,
+      size,
+      x => still.is_content(area.x + x, frame_y),
+    )
     count += (unlike_background | changed).count_ones()
     still_count += unlike_background.count_ones()
     blocks.store_part(packed(now), edit colors[at / 4 * 3..][..3 * lanes.count_ones()])
+    spec done += size
   })
 
   @rows[y] = if is_flat {
@@ -148,47 +243,90 @@ simd fn Watch.recount(edit self, row: [u8], y: Size, background: u32) -> Size {
     :varied(Tally { background, count: u16(still_count) })
   }
 
+  prove @remembers(y, look.slide)
+  proof others_are_kept(old self, self, y, look)
   count
 }
 
-simd fn is_all(row: [u8], color: u32) -> Bool { matches(row, _ => blocks.filled(color)) }
+simd fn is_all(row: [u8], color: u32) -> Bool {
+  claim if result {
+    every x in 0..row.size / 4 { color_in(row, x) == color_of(color) }
+  }
+
+  matches(row, _ => blocks.filled(color))
+}
 
 simd fn is_same(row: [u8], colors: [u8]) -> Bool {
   require row.size / 4 * 3 + block_bytes <= colors.size
+  claim if result {
+    every x in 0..row.size / 4 { color_in(row, x) == packed_color(colors, x) }
+  }
+
+  prove every x in 0..row.size / 4 { unpacked(colors, x / block_pixels * block_bytes) returns _ }
 
   matches(row, at => unpacked(colors, at))
 }
 
 // Whether the row has exactly these colors. Most do, so it doesn't stop early.
 inline fn matches(row: [u8], expected_at: fn(Size) -> Block) -> Bool {
-  var unlike = [u8(0); block_bytes], at: Size = 0
+  claim if result {
+    every x in 0..row.size / 4 {
+      if expected_at(x / block_pixels * block_bytes) returns expected {
+        color_in(row, x) == color_in(expected, x % block_pixels)
+      }
+    }
+  }
+
+  var wrong_bits = [u8(0); block_bytes], at: Size = 0
   while at + block_bytes <= row.size {
+    invariant at % block_bytes == 0 and at <= row.size
+    invariant every i in 0..at {
+      if expected_at(i / block_bytes * block_bytes) returns expected {
+        wrong_bits[i % block_bytes] != 0 or row[i] == expected[i % block_bytes]
+      }
+    }
+
     (now, expected) = (blocks.load(row, at), expected_at(at))
-    for k in 0..block_bytes { unlike[k] |= now[k] ^ expected[k] }
+    for k in 0..block_bytes { wrong_bits[k] |= now[k] ^ expected[k] }
     at += block_bytes
   }
 
-  if marks(unlike, 0) != 0 { return false }
+  if marks(wrong_bits, 0) != 0 { return false }
   if at == row.size { return true }
-  last = gaps_between(blocks.load_part(row[at..]), expected_at(at))
-  marks(last, 0) & blocks.first_lanes((row.size - at) / 4) == 0
+  unlike(blocks.load_part(row[at..]), expected_at(at), 0, blocks.first_lanes((row.size - at) / 4))
+    == 0
 }
 
 inline fn differs(a: u32, b: u32, tolerance: u8) -> Bool {
+  claim result == model.differ(color_of(a), color_of(b), tolerance)
+
   a != b
     and [0, 8, 16].any(
       shift => difference(u8((a >> shift) & 255), u8((b >> shift) & 255)) > tolerance
     )
 }
 
-inline fn gaps_between(a: Block, b: Block) -> Block {
+// Returns a bit for each of these lanes in which the two blocks' colors differ.
+inline fn unlike(a: Block, b: Block, tolerance: u8, lanes: u16) -> u16 {
+  claim every k in 0..64 {
+    has_bit(result, k)
+      == (k < block_pixels
+        and has_bit(lanes, k)
+        and model.differ(color_in(a, k), color_in(b, k), tolerance))
+  }
+
   var gaps = [u8(0); block_bytes]
   for k in 0..block_bytes { gaps[k] = difference(a[k], b[k]) }
-  gaps
+  marks(gaps, tolerance) & lanes
 }
 
 // Returns a bit for each pixel whose red, green or blue is over the tolerance.
 inline fn marks(gaps: Block, tolerance: u8) -> u16 {
+  claim every k in 0..block_pixels {
+    has_bit(result, k)
+      == (gaps[4 * k] > tolerance or gaps[4 * k + 1] > tolerance or gaps[4 * k + 2] > tolerance)
+  }
+
   var excess = [u8(0); block_bytes]
   for k in 0..block_bytes { excess[k] = gaps[k].saturating_sub(tolerance) }
   blocks.mask_of(excess, pixel => pixel & ~opaque != 0)
@@ -196,6 +334,8 @@ inline fn marks(gaps: Block, tolerance: u8) -> u16 {
 
 // A slide's alpha is ignored, so only three bytes of each pixel are remembered.
 inline fn packed(block: Block) -> Block {
+  claim every k in 0..block_pixels { packed_color(result, k) == color_in(block, k) }
+
   var colors = [u8(0); block_bytes]
   for k in 0..block_bytes { colors[k] = block[min(k + k / 3, block_bytes - 1)] }
   colors
@@ -203,6 +343,9 @@ inline fn packed(block: Block) -> Block {
 
 // Returns the block that was at byte `at` of its row.
 inline fn unpacked(colors: [u8], at: Size) -> Block {
+  require at / 4 * 3 + block_bytes <= colors.size
+  claim every k in 0..block_pixels { color_in(result, k) == packed_color(colors, at / 4 + k) }
+
   bytes = blocks.load(colors, at / 4 * 3)
   var block = [u8(0); block_bytes]
   for k in 0..block_bytes { block[k] = bytes[k - k / 4] }

@@ -7,7 +7,12 @@ fn count(edit watch: Watch, slide: Image, background: Color) -> Int {
   bytes = slide.bytes()
   var total = 0
   for y in 0..slide.size.height {
-    total += watch.count_content(Picture { pixels: bytes, size: slide.size }, y, background)
+    total += watch.count_content(
+      Picture { pixels: bytes, size: slide.size },
+      y,
+      background,
+      proof_only(none),
+    )
   }
 
   total

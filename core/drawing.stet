@@ -52,44 +52,39 @@ pub spec fn Overlay.is_valid_in(self, frame: Extent) -> Bool {
   @scaler.from == @signer.size and @scaler.to == model.size_of(@place) and @place.fits_in(frame)
 }
 
-// Draws whole rows of the frame into `out`, starting at row `top`, and calls `after_row` with the
-// number of each. Returns the part of the interpreter's outline that's in them.
-pub inline fn draw_rows(
+// Draws a run of a frame's rows, in order, and collects the interpreter's outline in them.
+pub type Pen {
+  scratch: List<u8> = [],
+  repeats: Repeats = Repeats(),
+  resized: ResizedRows = ResizedRows {},
+  pub readonly outline: Outline = Outline(),
+}
+
+// Whether it's fit to draw row `y`, as it is if it's new or has just drawn the row above.
+pub spec fn Pen.is_ready(self, backdrop: Backdrop, overlay: Overlay, y: Int) -> Bool {
+  backdrop.is_ready(@repeats, y) and overlay.is_ready(@resized, y)
+}
+
+pub fn Pen.new() -> Pen { Pen {} }
+
+pub inline fn Pen.draw_row(
+  edit self,
   backdrop: Backdrop,
   overlay: Overlay,
-  top: Size,
+  y: Size,
   edit out: [u8],
-  after_row: fn(Size),
-) -> Outline {
+) {
   spec size = backdrop.slide.size
   spec scene = overlay.over(backdrop)
-  proved require backdrop.is_valid() and overlay.is_valid_in(size)
-  proved require out.size % (4 * size.width) == 0
-    and top + out.size / (4 * size.width) <= size.height
-  claim every at in 0..out.size {
-    out[at] == scene.byte(overlay.backing, top * 4 * size.width + at)
-  }
+  require y < backdrop.slide.size.height, out.size == 4 * backdrop.slide.size.width
+  proved require backdrop.is_valid()
+    and overlay.is_valid_in(size)
+    and @is_ready(backdrop, overlay, y)
+  claim every i in 0..out.size { out[i] == scene.level(overlay.backing, i / 4, y, i % 4) }
+  claim @is_ready(backdrop, overlay, y + 1)
 
-  stride = 4 * backdrop.slide.size.width
-  var scratch = List<u8>(), repeats = Repeats(), resized = ResizedRows {}, outline = Outline()
-  for i in 0..out.size / stride {
-    invariant backdrop.is_ready(repeats, top + i) and overlay.is_ready(resized, top + i)
-    invariant every at in 0..i * stride {
-      out[at] == scene.byte(overlay.backing, top * stride + at)
-    }
-
-    edit row = out.chunk(i, stride)
-    backdrop.draw_row(top + i, edit repeats, edit scratch, edit row)
-    after_row(top + i)
-    overlay.draw_row(proof_only(scene), top + i, edit resized, edit scratch, edit outline, edit row)
-    prove every at in i * stride..(i + 1) * stride {
-      out[at] == scene.byte(overlay.backing, top * stride + at)
-    } by {
-      model.byte_in_row(scene, overlay.backing, top + i, at - i * stride)
-    }
-  }
-
-  outline
+  backdrop.draw_row(y, edit @repeats, edit @scratch, edit out)
+  overlay.draw_row(proof_only(scene), y, edit @resized, edit @scratch, edit @outline, edit out)
 }
 
 fn Backdrop.draw_row(self, y: Size, edit repeats: Repeats, edit scratch: List<u8>, edit out: [u8]) {

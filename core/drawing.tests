@@ -13,8 +13,12 @@ fn drawn(backdrop: Backdrop, signer: Image, place: Rect, backing: Backing) -> (L
   size = backdrop.slide.size
   var out = List.filled(size.byte_count(), u8(7)), contrast = no_outline
   for band in 0..size.height.ceil_div(32) {
-    edit rows = out.chunk_up_to(band, 32 * 4 * size.width)
-    contrast.add(draw_rows(backdrop, overlay, 32 * band, edit rows, _ => {}).contrast(48))
+    var pen = Pen()
+    for y in 32 * band..min(32 * (band + 1), size.height) {
+      pen.draw_row(backdrop, overlay, y, edit out.chunk(y, 4 * size.width))
+    }
+
+    contrast.add(pen.outline.contrast(48))
   }
 
   (out, contrast)

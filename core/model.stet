@@ -19,6 +19,12 @@ pub spec fn level(picture: Picture, x: Int, y: Int, channel: Int) -> Int {
   picture.pixels.get(4 * (y * picture.size.width + x) + channel) else 0
 }
 
+// Whether the bytes are one row of the area, counting from the area's top.
+pub spec fn is_row_of(row: [u8], picture: Picture, area: Rect, y: Int) -> Bool {
+  row.size == 4 * area.width
+    and every i in 0..row.size { row[i] == level(picture, area.x + i / 4, area.y + y, i % 4) }
+}
+
 // A level as it's resized: a signer's colors are multiplied by their alpha first.
 pub spec fn source_level(picture: Picture, alpha: Alpha, x: Int, y: Int, channel: Int) -> Int {
   opaque
@@ -292,6 +298,46 @@ pub spec fn leader(slide: Picture, tolerance: u8, count: Int) -> Color {
 }
 
 pub spec fn background(slide: Picture, tolerance: u8) -> Color { leader(slide, tolerance, 256) }
+
+// A slide, with all that decides which of its pixels are content. The first has no `last`.
+pub spec data Look { slide: Picture, last: Picture?, background: Color, tolerance: u8 }
+
+// Returns none if there are too few bytes, as there are before the first slide.
+pub spec fn picture_of(pixels: [u8], size: Extent) -> Picture? {
+  if pixels.size == 4 * size.width * size.height { some(Picture { pixels, size }) } else { none }
+}
+
+pub spec fn look_at(slide: Picture, last_slide: [u8], tolerance: u8) -> Look {
+  Look {
+    slide,
+    last: picture_of(last_slide, slide.size),
+    background: background(slide, tolerance),
+    tolerance,
+  }
+}
+
+pub spec fn Look.is_content(self, x: Int, y: Int) -> Bool {
+  color = color_at(@slide, x, y)
+  differ(color, @background, @tolerance)
+    or (@last is some(last) and differ(color, color_at(last, x, y), @tolerance))
+}
+
+pub spec fn Look.content_in_row(self, area: Rect, y: Int) -> Int {
+  opaque
+
+  claim 0 <= result <= area.width
+
+  if not (area.y <= y < area.y + area.height) { return 0 }
+  range_list(0, area.width).count(x => @is_content(area.x + x, y))
+}
+
+pub spec fn Look.content_between(self, area: Rect, top: Int, bottom: Int) -> Int {
+  range_list(top, bottom).sum(y => @content_in_row(area, y))
+}
+
+pub spec fn Look.content_in(self, area: Rect) -> Int {
+  @content_between(area, 0, @slide.size.height)
+}
 
 // A run is inside the line, and its weights add up to 256.
 pub proof fn run_is_whole(i: Int, from: Side, to: Side) {

@@ -8,10 +8,10 @@ import parallel
 import ./backing { Backing, Contrast, Dimmer, no_outline }
 import ./content { Watch }
 import ./director { Position }
-import ./drawing { Backdrop, Overlay, Shrinking }
+import ./drawing { Backdrop, Overlay, Pen, Shrinking }
 import ./geometry { Corner, Rect }
 import ./layout { Layout }
-import ./model { Canvas, Scene, Shrunk }
+import ./model { Canvas, Look, Scene, Shrunk }
 import ./picture { Color, Picture }
 import ./scaling { Scaler }
 
@@ -20,7 +20,7 @@ import ./scaling { Scaler }
 const band_rows = 16
 
 type Band {
-  watches: List<(Corner, Watch)>,  // For the part of each corner that's in the band.
+  watches: List<Watch?>,  // For the part of each corner that's in the band, if any is.
   hidden: [Size; 4] = [0; 4],
   contrast: Contrast = no_outline,
 }
@@ -29,12 +29,15 @@ pub data Sources { slide: Picture, signer: Picture }
 
 pub type Painter {
   pub readonly surround: Color,
-  tolerance: u8,
+  pub readonly tolerance: u8,
   min_contrast: u8,
   dimmer: Dimmer,
   signer_scaler: Scaler,
   slide_scaler: Scaler? = none,  // This is made when the slide first shrinks.
   bands: List<Band>,
+
+  // The slide that the watches remember. It's empty before the first.
+  pub readonly last_slide: ProofOnly<List<u8>> = proof_only([]),
 
   // These are what was last drawn.
   pub readonly position: Position = Position { corner: :bottom_right, is_slide_shrunk: false },
@@ -46,11 +49,37 @@ pub spec fn Painter.suits(self, layout: Layout) -> Bool {
   frame = layout.stage.frame
   (every area in layout.stage.captions { area.fits_in(frame) })
     and @bands.size == frame.height.ceil_div(band_rows)
+    and (every k, band in @bands {
+      band.watches_over(layout, k, @tolerance, @remembered(layout))
+    })
     and @signer_scaler.from == layout.stage.signer
     and @signer_scaler.to == layout.shown_size()
     and (@slide_scaler is none or @slide_scaler?.from == frame)
     and (not @position.is_slide_shrunk
       or @slide_scaler?.to == layout.spot(@position.corner).shrunk_slide.size())
+}
+
+spec fn Band.watches_over(self, layout: Layout, k: Int, tolerance: u8, last: Picture?) -> Bool {
+  opaque
+
+  @watches.size == 4 and every at in 0..4 {
+    is_watch_for(@watches[at], layout.spot(Corner.all[at]).signer, k, tolerance)
+      and (@watches[at] is not some(_) or (@watches[at] is some(watch) and watch.has_seen(last)))
+  }
+}
+
+spec fn is_watch_for(watch: Watch?, area: Rect, k: Int, tolerance: u8) -> Bool {
+  (top, bottom) = (max(area.y, k * band_rows), min(area.y + area.height, (k + 1) * band_rows))
+  found = watch else return top >= bottom
+  found.tolerance == tolerance
+    and found.area.x == area.x
+    and found.area.width == area.width
+    and found.area.y == top
+    and found.area.height == bottom - top
+}
+
+spec fn Painter.remembered(self, layout: Layout) -> Picture? {
+  model.picture_of(@last_slide, layout.stage.frame)
 }
 
 // The frame that's being drawn.
@@ -80,6 +109,7 @@ pub fn Painter.new(
 ) -> Painter {
   proved require every area in layout.stage.captions { area.fits_in(layout.stage.frame) }
   claim result.suits(layout) and result.surround == surround
+  claim result.tolerance == tolerance and result.last_slide.is_empty()
 
   Painter {
     surround,
@@ -88,14 +118,16 @@ pub fn Painter.new(
     dimmer: Dimmer(hold_frames),
     signer_scaler: Scaler(layout.stage.signer, layout.shown_size()),
     bands: List.filled_by(layout.stage.frame.height.ceil_div(band_rows), k => Band {
-      watches: Corner.all.filter_map(corner => {
-        (corner, Watch(try part_in_band(layout.spot(corner).signer, k), tolerance))
-      }),
+      watches: Corner.all.map(corner => watch_in_band(layout.spot(corner).signer, k, tolerance)),
     }),
   }
 }
 
-fn part_in_band(area: Rect, band: Int) -> Rect? {
+fn watch_in_band(area: Rect, band: Size, tolerance: u8) -> Watch? {
+  Watch(try part_in_band(area, band), tolerance)
+}
+
+fn part_in_band(area: Rect, band: Size) -> Rect? {
   (top, bottom) = (max(area.y, band * band_rows), min(area.bottom(), (band + 1) * band_rows))
   if top < bottom { Rect { ..area, y: top, height: bottom - top } } else { none }
 }
@@ -104,10 +136,24 @@ fn part_in_band(area: Rect, band: Int) -> Rect? {
 pub fn Painter.draft(edit self, layout: Layout, sources: Sources, edit out: [u8]) -> [Size; 4] {
   proved require @suits(layout) and sources.suit(layout) and out.size == sources.slide.pixels.size
   claim @suits(layout) and @scene(layout, sources).is_drawn(@backing, out)
+  claim @last_slide == sources.slide.pixels
+  claim every corner: Corner {
+    result[Int(corner)] == model.look_at(sources.slide, old @last_slide, @tolerance)
+      .content_in(layout.spot(corner).signer)
+  }
 
+  spec look = model.look_at(sources.slide, @last_slide, @tolerance)
   @paint(layout, sources, :draft(content.background_of(sources.slide, @tolerance)), edit out)
   var hidden: [Size; 4] = [0; 4]
-  for band in @bands {
+  for k, band in @bands {
+    invariant every at in 0..4 {
+      hidden[at] == look.content_between(
+        layout.spot(Corner.all[at]).signer,
+        0,
+        min(k * band_rows, sources.slide.size.height),
+      )
+    }
+
     for at in 0..4 { hidden[at] += band.hidden[at] }
   }
 
@@ -126,6 +172,7 @@ pub fn Painter.finish(
   proved require @suits(layout) and sources.suit(layout) and out.size == sources.slide.pixels.size
   proved require @scene(layout, sources).is_drawn(@backing, out)
   claim @suits(layout) and @position == position and @backing == result
+  claim @last_slide == old @last_slide
   claim @scene(layout, sources).is_drawn(result, out)
 
   if position != @position {
@@ -160,6 +207,17 @@ fn Painter.paint(edit self, layout: Layout, sources: Sources, pass: Pass, edit o
   }
 
   claim @suits(layout) and @scene(layout, sources).is_drawn(@backing, out)
+  claim @last_slide == if pass is :draft(_) { sources.slide.pixels } else { old @last_slide }
+  claim if pass is :draft(background) {
+    look = Look {
+      slide: sources.slide,
+      last: (old self).remembered(layout),
+      background,
+      tolerance: @tolerance,
+    }
+
+    every k, band in @bands { band.has_counted(look, layout, k) }
+  }
 
   spec scene = @scene(layout, sources)
   spot = layout.spot(@position.corner)
@@ -185,35 +243,192 @@ fn Painter.paint(edit self, layout: Layout, sources: Sources, pass: Pass, edit o
   }
 
   prove overlay.over(backdrop) == scene
-  min_contrast = @min_contrast
-  band_bytes = band_rows * 4 * sources.slide.size.width
-  edit bands = @bands[..]
+  context: ProofOnly<Context> =
+    proof_only(Context { layout, tolerance: @tolerance, last: @remembered(layout) })
+  paint_bands(edit @bands, backdrop, overlay, pass, @min_contrast, edit out, context)
+  if pass is :draft(_) { @last_slide = proof_only(sources.slide.pixels) }
+}
+
+fn paint_bands(
+  edit bands: [Band],
+  backdrop: Backdrop,
+  overlay: Overlay,
+  pass: Pass,
+  min_contrast: u8,
+  edit out: [u8],
+  context: ProofOnly<Context>,
+) {
+  spec size = backdrop.slide.size
+  spec scene = overlay.over(backdrop)
+  proved require backdrop.is_valid()
+    and overlay.is_valid_in(size)
+    and context.layout.stage.frame == size
+  proved require bands.size == size.height.ceil_div(band_rows)
+    and out.size == 4 * size.width * size.height
+  proved require every k in 0..bands.size {
+    bands[k].watches_over(context.layout, k, context.tolerance, context.last)
+  }
+
+  proved require if pass is :signer_bands {
+    any drafted: Backing { scene.is_drawn(drafted, out) }
+  }
+
+  claim scene.is_drawn(overlay.backing, out)
+  claim every k in 0..bands.size { bands[k].is_done(k, backdrop.slide, pass, context) }
+
+  band_bytes = band_rows * 4 * backdrop.slide.size.width
   parallel.each_index(bands.size, k => {
     invariant every i in 0..out.size {
       out[i] == if i < k * band_bytes { scene.byte(overlay.backing, i) } else { (old out)[i] }
     }
 
-    if pass is :signer_bands and part_in_band(spot.signer, k) is none {
+    invariant every j in k..bands.size { identical(bands[j], (old bands)[j]) }
+    invariant every j in 0..k { bands[j].is_done(j, backdrop.slide, pass, context) }
+
+    if pass is :signer_bands and part_in_band(overlay.place, k) is none {
       prove every i in k * band_bytes..min((k + 1) * band_bytes, out.size) {
         (old out)[i] == scene.byte(overlay.backing, i)
       } by {
-        prove k * band_rows <= i / (4 * sources.slide.size.width) < (k + 1) * band_rows
+        prove k * band_rows <= i / (4 * size.width) < (k + 1) * band_rows
         model.backing_stays_in_its_rows(scene, overlay.backing, i)
       }
 
       return
     }
 
-    edit band = bands[k]
-    edit pixels = out.chunk_up_to(k, band_bytes)
-    var hidden: [Size; 4] = [0; 4]
-    outline = drawing.draw_rows(backdrop, overlay, k * band_rows, edit pixels, y => {
-      :draft(background) = pass else return
-      for edit watch in band.watches {
-        hidden[Int(watch.0)] += watch.1.count_content(sources.slide, y, background)
-      }
-    })
-
-    (band.hidden, band.contrast) = (hidden, outline.contrast(min_contrast))
+    bands[k].paint(
+      backdrop,
+      overlay,
+      k,
+      pass,
+      min_contrast,
+      edit out.chunk_up_to(k, band_bytes),
+      context,
+    )
   })
+}
+
+// Whether band `k` has done all that the pass asks of it, apart from drawing.
+spec fn Band.is_done(self, k: Int, slide: Picture, pass: Pass, context: Context) -> Bool {
+  (layout, tolerance, last) = (context.layout, context.tolerance, context.last)
+  :draft(background) = pass else return @watches_over(layout, k, tolerance, last)
+  @watches_over(layout, k, tolerance, slide)
+    and @has_counted(Look { slide, last, background, tolerance }, layout, k)
+}
+
+spec data Context { layout: Layout, tolerance: u8, last: Picture? }
+
+spec fn Band.has_counted(self, look: Look, layout: Layout, k: Int) -> Bool {
+  bottom = min((k + 1) * band_rows, look.slide.size.height)
+  every at in 0..4 {
+    @hidden[at] == look.content_between(layout.spot(Corner.all[at]).signer, k * band_rows, bottom)
+  }
+}
+
+// Draws band `k` into `out`, and measures it.
+inline fn Band.paint(
+  edit self,
+  backdrop: Backdrop,
+  overlay: Overlay,
+  k: Size,
+  pass: Pass,
+  min_contrast: u8,
+  edit out: [u8],
+  context: ProofOnly<Context>,
+) {
+  spec size = backdrop.slide.size
+  spec layout = context.layout
+  spec tolerance = context.tolerance
+  spec last = context.last
+  spec bottom = min((k + 1) * band_rows, size.height)
+  proved require backdrop.is_valid() and overlay.is_valid_in(size) and layout.stage.frame == size
+  proved require k * band_rows < size.height
+    and out.size == (bottom - k * band_rows) * 4 * size.width
+  proved require @watches_over(layout, k, tolerance, last)
+  claim every at in 0..out.size {
+    out[at] == overlay.over(backdrop).byte(overlay.backing, k * band_rows * 4 * size.width + at)
+  }
+
+  claim @is_done(k, backdrop.slide, pass, context)
+
+  spec scene = overlay.over(backdrop)
+  (top, stride) = (k * band_rows, 4 * backdrop.slide.size.width)
+  var pen = Pen()
+  @hidden = [0; 4]
+  for y in top..min(top + band_rows, backdrop.slide.size.height) {
+    invariant pen.is_ready(backdrop, overlay, y)
+    invariant every at in 0..(y - top) * stride {
+      out[at] == scene.byte(overlay.backing, top * stride + at)
+    }
+
+    invariant if pass is :draft(background) {
+      @has_counted_to(y, Look { slide: backdrop.slide, last, background, tolerance }, layout, k)
+    } else {
+      identical(@watches, old @watches)
+    }
+
+    pen.draw_row(backdrop, overlay, y, edit out.chunk(y - top, stride))
+    prove every at in (y - top) * stride..(y - top + 1) * stride {
+      out[at] == scene.byte(overlay.backing, top * stride + at)
+    } by {
+      model.byte_in_row(scene, overlay.backing, y, at - (y - top) * stride)
+    }
+
+    if pass is :draft(background) { @count_row(backdrop.slide, y, background, k, context) }
+  }
+
+  @contrast = pen.outline.contrast(min_contrast)
+}
+
+inline fn Band.count_row(
+  edit self,
+  slide: Picture,
+  y: Size,
+  background: Color,
+  k: Size,
+  context: ProofOnly<Context>,
+) {
+  spec look = Look { slide, last: context.last, background, tolerance: context.tolerance }
+  spec layout = context.layout
+  proved require layout.stage.frame == slide.size and k * band_rows <= y < (k + 1) * band_rows
+  proved require @has_counted_to(y, look, layout, k)
+  claim @has_counted_to(y + 1, look, layout, k)
+
+  for at in 0..4 {
+    invariant @watches.size == 4 and every other in 0..4 {
+      is_counted_to(
+        if other < at { y + 1 } else { y },
+        @watches[other],
+        @hidden[other],
+        look,
+        layout.spot(Corner.all[other]).signer,
+        k,
+      )
+    }
+
+    proof one_more_row(@watches[at], look, layout.spot(Corner.all[at]).signer, k, y)
+    if edit @watches[at] is some(watch) {
+      @hidden[at] += watch.count_content(slide, y, background, proof_only(look.last))
+    }
+  }
+}
+
+spec fn Band.has_counted_to(self, y: Int, look: Look, layout: Layout, k: Int) -> Bool {
+  @watches.size == 4 and every at in 0..4 {
+    is_counted_to(y, @watches[at], @hidden[at], look, layout.spot(Corner.all[at]).signer, k)
+  }
+}
+
+// Whether the band's rows above `y` have been counted, for one corner's area.
+spec fn is_counted_to(y: Int, watch: Watch?, count: Int, look: Look, area: Rect, k: Int) -> Bool {
+  is_watch_for(watch, area, k, look.tolerance)
+    and count == look.content_between(area, k * band_rows, y)
+    and if watch is some(found) { found.has_reached(y, look.slide, look.last) } else { true }
+}
+
+proof fn one_more_row(watch: Watch?, look: Look, area: Rect, k: Int, y: Int) {
+  require is_watch_for(watch, area, k, look.tolerance), k * band_rows <= y < (k + 1) * band_rows
+  claim look.content_between(area, k * band_rows, y + 1)
+    == look.content_between(area, k * band_rows, y)
+      + if watch is some(found) { look.content_in_row(found.area, y) } else { 0 }
 }

@@ -21,6 +21,7 @@ pub data Picture { pixels: [u8], size: Extent } where pixels.size == size.byte_c
 // Returns one row of the area, counting from the area's top.
 pub fn Picture.row_of(self, area: Rect, y: Int) -> [u8] {
   require area.fits_in(@size), 0 <= y < area.height
+  claim model.is_row_of(result, self, area, y)
 
   start = 4 * ((area.y + y) * @size.width + area.x)
   @pixels[start..start + 4 * area.width]

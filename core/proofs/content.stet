@@ -1,0 +1,98 @@
+// What a watch's memory stands for, and why the counts that it reuses are right.
+
+part of content
+
+spec fn color_of(pixel: u32) -> Color {
+  Color {
+    red: u8(blocks.channel_of(pixel, 0)),
+    green: u8(blocks.channel_of(pixel, 1)),
+    blue: u8(blocks.channel_of(pixel, 2)),
+  }
+}
+
+spec fn color_from(bytes: [u8], at: Int) -> Color {
+  Color {
+    red: bytes.get(at) else 0,
+    green: bytes.get(at + 1) else 0,
+    blue: bytes.get(at + 2) else 0,
+  }
+}
+
+spec fn color_in(pixels: [u8], x: Int) -> Color { color_from(pixels, 4 * x) }
+spec fn packed_color(colors: [u8], x: Int) -> Color { color_from(colors, 3 * x) }
+
+spec fn has_colors(row: [u8], slide: Picture, area: Rect, y: Int) -> Bool {
+  every x in 0..area.width {
+    color_in(row, x) == model.color_at(slide, area.x + x, area.y + y)
+  }
+}
+
+proof fn row_has_colors(row: [u8], slide: Picture, area: Rect, y: Int) {
+  require model.is_row_of(row, slide, area, y)
+  claim has_colors(row, slide, area, y)
+}
+
+spec fn Watch.remembers(self, y: Int, picture: Picture?) -> Bool {
+  seen = @rows.get(y) else return false
+  slide = picture else return seen is :nothing
+  match seen {
+    :nothing => false
+    :flat(color) => every x in 0..@area.width {
+      model.color_at(slide, @area.x + x, @area.y + y) == color_of(color)
+    }
+    :varied(tally) => (every x in 0..@area.width {
+      model.color_at(slide, @area.x + x, @area.y + y) == packed_color(@colors, @area.width * y + x)
+    })
+      and (tally is not some(_)
+        or (tally is some(kept)
+          and kept.count
+            == Look {
+              slide,
+              last: none,
+              background: color_of(kept.background),
+              tolerance: @tolerance,
+            }.content_in_row(@area, @area.y + y)))
+  }
+}
+
+// Changing what's kept of one row leaves the others as they were.
+proof fn others_are_kept(before: Watch, after: Watch, y: Int, look: Look) {
+  spec area = before.area
+
+  require after.area == area, after.tolerance == before.tolerance, 0 <= y < area.height
+  require every other in 0..area.height { other == y or after.rows[other] == before.rows[other] }
+  require every i in 0..before.colors.size {
+    3 * area.width * y <= i < 3 * area.width * (y + 1) or after.colors.get(i) == before.colors[i]
+  }
+
+  require before.has_reached(area.y + y, look.slide, look.last), after.remembers(y, look.slide)
+
+  claim after.has_reached(area.y + y + 1, look.slide, look.last)
+
+  prove every other in 0..area.height {
+    if other != y and before.rows[other] is :varied(_) {
+      every x in 0..area.width {
+        packed_color(after.colors, area.width * other + x)
+          == packed_color(before.colors, area.width * other + x)
+      }
+    }
+  }
+}
+
+proof fn count_of_flat_row(look: Look, area: Rect, y: Int, is_content: Bool) {
+  require area.y <= y < area.y + area.height
+  require every x in 0..area.width { look.is_content(area.x + x, y) == is_content }
+  claim look.content_in_row(area, y) == if is_content { area.width } else { 0 }
+}
+
+proof fn count_of_still_row(look: Look, area: Rect, y: Int) {
+  spec last = look.last else look.slide
+
+  require every x in 0..area.width {
+    model.color_at(look.slide, area.x + x, y) == model.color_at(last, area.x + x, y)
+  }
+
+  claim look.content_in_row(area, y)
+    == Look { ..look, slide: last, last: none }.content_in_row(area, y)
+  claim look.content_in_row(area, y) == Look { ..look, last: none }.content_in_row(area, y)
+}
