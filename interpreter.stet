@@ -111,7 +111,9 @@ pub type Compositor {
 }
   claim @layout.stage == @settings.stage()
     and @director.min_hold_frames == @settings.min_hold_frames
-  claim @painter.suits(@layout) and @painter.surround == @settings.surround
+  claim @painter.suits(@layout)
+    and @painter.surround == @settings.surround
+    and @painter.tolerance == @settings.color_tolerance
   claim if @latest is some(last) {
     spot = @layout.spot(@director.position.corner)
     last.frames_held == @director.frames_held
@@ -126,7 +128,9 @@ pub type Compositor {
 
 pub fn Compositor.new(take settings: Settings) -> Compositor fails SettingsError {
   claim if succeeds { result.settings == old settings and result.latest is none }
-  claim if succeeds { result.unread_log().is_empty() }
+  claim if succeeds {
+    result.unread_log().is_empty() and result.last_slide().is_empty()
+  }
 
   if settings.captions.find_where(area => not area.fits_in(settings.slide_size)) is some(index) {
     fail :caption_outside_slide(index)
@@ -159,6 +163,7 @@ pub fn Compositor.compose(edit self, slide: [u8], signer: [u8]) -> Frame fails W
       .is_drawn(result.placement.backing, result.pixels)
   }
 
+  claim if succeeds { @hides_the_least(old self, slide, result.placement) }
   claim if succeeds { @unread_log() == (old self).log_with(result.placement) }
   claim if fails { identical(self, old self) }
 
@@ -189,6 +194,7 @@ pub fn Compositor.compose_into(edit self, slide: [u8], signer: [u8], edit out: [
     @settings.scene(slide, signer, result).is_drawn(result.backing, out)
   }
 
+  claim if succeeds { @hides_the_least(old self, slide, result) }
   claim if succeeds { @unread_log() == (old self).log_with(result) }
   claim if fails { identical(self, old self) and out == old out }
 
@@ -202,6 +208,12 @@ pub fn Compositor.compose_into(edit self, slide: [u8], signer: [u8], edit out: [
   }
 
   survey = @survey(@painter.draft(@layout, sources, edit out))
+  prove every corner: Corner {
+    survey.hidden_at(corner) == (old self).content_at(slide, corner)
+      and (survey.hidden_at(corner) <= survey.free_limit) == (old self).is_free(slide, corner)
+      and survey.shrunk_widths[Int(corner)] == @layout.spot(corner).shrunk_slide.width
+  }
+
   position = @director.advance(survey)
   chosen_backing = @painter.finish(@layout, position, sources, edit out)
 
@@ -261,6 +273,52 @@ spec fn Settings.scene(self, slide: [u8], signer: [u8], placement: Placement) ->
     signer: Picture { pixels: signer, size: @signer_size },
     place: placement.signer_area,
   }
+}
+
+// The slide that the next one is compared with. It's empty before the first.
+spec fn Compositor.last_slide(self) -> [u8] { @painter.last_slide }
+
+// How much of the next slide's content the interpreter would hide in a corner.
+spec fn Compositor.content_at(self, slide: [u8], corner: Corner) -> Int {
+  picture = model.picture_of(slide, @settings.slide_size) else return 0
+  model.look_at(picture, @last_slide(), @settings.color_tolerance)
+    .content_in(@layout.spot(corner).signer)
+}
+
+spec fn Compositor.is_free(self, slide: [u8], corner: Corner) -> Bool {
+  area = @layout.spot(corner).signer
+  1000 * @content_at(slide, corner) <= @settings.free_per_mille * area.width * area.height
+}
+
+// Whether the placement has the free corner that hides the least of the next slide, or if none is
+// free, the one that leaves the widest shrunk slide.
+pub spec fn Compositor.is_best(self, slide: [u8], placement: Placement) -> Bool {
+  corner = placement.corner
+  placement.signer_area == @layout.spot(corner).signer and every other: Corner {
+    if placement.shrunk_slide is some(shrunk) {
+      not @is_free(slide, other) and shrunk.width >= @layout.spot(other).shrunk_slide.width
+    } else {
+      @is_free(slide, corner) and @content_at(slide, corner) <= @content_at(slide, other)
+    }
+  }
+}
+
+// The hidden content is counted truly, and every move is from a position that isn't the best to one
+// that is. Once the hold is over, a move is put off for one frame at most.
+spec fn Compositor.hides_the_least(self, before: Compositor, slide: [u8], next: Placement) -> Bool {
+  hidden = if next.shrunk_slide is none { before.content_at(slide, next.corner) } else { 0 }
+  if next.hidden_pixels != hidden
+      or @last_slide() != slide
+      or not identical(@layout, before.layout) {
+    return false
+  }
+
+  is_best = before.is_best(slide, next)
+  last = before.latest else return is_best
+  if not is_same_position(last, next) { return is_best and not before.is_best(slide, last) }
+  is_best
+    or (not before.director.is_overdue()
+      and (last.frames_held < @settings.min_hold_frames or @director.is_overdue()))
 }
 
 // What `take_log` would return.

@@ -1,6 +1,5 @@
 // Laws about several frames in a row. This file is only here for its proofs.
 
-import ./core/director { Director, Survey }
 import ./interpreter { Compositor, Placement }
 
 pub data Input { slide: List<u8>, signer: List<u8> }
@@ -33,14 +32,18 @@ fn looks_the_same(a: Placement, b: Placement) -> Bool {
 
 // Once the hold is over, the interpreter is in the best position on one of the next two frames.
 pub fn is_best_within_two_frames(
-  edit director: Director,
-  first: Survey,
-  second: Survey,
+  edit compositor: Compositor,
+  first: Input,
+  second: Input,
 ) -> ProofOnly<Bool> {
-  require director.frames_held >= director.min_hold_frames
-  claim result
+  require compositor.latest is some(last)
+    and last.frames_held >= compositor.settings.min_hold_frames
+  claim if succeeds { result }
 
-  on_first = director.advance(first)
-  on_second = director.advance(second)
-  proof_only(first.is_best(on_first) or second.is_best(on_second))
+  on_first = compositor.compose(first.slide, first.signer).placement
+  spec between = compositor
+  on_second = compositor.compose(second.slide, second.signer).placement
+  proof_only(
+    (old compositor).is_best(first.slide, on_first) or between.is_best(second.slide, on_second)
+  )
 }

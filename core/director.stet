@@ -58,6 +58,11 @@ pub fn Director.new(min_hold_frames: Size) -> Director {
   Director { min_hold_frames }
 }
 
+// Whether the hold is over, and a better position has already had to wait for a frame.
+pub spec fn Director.is_overdue(self) -> Bool {
+  @last_best != @position and @frames_held > @min_hold_frames
+}
+
 // Returns the position for the next frame.
 pub fn Director.advance(edit self, survey: Survey) -> Position {
   spec has_moved = old @frames_held > 0 and result != old @position
@@ -68,7 +73,8 @@ pub fn Director.advance(edit self, survey: Survey) -> Position {
     old @frames_held >= @min_hold_frames and not survey.is_best(old @position)
   }
 
-  claim if has_moved or old @frames_held == 0 { survey.is_best(result) }
+  claim if has_moved or old @frames_held == 0 or (old self).is_overdue() { survey.is_best(result) }
+  claim if old @frames_held >= @min_hold_frames { survey.is_best(result) or @is_overdue() }
 
   best = survey.best(@position.corner)
   if best != @position and @may_move_to(best) { (@position, @frames_held) = (best, 0) }
