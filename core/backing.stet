@@ -1,6 +1,6 @@
 // Chooses the panel that goes between the slide and the interpreter.
 
-import ./model
+import ./model { Edge }
 import ./picture { divide_by_255 }
 
 // A black or a white panel. A name gives its opacity in percent, and `strength` in 255ths.
@@ -28,10 +28,20 @@ pub inline fn Backing.over(self, slide: u8) -> u8 {
 // How many pixels the interpreter's outline has, and how many each backing would leave unclear.
 pub data Contrast { outline: Size, unclear: [Size; backing_count] }
 
+// Whether these are the counts for the edges.
+pub spec fn Contrast.counts(self, edges: [Edge], min_contrast: Int) -> Bool {
+  @outline == edges.size and every backing: Backing {
+    @unclear[Int(backing)] == edges.count(edge => edge.is_unclear(backing, min_contrast))
+  }
+}
+
 pub const no_outline = Contrast { outline: 0, unclear: [0; backing_count] }
 
 // Adds the counts for another part of the outline.
 pub fn Contrast.add(edit self, part: Contrast) {
+  claim @outline == old @outline + part.outline
+  claim every at in 0..backing_count { @unclear[at] == (old @unclear)[at] + part.unclear[at] }
+
   @outline += part.outline
   for at in 0..backing_count { @unclear[at] += part.unclear[at] }
 }

@@ -3,7 +3,7 @@
 
 import ./backing { Backing }
 import ./blocks { Block, Lanes, block_bytes, lane_count }
-import ./contrast { Outline }
+import ./contrast { Outline, Rows }
 import ./geometry { Extent, Rect }
 import ./model { Canvas, Scene, Shrunk }
 import ./picture { Color, Picture, divide_by_255 }
@@ -81,6 +81,8 @@ pub inline fn Pen.draw_row(
     and overlay.is_valid_in(size)
     and @is_ready(backdrop, overlay, y)
   claim every i in 0..out.size { out[i] == scene.level(overlay.backing, i / 4, y, i % 4) }
+  claim @outline.edges()
+    == (old @outline).edges() + scene.edges_in_row(y - scene.place.y, scene.place.width)
   claim @is_ready(backdrop, overlay, y + 1)
 
   backdrop.draw_row(y, edit @repeats, edit @scratch, edit out)
@@ -170,6 +172,8 @@ fn Overlay.draw_row(
   proved require out.size == 4 * scene.canvas.slide.size.width
   proved require every i in 0..out.size { out[i] == scene.canvas.level(i / 4, frame_y, i % 4) }
   claim every i in 0..out.size { out[i] == scene.level(@backing, i / 4, frame_y, i % 4) }
+  claim outline.edges()
+    == (old outline).edges() + scene.edges_in_row(frame_y - @place.y, @place.width)
   claim @is_ready(resized, frame_y + 1)
 
   y = frame_y - @place.y
@@ -194,12 +198,18 @@ fn Overlay.draw_row(
   resized.next = below + 1
   row = resized.pixels.chunk(y % 3, stride)
   edit behind = out[4 * @place.x..4 * @place.right()]
-  outline.add_row(
-    resized.pixels.chunk(above % 3, stride),
-    row,
-    resized.pixels.chunk(below % 3, stride),
-    behind,
+  (row_above, row_below) =
+    (resized.pixels.chunk(above % 3, stride), resized.pixels.chunk(below % 3, stride))
+  prove @has_row(resized.pixels, above)
+    and @has_row(resized.pixels, y)
+    and @has_row(resized.pixels, below)
+  proof contrast.edges_are_the_models(
+    Rows { above: row_above, row, below: row_below, behind },
+    scene,
+    y,
+    @place.width,
   )
+  outline.add_row(row_above, row, row_below, behind)
   prove scaling.is_resized_row(row, @signer, :straight, @scaler.to, y)
   prove every i in 0..stride { row[i] <= row[i / 4 * 4 + 3] } by {
     model.color_is_within_alpha(@signer, @scaler.to, i / 4, y, i % 4)

@@ -339,6 +339,67 @@ pub spec fn Look.content_in(self, area: Rect) -> Int {
   @content_between(area, 0, @slide.size.height)
 }
 
+// A pixel on the interpreter's outline, by its own brightness and that of the canvas behind it.
+pub spec data Edge { front: Int, behind: Int }
+
+pub spec fn Edge.is_unclear(self, backing: Backing, min_contrast: Int) -> Bool {
+  -min_contrast < @front - backed(backing, @behind) < min_contrast
+}
+
+pub spec fn luma(red: Int, green: Int, blue: Int) -> Int {
+  rounded(54 * red + 183 * green + 19 * blue, 256)
+}
+
+// The interpreter's own borders don't make an outline.
+pub spec fn Scene.is_gap(self, x: Int, y: Int) -> Bool {
+  0 <= x < @place.width and 0 <= y < @place.height and @front(x, y, 3) < 128
+}
+
+// The pixel as an edge, if it's at least half opaque and is beside one that isn't.
+pub spec fn Scene.edge_at(self, x: Int, y: Int) -> [Edge] {
+  opaque
+
+  alpha = @front(x, y, 3)
+  has_gap = @is_gap(x - 1, y) or @is_gap(x + 1, y) or @is_gap(x, y - 1) or @is_gap(x, y + 1)
+  if alpha < 128 or not has_gap { return [] }
+  (column, row) = (@place.x + x, @place.y + y)
+  [
+    Edge {
+      front: luma(@front(x, y, 0), @front(x, y, 1), @front(x, y, 2)) * 255 / alpha,
+      behind: luma(
+        @canvas.level(column, row, 0),
+        @canvas.level(column, row, 1),
+        @canvas.level(column, row, 2),
+      ),
+    },
+  ]
+}
+
+// The edges among the first `count` pixels of one of the interpreter's rows.
+pub spec fn Scene.edges_in_row(self, y: Int, count: Int) -> [Edge] {
+  if count <= 0 or not (0 <= y < @place.height) { return [] }
+  @edges_in_row(y, count - 1) + @edge_at(count - 1, y)
+}
+
+// The edges in some of the frame's rows.
+pub spec fn Scene.edges_between(self, top: Int, bottom: Int) -> [Edge] {
+  decreases bottom - top
+
+  if bottom <= top { return [] }
+  @edges_between(top, bottom - 1) + @edges_in_row(bottom - 1 - @place.y, @place.width)
+}
+
+pub spec fn Scene.outline(self) -> [Edge] { @edges_between(0, @canvas.slide.size.height) }
+
+pub proof fn edges_join(scene: Scene, top: Int, middle: Int, bottom: Int) {
+  require top <= middle <= bottom
+  claim scene.edges_between(top, bottom)
+    == scene.edges_between(top, middle) + scene.edges_between(middle, bottom)
+  decreases bottom - middle
+
+  if middle < bottom { edges_join(scene, top, middle, bottom - 1) }
+}
+
 // A run is inside the line, and its weights add up to 256.
 pub proof fn run_is_whole(i: Int, from: Side, to: Side) {
   require 0 <= i < to
