@@ -114,6 +114,9 @@ pub type Compositor {
   claim @painter.suits(@layout)
     and @painter.surround == @settings.surround
     and @painter.tolerance == @settings.color_tolerance
+  claim @painter.min_contrast == @settings.min_contrast
+    and @painter.dimmer.hold_frames == @settings.min_hold_frames
+  claim @painter.dimmer.current == @latest?.backing and @painter.position == @director.position
   claim if @latest is some(last) {
     spot = @layout.spot(@director.position.corner)
     last.frames_held == @director.frames_held
@@ -164,6 +167,10 @@ pub fn Compositor.compose(edit self, slide: [u8], signer: [u8]) -> Frame fails W
   }
 
   claim if succeeds { @hides_the_least(old self, slide, result.placement) }
+  claim if succeeds {
+    @keeps_hands_clear(old self, slide, signer, result.placement)
+  }
+
   claim if succeeds { @unread_log() == (old self).log_with(result.placement) }
   claim if fails { identical(self, old self) }
 
@@ -195,6 +202,7 @@ pub fn Compositor.compose_into(edit self, slide: [u8], signer: [u8], edit out: [
   }
 
   claim if succeeds { @hides_the_least(old self, slide, result) }
+  claim if succeeds { @keeps_hands_clear(old self, slide, signer, result) }
   claim if succeeds { @unread_log() == (old self).log_with(result) }
   claim if fails { identical(self, old self) and out == old out }
 
@@ -320,6 +328,29 @@ spec fn Compositor.hides_the_least(self, before: Compositor, slide: [u8], next: 
     or (not before.director.is_overdue()
       and (last.frames_held < @settings.min_hold_frames or @director.is_overdue()))
 }
+
+// The backing is clear if any is. It's also the weakest that's clear, unless it's the last frame's,
+// in the same position, and has been bettered for no more frames in a row than the hold.
+spec fn Compositor.keeps_hands_clear(
+  self,
+  before: Compositor,
+  slide: [u8],
+  signer: [u8],
+  next: Placement,
+) -> Bool {
+  require is_frame_of(slide, @settings.slide_size), is_frame_of(signer, @settings.signer_size)
+
+  scene = @settings.scene(slide, signer, next)
+  is_lingering = before.latest is some(last)
+    and is_same_position(last, next)
+    and last.backing == next.backing
+    and @frames_bettered() == before.frames_bettered() + 1
+    and @frames_bettered() <= @settings.min_hold_frames
+  scene.is_served_by(next.backing, @settings.min_contrast)
+    and (scene.is_best(next.backing, @settings.min_contrast) or is_lingering)
+}
+
+spec fn Compositor.frames_bettered(self) -> Int { @painter.dimmer.frames_bettered }
 
 // What `take_log` would return.
 pub spec fn Compositor.unread_log(self) -> [Placement] { @log }

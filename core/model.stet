@@ -391,6 +391,37 @@ pub spec fn Scene.edges_between(self, top: Int, bottom: Int) -> [Edge] {
 
 pub spec fn Scene.outline(self) -> [Edge] { @edges_between(0, @canvas.slide.size.height) }
 
+pub spec fn Scene.unclear_with(self, backing: Backing, min_contrast: Int) -> Int {
+  @outline().count(edge => edge.is_unclear(backing, min_contrast))
+}
+
+pub spec fn Scene.is_clear_with(self, backing: Backing, min_contrast: Int) -> Bool {
+  100 * @unclear_with(backing, min_contrast) <= 2 * @outline().size
+}
+
+// Whether the backing is clear if any is, and is otherwise within 2% of the clearest.
+pub spec fn Scene.is_served_by(self, backing: Backing, min_contrast: Int) -> Bool {
+  every other: Backing {
+    if @is_clear_with(other, min_contrast) {
+      @is_clear_with(backing, min_contrast)
+    } else {
+      100 * (@unclear_with(backing, min_contrast) - @unclear_with(other, min_contrast))
+        <= 2 * @outline().size
+    }
+  }
+}
+
+// Whether it's the weakest backing that's clear, or if none is, the clearest.
+pub spec fn Scene.is_best(self, backing: Backing, min_contrast: Int) -> Bool {
+  every other: Backing {
+    if @is_clear_with(other, min_contrast) {
+      @is_clear_with(backing, min_contrast) and backing.strength <= other.strength
+    } else {
+      @unclear_with(backing, min_contrast) <= @unclear_with(other, min_contrast)
+    }
+  }
+}
+
 pub proof fn edges_join(scene: Scene, top: Int, middle: Int, bottom: Int) {
   require top <= middle <= bottom
   claim scene.edges_between(top, bottom)

@@ -30,8 +30,8 @@ pub data Sources { slide: Picture, signer: Picture }
 pub type Painter {
   pub readonly surround: Color,
   pub readonly tolerance: u8,
-  min_contrast: u8,
-  dimmer: Dimmer,
+  pub readonly min_contrast: u8,
+  pub readonly dimmer: Dimmer,
   signer_scaler: Scaler,
   slide_scaler: Scaler? = none,  // This is made when the slide first shrinks.
   bands: List<Band>,
@@ -110,6 +110,9 @@ pub fn Painter.new(
   proved require every area in layout.stage.captions { area.fits_in(layout.stage.frame) }
   claim result.suits(layout) and result.surround == surround
   claim result.tolerance == tolerance and result.last_slide.is_empty()
+  claim result.min_contrast == min_contrast
+    and result.dimmer.hold_frames == hold_frames
+    and result.dimmer.current is none
 
   Painter {
     surround,
@@ -136,6 +139,7 @@ fn part_in_band(area: Rect, band: Size) -> Rect? {
 pub fn Painter.draft(edit self, layout: Layout, sources: Sources, edit out: [u8]) -> [Size; 4] {
   proved require @suits(layout) and sources.suit(layout) and out.size == sources.slide.pixels.size
   claim @suits(layout) and @scene(layout, sources).is_drawn(@backing, out)
+  claim @has_measured(@scene(layout, sources))
   claim @last_slide == sources.slide.pixels
   claim every corner: Corner {
     result[Int(corner)] == model.look_at(sources.slide, old @last_slide, @tolerance)
@@ -171,9 +175,16 @@ pub fn Painter.finish(
 ) -> Backing {
   proved require @suits(layout) and sources.suit(layout) and out.size == sources.slide.pixels.size
   proved require @scene(layout, sources).is_drawn(@backing, out)
+  proved require @has_measured(@scene(layout, sources))
   claim @suits(layout) and @position == position and @backing == result
   claim @last_slide == old @last_slide
   claim @scene(layout, sources).is_drawn(result, out)
+  claim @scene(layout, sources).is_served_by(result, @min_contrast)
+  claim @dimmer.current == result and @dimmer.hold_frames == old @dimmer.hold_frames
+  claim @scene(layout, sources).is_best(result, @min_contrast)
+    or (position == old @position
+      and old @dimmer.current == result
+      and @dimmer.frames_bettered == old @dimmer.frames_bettered + 1)
 
   if position != @position {
     @position = position
@@ -187,7 +198,23 @@ pub fn Painter.finish(
   }
 
   var contrast = no_outline
-  for band in @bands { contrast.add(band.contrast) }
+  spec scene = @scene(layout, sources)
+  for k, band in @bands {
+    invariant contrast.counts(
+      scene.edges_between(0, min(k * band_rows, sources.slide.size.height)),
+      @min_contrast,
+    )
+
+    proof model.edges_join(
+      scene,
+      0,
+      k * band_rows,
+      min((k + 1) * band_rows, sources.slide.size.height),
+    )
+    contrast.add(band.contrast)
+  }
+
+  prove contrast.counts(scene.outline(), @min_contrast)
   chosen = @dimmer.advance(contrast)
   if chosen != @backing {
     @backing = chosen
@@ -207,6 +234,7 @@ fn Painter.paint(edit self, layout: Layout, sources: Sources, pass: Pass, edit o
   }
 
   claim @suits(layout) and @scene(layout, sources).is_drawn(@backing, out)
+  claim pass is :signer_bands or @has_measured(@scene(layout, sources))
   claim @last_slide == if pass is :draft(_) { sources.slide.pixels } else { old @last_slide }
   claim if pass is :draft(background) {
     look = Look {
@@ -275,6 +303,8 @@ fn paint_bands(
 
   claim scene.is_drawn(overlay.backing, out)
   claim every k in 0..bands.size { bands[k].is_done(k, backdrop.slide, pass, context) }
+  claim pass is :signer_bands
+    or every k in 0..bands.size { bands[k].has_measured(scene, k, min_contrast) }
 
   band_bytes = band_rows * 4 * backdrop.slide.size.width
   parallel.each_index(bands.size, k => {
@@ -284,6 +314,8 @@ fn paint_bands(
 
     invariant every j in k..bands.size { identical(bands[j], (old bands)[j]) }
     invariant every j in 0..k { bands[j].is_done(j, backdrop.slide, pass, context) }
+    invariant pass is :signer_bands
+      or every j in 0..k { bands[j].has_measured(scene, j, min_contrast) }
 
     if pass is :signer_bands and part_in_band(overlay.place, k) is none {
       prove every i in k * band_bytes..min((k + 1) * band_bytes, out.size) {
@@ -318,6 +350,17 @@ spec fn Band.is_done(self, k: Int, slide: Picture, pass: Pass, context: Context)
 
 spec data Context { layout: Layout, tolerance: u8, last: Picture? }
 
+pub spec fn Painter.has_measured(self, scene: Scene) -> Bool {
+  every k, band in @bands { band.has_measured(scene, k, @min_contrast) }
+}
+
+spec fn Band.has_measured(self, scene: Scene, k: Int, min_contrast: Int) -> Bool {
+  opaque
+
+  bottom = min((k + 1) * band_rows, scene.canvas.slide.size.height)
+  @contrast.counts(scene.edges_between(k * band_rows, bottom), min_contrast)
+}
+
 spec fn Band.has_counted(self, look: Look, layout: Layout, k: Int) -> Bool {
   bottom = min((k + 1) * band_rows, look.slide.size.height)
   every at in 0..4 {
@@ -350,6 +393,7 @@ inline fn Band.paint(
   }
 
   claim @is_done(k, backdrop.slide, pass, context)
+  claim @has_measured(overlay.over(backdrop), k, min_contrast)
 
   spec scene = overlay.over(backdrop)
   (top, stride) = (k * band_rows, 4 * backdrop.slide.size.width)
@@ -357,6 +401,7 @@ inline fn Band.paint(
   @hidden = [0; 4]
   for y in top..min(top + band_rows, backdrop.slide.size.height) {
     invariant pen.is_ready(backdrop, overlay, y)
+      and pen.outline.edges() == scene.edges_between(top, y)
     invariant every at in 0..(y - top) * stride {
       out[at] == scene.byte(overlay.backing, top * stride + at)
     }
