@@ -7,6 +7,9 @@
 
 pub module
 
+// A panic would stop a live presentation, so every index and sum in the package has to be proved.
+must only panic explicitly
+
 import ./core/backing
 import ./core/director { Director, Survey }
 import ./core/geometry
@@ -107,6 +110,7 @@ pub type Compositor {
 
   // The last frame's placement.
   pub readonly latest: Placement? = none,
+  frame_count: Size = 0,
   log: List<Placement> = [],
 }
   claim @layout.stage == @settings.stage()
@@ -119,14 +123,15 @@ pub type Compositor {
   claim @painter.dimmer.current == @latest?.backing and @painter.position == @director.position
   claim if @latest is some(last) {
     spot = @layout.spot(@director.position.corner)
-    last.frames_held == @director.frames_held
+    last.frame + 1 == @frame_count
+      and last.frames_held == @director.frames_held
       and last.frames_held > 0
       and last.corner == @director.position.corner
       and last.signer_area == spot.signer
       and last.shrunk_slide
         == if @director.position.is_slide_shrunk { some(spot.shrunk_slide) } else { none }
   } else {
-    @director.frames_held == 0
+    @frame_count == 0 and @director.frames_held == 0
   }
 
 pub fn Compositor.new(take settings: Settings) -> Compositor fails SettingsError {
@@ -227,7 +232,7 @@ pub fn Compositor.compose_into(edit self, slide: [u8], signer: [u8], edit out: [
 
   spot = @layout.spot(position.corner)
   placement = Placement {
-    frame: if @latest is some(last) { last.frame + 1 } else { 0 },
+    frame: @frame_count,
     corner: position.corner,
     signer_area: spot.signer,
     shrunk_slide: if position.is_slide_shrunk { spot.shrunk_slide } else { none },
@@ -238,6 +243,7 @@ pub fn Compositor.compose_into(edit self, slide: [u8], signer: [u8], edit out: [
 
   if placement.frames_held == 1 or placement.backing != @latest?.backing { @log.push(placement) }
   @latest = placement
+  @frame_count += 1
   placement
 }
 

@@ -5,7 +5,7 @@ part proofs/content
 
 import masks
 import ./blocks { Block, block_bytes, block_pixels, opaque }
-import ./geometry { Rect }
+import ./geometry { Offset, Rect }
 import ./model { Look }
 import ./picture { Color, Picture, difference }
 
@@ -139,7 +139,8 @@ pub inline fn Watch.count_content(
       prove @remembers(index, slide)
       if differs(color, pixel, @tolerance) { @area.width } else { 0 }
     }
-    :varied(some(tally)) if tally.background == pixel and is_same(row, @colors_of(index)) => {
+    :varied(some(tally))
+        if tally.background == pixel and is_same(row, @colors[@start_of(index)..]) => {
       proof count_of_still_row(look, @area, y)
       prove @remembers(index, slide)
       tally.count
@@ -149,7 +150,7 @@ pub inline fn Watch.count_content(
 }
 
 // A row's colors are followed by enough others, or padding, to load them as whole blocks.
-fn Watch.colors_of(self, y: Size) -> edit [u8] { @colors[3 * @area.width * y..] }
+fn Watch.start_of(self, y: Offset) -> Size { 3 * @area.width * y }
 
 simd fn Watch.recount(
   edit self,
@@ -185,11 +186,10 @@ simd fn Watch.recount(
     return if has_changed or differs(color, background, tolerance) { @area.width } else { 0 }
   }
 
-  if @colors.is_empty() {
-    @colors = List.filled(3 * @area.width * @area.height + block_bytes, 0)
-  }
+  room = 3 * @area.width * @area.height + block_bytes
+  if @colors.size < room { @colors = List.filled(room, 0) }
 
-  edit colors = @colors_of(y)
+  edit colors = @colors[@start_of(y)..]
   spec earlier = colors
   spec var done = 0
   var count: Size = 0, still_count: Size = 0

@@ -48,7 +48,7 @@ pub type Director {
   pub readonly position: Position = customary_position,
 
   // How many frames in a row have had this position. It's only 0 before the first frame.
-  pub readonly frames_held: Int where it >= 0 = 0,
+  pub readonly frames_held: Size = 0,
   last_best: Position = customary_position,
 }
 

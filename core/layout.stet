@@ -1,6 +1,6 @@
 // Works out where the interpreter can stand. This only depends on the settings, so it's done once.
 
-import ./geometry { Corner, Extent, Rect, Side }
+import ./geometry { Corner, Extent, Rect, Side, max_side }
 
 // What a layout has to respect. `signer` is the size of the interpreter's own frames.
 pub data Stage { frame: Extent, signer: Extent, min_height: Side, captions: List<Rect> }
@@ -107,9 +107,12 @@ fn place_near(corner: Corner, size: Extent, frame: Extent, captions: [Rect]) -> 
   nearest
 }
 
+// A distance from one side of the frame.
+type Edge = Int where -2 * max_side <= it <= 2 * max_side
+
 // Returns 0 and an edge of each area, in order. Captions mostly share their tops and bottoms, so
 // dropping repeats keeps the searches quick when there are many.
-fn edges(areas: [Rect], edge_of: fn(Rect) -> Int) -> List<Int> {
+fn edges(areas: [Rect], edge_of: fn(Rect) -> Edge) -> List<Edge> {
   var found = areas.map(edge_of) + [0]
   found.sort()
   found.dedup()

@@ -332,6 +332,8 @@ pub spec fn Look.content_in_row(self, area: Rect, y: Int) -> Int {
 }
 
 pub spec fn Look.content_between(self, area: Rect, top: Int, bottom: Int) -> Int {
+  claim 0 <= result <= max(bottom - top, 0) * area.width
+
   range_list(top, bottom).sum(y => @content_in_row(area, y))
 }
 
@@ -359,6 +361,8 @@ pub spec fn Scene.is_gap(self, x: Int, y: Int) -> Bool {
 pub spec fn Scene.edge_at(self, x: Int, y: Int) -> [Edge] {
   opaque
 
+  claim result.size <= 1
+
   alpha = @front(x, y, 3)
   has_gap = @is_gap(x - 1, y) or @is_gap(x + 1, y) or @is_gap(x, y - 1) or @is_gap(x, y + 1)
   if alpha < 128 or not has_gap { return [] }
@@ -377,6 +381,8 @@ pub spec fn Scene.edge_at(self, x: Int, y: Int) -> [Edge] {
 
 // The edges among the first `count` pixels of one of the interpreter's rows.
 pub spec fn Scene.edges_in_row(self, y: Int, count: Int) -> [Edge] {
+  claim result.size <= max(count, 0)
+
   if count <= 0 or not (0 <= y < @place.height) { return [] }
   @edges_in_row(y, count - 1) + @edge_at(count - 1, y)
 }
@@ -384,6 +390,7 @@ pub spec fn Scene.edges_in_row(self, y: Int, count: Int) -> [Edge] {
 // The edges in some of the frame's rows.
 pub spec fn Scene.edges_between(self, top: Int, bottom: Int) -> [Edge] {
   decreases bottom - top
+  claim result.size <= max(bottom - top, 0) * @place.width
 
   if bottom <= top { return [] }
   @edges_between(top, bottom - 1) + @edges_in_row(bottom - 1 - @place.y, @place.width)

@@ -9,7 +9,7 @@ import ./backing { Backing, Contrast, Dimmer, no_outline }
 import ./content { Watch }
 import ./director { Position }
 import ./drawing { Backdrop, Overlay, Pen, Shrinking }
-import ./geometry { Corner, Rect }
+import ./geometry { Corner, Rect, max_side }
 import ./layout { Layout }
 import ./model { Canvas, Look, Scene, Shrunk }
 import ./picture { Color, Picture }
@@ -18,6 +18,8 @@ import ./scaling { Scaler }
 // The cores share out bands of this many rows. Each resizes two of the signer's rows that aren't
 // its own, so thinner ones repeat more work, but 32 rows measured slower at 4K.
 const band_rows = 16
+
+type BandNumber = Int where 0 <= it <= max_side / band_rows
 
 type Band {
   watches: List<Watch?>,  // For the part of each corner that's in the band, if any is.
@@ -126,11 +128,11 @@ pub fn Painter.new(
   }
 }
 
-fn watch_in_band(area: Rect, band: Size, tolerance: u8) -> Watch? {
+fn watch_in_band(area: Rect, band: BandNumber, tolerance: u8) -> Watch? {
   Watch(try part_in_band(area, band), tolerance)
 }
 
-fn part_in_band(area: Rect, band: Size) -> Rect? {
+fn part_in_band(area: Rect, band: BandNumber) -> Rect? {
   (top, bottom) = (max(area.y, band * band_rows), min(area.bottom(), (band + 1) * band_rows))
   if top < bottom { Rect { ..area, y: top, height: bottom - top } } else { none }
 }
@@ -197,31 +199,38 @@ pub fn Painter.finish(
     @paint(layout, sources, :every_band, edit out)
   }
 
-  var contrast = no_outline
-  spec scene = @scene(layout, sources)
-  for k, band in @bands {
-    invariant contrast.counts(
-      scene.edges_between(0, min(k * band_rows, sources.slide.size.height)),
-      @min_contrast,
-    )
-
-    proof model.edges_join(
-      scene,
-      0,
-      k * band_rows,
-      min((k + 1) * band_rows, sources.slide.size.height),
-    )
-    contrast.add(band.contrast)
-  }
-
-  prove contrast.counts(scene.outline(), @min_contrast)
+  scene: ProofOnly<Scene> = proof_only(@scene(layout, sources))
+  contrast = @whole_contrast(scene)
   chosen = @dimmer.advance(contrast)
+  prove scene.is_served_by(chosen, @min_contrast)
+  prove contrast.is_best(chosen) == scene.is_best(chosen, @min_contrast)
   if chosen != @backing {
     @backing = chosen
     @paint(layout, sources, :signer_bands, edit out)
   }
 
   chosen
+}
+
+fn Painter.whole_contrast(self, scene: ProofOnly<Scene>) -> Contrast {
+  spec height = scene.canvas.slide.size.height
+  proved require @bands.size == height.ceil_div(band_rows) and @has_measured(scene)
+  claim result.counts(scene.outline(), @min_contrast)
+
+  var contrast = no_outline
+  for k, band in @bands {
+    invariant contrast.counts(scene.edges_between(0, min(k * band_rows, height)), @min_contrast)
+
+    spec (top, bottom, so_far) = (k * band_rows, min((k + 1) * band_rows, height), contrast)
+    spec (above, within) = (scene.edges_between(0, top), scene.edges_between(top, bottom))
+    proof backing.counts_are_within_a_frame(contrast, above, @min_contrast)
+    proof backing.counts_are_within_a_frame(band.contrast, within, @min_contrast)
+    contrast.add(band.contrast)
+    proof backing.counts_add_up(contrast, so_far, band.contrast, above, within, @min_contrast)
+    proof model.edges_join(scene, 0, top, bottom)
+  }
+
+  contrast
 }
 
 // Only a draft counts the content, so it needs the slide's background.
