@@ -136,6 +136,12 @@ pub type Compositor {
 
 pub fn Compositor.new(take settings: Settings) -> Compositor fails SettingsError {
   claim if succeeds { result.settings == old settings and result.latest is none }
+  claim if fails :caption_outside_slide(index) {
+    0 <= index < settings.captions.size
+      and not settings.captions[index].fits_in(settings.slide_size)
+  }
+
+  claim if fails :no_room { not settings.stage().has_room(settings.min_height) }
   claim if succeeds {
     result.unread_log().is_empty() and result.last_slide().is_empty()
   }

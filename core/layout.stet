@@ -1,5 +1,7 @@
 // Works out where the interpreter can stand. This only depends on the settings, so it's done once.
 
+part proofs/layout
+
 import ./geometry { Corner, Extent, Rect, Side, max_side }
 
 // What a layout has to respect. `signer` is the size of the interpreter's own frames.
@@ -12,6 +14,7 @@ pub data Spot { signer: Rect, shrunk_slide: Rect }
 pub type Layout { pub readonly stage: Stage, spots: [Spot; 4] }
   claim every spot in @spots { @stage.allows(spot) }
   claim every spot in @spots { spot.signer.size() == @spots[0].signer.size() }
+  claim every corner: Corner { @stage.is_best(@spots[Int(corner)], corner) }
 
 pub spec fn Stage.allows(self, spot: Spot) -> Bool {
   spot.signer.fits_in(@frame)
@@ -23,6 +26,64 @@ pub spec fn Stage.allows(self, spot: Spot) -> Bool {
     and not spot.shrunk_slide.overlaps(spot.signer)
 }
 
+// Whether the interpreter could be no nearer to the corner, and the shrunk slide no larger.
+pub spec fn Stage.is_best(self, spot: Spot, corner: Corner) -> Bool {
+  opaque
+
+  is_nearest(spot.signer, corner, @frame, @captions)
+    and is_largest(spot.shrunk_slide, @frame, @captions + [spot.signer])
+}
+
+// Whether an interpreter of this height has a place, and in each corner leaves room for a shrunk
+// slide.
+pub spec fn Stage.has_room(self, height: Int) -> Bool {
+  (any place: Rect { @is_signer_place(place, height) }) and every corner: Corner, place: Rect {
+    if @is_signer_place(place, height) and is_nearest(place, corner, @frame, @captions) {
+      any room: Rect { is_slide_place(room, @frame, @captions + [place]) }
+    }
+  }
+}
+
+spec fn Stage.is_signer_place(self, place: Rect, height: Int) -> Bool {
+  place.height == height and has_shape_of(place, @signer) and is_open(place, @frame, @captions)
+}
+
+spec fn is_open(place: Rect, frame: Extent, taken: [Rect]) -> Bool {
+  place.fits_in(frame) and every area in taken { not place.overlaps(area) }
+}
+
+spec fn is_nearest(place: Rect, corner: Corner, frame: Extent, captions: [Rect]) -> Bool {
+  is_open(place, frame, captions) and every other: Rect {
+    if other.size() == place.size() and is_open(other, frame, captions) {
+      distance(place, corner, frame) <= distance(other, corner, frame)
+    }
+  }
+}
+
+spec fn distance(place: Rect, corner: Corner, frame: Extent) -> Int {
+  side_gap_of(place, corner, frame) + end_gap_of(place, corner, frame)
+}
+
+spec fn side_gap_of(place: Rect, corner: Corner, frame: Extent) -> Int {
+  if corner is :top_left | :bottom_left { place.x } else { frame.width - place.x - place.width }
+}
+
+spec fn end_gap_of(place: Rect, corner: Corner, frame: Extent) -> Int {
+  if corner is :top_left | :top_right { place.y } else { frame.height - place.y - place.height }
+}
+
+// A shrunk slide is as tall as its width calls for, rounded up to a whole pixel.
+spec fn is_slide_place(room: Rect, frame: Extent, taken: [Rect]) -> Bool {
+  (room.height - 1) * frame.width < room.width * frame.height <= room.height * frame.width
+    and is_open(room, frame, taken)
+}
+
+spec fn is_largest(room: Rect, frame: Extent, taken: [Rect]) -> Bool {
+  is_slide_place(room, frame, taken) and every other: Rect {
+    if is_slide_place(other, frame, taken) { other.width <= room.width }
+  }
+}
+
 // Whether the area is as wide as its height calls for, rounded up to a whole pixel.
 pub spec fn has_shape_of(area: Rect, picture: Extent) -> Bool {
   (area.width - 1) * picture.height < area.height * picture.width <= area.width * picture.height
@@ -32,6 +93,7 @@ pub spec fn has_shape_of(area: Rect, picture: Extent) -> Bool {
 // room for. Returns none if there's no room even at the minimum height.
 pub fn Layout.find(stage: Stage, preferred_height: Side) -> Layout? {
   claim if result is some(layout) { layout.stage == stage }
+  claim if stage.has_room(stage.min_height) { result is not none }
 
   var layout = try stage.layout_at(stage.min_height)
   var fitting = stage.min_height, too_tall = preferred_height + 1
@@ -60,10 +122,18 @@ pub fn Layout.shown_size(self) -> Extent { @spots[0].signer.size() }
 
 fn Stage.layout_at(self, height: Side) -> Layout? {
   proved require height >= @min_height
-  claim if result is some(layout) { layout.stage == self }
+  claim if result is some(layout) {
+    layout.stage == self and layout.shown_size().height == height
+  }
+
+  claim if @has_room(height) { result is not none }
 
   width = try Side.of((height * @signer.width).ceil_div(@signer.height))
   size = Extent { width, height }
+  prove every place: Rect {
+    @is_signer_place(place, height) == (place.size() == size and is_open(place, @frame, @captions))
+  }
+
   spots = [
     try @spot_near(:bottom_right, size),
     try @spot_near(:bottom_left, size),
@@ -75,6 +145,19 @@ fn Stage.layout_at(self, height: Side) -> Layout? {
 }
 
 fn Stage.spot_near(self, corner: Corner, size: Extent) -> Spot? {
+  proved require has_shape_of(Rect { x: 0, y: 0, width: size.width, height: size.height }, @signer)
+    and size.height >= @min_height
+  claim if result is some(spot) {
+    spot.signer.size() == size and @allows(spot) and @is_best(spot, corner)
+  }
+
+  claim if @has_room(size.height) { result is not none }
+
+  prove every place: Rect {
+    @is_signer_place(place, size.height)
+      == (place.size() == size and is_open(place, @frame, @captions))
+  }
+
   signer = try place_near(corner, size, @frame, @captions)
   Spot { signer, shrunk_slide: try room_for_slide(@frame, @captions + [signer]) }
 }
@@ -89,6 +172,12 @@ fn place_near(corner: Corner, size: Extent, frame: Extent, captions: [Rect]) -> 
       and place.avoids(captions)
   }
 
+  claim every other: Rect {
+    if other.size() == size and is_open(other, frame, captions) {
+      result is some(place) and distance(place, corner, frame) <= distance(other, corner, frame)
+    }
+  }
+
   // On each axis, the nearest place rests against either the frame's edge or a caption's.
   side_gaps =
     edges(captions, area => if corner.is_left { area.right() } else { frame.width - area.x })
@@ -96,12 +185,37 @@ fn place_near(corner: Corner, size: Extent, frame: Extent, captions: [Rect]) -> 
     edges(captions, area => if corner.is_top { area.bottom() } else { frame.height - area.y })
 
   var nearest: Rect? = none, least_distance = Int.max_value()
-  for side_gap in side_gaps {
-    for end_gap in end_gaps {
+  for i, side_gap in side_gaps {
+    invariant is_found(nearest, least_distance, corner, size, frame, captions)
+    invariant every side in side_gaps[..i], end in end_gaps {
+      is_no_nearer(side, end, least_distance, corner, size, frame, captions)
+    }
+
+    for j, end_gap in end_gaps {
+      invariant is_found(nearest, least_distance, corner, size, frame, captions)
+      invariant every side in side_gaps[..i], end in end_gaps {
+        is_no_nearer(side, end, least_distance, corner, size, frame, captions)
+      }
+
+      invariant every end in end_gaps[..j] {
+        is_no_nearer(side_gap, end, least_distance, corner, size, frame, captions)
+      }
+
       if side_gap + end_gap >= least_distance { continue }
       place = inset(corner, side_gap, end_gap, size, frame) else continue
       if place.avoids(captions) { (nearest, least_distance) = (place, side_gap + end_gap) }
     }
+  }
+
+  prove every other: Rect {
+    if other.size() == size and is_open(other, frame, captions) {
+      least_distance <= distance(other, corner, frame)
+    }
+  } by {
+    side = resting_edge(side_gaps, side_gap_of(other, corner, frame))
+    end = resting_edge(end_gaps, end_gap_of(other, corner, frame))
+    prove is_no_nearer(side, end, least_distance, corner, size, frame, captions)
+    prove inset(corner, side, end, size, frame) is some(pushed) and is_open(pushed, frame, captions)
   }
 
   nearest
@@ -113,6 +227,8 @@ type Edge = Int where -2 * max_side <= it <= 2 * max_side
 // Returns 0 and an edge of each area, in order. Captions mostly share their tops and bottoms, so
 // dropping repeats keeps the searches quick when there are many.
 fn edges(areas: [Rect], edge_of: fn(Rect) -> Edge) -> List<Edge> {
+  claim result.has(0) and every area in areas { result.has(edge_of(area)) }
+
   var found = areas.map(edge_of) + [0]
   found.sort()
   found.dedup()
@@ -135,33 +251,66 @@ fn inset(corner: Corner, side_gap: Int, end_gap: Int, size: Extent, frame: Exten
 
 // Returns the largest rectangle of the frame's shape that avoids all that's taken.
 fn room_for_slide(frame: Extent, taken: [Rect]) -> Rect? {
-  claim if result is some(room) { room.fits_in(frame) and room.avoids(taken) }
+  claim if result is some(room) { is_slide_place(room, frame, taken) }
+  claim every other: Rect {
+    if is_slide_place(other, frame, taken) { result is some(room) and other.width <= room.width }
+  }
 
   // A rectangle can always be pushed up and left until it rests against something on both sides.
   lefts = edges(taken, area => area.right())
   tops = edges(taken, area => area.bottom())
   var largest: Rect? = none
-  for x in lefts {
-    for y in tops {
+  for i, x in lefts {
+    invariant if largest is some(room) { is_slide_place(room, frame, taken) }
+    invariant every other: Rect {
+      if lefts[..i].has(other.x) and tops.has(other.y) { is_no_wider(other, largest, frame, taken) }
+    }
+
+    for j, y in tops {
+      invariant if largest is some(room) { is_slide_place(room, frame, taken) }
+      invariant every other: Rect {
+        if (lefts[..i].has(other.x) and tops.has(other.y))
+            or (other.x == x and tops[..j].has(other.y)) {
+          is_no_wider(other, largest, frame, taken)
+        }
+      }
+
       room = widest_slide_at(x, y, frame, taken) else continue
       if room.width > (largest?.width else 0) { largest = room }
     }
+  }
+
+  prove every other: Rect { is_no_wider(other, largest, frame, taken) } by {
+    pushed = Rect { ..other, x: resting_edge(lefts, other.x), y: resting_edge(tops, other.y) }
+    prove is_no_wider(pushed, largest, frame, taken)
+    prove is_slide_place(pushed, frame, taken)
   }
 
   centered_down(centered_across(try largest, frame, taken), frame, taken)
 }
 
 fn widest_slide_at(x: Int, y: Int, frame: Extent, taken: [Rect]) -> Rect? {
-  claim if result is some(room) { room.fits_in(frame) and room.avoids(taken) }
+  claim if result is some(room) { is_slide_place(room, frame, taken) }
+  claim every other: Rect {
+    if other.x == x and other.y == y { is_no_wider(other, result, frame, taken) }
+  }
 
   if not (0 <= x < frame.width and 0 <= y < frame.height) { return none }
   var width = min(frame.width - x, (frame.height - y) * frame.width / frame.height)
   for at, area in taken {
+    invariant width < 1
+      or (width <= frame.width - x and width * frame.height <= (frame.height - y) * frame.width)
     invariant width < 1 or every passed in taken[..at] {
       passed.right() <= x
         or passed.bottom() <= y
         or x + width <= passed.x
         or width * frame.height <= (passed.y - y) * frame.width
+    }
+
+    invariant every other: Rect {
+      if other.x == x and other.y == y and is_slide_place(other, frame, taken) {
+        other.width <= width
+      }
     }
 
     if area.right() <= x or area.bottom() <= y { continue }
@@ -177,7 +326,7 @@ fn widest_slide_at(x: Int, y: Int, frame: Extent, taken: [Rect]) -> Rect? {
 // Moves the rectangle half as far right as it could slide.
 fn centered_across(room: Rect, frame: Extent, taken: [Rect]) -> Rect {
   proved require room.fits_in(frame) and room.avoids(taken)
-  claim result.fits_in(frame) and result.avoids(taken)
+  claim result.fits_in(frame) and result.avoids(taken) and result.size() == room.size()
 
   var wall = Int(frame.width)
   for at, area in taken {
@@ -194,7 +343,7 @@ fn centered_across(room: Rect, frame: Extent, taken: [Rect]) -> Rect {
 // Moves the rectangle half as far down as it could slide.
 fn centered_down(room: Rect, frame: Extent, taken: [Rect]) -> Rect {
   proved require room.fits_in(frame) and room.avoids(taken)
-  claim result.fits_in(frame) and result.avoids(taken)
+  claim result.fits_in(frame) and result.avoids(taken) and result.size() == room.size()
 
   var floor = Int(frame.height)
   for at, area in taken {
