@@ -115,6 +115,10 @@ pub type Compositor {
 }
   claim @layout.stage == @settings.stage()
     and @director.min_hold_frames == @settings.min_hold_frames
+  claim @layout.stage.is_tall_enough(
+    @layout.shown_size().height,
+    @settings.preferred_height else @settings.min_height,
+  )
   claim @painter.suits(@layout)
     and @painter.surround == @settings.surround
     and @painter.tolerance == @settings.color_tolerance

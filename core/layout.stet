@@ -44,6 +44,12 @@ pub spec fn Stage.has_room(self, height: Int) -> Bool {
   }
 }
 
+// Whether it's the preferred height, or else there's room neither for that nor for one more pixel.
+pub spec fn Stage.is_tall_enough(self, height: Int, preferred_height: Int) -> Bool {
+  height == max(preferred_height, @min_height)
+    or (height < preferred_height and not @has_room(preferred_height) and not @has_room(height + 1))
+}
+
 spec fn Stage.is_signer_place(self, place: Rect, height: Int) -> Bool {
   place.height == height and has_shape_of(place, @signer) and is_open(place, @frame, @captions)
 }
@@ -94,11 +100,22 @@ pub spec fn has_shape_of(area: Rect, picture: Extent) -> Bool {
 pub fn Layout.find(stage: Stage, preferred_height: Side) -> Layout? {
   claim if result is some(layout) { layout.stage == stage }
   claim if stage.has_room(stage.min_height) { result is not none }
+  claim if result is some(layout) {
+    stage.is_tall_enough(layout.shown_size().height, preferred_height)
+  }
 
   var layout = try stage.layout_at(stage.min_height)
-  var fitting = stage.min_height, too_tall = preferred_height + 1
+  if preferred_height <= stage.min_height { return layout }
+
+  // The search alone could miss this, since a shorter interpreter may stand in the slide's only
+  // gap.
+  if stage.layout_at(preferred_height) is some(preferred) { return preferred }
+  var fitting = stage.min_height, too_tall = preferred_height
   while too_tall - fitting > 1 {
     decreases too_tall - fitting
+    invariant layout.stage == stage and layout.shown_size().height == fitting
+    invariant stage.min_height <= fitting < too_tall <= preferred_height
+      and not stage.has_room(too_tall)
 
     height = (fitting + too_tall) / 2
     if stage.layout_at(height) is some(taller) {

@@ -110,3 +110,22 @@ test "an area for each of many caption lines is the same as the band that they f
   expect Layout.find(stage_with(450, lines), 450)?.spots
     == Layout.find(stage_with(450, [caption_band]), 450)?.spots
 }
+
+test "the preferred height is used if it fits, even though a lesser one doesn't" {
+  // At a height of 2, the interpreter stands in the only column that has room for a shrunk slide.
+  captions = [
+    Rect { x: 1, y: 14, width: 1, height: 4 },
+    Rect { x: 0, y: 21, width: 1, height: 3 },
+    Rect { x: 0, y: 2, width: 1, height: 15 },
+  ]
+
+  stage = Stage {
+    frame: Extent { width: 2, height: 25 },
+    signer: Extent { width: 2, height: 3 },
+    min_height: 1,
+    captions,
+  }
+
+  expect stage.layout_at(2) is none
+  expect Layout.find(stage, 3)?.shown_size().height == 3
+}
