@@ -282,7 +282,7 @@ spec fn is_frame_of(pixels: [u8], size: Extent) -> Bool {
 }
 
 // The picture that a placement calls for. core/model.stet says what its pixels are.
-spec fn Settings.scene(self, slide: [u8], signer: [u8], placement: Placement) -> Scene {
+internal spec fn Settings.scene(self, slide: [u8], signer: [u8], placement: Placement) -> Scene {
   require is_frame_of(slide, @slide_size), is_frame_of(signer, @signer_size)
 
   Scene {

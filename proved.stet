@@ -1,6 +1,7 @@
-// Laws about several frames in a row. This file is only here for its proofs.
+// Laws about whole frames, and about several in a row. This file is only here for its proofs.
 
 import ./interpreter { Compositor, Placement }
+import ./tests/plain { Image, Panel, Pixel }
 
 pub data Input { slide: List<u8>, signer: List<u8> }
 
@@ -46,4 +47,37 @@ pub fn is_best_within_two_frames(
   proof_only(
     (old compositor).is_best(first.slide, on_first) or between.is_best(second.slide, on_second)
   )
+}
+
+// The fast code gives exactly the plain version's pixels, whatever frames came before.
+pub fn has_the_plain_pixels(edit compositor: Compositor, slide: Image, signer: Image) -> Bool {
+  require slide.size == compositor.settings.slide_size,
+    signer.size == compositor.settings.signer_size
+  claim if succeeds { result }
+
+  (slide_bytes, signer_bytes) = (slide.bytes(), signer.bytes())
+  frame = compositor.compose(slide_bytes, signer_bytes)
+  (placement, surround) = (frame.placement, compositor.settings.surround)
+  spec scene = compositor.settings.scene(slide_bytes, signer_bytes, placement)
+  proof plain.bytes_stand_for(slide, scene.canvas.slide)
+  proof plain.bytes_stand_for(signer, scene.signer)
+  expected = plain.composed(
+    slide,
+    signer,
+    placement.signer_area,
+    Panel { level: placement.backing.level, strength: placement.backing.strength },
+    placement.shrunk_slide,
+    Pixel { red: surround.red, green: surround.green, blue: surround.blue, alpha: 255 },
+    compositor.settings.captions,
+  )
+
+  prove expected.is_frame(scene, placement.backing)
+  expected_bytes = expected.bytes()
+  prove every i in 0..expected_bytes.size {
+    expected_bytes[i] == scene.byte(placement.backing, i)
+  } by {
+    plain.frame_has_bytes(expected, scene, placement.backing, i)
+  }
+
+  frame.pixels == expected_bytes
 }
