@@ -74,12 +74,6 @@ pub simd fn background_of(slide: Picture, tolerance: u8) -> Color {
   Color { red: reds[winner], green: greens[winner], blue: blues[winner] }
 }
 
-spec fn are_samples(reds: [u8], greens: [u8], blues: [u8], slide: Picture, count: Int) -> Bool {
-  count <= min(reds.size, min(greens.size, blues.size)) and every i in 0..count {
-    model.sample(slide, i) == Color { red: reds[i], green: greens[i], blue: blues[i] }
-  }
-}
-
 // Watches one area of the slides. It remembers only that area of the last one.
 pub type Watch {
   pub readonly area: Rect,

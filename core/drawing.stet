@@ -1,6 +1,8 @@
 // Draws the final picture, a row at a time, so that each step finds the last one's work in the
 // cache.
 
+part proofs/drawing
+
 import ./backing { Backing }
 import ./blocks { Block, Lanes, block_bytes, lane_count }
 import ./contrast { Outline, Rows }
@@ -33,12 +35,6 @@ pub spec fn Backdrop.is_valid(self) -> Bool {
     and shrinking.scaler.to == model.size_of(shrinking.place)
     and shrinking.place.fits_in(@slide.size)
     and every area in shrinking.captions { area.fits_in(@slide.size) }
-}
-
-spec fn Backdrop.is_ready(self, repeats: Repeats, y: Int) -> Bool {
-  shrinking = @shrinking else return true
-  y >= shrinking.place.bottom()
-    or repeats.is_ready(@slide, shrinking.scaler.to, max(y - shrinking.place.y, 0))
 }
 
 // The interpreter and the backing, which go over the backdrop in `place`.
@@ -137,26 +133,6 @@ fn Backdrop.draw_row(self, y: Size, edit repeats: Repeats, edit scratch: List<u8
 // The last three rows of the signer that were resized, since a row's outline depends on the rows
 // above and below it. Row `y` is chunk `y % 3`, and `next` is the first that's still to do.
 type ResizedRows { pixels: List<u8> = [], next: Size = 0 }
-
-spec fn Overlay.is_ready(self, resized: ResizedRows, frame_y: Int) -> Bool {
-  y = frame_y - @place.y
-  resized.pixels.size == (if resized.next == 0 { 0 } else { 12 * @place.width })
-    and resized.next <= min(max(y + 1, 0), @place.height)
-    and every row in max(y - 1, 0)..resized.next { @has_row(resized.pixels, row) }
-}
-
-spec fn Overlay.has_row(self, pixels: [u8], y: Int) -> Bool {
-  stride = 4 * @place.width
-  y >= 0
-    and pixels.size == 3 * stride
-    and scaling.is_resized_row(
-      pixels[y % 3 * stride..(y % 3 + 1) * stride],
-      @signer,
-      :straight,
-      @scaler.to,
-      y,
-    )
-}
 
 fn Overlay.draw_row(
   self,
@@ -270,20 +246,6 @@ simd fn blend(signer: [u8], backing: Backing, edit out: [u8]) {
   if at == out.size { return }
   last = blended(blocks.load_part(signer[at..]), backing, blocks.load_part(out[at..]))
   blocks.store_part(last, edit out[at..])
-}
-
-spec fn is_premultiplied(pixels: [u8]) -> Bool {
-  every i in 0..pixels.size { pixels[i] <= (pixels.get(i / 4 * 4 + 3) else 0) }
-}
-
-spec fn over(front: [u8], backing: Backing, back: [u8], i: Int) -> Int {
-  require 0 <= i < front.size, front.size == back.size, front.size % 4 == 0
-
-  if i % 4 == 3 {
-    255
-  } else {
-    model.blended(front[i], front[i / 4 * 4 + 3], backing, back[i])
-  }
 }
 
 // The sum can't wrap: a premultiplied color is at most its alpha, and the rest at most 255 - alpha.

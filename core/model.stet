@@ -1,5 +1,8 @@
-// What every pixel has to be, as formulas in exact arithmetic. The claims on the fast code are
-// written in these terms, so nothing here may call that code.
+// What every pixel and count has to be, as formulas in exact arithmetic. The claims on the fast
+// code are written in these terms, so nothing here may call that code. It covers resizing, the
+// finished frame, a slide's content and the interpreter's outline, in that order.
+
+part proofs/model
 
 import ./backing { Backing }
 import ./geometry { Extent, Rect, Side }
@@ -83,14 +86,8 @@ pub spec fn sum_down(
 ) -> Int {
   if taps <= 0 { return 0 }
   (from, tap) = (picture.size.height, taps - 1)
-  sum_down(picture, alpha, height, x, y, channel, tap)
-    + weight(y, from, height, tap) * source_level(
-      picture,
-      alpha,
-      x,
-      run_start(y, from, height) + tap,
-      channel,
-    )
+  source = source_level(picture, alpha, x, run_start(y, from, height) + tap, channel)
+  sum_down(picture, alpha, height, x, y, channel, tap) + weight(y, from, height, tap) * source
 }
 
 // The picture resized to a new size. A slide comes out opaque.
@@ -120,15 +117,8 @@ pub spec fn sum_across(
 ) -> Int {
   if taps <= 0 { return 0 }
   (from, tap) = (picture.size.width, taps - 1)
-  sum_across(picture, alpha, to, x, y, channel, tap)
-    + weight(x, from, to.width, tap) * squat(
-      picture,
-      alpha,
-      to.height,
-      run_start(x, from, to.width) + tap,
-      y,
-      channel,
-    )
+  source = squat(picture, alpha, to.height, run_start(x, from, to.width) + tap, y, channel)
+  sum_across(picture, alpha, to, x, y, channel, tap) + weight(x, from, to.width, tap) * source
 }
 
 // The slide as it's shown, before the interpreter is drawn over it.
@@ -199,64 +189,6 @@ pub spec fn Scene.byte(self, backing: Backing, i: Int) -> Int {
 pub spec fn Scene.is_drawn(self, backing: Backing, pixels: [u8]) -> Bool {
   pixels.size == @canvas.slide.pixels.size
     and every i in 0..pixels.size { pixels[i] == @byte(backing, i) }
-}
-
-pub proof fn backing_stays_in_its_rows(scene: Scene, backing: Backing, i: Int) {
-  require not (scene.place.y
-    <= i / (4 * scene.canvas.slide.size.width)
-    < scene.place.y + scene.place.height)
-  claim every other: Backing { scene.byte(other, i) == scene.byte(backing, i) }
-}
-
-pub proof fn byte_in_row(scene: Scene, backing: Backing, y: Int, i: Int) {
-  spec stride = 4 * scene.canvas.slide.size.width
-
-  require 0 <= y, 0 <= i < stride
-
-  claim scene.byte(backing, y * stride + i) == scene.level(backing, i / 4, y, i % 4)
-
-  index_splits(y, i, stride)
-}
-
-// A premultiplied color is still at most its alpha once it has been resized.
-pub proof fn color_is_within_alpha(signer: Picture, to: Extent, x: Int, y: Int, channel: Int) {
-  claim resized(signer, :straight, to, x, y, channel) <= resized(signer, :straight, to, x, y, 3)
-
-  within_alpha_across(signer, to, x, y, channel, run_size(x, signer.size.width, to.width))
-}
-
-proof fn within_alpha_across(signer: Picture, to: Extent, x: Int, y: Int, channel: Int, taps: Int) {
-  claim sum_across(signer, :straight, to, x, y, channel, taps)
-    <= sum_across(signer, :straight, to, x, y, 3, taps)
-
-  if taps > 0 {
-    within_alpha_across(signer, to, x, y, channel, taps - 1)
-    weight_is_in_range(x, signer.size.width, to.width, taps - 1)
-    column = run_start(x, signer.size.width, to.width) + taps - 1
-    within_alpha_down(
-      signer,
-      to.height,
-      column,
-      y,
-      channel,
-      run_size(y, signer.size.height, to.height),
-    )
-    prove squat(signer, :straight, to.height, column, y, channel)
-      <= squat(signer, :straight, to.height, column, y, 3)
-  }
-}
-
-proof fn within_alpha_down(signer: Picture, height: Side, x: Int, y: Int, channel: Int, taps: Int) {
-  claim sum_down(signer, :straight, height, x, y, channel, taps)
-    <= sum_down(signer, :straight, height, x, y, 3, taps)
-
-  if taps > 0 {
-    within_alpha_down(signer, height, x, y, channel, taps - 1)
-    weight_is_in_range(y, signer.size.height, height, taps - 1)
-    row = run_start(y, signer.size.height, height) + taps - 1
-    prove source_level(signer, :straight, x, row, channel)
-      <= source_level(signer, :straight, x, row, 3)
-  }
 }
 
 pub spec fn color_at(picture: Picture, x: Int, y: Int) -> Color {
@@ -427,28 +359,4 @@ pub spec fn Scene.is_best(self, backing: Backing, min_contrast: Int) -> Bool {
       @unclear_with(backing, min_contrast) <= @unclear_with(other, min_contrast)
     }
   }
-}
-
-pub proof fn edges_join(scene: Scene, top: Int, middle: Int, bottom: Int) {
-  require top <= middle <= bottom
-  claim scene.edges_between(top, bottom)
-    == scene.edges_between(top, middle) + scene.edges_between(middle, bottom)
-  decreases bottom - middle
-
-  if middle < bottom { edges_join(scene, top, middle, bottom - 1) }
-}
-
-// A run is inside the line, and its weights add up to 256.
-pub proof fn run_is_whole(i: Int, from: Side, to: Side) {
-  require 0 <= i < to
-  claim 0 <= run_start(i, from, to) and 1 <= run_size(i, from, to)
-  claim run_start(i, from, to) + run_size(i, from, to) <= from
-  claim share(i, from, to, 0) == 0
-  claim every taps: Int {
-    if taps >= run_size(i, from, to) { share(i, from, to, taps) == 256 }
-  }
-}
-
-pub proof fn weight_is_in_range(i: Int, from: Side, to: Side, tap: Int) {
-  claim 0 <= weight(i, from, to, tap) <= 256
 }

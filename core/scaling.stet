@@ -53,20 +53,6 @@ pub type Scaler {
     are_weights(lanes, i / @taps * @group_pixels, @from.width, @to.width, i % @taps)
   }
 
-spec fn has_row_weights(weights: [u16], ends: [u32], y: Int, from: Side, to: Side) -> Bool {
-  require 0 <= y < ends.size
-
-  start = if y == 0 { 0 } else { ends[y - 1] }
-  ends[y] <= weights.size
-    and ends[y] - start == model.run_size(y, from, to)
-    and every i in start..ends[y] { weights[i] == model.weight(y, from, to, i - start) }
-}
-
-// Whether the lanes have one tap's weights, for a block of new pixels that starts at `x`.
-spec fn are_weights(lanes: Lanes, x: Int, from: Side, to: Side, tap: Int) -> Bool {
-  every k in 0..lane_count { lanes[k] == model.weight(x + k / 2, from, to, tap) }
-}
-
 pub fn Scaler.new(from: Extent, to: Extent) -> Scaler {
   claim result.from == from and result.to == to
 

@@ -96,3 +96,9 @@ proof fn count_of_still_row(look: Look, area: Rect, y: Int) {
     == Look { ..look, slide: last, last: none }.content_in_row(area, y)
   claim look.content_in_row(area, y) == Look { ..look, last: none }.content_in_row(area, y)
 }
+
+spec fn are_samples(reds: [u8], greens: [u8], blues: [u8], slide: Picture, count: Int) -> Bool {
+  count <= min(reds.size, min(greens.size, blues.size)) and every i in 0..count {
+    model.sample(slide, i) == Color { red: reds[i], green: greens[i], blue: blues[i] }
+  }
+}
