@@ -1,6 +1,7 @@
 // Laws about whole frames, and about several in a row. This file is only here for its proofs.
 
-import ./interpreter { Compositor, Placement }
+import ./core/model
+import ./interpreter { Compositor, Extent, Placement, Rect }
 import ./tests/plain { Image, Panel, Pixel }
 
 pub data Input { slide: List<u8>, signer: List<u8> }
@@ -80,4 +81,99 @@ pub fn has_the_plain_pixels(edit compositor: Compositor, slide: Image, signer: I
   }
 
   frame.pixels == expected_bytes
+}
+
+// The next two laws don't mention the formulas, so they'd catch a mistake that the fast code, the
+// plain version and the formulas all shared. Each holds for any pixel, and for red, green or blue.
+
+pub type Channel = Int where 0 <= it < 3
+
+spec fn level_at(pixels: [u8], size: Extent, x: Int, y: Int, channel: Int) -> Int {
+  pixels.get(4 * (y * size.width + x) + channel) else 0
+}
+
+// A caption area shows the slide's own pixels, whatever else is in the frame.
+pub fn keeps_a_caption(
+  edit compositor: Compositor,
+  input: Input,
+  x: Int,
+  y: Int,
+  channel: Channel,
+) -> ProofOnly<Bool> {
+  claim if succeeds { result }
+
+  frame = compositor.compose(input.slide, input.signer)
+  spec (size, placement) = (compositor.settings.slide_size, frame.placement)
+  spec is_in_caption = any area in compositor.settings.captions { area.has_pixel(x, y) }
+  proof if is_in_caption {
+    model.level_is_drawn(
+      compositor.settings.scene(input.slide, input.signer, placement),
+      placement.backing,
+      frame.pixels,
+      x,
+      y,
+      channel,
+    )
+  }
+
+  proof_only(
+    not is_in_caption
+      or level_at(frame.pixels, size, x, y, channel) == level_at(input.slide, size, x, y, channel)
+  )
+}
+
+// The interpreter is neither cropped, mirrored nor dimmed. Take any opaque patch of one level in
+// the interpreter's frame, and stretch that frame's corners to the corners of `signer_area`. Pixel
+// (x, y) of that area then has exactly that level, if it lies within the patch.
+pub fn shows_a_patch(
+  edit compositor: Compositor,
+  input: Input,
+  patch: Rect,
+  level: u8,
+  x: Int,
+  y: Int,
+  channel: Channel,
+) -> ProofOnly<Bool> {
+  claim if succeeds { result }
+
+  frame = compositor.compose(input.slide, input.signer)
+  spec (from, area) = (compositor.settings.signer_size, frame.placement.signer_area)
+  spec is_flat = every column in patch.x..patch.x + patch.width, row in patch.y
+      ..patch.y + patch.height {
+    level_at(input.signer, from, column, row, channel) == level
+      and level_at(input.signer, from, column, row, 3) == 255
+  }
+
+  spec is_within = 0 <= x < area.width
+    and 0 <= y < area.height
+    and patch.x * area.width <= x * from.width
+    and (x + 1) * from.width <= (patch.x + patch.width) * area.width
+    and patch.y * area.height <= y * from.height
+    and (y + 1) * from.height <= (patch.y + patch.height) * area.height
+  proof if is_flat and is_within {
+    scene = compositor.settings.scene(input.slide, input.signer, frame.placement)
+    model.flat_patch_is_kept(
+      scene.signer,
+      :straight,
+      model.size_of(area),
+      patch,
+      x,
+      y,
+      channel,
+      level,
+    )
+    model.flat_patch_is_kept(scene.signer, :straight, model.size_of(area), patch, x, y, 3, 255)
+    model.level_is_drawn(
+      scene,
+      frame.placement.backing,
+      frame.pixels,
+      area.x + x,
+      area.y + y,
+      channel,
+    )
+  }
+
+  spec shown =
+    level_at(frame.pixels, compositor.settings.slide_size, area.x + x, area.y + y, channel)
+  proof_only(not (is_flat and is_within) or shown == level)
 }

@@ -83,3 +83,158 @@ pub proof fn run_is_whole(i: Int, from: Side, to: Side) {
 pub proof fn weight_is_in_range(i: Int, from: Side, to: Side, tap: Int) {
   claim 0 <= weight(i, from, to, tap) <= 256
 }
+
+// Whether pixel `i` of a resized line lies wholly over the `size` sources from `start` on.
+pub spec fn lies_over(i: Int, from: Side, to: Side, start: Int, size: Int) -> Bool {
+  0 <= i < to and start * to <= i * from and (i + 1) * from <= (start + size) * to
+}
+
+// Resizing keeps a level wherever all of the sources have it.
+pub proof fn flat_patch_is_kept(
+  picture: Picture,
+  alpha: Alpha,
+  to: Extent,
+  patch: Rect,
+  x: Int,
+  y: Int,
+  channel: Int,
+  level: Int,
+) {
+  require lies_over(x, picture.size.width, to.width, patch.x, patch.width)
+  require lies_over(y, picture.size.height, to.height, patch.y, patch.height)
+  require is_flat(picture, alpha, patch, channel, level), alpha is :straight or channel != 3
+  claim resized(picture, alpha, to, x, y, channel) == level
+
+  run_is_whole(x, picture.size.width, to.width)
+  flat_across(
+    picture,
+    alpha,
+    to,
+    patch,
+    x,
+    y,
+    channel,
+    level,
+    run_size(x, picture.size.width, to.width),
+  )
+}
+
+pub spec fn is_flat(picture: Picture, alpha: Alpha, patch: Rect, channel: Int, level: Int) -> Bool {
+  0 <= level and every x in patch.x..patch.x + patch.width, y in patch.y..patch.y + patch.height {
+    source_level(picture, alpha, x, y, channel) == level
+  }
+}
+
+proof fn run_is_in_patch(i: Int, from: Side, to: Side, start: Int, size: Int) {
+  require lies_over(i, from, to, start, size)
+  claim start <= run_start(i, from, to)
+    and run_start(i, from, to) + run_size(i, from, to) <= start + size
+}
+
+proof fn flat_across(
+  picture: Picture,
+  alpha: Alpha,
+  to: Extent,
+  patch: Rect,
+  x: Int,
+  y: Int,
+  channel: Int,
+  level: Int,
+  taps: Int,
+) {
+  spec from = picture.size
+
+  require lies_over(x, from.width, to.width, patch.x, patch.width)
+  require lies_over(y, from.height, to.height, patch.y, patch.height)
+  require is_flat(picture, alpha, patch, channel, level),
+    0 <= taps <= run_size(x, from.width, to.width)
+
+  claim sum_across(picture, alpha, to, x, y, channel, taps)
+    == level * share(x, from.width, to.width, taps)
+
+  run_is_whole(x, from.width, to.width)
+  if taps > 0 {
+    run_is_in_patch(x, from.width, to.width, patch.x, patch.width)
+    run_is_in_patch(y, from.height, to.height, patch.y, patch.height)
+    flat_column_is_kept(
+      picture,
+      alpha,
+      to.height,
+      run_start(x, from.width, to.width) + taps - 1,
+      y,
+      channel,
+      level,
+    )
+    flat_across(picture, alpha, to, patch, x, y, channel, level, taps - 1)
+  }
+}
+
+pub proof fn flat_column_is_kept(
+  picture: Picture,
+  alpha: Alpha,
+  height: Side,
+  x: Int,
+  y: Int,
+  channel: Int,
+  level: Int,
+) {
+  spec first = run_start(y, picture.size.height, height)
+  spec taps = run_size(y, picture.size.height, height)
+
+  require 0 <= y < height, 0 <= level
+  require every row in first..first + taps {
+    source_level(picture, alpha, x, row, channel) == level
+  }
+
+  claim squat(picture, alpha, height, x, y, channel) == level
+
+  run_is_whole(y, picture.size.height, height)
+  flat_down(picture, alpha, height, x, y, channel, level, taps)
+}
+
+proof fn flat_down(
+  picture: Picture,
+  alpha: Alpha,
+  height: Side,
+  x: Int,
+  y: Int,
+  channel: Int,
+  level: Int,
+  taps: Int,
+) {
+  spec first = run_start(y, picture.size.height, height)
+
+  require 0 <= y < height, 0 <= taps
+  require every row in first..first + taps {
+    source_level(picture, alpha, x, row, channel) == level
+  }
+
+  claim sum_down(picture, alpha, height, x, y, channel, taps)
+    == level * share(y, picture.size.height, height, taps)
+
+  run_is_whole(y, picture.size.height, height)
+  if taps > 0 {
+    flat_down(picture, alpha, height, x, y, channel, level, taps - 1)
+  }
+}
+
+pub proof fn level_is_drawn(
+  scene: Scene,
+  backing: Backing,
+  pixels: [u8],
+  x: Int,
+  y: Int,
+  channel: Int,
+) {
+  spec size = scene.canvas.slide.size
+
+  require scene.is_drawn(backing, pixels),
+    0 <= x < size.width,
+    0 <= y < size.height,
+    0 <= channel < 4
+
+  claim pixels.get(4 * (y * size.width + x) + channel) is some(byte)
+    and byte == scene.level(backing, x, y, channel)
+
+  byte_in_row(scene, backing, y, 4 * x + channel)
+}

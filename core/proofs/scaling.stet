@@ -192,27 +192,6 @@ proof fn one_more_alike(slide: Picture, start: Int, row: Int) {
   prove is_like(slide, row, row - 1)
 }
 
-proof fn alike_down(
-  slide: Picture,
-  height: Side,
-  x: Int,
-  y: Int,
-  channel: Int,
-  level: Int,
-  taps: Int,
-) {
-  spec first = model.run_start(y, slide.size.height, height)
-
-  require 0 <= y < height, 0 <= taps
-  require every row in first..first + taps { model.level(slide, x, row, channel) == level }
-
-  claim model.sum_down(slide, :ignored, height, x, y, channel, taps)
-    == level * model.share(y, slide.size.height, height, taps)
-
-  model.run_is_whole(y, slide.size.height, height)
-  if taps > 0 { alike_down(slide, height, x, y, channel, level, taps - 1) }
-}
-
 proof fn alike_squat(
   slide: Picture,
   to: Extent,
@@ -227,9 +206,15 @@ proof fn alike_squat(
   claim model.squat(slide, :ignored, to.height, x, y, channel)
     == model.level(slide, x, start, channel)
 
-  model.run_is_whole(y, slide.size.height, to.height)
-  taps = model.run_size(y, slide.size.height, to.height)
-  alike_down(slide, to.height, x, y, channel, model.level(slide, x, start, channel), taps)
+  model.flat_column_is_kept(
+    slide,
+    :ignored,
+    to.height,
+    x,
+    y,
+    channel,
+    model.level(slide, x, start, channel),
+  )
 }
 
 proof fn alike_across(
