@@ -61,7 +61,6 @@ pub fn has_the_plain_pixels(edit compositor: Compositor, slide: Image, signer: I
   (placement, surround) = (frame.placement, compositor.settings.surround)
   spec scene = compositor.settings.scene(slide_bytes, signer_bytes, placement)
   proof plain.bytes_stand_for(slide, scene.canvas.slide)
-  proof plain.bytes_stand_for(signer, scene.signer)
   expected = plain.composed(
     slide,
     signer,

@@ -23,11 +23,8 @@ pub simd fn background_of(slide: Picture, tolerance: u8) -> Color {
 
     y = (2 * row + 1) * slide.size.height / (2 * grid_side)
     for column in 0..grid_side {
-      invariant are_samples(reds, greens, blues, slide, row * grid_side + column)
-
       color = slide.color_at((2 * column + 1) * slide.size.width / (2 * grid_side), y)
       i = row * grid_side + column
-      prove color == model.sample(slide, i)
       (reds[i], greens[i], blues[i]) = (color.red, color.green, color.blue)
     }
   }
@@ -130,13 +127,11 @@ pub inline fn Watch.count_content(
   match @rows[index] {
     :flat(color) if is_all(row, color) => {
       proof count_of_flat_row(look, @area, y, differs(color, pixel, @tolerance))
-      prove @remembers(index, slide)
       if differs(color, pixel, @tolerance) { @area.width } else { 0 }
     }
     :varied(some(tally))
         if tally.background == pixel and is_same(row, @colors[@start_of(index)..]) => {
       proof count_of_still_row(look, @area, y)
-      prove @remembers(index, slide)
       tally.count
     }
     else => @recount(row, index, pixel, proof_only(look))
@@ -169,14 +164,6 @@ simd fn Watch.recount(
   if is_flat and seen is not :varied(_) {
     @rows[y] = :flat(color)
     has_changed = seen is :flat(last) and differs(color, last, tolerance)
-    proof count_of_flat_row(
-      look,
-      area,
-      frame_y,
-      has_changed or differs(color, background, tolerance),
-    )
-    prove @remembers(y, look.slide)
-    proof others_are_kept(old self, self, y, look)
     return if has_changed or differs(color, background, tolerance) { @area.width } else { 0 }
   }
 
@@ -184,15 +171,12 @@ simd fn Watch.recount(
   if @colors.size < room { @colors = List.filled(room, 0) }
 
   edit colors = @colors[@start_of(y)..]
-  spec earlier = colors
   spec var done = 0
   var count: Size = 0, still_count: Size = 0
   blocks.each_block(row, (at, now, lanes) => {
     invariant at == 4 * done and done <= area.width
     invariant count == range_list(0, done).count(x => look.is_content(area.x + x, frame_y))
     invariant still_count == range_list(0, done).count(x => still.is_content(area.x + x, frame_y))
-    invariant colors.size == earlier.size
-      and every i in 3 * done..colors.size { colors[i] == earlier[i] }
     invariant every x in 0..done { packed_color(colors, x) == color_in(row, x) }
 
     spec size = min(block_pixels, area.width - done)
@@ -255,8 +239,6 @@ simd fn is_same(row: [u8], colors: [u8]) -> Bool {
   claim if result {
     every x in 0..row.size / 4 { color_in(row, x) == packed_color(colors, x) }
   }
-
-  prove every x in 0..row.size / 4 { unpacked(colors, x / block_pixels * block_bytes) returns _ }
 
   matches(row, at => unpacked(colors, at))
 }

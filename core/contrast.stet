@@ -55,12 +55,10 @@ pub simd fn Outline.add_row(edit self, above: [u8], row: [u8], below: [u8], behi
       and @edges() == (old self).edges() + rows.edges(0, at / 4)
 
     here = solids(blocks.load(row, at))
-    proof edges_join(rows, at / 4, at / 4 + block_pixels)
     proof if here == 0 { no_edges_between(rows, 0, at / 4, at / 4 + block_pixels) }
     if here != 0 {
       enclosed = solids(blocks.load(above, at)) & solids(blocks.load(below, at))
       lanes = here & ~(enclosed & between_solids(here, row, at))
-      prove every k in 0..block_pixels { has_bit(lanes, k) == rows.is_edge(at / 4 + k) }
       @add_pixels(lanes, row, behind, at, rows)
     }
 
@@ -72,7 +70,6 @@ pub simd fn Outline.add_row(edit self, above: [u8], row: [u8], below: [u8], behi
   enclosed = solids(blocks.load_part(above[at..])) & solids(blocks.load_part(below[at..]))
   outside = ~blocks.first_lanes((row.size - at) / 4)
   lanes = here & ~(enclosed & between_solids(here | outside, row, at))
-  prove every k in 0..block_pixels { has_bit(lanes, k) == rows.is_edge(at / 4 + k) }
   @add_pixels(lanes, row, behind, at, rows)
   proof edges_join(rows, at / 4, at / 4 + block_pixels)
   proof no_edges_between(rows, 0, row.size / 4, at / 4 + block_pixels)
@@ -116,7 +113,6 @@ inline fn Outline.add_pixels(
   var left = u64(lanes)
   spec var done = 0
   while left != 0 {
-    invariant 0 <= done <= block_pixels
     invariant every k in 0..64 {
       has_bit(left, k) == (done <= k < block_pixels and rows.is_edge(at / 4 + k))
     }
@@ -124,7 +120,6 @@ inline fn Outline.add_pixels(
     invariant @edges() == (old self).edges() + rows.edges(at / 4, at / 4 + done)
 
     lane = masks.first_set_bit(left)
-    prove has_bit(left, lane) and every k in 0..lane { not has_bit(left, k) }
     proof no_edges_between(rows, at / 4, at / 4 + done, at / 4 + lane)
     @add_pixel(row, behind, at + 4 * lane)
     left = masks.clear_first_set_bit(left)
@@ -141,7 +136,6 @@ inline fn Outline.add_pixel(edit self, row: [u8], behind: [u8], at: Size) {
 
   @fronts.put_le32(row.load_le32(at))
   @backs.put_le32(behind.load_le32(at))
-  prove @fronts == old @fronts + row[at..at + 4] and @backs == old @backs + behind[at..at + 4]
 }
 
 // A pixel is unclear if its brightness is less than `min_contrast` from what would be behind it.
@@ -200,6 +194,9 @@ inline fn own_brightness(pixel: u32) -> u8 {
     invariant quotient + (1 << bit) > 255 or dividend < (quotient + (1 << bit)) * alpha
 
     guess = quotient | (u8(1) << bit)
+
+    // This step saves a long search.
+    prove guess == quotient + (1 << bit) by { cases bit }
     quotient = if u16(guess) * alpha <= dividend { guess } else { quotient }
   }
 

@@ -159,7 +159,6 @@ fn Overlay.draw_row(
   (above, below, stride) = (max(y - 1, 0), min(y + 1, @place.height - 1), 4 * @place.width)
   resized.pixels.grow_to(3 * stride, 0)
   for missing in max(above, resized.next)..below + 1 {
-    invariant resized.pixels.size == 3 * stride
     invariant every done in above..missing { @has_row(resized.pixels, done) }
 
     @scaler.draw_row(

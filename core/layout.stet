@@ -147,9 +147,6 @@ fn Stage.layout_at(self, height: Side) -> Layout? {
 
   width = try Side.of((height * @signer.width).ceil_div(@signer.height))
   size = Extent { width, height }
-  prove every place: Rect {
-    @is_signer_place(place, height) == (place.size() == size and is_open(place, @frame, @captions))
-  }
 
   spots = [
     try @spot_near(:bottom_right, size),
@@ -169,11 +166,6 @@ fn Stage.spot_near(self, corner: Corner, size: Extent) -> Spot? {
   }
 
   claim if @has_room(size.height) { result is not none }
-
-  prove every place: Rect {
-    @is_signer_place(place, size.height)
-      == (place.size() == size and is_open(place, @frame, @captions))
-  }
 
   signer = try place_near(corner, size, @frame, @captions)
   Spot { signer, shrunk_slide: try room_for_slide(@frame, @captions + [signer]) }
@@ -203,7 +195,6 @@ fn place_near(corner: Corner, size: Extent, frame: Extent, captions: [Rect]) -> 
 
   var nearest: Rect? = none, least_distance = Int.max_value()
   for i, side_gap in side_gaps {
-    invariant is_found(nearest, least_distance, corner, size, frame, captions)
     invariant every side in side_gaps[..i], end in end_gaps {
       is_no_nearer(side, end, least_distance, corner, size, frame, captions)
     }
@@ -232,7 +223,6 @@ fn place_near(corner: Corner, size: Extent, frame: Extent, captions: [Rect]) -> 
     side = resting_edge(side_gaps, side_gap_of(other, corner, frame))
     end = resting_edge(end_gaps, end_gap_of(other, corner, frame))
     prove is_no_nearer(side, end, least_distance, corner, size, frame, captions)
-    prove inset(corner, side, end, size, frame) is some(pushed) and is_open(pushed, frame, captions)
   }
 
   nearest
@@ -279,12 +269,8 @@ fn room_for_slide(frame: Extent, taken: [Rect]) -> Rect? {
   var largest: Rect? = none
   for i, x in lefts {
     invariant if largest is some(room) { is_slide_place(room, frame, taken) }
-    invariant every other: Rect {
-      if lefts[..i].has(other.x) and tops.has(other.y) { is_no_wider(other, largest, frame, taken) }
-    }
 
     for j, y in tops {
-      invariant if largest is some(room) { is_slide_place(room, frame, taken) }
       invariant every other: Rect {
         if (lefts[..i].has(other.x) and tops.has(other.y))
             or (other.x == x and tops[..j].has(other.y)) {
@@ -300,7 +286,6 @@ fn room_for_slide(frame: Extent, taken: [Rect]) -> Rect? {
   prove every other: Rect { is_no_wider(other, largest, frame, taken) } by {
     pushed = Rect { ..other, x: resting_edge(lefts, other.x), y: resting_edge(tops, other.y) }
     prove is_no_wider(pushed, largest, frame, taken)
-    prove is_slide_place(pushed, frame, taken)
   }
 
   centered_down(centered_across(try largest, frame, taken), frame, taken)

@@ -181,8 +181,6 @@ pub fn Painter.finish(
   scene: ProofOnly<Scene> = proof_only(@scene(layout, sources))
   contrast = @whole_contrast(scene)
   chosen = @dimmer.advance(contrast)
-  prove scene.is_served_by(chosen, @min_contrast)
-  prove contrast.is_best(chosen) == scene.is_best(chosen, @min_contrast)
   if chosen != @backing {
     @backing = chosen
     @paint(layout, sources, :signer_bands, edit out)
@@ -200,12 +198,13 @@ fn Painter.whole_contrast(self, scene: ProofOnly<Scene>) -> Contrast {
   for k, band in @bands {
     invariant contrast.counts(scene.edges_between(0, min(k * band_rows, height)), @min_contrast)
 
-    spec (top, bottom, so_far) = (k * band_rows, min((k + 1) * band_rows, height), contrast)
-    spec (above, within) = (scene.edges_between(0, top), scene.edges_between(top, bottom))
-    proof backing.counts_are_within_a_frame(contrast, above, @min_contrast)
-    proof backing.counts_are_within_a_frame(band.contrast, within, @min_contrast)
+    spec (top, bottom) = (k * band_rows, min((k + 1) * band_rows, height))
+    proof backing.counts_are_within_a_frame(
+      band.contrast,
+      scene.edges_between(top, bottom),
+      @min_contrast,
+    )
     contrast.add(band.contrast)
-    proof backing.counts_add_up(contrast, so_far, band.contrast, above, within, @min_contrast)
     proof model.edges_join(scene, 0, top, bottom)
   }
 

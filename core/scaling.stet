@@ -64,7 +64,6 @@ pub fn Scaler.new(from: Extent, to: Extent) -> Scaler {
       has_row_weights(row_weights, row_ends, done, from.height, to.height)
     }
 
-    proof model.run_is_whole(y, from.height, to.height)
     count = source_count(y, from.height, to.height)
     row_weights.append(List.filled_by(count, tap => weight(y, from.height, to.height, tap)))
     row_ends.push(u32(row_weights.size))
@@ -74,7 +73,6 @@ pub fn Scaler.new(from: Extent, to: Extent) -> Scaler {
   for x in 0..to.width {
     invariant every done in 0..x { model.run_size(done, from.width, to.width) <= taps }
 
-    proof model.run_is_whole(x, from.width, to.width)
     taps = max(taps, source_count(x, from.width, to.width))
   }
 
@@ -187,7 +185,6 @@ pub fn Scaler.draw_row(
   ahead = rows[min(weights.size + 1, end) * stride..end * stride]
   @blend_columns(scratch, ahead, if alpha is :ignored { opaque } else { 0 }, edit out)
   prove every i in 0..out.size { out[i] == model.resized(source, alpha, @to, i / 4, y, i % 4) } by {
-    model.run_is_whole(i / 4, @from.width, @to.width)
     sums_across_agree(source, alpha, @to, y, scratch, i / 4, i % 4, @taps)
   }
 }
@@ -255,7 +252,6 @@ pub fn Scaler.draw_slide_row(
     prove every i in 0..out.size {
       repeats.resized[i] == model.resized(slide, :ignored, @to, i / 4, y, i % 4)
     } by {
-      model.run_is_whole(i / 4, @from.width, @to.width)
       alike_across(
         slide,
         @to,
@@ -278,8 +274,6 @@ simd fn are_equal(a: [u8], b: [u8]) -> Bool {
 
   var at: Size = 0
   while at + block_bytes <= a.size {
-    invariant every i in 0..at { a[i] == b[i] }
-
     if masks.bitmask_x64(k => a[at + k] != b[at + k]) != 0 { return false }
     at += block_bytes
   }
@@ -333,7 +327,6 @@ inline fn blend_rows(
 
   var at: Size = 0
   while at + block_bytes <= stride {
-    invariant at % 4 == 0 and at <= stride
     invariant every i in 0..at { out[i] == mean_down(rows, stride, weights, alpha, i) }
 
     block = mean_of(rows, stride, at, block_bytes, weights, count, alpha)
@@ -383,8 +376,6 @@ inline fn mean_of(
 
     if blocks.mask_of(in_any, pixel => pixel & opaque != 0) == 0 {
       prove every k in 0..size { mean_down(rows, stride, weights, alpha, at + k) == 0 } by {
-        prove in_any[k / 4 * 4 + 3] == 0
-        prove (at + k) / 4 * 4 + 3 == at + (k / 4 * 4 + 3)
         transparent_adds_nothing(rows, stride, weights, at + k, count)
       }
 
@@ -412,10 +403,9 @@ inline fn mean_of(
 
       return rounded(sums)
     }
-
-    prove every k in 0..size { in_all[k / 4 * 4 + 3] == 255 }
   }
 
+  // Any signer's block that gets here is all opaque, so multiplying by alpha would change nothing.
   prove every k in 0..size {
     every tap in 0..count {
       level_at(rows, stride, alpha, tap, at + k) == byte_at(rows, stride, tap, at + k)
@@ -500,10 +490,6 @@ inline fn Scaler.blend_groups(
     spec size = min(step, out.size - at)
     var sums = no_sums
     for i in 0..windows {
-      invariant every k in 0..size {
-        sums.at(k) == 128 + sum_across(row, @from.width, @to.width, at + k, i * taps)
-      }
-
       sources = row[4 * (Int(start) + window_taps * i)..][..4 * window_pixels]
       var window = [u32(0); window_pixels]
       for k in 0..window_pixels { window[k] = sources.load_le32(4 * k) }
@@ -542,8 +528,6 @@ inline fn Scaler.blend_groups(
     }
 
     block = with_bits(rounded(sums), set_bits)
-    prove every k in 0..size { (at + k) % 4 == k % 4 }
-    prove every k in 0..size { block[k] == @mean_across(row, set_bits, at + k) }
     if at + block_bytes <= out.size {
       blocks.store(block, edit out, at)
     } else {

@@ -68,15 +68,6 @@ proof fn others_are_kept(before: Watch, after: Watch, y: Int, look: Look) {
   require before.has_reached(area.y + y, look.slide, look.last), after.remembers(y, look.slide)
 
   claim after.has_reached(area.y + y + 1, look.slide, look.last)
-
-  prove every other in 0..area.height {
-    if other != y and before.rows[other] is :varied(_) {
-      every x in 0..area.width {
-        packed_color(after.colors, area.width * other + x)
-          == packed_color(before.colors, area.width * other + x)
-      }
-    }
-  }
 }
 
 proof fn count_of_flat_row(look: Look, area: Rect, y: Int, is_content: Bool) {

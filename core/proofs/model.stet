@@ -15,8 +15,6 @@ pub proof fn byte_in_row(scene: Scene, backing: Backing, y: Int, i: Int) {
   require 0 <= y, 0 <= i < stride
 
   claim scene.byte(backing, y * stride + i) == scene.level(backing, i / 4, y, i % 4)
-
-  index_splits(y, i, stride)
 }
 
 // A premultiplied color is still at most its alpha once it has been resized.
@@ -125,12 +123,6 @@ pub spec fn is_flat(picture: Picture, alpha: Alpha, patch: Rect, channel: Int, l
   }
 }
 
-proof fn run_is_in_patch(i: Int, from: Side, to: Side, start: Int, size: Int) {
-  require lies_over(i, from, to, start, size)
-  claim start <= run_start(i, from, to)
-    and run_start(i, from, to) + run_size(i, from, to) <= start + size
-}
-
 proof fn flat_across(
   picture: Picture,
   alpha: Alpha,
@@ -152,10 +144,7 @@ proof fn flat_across(
   claim sum_across(picture, alpha, to, x, y, channel, taps)
     == level * share(x, from.width, to.width, taps)
 
-  run_is_whole(x, from.width, to.width)
   if taps > 0 {
-    run_is_in_patch(x, from.width, to.width, patch.x, patch.width)
-    run_is_in_patch(y, from.height, to.height, patch.y, patch.height)
     flat_column_is_kept(
       picture,
       alpha,
@@ -212,7 +201,6 @@ proof fn flat_down(
   claim sum_down(picture, alpha, height, x, y, channel, taps)
     == level * share(y, picture.size.height, height, taps)
 
-  run_is_whole(y, picture.size.height, height)
   if taps > 0 {
     flat_down(picture, alpha, height, x, y, channel, level, taps - 1)
   }
@@ -235,6 +223,4 @@ pub proof fn level_is_drawn(
 
   claim pixels.get(4 * (y * size.width + x) + channel) is some(byte)
     and byte == scene.level(backing, x, y, channel)
-
-  byte_in_row(scene, backing, y, 4 * x + channel)
 }

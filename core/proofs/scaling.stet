@@ -78,9 +78,6 @@ proof fn sums_down_agree(
 
   if taps > 0 {
     sums_down_agree(source, alpha, height, y, rows, weights, i, taps - 1)
-    prove byte_at(rows, stride, taps - 1, i) == model.level(source, i / 4, first + taps - 1, i % 4)
-    prove byte_at(rows, stride, taps - 1, i / 4 * 4 + 3)
-      == model.level(source, i / 4, first + taps - 1, 3)
     prove level_at(rows, stride, alpha, taps - 1, i)
       == model.source_level(source, alpha, i / 4, first + taps - 1, i % 4)
   }
@@ -146,18 +143,6 @@ proof fn sums_across_agree(
   model.run_is_whole(x, from, to.width)
   if taps > 0 {
     sums_across_agree(source, alpha, to, y, row, x, channel, taps - 1)
-    if taps <= model.run_size(x, from, to.width) {
-      prove source_byte(row, from, to.width, 4 * x + channel, taps - 1) == model.squat(
-        source,
-        alpha,
-        to.height,
-        model.run_start(x, from, to.width) + taps - 1,
-        y,
-        channel,
-      )
-    } else {
-      prove model.weight(x, from, to.width, taps - 1) == 0
-    }
   }
 }
 
@@ -188,8 +173,6 @@ proof fn one_more_alike(slide: Picture, start: Int, row: Int) {
     == slide.pixels[row * stride..(row + 1) * stride]
 
   claim are_alike(slide, start, row + 1)
-
-  prove is_like(slide, row, row - 1)
 }
 
 proof fn alike_squat(
@@ -235,7 +218,6 @@ proof fn alike_across(
     == model.sum_across(slide, :ignored, to, x, y - 1, channel, taps)
 
   if taps > 0 {
-    model.run_is_whole(x, slide.size.width, to.width)
     column = model.run_start(x, slide.size.width, to.width) + taps - 1
     alike_squat(slide, to, start, end, column, y - 1, channel)
     alike_squat(slide, to, start, end, column, y, channel)
