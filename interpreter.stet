@@ -328,7 +328,7 @@ pub spec fn Compositor.is_best(self, slide: [u8], placement: Placement) -> Bool 
 }
 
 // The hidden content is counted truly, and every move is from a position that isn't the best to one
-// that is. Once the hold is over, a move is put off for one frame at most.
+// that is. A move is put off for one frame, and once the hold is over, for no longer.
 spec fn Compositor.hides_the_least(self, before: Compositor, slide: [u8], next: Placement) -> Bool {
   hidden = if next.shrunk_slide is none { before.content_at(slide, next.corner) } else { 0 }
   if next.hidden_pixels != hidden
@@ -338,15 +338,20 @@ spec fn Compositor.hides_the_least(self, before: Compositor, slide: [u8], next: 
   }
 
   is_best = before.is_best(slide, next)
+  if @director.is_settled() != is_best { return false }
   last = before.latest else return is_best
-  if not is_same_position(last, next) { return is_best and not before.is_best(slide, last) }
+  if not is_same_position(last, next) {
+    return is_best and not before.is_best(slide, last) and not before.director.is_settled()
+  }
+
   is_best
     or (not before.director.is_overdue()
       and (last.frames_held < @settings.min_hold_frames or @director.is_overdue()))
 }
 
 // The backing is clear if any is. It's also the weakest that's clear, unless it's the last frame's,
-// in the same position, and has been bettered for no more frames in a row than the hold.
+// in the same position, and has been bettered for no more frames in a row than the hold. One that
+// still serves isn't dropped any sooner.
 spec fn Compositor.keeps_hands_clear(
   self,
   before: Compositor,
@@ -362,7 +367,13 @@ spec fn Compositor.keeps_hands_clear(
     and last.backing == next.backing
     and @frames_bettered() == before.frames_bettered() + 1
     and @frames_bettered() <= @settings.min_hold_frames
+  is_hasty = before.latest is some(last)
+    and is_same_position(last, next)
+    and last.backing != next.backing
+    and scene.is_served_by(last.backing, @settings.min_contrast)
+    and before.frames_bettered() < @settings.min_hold_frames
   scene.is_served_by(next.backing, @settings.min_contrast)
+    and not is_hasty
     and (scene.is_best(next.backing, @settings.min_contrast) or is_lingering)
 }
 

@@ -50,6 +50,22 @@ pub fn is_best_within_two_frames(
   )
 }
 
+// If the position was the best for one frame, the next moves nobody, whatever it shows. So nor does
+// the change from one slide to another.
+pub fn stays_for_one_odd_frame(
+  edit compositor: Compositor,
+  first: Input,
+  second: Input,
+) -> ProofOnly<Bool> {
+  claim if succeeds { result }
+
+  on_first = compositor.compose(first.slide, first.signer).placement
+  on_second = compositor.compose(second.slide, second.signer).placement
+  proof_only(
+    not (old compositor).is_best(first.slide, on_first) or looks_the_same(on_first, on_second)
+  )
+}
+
 // The fast code gives exactly the plain version's pixels, whatever frames came before.
 pub fn has_the_plain_pixels(edit compositor: Compositor, slide: Image, signer: Image) -> Bool {
   require slide.size == compositor.settings.slide_size,

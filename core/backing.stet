@@ -120,6 +120,16 @@ pub fn Dimmer.advance(edit self, contrast: Contrast) -> Backing {
   claim contrast.is_served_by(result)
   claim @current == result and @hold_frames == old @hold_frames
 
+  // A backing that still serves isn't dropped until it has been bettered for the whole hold.
+  claim if old @current is some(last) and result != last {
+    not contrast.is_served_by(last) or old @frames_bettered == @hold_frames
+  }
+
+  claim @frames_bettered <= old @frames_bettered + 1
+  claim if old @current != result or (contrast.is_best(result) and contrast.is_clear_with(result)) {
+    @frames_bettered == 0
+  }
+
   // Any backing but the best is the last one, lingering for no longer than the hold.
   claim contrast.is_best(result)
     or (old @current == result and @frames_bettered == old @frames_bettered + 1)

@@ -58,6 +58,9 @@ pub fn Director.new(min_hold_frames: Size) -> Director {
   Director { min_hold_frames }
 }
 
+// Whether the position was the best one on the last frame.
+pub spec fn Director.is_settled(self) -> Bool { @last_best == @position }
+
 // Whether the hold is over, and a better position has already had to wait for a frame.
 pub spec fn Director.is_overdue(self) -> Bool {
   @last_best != @position and @frames_held > @min_hold_frames
@@ -74,6 +77,8 @@ pub fn Director.advance(edit self, survey: Survey) -> Position {
   }
 
   claim if has_moved or old @frames_held == 0 or (old self).is_overdue() { survey.is_best(result) }
+  claim @is_settled() == survey.is_best(result)
+  claim if (old self).is_settled() { not has_moved }
   claim if old @frames_held >= @min_hold_frames { survey.is_best(result) or @is_overdue() }
 
   best = survey.best(@position.corner)

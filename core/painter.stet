@@ -161,6 +161,11 @@ pub fn Painter.finish(
   claim @last_slide == old @last_slide
   claim @scene(layout, sources).is_drawn(result, out)
   claim @scene(layout, sources).is_served_by(result, @min_contrast)
+  claim if position == old @position and old @dimmer.current is some(last) and result != last {
+    not @scene(layout, sources).is_served_by(last, @min_contrast)
+      or old @dimmer.frames_bettered == @dimmer.hold_frames
+  }
+
   claim @dimmer.current == result and @dimmer.hold_frames == old @dimmer.hold_frames
   claim @scene(layout, sources).is_best(result, @min_contrast)
     or (position == old @position
