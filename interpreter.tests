@@ -78,6 +78,12 @@ test "a backing doesn't follow the interpreter to a corner that has no need of i
   expect shown.map(slide => compositor.show(slide, hand(90)).backing) == [:off, :light_50, :off]
 }
 
+test "the default settings stay as callers know them" {
+  expect (usual.color_tolerance, usual.free_per_mille, usual.min_contrast) == (10, 2, 48)
+  expect usual.surround == Color { red: 32, green: 32, blue: 32 }
+  expect usual.preferred_height is none
+}
+
 test "settings that can't be met are refused" {
   outside = Rect { ..caption_band, x: 9 }
   expect Compositor(Settings {

@@ -15,6 +15,15 @@ const hard = clear_with([:light_100, :dark_75, :light_50])
 
 expect Backing.all.size == backing_count
 
+// The formulas and the plain version read this table too, so no proof would notice a slip in it.
+test "each backing has the tone and the opacity that its name gives" {
+  backing = each(Backing.all)
+  (tone, percent) = backing.name.cut('_')
+  opacity = (percent else "0").to_int() else panic("a name ends with a number")
+  expect backing.level == if tone == "light" { 255 } else { 0 }
+  expect backing.strength == (255 * opacity + 50) / 100
+}
+
 expect Backing.dark_50.over(255) == 127
   and Backing.light_25.over(0) == 64
   and Backing.off.over(9) == 9

@@ -87,6 +87,12 @@ test "the shrunk slide sits beside the interpreter, midway between the top and t
   }
 }
 
+test "a shrunk slide that has width to spare is centered in it" {
+  captions = [Rect { x: 0, y: 540, width: 1920, height: 540 }]
+  layout = Layout.find(stage_with(450, captions), 450) else panic("there's room")
+  expect layout.spot(:top_left).shrunk_slide == Rect { x: 680, y: 0, width: 960, height: 540 }
+}
+
 test "the interpreter gives up height for captions, but only down to the minimum" {
   captions = [Rect { x: 0, y: 400, width: 1920, height: 680 }]
   expect Layout.find(stage_with(300, captions), 450)?.spot(:top_left).signer.height == 400
