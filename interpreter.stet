@@ -140,6 +140,8 @@ pub type Compositor {
 
 pub fn Compositor.new(take settings: Settings) -> Compositor fails SettingsError {
   claim if succeeds { result.settings == old settings and result.latest is none }
+  claim terminates
+  claim never panics
   claim if fails :caption_outside_slide(index) {
     0 <= index < settings.captions.size
       and not settings.captions[index].fits_in(settings.slide_size)
@@ -188,6 +190,8 @@ pub fn Compositor.compose(edit self, slide: [u8], signer: [u8]) -> Frame fails W
 
   claim if succeeds { @unread_log() == (old self).log_with(result.placement) }
   claim if fails { identical(self, old self) }
+  claim terminates
+  claim never panics except [Compositor.compose_into, Director.advance]
 
   var pixels = List.filled(@settings.slide_size.byte_count(), u8(0))
   placement = @compose_into(slide, signer, edit pixels)
@@ -220,6 +224,10 @@ pub fn Compositor.compose_into(edit self, slide: [u8], signer: [u8], edit out: [
   claim if succeeds { @keeps_hands_clear(old self, slide, signer, result) }
   claim if succeeds { @unread_log() == (old self).log_with(result) }
   claim if fails { identical(self, old self) and out == old out }
+  claim terminates
+
+  // All that can panic in these two is a count of frames, as the `must` line above shows.
+  claim never panics except [Compositor.compose_into, Director.advance]
 
   check_size(:slide, slide, @settings.slide_size)
   check_size(:signer, signer, @settings.signer_size)
