@@ -56,6 +56,9 @@ pub data Settings {
 }
 
 fn Settings.stage(self) -> Stage {
+  claim result.frame == @slide_size and result.signer == @signer_size
+  claim result.min_height == @min_height and result.captions == @captions
+
   Stage { frame: @slide_size, signer: @signer_size, min_height: @min_height, captions: @captions }
 }
 
@@ -370,19 +373,21 @@ spec fn Compositor.keeps_hands_clear(
   require is_frame_of(slide, @settings.slide_size), is_frame_of(signer, @settings.signer_size)
 
   scene = @settings.scene(slide, signer, next)
-  is_lingering = before.latest is some(last)
-    and is_same_position(last, next)
-    and last.backing == next.backing
-    and @frames_bettered() == before.frames_bettered() + 1
-    and @frames_bettered() <= @settings.min_hold_frames
-  is_hasty = before.latest is some(last)
-    and is_same_position(last, next)
-    and last.backing != next.backing
-    and scene.is_served_by(last.backing, @settings.min_contrast)
-    and before.frames_bettered() < @settings.min_hold_frames
-  scene.is_served_by(next.backing, @settings.min_contrast)
-    and not is_hasty
-    and (scene.is_best(next.backing, @settings.min_contrast) or is_lingering)
+  (min_contrast, hold) = (@settings.min_contrast, @settings.min_hold_frames)
+  (count, last_count) = (@frames_bettered(), before.frames_bettered())
+  if not scene.is_served_by(next.backing, min_contrast) { return false }
+  is_best = scene.is_best(next.backing, min_contrast)
+  last = before.latest else return is_best and count == 0
+  if not is_same_position(last, next) { return is_best and count == 0 }
+  if last.backing != next.backing {
+    is_best
+      and count == 0
+      and (last_count == hold or not scene.is_served_by(last.backing, min_contrast))
+  } else if scene.is_weakest_clear(next.backing, min_contrast) {
+    count == 0
+  } else {
+    count <= min(last_count + 1, hold) and (is_best or count == last_count + 1)
+  }
 }
 
 spec fn Compositor.frames_bettered(self) -> Int { @painter.dimmer.frames_bettered }

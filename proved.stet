@@ -120,15 +120,15 @@ pub fn keeps_a_caption(
   frame = compositor.compose(input.slide, input.signer)
   spec (size, placement) = (compositor.settings.slide_size, frame.placement)
   spec is_in_caption = any area in compositor.settings.captions { area.has_pixel(x, y) }
+  spec scene = compositor.settings.scene(input.slide, input.signer, placement)
   proof if is_in_caption {
-    model.level_is_drawn(
-      compositor.settings.scene(input.slide, input.signer, placement),
-      placement.backing,
-      frame.pixels,
-      x,
-      y,
-      channel,
-    )
+    model.level_is_drawn(scene, placement.backing, frame.pixels, x, y, channel)
+
+    // The interpreter isn't there, and the canvas has the slide's pixel even if the slide is
+    // shrunk.
+    prove not placement.signer_area.has_pixel(x, y)
+    prove scene.level(placement.backing, x, y, channel)
+      == level_at(input.slide, size, x, y, channel)
   }
 
   proof_only(

@@ -24,9 +24,24 @@ pub table Corner | is_left: Bool | is_top: Bool {
 // Each pixel takes four bytes.
 pub fn Extent.byte_count(self) -> Size { 4 * @width * @height }
 
-pub fn Rect.size(self) -> Extent { Extent { width: @width, height: @height } }
-pub fn Rect.right(self) -> Int { @x + @width }
-pub fn Rect.bottom(self) -> Int { @y + @height }
+// Other claims use these three, so each has one of its own.
+pub fn Rect.size(self) -> Extent {
+  claim result.width == @width and result.height == @height
+
+  Extent { width: @width, height: @height }
+}
+
+pub fn Rect.right(self) -> Int {
+  claim @has_pixel(result - 1, @y) and not @has_pixel(result, @y)
+
+  @x + @width
+}
+
+pub fn Rect.bottom(self) -> Int {
+  claim @has_pixel(@x, result - 1) and not @has_pixel(@x, result)
+
+  @y + @height
+}
 
 pub fn Rect.fits_in(self, frame: Extent) -> Bool {
   claim result == (@x + @width <= frame.width and @y + @height <= frame.height)

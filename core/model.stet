@@ -360,3 +360,7 @@ pub spec fn Scene.is_best(self, backing: Backing, min_contrast: Int) -> Bool {
     }
   }
 }
+
+pub spec fn Scene.is_weakest_clear(self, backing: Backing, min_contrast: Int) -> Bool {
+  @is_clear_with(backing, min_contrast) and @is_best(backing, min_contrast)
+}

@@ -166,6 +166,13 @@ pub fn Painter.finish(
       or old @dimmer.frames_bettered == @dimmer.hold_frames
   }
 
+  claim @dimmer.frames_bettered <= old @dimmer.frames_bettered + 1
+  claim if position != old @position
+      or old @dimmer.current != result
+      or @scene(layout, sources).is_weakest_clear(result, @min_contrast) {
+    @dimmer.frames_bettered == 0
+  }
+
   claim @dimmer.current == result and @dimmer.hold_frames == old @dimmer.hold_frames
   claim @scene(layout, sources).is_best(result, @min_contrast)
     or (position == old @position
