@@ -222,6 +222,8 @@ simd fn Watch.recount(
   }
 
   prove @remembers(y, look.slide)
+
+  // Only this row's colors were written, so the other rows are still remembered rightly.
   proof others_are_kept(old self, self, y, look)
   count
 }

@@ -196,7 +196,7 @@ inline fn own_brightness(pixel: u32) -> u8 {
     guess = quotient | (u8(1) << bit)
 
     // This step saves a long search.
-    prove guess == quotient + (1 << bit) by { cases bit }
+    prove guess == quotient + (1 << bit)
     quotient = if u16(guess) * alpha <= dividend { guess } else { quotient }
   }
 

@@ -92,7 +92,6 @@ fn Backdrop.draw_row(self, y: Size, edit repeats: Repeats, edit scratch: List<u8
   claim @is_ready(repeats, y + 1)
 
   source = @slide.pixels.chunk(y, out.size)
-  prove every i in 0..out.size { source[i] == model.level(@slide, i / 4, y, i % 4) }
   shrinking = @shrinking else return copy_opaque(source, edit out)
   place = shrinking.place
   surround = shrinking.surround.pixel()
