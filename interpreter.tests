@@ -58,6 +58,25 @@ test "the slide shrinks when no corner is free" {
   expect placement.hidden_pixels == 0
 }
 
+const roomy = Settings {
+  slide_size: Extent { width: 320, height: 192 },
+  signer_size,
+  min_height: 60,
+  min_hold_frames: 3,
+}
+
+const bottom_right_chart = Rect { x: 250, y: 120, width: 70, height: 72 }
+
+test "a chart's gridlines aren't taken for the background" {
+  var slide = painted(flat(roomy.slide_size, gray(255)), bottom_right_chart, gray(0))
+  for x in 10..240 by 20 {
+    slide = painted(slide, Rect { x, y: 0, width: 1, height: 192 }, gray(0))
+  }
+
+  var compositor = Compositor(roomy)
+  expect compositor.show(slide, hand(120)).corner == :top_right
+}
+
 test "a page number may be hidden, but only up to the limit" {
   dots = [(0, 0), (63, 0), (0, 20), (63, 20)].map(((x, y)) => Rect { x, y, width: 1, height: 1 })
   var strict = Compositor(Settings { ..usual, free_per_mille: 6 })
