@@ -41,6 +41,31 @@ test "a flat chart doesn't outvote a grainy background" {
   expect 124 <= background_of(Picture { pixels: slide.bytes(), size }, 10).red <= 132
 }
 
+const screens = [(640, 360), (1024, 768), (1280, 720), (1920, 1080), (1080, 1920), (2560, 1440)]
+
+// This knows nothing of where the slide is sampled.
+test "lines or bars that cover up to a third of a page aren't its background" (seed: u32) {
+  var rng = random.new(seed)
+  (width, height) = screens[rng.below(screens.size)]
+  is_upright = rng.chance(0.5)
+  side = if is_upright { width } else { height }
+
+  // Charts mostly divide a side into equal parts.
+  pitch = if rng.chance(0.7) { side / (4 * rng.between(1, 16)) } else { rng.between(3, side / 4) }
+  (thickness, shift) = (1 + rng.below(pitch / 3), rng.below(pitch))
+  marks = List.filled_by(side, at => u8(if (at + shift) % pitch < thickness { 0 } else { 255 }))
+  var pixels = List<u8>()
+  if is_upright {
+    row = List.filled_by(4 * width, i => marks[i / 4])
+    for _ in 0..height { pixels.extend(row) }
+  } else {
+    for level in marks { pixels.grow_by(4 * width, level) }
+  }
+
+  expect background_of(Picture { pixels, size: Extent { width, height } }, 10)
+    == Color { red: 255, green: 255, blue: 255 }
+}
+
 test "the background and the counts are the plain version's" (seed: u32, tolerance: u8) {
   var rng = random.new(seed)
   size = samples.any_size(edit rng, 40)
