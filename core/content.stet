@@ -5,28 +5,28 @@ part proofs/content
 
 import masks
 import ./blocks { Block, block_bytes, block_pixels, opaque }
-import ./geometry { Offset, Rect }
+import ./geometry { Offset, Rect, Side }
 import ./model { Look }
 import ./picture { Color, Picture, difference }
 
 const grid_side = 16
 const sample_count = grid_side * grid_side
 
-// Samples the slide on a grid, and returns the first sample that the most others are like. Counting
-// exact matches instead would let a flat chart outvote a background with compression noise.
+// Samples the slide in each cell of a grid, and returns the first sample that the most others are
+// like. Counting exact matches instead would let a flat chart outvote a background with compression
+// noise.
 pub simd fn background_of(slide: Picture, tolerance: u8) -> Color {
   claim result == model.background(slide, tolerance)
 
   var reds = [u8(0); sample_count], greens = [u8(0); sample_count], blues = [u8(0); sample_count]
-  for row in 0..grid_side {
-    invariant are_samples(reds, greens, blues, slide, row * grid_side)
+  for i in 0..sample_count {
+    invariant are_samples(reds, greens, blues, slide, i)
 
-    y = (2 * row + 1) * slide.size.height / (2 * grid_side)
-    for column in 0..grid_side {
-      color = slide.color_at((2 * column + 1) * slide.size.width / (2 * grid_side), y)
-      i = row * grid_side + column
-      (reds[i], greens[i], blues[i]) = (color.red, color.green, color.blue)
-    }
+    color = slide.color_at(
+      point_in_cell(i % grid_side, 2 * i, slide.size.width),
+      point_in_cell(i / grid_side, 2 * i + 1, slide.size.height),
+    )
+    (reds[i], greens[i], blues[i]) = (color.red, color.green, color.blue)
   }
 
   var winner: Size = 0, most_votes = 0
@@ -69,6 +69,18 @@ pub simd fn background_of(slide: Picture, tolerance: u8) -> Color {
   }
 
   Color { red: reds[winner], green: greens[winner], blue: blues[winner] }
+}
+
+// Evenly spaced samples could all land on a chart's bars or gridlines. So each has its own place in
+// its cell, scattered by taking a cube modulo this prime.
+const cell_steps = 4091
+
+inline fn point_in_cell(cell: Int, seed: Int, side: Side) -> Int {
+  require 0 <= cell < grid_side, 0 <= seed < 2 * sample_count
+  claim result == model.point_in_cell(cell, seed, side) and 0 <= result < side
+
+  base = seed + 100
+  (cell_steps * cell + base * base * base % cell_steps) * side / (grid_side * cell_steps)
 }
 
 // Watches one area of the slides. It remembers only that area of the last one.

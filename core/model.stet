@@ -205,15 +205,20 @@ pub spec fn differ(a: Color, b: Color, tolerance: u8) -> Bool {
     and -tolerance <= Int(a.blue) - b.blue <= tolerance)
 }
 
-// The slide is sampled at the middle of each cell of a grid of 16 by 16.
+// The slide is sampled once in each cell of a grid of 16 by 16.
 pub spec fn sample(slide: Picture, i: Int) -> Color {
   opaque
 
   color_at(
     slide,
-    (2 * (i % 16) + 1) * slide.size.width / 32,
-    (2 * (i / 16) + 1) * slide.size.height / 32,
+    point_in_cell(i % 16, 2 * i, slide.size.width),
+    point_in_cell(i / 16, 2 * i + 1, slide.size.height),
   )
+}
+
+// Each seed gives a different number of 4091ths of the way through the cell.
+pub spec fn point_in_cell(cell: Int, seed: Int, side: Int) -> Int {
+  (4091 * cell + (seed + 100) * (seed + 100) * (seed + 100) % 4091) * side / (16 * 4091)
 }
 
 pub spec fn votes(slide: Picture, tolerance: u8, color: Color) -> Int {

@@ -55,9 +55,17 @@ fn differs(a: Pixel, b: Pixel, tolerance: Int) -> Bool {
     or (a.blue - b.blue).abs() > tolerance
 }
 
+fn point_in_cell(cell: Int, seed: Int, side: Int) -> Int {
+  (4091 * cell + (seed + 100).pow(3) % 4091) * side / (16 * 4091)
+}
+
 pub fn background(slide: Image, tolerance: Int) -> Pixel {
   samples = image(Extent { width: 16, height: 16 }, (x, y) => {
-    slide.at((2 * x + 1) * slide.size.width / 32, (2 * y + 1) * slide.size.height / 32)
+    seed = 2 * (16 * y + x)
+    slide.at(
+      point_in_cell(x, seed, slide.size.width),
+      point_in_cell(y, seed + 1, slide.size.height),
+    )
   }).pixels
 
   samples.min_by(sample => samples.count(other => differs(sample, other, tolerance)))
