@@ -77,6 +77,14 @@ test "a chart's gridlines aren't taken for the background" {
   expect compositor.show(slide, hand(120)).corner == :top_right
 }
 
+test "a faint header doesn't make a pale chart look like blank paper" {
+  header = Rect { x: 0, y: 0, width: 320, height: 24 }
+  page = painted(flat(roomy.slide_size, gray(255)), header, gray(248))
+  var compositor = Compositor(roomy)
+  expect compositor.show(painted(page, bottom_right_chart, gray(240)), hand(120)).corner
+    == :bottom_left
+}
+
 test "a page number may be hidden, but only up to the limit" {
   dots = [(0, 0), (63, 0), (0, 20), (63, 20)].map(((x, y)) => Rect { x, y, width: 1, height: 1 })
   var strict = Compositor(Settings { ..usual, free_per_mille: 6 })
