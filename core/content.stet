@@ -17,6 +17,9 @@ const sample_count = grid_side * grid_side
 // noise.
 pub simd fn background_of(slide: Picture, tolerance: u8) -> Color {
   claim result == model.background(slide, tolerance)
+  claim every color: Color {
+    if model.has_majority(slide, color) { result == color }
+  }
 
   var reds = [u8(0); sample_count], greens = [u8(0); sample_count], blues = [u8(0); sample_count]
   for i in 0..sample_count {

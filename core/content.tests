@@ -41,6 +41,20 @@ test "a flat chart doesn't outvote a grainy background" {
   expect 124 <= background_of(Picture { pixels: slide.bytes(), size }, 10).red <= 132
 }
 
+test "a blank page has no content if its grain is within the tolerance" (seed: u32) {
+  var rng = random.new(seed)
+  size = Extent { width: 48, height: 48 }
+
+  // As in compressed video, most pixels are near the page's color, and a few are up to 9 from it.
+  var page = samples.flat(size, gray(rng.between(9, 246)))
+  for _ in 0..3 {
+    for edit pixel in page.pixels { pixel = samples.grain(edit rng, pixel, 3) }
+  }
+
+  var watch = Watch(Rect { x: 0, y: 0, width: size.width, height: size.height }, 10)
+  expect count(edit watch, page, background_of(Picture { pixels: page.bytes(), size }, 10)) == 0
+}
+
 const screens = [(640, 360), (1024, 768), (1280, 720), (1920, 1080), (1080, 1920), (2560, 1440)]
 
 // This knows nothing of where the slide is sampled.

@@ -221,6 +221,11 @@ pub spec fn point_in_cell(cell: Int, seed: Int, side: Int) -> Int {
   (4091 * cell + (seed + 100) * (seed + 100) * (seed + 100) % 4091) * side / (16 * 4091)
 }
 
+// Whether over half of the samples are exactly this color.
+pub spec fn has_majority(slide: Picture, color: Color) -> Bool {
+  range_list(0, 256).count(i => sample(slide, i) == color) > 128
+}
+
 pub spec fn votes(slide: Picture, tolerance: u8, color: Color) -> Int {
   opaque
 

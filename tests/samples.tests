@@ -39,12 +39,16 @@ pub fn noise(edit rng: Rng, size: Extent) -> Image {
 
 // One color, with each channel off by up to `spread`, and any alpha.
 pub fn grainy(edit rng: Rng, size: Extent, base: Pixel, spread: Int) -> Image {
-  plain.image(size, (_, _) => Pixel {
+  plain.image(size, (_, _) => grain(edit rng, base, spread))
+}
+
+pub fn grain(edit rng: Rng, base: Pixel, spread: Int) -> Pixel {
+  Pixel {
     red: (base.red + rng.below(2 * spread + 1) - spread).clamp(0, 255),
     green: (base.green + rng.below(2 * spread + 1) - spread).clamp(0, 255),
     blue: (base.blue + rng.below(2 * spread + 1) - spread).clamp(0, 255),
     alpha: rng.below(256),
-  })
+  }
 }
 
 pub fn painted(take image: Image, area: Rect, pixel: Pixel) -> Image {
