@@ -12,66 +12,145 @@ import ./picture { Color, Picture, difference }
 const grid_side = 16
 const sample_count = grid_side * grid_side
 
-// Samples the slide in each cell of a grid, and returns the first sample that the most others are
-// like. Counting exact matches instead would let a flat chart outvote a background with compression
-// noise.
+// Samples the slide, and finds the sample that the most others are like. Counting exact matches
+// instead would let a flat chart outvote a background with compression noise. The winner may be off
+// to one side of the page's own color, so the background is the median of those that are like it.
 pub simd fn background_of(slide: Picture, tolerance: u8) -> Color {
   claim result == model.background(slide, tolerance)
   claim every color: Color {
     if model.has_majority(slide, color) { result == color }
+  } by {
+    model.majority_wins(slide, tolerance, color)
   }
 
-  var reds = [u8(0); sample_count], greens = [u8(0); sample_count], blues = [u8(0); sample_count]
+  samples = Samples(slide)
+  winner = samples.leader(tolerance, proof_only(slide))
+  Color {
+    red: samples.median(winner, tolerance, 0, proof_only(slide)),
+    green: samples.median(winner, tolerance, 1, proof_only(slide)),
+    blue: samples.median(winner, tolerance, 2, proof_only(slide)),
+  }
+}
+
+// The red, green and blue of one pixel from each cell of a grid.
+data Samples { levels: [[u8; sample_count]; 3] }
+
+type SampleNumber = Int where 0 <= it < sample_count
+type Channel = Int where 0 <= it < 3
+
+inline fn Samples.new(slide: Picture) -> Samples {
+  claim result.are_from(slide, sample_count)
+
+  var samples = Samples { levels: [[0; sample_count]; 3] }
   for i in 0..sample_count {
-    invariant are_samples(reds, greens, blues, slide, i)
+    invariant samples.are_from(slide, i)
 
     color = slide.color_at(
       point_in_cell(i % grid_side, 2 * i, slide.size.width),
       point_in_cell(i / grid_side, 2 * i + 1, slide.size.height),
     )
-    (reds[i], greens[i], blues[i]) = (color.red, color.green, color.blue)
+    samples.levels[0][i] = color.red
+    samples.levels[1][i] = color.green
+    samples.levels[2][i] = color.blue
   }
 
-  var winner: Size = 0, most_votes = 0
-  for i in 0..sample_count {
-    invariant winner < sample_count
-      and model.sample(slide, winner) == model.leader(slide, tolerance, i)
-    invariant if i == 0 {
-      winner == 0 and most_votes == 0
-    } else {
-      most_votes == model.votes(slide, tolerance, model.sample(slide, winner))
-    }
+  samples
+}
+
+inline fn Samples.color(self, i: SampleNumber) -> Color {
+  Color { red: @levels[0][i], green: @levels[1][i], blue: @levels[2][i] }
+}
+
+// Returns the first sample that has the most votes.
+inline fn Samples.leader(self, tolerance: u8, slide: ProofOnly<Picture>) -> Color {
+  proved require @are_from(slide, sample_count)
+  claim result == model.leader(slide, tolerance, sample_count)
+
+  var winner = @color(0), most_votes = @votes(winner, tolerance, slide)
+  for i in 1..sample_count {
+    invariant winner == model.leader(slide, tolerance, i)
+      and most_votes == model.votes(slide, tolerance, winner)
 
     // The winner's own color would get the same votes again.
-    if i > 0 and (reds[i], greens[i], blues[i]) == (reds[winner], greens[winner], blues[winner]) {
-      continue
-    }
-
-    var votes = 0
-    spec candidate = model.sample(slide, i)
-    for part in 0..sample_count / 64 {
-      invariant votes == range_list(0, 64 * part)
-        .count(j => not model.differ(model.sample(slide, j), candidate, tolerance))
-
-      at = 64 * part
-      voters = masks.bitmask_x64(k => {
-        gap = max(difference(reds[at + k], reds[i]), difference(greens[at + k], greens[i]))
-        max(gap, difference(blues[at + k], blues[i])) <= tolerance
-      })
-
-      proof blocks.count_bits(
-        voters,
-        at,
-        64,
-        j => not model.differ(model.sample(slide, j), candidate, tolerance),
-      )
-      votes += voters.count_ones()
-    }
-
-    if votes > most_votes { (winner, most_votes) = (i, votes) }
+    if @color(i) == winner { continue }
+    votes = @votes(@color(i), tolerance, slide)
+    if votes > most_votes { (winner, most_votes) = (@color(i), votes) }
   }
 
-  Color { red: reds[winner], green: greens[winner], blue: blues[winner] }
+  winner
+}
+
+// Returns the median, in one channel, of the samples that are like the color.
+inline fn Samples.median(
+  self,
+  color: Color,
+  tolerance: u8,
+  channel: Channel,
+  slide: ProofOnly<Picture>,
+) -> u8 {
+  spec lowest = u8(model.color_level(color, channel)).saturating_sub(tolerance)
+  proved require @are_from(slide, sample_count)
+  claim result == model.median(slide, tolerance, color, channel, lowest)
+
+  votes = @votes(color, tolerance, slide)
+  var level = [color.red, color.green, color.blue][channel].saturating_sub(tolerance)
+  while level < 255 and 2 * @votes_up_to(color, tolerance, channel, level, slide) < votes {
+    decreases 255 - level
+    invariant model.median(slide, tolerance, color, channel, level)
+      == model.median(slide, tolerance, color, channel, lowest)
+
+    level += 1
+  }
+
+  level
+}
+
+inline fn Samples.votes(self, color: Color, tolerance: u8, slide: ProofOnly<Picture>) -> Size {
+  proved require @are_from(slide, sample_count)
+  claim result == model.votes(slide, tolerance, color)
+
+  @votes_up_to(color, tolerance, 0, 255, slide)
+}
+
+// Counts the samples that are like the color, and are at most `top` in one channel.
+inline fn Samples.votes_up_to(
+  self,
+  color: Color,
+  tolerance: u8,
+  channel: Channel,
+  top: u8,
+  slide: ProofOnly<Picture>,
+) -> Size {
+  proved require @are_from(slide, sample_count)
+  claim result == model.votes_up_to(slide, tolerance, color, channel, top)
+    and result <= sample_count
+
+  var votes: Size = 0
+  for part in 0..sample_count / 64 {
+    invariant votes <= 64 * part
+      and votes == range_list(0, 64 * part)
+        .count(i => model.is_vote_up_to(slide, tolerance, color, channel, top, i))
+
+    at = 64 * part
+    alike = masks.bitmask_x64(k => {
+      gap = max(
+        difference(@levels[0][at + k], color.red),
+        difference(@levels[1][at + k], color.green),
+      )
+      max(gap, difference(@levels[2][at + k], color.blue)) <= tolerance
+    })
+
+    voters = alike & masks.bitmask_x64(k => @levels[channel][at + k] <= top)
+    proof blocks.count_bits(
+      voters,
+      at,
+      64,
+      i => model.is_vote_up_to(slide, tolerance, color, channel, top, i),
+    )
+    votes += voters.count_ones()
+  }
+
+  votes
 }
 
 // Evenly spaced samples could all land on a chart's bars or gridlines. So each has its own place in

@@ -234,12 +234,57 @@ pub spec fn votes(slide: Picture, tolerance: u8, color: Color) -> Int {
 
 // Of the first `count` samples, the earliest that has the most votes.
 pub spec fn leader(slide: Picture, tolerance: u8, count: Int) -> Color {
+  claim every i in 0..count {
+    votes(slide, tolerance, sample(slide, i)) <= votes(slide, tolerance, result)
+  }
+
   if count <= 1 { return sample(slide, 0) }
   (so_far, next) = (leader(slide, tolerance, count - 1), sample(slide, count - 1))
   if votes(slide, tolerance, next) > votes(slide, tolerance, so_far) { next } else { so_far }
 }
 
-pub spec fn background(slide: Picture, tolerance: u8) -> Color { leader(slide, tolerance, 256) }
+// The votes for a color that come from samples with at most this level in a channel.
+pub spec fn votes_up_to(
+  slide: Picture,
+  tolerance: u8,
+  color: Color,
+  channel: Int,
+  top: Int,
+) -> Int {
+  opaque
+
+  range_list(0, 256).count(i => is_vote_up_to(slide, tolerance, color, channel, top, i))
+}
+
+pub spec fn is_vote_up_to(
+  slide: Picture,
+  tolerance: u8,
+  color: Color,
+  channel: Int,
+  top: Int,
+  i: Int,
+) -> Bool {
+  not differ(sample(slide, i), color, tolerance) and color_level(sample(slide, i), channel) <= top
+}
+
+// The lowest level, starting at `from`, that has half of a color's votes at or below it.
+pub spec fn median(slide: Picture, tolerance: u8, color: Color, channel: Int, from: u8) -> u8 {
+  decreases 255 - from
+
+  has_half =
+    2 * votes_up_to(slide, tolerance, color, channel, from) >= votes(slide, tolerance, color)
+  if has_half or from == 255 { from } else { median(slide, tolerance, color, channel, from + 1) }
+}
+
+// The median, in each channel, of the samples that voted for the leader.
+pub spec fn background(slide: Picture, tolerance: u8) -> Color {
+  winner = leader(slide, tolerance, 256)
+  Color {
+    red: median(slide, tolerance, winner, 0, winner.red.saturating_sub(tolerance)),
+    green: median(slide, tolerance, winner, 1, winner.green.saturating_sub(tolerance)),
+    blue: median(slide, tolerance, winner, 2, winner.blue.saturating_sub(tolerance)),
+  }
+}
 
 // A slide, with all that decides which of its pixels are content. The first has no `last`.
 pub spec data Look { slide: Picture, last: Picture?, background: Color, tolerance: u8 }

@@ -68,9 +68,18 @@ pub fn background(slide: Image, tolerance: Int) -> Pixel {
     )
   }).pixels
 
-  samples.min_by(sample => samples.count(other => differs(sample, other, tolerance)))
+  winner = samples.min_by(sample => samples.count(other => differs(sample, other, tolerance)))
     else panic("there are 256 samples")
+  voters = samples.filter(sample => not differs(sample, winner, tolerance))
+  Pixel {
+    red: median(voters.map(voter => voter.red)),
+    green: median(voters.map(voter => voter.green)),
+    blue: median(voters.map(voter => voter.blue)),
+    alpha: 255,
+  }
 }
+
+fn median(levels: [Int]) -> Int { levels.sorted()[(levels.size - 1) / 2] }
 
 pub fn content_count(
   slide: Image,

@@ -88,8 +88,7 @@ proof fn count_of_still_row(look: Look, area: Rect, y: Int) {
   claim look.content_in_row(area, y) == Look { ..look, last: none }.content_in_row(area, y)
 }
 
-spec fn are_samples(reds: [u8], greens: [u8], blues: [u8], slide: Picture, count: Int) -> Bool {
-  count <= min(reds.size, min(greens.size, blues.size)) and every i in 0..count {
-    model.sample(slide, i) == Color { red: reds[i], green: greens[i], blue: blues[i] }
-  }
+// Whether the first `count` are the slide's samples.
+spec fn Samples.are_from(self, slide: Picture, count: Int) -> Bool {
+  count <= sample_count and every i in 0..count { model.sample(slide, i) == @color(i) }
 }

@@ -224,3 +224,65 @@ pub proof fn level_is_drawn(
   claim pixels.get(4 * (y * size.width + x) + channel) is some(byte)
     and byte == scene.level(backing, x, y, channel)
 }
+
+// A color that most samples have exactly is among the leader's voters, and so is their median.
+pub proof fn majority_wins(slide: Picture, tolerance: u8, color: Color) {
+  require has_majority(slide, color)
+  claim background(slide, tolerance) == color
+
+  all = range_list(0, 256)
+  winner = leader(slide, tolerance, 256)
+  prove any i in 0..256 { sample(slide, i) == color }
+  prove votes(slide, tolerance, color) > 128
+  prove votes(slide, tolerance, winner) > 128
+  counts_overlap(
+    all,
+    i => sample(slide, i) == color,
+    i => not differ(sample(slide, i), winner, tolerance),
+  )
+  prove not differ(color, winner, tolerance)
+  majority_is_median(slide, tolerance, color, winner, 0, winner.red.saturating_sub(tolerance))
+  majority_is_median(slide, tolerance, color, winner, 1, winner.green.saturating_sub(tolerance))
+  majority_is_median(slide, tolerance, color, winner, 2, winner.blue.saturating_sub(tolerance))
+}
+
+proof fn majority_is_median(
+  slide: Picture,
+  tolerance: u8,
+  color: Color,
+  winner: Color,
+  channel: Int,
+  from: u8,
+) {
+  require has_majority(slide, color), not differ(color, winner, tolerance)
+  require from <= color_level(color, channel), votes(slide, tolerance, winner) > 128
+  claim median(slide, tolerance, winner, channel, from) == color_level(color, channel)
+  decreases 255 - from
+
+  if from < color_level(color, channel) {
+    below_is_a_minority(slide, tolerance, color, winner, channel, from, 256)
+    majority_is_median(slide, tolerance, color, winner, channel, from + 1)
+  }
+}
+
+proof fn below_is_a_minority(
+  slide: Picture,
+  tolerance: u8,
+  color: Color,
+  winner: Color,
+  channel: Int,
+  top: Int,
+  count: Int,
+) {
+  spec some_samples = range_list(0, count)
+
+  require not differ(color, winner, tolerance), top < color_level(color, channel), count >= 0
+
+  claim some_samples.count(i => is_vote_up_to(slide, tolerance, winner, channel, top, i))
+      + some_samples.count(i => sample(slide, i) == color)
+    <= some_samples.count(i => not differ(sample(slide, i), winner, tolerance))
+
+  if count > 0 {
+    below_is_a_minority(slide, tolerance, color, winner, channel, top, count - 1)
+  }
+}
