@@ -134,4 +134,5 @@ test "the preferred height is used if it fits, even though a lesser one doesn't"
 
   expect stage.layout_at(2) is none
   expect Layout.find(stage, 3)?.shown_size().height == 3
+  expect Layout.find(Stage { ..stage, min_height: 2 }, 3)?.shown_size().height == 3
 }
