@@ -151,6 +151,10 @@ pub fn Compositor.new(take settings: Settings) -> Compositor fails SettingsError
   }
 
   claim if fails :no_room { not settings.stage().has_room(settings.min_height) }
+  claim if fails :no_room and settings.preferred_height is some(height) {
+    height < settings.min_height or not settings.stage().has_room(height)
+  }
+
   claim if succeeds {
     result.unread_log().is_empty() and result.last_slide().is_empty()
   }

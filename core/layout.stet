@@ -100,6 +100,7 @@ pub spec fn has_shape_of(area: Rect, picture: Extent) -> Bool {
 pub fn Layout.find(stage: Stage, preferred_height: Side) -> Layout? {
   claim if result is some(layout) { layout.stage == stage }
   claim if stage.has_room(stage.min_height) { result is not none }
+  claim if stage.has_room(max(preferred_height, stage.min_height)) { result is not none }
   claim if result is some(layout) {
     stage.is_tall_enough(layout.shown_size().height, preferred_height)
   }
