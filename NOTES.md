@@ -15,7 +15,7 @@
 
 ## Other rules
 - The interpreter has one size for the whole presentation. It's the preferred height if that fits, even where that makes a shrunk slide very small. Otherwise it's a height at which one more pixel wouldn't fit. A preferred height below the minimum is ignored.
-- Settings are refused with `:no_room` if, at the minimum height, any corner would leave no room at all for a shrunk slide.
+- Settings are refused with `:no_room` if, at both the preferred and the minimum height, some corner would leave no room at all for a shrunk slide.
 - Shrinking the slide and restoring it are changes of position, so they wait for the hold too. Until then, the interpreter may hide content, and the placement says how much.
 - A newly best position waits one frame, so that the change from one slide to the next moves nobody.
 - A tie keeps the current corner. Otherwise the order is bottom right, bottom left, top right, top left.

@@ -96,7 +96,7 @@ pub spec fn has_shape_of(area: Rect, picture: Extent) -> Bool {
 }
 
 // Lays the stage out with the interpreter at the preferred height, or else as near to it as there's
-// room for. Returns none if there's no room even at the minimum height.
+// room for. Returns none if there's room at neither that height nor the minimum.
 pub fn Layout.find(stage: Stage, preferred_height: Side) -> Layout? {
   claim if result is some(layout) { layout.stage == stage }
   claim if stage.has_room(stage.min_height) { result is not none }
@@ -105,12 +105,11 @@ pub fn Layout.find(stage: Stage, preferred_height: Side) -> Layout? {
     stage.is_tall_enough(layout.shown_size().height, preferred_height)
   }
 
-  var layout = try stage.layout_at(stage.min_height)
-  if preferred_height <= stage.min_height { return layout }
+  if preferred_height <= stage.min_height { return stage.layout_at(stage.min_height) }
 
-  // The search alone could miss this, since a shorter interpreter may stand in the slide's only
-  // gap.
+  // This comes first, since a shorter interpreter may stand in the slide's only gap.
   if stage.layout_at(preferred_height) is some(preferred) { return preferred }
+  var layout = try stage.layout_at(stage.min_height)
   var fitting = stage.min_height, too_tall = preferred_height
   while too_tall - fitting > 1 {
     decreases too_tall - fitting
