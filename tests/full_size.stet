@@ -75,7 +75,33 @@ fn compare_talk() {
   }
 }
 
+// A long talk's captions, each in a place of its own. They leave no room for the preferred height.
+fn scattered_captions() -> List<Rect> {
+  var rng = random.new(2)
+  List.filled_by(3000, _ => {
+    width = 200 + rng.below(1400)
+    Rect { x: rng.below(1920 - width), y: 700 + rng.below(260), width, height: 60 + rng.below(60) }
+  })
+}
+
+// The limit is many times what it should take, so that a busy machine passes.
+fn check_starts_soon(captions: [Rect]) {
+  (slide_size, start) = (Extent { width: 1920, height: 1080 }, Clock.monotonic())
+  _ = Compositor(Settings {
+    slide_size,
+    signer_size: Extent { width: 640, height: 720 },
+    min_height: 450,
+    preferred_height: 900,
+    min_hold_frames: 90,
+    captions,
+  })
+
+  time = Clock.monotonic() - start
+  if time > 10s { fail Mismatch { slide_size, what: "{time} to start" } }
+}
+
 fn main() {
+  check_starts_soon(scattered_captions())
   compare_talk()
 
   var rng = random.new(1)
