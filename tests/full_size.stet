@@ -75,13 +75,27 @@ fn compare_talk() {
   }
 }
 
-// A long talk's captions, each in a place of its own. They leave no room for the preferred height.
-fn scattered_captions() -> List<Rect> {
+// Lays out a long talk's captions, each in a place of its own: as lines or as single words, low in
+// the frame or high, and in any order. They leave no room for the preferred height.
+fn check_many_captions() {
   var rng = random.new(2)
-  List.filled_by(3000, _ => {
-    width = 200 + rng.below(1400)
-    Rect { x: rng.below(1920 - width), y: 700 + rng.below(260), width, height: 60 + rng.below(60) }
-  })
+  for (least_width, most_width) in [(200, 1600), (20, 200)] {
+    for top in [700, 0] {
+      captions = List.filled_by(3000, _ => {
+        width = rng.between(least_width, most_width)
+        Rect {
+          x: rng.below(1920 - width),
+          y: top + rng.below(260),
+          width,
+          height: 60 + rng.below(60),
+        }
+      })
+
+      check_starts_soon(captions)
+      check_starts_soon(captions.sorted_by(area => area.x))
+      check_starts_soon(captions.sorted_by(area => area.y))
+    }
+  }
 }
 
 // The limit is many times what it should take, so that a busy machine passes.
@@ -101,7 +115,7 @@ fn check_starts_soon(captions: [Rect]) {
 }
 
 fn main() {
-  check_starts_soon(scattered_captions())
+  check_many_captions()
   compare_talk()
 
   var rng = random.new(1)
