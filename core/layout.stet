@@ -187,31 +187,38 @@ fn place_near(corner: Corner, size: Extent, frame: Extent, captions: [Rect]) -> 
     }
   }
 
-  // On each axis, the nearest place rests against either the frame's edge or a caption's.
+  // The nearest place rests against either the frame's side or a caption's.
   side_gaps =
     edges(captions, area => if corner.is_left { area.right() } else { frame.width - area.x })
-  end_gaps =
-    edges(captions, area => if corner.is_top { area.bottom() } else { frame.height - area.y })
 
   var nearest: Rect? = none, least_distance = Int.max_value()
   for i, side_gap in side_gaps {
-    invariant every side in side_gaps[..i], end in end_gaps {
+    invariant is_found(nearest, least_distance, corner, size, frame, captions)
+    invariant every side in side_gaps[..i], end: Edge {
       is_no_nearer(side, end, least_distance, corner, size, frame, captions)
     }
 
-    for j, end_gap in end_gaps {
-      invariant is_found(nearest, least_distance, corner, size, frame, captions)
-      invariant every side in side_gaps[..i], end in end_gaps {
+    var end_gap: Edge = 0
+    while side_gap + end_gap < least_distance
+        and inset(corner, side_gap, end_gap, size, frame) is some(place) {
+      decreases frame.height - end_gap
+      invariant end_gap >= 0 and is_found(nearest, least_distance, corner, size, frame, captions)
+      invariant every side in side_gaps[..i], end: Edge {
         is_no_nearer(side, end, least_distance, corner, size, frame, captions)
       }
 
-      invariant every end in end_gaps[..j] {
+      invariant every end in 0..end_gap {
         is_no_nearer(side_gap, end, least_distance, corner, size, frame, captions)
       }
 
-      if side_gap + end_gap >= least_distance { continue }
-      place = inset(corner, side_gap, end_gap, size, frame) else continue
-      if place.avoids(captions) { (nearest, least_distance) = (place, side_gap + end_gap) }
+      next_gap = edge_past(place, captions, area => {
+        if corner.is_top { area.bottom() } else { frame.height - area.y }
+      })
+
+      end_gap = next_gap else {
+        (nearest, least_distance) = (place, side_gap + end_gap)
+        break
+      }
     }
   }
 
@@ -221,8 +228,15 @@ fn place_near(corner: Corner, size: Extent, frame: Extent, captions: [Rect]) -> 
     }
   } by {
     side = resting_edge(side_gaps, side_gap_of(other, corner, frame))
-    end = resting_edge(end_gaps, end_gap_of(other, corner, frame))
-    prove is_no_nearer(side, end, least_distance, corner, size, frame, captions)
+    prove is_no_nearer(
+      side,
+      end_gap_of(other, corner, frame),
+      least_distance,
+      corner,
+      size,
+      frame,
+      captions,
+    )
   }
 
   nearest
@@ -231,8 +245,8 @@ fn place_near(corner: Corner, size: Extent, frame: Extent, captions: [Rect]) -> 
 // A distance from one side of the frame.
 type Edge = Int where -2 * max_side <= it <= 2 * max_side
 
-// Returns 0 and an edge of each area, in order. Captions mostly share their tops and bottoms, so
-// dropping repeats keeps the searches quick when there are many.
+// Returns 0 and an edge of each area, in order. Captions often share their edges, so dropping
+// repeats shortens the searches.
 fn edges(areas: [Rect], edge_of: fn(Rect) -> Edge) -> List<Edge> {
   claim result.has(0) and every area in areas { result.has(edge_of(area)) }
 
@@ -240,6 +254,18 @@ fn edges(areas: [Rect], edge_of: fn(Rect) -> Edge) -> List<Edge> {
   found.sort()
   found.dedup()
   found
+}
+
+// Returns the farthest edge of the areas that are in a place's way, or none if the place is open.
+// A search can skip straight to it, which keeps it quick when there are many areas.
+inline fn edge_past(place: Rect, areas: [Rect], edge_of: fn(Rect) -> Edge) -> Edge? {
+  claim if result is some(edge) {
+    any area in areas { place.overlaps(area) and edge == edge_of(area) }
+  } else {
+    place.avoids(areas)
+  }
+
+  areas.filter(area => place.overlaps(area)).map(edge_of).max()
 }
 
 // Returns the rectangle that leaves these gaps to the corner's two edges, if it's inside the frame.
@@ -263,66 +289,60 @@ fn room_for_slide(frame: Extent, taken: [Rect]) -> Rect? {
     if is_slide_place(other, frame, taken) { result is some(room) and other.width <= room.width }
   }
 
-  // A rectangle can always be pushed up and left until it rests against something on both sides.
+  // A rectangle can always be pushed left until it rests against something. Going down each such
+  // edge, this tries a slide that's a pixel wider than the largest so far.
   lefts = edges(taken, area => area.right())
-  tops = edges(taken, area => area.bottom())
   var largest: Rect? = none
   for i, x in lefts {
     invariant if largest is some(room) { is_slide_place(room, frame, taken) }
+    invariant every other: Rect {
+      if lefts[..i].has(other.x) { is_no_wider(other, largest, frame, taken) }
+    }
 
-    for j, y in tops {
+    var y: Size = 0
+    while slide_at(x, y, (largest?.width else 0) + 1, frame) is some(wider) {
+      decreases frame.height - y + frame.width - (largest?.width else 0)
+      invariant if largest is some(room) { is_slide_place(room, frame, taken) }
       invariant every other: Rect {
-        if (lefts[..i].has(other.x) and tops.has(other.y))
-            or (other.x == x and tops[..j].has(other.y)) {
+        if lefts[..i].has(other.x) or (other.x == x and other.y < y) {
           is_no_wider(other, largest, frame, taken)
         }
       }
 
-      room = widest_slide_at(x, y, frame, taken) else continue
-      if room.width > (largest?.width else 0) { largest = room }
+      if edge_past(wider, taken, area => area.bottom()) is some(below) {
+        y = below
+      } else {
+        largest = wider
+      }
     }
   }
 
   prove every other: Rect { is_no_wider(other, largest, frame, taken) } by {
-    pushed = Rect { ..other, x: resting_edge(lefts, other.x), y: resting_edge(tops, other.y) }
+    pushed = Rect { ..other, x: resting_edge(lefts, other.x) }
     prove is_no_wider(pushed, largest, frame, taken)
   }
 
   centered_down(centered_across(try largest, frame, taken), frame, taken)
 }
 
-fn widest_slide_at(x: Int, y: Int, frame: Extent, taken: [Rect]) -> Rect? {
-  claim if result is some(room) { is_slide_place(room, frame, taken) }
+// Returns the rectangle of the frame's shape that has this top left and width, if it's inside the
+// frame.
+fn slide_at(x: Edge, y: Size, width: Int, frame: Extent) -> Rect? {
+  proved require width >= 1
+  claim if result is some(room) {
+    room.x == x and room.y == y and room.width == width and is_slide_place(room, frame, [])
+  }
+
   claim every other: Rect {
-    if other.x == x and other.y == y { is_no_wider(other, result, frame, taken) }
+    if other.x == x and other.y >= y and other.width >= width and is_slide_place(other, frame, []) {
+      result is some(room) and room.height <= other.height
+    }
   }
 
-  if not (0 <= x < frame.width and 0 <= y < frame.height) { return none }
-  var width = min(frame.width - x, (frame.height - y) * frame.width / frame.height)
-  for at, area in taken {
-    invariant width < 1
-      or (width <= frame.width - x and width * frame.height <= (frame.height - y) * frame.width)
-    invariant width < 1 or every passed in taken[..at] {
-      passed.right() <= x
-        or passed.bottom() <= y
-        or x + width <= passed.x
-        or width * frame.height <= (passed.y - y) * frame.width
-    }
-
-    invariant every other: Rect {
-      if other.x == x and other.y == y and is_slide_place(other, frame, taken) {
-        other.width <= width
-      }
-    }
-
-    if area.right() <= x or area.bottom() <= y { continue }
-
-    // The slide has to end either to the left of this area, or above it.
-    width = min(width, max(area.x - x, (area.y - y) * frame.width / frame.height))
-  }
-
-  if width < 1 { return none }
-  Rect { x, y, width, height: (width * frame.height).ceil_div(frame.width) }
+  if not (0 <= x <= frame.width - width) { return none }
+  height = (width * frame.height).ceil_div(frame.width)
+  if y > frame.height - height { return none }
+  Rect { x, y, width, height }
 }
 
 // Moves the rectangle half as far right as it could slide.
