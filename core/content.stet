@@ -96,8 +96,6 @@ inline fn Samples.median(
   var level = [color.red, color.green, color.blue][channel].saturating_sub(tolerance)
   while level < 255 and 2 * @votes_up_to(color, tolerance, channel, level, slide) < votes {
     decreases 255 - level
-    invariant model.median(slide, tolerance, color, channel, level)
-      == model.median(slide, tolerance, color, channel, lowest)
 
     level += 1
   }

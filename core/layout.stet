@@ -193,7 +193,6 @@ fn place_near(corner: Corner, size: Extent, frame: Extent, captions: [Rect]) -> 
 
   var nearest: Rect? = none, least_distance = Int.max_value()
   for i, side_gap in side_gaps {
-    invariant is_found(nearest, least_distance, corner, size, frame, captions)
     invariant every side in side_gaps[..i], end: Edge {
       is_no_nearer(side, end, least_distance, corner, size, frame, captions)
     }
@@ -203,9 +202,6 @@ fn place_near(corner: Corner, size: Extent, frame: Extent, captions: [Rect]) -> 
         and inset(corner, side_gap, end_gap, size, frame) is some(place) {
       decreases frame.height - end_gap
       invariant end_gap >= 0 and is_found(nearest, least_distance, corner, size, frame, captions)
-      invariant every side in side_gaps[..i], end: Edge {
-        is_no_nearer(side, end, least_distance, corner, size, frame, captions)
-      }
 
       invariant every end in 0..end_gap {
         is_no_nearer(side_gap, end, least_distance, corner, size, frame, captions)
@@ -295,14 +291,10 @@ fn room_for_slide(frame: Extent, taken: [Rect]) -> Rect? {
   var largest: Rect? = none
   for i, x in lefts {
     invariant if largest is some(room) { is_slide_place(room, frame, taken) }
-    invariant every other: Rect {
-      if lefts[..i].has(other.x) { is_no_wider(other, largest, frame, taken) }
-    }
 
     var y: Size = 0
     while slide_at(x, y, (largest?.width else 0) + 1, frame) is some(wider) {
       decreases frame.height - y + frame.width - (largest?.width else 0)
-      invariant if largest is some(room) { is_slide_place(room, frame, taken) }
       invariant every other: Rect {
         if lefts[..i].has(other.x) or (other.x == x and other.y < y) {
           is_no_wider(other, largest, frame, taken)

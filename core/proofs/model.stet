@@ -232,15 +232,12 @@ pub proof fn majority_wins(slide: Picture, tolerance: u8, color: Color) {
 
   all = range_list(0, 256)
   winner = leader(slide, tolerance, 256)
-  prove any i in 0..256 { sample(slide, i) == color }
   prove votes(slide, tolerance, color) > 128
-  prove votes(slide, tolerance, winner) > 128
   counts_overlap(
     all,
     i => sample(slide, i) == color,
     i => not differ(sample(slide, i), winner, tolerance),
   )
-  prove not differ(color, winner, tolerance)
   majority_is_median(slide, tolerance, color, winner, 0, winner.red.saturating_sub(tolerance))
   majority_is_median(slide, tolerance, color, winner, 1, winner.green.saturating_sub(tolerance))
   majority_is_median(slide, tolerance, color, winner, 2, winner.blue.saturating_sub(tolerance))
