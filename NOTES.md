@@ -3,6 +3,12 @@
 ## Open questions about the spec
 - **Can caption areas move during a presentation?** Here they can't: they're given once, at the start. If one could appear under the interpreter, then either it would be covered or the interpreter would move early, and the spec forbids both. Reserve every area that captions may use.
 - **Are the captions already in the slide frames, or drawn later?** Both work, because a caption area always shows the full-size slide's own pixels, even while the slide is shrunk. Captions that are already there then also appear, smaller, in the shrunk slide.
+- **Should the hands count for more than hair and clothes?** Here the whole outline stands in for the hands, since nothing says where they are. If no backing suits all of it, the clearest can be one that loses the hands: a pale fist beside long dark hair and a gray top gets no backing on a white slide. A hand that's blurred to under half opacity isn't measured at all. The alternative is for callers to mark the hands, or give their color.
+- **May the backing flash?** Here it changes at once when it stops being clear, to the weakest that is. Hands whose brightness swings back and forth can switch it on every frame, even if a stronger one would suit them all. The alternative is to prefer a backing that has been clear for the whole hold.
+- **How small may a shrunk slide be?** Here one pixel is enough. On a 1080p slide, a 16:9 interpreter with a preferred height of 720 leaves 640 × 360, and one of 1080 leaves 1 × 1. The alternative is a least size for the slide, which the interpreter would give up height for.
+- **Should the interpreter leave a free corner for one that's slightly emptier?** Here, yes, since the spec says "least". So a few specks of noise can cause a move after every hold. The alternative is to stay while the corner is free.
+- **Should a fade between slides shrink the slide?** Here its changing pixels are content, so a quick fade from a light slide to a dark one shrinks it for a whole hold, even if both are blank. The alternative is to wait longer before a move, and hide new content for that long.
+- **Is the commonest color always the background?** Here it is. So a chart of one flat color that fills over half of the slide counts as blank, and the interpreter may stand on it. The black bars beside a 4:3 slide count as content, so it's always shrunk. The alternative is for callers to give the color.
 
 ## Rules that must always hold
 1. I see all of the interpreter, the right way round: never cropped, and never mirrored.
@@ -17,7 +23,7 @@
 - The interpreter has one size for the whole presentation. It's the preferred height if that fits, even where that makes a shrunk slide very small. Otherwise it's a height at which one more pixel wouldn't fit. A preferred height below the minimum is ignored.
 - Settings are refused with `:no_room` if, at both the preferred and the minimum height, some corner would leave no room at all for a shrunk slide.
 - Shrinking the slide and restoring it are changes of position, so they wait for the hold too. Until then, the interpreter may hide content, and the placement says how much.
-- A newly best position waits one frame, so that the change from one slide to the next moves nobody.
+- A newly best position waits one frame, so that the one frame of a cut between slides moves nobody.
 - A tie keeps the current corner. Otherwise the order is bottom right, bottom left, top right, top left.
 - When the slide shrinks, the interpreter changes corner only if that leaves a larger slide.
 - The backing changes at once when it stops being clear and another is, or when the position changes. If none is clear, it changes at once for one that clears over 2% more of the outline. Any other change waits until it has been bettered for `min_hold_frames` frames in a row.

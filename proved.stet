@@ -51,7 +51,7 @@ pub fn is_best_within_two_frames(
 }
 
 // If the position was the best for one frame, the next moves nobody, whatever it shows. So nor does
-// the change from one slide to another.
+// the one frame of a cut between slides.
 pub fn stays_for_one_odd_frame(
   edit compositor: Compositor,
   first: Input,
