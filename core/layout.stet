@@ -187,6 +187,8 @@ fn place_near(corner: Corner, size: Extent, frame: Extent, captions: [Rect]) -> 
     }
   }
 
+  claim terminates
+
   // The nearest place rests against either the frame's side or a caption's.
   side_gaps =
     edges(captions, area => if corner.is_left { area.right() } else { frame.width - area.x })
@@ -284,6 +286,8 @@ fn room_for_slide(frame: Extent, taken: [Rect]) -> Rect? {
   claim every other: Rect {
     if is_slide_place(other, frame, taken) { result is some(room) and other.width <= room.width }
   }
+
+  claim terminates
 
   // A rectangle can always be pushed left until it rests against something. Going down each such
   // edge, this tries a slide that's a pixel wider than the largest so far.
