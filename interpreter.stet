@@ -53,6 +53,10 @@ pub data Settings {
 
   // The color around a shrunk slide.
   surround: Color = Color { red: 32, green: 32, blue: 32 },
+
+  // If there are any, only the pixels of the outline that are near one of these colors count, in
+  // every rule about the backing. Near means within 40 in each of red, green and blue.
+  hand_colors: List<Color> = [],
 }
 
 fn Settings.stage(self) -> Stage {

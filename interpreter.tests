@@ -1,4 +1,4 @@
-import ./tests/plain { Image }
+import ./tests/plain { Image, Pixel }
 import ./tests/samples { flat, gray, painted, transparent }
 
 const slide_size = Extent { width: 64, height: 36 }
@@ -105,10 +105,50 @@ test "a backing doesn't follow the interpreter to a corner that has no need of i
   expect shown.map(slide => compositor.show(slide, hand(90)).backing) == [:off, :light_50, :off]
 }
 
+const small = Settings {
+  slide_size: Extent { width: 160, height: 90 },
+  signer_size: Extent { width: 40, height: 40 },
+  min_height: 40,
+  min_hold_frames: 3,
+}
+
+const pale = Color { red: 240, green: 215, blue: 200 }
+
+// Long dark hair, a gray top and a pale fist.
+fn figure() -> Image {
+  var image = flat(small.signer_size, transparent)
+  hair = Pixel { red: 30, green: 20, blue: 20, alpha: 255 }
+  fist = Pixel { red: pale.red, green: pale.green, blue: pale.blue, alpha: 255 }
+  image = painted(image, Rect { x: 2, y: 2, width: 10, height: 30 }, hair)
+  image = painted(image, Rect { x: 14, y: 10, width: 14, height: 28 }, gray(110))
+  painted(image, Rect { x: 31, y: 4, width: 6, height: 6 }, fist)
+}
+
+fn backing_for_figure(slide_level: Int, hand_colors: [Color]) -> Backing {
+  var compositor = Compositor(Settings { ..small, hand_colors })
+  compositor.show(flat(small.slide_size, gray(slide_level)), figure()).backing
+}
+
+test "a pale fist gets the backing that it needs, whatever the hair and the top need" {
+  blue = Color { red: 0, green: 0, blue: 255 }
+  expect backing_for_figure(255, [pale]) == :dark_50
+  expect backing_for_figure(255, [blue, Color { ..pale, red: 200 }]) == :dark_50
+  expect backing_for_figure(0, [pale]) == :off
+}
+
+test "with no hand colors, the whole outline counts" {
+  expect backing_for_figure(255, []) == :off
+  expect backing_for_figure(0, []) == :light_75
+}
+
+test "a frame with no hand on its outline needs no backing" {
+  expect backing_for_figure(each(0, 255), [Color { ..pale, red: 199 }]) == :off
+}
+
 test "the default settings stay as callers know them" {
   expect (usual.color_tolerance, usual.free_per_mille, usual.min_contrast) == (10, 2, 48)
   expect usual.surround == Color { red: 32, green: 32, blue: 32 }
-  expect usual.preferred_height is none
+  expect usual.preferred_height is none and usual.hand_colors.is_empty()
 }
 
 test "settings that can't be met are refused" {
