@@ -315,6 +315,7 @@ internal spec fn Settings.scene(self, slide: [u8], signer: [u8], placement: Plac
     },
     signer: Picture { pixels: signer, size: @signer_size },
     place: placement.signer_area,
+    hand_colors: @hand_colors,
   }
 }
 

@@ -118,10 +118,9 @@ const pale = Color { red: 240, green: 215, blue: 200 }
 fn figure() -> Image {
   var image = flat(small.signer_size, transparent)
   hair = Pixel { red: 30, green: 20, blue: 20, alpha: 255 }
-  fist = Pixel { red: pale.red, green: pale.green, blue: pale.blue, alpha: 255 }
   image = painted(image, Rect { x: 2, y: 2, width: 10, height: 30 }, hair)
   image = painted(image, Rect { x: 14, y: 10, width: 14, height: 28 }, gray(110))
-  painted(image, Rect { x: 31, y: 4, width: 6, height: 6 }, fist)
+  painted(image, Rect { x: 31, y: 4, width: 6, height: 6 }, samples.opaque(pale))
 }
 
 fn backing_for_figure(slide_level: Int, hand_colors: [Color]) -> Backing {

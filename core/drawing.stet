@@ -41,7 +41,7 @@ pub spec fn Backdrop.is_valid(self) -> Bool {
 pub data Overlay { signer: Picture, scaler: read Scaler, place: Rect, backing: Backing }
 
 pub spec fn Overlay.over(self, backdrop: Backdrop) -> Scene {
-  Scene { canvas: backdrop.canvas(), signer: @signer, place: @place }
+  Scene { canvas: backdrop.canvas(), signer: @signer, place: @place, hand_colors: [] }
 }
 
 pub spec fn Overlay.is_valid_in(self, frame: Extent) -> Bool {

@@ -152,7 +152,7 @@ pub spec fn color_level(color: Color, channel: Int) -> Int {
 }
 
 // A whole frame, apart from the choice of backing.
-pub spec data Scene { canvas: Canvas, signer: Picture, place: Rect }
+pub spec data Scene { canvas: Canvas, signer: Picture, place: Rect, hand_colors: [Color] }
 
 // The interpreter as shown, premultiplied, counting from the top left of its place.
 pub spec fn Scene.front(self, x: Int, y: Int, channel: Int) -> Int {
@@ -344,7 +344,19 @@ pub spec fn Scene.is_gap(self, x: Int, y: Int) -> Bool {
   0 <= x < @place.width and 0 <= y < @place.height and @front(x, y, 3) < 128
 }
 
-// The pixel as an edge, if it's at least half opaque and is beside one that isn't.
+// Whether a premultiplied pixel counts as a hand's. With no hand colors, every pixel does.
+pub spec fn is_hand(red: Int, green: Int, blue: Int, alpha: Int, hand_colors: [Color]) -> Bool {
+  opaque
+
+  hand_colors.is_empty()
+    or (alpha > 0 and any color in hand_colors {
+      -40 <= red * 255 / alpha - color.red <= 40
+        and -40 <= green * 255 / alpha - color.green <= 40
+        and -40 <= blue * 255 / alpha - color.blue <= 40
+    })
+}
+
+// The pixel as an edge, if it's a hand's, is at least half opaque and is beside one that isn't.
 pub spec fn Scene.edge_at(self, x: Int, y: Int) -> [Edge] {
   opaque
 
@@ -353,10 +365,12 @@ pub spec fn Scene.edge_at(self, x: Int, y: Int) -> [Edge] {
   alpha = @front(x, y, 3)
   has_gap = @is_gap(x - 1, y) or @is_gap(x + 1, y) or @is_gap(x, y - 1) or @is_gap(x, y + 1)
   if alpha < 128 or not has_gap { return [] }
+  (red, green, blue) = (@front(x, y, 0), @front(x, y, 1), @front(x, y, 2))
+  if not is_hand(red, green, blue, alpha, @hand_colors) { return [] }
   (column, row) = (@place.x + x, @place.y + y)
   [
     Edge {
-      front: luma(@front(x, y, 0), @front(x, y, 1), @front(x, y, 2)) * 255 / alpha,
+      front: luma(red, green, blue) * 255 / alpha,
       behind: luma(
         @canvas.level(column, row, 0),
         @canvas.level(column, row, 1),

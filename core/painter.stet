@@ -74,6 +74,7 @@ pub spec fn Painter.scene(self, layout: Layout, sources: Sources) -> Scene {
     },
     signer: sources.signer,
     place: spot.signer,
+    hand_colors: [],
   }
 }
 

@@ -9,7 +9,7 @@ part proofs/plain
 import ../core/backing { Backing }
 import ../core/geometry { Extent, Rect, Side }
 import ../core/model { Canvas, Scene }
-import ../core/picture { Picture }
+import ../core/picture { Color, Picture }
 import ../core/scaling { Alpha }
 
 pub data Pixel { red: Int, green: Int, blue: Int, alpha: Int }
@@ -244,9 +244,22 @@ fn luma(pixel: Pixel) -> Int {
   rounded(54 * pixel.red + 183 * pixel.green + 19 * pixel.blue, 256)
 }
 
-// Returns the difference in brightness from the backed canvas, for each pixel on the outline of a
-// premultiplied signer.
-pub fn outline_contrasts(signer: Image, canvas: Image, area: Rect, panel: Panel) -> List<Int> {
+fn is_hand(pixel: Pixel, hand_colors: [Color]) -> Bool {
+  own = each_channel(pixel, pixel, (level, _) => level * 255 / pixel.alpha)
+  hand_colors.is_empty() or hand_colors.any(color => {
+    not differs(own, Pixel { red: color.red, green: color.green, blue: color.blue, alpha: 255 }, 40)
+  })
+}
+
+// Returns the difference in brightness from the backed canvas, for each pixel that counts on the
+// outline of a premultiplied signer.
+pub fn outline_contrasts(
+  signer: Image,
+  canvas: Image,
+  area: Rect,
+  panel: Panel,
+  hand_colors: [Color] = [],
+) -> List<Int> {
   var contrasts = List<Int>()
   for y in 0..area.height {
     for x in 0..area.width {
@@ -255,7 +268,7 @@ pub fn outline_contrasts(signer: Image, canvas: Image, area: Rect, panel: Panel)
         0 <= column < area.width and 0 <= row < area.height and signer.at(column, row).alpha < 128
       })
 
-      if pixel.alpha >= 128 and has_gap_beside {
+      if pixel.alpha >= 128 and has_gap_beside and is_hand(pixel, hand_colors) {
         behind = panel.over(luma(canvas.at(area.x + x, area.y + y)))
         contrasts.push((luma(pixel) * 255 / pixel.alpha - behind).abs())
       }

@@ -1,6 +1,6 @@
 // Checks the rules on whole presentations, by looking only at what a caller gets back.
 
-import interpreter { Backing, Compositor, Corner, Extent, Frame, Placement, Rect, Settings }
+import interpreter { Backing, Color, Compositor, Corner, Extent, Frame, Placement, Rect, Settings }
 import random { Rng }
 import ./plain { Image, Panel, Pixel }
 import ./samples { flat, gray, painted, transparent }
@@ -17,6 +17,7 @@ fn any_settings(edit rng: Rng) -> Settings {
     color_tolerance: u8(rng.below(20)),
     free_per_mille: rng.below(200),
     min_contrast: u8(rng.below(90)),
+    hand_colors: List.filled_by([0, 1, 12][rng.below(3)], _ => samples.any_color(edit rng)),
   }
 }
 
@@ -70,7 +71,7 @@ test "every frame is the plain version's, and has a clear backing if there is on
       == plain.with_signer(canvas, signer, area, panel(placement.backing)).bytes()
 
     clear = Backing.all.filter(backing => {
-      gaps = plain.outline_contrasts(signer, canvas, area, panel(backing))
+      gaps = plain.outline_contrasts(signer, canvas, area, panel(backing), settings.hand_colors)
       50 * gaps.count(gap => gap < settings.min_contrast) <= gaps.size
     })
 
@@ -183,4 +184,41 @@ test "the first frame hides the least that any corner would, or else shrinks the
 
   expect (placement.shrunk_slide is not none) == (least > 30)
   expect placement.hidden_pixels == if least > 30 { 0 } else { least }
+}
+
+fn brightness(red: Int, green: Int, blue: Int) -> Int {
+  (54 * red + 183 * green + 19 * blue + 128) / 256
+}
+
+// This looks at the finished picture, and knows nothing of outlines.
+test "a hand stands out from what's around it, whatever the interpreter wears" (seed: u32) {
+  var rng = random.new(seed)
+  (size, skin) = (Extent { width: 24, height: 24 }, samples.any_color(edit rng))
+  hand = samples.opaque(skin)
+  var signer = painted(flat(size, transparent), Rect { x: 20, y: 1, width: 3, height: 3 }, hand)
+  for _ in 0..6 {
+    clothes = samples.opaque(samples.any_color(edit rng))
+    if (clothes.green - hand.green).abs() > 40 {
+      signer = painted(signer, samples.any_area(edit rng, Extent { ..size, width: 18 }), clothes)
+    }
+  }
+
+  var compositor = Compositor(Settings {
+    slide_size: screen,
+    signer_size: size,
+    min_height: 24,
+    min_hold_frames: 3,
+    hand_colors: [skin],
+  })
+
+  for _ in 0..3 {
+    frame = compositor.compose(flat(screen, gray(rng.below(256))).bytes(), signer.bytes())
+    area = frame.placement.signer_area
+    [beside, on_hand] = [19, 20].map(x => {
+      pixel = frame.pixels.chunk((area.y + 2) * screen.width + area.x + x, 4)
+      brightness(pixel[0], pixel[1], pixel[2])
+    }) else panic("there are two")
+
+    expect (on_hand - beside).abs() >= 48
+  }
 }

@@ -2,6 +2,7 @@
 
 import random { Rng }
 import ../core/geometry { Extent, Rect }
+import ../core/picture { Color }
 import ./plain { Image, Pixel }
 
 pub fn gray(level: Int) -> Pixel { Pixel { red: level, green: level, blue: level, alpha: 255 } }
@@ -31,6 +32,15 @@ pub fn any_pixel(edit rng: Rng) -> Pixel {
     blue: any_level(edit rng),
     alpha: any_level(edit rng),
   }
+}
+
+pub fn any_color(edit rng: Rng) -> Color {
+  pixel = any_pixel(edit rng)
+  Color { red: u8(pixel.red), green: u8(pixel.green), blue: u8(pixel.blue) }
+}
+
+pub fn opaque(color: Color) -> Pixel {
+  Pixel { red: color.red, green: color.green, blue: color.blue, alpha: 255 }
 }
 
 pub fn noise(edit rng: Rng, size: Extent) -> Image {
