@@ -130,6 +130,7 @@ pub type Compositor {
     and @painter.surround == @settings.surround
     and @painter.tolerance == @settings.color_tolerance
   claim @painter.min_contrast == @settings.min_contrast
+    and @painter.hand_colors == @settings.hand_colors
     and @painter.dimmer.hold_frames == @settings.min_hold_frames
   claim @painter.dimmer.current == @latest?.backing and @painter.position == @director.position
   claim if @latest is some(last) {
@@ -173,7 +174,7 @@ pub fn Compositor.new(take settings: Settings) -> Compositor fails SettingsError
     director: Director(settings.min_hold_frames),
     painter: Painter(
       found, settings.surround, settings.color_tolerance, settings.min_contrast,
-      settings.min_hold_frames,
+      settings.hand_colors, settings.min_hold_frames,
     ),
     layout: found,
     settings,

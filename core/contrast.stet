@@ -1,8 +1,8 @@
 // Measures how well the interpreter stands out from what's behind.
 //
-// It only looks at the outline, since that's where the interpreter meets the slide. Fingers have a
-// lot of outline for their size, so the hands count for much more than they would by area, and
-// nothing has to guess at the color of skin.
+// It only looks at the outline, since that's where the interpreter meets the slide. If the caller
+// gives the hands' colors, the rest of the outline is left out, so that hair and clothes can't
+// outvote them.
 
 part proofs/contrast
 
@@ -10,12 +10,15 @@ import masks
 import ./backing { Backing, Contrast, backing_count }
 import ./blocks { Block, block_bytes, block_pixels }
 import ./model { Edge, Scene }
-import ./picture { difference }
+import ./picture { Color, difference }
 
 // A pixel with at least this much alpha is part of the interpreter.
 const solid: u8 = 128
 
-// Each pixel on the outline, and the pixel behind it.
+// How far a hand's own red, green and blue may each be from a hand color's.
+const hand_tolerance = 40
+
+// Each pixel on the outline that counts, and the pixel behind it.
 pub type Outline { fronts: List<u8> = [], backs: List<u8> = [] }
   claim @fronts.size == @backs.size and @fronts.size % 4 == 0
 
@@ -24,7 +27,7 @@ pub spec fn Outline.edges(self) -> [Edge] {
 }
 
 // The arguments of `add_row`.
-pub spec data Rows { above: [u8], row: [u8], below: [u8], behind: [u8] }
+pub spec data Rows { above: [u8], row: [u8], below: [u8], behind: [u8], hand_colors: [Color] }
 
 // The edges among the row's pixels from `start` up to `end`.
 pub spec fn Rows.edges(self, start: Int, end: Int) -> [Edge] {
@@ -32,7 +35,11 @@ pub spec fn Rows.edges(self, start: Int, end: Int) -> [Edge] {
 
   if end <= start { return [] }
   x = end - 1
-  if @is_edge(x) { @edges(start, x) + [edge_of(@row, @behind, x)] } else { @edges(start, x) }
+  if @is_edge(x) and @is_hand(x) {
+    @edges(start, x) + [edge_of(@row, @behind, x)]
+  } else {
+    @edges(start, x)
+  }
 }
 
 pub fn Outline.new() -> Outline {
@@ -42,12 +49,20 @@ pub fn Outline.new() -> Outline {
 }
 
 // Adds the outline in one row of a premultiplied signer.
-pub simd fn Outline.add_row(edit self, above: [u8], row: [u8], below: [u8], behind: [u8]) {
+pub simd fn Outline.add_row(
+  edit self,
+  above: [u8],
+  row: [u8],
+  below: [u8],
+  behind: [u8],
+  hand_colors: [Color],
+) {
   require above.size == row.size, below.size == row.size, behind.size == row.size
   proved require row.size % 4 == 0
-  claim @edges() == (old self).edges() + Rows { above, row, below, behind }.edges(0, row.size / 4)
+  claim @edges()
+    == (old self).edges() + Rows { above, row, below, behind, hand_colors }.edges(0, row.size / 4)
 
-  rows: ProofOnly<Rows> = proof_only(Rows { above, row, below, behind })
+  rows: ProofOnly<Rows> = proof_only(Rows { above, row, below, behind, hand_colors })
   var at: Size = 0
   while at + block_bytes <= row.size {
     invariant at % 4 == 0
@@ -59,7 +74,7 @@ pub simd fn Outline.add_row(edit self, above: [u8], row: [u8], below: [u8], behi
     if here != 0 {
       enclosed = solids(blocks.load(above, at)) & solids(blocks.load(below, at))
       lanes = here & ~(enclosed & between_solids(here, row, at))
-      @add_pixels(lanes, row, behind, at, rows)
+      @add_pixels(lanes, row, behind, hand_colors, at, rows)
     }
 
     at += block_bytes
@@ -70,7 +85,7 @@ pub simd fn Outline.add_row(edit self, above: [u8], row: [u8], below: [u8], behi
   enclosed = solids(blocks.load_part(above[at..])) & solids(blocks.load_part(below[at..]))
   outside = ~blocks.first_lanes((row.size - at) / 4)
   lanes = here & ~(enclosed & between_solids(here | outside, row, at))
-  @add_pixels(lanes, row, behind, at, rows)
+  @add_pixels(lanes, row, behind, hand_colors, at, rows)
   proof edges_join(rows, at / 4, at / 4 + block_pixels)
   proof no_edges_between(rows, 0, row.size / 4, at / 4 + block_pixels)
 }
@@ -100,11 +115,13 @@ inline fn Outline.add_pixels(
   lanes: u16,
   row: [u8],
   behind: [u8],
+  hand_colors: [Color],
   at: Size,
   rows: ProofOnly<Rows>,
 ) {
   proved require rows.row == row
     and rows.behind == behind
+    and rows.hand_colors == hand_colors
     and row.size == behind.size
     and at % 4 == 0
   proved require every k in 0..block_pixels { has_bit(lanes, k) == rows.is_edge(at / 4 + k) }
@@ -121,12 +138,30 @@ inline fn Outline.add_pixels(
 
     lane = masks.first_set_bit(left)
     proof no_edges_between(rows, at / 4, at / 4 + done, at / 4 + lane)
-    @add_pixel(row, behind, at + 4 * lane)
+    if is_hand(row, at + 4 * lane, hand_colors) { @add_pixel(row, behind, at + 4 * lane) }
     left = masks.clear_first_set_bit(left)
     spec done = lane + 1
   }
 
   proof no_edges_between(rows, at / 4, at / 4 + done, at / 4 + block_pixels)
+}
+
+// Dividing by alpha gives the pixel's own color, as it was before it was premultiplied.
+inline fn is_hand(row: [u8], at: Size, hand_colors: [Color]) -> Bool {
+  require at + 4 <= row.size
+  proved require row[at + 3] >= solid
+  claim result == model.is_hand(row[at], row[at + 1], row[at + 2], row[at + 3], hand_colors)
+
+  if hand_colors.is_empty() { return true }
+  alpha = Int(row[at + 3])
+  red = Int(row[at]) * 255 / alpha
+  green = Int(row[at + 1]) * 255 / alpha
+  blue = Int(row[at + 2]) * 255 / alpha
+  hand_colors.any(color => {
+    (red - color.red).abs() <= hand_tolerance
+      and (green - color.green).abs() <= hand_tolerance
+      and (blue - color.blue).abs() <= hand_tolerance
+  })
 }
 
 inline fn Outline.add_pixel(edit self, row: [u8], behind: [u8], at: Size) {

@@ -1,10 +1,16 @@
 import random
 import ./geometry { Extent, Rect }
 import ./picture { Picture }
-import ../tests/plain { Image, Panel }
+import ../tests/plain { Image, Panel, Pixel }
 import ../tests/samples { flat, gray, painted, transparent }
 
-fn measured(signer: Image, canvas: Image, area: Rect, min_contrast: u8) -> Contrast {
+fn measured(
+  signer: Image,
+  canvas: Image,
+  area: Rect,
+  min_contrast: u8,
+  hand_colors: [Color] = [],
+) -> Contrast {
   (front, back, stride) = (signer.bytes(), canvas.bytes(), 4 * area.width)
   var outline = Outline()
   for y in 0..area.height {
@@ -13,6 +19,7 @@ fn measured(signer: Image, canvas: Image, area: Rect, min_contrast: u8) -> Contr
       front.chunk(y, stride),
       front.chunk(min(y + 1, area.height - 1), stride),
       Picture { pixels: back, size: canvas.size }.row_of(area, y),
+      hand_colors,
     )
   }
 
@@ -42,16 +49,45 @@ test "the counts are the plain version's" (seed: u32, min_contrast: u8) {
   signer = plain.premultiplied(
     if seed % 2 == 0 { samples.noise(edit rng, shown) } else { samples.cut_out(edit rng, shown) }
   )
-  contrast = measured(signer, canvas, area, min_contrast)
-  for backing in Backing.all {
-    expected = plain.outline_contrasts(signer, canvas, area, Panel {
-      level: backing.level,
-      strength: backing.strength,
-    })
-
-    expect contrast.outline == expected.size
-    expect contrast.unclear_with(backing) == expected.count(gap => gap < min_contrast)
+  for hand_colors in [[], List.filled_by(rng.between(1, 9), _ => samples.any_color(edit rng))] {
+    contrast = measured(signer, canvas, area, min_contrast, hand_colors)
+    for backing in Backing.all {
+      panel = Panel { level: backing.level, strength: backing.strength }
+      expected = plain.outline_contrasts(signer, canvas, area, panel, hand_colors)
+      expect contrast.outline == expected.size
+      expect contrast.unclear_with(backing) == expected.count(gap => gap < min_contrast)
+    }
   }
+}
+
+fn counts_as_hand(pixel: Pixel, hand_colors: [Color]) -> Bool {
+  dot = painted(flat(size, transparent), Rect { x: 5, y: 2, width: 1, height: 1 }, pixel)
+  measured(plain.premultiplied(dot), flat(size, gray(0)), whole, 48, hand_colors).outline == 1
+}
+
+const tan = Color { red: 200, green: 150, blue: 100 }
+
+test "a hand is within 40 of a hand color, in each of red, green and blue" {
+  (by, hand) = (each(-41, -40, 40, 41), samples.opaque(tan))
+  pixel = each(
+    Pixel { ..hand, red: hand.red + by },
+    Pixel { ..hand, green: hand.green + by },
+    Pixel { ..hand, blue: hand.blue + by },
+  )
+
+  expect counts_as_hand(pixel, [tan]) == (by.abs() == 40)
+}
+
+test "a faded hand is known by its own color, down to half opacity" {
+  alpha = each(127, 128, 200)
+  expect counts_as_hand(Pixel { ..samples.opaque(tan), alpha }, [tan]) == (alpha >= 128)
+}
+
+test "a pixel can't take its red from one hand color and its blue from another" {
+  expect not counts_as_hand(samples.opaque(tan), [
+    Color { ..tan, red: 0 },
+    Color { ..tan, blue: 0 },
+  ])
 }
 
 test "an edge's own brightness is its brightness divided by its alpha" {

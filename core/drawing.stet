@@ -38,10 +38,16 @@ pub spec fn Backdrop.is_valid(self) -> Bool {
 }
 
 // The interpreter and the backing, which go over the backdrop in `place`.
-pub data Overlay { signer: Picture, scaler: read Scaler, place: Rect, backing: Backing }
+pub data Overlay {
+  signer: Picture,
+  scaler: read Scaler,
+  place: Rect,
+  backing: Backing,
+  hand_colors: [Color],
+}
 
 pub spec fn Overlay.over(self, backdrop: Backdrop) -> Scene {
-  Scene { canvas: backdrop.canvas(), signer: @signer, place: @place, hand_colors: [] }
+  Scene { canvas: backdrop.canvas(), signer: @signer, place: @place, hand_colors: @hand_colors }
 }
 
 pub spec fn Overlay.is_valid_in(self, frame: Extent) -> Bool {
@@ -142,7 +148,9 @@ fn Overlay.draw_row(
   edit outline: Outline,
   edit out: [u8],
 ) {
-  proved require scene.signer == @signer and scene.place == @place
+  proved require scene.signer == @signer
+    and scene.place == @place
+    and scene.hand_colors == @hand_colors
   proved require @is_valid_in(scene.canvas.slide.size) and @is_ready(resized, frame_y)
   proved require out.size == 4 * scene.canvas.slide.size.width
   proved require every i in 0..out.size { out[i] == scene.canvas.level(i / 4, frame_y, i % 4) }
@@ -178,12 +186,12 @@ fn Overlay.draw_row(
     and @has_row(resized.pixels, y)
     and @has_row(resized.pixels, below)
   proof contrast.edges_are_the_models(
-    Rows { above: row_above, row, below: row_below, behind },
+    Rows { above: row_above, row, below: row_below, behind, hand_colors: @hand_colors },
     scene,
     y,
     @place.width,
   )
-  outline.add_row(row_above, row, row_below, behind)
+  outline.add_row(row_above, row, row_below, behind, @hand_colors)
   prove scaling.is_resized_row(row, @signer, :straight, @scaler.to, y)
   prove every i in 0..stride { row[i] <= row[i / 4 * 4 + 3] } by {
     model.color_is_within_alpha(@signer, @scaler.to, i / 4, y, i % 4)

@@ -9,7 +9,14 @@ const longest_side = 72
 // Draws the frame in bands of 32 rows, and returns it with the counts for the whole outline.
 fn drawn(backdrop: Backdrop, signer: Image, place: Rect, backing: Backing) -> (List<u8>, Contrast) {
   (bytes, scaler) = (signer.bytes(), Scaler(signer.size, place.size()))
-  overlay = Overlay { signer: Picture { pixels: bytes, size: signer.size }, scaler, place, backing }
+  overlay = Overlay {
+    signer: Picture { pixels: bytes, size: signer.size },
+    scaler,
+    place,
+    backing,
+    hand_colors: [],
+  }
+
   size = backdrop.slide.size
   var out = List.filled(size.byte_count(), u8(7)), contrast = no_outline
   for band in 0..size.height.ceil_div(32) {

@@ -35,6 +35,7 @@ pub type Painter {
   pub readonly surround: Color,
   pub readonly tolerance: u8,
   pub readonly min_contrast: u8,
+  pub readonly hand_colors: List<Color>,
   pub readonly dimmer: Dimmer,
   signer_scaler: Scaler,
   slide_scaler: Scaler? = none,  // This is made when the slide first shrinks.
@@ -74,7 +75,7 @@ pub spec fn Painter.scene(self, layout: Layout, sources: Sources) -> Scene {
     },
     signer: sources.signer,
     place: spot.signer,
-    hand_colors: [],
+    hand_colors: @hand_colors,
   }
 }
 
@@ -87,12 +88,14 @@ pub fn Painter.new(
   surround: Color,
   tolerance: u8,
   min_contrast: u8,
+  hand_colors: [Color],
   hold_frames: Size,
 ) -> Painter {
   proved require every area in layout.stage.captions { area.fits_in(layout.stage.frame) }
   claim result.suits(layout) and result.surround == surround
   claim result.tolerance == tolerance and result.last_slide.is_empty()
   claim result.min_contrast == min_contrast
+    and result.hand_colors == hand_colors
     and result.dimmer.hold_frames == hold_frames
     and result.dimmer.current is none
 
@@ -100,6 +103,7 @@ pub fn Painter.new(
     surround,
     tolerance,
     min_contrast,
+    hand_colors,
     dimmer: Dimmer(hold_frames),
     signer_scaler: Scaler(layout.stage.signer, layout.shown_size()),
     bands: List.filled_by(layout.stage.frame.height.ceil_div(band_rows), k => Band {
@@ -268,6 +272,7 @@ fn Painter.paint(edit self, layout: Layout, sources: Sources, pass: Pass, edit o
     scaler: @signer_scaler,
     place: spot.signer,
     backing: @backing,
+    hand_colors: @hand_colors,
   }
 
   prove overlay.over(backdrop) == scene

@@ -25,7 +25,8 @@ test "whatever was drafted, the counts, backing and pixels are the plain version
   frame = Extent { width: 40 + rng.below(20), height: 2 * band_rows + rng.below(band_rows) }
   stage = Stage { frame, signer: Extent { width: 20, height: 20 }, min_height: 10, captions: [] }
   layout = Layout.find(stage, 10 + rng.below(16)) else panic("there's room")
-  var painter = Painter(layout, Color { red: 9, green: 9, blue: 9 }, 10, 48, 1), dimmer = Dimmer(1)
+  var painter = Painter(layout, Color { red: 9, green: 9, blue: 9 }, 10, 48, [], 1)
+  var dimmer = Dimmer(1)
   var slide = samples.flat(frame, samples.any_pixel(edit rng)), position = any_position(edit rng)
   for i in 0..6 {
     before = slide

@@ -15,6 +15,11 @@ spec fn Rows.is_edge(self, x: Int) -> Bool {
     and (is_gap(@row, x - 1) or is_gap(@row, x + 1) or is_gap(@above, x) or is_gap(@below, x))
 }
 
+spec fn Rows.is_hand(self, x: Int) -> Bool {
+  (red, green, blue) = (byte_of(@row, x, 0), byte_of(@row, x, 1), byte_of(@row, x, 2))
+  model.is_hand(red, green, blue, byte_of(@row, x, 3), @hand_colors)
+}
+
 spec fn luma_at(pixels: [u8], x: Int) -> Int {
   model.luma(byte_of(pixels, x, 0), byte_of(pixels, x, 1), byte_of(pixels, x, 2))
 }
@@ -61,7 +66,7 @@ spec fn is_front_row(row: [u8], scene: Scene, y: Int) -> Bool {
 pub proof fn edges_are_the_models(rows: Rows, scene: Scene, y: Int, count: Int) {
   spec place = scene.place
 
-  require 0 <= y < place.height, 0 <= count <= place.width
+  require 0 <= y < place.height, 0 <= count <= place.width, rows.hand_colors == scene.hand_colors
   require is_front_row(rows.above, scene, max(y - 1, 0)), is_front_row(rows.row, scene, y)
   require is_front_row(rows.below, scene, min(y + 1, place.height - 1)),
     rows.behind.size == 4 * place.width
@@ -86,6 +91,6 @@ pub proof fn edges_are_the_models(rows: Rows, scene: Scene, y: Int, count: Int) 
 
     prove luma_at(rows.row, x) <= byte_of(rows.row, x, 3)
     prove scene.edge_at(x, y)
-      == if rows.is_edge(x) { [edge_of(rows.row, rows.behind, x)] } else { [] }
+      == if rows.is_edge(x) and rows.is_hand(x) { [edge_of(rows.row, rows.behind, x)] } else { [] }
   }
 }
