@@ -144,6 +144,23 @@ test "a frame with no hand on its outline needs no backing" {
   expect backing_for_figure(each(0, 255), [Color { ..pale, red: 199 }]) == :off
 }
 
+test "hands whose brightness swings get one backing that suits them all" {
+  var compositor = Compositor(small)
+  (slide, block) = (flat(small.slide_size, gray(128)), Rect { x: 10, y: 10, width: 20, height: 20 })
+  backings = List.filled_by(26, frame => {
+    level = if frame % 2 == 1 and frame <= 19 { 156 } else { 100 }
+    compositor.show(
+      slide,
+      painted(flat(small.signer_size, transparent), block, gray(level)),
+    ).backing
+  })
+
+  expect backings[0] == :light_25
+  expect backings[1..23] == List.filled(22, Backing.dark_75)
+  expect backings[23..] == List.filled(3, Backing.light_25)
+  expect compositor.take_log().map(placement => placement.frame) == [0, 1, 23]
+}
+
 test "the default settings stay as callers know them" {
   expect (usual.color_tolerance, usual.free_per_mille, usual.min_contrast) == (10, 2, 48)
   expect usual.surround == Color { red: 32, green: 32, blue: 32 }
