@@ -10,7 +10,7 @@ pub module
 // A panic would stop a live presentation, so every index and sum in the package has to be proved.
 must only panic explicitly
 
-import ./core/backing
+import ./core/backing { Contrast }
 import ./core/director { Director, Survey }
 import ./core/geometry
 import ./core/layout { Layout, Stage }
@@ -200,6 +200,10 @@ pub fn Compositor.compose(edit self, slide: [u8], signer: [u8]) -> Frame fails W
     @keeps_hands_clear(old self, slide, signer, result.placement)
   }
 
+  claim if succeeds {
+    @keeps_backing_steady(old self, slide, signer, result.placement)
+  }
+
   claim if succeeds { @unread_log() == (old self).log_with(result.placement) }
   claim if fails { identical(self, old self) }
   claim terminates
@@ -234,6 +238,7 @@ pub fn Compositor.compose_into(edit self, slide: [u8], signer: [u8], edit out: [
 
   claim if succeeds { @hides_the_least(old self, slide, result) }
   claim if succeeds { @keeps_hands_clear(old self, slide, signer, result) }
+  claim if succeeds { @keeps_backing_steady(old self, slide, signer, result) }
   claim if succeeds { @unread_log() == (old self).log_with(result) }
   claim if fails { identical(self, old self) and out == old out }
   claim terminates
@@ -401,6 +406,33 @@ spec fn Compositor.keeps_hands_clear(
 }
 
 spec fn Compositor.frames_bettered(self) -> Int { @painter.dimmer.frames_bettered }
+
+// The history has the true counts for each frame of the position, and while that lasts, the backing
+// goes by which ones the history shows to be steady.
+spec fn Compositor.keeps_backing_steady(
+  self,
+  before: Compositor,
+  slide: [u8],
+  signer: [u8],
+  next: Placement,
+) -> Bool {
+  require is_frame_of(slide, @settings.slide_size), is_frame_of(signer, @settings.signer_size)
+
+  latest = @history().last() else return false
+  if not latest.counts(@settings.scene(slide, signer, next).outline(), @settings.min_contrast) {
+    return false
+  }
+
+  if before.latest is some(last) and is_same_position(last, next) {
+    @history() == before.history() + [latest]
+      and @painter.dimmer.is_steady_step(last.backing, next.backing)
+  } else {
+    @history() == [latest]
+  }
+}
+
+// How clear each backing was, on each frame of the position so far.
+internal spec fn Compositor.history(self) -> [Contrast] { @painter.dimmer.history }
 
 // What `take_log` would return.
 pub spec fn Compositor.unread_log(self) -> [Placement] { @log }

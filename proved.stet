@@ -1,7 +1,7 @@
 // Laws about whole frames, and about several in a row. This file is only here for its proofs.
 
 import ./core/model
-import ./interpreter { Compositor, Extent, Placement, Rect }
+import ./interpreter { Backing, Compositor, Extent, Placement, Rect }
 import ./tests/plain { Image, Panel, Pixel }
 
 pub data Input { slide: List<u8>, signer: List<u8> }
@@ -64,6 +64,28 @@ pub fn stays_for_one_odd_frame(
   proof_only(
     not (old compositor).is_best(first.slide, on_first) or looks_the_same(on_first, on_second)
   )
+}
+
+// While one backing has been clear throughout a position, the backing never changes to one that was
+// unclear on this frame of it, or on any of the hold's worth before.
+pub fn never_flashes(
+  edit compositor: Compositor,
+  input: Input,
+  always_clear: Backing,
+) -> ProofOnly<Bool> {
+  claim if succeeds { result }
+
+  last = compositor.latest
+  next = compositor.compose(input.slide, input.signer).placement
+  spec (frames, hold) = (compositor.history(), compositor.settings.min_hold_frames)
+  spec has_changed =
+    last is some(before) and next.frames_held > 1 and next.backing != before.backing
+  spec was_avoidable = every frame in frames { frame.is_clear_with(always_clear) }
+  spec was_unclear = any at in 0..frames.size {
+    frames.size - 1 - at <= hold and not frames[at].is_clear_with(next.backing)
+  }
+
+  proof_only(not (has_changed and was_avoidable and was_unclear))
 }
 
 // The fast code gives exactly the plain version's pixels, whatever frames came before.

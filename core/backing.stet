@@ -107,18 +107,47 @@ pub type Dimmer {
   pub readonly hold_frames: Size,
   pub readonly current: Backing? = none,
   pub readonly frames_bettered: Size = 0,
+
+  // Each frame of the position so far.
+  pub readonly history: ProofOnly<List<Contrast>> = proof_only([]),
 }
   claim @frames_bettered <= @hold_frames
+  claim (@current is none) == @history.is_empty()
+
+// Whether the backing was clear on the latest frame and on the hold's worth before it, going back
+// no further than the position's first.
+pub spec fn Dimmer.is_steady(self, backing: Backing) -> Bool {
+  every at in max(@history.size - 1 - @hold_frames, 0)..@history.size {
+    @history[at].is_clear_with(backing)
+  }
+}
+
+// Whether the step from `last` to `next`, on the latest frame, was as the steady backings call for.
+// A backing gives way to the weakest steady one, unless it's clear itself and no stronger. One
+// that's clear gives way to nothing else.
+pub spec fn Dimmer.is_steady_step(self, last: Backing, next: Backing) -> Bool {
+  is_clear = @history.last() is some(latest) and latest.is_clear_with(last)
+  if any other: Backing {
+    @is_steady(other) and (not is_clear or other.strength < last.strength)
+  } {
+    @is_steady(next)
+      and every other: Backing { not @is_steady(other) or next.strength <= other.strength }
+  } else {
+    not is_clear or next == last
+  }
+}
 
 pub fn Dimmer.new(hold_frames: Size) -> Dimmer { Dimmer { hold_frames } }
 
 // Has the next frame start afresh, as it should when the interpreter has moved.
-pub fn Dimmer.reset(edit self) { @current = none }
+pub fn Dimmer.reset(edit self) { (@current, @history) = (none, proof_only([])) }
 
 // Returns the backing for the next frame.
 pub fn Dimmer.advance(edit self, contrast: Contrast) -> Backing {
   claim contrast.is_served_by(result)
   claim @current == result and @hold_frames == old @hold_frames
+  claim @history == old @history + [contrast]
+  claim if old @current is some(last) { @is_steady_step(last, result) }
 
   // A backing that still serves isn't dropped until it has been bettered for the whole hold.
   claim if old @current is some(last) and result != last {
@@ -134,6 +163,7 @@ pub fn Dimmer.advance(edit self, contrast: Contrast) -> Backing {
   claim contrast.is_best(result)
     or (old @current == result and @frames_bettered == old @frames_bettered + 1)
 
+  @history = proof_only(@history + [contrast])
   best = contrast.best(@current else :off)
   current = @current else best
   is_urgent = if contrast.is_clear_with(best) {

@@ -171,6 +171,14 @@ pub fn Painter.finish(
       or old @dimmer.frames_bettered == @dimmer.hold_frames
   }
 
+  claim @dimmer.history.last() is some(latest)
+    and latest.counts(@scene(layout, sources).outline(), @min_contrast)
+    and @dimmer.history
+      == if position == old @position { old @dimmer.history + [latest] } else { [latest] }
+  claim if position == old @position and old @dimmer.current is some(last) {
+    @dimmer.is_steady_step(last, result)
+  }
+
   claim @dimmer.frames_bettered <= old @dimmer.frames_bettered + 1
   claim if position != old @position
       or old @dimmer.current != result

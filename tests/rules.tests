@@ -222,3 +222,54 @@ test "a hand stands out from what's around it, whatever the interpreter wears" (
     expect (on_hand - beside).abs() >= 48
   }
 }
+
+// The hand and the slide are flat grays that swing among a few levels, and a chart comes and goes.
+test "the backing goes by which ones are steady, and starts afresh in each position" (seed: u32) {
+  var rng = random.new(seed)
+  (size, hold) = (Extent { width: 16, height: 9 }, rng.below(5))
+  var compositor = Compositor(Settings {
+    slide_size: size,
+    signer_size: Extent { width: 4, height: 4 },
+    min_height: 4,
+    min_hold_frames: hold,
+    min_contrast: 40,
+  })
+
+  (hands, pages) = (List.filled_by(3, _ => rng.below(256)), List.filled_by(2, _ => rng.below(256)))
+  var hand = hands[0], page = pages[0], chart_x = 0, clear_lists = List<List<Backing>>()
+  for _ in 0..40 {
+    if rng.chance(0.5) { hand = hands[rng.below(3)] }
+    if rng.chance(0.1) { page = pages[rng.below(2)] }
+    if rng.chance(0.1) { chart_x = 12 - chart_x }
+    chart = Rect { x: chart_x, y: 0, width: 4, height: 9 }
+    slide = painted(flat(size, gray(page)), chart, gray((page + 128) % 256))
+    fist = Rect { x: 1, y: 1, width: 2, height: 2 }
+    signer = painted(flat(compositor.settings.signer_size, transparent), fist, gray(hand))
+    last = compositor.latest?.backing else :off
+    placement = compositor.compose(slide.bytes(), signer.bytes()).placement
+
+    canvas = if placement.shrunk_slide is some(place) {
+      plain.with_slide_shrunk(slide, place, gray(32), [])
+    } else {
+      slide
+    }
+
+    clear = Backing.all.filter(backing => {
+      plain.outline_contrasts(signer, canvas, placement.signer_area, panel(backing))
+        .all(gap => gap >= 40)
+    })
+
+    if placement.frames_held == 1 { clear_lists.clear() }
+    clear_lists.push(clear)
+    steady =
+      clear.filter(backing => clear_lists.last_items(hold + 1).all(list => list.has(backing)))
+    expected = if placement.frames_held > 1 and clear.has(last) {
+      steady.filter(backing => backing.strength < last.strength) + [last]
+    } else {
+      steady + clear
+    }
+
+    // Each list has the weakest first, and a dark backing before a light one.
+    expect placement.backing == expected[0]
+  }
+}
