@@ -3,7 +3,6 @@
 ## Open questions about the spec
 - **Can caption areas move during a presentation?** Here they can't: they're given once, at the start. If one could appear under the interpreter, then either it would be covered or the interpreter would move early, and the spec forbids both. Reserve every area that captions may use.
 - **Are the captions already in the slide frames, or drawn later?** Both work, because a caption area always shows the full-size slide's own pixels, even while the slide is shrunk. Captions that are already there then also appear, smaller, in the shrunk slide.
-- **May the backing flash?** Here it changes at once when it stops being clear, to the weakest that is. Hands whose brightness swings back and forth can switch it on every frame, even if a stronger one would suit them all. The alternative is to prefer a backing that has been clear for the whole hold.
 - **How small may a shrunk slide be?** Here one pixel is enough. On a 1080p slide, a 16:9 interpreter with a preferred height of 720 leaves 640 × 360, and one of 1080 leaves 1 × 1. The alternative is a least size for the slide, which the interpreter would give up height for.
 - **Should the interpreter leave a free corner for one that's slightly emptier?** Here, yes, since the spec says "least". So a few specks of noise can cause a move after every hold. The alternative is to stay while the corner is free.
 - **Should a fade between slides shrink the slide?** Here its changing pixels are content, so a quick fade from a light slide to a dark one shrinks it for a whole hold, even if both are blank. The alternative is to wait longer before a move, and hide new content for that long.
@@ -17,6 +16,7 @@
 5. The interpreter goes where the least content is hidden, and if no corner is free, the slide shrinks so that none is.
 6. If some backing would keep the hands that I described clear, I get one that does.
 7. The fast code gives exactly the plain version's pixels.
+8. While one backing has been clear throughout a position, the backing never changes to one that was unclear within the last `min_hold_frames` frames of that position.
 
 ## Other rules
 - The interpreter has one size for the whole presentation. It's the preferred height if that fits, even where that makes a shrunk slide very small. Otherwise it's a height at which one more pixel wouldn't fit. A preferred height below the minimum is ignored.
@@ -25,6 +25,7 @@
 - A newly best position waits one frame, so that the one frame of a cut between slides moves nobody.
 - A tie keeps the current corner. Otherwise the order is bottom right, bottom left, top right, top left.
 - When the slide shrinks, the interpreter changes corner only if that leaves a larger slide.
-- The backing changes at once when it stops being clear and another is, or when the position changes. If none is clear, it changes at once for one that clears over 2% more of the outline. Any other change waits until it has been bettered for `min_hold_frames` frames in a row.
+- If the backing isn't clear and none is steady, it changes at once to the weakest that's clear. If none is clear, it changes at once for one that clears over 2% more of the outline, and otherwise when it has been bettered for `min_hold_frames` frames in a row. Those include frames since it was chosen on which it was clear, and so was a weaker one.
+- A tie between backings keeps the current one. Otherwise dark comes before light.
 - The outline is the pixels that are at least half opaque and are beside one that isn't. An interpreter's frame with no transparency has none, and needs no backing.
 - A faded pixel's own color is its scaled, premultiplied color divided by its alpha, rounded down. So it can be one level below the color in the interpreter's frame.

@@ -375,9 +375,8 @@ spec fn Compositor.hides_the_least(self, before: Compositor, slide: [u8], next: 
       and (last.frames_held < @settings.min_hold_frames or @director.is_overdue()))
 }
 
-// The backing is clear if any is. It's also the weakest that's clear, unless it's the last frame's,
-// in the same position, and has been bettered for no more frames in a row than the hold. One that
-// still serves isn't dropped any sooner.
+// The backing is clear if any is. A position's first is the best, and so is any new one that isn't
+// steady. One that isn't clear stays until it no longer serves, or has been bettered for the hold.
 spec fn Compositor.keeps_hands_clear(
   self,
   before: Compositor,
@@ -395,13 +394,13 @@ spec fn Compositor.keeps_hands_clear(
   last = before.latest else return is_best and count == 0
   if not is_same_position(last, next) { return is_best and count == 0 }
   if last.backing != next.backing {
-    is_best
-      and count == 0
-      and (last_count == hold or not scene.is_served_by(last.backing, min_contrast))
+    was_due = last_count == hold or not scene.is_served_by(last.backing, min_contrast)
+    count == 0 and (@painter.dimmer.is_steady(next.backing) or (is_best and was_due))
   } else if scene.is_weakest_clear(next.backing, min_contrast) {
     count == 0
   } else {
-    count <= min(last_count + 1, hold) and (is_best or count == last_count + 1)
+    may_stay = count == hold and scene.is_clear_with(next.backing, min_contrast)
+    count <= min(last_count + 1, hold) and (is_best or count == last_count + 1 or may_stay)
   }
 }
 

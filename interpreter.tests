@@ -213,7 +213,8 @@ test "the log has a line for each change of position or backing" {
 
   expect compositor.take_log().map(placement => "{placement}") == [
     "frame 0: bottom_right 12x12+52+18, backing off, 0 pixels hidden",
-    "frame 1: bottom_right 12x12+52+18, backing dark_50, 0 pixels hidden",
+    "frame 1: bottom_right 12x12+52+18, backing dark_75, 0 pixels hidden",
+    "frame 4: bottom_right 12x12+52+18, backing dark_50, 0 pixels hidden",
     "frame 7: bottom_right 12x12+52+18, slide shrunk to 52x30+0+0, backing off, 0 pixels hidden",
   ]
 

@@ -101,18 +101,24 @@ fn Contrast.rank(self, backing: Backing) -> (Size, u8) {
   (if @is_clear_with(backing) { 0 } else { @unclear_with(backing) }, backing.strength)
 }
 
-// A backing that followed every frame would flicker as the hands moved. So this changes it at once
-// when the hands need that, but otherwise only when another has been better for a whole hold.
+// A backing that followed every frame would flash as the hands moved. So this changes to one that's
+// steady, which means that it has been clear for a whole hold, whenever there is one.
 pub type Dimmer {
   pub readonly hold_frames: Size,
   pub readonly current: Backing? = none,
   pub readonly frames_bettered: Size = 0,
+
+  // For each backing, how many more frames it would be unsteady on, even if it were clear.
+  waits: [Size; backing_count] = [0; backing_count],
 
   // Each frame of the position so far.
   pub readonly history: ProofOnly<List<Contrast>> = proof_only([]),
 }
   claim @frames_bettered <= @hold_frames
   claim (@current is none) == @history.is_empty()
+  claim every backing: Backing {
+    is_wait_for(backing, @waits[Int(backing)], @history, @hold_frames)
+  }
 
 // Whether the backing was clear on the latest frame and on the hold's worth before it, going back
 // no further than the position's first.
@@ -140,7 +146,7 @@ pub spec fn Dimmer.is_steady_step(self, last: Backing, next: Backing) -> Bool {
 pub fn Dimmer.new(hold_frames: Size) -> Dimmer { Dimmer { hold_frames } }
 
 // Has the next frame start afresh, as it should when the interpreter has moved.
-pub fn Dimmer.reset(edit self) { (@current, @history) = (none, proof_only([])) }
+pub fn Dimmer.reset(edit self) { self = Dimmer(@hold_frames) }
 
 // Returns the backing for the next frame.
 pub fn Dimmer.advance(edit self, contrast: Contrast) -> Backing {
@@ -149,34 +155,52 @@ pub fn Dimmer.advance(edit self, contrast: Contrast) -> Backing {
   claim @history == old @history + [contrast]
   claim if old @current is some(last) { @is_steady_step(last, result) }
 
-  // A backing that still serves isn't dropped until it has been bettered for the whole hold.
-  claim if old @current is some(last) and result != last {
-    not contrast.is_served_by(last) or old @frames_bettered == @hold_frames
+  // Unless it's for a steady one, a backing is only dropped for the best, and if it still serves,
+  // not until it has been bettered for the whole hold.
+  claim if old @current is some(last) and result != last and not @is_steady(result) {
+    contrast.is_best(result)
+      and (not contrast.is_served_by(last) or old @frames_bettered == @hold_frames)
   }
 
+  claim if old @current is none { contrast.is_best(result) }
   claim @frames_bettered <= old @frames_bettered + 1
   claim if old @current != result or (contrast.is_best(result) and contrast.is_clear_with(result)) {
     @frames_bettered == 0
   }
 
-  // Any backing but the best is the last one, lingering for no longer than the hold.
-  claim contrast.is_best(result)
-    or (old @current == result and @frames_bettered == old @frames_bettered + 1)
+  // Only a backing that's clear may be bettered for longer than the hold.
+  claim if old @current == result and not contrast.is_best(result) {
+    @frames_bettered == old @frames_bettered + 1
+      or (@frames_bettered == @hold_frames and contrast.is_clear_with(result))
+  }
 
-  @history = proof_only(@history + [contrast])
   best = contrast.best(@current else :off)
   current = @current else best
-  is_urgent = if contrast.is_clear_with(best) {
-    not contrast.is_clear_with(current)
+  steady = @weakest_steady(contrast)
+  next = if contrast.is_clear_with(current) {
+    if steady is some(weaker) and weaker.strength < current.strength { weaker } else { current }
   } else {
-    contrast.unclear_with(current) - contrast.unclear_with(best) > contrast.allowance()
+    is_urgent = contrast.is_clear_with(best)
+      or contrast.unclear_with(current) - contrast.unclear_with(best) > contrast.allowance()
+    steady else if is_urgent or @frames_bettered == @hold_frames { best } else { current }
   }
 
-  if best != current and not is_urgent and @frames_bettered < @hold_frames {
-    @frames_bettered += 1
-    return current
+  @frames_bettered = if next == current and best != current {
+    min(@frames_bettered + 1, @hold_frames)
+  } else {
+    0
   }
 
-  (@current, @frames_bettered) = (best, 0)
-  best
+  @current = next
+  @history = proof_only(@history + [contrast])
+  for at, backing in Backing.all {
+    @waits[at] = if contrast.is_clear_with(backing) { max(@waits[at] - 1, 0) } else { @hold_frames }
+  }
+
+  next
+}
+
+// The table has the weakest first, and a dark backing before a light one.
+fn Dimmer.weakest_steady(self, next: Contrast) -> Backing? {
+  Backing.all.first_where(backing => next.is_clear_with(backing) and @waits[Int(backing)] == 0)
 }

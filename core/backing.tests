@@ -42,11 +42,26 @@ test "it doesn't swap tones for nothing" {
   expect backings(0, [hard, clear_with([:dark_50, :light_50])]) == [:light_50, :light_50]
 }
 
+test "a clear backing stays while the weaker ones take turns" {
+  turns = [clear_with([:dark_25, :dark_75]), clear_with([:light_25, :dark_75])]
+  expect backings(1, [clear_with([:dark_75])] + turns + turns) == List.filled(5, Backing.dark_75)
+}
+
+test "it gives way to the weakest that's steady, and not to one that has only just become clear" {
+  frames = [clear_with([:dark_75]), hard, clear_with([:off, :light_50, :dark_75])]
+  expect backings(1, frames) == [:dark_75, :dark_75, :light_50]
+}
+
+test "if none is steady it takes the weakest that's clear, at once" {
+  expect backings(9, [clear_with([:off]), hard]) == [:off, :light_50]
+}
+
 test "if none is clear it takes the clearest, and ignores small changes" {
   first = Contrast { outline: 1000, unclear: [900, 800, 700, 100, 500, 400, 300, 200, 110] }
   near = Contrast { ..first, unclear: [900, 800, 700, 130, 500, 400, 300, 200, 110] }
   far = Contrast { ..first, unclear: [900, 800, 700, 131, 500, 400, 300, 200, 110] }
   expect backings(9, [first, near, far]) == [:dark_50, :dark_50, :light_100]
+  expect backings(1, [first, near, near]) == [:dark_50, :dark_50, :light_100]
 }
 
 test "after a reset it doesn't linger" {

@@ -166,9 +166,13 @@ pub fn Painter.finish(
   claim @last_slide == old @last_slide
   claim @scene(layout, sources).is_drawn(result, out)
   claim @scene(layout, sources).is_served_by(result, @min_contrast)
-  claim if position == old @position and old @dimmer.current is some(last) and result != last {
-    not @scene(layout, sources).is_served_by(last, @min_contrast)
-      or old @dimmer.frames_bettered == @dimmer.hold_frames
+  claim if position == old @position
+      and old @dimmer.current is some(last)
+      and result != last
+      and not @dimmer.is_steady(result) {
+    @scene(layout, sources).is_best(result, @min_contrast)
+      and (not @scene(layout, sources).is_served_by(last, @min_contrast)
+        or old @dimmer.frames_bettered == @dimmer.hold_frames)
   }
 
   claim @dimmer.history.last() is some(latest)
@@ -187,10 +191,16 @@ pub fn Painter.finish(
   }
 
   claim @dimmer.current == result and @dimmer.hold_frames == old @dimmer.hold_frames
-  claim @scene(layout, sources).is_best(result, @min_contrast)
-    or (position == old @position
-      and old @dimmer.current == result
-      and @dimmer.frames_bettered == old @dimmer.frames_bettered + 1)
+  claim if position != old @position or old @dimmer.current is none {
+    @scene(layout, sources).is_best(result, @min_contrast)
+  }
+
+  claim if old @dimmer.current == result
+      and not @scene(layout, sources).is_best(result, @min_contrast) {
+    @dimmer.frames_bettered == old @dimmer.frames_bettered + 1
+      or (@dimmer.frames_bettered == @dimmer.hold_frames
+        and @scene(layout, sources).is_clear_with(result, @min_contrast))
+  }
 
   if position != @position {
     @position = position
