@@ -57,6 +57,10 @@ pub data Settings {
   // If there are any, only the pixels of the outline that are near one of these colors count, in
   // every rule about the backing. Near means within 40 in each of red, green and blue.
   hand_colors: List<Color> = [],
+
+  // A shrunk slide is at least this wide, and the interpreter gives up height for it. None means a
+  // third of the frame's width, rounded up.
+  min_shrunk_width: Side? = none,
 }
 
 fn Settings.stage(self) -> Stage {

@@ -161,6 +161,43 @@ test "hands whose brightness swings get one backing that suits them all" {
   expect compositor.take_log().map(placement => placement.frame) == [0, 1, 23]
 }
 
+const full_hd = Extent { width: 1920, height: 1080 }
+
+const wide = Settings {
+  slide_size: full_hd,
+  signer_size: full_hd,
+  min_height: 360,
+  preferred_height: 1080,
+  min_hold_frames: 3,
+}
+
+// Returns the sizes of the interpreter and of a white slide that has a black rule in every corner.
+fn sizes_when_shrunk(settings: Settings) -> Text {
+  var compositor = Compositor(settings), slide = List.filled(full_hd.byte_count(), u8(255))
+  for top in [10, 1070] {
+    for at in 1920 * top..1920 * (top + 8) { slide[4 * at..4 * at + 3].fill(0) }
+  }
+
+  placement = compositor.compose(slide, List.filled(full_hd.byte_count(), u8(0))).placement
+  (signer, shrunk) = (placement.signer_area, placement.shrunk_slide else panic("no corner is free"))
+  "{signer.width}x{signer.height} and {shrunk.width}x{shrunk.height}"
+}
+
+test "the interpreter gives up height to leave a slide that's worth showing" {
+  set_time_limit(120s)
+  expect sizes_when_shrunk(wide) == "1280x720 and 640x360"
+  expect sizes_when_shrunk(Settings { ..wide, min_shrunk_width: 960 }) == "960x540 and 960x540"
+  expect sizes_when_shrunk(Settings { ..wide, min_shrunk_width: 1 }) == "1919x1079 and 1x1"
+}
+
+test "settings are refused if the minimum height leaves too narrow a slide" {
+  set_time_limit(120s)
+  tall = Settings { ..wide, min_height: 721, preferred_height: none }
+  expect Compositor(tall) fails :no_room
+  expect Compositor(Settings { ..tall, min_shrunk_width: 639 }) fails :no_room
+  expect sizes_when_shrunk(Settings { ..tall, min_shrunk_width: 638 }) == "1282x721 and 638x359"
+}
+
 test "the default settings stay as callers know them" {
   expect (usual.color_tolerance, usual.free_per_mille, usual.min_contrast) == (10, 2, 48)
   expect usual.surround == Color { red: 32, green: 32, blue: 32 }
