@@ -455,7 +455,10 @@ spec fn is_same_position(a: Placement, b: Placement) -> Bool {
 
 // Whether a placement keeps every rule, given the one for the frame before.
 pub spec fn Settings.allow(self, last: Placement?, next: Placement) -> Bool {
-  @show_whole_signer(next) and @leave_uncovered(next) and @hold_still(last, next)
+  @show_whole_signer(next)
+    and @leave_uncovered(next)
+    and @keep_slide_wide(next)
+    and @hold_still(last, next)
 }
 
 spec fn Settings.show_whole_signer(self, placement: Placement) -> Bool {
@@ -476,6 +479,15 @@ spec fn Settings.leave_uncovered(self, placement: Placement) -> Bool {
     } else {
       true
     }
+}
+
+spec fn Settings.keep_slide_wide(self, placement: Placement) -> Bool {
+  slide = placement.shrunk_slide else return true
+  if @min_shrunk_width is some(least) {
+    slide.width >= least
+  } else {
+    3 * slide.width >= @slide_size.width
+  }
 }
 
 // Nothing moves until a position has had its frames, and `frame` and `frames_held` count truly.

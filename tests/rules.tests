@@ -1,6 +1,8 @@
 // Checks the rules on whole presentations, by looking only at what a caller gets back.
 
-import interpreter { Backing, Color, Compositor, Corner, Extent, Frame, Placement, Rect, Settings }
+import interpreter {
+  Backing, Color, Compositor, Corner, Extent, Frame, Placement, Rect, Settings, Side,
+}
 import random { Rng }
 import ./plain { Image, Panel, Pixel }
 import ./samples { flat, gray, painted, transparent }
@@ -18,6 +20,7 @@ fn any_settings(edit rng: Rng) -> Settings {
     free_per_mille: rng.below(200),
     min_contrast: u8(rng.below(90)),
     hand_colors: List.filled_by([0, 1, 12][rng.below(3)], _ => samples.any_color(edit rng)),
+    min_shrunk_width: [none, Side.of(1), Side.of(1 + rng.below(slide_size.width))][rng.below(3)],
   }
 }
 
@@ -108,6 +111,15 @@ test "captions stay uncovered, and the interpreter stays large enough and still"
       expect i - last_move >= settings.min_hold_frames
       last_move = i
     }
+  }
+}
+
+test "a shrunk slide is never narrower than the least width" (seed: u32) {
+  var rng = random.new(seed)
+  settings = Settings { ..any_settings(edit rng), preferred_height: 1 + rng.below(40) }
+  least = settings.min_shrunk_width else settings.slide_size.width.ceil_div(3)
+  for shot in any_presentation(edit rng, settings) {
+    if shot.frame.placement.shrunk_slide is some(slide) { expect slide.width >= least }
   }
 }
 
