@@ -3,7 +3,6 @@
 ## Open questions about the spec
 - **Can caption areas move during a presentation?** Here they can't: they're given once, at the start. If one could appear under the interpreter, then either it would be covered or the interpreter would move early, and the spec forbids both. Reserve every area that captions may use.
 - **Are the captions already in the slide frames, or drawn later?** Both work, because a caption area always shows the full-size slide's own pixels, even while the slide is shrunk. Captions that are already there then also appear, smaller, in the shrunk slide.
-- **How small may a shrunk slide be?** Here one pixel is enough. On a 1080p slide, a 16:9 interpreter with a preferred height of 720 leaves 640 × 360, and one of 1080 leaves 1 × 1. The alternative is a least size for the slide, which the interpreter would give up height for.
 - **Should the interpreter leave a free corner for one that's slightly emptier?** Here, yes, since the spec says "least". So a few specks of noise can cause a move after every hold. The alternative is to stay while the corner is free.
 - **Should a fade between slides shrink the slide?** Here its changing pixels are content, so a quick fade from a light slide to a dark one shrinks it for a whole hold, even if both are blank. The alternative is to wait longer before a move, and hide new content for that long.
 - **Is the commonest color always the background?** Here it is. So a chart of one flat color that fills over half of the slide counts as blank, and the interpreter may stand on it. The black bars beside a 4:3 slide count as content, so it's always shrunk. The alternative is for callers to give the color.
@@ -17,10 +16,10 @@
 6. If some backing would keep the hands that I described clear, I get one that does.
 7. The fast code gives exactly the plain version's pixels.
 8. While one backing has been clear throughout a position, the backing never changes to one that was unclear within the last `min_hold_frames` frames of that position.
+9. A shrunk slide is never narrower than the least width.
 
 ## Other rules
-- The interpreter has one size for the whole presentation. It's the preferred height if that fits, even where that makes a shrunk slide very small. Otherwise it's a height at which one more pixel wouldn't fit. A preferred height below the minimum is ignored.
-- Settings are refused with `:no_room` if, at both the preferred and the minimum height, some corner would leave no room at all for a shrunk slide.
+- The interpreter has one size for the whole presentation. A preferred height below the minimum is ignored.
 - Shrinking the slide and restoring it are changes of position, so they wait for the hold too. Until then, the interpreter may hide content, and the placement says how much.
 - A newly best position waits one frame, so that the one frame of a cut between slides moves nobody.
 - A tie keeps the current corner. Otherwise the order is bottom right, bottom left, top right, top left.

@@ -31,8 +31,8 @@ pub data Settings {
   slide_size: Extent,   // The result has this size too.
   signer_size: Extent,  // The size of the interpreter's own frames.
 
-  // The interpreter is shown at the preferred height, or as near to it as the captions allow, but
-  // never below the minimum. The width follows from the height.
+  // The interpreter is shown at the preferred height, or as near to it as the captions and
+  // `min_shrunk_width` allow, but never below the minimum. The width follows from the height.
   min_height: Side,
   preferred_height: Side? = none,
 
@@ -66,8 +66,15 @@ pub data Settings {
 fn Settings.stage(self) -> Stage {
   claim result.frame == @slide_size and result.signer == @signer_size
   claim result.min_height == @min_height and result.captions == @captions
+  claim result.min_shrunk_width == (@min_shrunk_width else (@slide_size.width + 2) / 3)
 
-  Stage { frame: @slide_size, signer: @signer_size, min_height: @min_height, captions: @captions }
+  Stage {
+    frame: @slide_size,
+    signer: @signer_size,
+    min_height: @min_height,
+    min_shrunk_width: @min_shrunk_width else @slide_size.width.ceil_div(3),
+    captions: @captions,
+  }
 }
 
 pub type SettingsError = caption_outside_slide(Int) | no_room
@@ -137,6 +144,10 @@ pub type Compositor {
     and @painter.hand_colors == @settings.hand_colors
     and @painter.dimmer.hold_frames == @settings.min_hold_frames
   claim @painter.dimmer.current == @latest?.backing and @painter.position == @director.position
+  claim if @director.position.is_slide_shrunk {
+    @layout.spot(@director.position.corner).shrunk_slide.width >= @layout.stage.min_shrunk_width
+  }
+
   claim if @latest is some(last) {
     spot = @layout.spot(@director.position.corner)
     last.frame + 1 == @frame_count

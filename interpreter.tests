@@ -198,6 +198,37 @@ test "settings are refused if the minimum height leaves too narrow a slide" {
   expect sizes_when_shrunk(Settings { ..tall, min_shrunk_width: 638 }) == "1282x721 and 638x359"
 }
 
+test "the least width is a third of the frame's by default, rounded up" {
+  // These leave 54 or 53 of the 160 columns.
+  width = each(106, 107)
+  settings = Settings { ..small, signer_size: Extent { width, height: 90 }, min_height: 90 }
+  if width == 106 {
+    expect Compositor(settings) succeeds
+  } else {
+    expect Compositor(settings) fails :no_room
+  }
+}
+
+test "only the roomiest corner has to leave the least width, and the slide shrinks for that one" {
+  // An interpreter on the left leaves 80 columns between them and this area, and one on the
+  // right 120.
+  settings = Settings {
+    ..small,
+    captions: [Rect { x: 120, y: 45, width: 40, height: 2 }],
+    min_shrunk_width: 120,
+  }
+
+  var compositor = Compositor(settings), slide = flat(small.slide_size, gray(255))
+  expect Compositor(Settings { ..settings, min_shrunk_width: 121 }) fails :no_room
+
+  slide = painted(slide, Rect { x: 150, y: 0, width: 1, height: 90 }, gray(0))
+  expect compositor.show(slide, figure()).corner == :bottom_left
+  slide = painted(slide, Rect { x: 10, y: 0, width: 1, height: 90 }, gray(0))
+  for _ in 0..3 { _ = compositor.show(slide, figure()) }
+  expect compositor.latest?.corner == :bottom_right
+  expect compositor.latest?.shrunk_slide?.width == 120
+}
+
 test "the default settings stay as callers know them" {
   expect (usual.color_tolerance, usual.free_per_mille, usual.min_contrast) == (10, 2, 48)
   expect usual.surround == Color { red: 32, green: 32, blue: 32 }

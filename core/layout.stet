@@ -5,7 +5,13 @@ part proofs/layout
 import ./geometry { Corner, Extent, Rect, Side, max_side }
 
 // What a layout has to respect. `signer` is the size of the interpreter's own frames.
-pub data Stage { frame: Extent, signer: Extent, min_height: Side, captions: List<Rect> }
+pub data Stage {
+  frame: Extent,
+  signer: Extent,
+  min_height: Side,
+  min_shrunk_width: Side,
+  captions: List<Rect>,
+}
 
 // Where the interpreter stands for one corner, and where the slide goes if it has to make way.
 pub data Spot { signer: Rect, shrunk_slide: Rect }
@@ -15,6 +21,9 @@ pub type Layout { pub readonly stage: Stage, spots: [Spot; 4] }
   claim every spot in @spots { @stage.allows(spot) }
   claim every spot in @spots { spot.signer.size() == @spots[0].signer.size() }
   claim every corner: Corner { @stage.is_best(@spots[Int(corner)], corner) }
+
+  // One is enough, since the slide only ever shrinks for the corner that leaves it the widest.
+  claim any spot in @spots { spot.shrunk_slide.width >= @stage.min_shrunk_width }
 
 pub spec fn Stage.allows(self, spot: Spot) -> Bool {
   spot.signer.fits_in(@frame)
@@ -35,11 +44,19 @@ pub spec fn Stage.is_best(self, spot: Spot, corner: Corner) -> Bool {
 }
 
 // Whether an interpreter of this height has a place, and in each corner leaves room for a shrunk
-// slide.
+// slide, which in some corner has the least width.
 pub spec fn Stage.has_room(self, height: Int) -> Bool {
-  (any place: Rect { @is_signer_place(place, height) }) and every corner: Corner, place: Rect {
+  (any place: Rect { @is_signer_place(place, height) })
+    and (every corner: Corner { @leaves_slide(corner, height, 1) })
+    and any corner: Corner { @leaves_slide(corner, height, @min_shrunk_width) }
+}
+
+spec fn Stage.leaves_slide(self, corner: Corner, height: Int, width: Int) -> Bool {
+  every place: Rect {
     if @is_signer_place(place, height) and is_nearest(place, corner, @frame, @captions) {
-      any room: Rect { is_slide_place(room, @frame, @captions + [place]) }
+      any room: Rect {
+        is_slide_place(room, @frame, @captions + [place]) and room.width >= width
+      }
     }
   }
 }
@@ -155,6 +172,7 @@ fn Stage.layout_at(self, height: Side) -> Layout? {
     try @spot_near(:top_left, size),
   ]
 
+  if spots.all(spot => spot.shrunk_slide.width < @min_shrunk_width) { return none }
   Layout { stage: self, spots }
 }
 
@@ -166,6 +184,9 @@ fn Stage.spot_near(self, corner: Corner, size: Extent) -> Spot? {
   }
 
   claim if @has_room(size.height) { result is not none }
+  claim if result is some(spot) and @leaves_slide(corner, size.height, @min_shrunk_width) {
+    spot.shrunk_slide.width >= @min_shrunk_width
+  }
 
   signer = try place_near(corner, size, @frame, @captions)
   Spot { signer, shrunk_slide: try room_for_slide(@frame, @captions + [signer]) }

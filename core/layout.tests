@@ -76,7 +76,13 @@ test "no larger slide would fit in what's left" (sketches: Sketches) {
 }
 
 fn stage_with(min_height: Side, captions: [Rect]) -> Stage {
-  Stage { frame: full_hd, signer: Extent { width: 640, height: 720 }, min_height, captions }
+  Stage {
+    frame: full_hd,
+    signer: Extent { width: 640, height: 720 },
+    min_height,
+    min_shrunk_width: 1,
+    captions,
+  }
 }
 
 test "the shrunk slide sits beside the interpreter, midway between the top and the captions" {
@@ -101,7 +107,14 @@ test "the interpreter gives up height for captions, but only down to the minimum
 }
 
 test "an interpreter who would fill the frame leaves no room for the slide" {
-  stage = Stage { frame: full_hd, signer: full_hd, min_height: 1080, captions: [] }
+  stage = Stage {
+    frame: full_hd,
+    signer: full_hd,
+    min_height: 1080,
+    min_shrunk_width: 1,
+    captions: [],
+  }
+
   expect Layout.find(stage, 1080) is none
 }
 
@@ -129,6 +142,7 @@ test "the preferred height is used if it fits, even though a lesser one doesn't"
     frame: Extent { width: 2, height: 25 },
     signer: Extent { width: 2, height: 3 },
     min_height: 1,
+    min_shrunk_width: 1,
     captions,
   }
 

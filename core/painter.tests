@@ -23,7 +23,14 @@ fn any_position(edit rng: Rng) -> Position {
 test "whatever was drafted, the counts, backing and pixels are the plain version's" (seed: u32) {
   var rng = random.new(seed)
   frame = Extent { width: 40 + rng.below(20), height: 2 * band_rows + rng.below(band_rows) }
-  stage = Stage { frame, signer: Extent { width: 20, height: 20 }, min_height: 10, captions: [] }
+  stage = Stage {
+    frame,
+    signer: Extent { width: 20, height: 20 },
+    min_height: 10,
+    min_shrunk_width: 1,
+    captions: [],
+  }
+
   layout = Layout.find(stage, 10 + rng.below(16)) else panic("there's room")
   var painter = Painter(layout, Color { red: 9, green: 9, blue: 9 }, 10, 48, [], 1)
   var dimmer = Dimmer(1)
