@@ -229,6 +229,47 @@ test "only the roomiest corner has to leave the least width, and the slide shrin
   expect compositor.latest?.shrunk_slide?.width == 120
 }
 
+fn white_with(marks: [Rect]) -> Image {
+  var slide = flat(small.slide_size, gray(255))
+  for mark in marks { slide = painted(slide, mark, gray(0)) }
+  slide
+}
+
+// Shows one slide for frames 0 to 9, and another for frames 10 to 19.
+fn placements_for(first: Image, second: Image) -> List<Placement> {
+  var compositor = Compositor(small)
+  (slides, signer) = ([first.bytes(), second.bytes()], figure().bytes())
+  List.filled_by(20, frame => compositor.compose(slides[frame / 10], signer).placement)
+}
+
+const speck = Rect { x: 150, y: 80, width: 3, height: 1 }
+
+test "a speck that leaves the corner free moves nobody" {
+  for frame, placement in placements_for(white_with([]), white_with([speck])) {
+    expect placement.corner == :bottom_right and placement.shrunk_slide is none
+    expect placement.hidden_pixels == if frame < 10 { 0 } else { 3 }
+  }
+}
+
+test "a speck that's over the limit moves the interpreter" {
+  for frame, placement in placements_for(white_with([]), white_with([Rect { ..speck, width: 4 }])) {
+    expect placement.corner == if frame < 11 { :bottom_right } else { :bottom_left }
+  }
+}
+
+test "the first position avoids even a speck" {
+  slide = white_with([speck])
+  expect placements_for(slide, slide).all(placement => placement.corner == :bottom_left)
+}
+
+test "a shrunk slide gets its size back around the interpreter, if that corner is free" {
+  lines = [10, 80].map(y => Rect { x: 0, y, width: 160, height: 1 })
+  for frame, placement in placements_for(white_with(lines), white_with([speck])) {
+    expect placement.corner == :bottom_right
+    expect (placement.shrunk_slide is none) == (frame >= 12)
+  }
+}
+
 test "the default settings stay as callers know them" {
   expect (usual.color_tolerance, usual.free_per_mille, usual.min_contrast) == (10, 2, 48)
   expect usual.surround == Color { red: 32, green: 32, blue: 32 }
