@@ -350,16 +350,22 @@ spec fn Compositor.content_at(self, slide: [u8], corner: Corner) -> Int {
     .content_in(@layout.spot(corner).signer)
 }
 
-spec fn Compositor.is_free(self, slide: [u8], corner: Corner) -> Bool {
+internal spec fn Compositor.is_free(self, slide: [u8], corner: Corner) -> Bool {
   area = @layout.spot(corner).signer
   1000 * @content_at(slide, corner) <= @settings.free_per_mille * area.width * area.height
 }
 
-// Whether the placement has the free corner that hides the least of the next slide, or if none is
-// free, the one that leaves the widest shrunk slide.
+// Whether the placement is the best for the next slide. If the interpreter's corner is free, that's
+// the same corner with a full-size slide. Otherwise it's the free corner that hides the least, or
+// if none is free, the one that leaves the widest shrunk slide.
 pub spec fn Compositor.is_best(self, slide: [u8], placement: Placement) -> Bool {
   corner = placement.corner
-  placement.signer_area == @layout.spot(corner).signer and every other: Corner {
+  if placement.signer_area != @layout.spot(corner).signer { return false }
+  if @latest is some(last) and @is_free(slide, last.corner) {
+    return corner == last.corner and placement.shrunk_slide is none
+  }
+
+  every other: Corner {
     if placement.shrunk_slide is some(shrunk) {
       not @is_free(slide, other) and shrunk.width >= @layout.spot(other).shrunk_slide.width
     } else {

@@ -66,6 +66,17 @@ pub fn stays_for_one_odd_frame(
   )
 }
 
+// The interpreter is never taken out of a corner that's free, whatever the other corners hold.
+pub fn stays_in_a_free_corner(edit compositor: Compositor, input: Input) -> ProofOnly<Bool> {
+  claim if succeeds { result }
+
+  last = compositor.latest else return proof_only(true)
+  next = compositor.compose(input.slide, input.signer).placement
+  proof_only(
+    not (old compositor).is_free(input.slide, last.corner) or next.signer_area == last.signer_area
+  )
+}
+
 // While one backing has been clear throughout a position, the backing never changes to one that was
 // unclear on this frame of it, or on any of the hold's worth before.
 pub fn never_flashes(

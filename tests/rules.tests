@@ -198,6 +198,51 @@ test "the first frame hides the least that any corner would, or else shrinks the
   expect placement.hidden_pixels == if least > 30 { 0 } else { least }
 }
 
+// Specks come and go in the corners, around the free limit. A limit of 0 leaves only blank ones
+// free.
+test "the interpreter only leaves a corner that isn't free, for the one that hides the least" (
+  seed: u32,
+) {
+  var rng = random.new(seed)
+  (size, limit) = (Extent { width: 30, height: 20 }, rng.below(5))
+  signer = flat(Extent { width: 10, height: 10 }, transparent)
+  var compositor = Compositor(Settings {
+    slide_size: size,
+    signer_size: signer.size,
+    min_height: 10,
+    min_hold_frames: rng.below(4),
+    free_per_mille: 10 * limit,
+  })
+
+  areas = [(20, 10), (0, 10), (20, 0), (0, 0)].map(((x, y)) => Rect { x, y, width: 10, height: 10 })
+  var slide = flat(size, gray(255))
+  for i in 0..30 {
+    before = slide
+    if rng.chance(0.3) {
+      slide = flat(size, gray(255))
+      for area in areas {
+        if Side.of(rng.below(7)) is some(width) {
+          slide = painted(slide, Rect { ..area, width, height: 1 }, gray(0))
+        }
+      }
+    }
+
+    hidden = areas.map(area => {
+      plain.content_count(slide, if i == 0 { slide } else { before }, area, gray(255), 10)
+    })
+
+    latest = compositor.latest
+    now = compositor.compose(slide.bytes(), signer.bytes()).placement
+    if latest is some(last) and hidden[Int(last.corner)] <= limit {
+      expect now.corner == last.corner
+      if now.frames_held == 1 { expect now.shrunk_slide is none }
+    } else if now.frames_held == 1 {
+      expect (now.shrunk_slide is not none) == hidden.all(count => count > limit)
+      if now.shrunk_slide is none { expect hidden.min() == hidden[Int(now.corner)] }
+    }
+  }
+}
+
 fn brightness(red: Int, green: Int, blue: Int) -> Int {
   (54 * red + 183 * green + 19 * blue + 128) / 256
 }
