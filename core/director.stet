@@ -13,11 +13,14 @@ pub data Survey {
 
 pub fn Survey.hidden_at(self, corner: Corner) -> Size { @hidden[Int(corner)] }
 
-// Whether no position would serve this frame better. That's the free corner that hides the least,
-// or if none is free, the one that shrinks the slide the least.
-pub spec fn Survey.is_best(self, position: Position) -> Bool {
+// Whether no position would serve this frame better. That's the interpreter's current corner, if
+// it's free. Otherwise it's the free corner that hides the least, or if none is free, the one that
+// shrinks the slide the least.
+pub spec fn Survey.is_best(self, position: Position, current: Corner?) -> Bool {
   at = Int(position.corner)
-  if position.is_slide_shrunk {
+  if current is some(corner) and @hidden[Int(corner)] <= @free_limit {
+    position.corner == corner and not position.is_slide_shrunk
+  } else if position.is_slide_shrunk {
     every other in 0..4 {
       @hidden[other] > @free_limit and @shrunk_widths[at] >= @shrunk_widths[other]
     }
@@ -27,11 +30,17 @@ pub spec fn Survey.is_best(self, position: Position) -> Bool {
 }
 
 // A tie goes to the current corner, so that nobody is moved for nothing.
-fn Survey.best(self, current: Corner) -> Position {
-  claim @is_best(result)
-  claim if @is_best(Position { ..result, corner: current }) { result.corner == current }
+fn Survey.best(self, current: Corner?) -> Position {
+  claim @is_best(result, current)
+  claim if current is some(corner) and @is_best(Position { ..result, corner }, current) {
+    result.corner == corner
+  }
 
-  var emptiest = current, roomiest = current
+  if current is some(corner) and @hidden_at(corner) <= @free_limit {
+    return Position { corner, is_slide_shrunk: false }
+  }
+
+  var emptiest = current else customary_position.corner, roomiest = emptiest
   for corner in Corner.all {
     if @hidden_at(corner) < @hidden_at(emptiest) { emptiest = corner }
     if @shrunk_widths[Int(corner)] > @shrunk_widths[Int(roomiest)] { roomiest = corner }
@@ -58,6 +67,11 @@ pub fn Director.new(min_hold_frames: Size) -> Director {
   Director { min_hold_frames }
 }
 
+// The interpreter isn't anywhere until the first frame.
+pub fn Director.corner(self) -> Corner? {
+  if @frames_held == 0 { none } else { @position.corner }
+}
+
 // Whether the position was the best one on the last frame.
 pub spec fn Director.is_settled(self) -> Bool { @last_best == @position }
 
@@ -69,19 +83,23 @@ pub spec fn Director.is_overdue(self) -> Bool {
 // Returns the position for the next frame.
 pub fn Director.advance(edit self, survey: Survey) -> Position {
   spec has_moved = old @frames_held > 0 and result != old @position
+  spec current = (old self).corner()
 
   claim result == @position and @min_hold_frames == old @min_hold_frames
   claim @frames_held == if has_moved { 1 } else { old @frames_held + 1 }
   claim if has_moved {
-    old @frames_held >= @min_hold_frames and not survey.is_best(old @position)
+    old @frames_held >= @min_hold_frames and not survey.is_best(old @position, current)
   }
 
-  claim if has_moved or old @frames_held == 0 or (old self).is_overdue() { survey.is_best(result) }
-  claim @is_settled() == survey.is_best(result)
-  claim if (old self).is_settled() { not has_moved }
-  claim if old @frames_held >= @min_hold_frames { survey.is_best(result) or @is_overdue() }
+  claim if has_moved or old @frames_held == 0 or (old self).is_overdue() {
+    survey.is_best(result, current)
+  }
 
-  best = survey.best(@position.corner)
+  claim @is_settled() == survey.is_best(result, current)
+  claim if (old self).is_settled() { not has_moved }
+  claim if old @frames_held >= @min_hold_frames { survey.is_best(result, current) or @is_overdue() }
+
+  best = survey.best(@corner())
   if best != @position and @may_move_to(best) { (@position, @frames_held) = (best, 0) }
   @frames_held += 1
   @last_best = best

@@ -23,6 +23,13 @@ test "the first frame gets the corner that hides the least" {
   expect positions(9, [hiding([9, 4, 3, 3])]) == "2"
 }
 
+test "a free corner is kept, and one that isn't is left for the emptiest" {
+  (specks, chart) = (hiding([10, 4, 0, 3]), hiding([11, 4, 0, 3]))
+  expect positions(1, [all_free, specks, specks, specks, chart, chart]) == "0 0 0 0 0 2"
+  expect positions(1, [all_busy, specks, specks]) == "0s 0s 0"
+  expect positions(1, [all_busy, chart, chart]) == "0s 0s 2"
+}
+
 test "the slide shrinks only when every corner is over the limit" {
   expect positions(9, [hiding([11, 11, 10, 11])]) == "2"
   expect positions(9, [hiding([11, 11, 11, 11])]) == "0s"
