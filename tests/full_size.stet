@@ -1,7 +1,7 @@
 // Compares large frames with the plain version in a built program. Unlike the tests, that runs the
 // real vector instructions, on several threads.
 
-import interpreter { Compositor, Extent, Frame, Rect, Settings }
+import interpreter { Backing, Color, Compositor, Extent, Frame, Rect, Settings }
 import random
 import ../bench/recording { Recording }
 import ../demo/scene
@@ -75,6 +75,25 @@ fn compare_talk() {
   }
 }
 
+// On white, a first frame has to get the weakest backing that's clear for the plain version's hand
+// pixels.
+fn compare_backing(settings: Settings, signer: [u8]) {
+  var compositor = Compositor(settings)
+  slide = List.filled(settings.slide_size.byte_count(), u8(255))
+  placement = compositor.compose(slide, signer).placement
+  (area, canvas) = (placement.signer_area, image_of(slide, settings.slide_size))
+  shown = plain.resized(plain.premultiplied(image_of(signer, settings.signer_size)), area.size())
+  weakest = Backing.all.first_where(backing => {
+    panel = Panel { level: backing.level, strength: backing.strength }
+    gaps = plain.outline_contrasts(shown, canvas, area, panel, settings.hand_colors)
+    50 * gaps.count(gap => gap < settings.min_contrast) <= gaps.size
+  })
+
+  if placement.backing != weakest {
+    fail Mismatch { slide_size: settings.slide_size, what: "{placement}" }
+  }
+}
+
 // Lays out a long talk's captions, each in a place of its own: as lines or as single words, low in
 // the frame or high, and in any order. They leave no room for the preferred height.
 fn check_many_captions() {
@@ -131,6 +150,13 @@ fn main() {
 
   compare(settings, scene.slide(:chart_on_right, slide_size), scene.signer(0, signer_size), false)
   compare(settings, rng.bytes(slide_size.byte_count()), rng.bytes(signer_size.byte_count()), true)
+
+  // Noise has an outline of every color and opacity, so each gray picks out hands of its own.
+  noise = rng.bytes(signer_size.byte_count())
+  for level in [u8(20), 120, 200, 240] {
+    hand_colors = [Color { red: level, green: level, blue: level }]
+    compare_backing(Settings { ..settings, hand_colors }, noise)
+  }
 
   // The longest sides that there can be.
   for size in [Extent { width: 65_535, height: 40 }, Extent { width: 40, height: 65_535 }] {
