@@ -61,7 +61,10 @@ pub fn Contrast.unclear_with(self, backing: Backing) -> Size { @unclear[Int(back
 // A fiftieth of the outline may be unclear, since some stray hair or fringe matches any backing.
 pub fn Contrast.allowance(self) -> Size { @outline / 50 }
 
+// The claims about steady backings use this, so it has one of its own.
 pub fn Contrast.is_clear_with(self, backing: Backing) -> Bool {
+  claim result == (100 * @unclear[Int(backing)] <= 2 * @outline)
+
   @unclear_with(backing) <= @allowance()
 }
 
