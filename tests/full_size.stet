@@ -155,7 +155,7 @@ fn main() {
   noise = rng.bytes(signer_size.byte_count())
   for level in [u8(20), 120, 200, 240] {
     hand_colors = [Color { red: level, green: level, blue: level }]
-    compare_backing(Settings { ..settings, hand_colors }, noise)
+    compare_backing(Settings { ..settings, captions: [], hand_colors }, noise)
   }
 
   // The longest sides that there can be.
