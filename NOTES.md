@@ -8,11 +8,14 @@ None.
 2. The interpreter is never smaller than the minimum size.
 3. Nothing covers a caption area: not the interpreter, the backing or the shrunk slide.
 4. The interpreter stays put for at least the minimum number of frames.
-5. The interpreter stays in a corner while it's free, and otherwise goes where the least content is hidden. If no corner is free, the slide shrinks so that no content is hidden.
+5. The interpreter stays in a corner while it's free, and otherwise goes to the free corner where the least content is hidden. If no corner is free, the slide shrinks so that no content is hidden.
 6. If some backing would keep the hands that I described clear, I get one that does.
 7. The fast code gives exactly the plain version's pixels.
 8. While one backing has been clear throughout a position, the backing never changes to one that was unclear within the last `min_hold_frames` frames of that position.
 9. A shrunk slide is never narrower than the least width.
+10. With a full-size slide, the interpreter never starts or takes up a position on a protected area of the template in use.
+11. A corner that shows only the template in use, with nothing protected and nothing just changed, is free.
+12. Without templates, content goes by the slide's commonest color and the frame before, nothing is protected or ignored, and no placement names a template.
 
 ## Other rules
 - The interpreter has one size for the whole presentation. A preferred height below the minimum is ignored.
@@ -24,3 +27,6 @@ None.
 - A tie between backings keeps the current one. Otherwise dark comes before light.
 - The outline is the pixels that are at least half opaque and are beside one that isn't. An interpreter's frame with no transparency has none, and needs no backing.
 - A faded pixel's own color is its scaled, premultiplied color divided by its alpha, rounded down. So it can be one level below the color in the interpreter's frame.
+- Settings are refused for a caption area first, then for the first template that's wrong, and then for `:no_room`. Within a template, its size is reported first, then its first ignored area that's outside, and then its first protected one.
+- A change of template alone adds nothing to the log. A line of the log names the template of its own frame.
+- "Just changed" compares a slide with the one before, whichever template was in use on that one, and even where it had an ignored area.
