@@ -17,6 +17,7 @@ import ./core/layout { Layout, Stage }
 import ./core/model { Canvas, Scene, Shrunk }
 import ./core/painter { Painter, Sources }
 import ./core/picture { Picture }
+import ./core/templates
 
 // README.md describes these.
 pub type Backing = backing.Backing
@@ -26,6 +27,8 @@ pub type Extent = geometry.Extent
 pub type Offset = geometry.Offset
 pub type Rect = geometry.Rect
 pub type Side = geometry.Side
+pub type Template = templates.Template
+pub type TemplateFault = templates.TemplateFault
 
 pub data Settings {
   slide_size: Extent,   // The result has this size too.
@@ -61,6 +64,9 @@ pub data Settings {
   // A shrunk slide is at least this wide, and the interpreter gives up height for it. None means a
   // third of the frame's width, rounded up.
   min_shrunk_width: Side? = none,
+
+  // The deck's blank slides. What matches the one that's in use isn't content.
+  templates: List<Template> = [],
 }
 
 fn Settings.stage(self) -> Stage {
@@ -77,12 +83,13 @@ fn Settings.stage(self) -> Stage {
   }
 }
 
-pub type SettingsError = caption_outside_slide(Int) | no_room
+pub type SettingsError = caption_outside_slide(Int) | bad_template(Int, TemplateFault) | no_room
 
 SettingsError is Shown {
   fn text(self) -> Text {
     match self {
       :caption_outside_slide(index) => "caption area {index} isn't inside the slide"
+      :bad_template(index, fault) => "template {index}: {fault}"
       :no_room => "the captions, the slide and an interpreter of min_height don't all fit"
     }
   }
@@ -137,6 +144,7 @@ pub type Compositor {
     @layout.shown_size().height,
     @settings.preferred_height else @settings.min_height,
   )
+  claim every template in @settings.templates { template.suits(@settings.slide_size) }
   claim @painter.suits(@layout)
     and @painter.surround == @settings.surround
     and @painter.tolerance == @settings.color_tolerance
@@ -170,6 +178,17 @@ pub fn Compositor.new(take settings: Settings) -> Compositor fails SettingsError
       and not settings.captions[index].fits_in(settings.slide_size)
   }
 
+  claim if fails :bad_template(index, fault) {
+    0 <= index < settings.templates.size
+      and settings.templates[index].has_fault(fault, settings.slide_size)
+      and (every at in 0..index { settings.templates[at].suits(settings.slide_size) })
+      and every area in settings.captions { area.fits_in(settings.slide_size) }
+  }
+
+  claim if succeeds or fails :no_room {
+    every template in old settings.templates { template.suits(old settings.slide_size) }
+  }
+
   claim if fails :no_room { not settings.stage().has_room(settings.min_height) }
   claim if fails :no_room and settings.preferred_height is some(height) {
     height < settings.min_height or not settings.stage().has_room(height)
@@ -181,6 +200,10 @@ pub fn Compositor.new(take settings: Settings) -> Compositor fails SettingsError
 
   if settings.captions.find_where(area => not area.fits_in(settings.slide_size)) is some(index) {
     fail :caption_outside_slide(index)
+  }
+
+  for index, template in settings.templates {
+    if template.fault(settings.slide_size) is some(fault) { fail :bad_template(index, fault) }
   }
 
   found = Layout.find(settings.stage(), settings.preferred_height else settings.min_height)

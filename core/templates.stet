@@ -1,0 +1,53 @@
+// A template is one of a deck's blank slides, with the areas that its pixels can't speak for.
+
+import ./geometry { Extent, Rect }
+
+pub data Template {
+  picture: List<u8>,           // A frame of the slide's size. Its alpha doesn't matter.
+  ignored: List<Rect> = [],    // These may be covered, whatever they show.
+  protected: List<Rect> = [],  // These have to stay in sight, even if they're ignored too.
+}
+
+// An area is named by its index in its own list.
+pub type TemplateFault =
+  | wrong_size(expected: Size, actual: Size)
+  | ignored_area_outside(Int)
+  | protected_area_outside(Int)
+
+TemplateFault is Shown {
+  fn text(self) -> Text {
+    match self {
+      :wrong_size(expected, actual) => "its picture has {actual} bytes, and should have {expected}"
+      :ignored_area_outside(index) => "ignored area {index} isn't inside the slide"
+      :protected_area_outside(index) => "protected area {index} isn't inside the slide"
+    }
+  }
+}
+
+pub spec fn Template.suits(self, size: Extent) -> Bool {
+  @picture.size == 4 * size.width * size.height
+    and (every area in @ignored { area.fits_in(size) })
+    and every area in @protected { area.fits_in(size) }
+}
+
+pub spec fn Template.has_fault(self, fault: TemplateFault, size: Extent) -> Bool {
+  match fault {
+    :wrong_size(expected, actual) =>
+      expected == 4 * size.width * size.height and actual == @picture.size and actual != expected
+    :ignored_area_outside(index) => @ignored.get(index) is some(area) and not area.fits_in(size)
+    :protected_area_outside(index) => @protected.get(index) is some(area) and not area.fits_in(size)
+  }
+}
+
+// Returns the first thing that's wrong with it, for slides of this size.
+pub fn Template.fault(self, size: Extent) -> TemplateFault? {
+  claim (result is none) == @suits(size)
+  claim if result is some(fault) { @has_fault(fault, size) }
+
+  if @picture.size != size.byte_count() { return :wrong_size(size.byte_count(), @picture.size) }
+  if @ignored.find_where(area => not area.fits_in(size)) is some(index) {
+    return :ignored_area_outside(index)
+  }
+
+  :protected_area_outside(try @protected.find_where(area => not area.fits_in(size)))
+}
