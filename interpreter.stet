@@ -114,13 +114,15 @@ pub data Placement {
   shrunk_slide: Rect?,  // This is none while the slide has its full size.
   frames_held: Int,     // How many frames in a row have had this position, including this one.
   backing: Backing,
-  hidden_pixels: Size,  // How much content is inside `signer_area`.
+  hidden_pixels: Size,    // How much content is inside `signer_area`.
+  template: Int? = none,  // The number of the one that was in use, if any was.
 }
 
 Placement is Shown {
   fn text(self) -> Text {
     slide = if @shrunk_slide is some(area) { ", slide shrunk to {area}" } else { "" }
-    "frame {@frame}: {@corner.name} {@signer_area}{slide}, backing {@backing.name}, {@hidden_pixels} pixels hidden"
+    template = if @template is some(number) { ", template {number}" } else { "" }
+    "frame {@frame}: {@corner.name} {@signer_area}{slide}, backing {@backing.name}, {@hidden_pixels} pixels hidden{template}"
   }
 }
 
@@ -233,6 +235,7 @@ pub fn Compositor.compose(edit self, slide: [u8], signer: [u8]) -> Frame fails W
       .is_drawn(result.placement.backing, result.pixels)
   }
 
+  claim if succeeds { @settings.name_the_template(slide, result.placement) }
   claim if succeeds { @hides_the_least(old self, slide, result.placement) }
   claim if succeeds {
     @keeps_hands_clear(old self, slide, signer, result.placement)
@@ -274,6 +277,7 @@ pub fn Compositor.compose_into(edit self, slide: [u8], signer: [u8], edit out: [
     @settings.scene(slide, signer, result).is_drawn(result.backing, out)
   }
 
+  claim if succeeds { @settings.name_the_template(slide, result) }
   claim if succeeds { @hides_the_least(old self, slide, result) }
   claim if succeeds { @keeps_hands_clear(old self, slide, signer, result) }
   claim if succeeds { @keeps_backing_steady(old self, slide, signer, result) }
@@ -293,6 +297,7 @@ pub fn Compositor.compose_into(edit self, slide: [u8], signer: [u8], edit out: [
     signer: Picture { pixels: signer, size: @settings.signer_size },
   }
 
+  in_use = templates.in_use(@settings.templates, sources.slide, @settings.color_tolerance)
   survey = @survey(@painter.draft(@layout, sources, edit out))
   prove every corner: Corner {
     survey.hidden_at(corner) == (old self).content_at(slide, corner)
@@ -312,6 +317,7 @@ pub fn Compositor.compose_into(edit self, slide: [u8], signer: [u8], edit out: [
     frames_held: @director.frames_held,
     backing: chosen_backing,
     hidden_pixels: if position.is_slide_shrunk { 0 } else { survey.hidden_at(position.corner) },
+    template: in_use,
   }
 
   if placement.frames_held == 1 or placement.backing != @latest?.backing { @log.push(placement) }
@@ -361,6 +367,11 @@ internal spec fn Settings.scene(self, slide: [u8], signer: [u8], placement: Plac
     place: placement.signer_area,
     hand_colors: @hand_colors,
   }
+}
+
+spec fn Settings.name_the_template(self, slide: [u8], placement: Placement) -> Bool {
+  picture = model.picture_of(slide, @slide_size) else return false
+  model.is_in_use(placement.template, picture, @templates, @color_tolerance)
 }
 
 // The slide that the next one is compared with. It's empty before the first.

@@ -8,6 +8,7 @@ import ./blocks { Block, block_bytes, block_pixels, opaque }
 import ./geometry { Offset, Rect, Side }
 import ./model { Look }
 import ./picture { Color, Picture, difference }
+import ./templates { Template }
 
 const grid_side = 16
 const sample_count = grid_side * grid_side
@@ -161,6 +162,22 @@ inline fn point_in_cell(cell: Int, seed: Int, side: Side) -> Int {
 
   base = seed + 100
   (cell_steps * cell + base * base * base % cell_steps) * side / (grid_side * cell_steps)
+}
+
+// Returns how many pixels in row `y` of the slide match the template.
+pub simd fn matches_in_row(slide: Picture, template: Template, tolerance: u8, y: Size) -> Size {
+  require template.picture.size == slide.pixels.size, y < slide.size.height
+  claim result == model.matches_in_row(slide, template, tolerance, y)
+
+  whole = Rect { x: 0, y: 0, width: slide.size.width, height: slide.size.height }
+  blank_row = Picture { pixels: template.picture, size: slide.size }.row_of(whole, y)
+  var count: Size = 0
+  blocks.each_block(slide.row_of(whole, y), (at, now, lanes) => {
+    blank = blocks.load_part(blank_row[at..][..4 * lanes.count_ones()])
+    count += (lanes & ~unlike(now, blank, tolerance, lanes)).count_ones()
+  })
+
+  count
 }
 
 // Watches one area of the slides. It remembers only that area of the last one.

@@ -8,6 +8,7 @@ import ./backing { Backing }
 import ./geometry { Extent, Rect, Side }
 import ./picture { Color, Picture }
 import ./scaling { Alpha }
+import ./templates { Template }
 
 pub spec fn rounded(numerator: Int, denominator: Int) -> Int {
   require denominator > 0
@@ -283,6 +284,39 @@ pub spec fn background(slide: Picture, tolerance: u8) -> Color {
     red: median(slide, tolerance, winner, 0, winner.red.saturating_sub(tolerance)),
     green: median(slide, tolerance, winner, 1, winner.green.saturating_sub(tolerance)),
     blue: median(slide, tolerance, winner, 2, winner.blue.saturating_sub(tolerance)),
+  }
+}
+
+pub spec fn matches(slide: Picture, template: Template, tolerance: u8, x: Int, y: Int) -> Bool {
+  blank = picture_of(template.picture, slide.size) else return false
+  not differ(color_at(slide, x, y), color_at(blank, x, y), tolerance)
+}
+
+pub spec fn matches_in_row(slide: Picture, template: Template, tolerance: u8, y: Int) -> Int {
+  opaque
+
+  claim 0 <= result <= slide.size.width
+
+  range_list(0, slide.size.width).count(x => matches(slide, template, tolerance, x, y))
+}
+
+pub spec fn match_count(slide: Picture, template: Template, tolerance: u8) -> Int {
+  range_list(0, slide.size.height).sum(y => matches_in_row(slide, template, tolerance, y))
+}
+
+// Whether it's the first of the templates that the most pixels match, or is none if under a quarter
+// match even that one.
+pub spec fn is_in_use(number: Int?, slide: Picture, templates: [Template], tolerance: u8) -> Bool {
+  pixel_count = slide.size.width * slide.size.height
+  chosen = number else return every template in templates {
+    4 * match_count(slide, template, tolerance) < pixel_count
+  }
+
+  if not (0 <= chosen < templates.size) { return false }
+  most = match_count(slide, templates[chosen], tolerance)
+  4 * most >= pixel_count and every other, template in templates {
+    count = match_count(slide, template, tolerance)
+    if other < chosen { count < most } else { count <= most }
   }
 }
 

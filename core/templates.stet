@@ -1,6 +1,10 @@
 // A template is one of a deck's blank slides, with the areas that its pixels can't speak for.
 
+import parallel
+import ./content
 import ./geometry { Extent, Rect }
+import ./model
+import ./picture { Picture }
 
 pub data Template {
   picture: List<u8>,           // A frame of the slide's size. Its alpha doesn't matter.
@@ -50,4 +54,25 @@ pub fn Template.fault(self, size: Extent) -> TemplateFault? {
   }
 
   :protected_area_outside(try @protected.find_where(area => not area.fits_in(size)))
+}
+
+// Returns the number of the first template that the most pixels match, if a quarter of them do.
+pub fn in_use(templates: [Template], slide: Picture, tolerance: u8) -> Int? {
+  proved require every template in templates { template.suits(slide.size) }
+  claim model.is_in_use(result, slide, templates, tolerance)
+
+  if templates.is_empty() { return none }
+
+  // Each row is compared with every template in turn, so that the slide is only fetched once.
+  rows = parallel.filled_by(slide.size.height, y => {
+    templates.map(template => content.matches_in_row(slide, template, tolerance, y))
+  })
+
+  var best = 0, most = 0
+  for number in 0..templates.size {
+    count = rows.sum(counts => counts[number])
+    if count > most { (best, most) = (number, count) }
+  }
+
+  if 4 * most < slide.size.width * slide.size.height { none } else { best }
 }

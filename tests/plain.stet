@@ -81,6 +81,21 @@ pub fn background(slide: Image, tolerance: Int) -> Pixel {
 
 fn median(levels: [Int]) -> Int { levels.sorted()[(levels.size - 1) / 2] }
 
+// Returns the number of the template that's in use, given each one's picture.
+pub fn template_in_use(slide: Image, pictures: [Image], tolerance: Int) -> Int? {
+  var in_use: Int? = none, most = 0
+  for number, picture in pictures {
+    var count = 0
+    for at, pixel in slide.pixels {
+      if not differs(pixel, picture.pixels[at], tolerance) { count += 1 }
+    }
+
+    if count > most { (in_use, most) = (number, count) }
+  }
+
+  if 4 * most < slide.pixels.size { none } else { in_use }
+}
+
 pub fn content_count(
   slide: Image,
   before: Image,

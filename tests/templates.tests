@@ -1,8 +1,9 @@
 // Decks that have templates, as a caller sees them.
 
-import interpreter { Compositor, Extent, Rect, Settings, SettingsError, Template }
+import interpreter { Compositor, Extent, Placement, Rect, Settings, SettingsError, Template }
+import random
 import ./plain { Image, Pixel }
-import ./samples { flat, gray, painted }
+import ./samples { flat, gray, painted, transparent }
 
 const usual = Settings {
   slide_size: Extent { width: 160, height: 90 },
@@ -65,4 +66,70 @@ test "a refusal names the template, and says what's wrong with it" {
     == "template 0: ignored area 2 isn't inside the slide"
   expect "{SettingsError.bad_template(3, :protected_area_outside(0))}"
     == "template 3: protected area 0 isn't inside the slide"
+}
+
+// Shows the slides in order, with a transparent interpreter.
+fn Compositor.play(edit self, slides: [Image]) -> List<Placement> {
+  signer = flat(@settings.signer_size, transparent).bytes()
+  slides.map(slide => @compose(slide.bytes(), signer).placement)
+}
+
+fn first_placement(settings: Settings, slide: Image) -> Placement {
+  var compositor = Compositor(settings)
+  compositor.play([slide])[0]
+}
+
+fn chart(width: Int) -> Image {
+  painted(white(), block(width, 90, 160 - width, 0), color(220, 90, 40))
+}
+
+test "a template is in use if a quarter of the slide matches it" {
+  settings = using([template_of(white())])
+  expect first_placement(settings, chart(120)).template == 0
+  expect first_placement(settings, painted(chart(120), block(1, 1, 0, 0), gray(0))).template is none
+  expect "{first_placement(settings, chart(121))}"
+    == "frame 0: bottom_right 40x40+120+50, backing off, 0 pixels hidden"
+}
+
+test "a placement's text ends with the template in use" {
+  expect "{first_placement(using([template_of(deck()), template_of(white())]), white())}"
+    == "frame 0: bottom_right 40x40+120+50, backing off, 0 pixels hidden, template 1"
+}
+
+test "a pixel matches up to the tolerance, and no further" {
+  settings = using([template_of(white())])
+  expect first_placement(settings, flat(usual.slide_size, color(255, 245, 255))).template == 0
+  expect first_placement(settings, flat(usual.slide_size, color(255, 244, 255))).template is none
+}
+
+test "ignored, protected and caption areas count in choosing the template" {
+  dot = block(1, 1, 80, 45)
+  dotted = painted(white(), dot, gray(0))
+  templates = [white(), dotted].map(image => Template {
+    picture: image.bytes(),
+    ignored: [dot],
+    protected: [dot],
+  })
+
+  settings = Settings { ..using(templates), captions: [dot], min_shrunk_width: 1 }
+  expect first_placement(settings, dotted).template == 1
+}
+
+// The pictures are so alike that ties are common, and so are counts near a quarter.
+test "the template in use is the plain version's" (seed: u32) {
+  var rng = random.new(seed)
+  size = Extent { width: 2 + rng.below(40), height: 2 + rng.below(3) }
+  pictures = List.filled_by(5, _ => samples.grainy(edit rng, size, gray(100), 2))
+  tolerance = u8(rng.below(5))
+  settings = Settings {
+    slide_size: size,
+    signer_size: Extent { width: 1, height: 1 },
+    min_height: 1,
+    min_hold_frames: 0,
+    color_tolerance: tolerance,
+    templates: pictures[1..].map(template_of),
+  }
+
+  expect first_placement(settings, pictures[0]).template
+    == plain.template_in_use(pictures[0], pictures[1..], tolerance)
 }
