@@ -11,6 +11,7 @@ pub module
 must only panic explicitly
 
 import ./core/backing { Contrast }
+import ./core/content { Baseline }
 import ./core/director { Director, Survey }
 import ./core/geometry
 import ./core/layout { Layout, Stage }
@@ -298,7 +299,13 @@ pub fn Compositor.compose_into(edit self, slide: [u8], signer: [u8], edit out: [
   }
 
   in_use = templates.in_use(@settings.templates, sources.slide, @settings.color_tolerance)
-  survey = @survey(@painter.draft(@layout, sources, edit out))
+  baseline: Baseline = if in_use is some(number) {
+    :template(@settings.templates[number])
+  } else {
+    :background(content.background_of(sources.slide, @settings.color_tolerance))
+  }
+
+  survey = @survey(@painter.draft(@layout, sources, baseline, edit out))
   prove every corner: Corner {
     survey.hidden_at(corner) == (old self).content_at(slide, corner)
       and (survey.hidden_at(corner) <= survey.free_limit) == (old self).is_free(slide, corner)
@@ -371,7 +378,7 @@ internal spec fn Settings.scene(self, slide: [u8], signer: [u8], placement: Plac
 
 spec fn Settings.name_the_template(self, slide: [u8], placement: Placement) -> Bool {
   picture = model.picture_of(slide, @slide_size) else return false
-  model.is_in_use(placement.template, picture, @templates, @color_tolerance)
+  placement.template == model.template_in_use(picture, @templates, @color_tolerance)
 }
 
 // The slide that the next one is compared with. It's empty before the first.
@@ -380,7 +387,8 @@ spec fn Compositor.last_slide(self) -> [u8] { @painter.last_slide }
 // How much of the next slide's content the interpreter would hide in a corner.
 spec fn Compositor.content_at(self, slide: [u8], corner: Corner) -> Int {
   picture = model.picture_of(slide, @settings.slide_size) else return 0
-  model.look_at(picture, @last_slide(), @settings.color_tolerance)
+  blank = model.blank_of(picture, @settings.templates, @settings.color_tolerance)
+  model.look_at(picture, @last_slide(), blank, @settings.color_tolerance)
     .content_in(@layout.spot(corner).signer)
 }
 

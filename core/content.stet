@@ -1,12 +1,12 @@
-// Finds a slide's content: the pixels that differ from its background or have just changed.
-// Two colors differ if red, green or blue is more than the tolerance apart.
+// Finds a slide's content: the pixels that differ from its background or its template, or have just
+// changed. Two colors differ if red, green or blue is more than the tolerance apart.
 
 part proofs/content
 
 import masks
 import ./blocks { Block, block_bytes, block_pixels, opaque }
-import ./geometry { Offset, Rect, Side }
-import ./model { Look }
+import ./geometry { Extent, Offset, Rect, Side }
+import ./model { Blank, Look }
 import ./picture { Color, Picture, difference }
 import ./templates { Template }
 
@@ -180,6 +180,23 @@ pub simd fn matches_in_row(slide: Picture, template: Template, tolerance: u8, y:
   count
 }
 
+// What a slide is compared with, besides the one before.
+pub type Baseline = background(Color) | template(read Template)
+
+pub spec fn Baseline.blank(self) -> Blank {
+  match self {
+    :background(color) => :background(color)
+    :template(template) => :template(template)
+  }
+}
+
+pub spec fn Baseline.suits(self, size: Extent) -> Bool {
+  match self {
+    :background(_) => true
+    :template(template) => template.suits(size)
+  }
+}
+
 // Watches one area of the slides. It remembers only that area of the last one.
 pub type Watch {
   pub readonly area: Rect,
@@ -205,6 +222,7 @@ pub spec fn Watch.has_seen(self, slide: Picture?) -> Bool {
 
 // Most rows of a slide's corners are one flat color. Only the others have their pixels in `colors`.
 // Most don't change either, and then their count is the same until the background changes.
+// A row that was compared with a template has no tally.
 type Seen = nothing | flat(u32) | varied(Tally?)
 data Tally { background: u32, count: u16 }
 
@@ -220,30 +238,54 @@ pub inline fn Watch.count_content(
   edit self,
   slide: Picture,
   y: Size,
-  background: Color,
+  baseline: Baseline,
   last: ProofOnly<Picture?>,
 ) -> Size {
-  spec look = Look { slide, last, background, tolerance: old @tolerance }
+  spec look = Look { slide, last, blank: baseline.blank(), tolerance: old @tolerance }
   proved require @area.fits_in(slide.size) and @has_reached(y, slide, last)
+  proved require baseline.suits(slide.size)
   claim result == look.content_in_row(@area, y) and @has_reached(y + 1, slide, last)
   claim @area == old @area and @tolerance == old @tolerance
 
   if not (@area.y <= y < @area.bottom()) { return 0 }
-  (index, pixel) = (y - @area.y, background.pixel())
+  index = y - @area.y
   row = slide.row_of(@area, index)
-  prove color_of(pixel) == background and @remembers(index, last)
   proof row_has_colors(row, slide, @area, index)
-  match @rows[index] {
+  match baseline {
+    :background(color) => @count_on_background(row, index, color.pixel(), proof_only(look))
+    :template(template) => {
+      blank_row = Picture { pixels: template.picture, size: slide.size }.row_of(@area, index)
+      count = @count_on_template(row, index, blank_row, proof_only(look))
+      @remember(row, index, proof_only(look))
+      count
+    }
+  }
+}
+
+inline fn Watch.count_on_background(
+  edit self,
+  row: [u8],
+  y: Size,
+  background: u32,
+  look: ProofOnly<Look>,
+) -> Size {
+  proved require look.blank == :background(color_of(background)) and @is_next(row, y, look)
+  claim result == look.content_in_row(@area, @area.y + y)
+    and @has_reached(@area.y + y + 1, look.slide, look.last)
+  claim @area == old @area and @tolerance == old @tolerance
+
+  prove @remembers(y, look.last)
+  match @rows[y] {
     :flat(color) if is_all(row, color) => {
-      proof count_of_flat_row(look, @area, y, differs(color, pixel, @tolerance))
-      if differs(color, pixel, @tolerance) { @area.width } else { 0 }
+      proof count_of_flat_row(look, @area, @area.y + y, differs(color, background, @tolerance))
+      if differs(color, background, @tolerance) { @area.width } else { 0 }
     }
     :varied(some(tally))
-        if tally.background == pixel and is_same(row, @colors[@start_of(index)..]) => {
-      proof count_of_still_row(look, @area, y)
+        if tally.background == background and is_same(row, @colors[@start_of(y)..]) => {
+      proof count_of_still_row(look, @area, @area.y + y)
       tally.count
     }
-    else => @recount(row, index, pixel, proof_only(look))
+    else => @recount(row, y, background, look)
   }
 }
 
@@ -258,9 +300,7 @@ simd fn Watch.recount(
   look: ProofOnly<Look>,
 ) -> Size {
   require row.size == 4 * @area.width, y < @area.height
-  proved require look.background == color_of(background) and look.tolerance == @tolerance
-  proved require has_colors(row, look.slide, @area, y)
-    and @has_reached(@area.y + y, look.slide, look.last)
+  proved require look.blank == :background(color_of(background)) and @is_next(row, y, look)
   claim result == look.content_in_row(@area, @area.y + y)
     and @has_reached(@area.y + y + 1, look.slide, look.last)
   claim @area == old @area and @tolerance == old @tolerance
@@ -276,9 +316,7 @@ simd fn Watch.recount(
     return if has_changed or differs(color, background, tolerance) { @area.width } else { 0 }
   }
 
-  room = 3 * @area.width * @area.height + block_bytes
-  if @colors.size < room { @colors = List.filled(room, 0) }
-
+  @make_room()
   edit colors = @colors[@start_of(y)..]
   spec var done = 0
   var count: Size = 0, still_count: Size = 0
@@ -294,12 +332,7 @@ simd fn Watch.recount(
     }
 
     prove lanes.count_ones() == size
-    before = match seen {
-      :nothing => now
-      :flat(last) => blocks.filled(last)
-      :varied(_) => unpacked(colors, at)
-    }
-
+    before = seen.block_before(now, colors, at)
     prove every k in 0..size {
       color_in(before, k) == model.color_at(look.last else look.slide, area.x + done + k, frame_y)
     }
@@ -335,6 +368,67 @@ simd fn Watch.recount(
   // Only this row's colors were written, so the other rows are still remembered rightly.
   proof others_are_kept(old self, self, y, look)
   count
+}
+
+// Unlike `recount`, this leaves the last slide's row in the watch's memory.
+simd fn Watch.count_on_template(
+  self,
+  row: [u8],
+  y: Size,
+  blank_row: [u8],
+  look: ProofOnly<Look>,
+) -> Size {
+  require row.size == 4 * @area.width, blank_row.size == row.size, y < @area.height
+  proved require @is_next(row, y, look)
+  claim result == look.content_in_row(@area, @area.y + y)
+
+  (seen, tolerance) = (@rows[y], @tolerance)
+  colors: [u8] = if seen is :varied(_) { @colors[@start_of(y)..] } else { [] }
+  var count: Size = 0
+  blocks.each_block(row, (at, now, lanes) => {
+    blank = blocks.load_part(blank_row[at..][..4 * lanes.count_ones()])
+    changed = unlike(now, seen.block_before(now, colors, at), tolerance, lanes)
+    count += (unlike(now, blank, tolerance, lanes) | changed).count_ones()
+  })
+
+  count
+}
+
+simd fn Watch.remember(edit self, row: [u8], y: Size, look: ProofOnly<Look>) {
+  require row.size == 4 * @area.width, y < @area.height
+  proved require @is_next(row, y, look)
+  claim @has_reached(@area.y + y + 1, look.slide, look.last)
+  claim @area == old @area and @tolerance == old @tolerance
+
+  color = row.load_le32(0) | opaque
+  if is_all(row, color) {
+    @rows[y] = :flat(color)
+    return
+  }
+
+  @make_room()
+  edit colors = @colors[@start_of(y)..]
+  blocks.each_block(row, (at, now, lanes) => {
+    blocks.store_part(packed(now), edit colors[at / 4 * 3..][..3 * lanes.count_ones()])
+  })
+
+  @rows[y] = :varied(none)
+}
+
+inline fn Watch.make_room(edit self) {
+  room = 3 * @area.width * @area.height + block_bytes
+  if @colors.size < room { @colors = List.filled(room, 0) }
+}
+
+// Returns what the last slide had in place of `now`, which is at byte `at` of the row.
+inline fn Seen.block_before(self, now: Block, colors: [u8], at: Size) -> Block {
+  require self is not :varied(_) or at / 4 * 3 + block_bytes <= colors.size
+
+  match self {
+    :nothing => now
+    :flat(last) => blocks.filled(last)
+    :varied(_) => unpacked(colors, at)
+  }
 }
 
 simd fn is_all(row: [u8], color: u32) -> Bool {

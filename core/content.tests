@@ -4,13 +4,17 @@ import ../tests/plain { Image }
 import ../tests/samples { gray }
 
 fn count(edit watch: Watch, slide: Image, background: Color) -> Int {
+  count_on(edit watch, slide, :background(background))
+}
+
+fn count_on(edit watch: Watch, slide: Image, baseline: Baseline) -> Int {
   bytes = slide.bytes()
   var total = 0
   for y in 0..slide.size.height {
     total += watch.count_content(
       Picture { pixels: bytes, size: slide.size },
       y,
-      background,
+      baseline,
       proof_only(none),
     )
   }
@@ -115,5 +119,27 @@ test "the counts are the plain version's as rows stay still, become flat or stop
     expect count(edit watch, slide, Color { red: level, green: level, blue: level })
       == plain.content_count(slide, if i == 0 { slide } else { before }, area, gray(level), 10)
     before = slide
+  }
+}
+
+test "the counts are the plain version's as a template comes and goes" (seed: u32) {
+  var rng = random.new(seed)
+  size = Extent { width: 1 + rng.below(70), height: 1 + rng.below(4) }
+  (area, picture) = (samples.any_area(edit rng, size), samples.grainy(edit rng, size, gray(246), 6))
+  template = Template { picture: picture.bytes() }
+  var watch = Watch(area, 10), slide = samples.flat(size, gray(255))
+  for i in 0..16 {
+    last = slide
+    whole_rows = Rect { ..samples.any_area(edit rng, size), x: 0, width: size.width }
+    patch = if rng.chance(0.5) { whole_rows } else { samples.any_area(edit rng, size) }
+    slide = samples.painted(slide, patch, gray(255 - 6 * rng.below(4)))
+    before = if i == 0 { slide } else { last }
+    if rng.chance(0.5) {
+      expect count_on(edit watch, slide, :template(template))
+        == plain.content_count_over(slide, before, area, picture, 10)
+    } else {
+      expect count(edit watch, slide, Color { red: 249, green: 249, blue: 249 })
+        == plain.content_count(slide, before, area, gray(249), 10)
+    }
   }
 }

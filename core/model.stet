@@ -304,43 +304,49 @@ pub spec fn match_count(slide: Picture, template: Template, tolerance: u8) -> In
   range_list(0, slide.size.height).sum(y => matches_in_row(slide, template, tolerance, y))
 }
 
-// Whether it's the first of the templates that the most pixels match, or is none if under a quarter
-// match even that one.
-pub spec fn is_in_use(number: Int?, slide: Picture, templates: [Template], tolerance: u8) -> Bool {
-  pixel_count = slide.size.width * slide.size.height
-  chosen = number else return every template in templates {
-    4 * match_count(slide, template, tolerance) < pixel_count
-  }
+// Whether a quarter of the pixels match the template, and no more match another.
+pub spec fn is_closest(template: Template, slide: Picture, all: [Template], tolerance: u8) -> Bool {
+  count = match_count(slide, template, tolerance)
+  4 * count >= slide.size.width * slide.size.height
+    and every other in all { match_count(slide, other, tolerance) <= count }
+}
 
-  if not (0 <= chosen < templates.size) { return false }
-  most = match_count(slide, templates[chosen], tolerance)
-  4 * most >= pixel_count and every other, template in templates {
-    count = match_count(slide, template, tolerance)
-    if other < chosen { count < most } else { count <= most }
-  }
+pub spec fn template_in_use(slide: Picture, templates: [Template], tolerance: u8) -> Int? {
+  opaque
+
+  claim if result is some(number) { 0 <= number < templates.size }
+
+  templates.find_where(template => is_closest(template, slide, templates, tolerance))
+}
+
+// What the slide would be with no content.
+pub spec type Blank = background(Color) | template(Template)
+
+pub spec fn blank_of(slide: Picture, templates: [Template], tolerance: u8) -> Blank {
+  number = template_in_use(slide, templates, tolerance)
+    else return :background(background(slide, tolerance))
+  :template(templates[number])
 }
 
 // A slide, with all that decides which of its pixels are content. The first has no `last`.
-pub spec data Look { slide: Picture, last: Picture?, background: Color, tolerance: u8 }
+pub spec data Look { slide: Picture, last: Picture?, blank: Blank, tolerance: u8 }
 
 // Returns none if there are too few bytes, as there are before the first slide.
 pub spec fn picture_of(pixels: [u8], size: Extent) -> Picture? {
   if pixels.size == 4 * size.width * size.height { some(Picture { pixels, size }) } else { none }
 }
 
-pub spec fn look_at(slide: Picture, last_slide: [u8], tolerance: u8) -> Look {
-  Look {
-    slide,
-    last: picture_of(last_slide, slide.size),
-    background: background(slide, tolerance),
-    tolerance,
-  }
+pub spec fn look_at(slide: Picture, last_slide: [u8], blank: Blank, tolerance: u8) -> Look {
+  Look { slide, last: picture_of(last_slide, slide.size), blank, tolerance }
 }
 
 pub spec fn Look.is_content(self, x: Int, y: Int) -> Bool {
   color = color_at(@slide, x, y)
-  differ(color, @background, @tolerance)
-    or (@last is some(last) and differ(color, color_at(last, x, y), @tolerance))
+  has_changed = @last is some(last) and differ(color, color_at(last, x, y), @tolerance)
+  match @blank {
+    :background(background) => differ(color, background, @tolerance) or has_changed
+    :template(template) => not matches(@slide, template, @tolerance, x, y) or has_changed
+  }
 }
 
 pub spec fn Look.content_in_row(self, area: Rect, y: Int) -> Int {

@@ -8,10 +8,10 @@ part proofs/painter
 
 import parallel
 import ./backing { Backing, Contrast, Dimmer, no_outline }
-import ./content { Watch }
+import ./content { Baseline, Watch }
 import ./director { Position }
 import ./drawing { Backdrop, Overlay, Pen, Shrinking }
-import ./geometry { Corner, Rect, max_side }
+import ./geometry { Corner, Extent, Rect, max_side }
 import ./layout { Layout }
 import ./model { Canvas, Look, Scene, Shrunk }
 import ./picture { Color, Picture }
@@ -122,18 +122,26 @@ fn part_in_band(area: Rect, band: BandNumber) -> Rect? {
 }
 
 // Starts the next frame. Returns how much content the interpreter would hide in each corner.
-pub fn Painter.draft(edit self, layout: Layout, sources: Sources, edit out: [u8]) -> [Size; 4] {
+pub fn Painter.draft(
+  edit self,
+  layout: Layout,
+  sources: Sources,
+  baseline: Baseline,
+  edit out: [u8],
+) -> [Size; 4] {
   proved require @suits(layout) and sources.suit(layout) and out.size == sources.slide.pixels.size
+  proved require baseline.suits(sources.slide.size)
   claim @suits(layout) and @scene(layout, sources).is_drawn(@backing, out)
   claim @has_measured(@scene(layout, sources))
   claim @last_slide == sources.slide.pixels
   claim every corner: Corner {
-    result[Int(corner)] == model.look_at(sources.slide, old @last_slide, @tolerance)
-      .content_in(layout.spot(corner).signer)
+    result[Int(corner)]
+      == model.look_at(sources.slide, old @last_slide, baseline.blank(), @tolerance)
+        .content_in(layout.spot(corner).signer)
   }
 
-  spec look = model.look_at(sources.slide, @last_slide, @tolerance)
-  @paint(layout, sources, :draft(content.background_of(sources.slide, @tolerance)), edit out)
+  spec look = model.look_at(sources.slide, @last_slide, baseline.blank(), @tolerance)
+  @paint(layout, sources, :draft(baseline), edit out)
   var hidden: [Size; 4] = [0; 4]
   for k, band in @bands {
     invariant every at in 0..4 {
@@ -246,11 +254,12 @@ fn Painter.whole_contrast(self, scene: ProofOnly<Scene>) -> Contrast {
   contrast
 }
 
-// Only a draft counts the content, so it needs the slide's background.
-type Pass = draft(Color) | every_band | signer_bands
+// Only a draft counts the content, so it needs the baseline.
+type Pass = draft(Baseline) | every_band | signer_bands
 
 fn Painter.paint(edit self, layout: Layout, sources: Sources, pass: Pass, edit out: [u8]) {
   proved require @suits(layout) and sources.suit(layout) and out.size == sources.slide.pixels.size
+  proved require pass.suits(sources.slide.size)
   proved require if pass is :signer_bands {
     any drafted: Backing { @scene(layout, sources).is_drawn(drafted, out) }
   }
@@ -258,11 +267,11 @@ fn Painter.paint(edit self, layout: Layout, sources: Sources, pass: Pass, edit o
   claim @suits(layout) and @scene(layout, sources).is_drawn(@backing, out)
   claim pass is :signer_bands or @has_measured(@scene(layout, sources))
   claim @last_slide == if pass is :draft(_) { sources.slide.pixels } else { old @last_slide }
-  claim if pass is :draft(background) {
+  claim if pass is :draft(baseline) {
     look = Look {
       slide: sources.slide,
       last: (old self).remembered(layout),
-      background,
+      blank: baseline.blank(),
       tolerance: @tolerance,
     }
 
@@ -320,6 +329,7 @@ fn paint_bands(
     bands[k].watches_over(context.layout, k, context.tolerance, context.last)
   }
 
+  proved require pass.suits(size)
   proved require if pass is :signer_bands {
     any drafted: Backing { scene.is_drawn(drafted, out) }
   }
@@ -386,7 +396,7 @@ inline fn Band.paint(
   proved require backdrop.is_valid() and overlay.is_valid_in(size) and layout.stage.frame == size
   proved require k * band_rows < size.height
     and out.size == (bottom - k * band_rows) * 4 * size.width
-  proved require @watches_over(layout, k, tolerance, last)
+  proved require @watches_over(layout, k, tolerance, last) and pass.suits(size)
   claim every at in 0..out.size {
     out[at] == overlay.over(backdrop).byte(overlay.backing, k * band_rows * 4 * size.width + at)
   }
@@ -405,8 +415,13 @@ inline fn Band.paint(
       out[at] == scene.byte(overlay.backing, top * stride + at)
     }
 
-    invariant if pass is :draft(background) {
-      @has_counted_to(y, Look { slide: backdrop.slide, last, background, tolerance }, layout, k)
+    invariant if pass is :draft(baseline) {
+      @has_counted_to(
+        y,
+        Look { slide: backdrop.slide, last, blank: baseline.blank(), tolerance },
+        layout,
+        k,
+      )
     } else {
       identical(@watches, old @watches)
     }
@@ -418,7 +433,7 @@ inline fn Band.paint(
       model.byte_in_row(scene, overlay.backing, y, at - (y - top) * stride)
     }
 
-    if pass is :draft(background) { @count_row(backdrop.slide, y, background, k, context) }
+    if pass is :draft(baseline) { @count_row(backdrop.slide, y, baseline, k, context) }
   }
 
   @contrast = pen.outline.contrast(min_contrast)
@@ -428,14 +443,20 @@ inline fn Band.count_row(
   edit self,
   slide: Picture,
   y: Size,
-  background: Color,
+  baseline: Baseline,
   k: Size,
   context: ProofOnly<Context>,
 ) {
-  spec look = Look { slide, last: context.last, background, tolerance: context.tolerance }
+  spec look = Look {
+    slide,
+    last: context.last,
+    blank: baseline.blank(),
+    tolerance: context.tolerance,
+  }
+
   spec layout = context.layout
   proved require layout.stage.frame == slide.size and k * band_rows <= y < (k + 1) * band_rows
-  proved require @has_counted_to(y, look, layout, k)
+  proved require @has_counted_to(y, look, layout, k) and baseline.suits(slide.size)
   claim @has_counted_to(y + 1, look, layout, k)
 
   for at in 0..4 {
@@ -452,7 +473,7 @@ inline fn Band.count_row(
 
     proof one_more_row(@watches[at], look, layout.spot(Corner.all[at]).signer, k, y)
     if edit @watches[at] is some(watch) {
-      @hidden[at] += watch.count_content(slide, y, background, proof_only(look.last))
+      @hidden[at] += watch.count_content(slide, y, baseline, proof_only(look.last))
     }
   }
 }

@@ -46,7 +46,12 @@ test "whatever was drafted, the counts, backing and pixels are the plain version
     }
 
     var out = rng.bytes(frame.byte_count())
-    hidden = painter.draft(layout, sources, edit out)
+    hidden = painter.draft(
+      layout,
+      sources,
+      :background(content.background_of(sources.slide, 10)),
+      edit out,
+    )
     background = plain.background(slide, 10)
     for at, corner in Corner.all {
       area = layout.spot(corner).signer

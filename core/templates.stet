@@ -59,7 +59,7 @@ pub fn Template.fault(self, size: Extent) -> TemplateFault? {
 // Returns the number of the first template that the most pixels match, if a quarter of them do.
 pub fn in_use(templates: [Template], slide: Picture, tolerance: u8) -> Int? {
   proved require every template in templates { template.suits(slide.size) }
-  claim model.is_in_use(result, slide, templates, tolerance)
+  claim result == model.template_in_use(slide, templates, tolerance)
 
   if templates.is_empty() { return none }
 

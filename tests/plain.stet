@@ -116,6 +116,27 @@ pub fn content_count(
   count
 }
 
+// The same, while a template with this picture is in use.
+pub fn content_count_over(
+  slide: Image,
+  before: Image,
+  area: Rect,
+  picture: Image,
+  tolerance: Int,
+) -> Int {
+  var count = 0
+  for y in area.y..area.y + area.height {
+    for x in area.x..area.x + area.width {
+      pixel = slide.at(x, y)
+      if differs(pixel, picture.at(x, y), tolerance) or differs(pixel, before.at(x, y), tolerance) {
+        count += 1
+      }
+    }
+  }
+
+  count
+}
+
 fn each_channel(a: Pixel, b: Pixel, f: fn(Int, Int) -> Int) -> Pixel {
   Pixel {
     red: f(a.red, b.red),

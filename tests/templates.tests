@@ -85,7 +85,8 @@ fn chart(width: Int) -> Image {
 
 test "a template is in use if a quarter of the slide matches it" {
   settings = using([template_of(white())])
-  expect first_placement(settings, chart(120)).template == 0
+  expect "{first_placement(settings, chart(120))}"
+    == "frame 0: bottom_left 40x40+0+50, backing off, 0 pixels hidden, template 0"
   expect first_placement(settings, painted(chart(120), block(1, 1, 0, 0), gray(0))).template is none
   expect "{first_placement(settings, chart(121))}"
     == "frame 0: bottom_right 40x40+120+50, backing off, 0 pixels hidden"
@@ -132,4 +133,37 @@ test "the template in use is the plain version's" (seed: u32) {
 
   expect first_placement(settings, pictures[0]).template
     == plain.template_in_use(pictures[0], pictures[1..], tolerance)
+}
+
+test "a deck's decorations aren't content, whatever its template's alpha" {
+  (picture, alpha) = (deck(), each(255, 0))
+  template = template_of(plain.image(picture.size, (x, y) => Pixel { ..picture.at(x, y), alpha }))
+  with_block = painted(deck(), block(20, 10, 130, 60), gray(0))
+  expect "{first_placement(using([template]), deck())}"
+    == "frame 0: bottom_right 40x40+120+50, backing off, 0 pixels hidden, template 0"
+  expect "{first_placement(using([template]), with_block)}"
+    == "frame 0: bottom_left 40x40+0+50, backing off, 0 pixels hidden, template 0"
+  expect [deck(), with_block].all(slide => first_placement(usual, slide).shrunk_slide is not none)
+}
+
+test "a change of template is content for one frame, and adds nothing to the log" {
+  with_logo = painted(deck(), block(10, 4, 145, 70), color(200, 0, 0))
+  var compositor = Compositor(using([deck(), with_logo, with_logo].map(template_of)))
+  for frame, placement in compositor.play(List.filled(10, deck()) + List.filled(10, with_logo)) {
+    expect placement.corner == :bottom_right and placement.shrunk_slide is none
+    expect placement.template == frame / 10
+    expect placement.hidden_pixels == if frame == 10 { 40 } else { 0 }
+  }
+
+  expect compositor.take_log().map(placement => placement.frame) == [0]
+}
+
+test "the backing goes by what's behind the hands, even if that's the template" {
+  slide = painted(white(), block(40, 40, 120, 50), gray(0))
+  signer = painted(flat(usual.signer_size, transparent), block(20, 20, 10, 10), gray(20))
+  var knowing = Compositor(using([template_of(slide)])), unknowing = Compositor(usual)
+  expect "{knowing.compose(slide.bytes(), signer.bytes()).placement}"
+    == "frame 0: bottom_right 40x40+120+50, backing light_50, 0 pixels hidden, template 0"
+  placement = unknowing.compose(slide.bytes(), signer.bytes()).placement
+  expect placement.corner == :bottom_left and placement.shrunk_slide is none
 }

@@ -49,10 +49,19 @@ spec fn Watch.remembers(self, y: Int, picture: Picture?) -> Bool {
             == Look {
               slide,
               last: none,
-              background: color_of(kept.background),
+              blank: :background(color_of(kept.background)),
               tolerance: @tolerance,
             }.content_in_row(@area, @area.y + y)))
   }
+}
+
+// Whether the bytes are the area's row `y`, and that's the next one that the watch has to count.
+spec fn Watch.is_next(self, row: [u8], y: Int, look: Look) -> Bool {
+  0 <= y < @area.height
+    and row.size == 4 * @area.width
+    and look.tolerance == @tolerance
+    and has_colors(row, look.slide, @area, y)
+    and @has_reached(@area.y + y, look.slide, look.last)
 }
 
 // Changing what's kept of one row leaves the others as they were.

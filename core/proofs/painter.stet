@@ -28,9 +28,13 @@ spec fn Painter.remembered(self, layout: Layout) -> Picture? {
 // Whether band `k` has done all that the pass asks of it, apart from drawing.
 spec fn Band.is_done(self, k: Int, slide: Picture, pass: Pass, context: Context) -> Bool {
   (layout, tolerance, last) = (context.layout, context.tolerance, context.last)
-  :draft(background) = pass else return @watches_over(layout, k, tolerance, last)
+  :draft(baseline) = pass else return @watches_over(layout, k, tolerance, last)
   @watches_over(layout, k, tolerance, slide)
-    and @has_counted(Look { slide, last, background, tolerance }, layout, k)
+    and @has_counted(Look { slide, last, blank: baseline.blank(), tolerance }, layout, k)
+}
+
+spec fn Pass.suits(self, size: Extent) -> Bool {
+  if self is :draft(baseline) { baseline.suits(size) } else { true }
 }
 
 spec data Context { layout: Layout, tolerance: u8, last: Picture? }
