@@ -18,7 +18,7 @@ import ./core/layout { Layout, Stage }
 import ./core/model { Canvas, Scene, Shrunk }
 import ./core/painter { Painter, Sources }
 import ./core/picture { Picture }
-import ./core/templates
+import ./core/templates { Zone }
 
 // README.md describes these.
 pub type Backing = backing.Backing
@@ -135,6 +135,7 @@ pub type Compositor {
   layout: Layout,
   director: Director,
   painter: Painter,
+  zones: List<List<Zone>>,  // For each template.
 
   // The last frame's placement.
   pub readonly latest: Placement? = none,
@@ -147,7 +148,11 @@ pub type Compositor {
     @layout.shown_size().height,
     @settings.preferred_height else @settings.min_height,
   )
-  claim every template in @settings.templates { template.suits(@settings.slide_size) }
+  claim @zones.size == @settings.templates.size and every at, template in @settings.templates {
+    template.suits(@settings.slide_size)
+      and templates.are_zones_of(@zones[at], template, @settings.slide_size)
+  }
+
   claim @painter.suits(@layout)
     and @painter.surround == @settings.surround
     and @painter.tolerance == @settings.color_tolerance
@@ -217,6 +222,7 @@ pub fn Compositor.new(take settings: Settings) -> Compositor fails SettingsError
       found, settings.surround, settings.color_tolerance, settings.min_contrast,
       settings.hand_colors, settings.min_hold_frames,
     ),
+    zones: settings.templates.map(template => templates.zones_of(template, settings.slide_size)),
     layout: found,
     settings,
   }
@@ -300,7 +306,7 @@ pub fn Compositor.compose_into(edit self, slide: [u8], signer: [u8], edit out: [
 
   in_use = templates.in_use(@settings.templates, sources.slide, @settings.color_tolerance)
   baseline: Baseline = if in_use is some(number) {
-    :template(@settings.templates[number])
+    :template(@settings.templates[number], @zones[number])
   } else {
     :background(content.background_of(sources.slide, @settings.color_tolerance))
   }

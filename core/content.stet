@@ -8,7 +8,7 @@ import ./blocks { Block, block_bytes, block_pixels, opaque }
 import ./geometry { Extent, Offset, Rect, Side }
 import ./model { Blank, Look }
 import ./picture { Color, Picture, difference }
-import ./templates { Template }
+import ./templates { Template, Zone }
 
 const grid_side = 16
 const sample_count = grid_side * grid_side
@@ -181,19 +181,20 @@ pub simd fn matches_in_row(slide: Picture, template: Template, tolerance: u8, y:
 }
 
 // What a slide is compared with, besides the one before.
-pub type Baseline = background(Color) | template(read Template)
+pub type Baseline = background(Color) | template(read Template, [Zone])
 
 pub spec fn Baseline.blank(self) -> Blank {
   match self {
     :background(color) => :background(color)
-    :template(template) => :template(template)
+    :template(template, _) => :template(template)
   }
 }
 
 pub spec fn Baseline.suits(self, size: Extent) -> Bool {
   match self {
     :background(_) => true
-    :template(template) => template.suits(size)
+    :template(template, zones) =>
+      template.suits(size) and templates.are_zones_of(zones, template, size)
   }
 }
 
@@ -253,9 +254,10 @@ pub inline fn Watch.count_content(
   proof row_has_colors(row, slide, @area, index)
   match baseline {
     :background(color) => @count_on_background(row, index, color.pixel(), proof_only(look))
-    :template(template) => {
+    :template(template, zones) => {
       blank_row = Picture { pixels: template.picture, size: slide.size }.row_of(@area, index)
-      count = @count_on_template(row, index, blank_row, proof_only(look))
+      row_zones = zones[y * slide.size.width + @area.x..]
+      count = @count_on_template(row, index, blank_row, row_zones, proof_only(look))
       @remember(row, index, proof_only(look))
       count
     }
@@ -376,9 +378,11 @@ simd fn Watch.count_on_template(
   row: [u8],
   y: Size,
   blank_row: [u8],
+  zones: [Zone],
   look: ProofOnly<Look>,
 ) -> Size {
   require row.size == 4 * @area.width, blank_row.size == row.size, y < @area.height
+  require @area.width + block_pixels <= zones.size
   proved require @is_next(row, y, look)
   claim result == look.content_in_row(@area, @area.y + y)
 
@@ -388,7 +392,10 @@ simd fn Watch.count_on_template(
   blocks.each_block(row, (at, now, lanes) => {
     blank = blocks.load_part(blank_row[at..][..4 * lanes.count_ones()])
     changed = unlike(now, seen.block_before(now, colors, at), tolerance, lanes)
-    count += (unlike(now, blank, tolerance, lanes) | changed).count_ones()
+    ignored = masks.bitmask_x16(k => zones[at / 4 + k] is :ignored)
+    protected = masks.bitmask_x16(k => zones[at / 4 + k] is :protected) & lanes
+    count += (protected
+      | (~ignored & (unlike(now, blank, tolerance, lanes) | changed))).count_ones()
   })
 
   count

@@ -126,7 +126,10 @@ test "the counts are the plain version's as a template comes and goes" (seed: u3
   var rng = random.new(seed)
   size = Extent { width: 1 + rng.below(70), height: 1 + rng.below(4) }
   (area, picture) = (samples.any_area(edit rng, size), samples.grainy(edit rng, size, gray(246), 6))
-  template = Template { picture: picture.bytes() }
+  ignored = List.filled_by(rng.below(3), _ => samples.any_area(edit rng, size))
+  protected = List.filled_by(rng.below(3), _ => samples.any_area(edit rng, size))
+  template = Template { picture: picture.bytes(), ignored, protected }
+  zones = templates.zones_of(template, size)
   var watch = Watch(area, 10), slide = samples.flat(size, gray(255))
   for i in 0..16 {
     last = slide
@@ -135,8 +138,8 @@ test "the counts are the plain version's as a template comes and goes" (seed: u3
     slide = samples.painted(slide, patch, gray(255 - 6 * rng.below(4)))
     before = if i == 0 { slide } else { last }
     if rng.chance(0.5) {
-      expect count_on(edit watch, slide, :template(template))
-        == plain.content_count_over(slide, before, area, picture, 10)
+      expect count_on(edit watch, slide, :template(template, zones))
+        == plain.content_count_over(slide, before, area, picture, ignored, protected, 10)
     } else {
       expect count(edit watch, slide, Color { red: 249, green: 249, blue: 249 })
         == plain.content_count(slide, before, area, gray(249), 10)

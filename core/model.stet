@@ -340,12 +340,18 @@ pub spec fn look_at(slide: Picture, last_slide: [u8], blank: Blank, tolerance: u
   Look { slide, last: picture_of(last_slide, slide.size), blank, tolerance }
 }
 
+pub spec fn is_in(areas: [Rect], x: Int, y: Int) -> Bool {
+  any area in areas { area.has_pixel(x, y) }
+}
+
 pub spec fn Look.is_content(self, x: Int, y: Int) -> Bool {
   color = color_at(@slide, x, y)
   has_changed = @last is some(last) and differ(color, color_at(last, x, y), @tolerance)
   match @blank {
     :background(background) => differ(color, background, @tolerance) or has_changed
-    :template(template) => not matches(@slide, template, @tolerance, x, y) or has_changed
+    :template(template) => is_in(template.protected, x, y)
+      or (not is_in(template.ignored, x, y)
+        and (not matches(@slide, template, @tolerance, x, y) or has_changed))
   }
 }
 

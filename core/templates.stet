@@ -1,6 +1,7 @@
 // A template is one of a deck's blank slides, with the areas that its pixels can't speak for.
 
 import parallel
+import ./blocks { block_pixels }
 import ./content
 import ./geometry { Extent, Rect }
 import ./model
@@ -75,4 +76,40 @@ pub fn in_use(templates: [Template], slide: Picture, tolerance: u8) -> Int? {
   }
 
   if 4 * most < slide.size.width * slide.size.height { none } else { best }
+}
+
+// Which kind of area a pixel is in.
+pub type Zone = ordinary | ignored | protected
+
+pub spec fn zone_at(template: Template, x: Int, y: Int) -> Zone {
+  if model.is_in(template.protected, x, y) { return :protected }
+  if model.is_in(template.ignored, x, y) { :ignored } else { :ordinary }
+}
+
+pub spec fn are_zones_of(zones: [Zone], template: Template, size: Extent) -> Bool {
+  zones.size == size.width * size.height + block_pixels
+    and every y in 0..size.height, x in 0..size.width {
+      zones[y * size.width + x] == zone_at(template, x, y)
+    }
+}
+
+// Returns each pixel's zone, so that counting content takes no longer for many areas than for one.
+// There's enough padding at the end to read whole blocks.
+pub fn zones_of(template: Template, size: Extent) -> List<Zone> {
+  proved require template.suits(size)
+  claim are_zones_of(result, template, size)
+
+  var zones = List.filled(size.width * size.height + block_pixels, Zone.ordinary)
+  mark(template.ignored, :ignored, size, edit zones)
+  mark(template.protected, :protected, size, edit zones)
+  zones
+}
+
+fn mark(areas: [Rect], zone: Zone, size: Extent, edit zones: [Zone]) {
+  proved require zones.size >= size.width * size.height
+  proved require every area in areas { area.fits_in(size) }
+
+  for area in areas {
+    for y in area.y..area.bottom() { zones[y * size.width + area.x..][..area.width].fill(zone) }
+  }
 }

@@ -116,19 +116,26 @@ pub fn content_count(
   count
 }
 
-// The same, while a template with this picture is in use.
+// The same, while a template with this picture and these areas is in use.
 pub fn content_count_over(
   slide: Image,
   before: Image,
   area: Rect,
   picture: Image,
+  ignored: [Rect],
+  protected: [Rect],
   tolerance: Int,
 ) -> Int {
   var count = 0
   for y in area.y..area.y + area.height {
     for x in area.x..area.x + area.width {
       pixel = slide.at(x, y)
-      if differs(pixel, picture.at(x, y), tolerance) or differs(pixel, before.at(x, y), tolerance) {
+      if protected.any(each => is_inside(each, x, y)) {
+        count += 1
+      } else if ignored.any(each => is_inside(each, x, y)) {
+        continue
+      } else if differs(pixel, picture.at(x, y), tolerance)
+          or differs(pixel, before.at(x, y), tolerance) {
         count += 1
       }
     }

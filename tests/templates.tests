@@ -167,3 +167,44 @@ test "the backing goes by what's behind the hands, even if that's the template" 
   placement = unknowing.compose(slide.bytes(), signer.bytes()).placement
   expect placement.corner == :bottom_left and placement.shrunk_slide is none
 }
+
+const clock = Rect { x: 148, y: 76, width: 10, height: 6 }
+
+// Ten frames of the deck, with a block that's black and red in turn.
+fn blinking(area: Rect) -> List<Image> {
+  List.filled_by(10, frame => painted(deck(), area, color(200 * (frame % 2), 0, 0)))
+}
+
+test "an ignored area is never content, even as it changes, but the pixels beside it are" {
+  settings = using([Template { ..template_of(deck()), ignored: [clock] }])
+  var compositor = Compositor(settings)
+  for placement in compositor.play(blinking(clock)) {
+    expect placement.corner == :bottom_right and placement.shrunk_slide is none
+    expect placement.hidden_pixels == 0
+  }
+
+  placement = first_placement(settings, blinking(block(11, 6, 147, 76))[0])
+  expect placement.corner == :bottom_left and placement.shrunk_slide is none
+}
+
+test "only the areas of the template in use apply" {
+  unused = Template { ..template_of(white()), ignored: [clock], protected: [block(9, 9, 0, 60)] }
+  expect "{first_placement(using([unused, template_of(deck())]), blinking(clock)[0])}"
+    == "frame 0: bottom_left 40x40+0+50, backing off, 0 pixels hidden, template 1"
+  expect "{first_placement(using([unused]), painted(flat(usual.slide_size, gray(90)), clock, gray(0)))}"
+    == "frame 0: bottom_left 40x40+0+50, backing off, 0 pixels hidden"
+}
+
+test "a protected area that appears under the interpreter is hidden until the hold is over" {
+  night = flat(usual.slide_size, color(15, 20, 40))
+  sponsored = Template { ..template_of(night), protected: [block(10, 10, 145, 75)] }
+  var compositor =
+    Compositor(Settings { ..using([template_of(deck()), sponsored]), min_hold_frames: 10 })
+  placements = compositor.play(List.filled(3, deck()) + List.filled(17, night))
+  expect placements.map(placement => placement.hidden_pixels)
+    == [0, 0, 0, 1600] + List.filled(6, 100) + List.filled(10, 0)
+  for frame, placement in placements {
+    expect placement.corner == if frame < 10 { :bottom_right } else { :bottom_left }
+    expect placement.shrunk_slide is none
+  }
+}
