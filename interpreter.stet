@@ -49,7 +49,7 @@ pub data Settings {
   // Two colors differ if red, green or blue is more than this apart.
   color_tolerance: u8 = 10,
 
-  // A corner is free if content is at most this many thousandths of it.
+  // A corner is free if content is at most this many thousandths of it, and none is protected.
   free_per_mille: Int where 0 <= it <= 1000 = 2,
 
   // How far, out of 255, the interpreter's outline should be in brightness from what's behind it.
@@ -311,10 +311,10 @@ pub fn Compositor.compose_into(edit self, slide: [u8], signer: [u8], edit out: [
     :background(content.background_of(sources.slide, @settings.color_tolerance))
   }
 
-  survey = @survey(@painter.draft(@layout, sources, baseline, edit out))
+  survey = @survey(@painter.draft(@layout, sources, baseline, edit out), baseline.protected())
   prove every corner: Corner {
     survey.hidden_at(corner) == (old self).content_at(slide, corner)
-      and (survey.hidden_at(corner) <= survey.free_limit) == (old self).is_free(slide, corner)
+      and survey.is_free(corner) == (old self).is_free(slide, corner)
       and survey.shrunk_widths[Int(corner)] == @layout.spot(corner).shrunk_slide.width
   }
 
@@ -345,15 +345,20 @@ fn check_size(kind: FrameKind, pixels: [u8], size: Extent) fails WrongSize {
   }
 }
 
-fn Compositor.survey(self, hidden: [Size; 4]) -> Survey {
-  var shrunk_widths: [Size; 4] = [0; 4]
-  for at, corner in Corner.all { shrunk_widths[at] = @layout.spot(corner).shrunk_slide.width }
+fn Compositor.survey(self, hidden: [Size; 4], protected: [Rect]) -> Survey {
+  var shrunk_widths: [Size; 4] = [0; 4], is_protected = [false; 4]
+  for at, corner in Corner.all {
+    spot = @layout.spot(corner)
+    shrunk_widths[at] = spot.shrunk_slide.width
+    is_protected[at] = not spot.signer.avoids(protected)
+  }
 
   shown = @layout.shown_size()
   Survey {
     hidden,
     free_limit: shown.width * shown.height * @settings.free_per_mille / 1000,
     shrunk_widths,
+    is_protected,
   }
 }
 
@@ -387,6 +392,13 @@ spec fn Settings.name_the_template(self, slide: [u8], placement: Placement) -> B
   placement.template == model.template_in_use(picture, @templates, @color_tolerance)
 }
 
+// The protected areas of the template in use.
+spec fn Settings.protected_on(self, slide: [u8]) -> [Rect] {
+  picture = model.picture_of(slide, @slide_size) else return []
+  number = model.template_in_use(picture, @templates, @color_tolerance) else return []
+  @templates[number].protected
+}
+
 // The slide that the next one is compared with. It's empty before the first.
 spec fn Compositor.last_slide(self) -> [u8] { @painter.last_slide }
 
@@ -401,6 +413,7 @@ spec fn Compositor.content_at(self, slide: [u8], corner: Corner) -> Int {
 internal spec fn Compositor.is_free(self, slide: [u8], corner: Corner) -> Bool {
   area = @layout.spot(corner).signer
   1000 * @content_at(slide, corner) <= @settings.free_per_mille * area.width * area.height
+    and area.avoids(@settings.protected_on(slide))
 }
 
 // Whether the placement is the best for the next slide. If the interpreter's corner is free, that's
@@ -417,7 +430,8 @@ pub spec fn Compositor.is_best(self, slide: [u8], placement: Placement) -> Bool 
     if placement.shrunk_slide is some(shrunk) {
       not @is_free(slide, other) and shrunk.width >= @layout.spot(other).shrunk_slide.width
     } else {
-      @is_free(slide, corner) and @content_at(slide, corner) <= @content_at(slide, other)
+      @is_free(slide, corner)
+        and (not @is_free(slide, other) or @content_at(slide, corner) <= @content_at(slide, other))
     }
   }
 }

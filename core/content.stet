@@ -183,6 +183,10 @@ pub simd fn matches_in_row(slide: Picture, template: Template, tolerance: u8, y:
 // What a slide is compared with, besides the one before.
 pub type Baseline = background(Color) | template(read Template, [Zone])
 
+pub fn Baseline.protected(self) -> [Rect] {
+  if self is :template(template, _) { template.protected } else { [] }
+}
+
 pub spec fn Baseline.blank(self) -> Blank {
   match self {
     :background(color) => :background(color)

@@ -7,25 +7,31 @@ pub data Position { corner: Corner, is_slide_shrunk: Bool }
 // What one frame offers. Each array has an item for each corner.
 pub data Survey {
   hidden: [Size; 4],  // The pixels of content that the interpreter would hide.
-  free_limit: Size,   // A corner is free if it hides no more than this.
+  free_limit: Size,   // A free corner hides no more than this.
   shrunk_widths: [Size; 4],
+  is_protected: [Bool; 4] = [false; 4],  // Whether they'd be on any of a protected area.
 }
 
 pub fn Survey.hidden_at(self, corner: Corner) -> Size { @hidden[Int(corner)] }
+
+pub fn Survey.is_free(self, corner: Corner) -> Bool {
+  @hidden_at(corner) <= @free_limit and not @is_protected[Int(corner)]
+}
 
 // Whether no position would serve this frame better. That's the interpreter's current corner, if
 // it's free. Otherwise it's the free corner that hides the least, or if none is free, the one that
 // shrinks the slide the least.
 pub spec fn Survey.is_best(self, position: Position, current: Corner?) -> Bool {
   at = Int(position.corner)
-  if current is some(corner) and @hidden[Int(corner)] <= @free_limit {
+  if current is some(corner) and @is_free(corner) {
     position.corner == corner and not position.is_slide_shrunk
   } else if position.is_slide_shrunk {
-    every other in 0..4 {
-      @hidden[other] > @free_limit and @shrunk_widths[at] >= @shrunk_widths[other]
+    every other: Corner {
+      not @is_free(other) and @shrunk_widths[at] >= @shrunk_widths[Int(other)]
     }
   } else {
-    @hidden[at] <= @free_limit and every other in 0..4 { @hidden[at] <= @hidden[other] }
+    @is_free(position.corner)
+      and every other: Corner { not @is_free(other) or @hidden[at] <= @hidden[Int(other)] }
   }
 }
 
@@ -36,17 +42,18 @@ fn Survey.best(self, current: Corner?) -> Position {
     result.corner == corner
   }
 
-  if current is some(corner) and @hidden_at(corner) <= @free_limit {
+  if current is some(corner) and @is_free(corner) {
     return Position { corner, is_slide_shrunk: false }
   }
 
   var emptiest = current else customary_position.corner, roomiest = emptiest
   for corner in Corner.all {
-    if @hidden_at(corner) < @hidden_at(emptiest) { emptiest = corner }
+    is_emptier = not @is_free(emptiest) or @hidden_at(corner) < @hidden_at(emptiest)
+    if @is_free(corner) and is_emptier { emptiest = corner }
     if @shrunk_widths[Int(corner)] > @shrunk_widths[Int(roomiest)] { roomiest = corner }
   }
 
-  is_slide_shrunk = @hidden_at(emptiest) > @free_limit
+  is_slide_shrunk = not @is_free(emptiest)
   Position { corner: if is_slide_shrunk { roomiest } else { emptiest }, is_slide_shrunk }
 }
 

@@ -35,6 +35,14 @@ test "the slide shrinks only when every corner is over the limit" {
   expect positions(9, [hiding([11, 11, 11, 11])]) == "0s"
 }
 
+test "a protected corner isn't free, however little it hides" {
+  guarded = Survey { ..hiding([1, 5, 4, 4]), is_protected: [true, false, false, false] }
+  expect positions(9, [guarded]) == "2"
+  expect positions(1, [all_free, guarded, guarded]) == "0 0 2"
+  expect positions(1, [all_busy, guarded, guarded]) == "0s 0s 2"
+  expect positions(9, [Survey { ..guarded, hidden: [1, 11, 11, 11] }]) == "0s"
+}
+
 test "the slide shrinks as little as it can, and around the interpreter if that's as good" {
   expect positions(1, [Survey { ..all_busy, shrunk_widths: [80, 90, 100, 90] }]) == "2s"
   expect positions(1, [only_top_left, all_busy, all_busy, all_free, all_free]) == "3 3 3s 3s 3"

@@ -1,7 +1,9 @@
 // Decks that have templates, as a caller sees them.
 
-import interpreter { Compositor, Extent, Placement, Rect, Settings, SettingsError, Template }
-import random
+import interpreter {
+  Compositor, Corner, Extent, Placement, Rect, Settings, SettingsError, Template,
+}
+import random { Rng }
 import ./plain { Image, Pixel }
 import ./samples { flat, gray, painted, transparent }
 
@@ -206,5 +208,116 @@ test "a protected area that appears under the interpreter is hidden until the ho
   for frame, placement in placements {
     expect placement.corner == if frame < 10 { :bottom_right } else { :bottom_left }
     expect placement.shrunk_slide is none
+  }
+}
+
+fn speckled_deck() -> Image {
+  var slide = deck()
+  for (x, y) in [(10, 60), (10, 20), (140, 20)] {
+    slide = painted(slide, block(2, 1, x, y), gray(0))
+  }
+
+  slide
+}
+
+test "one protected pixel rules a corner out, even if it's ignored and any content is allowed" {
+  dot = block(1, 1, 159, 89)
+  template = Template { ..template_of(deck()), protected: [dot] }
+  lenient = Settings { ..using([Template { ..template, ignored: [dot] }]), free_per_mille: 1000 }
+  for settings in [using([template]), lenient] {
+    expect "{first_placement(settings, speckled_deck())}"
+      == "frame 0: bottom_left 40x40+0+50, backing off, 2 pixels hidden, template 0"
+  }
+}
+
+test "a protected area that only touches a corner leaves it free" {
+  template = Template {
+    ..template_of(deck()),
+    protected: [block(80, 90, 40, 0), block(160, 10, 0, 40)],
+  }
+
+  placement = first_placement(using([template]), deck())
+  expect placement.corner == :bottom_right and placement.shrunk_slide is none
+}
+
+test "the slide shrinks if every corner has a protected area" {
+  template = Template {
+    ..template_of(deck()),
+    protected: [block(160, 1, 0, 0), block(160, 1, 0, 89)],
+  }
+
+  settings = Settings { ..using([template]), free_per_mille: each(2, 1000) }
+  expect first_placement(settings, speckled_deck()).shrunk_slide is not none
+}
+
+fn few_areas(edit rng: Rng, size: Extent) -> List<Rect> {
+  List.filled_by(rng.below(4), _ => Rect {
+    ..samples.any_area(edit rng, Extent { width: 4, height: 4 }),
+    x: rng.below(size.width - 3),
+    y: rng.below(size.height - 3),
+  })
+}
+
+// The talk goes among two templates and a page that's neither, with specks that come and go.
+test "a talk's templates, counts and positions keep the rules" (seed: u32) {
+  var rng = random.new(seed)
+  (size, limit, hold) =
+    (Extent { width: 24, height: 20 }, [0, 3, 9, 100][rng.below(4)], rng.below(4))
+  pages = [255, 250, 90].map(
+    level => painted(flat(size, gray(level)), samples.any_area(edit rng, size), gray(0))
+  )
+  templates = pages[..2].map(page => Template {
+    picture: page.bytes(),
+    ignored: few_areas(edit rng, size),
+    protected: few_areas(edit rng, size),
+  })
+
+  var compositor = Compositor(Settings {
+    slide_size: size,
+    signer_size: Extent { width: 10, height: 10 },
+    min_height: 10,
+    min_hold_frames: hold,
+    free_per_mille: 10 * limit,
+    templates,
+  })
+
+  areas = [(14, 10), (0, 10), (14, 0), (0, 0)].map(((x, y)) => block(10, 10, x, y))
+  var slide = pages[0]
+  for frame in 0..16 {
+    last_slide = slide
+    if rng.chance(0.4) {
+      slide = pages[rng.below(3)]
+      for speck in few_areas(edit rng, size) { slide = painted(slide, speck, gray(160)) }
+    }
+
+    before = if frame == 0 { slide } else { last_slide }
+    in_use = plain.template_in_use(slide, pages[..2], 10)
+    protected: [Rect] = if in_use is some(number) { templates[number].protected } else { [] }
+    hidden = if in_use is some(number) {
+      ignored = templates[number].ignored
+      areas.map(
+        area => plain.content_count_over(slide, before, area, pages[number], ignored, protected, 10)
+      )
+    } else {
+      background = plain.background(slide, 10)
+      areas.map(area => plain.content_count(slide, before, area, background, 10))
+    }
+
+    free = Corner.all.filter(
+      corner => hidden[Int(corner)] <= limit and areas[Int(corner)].avoids(protected)
+    )
+    last = compositor.latest
+    now = compositor.play([slide])[0]
+    expect now.template == in_use
+    if now.shrunk_slide is none { expect now.hidden_pixels == hidden[Int(now.corner)] }
+    if last is some(previous) and free.has(previous.corner) {
+      expect now.corner == previous.corner
+      if now.frames_held == 1 { expect now.shrunk_slide is none }
+    } else if now.frames_held == 1 {
+      expect (now.shrunk_slide is not none) == free.is_empty()
+      if now.shrunk_slide is none {
+        expect now.corner == free.min_by(corner => hidden[Int(corner)])
+      }
+    }
   }
 }
