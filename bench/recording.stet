@@ -1,7 +1,7 @@
 // Stands in for the decoder of a recorded talk. It has slides of text, charts and photographs, with
 // a pointer, fades and a video, and an interpreter who moves in every frame.
 
-import interpreter { Extent, Rect, Settings }
+import interpreter { Extent, Rect, Settings, Template }
 import parallel
 import ../demo/scene
 
@@ -72,6 +72,23 @@ pub fn Recording.settings(self) -> Settings {
     min_hold_frames: 90,
     captions: [Rect { x: 0, y: 960 * @scale, width: 1920 * @scale, height: 120 * @scale }],
   }
+}
+
+// Eight white pages that differ only in a logo. The last has none, so it's the talk's own.
+pub fn Recording.templates(self) -> List<Template> {
+  scale = @scale
+  List.filled_by(8, number => {
+    var page = Canvas { scale, pixels: List.filled(@shown.pixels.size, 255) }
+    if number < 7 {
+      page.paint(Rect { x: 1400 + 60 * number, y: 20, width: 50, height: 30 }, (_, _) => teal)
+    }
+
+    Template {
+      picture: page.pixels,
+      ignored: [Rect { x: 1700 * scale, y: 860 * scale, width: 200 * scale, height: 80 * scale }],
+      protected: [Rect { x: 20 * scale, y: 20 * scale, width: 60 * scale, height: 30 * scale }],
+    }
+  })
 }
 
 pub fn Recording.slide(self) -> [u8] { @shown.pixels }

@@ -2,13 +2,25 @@
 // package's calls are timed, and not the decoding.
 //
 // It calls `compose_into`, or `compose` if it's given that word. Given `check`, it also prints a
-// checksum of every pixel and placement, to compare two builds by.
+// checksum of every pixel and placement, to compare two builds by. Given `templates`, the deck has
+// eight.
 
-import interpreter { Compositor }
+import interpreter { Compositor, Settings }
 import ./recording { Recording }
 
-fn play(scale: Int, frame_count: Int, should_allocate: Bool, should_check: Bool) {
-  var recording = Recording(scale), compositor = Compositor(recording.settings())
+fn play(
+  scale: Int,
+  frame_count: Int,
+  should_allocate: Bool,
+  should_check: Bool,
+  has_templates: Bool,
+) {
+  var recording = Recording(scale)
+  var compositor = Compositor(Settings {
+    ..recording.settings(),
+    templates: if has_templates { recording.templates() } else { [] },
+  })
+
   var out = List.filled(recording.slide().size, u8(0)), checksum: u64 = 0
   var in_corner = Tally {}, shrunk = Tally {}
   for _ in 0..frame_count {
@@ -55,6 +67,7 @@ fn hashed(start: u64, bytes: [u8]) -> u64 {
 fn main() {
   should_allocate = Env.args().any(word => word == "compose")
   should_check = Env.args().any(word => word == "check")
-  play(1, 9000, should_allocate, should_check)
-  play(2, 1800, should_allocate, should_check)
+  has_templates = Env.args().any(word => word == "templates")
+  play(1, 9000, should_allocate, should_check, has_templates)
+  play(2, 1800, should_allocate, should_check, has_templates)
 }
