@@ -1,8 +1,8 @@
 // Compares large frames with the plain version in a built program. Unlike the tests, that runs the
 // real vector instructions, on several threads.
 
-import interpreter { Backing, Color, Compositor, Extent, Frame, Rect, Settings }
-import random
+import interpreter { Backing, Color, Compositor, Extent, Frame, Rect, Settings, Template }
+import random { Rng }
 import ../bench/recording { Recording }
 import ../demo/scene
 import ../tests/plain { Image, Panel, Pixel }
@@ -94,6 +94,61 @@ fn compare_backing(settings: Settings, signer: [u8]) {
   }
 }
 
+// Two templates of noise, each with areas of its own. A slide is one of them or neither, with more
+// noise over a part of it. The first has no protected area, so the slide keeps its size.
+fn compare_templates(size: Extent) {
+  var rng = random.new(3)
+  pages = List.filled_by(3, _ => rng.bytes(size.byte_count()))
+  pictures = pages[..2].map(page => image_of(page, size))
+  templates = List.filled_by(2, number => Template {
+    picture: pages[number],
+    ignored: List.filled_by(3, _ => near_bottom_right(edit rng, size)),
+    protected: List.filled_by(2 * number, _ => near_bottom_right(edit rng, size)),
+  })
+
+  var compositor = Compositor(Settings {
+    slide_size: size,
+    signer_size: size,
+    min_height: size.height / 2,
+    min_hold_frames: 90,
+    free_per_mille: 1000,
+    templates,
+  })
+
+  // The first slide is the first template itself, so all four corners tie.
+  var before = pictures[0]
+  _ = compositor.compose(pages[0], pages[2])
+  for number in [0, 1, 1, 2, 0] {
+    var bytes = copy pages[number]
+    for _ in 0..bytes.size / 16 { bytes[rng.below(bytes.size)] = u8(rng.below(256)) }
+    (placement, slide) = (compositor.compose(bytes, pages[2]).placement, image_of(bytes, size))
+    area = placement.signer_area
+    hidden = if templates.get(number) is some(template) {
+      (ignored, protected) = (template.ignored[..], template.protected[..])
+      plain.content_count_over(slide, before, area, pictures[number], ignored, protected, 10)
+    } else {
+      plain.content_count(slide, before, area, plain.background(slide, 10), 10)
+    }
+
+    if placement.template != plain.template_in_use(slide, pictures, 10)
+        or placement.hidden_pixels != hidden {
+      fail Mismatch { slide_size: size, what: "{placement}" }
+    }
+
+    before = slide
+  }
+}
+
+fn near_bottom_right(edit rng: Rng, size: Extent) -> Rect {
+  (width, height) = (1 + rng.below(size.width / 4), 1 + rng.below(size.height / 4))
+  Rect {
+    x: size.width - width - rng.below(size.width / 3),
+    y: size.height - height - rng.below(size.height / 3),
+    width,
+    height,
+  }
+}
+
 // Lays out a long talk's captions, each in a place of its own: as lines or as single words, low in
 // the frame or high, and in any order. They leave no room for the preferred height.
 fn check_many_captions() {
@@ -136,6 +191,7 @@ fn check_starts_soon(captions: [Rect]) {
 fn main() {
   check_many_captions()
   compare_talk()
+  compare_templates(Extent { width: 1921, height: 1080 })
 
   var rng = random.new(1)
   slide_size = Extent { width: 3840, height: 2160 }
@@ -153,9 +209,10 @@ fn main() {
 
   // Noise has an outline of every color and opacity, so each gray picks out hands of its own.
   noise = rng.bytes(signer_size.byte_count())
+  var uncaptioned = Settings { ..settings, captions: [] }
   for level in [u8(20), 120, 200, 240] {
-    hand_colors = [Color { red: level, green: level, blue: level }]
-    compare_backing(Settings { ..settings, captions: [], hand_colors }, noise)
+    uncaptioned.hand_colors = [Color { red: level, green: level, blue: level }]
+    compare_backing(uncaptioned, noise)
   }
 
   // The longest sides that there can be.
@@ -168,5 +225,6 @@ fn main() {
     }
 
     compare(thin, rng.bytes(size.byte_count()), rng.bytes(size.byte_count()), true)
+    compare_templates(size)
   }
 }
