@@ -165,16 +165,36 @@ inline fn point_in_cell(cell: Int, seed: Int, side: Side) -> Int {
 }
 
 // Returns how many pixels in row `y` of the slide match the template.
-pub simd fn matches_in_row(slide: Picture, template: Template, tolerance: u8, y: Size) -> Size {
+pub simd fn matches_in_row(slide: Picture, template: Template, tolerance: u8, y: Size) -> Offset {
   require template.picture.size == slide.pixels.size, y < slide.size.height
   claim result == model.matches_in_row(slide, template, tolerance, y)
 
   whole = Rect { x: 0, y: 0, width: slide.size.width, height: slide.size.height }
-  blank_row = Picture { pixels: template.picture, size: slide.size }.row_of(whole, y)
+  picture = Picture { pixels: template.picture, size: slide.size }
+  (row, blank_row) = (slide.row_of(whole, y), picture.row_of(whole, y))
+  proof row_has_colors(row, slide, whole, y)
+  proof row_has_colors(blank_row, picture, whole, y)
+  spec var done = 0
   var count: Size = 0
-  blocks.each_block(slide.row_of(whole, y), (at, now, lanes) => {
+  blocks.each_block(row, (at, now, lanes) => {
+    invariant at == 4 * done and done <= whole.width
+    invariant count
+      == range_list(0, done).count(x => model.matches(slide, template, tolerance, x, y))
+
+    spec size = min(block_pixels, whole.width - done)
+    prove lanes.count_ones() == size
     blank = blocks.load_part(blank_row[at..][..4 * lanes.count_ones()])
-    count += (lanes & ~unlike(now, blank, tolerance, lanes)).count_ones()
+    prove every k in 0..size { color_in(now, k) == model.color_at(slide, done + k, y) }
+    prove every k in 0..size { color_in(blank, k) == model.color_at(picture, done + k, y) }
+    matching = lanes & ~unlike(now, blank, tolerance, lanes)
+    proof blocks.count_bits(
+      matching,
+      done,
+      size,
+      x => model.matches(slide, template, tolerance, x, y),
+    )
+    count += matching.count_ones()
+    spec done += size
   })
 
   count
@@ -259,7 +279,9 @@ pub inline fn Watch.count_content(
   match baseline {
     :background(color) => @count_on_background(row, index, color.pixel(), proof_only(look))
     :template(template, zones) => {
-      blank_row = Picture { pixels: template.picture, size: slide.size }.row_of(@area, index)
+      picture = Picture { pixels: template.picture, size: slide.size }
+      blank_row = picture.row_of(@area, index)
+      proof row_has_colors(blank_row, picture, @area, index)
       row_zones = zones[y * slide.size.width + @area.x..]
       count = @count_on_template(row, index, blank_row, row_zones, proof_only(look))
       @remember(row, index, proof_only(look))
@@ -387,22 +409,52 @@ simd fn Watch.count_on_template(
 ) -> Size {
   require row.size == 4 * @area.width, blank_row.size == row.size, y < @area.height
   require @area.width + block_pixels <= zones.size
-  proved require @is_next(row, y, look)
+  proved require @is_next(row, y, look) and is_template_row(blank_row, zones, look, @area, y)
   claim result == look.content_in_row(@area, @area.y + y)
 
+  spec (area, frame_y) = (@area, @area.y + y)
+  prove @remembers(y, look.last)
   (seen, tolerance) = (@rows[y], @tolerance)
   colors: [u8] = if seen is :varied(_) { @colors[@start_of(y)..] } else { [] }
+  spec var done = 0
   var count: Size = 0
   blocks.each_block(row, (at, now, lanes) => {
+    invariant at == 4 * done and done <= area.width
+    invariant count == range_list(0, done).count(x => look.is_content(area.x + x, frame_y))
+
+    spec size = min(block_pixels, area.width - done)
+    prove lanes.count_ones() == size
     blank = blocks.load_part(blank_row[at..][..4 * lanes.count_ones()])
-    changed = unlike(now, seen.block_before(now, colors, at), tolerance, lanes)
-    ignored = masks.bitmask_x16(k => zones[at / 4 + k] is :ignored)
-    protected = masks.bitmask_x16(k => zones[at / 4 + k] is :protected) & lanes
-    count += (protected
-      | (~ignored & (unlike(now, blank, tolerance, lanes) | changed))).count_ones()
+    before = seen.block_before(now, colors, at)
+    prove every k in 0..size {
+      color_in(now, k) == model.color_at(look.slide, area.x + done + k, frame_y)
+    }
+
+    prove every k in 0..size { color_in(blank, k) == color_in(blank_row, done + k) }
+    prove every k in 0..size {
+      color_in(before, k) == model.color_at(look.last else look.slide, area.x + done + k, frame_y)
+    }
+
+    differing = unlike(now, blank, tolerance, lanes) | unlike(now, before, tolerance, lanes)
+    ignored = in_zone(zones[at / 4..], :ignored, lanes)
+    protected = in_zone(zones[at / 4..], :protected, lanes)
+    found = protected | (differing & ~ignored)
+    proof blocks.count_bits(found, done, size, x => look.is_content(area.x + x, frame_y))
+    count += found.count_ones()
+    spec done += size
   })
 
   count
+}
+
+// Returns a bit for each of these lanes whose pixel is in the zone.
+inline fn in_zone(zones: [Zone], zone: Zone, lanes: u16) -> u16 {
+  require block_pixels <= zones.size
+  claim every k in 0..64 {
+    has_bit(result, k) == (k < block_pixels and has_bit(lanes, k) and zones[k] == zone)
+  }
+
+  masks.bitmask_x16(k => zones[k] == zone) & lanes
 }
 
 simd fn Watch.remember(edit self, row: [u8], y: Size, look: ProofOnly<Look>) {
@@ -419,11 +471,20 @@ simd fn Watch.remember(edit self, row: [u8], y: Size, look: ProofOnly<Look>) {
 
   @make_room()
   edit colors = @colors[@start_of(y)..]
+  spec var done = 0
   blocks.each_block(row, (at, now, lanes) => {
+    invariant at == 4 * done and done <= row.size / 4
+    invariant every x in 0..done { packed_color(colors, x) == color_in(row, x) }
+
+    spec size = min(block_pixels, row.size / 4 - done)
+    prove lanes.count_ones() == size
     blocks.store_part(packed(now), edit colors[at / 4 * 3..][..3 * lanes.count_ones()])
+    spec done += size
   })
 
   @rows[y] = :varied(none)
+  prove @remembers(y, look.slide)
+  proof others_are_kept(old self, self, y, look)
 }
 
 inline fn Watch.make_room(edit self) {

@@ -63,19 +63,23 @@ pub fn in_use(templates: [Template], slide: Picture, tolerance: u8) -> Int? {
   claim result == model.template_in_use(slide, templates, tolerance)
 
   if templates.is_empty() { return none }
+  counts = match_counts(templates, slide, tolerance)
+  best = try counts.find_max_by(count => count)
+  if 4 * counts[best] < slide.size.width * slide.size.height { none } else { best }
+}
+
+fn match_counts(templates: [Template], slide: Picture, tolerance: u8) -> List<Size> {
+  proved require every template in templates { template.suits(slide.size) }
+  claim result.size == templates.size and every number, template in templates {
+    result[number] == model.match_count(slide, template, tolerance)
+  }
 
   // Each row is compared with every template in turn, so that the slide is only fetched once.
   rows = parallel.filled_by(slide.size.height, y => {
     templates.map(template => content.matches_in_row(slide, template, tolerance, y))
   })
 
-  var best = 0, most = 0
-  for number in 0..templates.size {
-    count = rows.sum(counts => counts[number])
-    if count > most { (best, most) = (number, count) }
-  }
-
-  if 4 * most < slide.size.width * slide.size.height { none } else { best }
+  List.filled_by(templates.size, number => rows.sum(counts => counts[number]))
 }
 
 // Which kind of area a pixel is in.
@@ -108,8 +112,34 @@ pub fn zones_of(template: Template, size: Extent) -> List<Zone> {
 fn mark(areas: [Rect], zone: Zone, size: Extent, edit zones: [Zone]) {
   proved require zones.size >= size.width * size.height
   proved require every area in areas { area.fits_in(size) }
+  claim every y in 0..size.height, x in 0..size.width {
+    at = y * size.width + x
+    zones[at] == if model.is_in(areas, x, y) { zone } else { (old zones)[at] }
+  }
 
-  for area in areas {
-    for y in area.y..area.bottom() { zones[y * size.width + area.x..][..area.width].fill(zone) }
+  for done, area in areas {
+    invariant every y in 0..size.height, x in 0..size.width {
+      at = y * size.width + x
+      zones[at] == if model.is_in(areas[..done], x, y) { zone } else { (old zones)[at] }
+    }
+
+    mark_area(area, zone, size, edit zones)
+  }
+}
+
+fn mark_area(area: Rect, zone: Zone, size: Extent, edit zones: [Zone]) {
+  proved require zones.size >= size.width * size.height and area.fits_in(size)
+  claim every y in 0..size.height, x in 0..size.width {
+    at = y * size.width + x
+    zones[at] == if area.has_pixel(x, y) { zone } else { (old zones)[at] }
+  }
+
+  for row in area.y..area.bottom() {
+    invariant every y in 0..size.height, x in 0..size.width {
+      at = y * size.width + x
+      zones[at] == if y < row and area.has_pixel(x, y) { zone } else { (old zones)[at] }
+    }
+
+    zones[row * size.width + area.x..][..area.width].fill(zone)
   }
 }

@@ -32,6 +32,15 @@ proof fn row_has_colors(row: [u8], slide: Picture, area: Rect, y: Int) {
   claim has_colors(row, slide, area, y)
 }
 
+// Whether these are the colors and the zones of the template in use, along the area's row `y`.
+spec fn is_template_row(colors: [u8], zones: [Zone], look: Look, area: Rect, y: Int) -> Bool {
+  :template(template) = look.blank else return false
+  picture = model.picture_of(template.picture, look.slide.size) else return false
+  has_colors(colors, picture, area, y) and area.width <= zones.size and every x in 0..area.width {
+    zones[x] == templates.zone_at(template, area.x + x, area.y + y)
+  }
+}
+
 spec fn Watch.remembers(self, y: Int, picture: Picture?) -> Bool {
   seen = @rows.get(y) else return false
   slide = picture else return seen is :nothing
@@ -88,6 +97,7 @@ proof fn count_of_flat_row(look: Look, area: Rect, y: Int, is_content: Bool) {
 proof fn count_of_still_row(look: Look, area: Rect, y: Int) {
   spec last = look.last else look.slide
 
+  require look.blank is :background(_)
   require every x in 0..area.width {
     model.color_at(look.slide, area.x + x, y) == model.color_at(last, area.x + x, y)
   }
