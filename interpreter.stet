@@ -400,7 +400,10 @@ spec fn Settings.protected_on(self, slide: [u8]) -> [Rect] {
 }
 
 // The slide that the next one is compared with. It's empty before the first.
-spec fn Compositor.last_slide(self) -> [u8] { @painter.last_slide }
+internal spec fn Compositor.last_slide(self) -> [u8] { @painter.last_slide }
+
+// Where the interpreter stands for a corner.
+internal spec fn Compositor.place_at(self, corner: Corner) -> Rect { @layout.spot(corner).signer }
 
 // How much of the next slide's content the interpreter would hide in a corner.
 spec fn Compositor.content_at(self, slide: [u8], corner: Corner) -> Int {

@@ -1,7 +1,7 @@
 // Laws about whole frames, and about several in a row. This file is only here for its proofs.
 
 import ./core/model
-import ./interpreter { Backing, Compositor, Extent, Placement, Rect }
+import ./interpreter { Backing, Compositor, Corner, Extent, Placement, Rect }
 import ./tests/plain { Image, Panel, Pixel }
 
 pub data Input { slide: List<u8>, signer: List<u8> }
@@ -74,6 +74,87 @@ pub fn stays_in_a_free_corner(edit compositor: Compositor, input: Input) -> Proo
   next = compositor.compose(input.slide, input.signer).placement
   proof_only(
     not (old compositor).is_free(input.slide, last.corner) or next.signer_area == last.signer_area
+  )
+}
+
+// With a full-size slide, no position begins with any pixel of the interpreter on a protected area
+// of the template that the placement names.
+pub fn keeps_off_protected_areas(
+  edit compositor: Compositor,
+  input: Input,
+  x: Int,
+  y: Int,
+) -> ProofOnly<Bool> {
+  claim if succeeds { result }
+
+  next = compositor.compose(input.slide, input.signer).placement
+  number = next.template else return proof_only(true)
+  spec is_protected = any area in compositor.settings.templates[number].protected {
+    area.has_pixel(x, y)
+  }
+
+  spec is_covered = next.shrunk_slide is none and next.signer_area.has_pixel(x, y)
+  proof_only(not (next.frames_held == 1 and is_protected and is_covered))
+}
+
+// A corner that shows only the template in use, with nothing protected and nothing just changed, is
+// free. So the slide doesn't start to shrink.
+pub fn frees_a_bare_corner(
+  edit compositor: Compositor,
+  input: Input,
+  corner: Corner,
+) -> ProofOnly<Bool> {
+  claim if succeeds { result }
+
+  spec before = compositor
+  next = compositor.compose(input.slide, input.signer).placement
+  number = next.template else return proof_only(true)
+  spec (settings, area) = (before.settings, before.place_at(corner))
+  spec (template, tolerance) = (settings.templates[number], settings.color_tolerance)
+  spec slide = settings.scene(input.slide, input.signer, next).canvas.slide
+  spec look = model.look_at(slide, before.last_slide(), :template(template), tolerance)
+  spec is_bare = area.avoids(template.protected) and every x: Int, y: Int {
+    if area.has_pixel(x, y) {
+      model.matches(slide, template, tolerance, x, y)
+        and not model.differ(
+          model.color_at(slide, x, y),
+          model.color_at(look.last else slide, x, y),
+          tolerance,
+        )
+    }
+  }
+
+  proof if is_bare { model.bare_area_has_no_content(look, area) }
+  spec has_shrunk = next.frames_held == 1 and next.shrunk_slide is not none
+  proof_only(not is_bare or (before.is_free(input.slide, corner) and not has_shrunk))
+}
+
+// Without templates, none is named, and a corner is free by the background's count alone.
+pub fn goes_by_the_background(
+  edit compositor: Compositor,
+  input: Input,
+  corner: Corner,
+) -> ProofOnly<Bool> {
+  require compositor.settings.templates.is_empty()
+  claim if succeeds { result }
+
+  spec before = compositor
+  next = compositor.compose(input.slide, input.signer).placement
+  spec (settings, area) = (before.settings, before.place_at(corner))
+  spec slide = settings.scene(input.slide, input.signer, next).canvas.slide
+  spec background = model.background(slide, settings.color_tolerance)
+  spec count = model.look_at(
+    slide,
+    before.last_slide(),
+    :background(background),
+    settings.color_tolerance,
+  ).content_in(area)
+  spec is_free = 1000 * count <= settings.free_per_mille * area.width * area.height
+  spec is_there = next.corner == corner and next.shrunk_slide is none
+  proof_only(
+    next.template is none
+      and before.is_free(input.slide, corner) == is_free
+      and (not is_there or next.hidden_pixels == count)
   )
 }
 

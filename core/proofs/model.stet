@@ -283,3 +283,10 @@ proof fn below_is_a_minority(
     below_is_a_minority(slide, tolerance, color, winner, channel, top, count - 1)
   }
 }
+
+pub proof fn bare_area_has_no_content(look: Look, area: Rect) {
+  require every x: Int, y: Int { not (area.has_pixel(x, y) and look.is_content(x, y)) }
+  claim look.content_in(area) == 0
+
+  prove every y in 0..look.slide.size.height { look.content_in_row(area, y) == 0 }
+}
