@@ -79,6 +79,13 @@ fn match_counts(templates: [Template], slide: Picture, tolerance: u8) -> List<Si
     templates.map(template => content.matches_in_row(slide, template, tolerance, y))
   })
 
+  // Without this step, the proof takes a long search.
+  prove every y, counts in rows {
+    counts.size == templates.size and every number, template in templates {
+      counts[number] == model.matches_in_row(slide, template, tolerance, y)
+    }
+  }
+
   List.filled_by(templates.size, number => rows.sum(counts => counts[number]))
 }
 
