@@ -173,7 +173,6 @@ pub simd fn matches_in_row(slide: Picture, template: Template, tolerance: u8, y:
   picture = Picture { pixels: template.picture, size: slide.size }
   (row, blank_row) = (slide.row_of(whole, y), picture.row_of(whole, y))
   proof row_has_colors(row, slide, whole, y)
-  proof row_has_colors(blank_row, picture, whole, y)
   spec var done = 0
   var count: Size = 0
   blocks.each_block(row, (at, now, lanes) => {
@@ -275,13 +274,11 @@ pub inline fn Watch.count_content(
   if not (@area.y <= y < @area.bottom()) { return 0 }
   index = y - @area.y
   row = slide.row_of(@area, index)
-  proof row_has_colors(row, slide, @area, index)
   match baseline {
     :background(color) => @count_on_background(row, index, color.pixel(), proof_only(look))
     :template(template, zones) => {
       picture = Picture { pixels: template.picture, size: slide.size }
       blank_row = picture.row_of(@area, index)
-      proof row_has_colors(blank_row, picture, @area, index)
       row_zones = zones[y * slide.size.width + @area.x..]
       count = @count_on_template(row, index, blank_row, row_zones, proof_only(look))
       @remember(row, index, proof_only(look))
@@ -484,7 +481,6 @@ simd fn Watch.remember(edit self, row: [u8], y: Size, look: ProofOnly<Look>) {
 
   @rows[y] = :varied(none)
   prove @remembers(y, look.slide)
-  proof others_are_kept(old self, self, y, look)
 }
 
 inline fn Watch.make_room(edit self) {

@@ -124,14 +124,7 @@ fn mark(areas: [Rect], zone: Zone, size: Extent, edit zones: [Zone]) {
     zones[at] == if model.is_in(areas, x, y) { zone } else { (old zones)[at] }
   }
 
-  for done, area in areas {
-    invariant every y in 0..size.height, x in 0..size.width {
-      at = y * size.width + x
-      zones[at] == if model.is_in(areas[..done], x, y) { zone } else { (old zones)[at] }
-    }
-
-    mark_area(area, zone, size, edit zones)
-  }
+  for area in areas { mark_area(area, zone, size, edit zones) }
 }
 
 fn mark_area(area: Rect, zone: Zone, size: Extent, edit zones: [Zone]) {
