@@ -3,7 +3,7 @@
 import parallel
 import ./blocks { block_pixels }
 import ./content
-import ./geometry { Extent, Rect }
+import ./geometry { Extent, Offset, Rect }
 import ./model
 import ./picture { Picture }
 
@@ -75,18 +75,18 @@ fn match_counts(templates: [Template], slide: Picture, tolerance: u8) -> List<Si
   }
 
   // Each row is compared with every template in turn, so that the slide is only fetched once.
-  rows = parallel.filled_by(slide.size.height, y => {
-    templates.map(template => content.matches_in_row(slide, template, tolerance, y))
-  })
+  rows = parallel.filled_by(slide.size.height, y => row_counts(templates, slide, tolerance, y))
+  List.filled_by(templates.size, number => rows.sum(counts => counts[number]))
+}
 
-  // Without this step, the proof takes a long search.
-  prove every y, counts in rows {
-    counts.size == templates.size and every number, template in templates {
-      counts[number] == model.matches_in_row(slide, template, tolerance, y)
-    }
+fn row_counts(templates: [Template], slide: Picture, tolerance: u8, y: Size) -> List<Offset> {
+  require y < slide.size.height
+  proved require every template in templates { template.suits(slide.size) }
+  claim result.size == templates.size and every number, template in templates {
+    result[number] == model.matches_in_row(slide, template, tolerance, y)
   }
 
-  List.filled_by(templates.size, number => rows.sum(counts => counts[number]))
+  templates.map(template => content.matches_in_row(slide, template, tolerance, y))
 }
 
 // Which kind of area a pixel is in.
