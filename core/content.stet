@@ -490,7 +490,7 @@ inline fn Watch.make_room(edit self) {
 
 // Returns what the last slide had in place of `now`, which is at byte `at` of the row.
 inline fn Seen.block_before(self, now: Block, colors: [u8], at: Size) -> Block {
-  require self is not :varied(_) or at / 4 * 3 + block_bytes <= colors.size
+  proved require self is not :varied(_) or at / 4 * 3 + block_bytes <= colors.size
 
   match self {
     :nothing => now
