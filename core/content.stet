@@ -351,6 +351,11 @@ simd fn Watch.recount(
     invariant still_count == range_list(0, done).count(x => still.is_content(area.x + x, frame_y))
     invariant every x in 0..done { packed_color(colors, x) == color_in(row, x) }
 
+    // The rest of the row is still the last slide's.
+    invariant seen is not :varied(_) or every x in done..area.width {
+      packed_color(colors, x) == model.color_at(look.last else look.slide, area.x + x, frame_y)
+    }
+
     spec size = min(block_pixels, area.width - done)
     prove every k in 0..size {
       color_in(now, k) == model.color_at(look.slide, area.x + done + k, frame_y)
