@@ -1,14 +1,14 @@
 # Notes
 
 ## Open questions about the spec
-None.
+- Should a pin cut the hold short? The ticket for pins says that the interpreter goes to a pinned corner "on the next frame", but SPEC.md and rule 4 say that the position never changes before the minimum number of frames, and the ticket doesn't lift that. So for now a pin that comes during the hold waits, and moves them on the first frame that the hold allows.
 
 ## Rules that must always hold
 1. I see all of the interpreter, the right way round: never cropped, and never mirrored.
 2. The interpreter is never smaller than the minimum size.
 3. Nothing covers a caption area: not the interpreter, the backing or the shrunk slide.
-4. The interpreter stays put for at least the minimum number of frames.
-5. The interpreter stays in a corner while it's free, and otherwise goes to the free corner where the least content is hidden. If no corner is free, the slide shrinks so that no content is hidden.
+4. The interpreter stays put for at least the minimum number of frames, even if another corner is pinned.
+5. While nothing is pinned, the interpreter stays in a corner while it's free, and otherwise goes to the free corner where the least content is hidden. If no corner is free, the slide shrinks so that no content is hidden.
 6. If some backing would keep the hands that I described clear, I get one that does.
 7. The fast code gives exactly the plain version's pixels.
 8. While one backing has been clear throughout a position, the backing never changes to one that was unclear within the last `min_hold_frames` frames of that position.
@@ -16,17 +16,21 @@ None.
 10. With a full-size slide, the interpreter never starts or takes up a position on a protected area of the template in use.
 11. A corner that shows only the template in use, with nothing protected and nothing just changed, is free.
 12. Without templates, content goes by the slide's commonest color and the frame before, nothing is protected or ignored, and no placement names a template.
+13. Once the interpreter is in the pinned corner, they stay in it until the pin is changed or released.
+14. If nothing is ever pinned, pins play no part in any answer, and no placement names one.
 
 ## Other rules
 - The interpreter has one size for the whole presentation. A preferred height below the minimum is ignored.
 - Shrinking the slide and restoring it are changes of position, so they wait for the hold too. Until then, the interpreter may hide content, and the placement says how much.
-- A newly best position waits one frame, so that the one frame of a cut between slides moves nobody.
+- A newly best position waits one frame, so that the one frame of a cut between slides moves nobody. A move to a pinned corner doesn't wait for that.
+- While a pin waits for the hold, placements already name it. If it's released or replaced before it has moved anyone, it leaves no other trace.
+- Pinning the interpreter's own corner restarts neither the hold nor a frame's wait that has begun. After a release, a position that the pin had ruled out is newly best.
 - A tie keeps the current corner. Otherwise the order is bottom right, bottom left, top right, top left.
-- When the slide shrinks, the interpreter changes corner only if that leaves a larger slide.
+- When the slide shrinks and nothing is pinned, the interpreter changes corner only if that leaves a larger slide.
 - If the backing isn't clear and none is steady, it changes at once to the weakest that's clear. If none is clear, it changes at once for one that clears over 2% more of the outline, and otherwise when it has been bettered for `min_hold_frames` frames in a row. Those include frames since it was chosen on which it was clear, and so was a weaker one.
 - A tie between backings keeps the current one. Otherwise dark comes before light.
 - The outline is the pixels that are at least half opaque and are beside one that isn't. An interpreter's frame with no transparency has none, and needs no backing.
 - A faded pixel's own color is its scaled, premultiplied color divided by its alpha, rounded down. So it can be one level below the color in the interpreter's frame.
 - Settings are refused for a caption area first, then for the first template that's wrong, and then for `:no_room`. Within a template, its size is reported first, then its first ignored area that's outside, and then its first protected one.
-- A change of template alone adds nothing to the log. A line of the log names the template of its own frame.
+- A change of template alone adds nothing to the log. A line of the log names the template and the pin of its own frame.
 - "Just changed" compares a slide with the one before, whichever template was in use on that one, and even where it had an ignored area.
