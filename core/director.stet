@@ -10,6 +10,7 @@ pub data Survey {
   free_limit: Size,   // A free corner hides no more than this.
   shrunk_widths: [Size; 4],
   is_protected: [Bool; 4] = [false; 4],  // Whether they'd be on any of a protected area.
+  pinned: Corner? = none,                // If there is one, it's the only corner on offer.
 }
 
 pub fn Survey.hidden_at(self, corner: Corner) -> Size { @hidden[Int(corner)] }
@@ -18,12 +19,19 @@ pub fn Survey.is_free(self, corner: Corner) -> Bool {
   @hidden_at(corner) <= @free_limit and not @is_protected[Int(corner)]
 }
 
-// Whether no position would serve this frame better. That's the interpreter's current corner, if
-// it's free. Otherwise it's the free corner that hides the least, or if none is free, the one that
-// shrinks the slide the least.
+// Whether a corner other than this one is pinned.
+pub fn Survey.calls_away_from(self, corner: Corner) -> Bool {
+  @pinned is some(pinned) and pinned != corner
+}
+
+// Whether no position would serve this frame better. That's the pinned corner if there is one, or
+// else the interpreter's current corner, if it's free. Otherwise it's the free corner that hides
+// the least, or if none is free, the one that shrinks the slide the least.
 pub spec fn Survey.is_best(self, position: Position, current: Corner?) -> Bool {
   at = Int(position.corner)
-  if current is some(corner) and @is_free(corner) {
+  if @pinned is some(corner) {
+    position.corner == corner and position.is_slide_shrunk != @is_free(corner)
+  } else if current is some(corner) and @is_free(corner) {
     position.corner == corner and not position.is_slide_shrunk
   } else if position.is_slide_shrunk {
     every other: Corner {
@@ -40,6 +48,10 @@ fn Survey.best(self, current: Corner?) -> Position {
   claim @is_best(result, current)
   claim if current is some(corner) and @is_best(Position { ..result, corner }, current) {
     result.corner == corner
+  }
+
+  if @pinned is some(corner) {
+    return Position { corner, is_slide_shrunk: not @is_free(corner) }
   }
 
   if current is some(corner) and @is_free(corner) {
@@ -102,22 +114,38 @@ pub fn Director.advance(edit self, survey: Survey) -> Position {
     survey.is_best(result, current)
   }
 
-  claim @is_settled() == survey.is_best(result, current)
-  claim if (old self).is_settled() { not has_moved }
+  claim if survey.calls_away_from(result.corner) {
+    0 < old @frames_held < @min_hold_frames
+  } else {
+    @is_settled() == survey.is_best(result, current)
+  }
+
+  claim if (old self).is_settled() and not survey.calls_away_from(old @position.corner) {
+    not has_moved
+  }
+
   claim if old @frames_held >= @min_hold_frames { survey.is_best(result, current) or @is_overdue() }
 
   best = survey.best(@corner())
-  if best != @position and @may_move_to(best) { (@position, @frames_held) = (best, 0) }
+  if best != @position and @may_move_to(best, survey.calls_away_from(@position.corner)) {
+    (@position, @frames_held) = (best, 0)
+  }
+
   @frames_held += 1
-  @last_best = best
+
+  // A pin that's waiting for the hold may yet be released. If it had counted as a first frame's
+  // wait, one odd frame could then move the interpreter.
+  is_pin_waiting = survey.calls_away_from(@position.corner)
+  @last_best = if is_pin_waiting { Survey { ..survey, pinned: none }.best(@corner()) } else { best }
   @position
 }
 
 // On the frame where one slide replaces another, everything has just changed and no corner looks
 // free. So a new choice waits for a second frame. It never waits for a third, or a video whose best
-// corner keeps changing could leave the interpreter over its content for good.
-fn Director.may_move_to(self, best: Position) -> Bool {
+// corner keeps changing could leave the interpreter over its content for good. A move to a pinned
+// corner is the operator's choice, so it only waits for the hold.
+fn Director.may_move_to(self, best: Position, is_called_away: Bool) -> Bool {
   if @frames_held == 0 { return true }
   has_waited = @last_best != @position and @frames_held > @min_hold_frames
-  @frames_held >= @min_hold_frames and (best == @last_best or has_waited)
+  @frames_held >= @min_hold_frames and (is_called_away or best == @last_best or has_waited)
 }

@@ -60,3 +60,35 @@ test "one frame of a slide change moves nobody, even just as the hold ends" {
 test "two corners that take turns at being best don't keep the interpreter over content" {
   expect positions(1, [all_free, only_top_left, only_bottom_left]) == "0 0 1"
 }
+
+fn Survey.pinning(self, corner: Corner) -> Survey { Survey { ..self, pinned: corner } }
+
+test "a pinned corner is taken at once, with a shrunk slide if it isn't free" {
+  expect positions(9, [all_free.pinning(:top_left)]) == "3"
+  expect positions(1, [all_free, all_free.pinning(:top_left)]) == "0 3"
+  expect positions(1, [all_free, only_top_left.pinning(:top_right)]) == "0 2s"
+}
+
+test "in a pinned corner, the slide shrinks and is restored after a frame's wait" {
+  (free, busy) = (all_free.pinning(:bottom_left), only_top_left.pinning(:bottom_left))
+  expect positions(1, [free, busy, free, busy, busy, free, busy, free, free])
+    == "1 1 1 1 1s 1s 1s 1s 1"
+  expect positions(3, [free, busy, busy, busy, free, free, free]) == "1 1 1 1s 1s 1s 1"
+}
+
+test "a pin waits for the hold, and no longer" {
+  pinned = all_free.pinning(:top_left)
+  expect positions(3, [all_free, pinned, pinned, pinned]) == "0 0 0 3"
+  expect positions(3, [all_free, all_free, pinned, only_bottom_left.pinning(:top_left)])
+    == "0 0 0 3s"
+}
+
+test "a pin that's released while it waits leaves no trace" {
+  corner = each(Corner.bottom_left, :top_right, :top_left)
+  expect positions(2, [all_free, all_free.pinning(corner), only_bottom_left, all_free]) == "0 0 0 0"
+  expect positions(2, [all_free, only_bottom_left.pinning(corner), only_bottom_left]) == "0 0 1"
+}
+
+test "pinning the interpreter's own corner doesn't restart a frame's wait" {
+  expect positions(1, [all_free, only_top_left, only_top_left.pinning(:bottom_right)]) == "0 0 0s"
+}
