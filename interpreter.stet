@@ -107,6 +107,15 @@ WrongSize is Shown {
   }
 }
 
+// A pin was refused, since the shrunk slide for its corner would be under `min_shrunk_width`.
+pub data SlideTooNarrow { corner: Corner, width: Side, least_width: Side }
+
+SlideTooNarrow is Shown {
+  fn text(self) -> Text {
+    "a pin at {@corner.name} would leave a slide {@width} wide, where {@least_width} is needed"
+  }
+}
+
 // What was done for one frame.
 pub data Placement {
   frame: Int,  // The first is 0.
@@ -117,13 +126,17 @@ pub data Placement {
   backing: Backing,
   hidden_pixels: Size,    // How much content is inside `signer_area`.
   template: Int? = none,  // The number of the one that was in use, if any was.
+
+  // The corner that was pinned, if any was. It only differs from `corner` until the hold is over.
+  pinned: Corner? = none,
 }
 
 Placement is Shown {
   fn text(self) -> Text {
     slide = if @shrunk_slide is some(area) { ", slide shrunk to {area}" } else { "" }
     template = if @template is some(number) { ", template {number}" } else { "" }
-    "frame {@frame}: {@corner.name} {@signer_area}{slide}, backing {@backing.name}, {@hidden_pixels} pixels hidden{template}"
+    pin = if @pinned is some(corner) { ", pinned to {corner.name}" } else { "" }
+    "frame {@frame}: {@corner.name} {@signer_area}{slide}, backing {@backing.name}, {@hidden_pixels} pixels hidden{template}{pin}"
   }
 }
 
@@ -139,6 +152,9 @@ pub type Compositor {
 
   // The last frame's placement.
   pub readonly latest: Placement? = none,
+
+  // The corner that's pinned for the next frame.
+  pub readonly pinned: Corner? = none,
   frame_count: Size = 0,
   log: List<Placement> = [],
 }
@@ -262,6 +278,19 @@ pub fn Compositor.compose(edit self, slide: [u8], signer: [u8]) -> Frame fails W
   Frame { pixels, placement }
 }
 
+// Sends the interpreter to a corner, and keeps them there, in place of any earlier pin. They go on
+// the next frame, or if their position hasn't had `min_hold_frames` yet, as soon as it has. A
+// failure changes nothing.
+pub fn Compositor.pin(edit self, corner: Corner) fails SlideTooNarrow {
+  width = @layout.spot(corner).shrunk_slide.width
+  least_width = @layout.stage.min_shrunk_width
+  if width < least_width { fail SlideTooNarrow { corner, width, least_width } }
+  @pinned = corner
+}
+
+// Lets the slides decide the corner again. It does nothing if no corner is pinned.
+pub fn Compositor.release_pin(edit self) { @pinned = none }
+
 // Returns the log since the last call. It has the first frame's placement, and each one whose
 // position or backing differs from the frame's before.
 pub fn Compositor.take_log(edit self) -> List<Placement> {
@@ -331,6 +360,7 @@ pub fn Compositor.compose_into(edit self, slide: [u8], signer: [u8], edit out: [
     backing: chosen_backing,
     hidden_pixels: if position.is_slide_shrunk { 0 } else { survey.hidden_at(position.corner) },
     template: in_use,
+    pinned: @pinned,
   }
 
   if placement.frames_held == 1 or placement.backing != @latest?.backing { @log.push(placement) }
@@ -359,6 +389,7 @@ fn Compositor.survey(self, hidden: [Size; 4], protected: [Rect]) -> Survey {
     free_limit: shown.width * shown.height * @settings.free_per_mille / 1000,
     shrunk_widths,
     is_protected,
+    pinned: @pinned,
   }
 }
 

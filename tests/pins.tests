@@ -1,0 +1,166 @@
+// Pinning the interpreter to a corner, as a caller sees it.
+
+import interpreter {
+  Compositor, Corner, Extent, Placement, Rect, Settings, SlideTooNarrow, Template, WrongSize,
+}
+import ./plain { Image }
+import ./samples { flat, gray, painted, transparent }
+
+const usual = Settings {
+  slide_size: Extent { width: 160, height: 90 },
+  signer_size: Extent { width: 40, height: 40 },
+  min_height: 40,
+  min_hold_frames: 3,
+}
+
+fn block(width: Int, height: Int, x: Int, y: Int) -> Rect { Rect { x, y, width, height } }
+
+fn white() -> Image { flat(usual.slide_size, gray(255)) }
+fn busy_bottom_right() -> Image { painted(white(), block(20, 10, 130, 60), gray(0)) }
+
+// Shows one slide for some frames, with a transparent interpreter.
+fn Compositor.show(edit self, slide: Image, frame_count: Size) -> List<Placement> {
+  (pixels, signer) = (slide.bytes(), flat(@settings.signer_size, transparent).bytes())
+  List.filled_by(frame_count, _ => @compose(pixels, signer).placement)
+}
+
+fn Compositor.show_once(edit self, slide: Image) -> Placement { @show(slide, 1)[0] }
+
+fn Compositor.logged_frames(edit self) -> List<Int> { @take_log().map(each => each.frame) }
+
+test "a placement's text ends with the pin, after any template" {
+  var bare = Compositor(usual)
+  var templated =
+    Compositor(Settings { ..usual, templates: [Template { picture: white().bytes() }] })
+  bare.pin(:top_left)
+  templated.pin(:top_left)
+  expect "{bare.show_once(white())}"
+    == "frame 0: top_left 40x40+0+0, backing off, 0 pixels hidden, pinned to top_left"
+  expect "{templated.show_once(white())}"
+    == "frame 0: top_left 40x40+0+0, backing off, 0 pixels hidden, template 0, pinned to top_left"
+}
+
+test "a pin moves the interpreter on the next frame, and a release leaves them there" {
+  corner = each(Corner.bottom_left, :bottom_right)
+  var compositor = Compositor(usual), placements = compositor.show(white(), 10)
+  compositor.pin(corner)
+  placements += compositor.show(white(), 5)
+  compositor.release_pin()
+  placements += compositor.show(white(), 5)
+  for frame, placement in placements {
+    expect placement.corner == if frame < 10 { :bottom_right } else { corner }
+    expect placement.pinned == if 10 <= frame <= 14 { some(corner) } else { none }
+  }
+
+  if corner is :bottom_left {
+    expect compositor.logged_frames() == [0, 10]
+  } else {
+    expect compositor.logged_frames() == [0] and placements[10].frames_held == 11
+  }
+}
+
+// Of 30 frames, 10 to 19 have a block at the bottom right.
+fn Compositor.show_passing_block(edit self) -> List<Placement> {
+  @show(white(), 10) + @show(busy_bottom_right(), 10) + @show(white(), 10)
+}
+
+test "the slide shrinks while the pinned corner isn't free, however empty the others are" {
+  var pinned = Compositor(usual), unpinned = Compositor(usual)
+  pinned.pin(:bottom_right)
+  for frame, placement in pinned.show_passing_block() {
+    expect placement.corner == :bottom_right
+    expect placement.hidden_pixels == if frame == 10 { 200 } else { 0 }
+    expect placement.shrunk_slide
+      == if 11 <= frame <= 21 { some(block(120, 68, 0, 11)) } else { none }
+  }
+
+  for frame, placement in unpinned.show_passing_block() {
+    expect placement.corner == if frame < 11 { :bottom_right } else { :bottom_left }
+  }
+}
+
+test "after a release, a better corner waits for a frame" {
+  var compositor = Compositor(usual)
+  compositor.pin(:bottom_right)
+  _ = compositor.show(white(), 10) + compositor.show(busy_bottom_right(), 10)
+  compositor.release_pin()
+  expect compositor.show(busy_bottom_right(), 2).map(each => (each.corner, each.shrunk_slide))
+    == [(:bottom_right, some(block(120, 68, 0, 11))), (:bottom_left, none)]
+}
+
+test "the interpreter arrives with a shrunk slide if the corner has content, or is protected" {
+  logo = Template { picture: white().bytes(), protected: [block(1, 1, 0, 89)] }
+  (slide, settings) = if each(false, true) {
+    (white(), Settings { ..usual, templates: [logo] })
+  } else {
+    (painted(white(), block(20, 10, 10, 60), gray(0)), usual)
+  }
+
+  var compositor = Compositor(settings)
+  expect compositor.show(slide, 10).all(each => each.corner == :bottom_right)
+  compositor.pin(:bottom_left)
+  placement = compositor.show_once(slide)
+  expect placement.corner == :bottom_left and placement.hidden_pixels == 0
+  expect placement.shrunk_slide == block(120, 68, 40, 11)
+}
+
+test "a new pin replaces the old, and outlasts a frame that's refused" {
+  var compositor = Compositor(usual)
+  _ = compositor.show(white(), 10)
+  compositor.pin(:top_left)
+  compositor.pin(:top_right)
+  if each(false, true) {
+    expect compositor.compose([], []) fails WrongSize { kind: :slide, .. }
+  }
+
+  placement = compositor.show_once(white())
+  expect placement.frame == 10 and placement.corner == :top_right and placement.pinned == :top_right
+}
+
+test "a pin that no frame sees changes nothing, and nor does a release with no pin" {
+  var compositor = Compositor(usual), placements = compositor.show(white(), 10)
+  if each(false, true) { compositor.pin(:top_left) }
+  compositor.release_pin()
+  placements += compositor.show(white(), 10)
+  expect placements.all(each => each.corner == :bottom_right and each.pinned is none)
+  expect compositor.logged_frames() == [0]
+}
+
+test "a pin that comes during the hold is named at once, and obeyed as the hold ends" {
+  var compositor = Compositor(usual)
+  _ = compositor.show_once(white())
+  compositor.pin(:top_left)
+  placements = compositor.show(white(), 3)
+  expect placements.map(each => each.corner) == [:bottom_right, :bottom_right, :top_left]
+  expect placements.all(each => each.pinned == :top_left)
+  expect compositor.logged_frames() == [0, 3]
+}
+
+// An interpreter at the bottom right leaves 100 columns between them and the caption area.
+fn pinned_beside_a_caption(min_shrunk_width: Int) -> Compositor {
+  var compositor =
+    Compositor(Settings { ..usual, captions: [block(20, 10, 0, 40)], min_shrunk_width })
+  compositor.pin(:bottom_left)
+  expect compositor.show(white(), 10).all(each => each.corner == :bottom_left)
+  compositor
+}
+
+const too_narrow = SlideTooNarrow { corner: :bottom_right, width: 100, least_width: 101 }
+
+test "a pin is refused if its corner's shrunk slide is too narrow, and the earlier pin stays" {
+  var compositor = pinned_beside_a_caption(101)
+  expect compositor.pin(:bottom_right) fails too_narrow
+  placement = compositor.show_once(white())
+  expect placement.corner == :bottom_left and placement.pinned == :bottom_left
+}
+
+test "a pin whose corner leaves just the least width is accepted" {
+  var compositor = pinned_beside_a_caption(100)
+  compositor.pin(:bottom_right)
+  placement = compositor.show_once(white())
+  expect placement.corner == :bottom_right and placement.shrunk_slide is none
+}
+
+test "a refusal names the corner, and gives both widths" {
+  expect "{too_narrow}" == "a pin at bottom_right would leave a slide 100 wide, where 101 is needed"
+}
