@@ -3,6 +3,7 @@
 import interpreter {
   Compositor, Corner, Extent, Placement, Rect, Settings, SlideTooNarrow, Template, WrongSize,
 }
+import random
 import ./plain { Image }
 import ./samples { flat, gray, painted, transparent }
 
@@ -164,3 +165,54 @@ test "a pin whose corner leaves just the least width is accepted" {
 test "a refusal names the corner, and gives both widths" {
   expect "{too_narrow}" == "a pin at bottom_right would leave a slide 100 wide, where 101 is needed"
 }
+
+// Protected dots come and go in the corners, by a template for each of the 16 ways that they can.
+// So the test knows which corners are free, while pins are changed at any time.
+test "a pinned interpreter goes by the hold and by that corner alone" (seed: u32) {
+  var rng = random.new(seed)
+  (size, hold) = (Extent { width: 16, height: 9 }, rng.below(5))
+  dots = [(15, 8), (0, 8), (15, 0), (0, 0)].map(((x, y)) => block(1, 1, x, y))
+  slides = List.filled_by(16, number => flat(size, gray(number)))
+  var compositor = Compositor(Settings {
+    slide_size: size,
+    signer_size: Extent { width: 4, height: 4 },
+    min_height: 4,
+    min_hold_frames: hold,
+    color_tolerance: 0,
+    free_per_mille: 1000,
+    templates: List.filled_by(16, number => Template {
+      picture: slides[number].bytes(),
+      protected: Corner.all.filter(corner => is_taken(corner, number)).map(each => dots[Int(each)]),
+    }),
+  })
+
+  var number = 0, pinned: Corner? = none
+  for _ in 0..60 {
+    number_before = number
+    if rng.chance(0.5) { number = rng.below(16) }
+    if rng.chance(0.2) { pinned = Corner.all.get(rng.below(5)) }
+    if pinned is some(corner) { compositor.pin(corner) } else { compositor.release_pin() }
+    latest = compositor.latest
+    now = compositor.show_once(slides[number])
+    expect now.pinned == pinned
+
+    corner = pinned else continue
+    (is_shrunk, should_shrink) = (now.shrunk_slide is not none, is_taken(corner, number))
+    if latest is some(last) and last.frames_held < hold {
+      expect now.corner == last.corner and now.shrunk_slide == last.shrunk_slide
+    } else if latest is some(last) and last.corner == corner {
+      expect now.corner == corner
+
+      // On a pin's first frame, a wait that began before it may end. The director's tests have
+      // that.
+      if last.pinned == pinned {
+        has_waited = should_shrink == is_taken(corner, number_before)
+        expect is_shrunk == if has_waited { should_shrink } else { last.shrunk_slide is not none }
+      }
+    } else {
+      expect now.corner == corner and is_shrunk == should_shrink
+    }
+  }
+}
+
+fn is_taken(corner: Corner, slide_number: Int) -> Bool { ((slide_number >> Int(corner)) & 1) == 1 }

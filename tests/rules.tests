@@ -37,12 +37,26 @@ fn any_picture(edit rng: Rng, size: Extent) -> Image {
 
 data Shot { slide: Image, signer: Image, frame: Frame }
 
+// Pins any corner or releases the pin. A refusal has to leave the earlier pin.
+fn Compositor.pin_any(edit self, edit rng: Rng) {
+  earlier = @pinned
+  if Corner.all.get(rng.below(5)) is some(corner) {
+    @pin(corner) catch refusal {
+      expect refusal.corner == corner and refusal.width < refusal.least_width
+      expect @pinned == earlier
+    }
+  } else {
+    @release_pin()
+  }
+}
+
 // Returns no shots if the settings leave no room.
-fn any_presentation(edit rng: Rng, settings: Settings) -> List<Shot> {
+fn any_presentation(edit rng: Rng, settings: Settings, has_pins: Bool) -> List<Shot> {
   var compositor = Compositor(settings) catch :no_room { return [] }
   var slide = any_picture(edit rng, settings.slide_size), shots = List<Shot>()
   for _ in 0..12 {
     if rng.chance(0.4) { slide = any_picture(edit rng, settings.slide_size) }
+    if has_pins and rng.chance(0.3) { compositor.pin_any(edit rng) }
     signer = any_picture(edit rng, settings.signer_size)
     shots.push(Shot { slide, signer, frame: compositor.compose(slide.bytes(), signer.bytes()) })
   }
@@ -55,7 +69,7 @@ fn panel(backing: Backing) -> Panel { Panel { level: backing.level, strength: ba
 test "every frame is the plain version's, and has a clear backing if there is one" (seed: u32) {
   var rng = random.new(seed)
   settings = any_settings(edit rng)
-  shots = any_presentation(edit rng, settings)
+  shots = any_presentation(edit rng, settings, has_pins: each(false, true))
   for i, shot in shots {
     placement = shot.frame.placement
     area = placement.signer_area
@@ -92,7 +106,7 @@ test "every frame is the plain version's, and has a clear backing if there is on
 test "captions stay uncovered, and the interpreter stays large enough and still" (seed: u32) {
   var rng = random.new(seed)
   settings = any_settings(edit rng)
-  shots = any_presentation(edit rng, settings)
+  shots = any_presentation(edit rng, settings, has_pins: each(false, true))
   var last_move = 0
   for i, shot in shots {
     slide = plain.opaque(shot.slide).bytes()
@@ -118,7 +132,7 @@ test "a shrunk slide is never narrower than the least width" (seed: u32) {
   var rng = random.new(seed)
   settings = Settings { ..any_settings(edit rng), preferred_height: 1 + rng.below(40) }
   least = settings.min_shrunk_width else settings.slide_size.width.ceil_div(3)
-  for shot in any_presentation(edit rng, settings) {
+  for shot in any_presentation(edit rng, settings, has_pins: each(false, true)) {
     if shot.frame.placement.shrunk_slide is some(slide) { expect slide.width >= least }
   }
 }
