@@ -180,6 +180,10 @@ pub type Compositor {
     @layout.spot(@director.position.corner).shrunk_slide.width >= @layout.stage.min_shrunk_width
   }
 
+  claim if @pinned is some(corner) {
+    @layout.spot(corner).shrunk_slide.width >= @layout.stage.min_shrunk_width
+  }
+
   claim if @latest is some(last) {
     spot = @layout.spot(@director.position.corner)
     last.frame + 1 == @frame_count
@@ -219,7 +223,7 @@ pub fn Compositor.new(take settings: Settings) -> Compositor fails SettingsError
   }
 
   claim if succeeds {
-    result.unread_log().is_empty() and result.last_slide().is_empty()
+    result.unread_log().is_empty() and result.last_slide().is_empty() and result.pinned is none
   }
 
   if settings.captions.find_where(area => not area.fits_in(settings.slide_size)) is some(index) {
@@ -248,7 +252,7 @@ pub fn Compositor.new(take settings: Settings) -> Compositor fails SettingsError
 pub fn Compositor.compose(edit self, slide: [u8], signer: [u8]) -> Frame fails WrongSize {
   claim succeeds
     == (is_frame_of(slide, @settings.slide_size) and is_frame_of(signer, @settings.signer_size))
-  claim @settings == old @settings
+  claim @settings == old @settings and @pinned == old @pinned
   claim if succeeds {
     @latest == result.placement and @settings.allow(old @latest, result.placement)
   }
@@ -260,6 +264,7 @@ pub fn Compositor.compose(edit self, slide: [u8], signer: [u8]) -> Frame fails W
 
   claim if succeeds { @settings.name_the_template(slide, result.placement) }
   claim if succeeds { @hides_the_least(old self, slide, result.placement) }
+  claim if succeeds { (old self).is_pin_obeyed(result.placement) }
   claim if succeeds {
     @keeps_hands_clear(old self, slide, signer, result.placement)
   }
@@ -282,6 +287,17 @@ pub fn Compositor.compose(edit self, slide: [u8], signer: [u8]) -> Frame fails W
 // the next frame, or if their position hasn't had `min_hold_frames` yet, as soon as it has. A
 // failure changes nothing.
 pub fn Compositor.pin(edit self, corner: Corner) fails SlideTooNarrow {
+  spec shrunk = old @layout.spot(corner).shrunk_slide
+  spec least = old @settings.min_shrunk_width else (old @settings.slide_size.width + 2) / 3
+
+  claim fails == (shrunk.width < least)
+  claim if fails SlideTooNarrow(refusal) {
+    refusal.corner == corner and refusal.width == shrunk.width and refusal.least_width == least
+  }
+
+  claim identical(self, if succeeds { Compositor { ..old self, pinned: corner } } else { old self })
+  claim never panics
+
   width = @layout.spot(corner).shrunk_slide.width
   least_width = @layout.stage.min_shrunk_width
   if width < least_width { fail SlideTooNarrow { corner, width, least_width } }
@@ -289,7 +305,11 @@ pub fn Compositor.pin(edit self, corner: Corner) fails SlideTooNarrow {
 }
 
 // Lets the slides decide the corner again. It does nothing if no corner is pinned.
-pub fn Compositor.release_pin(edit self) { @pinned = none }
+pub fn Compositor.release_pin(edit self) {
+  claim identical(self, Compositor { ..old self, pinned: none })
+
+  @pinned = none
+}
 
 // Returns the log since the last call. It has the first frame's placement, and each one whose
 // position or backing differs from the frame's before.
@@ -307,7 +327,7 @@ pub fn Compositor.compose_into(edit self, slide: [u8], signer: [u8], edit out: [
     == (is_frame_of(slide, @settings.slide_size)
       and is_frame_of(signer, @settings.signer_size)
       and is_frame_of(old out, @settings.slide_size))
-  claim @settings == old @settings
+  claim @settings == old @settings and @pinned == old @pinned
   claim if succeeds { @latest == result and @settings.allow(old @latest, result) }
   claim if succeeds {
     @settings.scene(slide, signer, result).is_drawn(result.backing, out)
@@ -315,6 +335,7 @@ pub fn Compositor.compose_into(edit self, slide: [u8], signer: [u8], edit out: [
 
   claim if succeeds { @settings.name_the_template(slide, result) }
   claim if succeeds { @hides_the_least(old self, slide, result) }
+  claim if succeeds { (old self).is_pin_obeyed(result) }
   claim if succeeds { @keeps_hands_clear(old self, slide, signer, result) }
   claim if succeeds { @keeps_backing_steady(old self, slide, signer, result) }
   claim if succeeds { @unread_log() == (old self).log_with(result) }
@@ -450,12 +471,17 @@ internal spec fn Compositor.is_free(self, slide: [u8], corner: Corner) -> Bool {
     and area.avoids(@settings.protected_on(slide))
 }
 
-// Whether the placement is the best for the next slide. If the interpreter's corner is free, that's
+// Whether the placement is the best for the next slide. If a corner is pinned, that's the corner,
+// with a full-size slide just if it's free. With no pin, if the interpreter's corner is free, it's
 // the same corner with a full-size slide. Otherwise it's the free corner that hides the least, or
 // if none is free, the one that leaves the widest shrunk slide.
 pub spec fn Compositor.is_best(self, slide: [u8], placement: Placement) -> Bool {
   corner = placement.corner
   if placement.signer_area != @layout.spot(corner).signer { return false }
+  if @pinned is some(pinned) {
+    return corner == pinned and (placement.shrunk_slide is none) == @is_free(slide, pinned)
+  }
+
   if @latest is some(last) and @is_free(slide, last.corner) {
     return corner == last.corner and placement.shrunk_slide is none
   }
@@ -471,7 +497,8 @@ pub spec fn Compositor.is_best(self, slide: [u8], placement: Placement) -> Bool 
 }
 
 // The hidden content is counted truly, and every move is from a position that isn't the best to one
-// that is. A move is put off for one frame, and once the hold is over, for no longer.
+// that is. A move is put off for one frame, unless it's to a pinned corner from another, and once
+// the hold is over, for no longer.
 spec fn Compositor.hides_the_least(self, before: Compositor, slide: [u8], next: Placement) -> Bool {
   hidden = if next.shrunk_slide is none { before.content_at(slide, next.corner) } else { 0 }
   if next.hidden_pixels != hidden
@@ -481,15 +508,29 @@ spec fn Compositor.hides_the_least(self, before: Compositor, slide: [u8], next: 
   }
 
   is_best = before.is_best(slide, next)
-  if @director.is_settled() != is_best { return false }
+  if before.allows_corner(next.corner) and @director.is_settled() != is_best { return false }
   last = before.latest else return is_best
   if not is_same_position(last, next) {
-    return is_best and not before.is_best(slide, last) and not before.director.is_settled()
+    is_due = not before.director.is_settled() or not before.allows_corner(last.corner)
+    return is_best and not before.is_best(slide, last) and is_due
   }
 
   is_best
     or (not before.director.is_overdue()
       and (last.frames_held < @settings.min_hold_frames or @director.is_overdue()))
+}
+
+// Whether no other corner is pinned.
+internal spec fn Compositor.allows_corner(self, corner: Corner) -> Bool {
+  @pinned is none or @pinned == corner
+}
+
+// The next placement names the pin, and only the hold keeps the interpreter from that corner.
+spec fn Compositor.is_pin_obeyed(self, next: Placement) -> Bool {
+  is_held = @latest is some(last)
+    and last.frames_held < @settings.min_hold_frames
+    and is_same_position(last, next)
+  next.pinned == @pinned and (@allows_corner(next.corner) or is_held)
 }
 
 // The backing is clear if any is. A position's first is the best, and so is any new one that isn't

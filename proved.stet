@@ -66,15 +66,16 @@ pub fn stays_for_one_odd_frame(
   )
 }
 
-// The interpreter is never taken out of a corner that's free, whatever the other corners hold.
+// The interpreter is never taken out of a corner that's free, whatever the other corners hold,
+// unless one of those is pinned.
 pub fn stays_in_a_free_corner(edit compositor: Compositor, input: Input) -> ProofOnly<Bool> {
   claim if succeeds { result }
 
   last = compositor.latest else return proof_only(true)
   next = compositor.compose(input.slide, input.signer).placement
-  proof_only(
-    not (old compositor).is_free(input.slide, last.corner) or next.signer_area == last.signer_area
-  )
+  spec may_stay = (old compositor).is_free(input.slide, last.corner)
+    and (old compositor).allows_corner(last.corner)
+  proof_only(not may_stay or next.signer_area == last.signer_area)
 }
 
 // With a full-size slide, no position begins with any pixel of the interpreter on a protected area
@@ -98,7 +99,7 @@ pub fn keeps_off_protected_areas(
 }
 
 // A corner that shows only the template in use, with nothing protected and nothing just changed, is
-// free. So the slide doesn't start to shrink.
+// free. So the slide doesn't start to shrink, unless another corner is pinned.
 pub fn frees_a_bare_corner(
   edit compositor: Compositor,
   input: Input,
@@ -126,7 +127,8 @@ pub fn frees_a_bare_corner(
 
   proof if is_bare { model.bare_area_has_no_content(look, area) }
   spec has_shrunk = next.frames_held == 1 and next.shrunk_slide is not none
-  proof_only(not is_bare or (before.is_free(input.slide, corner) and not has_shrunk))
+  spec is_passed_over = has_shrunk and before.allows_corner(corner)
+  proof_only(not is_bare or (before.is_free(input.slide, corner) and not is_passed_over))
 }
 
 // Without templates, none is named, and a corner is free by the background's count alone.
