@@ -1,7 +1,7 @@
 // Laws about whole frames, and about several in a row. This file is only here for its proofs.
 
 import ./core/model
-import ./interpreter { Backing, Compositor, Corner, Extent, Placement, Rect }
+import ./interpreter { Backing, Compositor, Corner, Extent, Placement, Rect, Settings }
 import ./tests/plain { Image, Panel, Pixel }
 
 pub data Input { slide: List<u8>, signer: List<u8> }
@@ -76,6 +76,62 @@ pub fn stays_in_a_free_corner(edit compositor: Compositor, input: Input) -> Proo
   spec may_stay = (old compositor).is_free(input.slide, last.corner)
     and (old compositor).allows_corner(last.corner)
   proof_only(not may_stay or next.signer_area == last.signer_area)
+}
+
+// Once the interpreter is in the pinned corner, no run of frames takes them out of it.
+pub fn stays_in_the_pinned_corner(edit compositor: Compositor, inputs: [Input]) -> Bool {
+  claim if succeeds { result }
+
+  last = compositor.latest else return true
+  if compositor.pinned != last.corner { return true }
+  for input in inputs {
+    invariant compositor.pinned == last.corner
+    invariant compositor.latest is some(now)
+      and now.corner == last.corner
+      and now.signer_area == last.signer_area
+
+    next = compositor.compose(input.slide, input.signer).placement
+    if next.corner != last.corner or next.signer_area != last.signer_area { return false }
+  }
+
+  true
+}
+
+// A pin that's accepted is obeyed on the very next frame, unless that's within the hold. Then
+// nothing moves. The interpreter arrives with a full-size slide just if the corner is free.
+pub fn goes_to_a_pinned_corner(
+  edit compositor: Compositor,
+  corner: Corner,
+  input: Input,
+) -> ProofOnly<Bool> {
+  claim if succeeds { result }
+
+  latest = compositor.latest
+  compositor.pin(corner)
+  spec is_free = compositor.is_free(input.slide, corner)
+  next = compositor.compose(input.slide, input.signer).placement
+  if latest is some(last) and last.frames_held < compositor.settings.min_hold_frames {
+    return proof_only(looks_the_same(last, next))
+  }
+
+  proof_only(
+    next.corner == corner and (latest?.corner == corner or (next.shrunk_slide is none) == is_free)
+  )
+}
+
+// If nothing is ever pinned, no frame is composed with a pin or names one, even after a release.
+pub fn has_no_pin_unasked(settings: Settings, inputs: [Input], release_at: Int) -> Bool {
+  claim if succeeds { result }
+
+  var compositor = Compositor(settings)
+  for at, input in inputs {
+    invariant compositor.pinned is none
+
+    if at == release_at { compositor.release_pin() }
+    if compositor.compose(input.slide, input.signer).placement.pinned is not none { return false }
+  }
+
+  compositor.pinned is none
 }
 
 // With a full-size slide, no position begins with any pixel of the interpreter on a protected area
