@@ -1,7 +1,7 @@
 // Compares large frames with the plain version in a built program. Unlike the tests, that runs the
 // real vector instructions, on several threads.
 
-import interpreter { Backing, Color, Compositor, Extent, Frame, Rect, Settings, Template }
+import interpreter { Backing, Color, Compositor, Corner, Extent, Frame, Rect, Settings, Template }
 import random { Rng }
 import ../bench/recording { Recording }
 import ../demo/scene
@@ -91,6 +91,22 @@ fn compare_backing(settings: Settings, signer: [u8]) {
 
   if placement.backing != weakest {
     fail Mismatch { slide_size: settings.slide_size, what: "{placement}" }
+  }
+}
+
+// Pins each corner in turn over noise, so the slide goes straight from one shrunk place to another.
+fn compare_pins(settings: Settings) {
+  var rng = random.new(4), compositor = Compositor(settings)
+  slide = rng.bytes(settings.slide_size.byte_count())
+  signer = rng.bytes(settings.signer_size.byte_count())
+  for corner in Corner.all {
+    compositor.pin(corner)
+    frame = compositor.compose(slide, signer)
+    if frame.placement.corner != corner or frame.placement.shrunk_slide is none {
+      fail Mismatch { slide_size: settings.slide_size, what: "{frame.placement}" }
+    }
+
+    compare_pixels(settings, slide, signer, frame)
   }
 }
 
@@ -225,6 +241,7 @@ fn main() {
     }
 
     compare(thin, rng.bytes(size.byte_count()), rng.bytes(size.byte_count()), true)
+    compare_pins(thin)
     compare_templates(size)
   }
 }
