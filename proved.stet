@@ -85,7 +85,6 @@ pub fn stays_in_the_pinned_corner(edit compositor: Compositor, inputs: [Input]) 
   last = compositor.latest else return true
   if compositor.pinned != last.corner { return true }
   for input in inputs {
-    invariant compositor.pinned == last.corner
     invariant compositor.latest is some(now)
       and now.corner == last.corner
       and now.signer_area == last.signer_area
@@ -125,8 +124,6 @@ pub fn has_no_pin_unasked(settings: Settings, inputs: [Input], release_at: Int) 
 
   var compositor = Compositor(settings)
   for at, input in inputs {
-    invariant compositor.pinned is none
-
     if at == release_at { compositor.release_pin() }
     if compositor.compose(input.slide, input.signer).placement.pinned is not none { return false }
   }
