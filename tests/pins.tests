@@ -4,20 +4,9 @@ import interpreter {
   Compositor, Corner, Extent, Placement, Rect, Settings, SlideTooNarrow, Template, WrongSize,
 }
 import random
+import ./cases { block, busy_bottom_right, usual, white }
 import ./plain { Image }
 import ./samples { flat, gray, painted, transparent }
-
-const usual = Settings {
-  slide_size: Extent { width: 160, height: 90 },
-  signer_size: Extent { width: 40, height: 40 },
-  min_height: 40,
-  min_hold_frames: 3,
-}
-
-fn block(width: Int, height: Int, x: Int, y: Int) -> Rect { Rect { x, y, width, height } }
-
-fn white() -> Image { flat(usual.slide_size, gray(255)) }
-fn busy_bottom_right() -> Image { painted(white(), block(20, 10, 130, 60), gray(0)) }
 
 // Shows one slide for some frames, with a transparent interpreter.
 fn Compositor.show(edit self, slide: Image, frame_count: Size) -> List<Placement> {

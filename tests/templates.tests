@@ -4,20 +4,11 @@ import interpreter {
   Compositor, Corner, Extent, Placement, Rect, Settings, SettingsError, Template,
 }
 import random { Rng }
+import ./cases { block, usual, white }
 import ./plain { Image, Pixel }
 import ./samples { flat, gray, painted, transparent }
 
-const usual = Settings {
-  slide_size: Extent { width: 160, height: 90 },
-  signer_size: Extent { width: 40, height: 40 },
-  min_height: 40,
-  min_hold_frames: 3,
-}
-
-fn block(width: Int, height: Int, x: Int, y: Int) -> Rect { Rect { x, y, width, height } }
 fn color(red: Int, green: Int, blue: Int) -> Pixel { Pixel { red, green, blue, alpha: 255 } }
-
-fn white() -> Image { flat(usual.slide_size, gray(255)) }
 
 // A header bar and a footer rule.
 fn deck() -> Image {
