@@ -66,6 +66,31 @@ pub fn stays_for_one_odd_frame(
   )
 }
 
+// If the position is the best for a still slide, one frame of it may be replaced by any picture,
+// and nothing moves, then or later.
+pub fn stays_through_an_odd_frame(
+  edit compositor: Compositor,
+  still: Input,
+  odd_slide: [u8],
+  odd_at: Size,
+  signers: [List<u8>],
+) -> ProofOnly<Bool> {
+  claim if succeeds { result }
+
+  _ = compositor.compose(still.slide, still.signer)
+  spec before = compositor
+  first = compositor.compose(still.slide, still.signer).placement
+  spec is_best = before.is_best(still.slide, first)
+  for at, signer in signers {
+    slide = if at == odd_at { odd_slide } else { still.slide[..] }
+    if not looks_the_same(compositor.compose(slide, signer).placement, first) {
+      return proof_only(not is_best)
+    }
+  }
+
+  proof_only(true)
+}
+
 // The interpreter is never taken out of a corner that's free, whatever the other corners hold,
 // unless one of those is pinned.
 pub fn stays_in_a_free_corner(edit compositor: Compositor, input: Input) -> ProofOnly<Bool> {

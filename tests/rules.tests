@@ -137,6 +137,21 @@ test "a shrunk slide is never narrower than the least width" (seed: u32) {
   }
 }
 
+// The first frame's position is the best for its slide, so nothing should ever move.
+test "one odd frame in a still slide moves nothing, during the hold or after it" (seed: u32) {
+  var rng = random.new(seed)
+  settings = any_settings(edit rng)
+  var compositor = Compositor(settings) catch :no_room { return }
+  if rng.chance(0.3) { compositor.pin_any(edit rng) }
+  (still, odd) =
+    (any_picture(edit rng, settings.slide_size), any_picture(edit rng, settings.slide_size))
+  (signer, odd_at) = (any_picture(edit rng, settings.signer_size).bytes(), rng.between(1, 7))
+  for frame in 0..12 {
+    slide = if frame == odd_at { odd } else { still }
+    expect compositor.compose(slide.bytes(), signer).placement.frames_held == frame + 1
+  }
+}
+
 const screen = Extent { width: 64, height: 36 }
 
 // Top left, top right, bottom left and bottom right.
