@@ -18,13 +18,14 @@
 12. Without templates, content goes by the slide's commonest color and the frame before, nothing is protected or ignored, and no placement names a template.
 13. Once the interpreter is in the pinned corner, they stay in it until the pin is changed or released.
 14. If nothing is ever pinned, pins play no part in any answer, and no placement names one.
+15. While the position is the best for a still slide, one odd frame in the middle of it moves nothing, then or later.
 
 ## Other rules
 - The interpreter has one size for the whole presentation. A preferred height below the minimum is ignored.
 - Shrinking the slide and restoring it are changes of position, so they wait for the hold too. Until then, the interpreter may hide content, and the placement says how much.
-- A newly best position waits one frame, so that the one frame of a cut between slides moves nobody. A move to a pinned corner doesn't wait for that.
+- A newly best position waits two frames, so that a cut between slides or one odd frame moves nobody. Once the hold is over, the position is never worse than the best for three frames in a row, even if the best keeps changing. A move to a pinned corner doesn't wait for that.
 - While a pin waits for the hold, placements already name it. If it's released or replaced before it has moved anyone, it leaves no other trace.
-- Pinning the interpreter's own corner restarts neither the hold nor a frame's wait that has begun. After a release, a position that the pin had ruled out is newly best.
+- Pinning the interpreter's own corner restarts neither the hold nor a wait that has begun. After a release, a position that the pin had ruled out is newly best.
 - A tie keeps the current corner. Otherwise the order is bottom right, bottom left, top right, top left.
 - When the slide shrinks and nothing is pinned, the interpreter changes corner only if that leaves a larger slide.
 - If the backing isn't clear and none is steady, it changes at once to the weakest that's clear. If none is clear, it changes at once for one that clears over 2% more of the outline, and otherwise when it has been bettered for `min_hold_frames` frames in a row. Those include frames since it was chosen on which it was clear, and so was a weaker one.

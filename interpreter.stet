@@ -454,6 +454,10 @@ spec fn Settings.protected_on(self, slide: [u8]) -> [Rect] {
 // The slide that the next one is compared with. It's empty before the first.
 internal spec fn Compositor.last_slide(self) -> [u8] { @painter.last_slide }
 
+internal spec fn Compositor.has_layout_of(self, other: Compositor) -> Bool {
+  identical(@layout, other.layout)
+}
+
 // Where the interpreter stands for a corner.
 internal spec fn Compositor.place_at(self, corner: Corner) -> Rect { @layout.spot(corner).signer }
 
@@ -497,7 +501,7 @@ pub spec fn Compositor.is_best(self, slide: [u8], placement: Placement) -> Bool 
 }
 
 // The hidden content is counted truly, and every move is from a position that isn't the best to one
-// that is. A move is put off for one frame, unless it's to a pinned corner from another, and once
+// that is. A move is put off for two frames, unless it's to a pinned corner from another, and once
 // the hold is over, for no longer.
 spec fn Compositor.hides_the_least(self, before: Compositor, slide: [u8], next: Placement) -> Bool {
   hidden = if next.shrunk_slide is none { before.content_at(slide, next.corner) } else { 0 }
@@ -508,17 +512,19 @@ spec fn Compositor.hides_the_least(self, before: Compositor, slide: [u8], next: 
   }
 
   is_best = before.is_best(slide, next)
-  if before.allows_corner(next.corner) and @director.is_settled() != is_best { return false }
+  (count, last_count) = (@frames_worse(), before.frames_worse())
+  due_count = if is_best { 0 } else { min(last_count + 1, 2) }
+  if before.allows_corner(next.corner) and count != due_count { return false }
   last = before.latest else return is_best
   if not is_same_position(last, next) {
-    is_due = not before.director.is_settled() or not before.allows_corner(last.corner)
+    is_due = last_count == 2 or not before.allows_corner(last.corner)
     return is_best and not before.is_best(slide, last) and is_due
   }
 
-  is_best
-    or (not before.director.is_overdue()
-      and (last.frames_held < @settings.min_hold_frames or @director.is_overdue()))
+  is_best or not before.director.is_overdue()
 }
+
+internal spec fn Compositor.frames_worse(self) -> Int { @director.frames_worse() }
 
 // Whether no other corner is pinned.
 internal spec fn Compositor.allows_corner(self, corner: Corner) -> Bool {

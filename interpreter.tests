@@ -101,8 +101,9 @@ test "pale hands get a dark backing on white, and dark hands a light one on blac
 
 test "a backing doesn't follow the interpreter to a corner that has no need of it" {
   var compositor = Compositor(Settings { ..usual, min_hold_frames: 1 })
-  shown = [slide_with([])] + List.filled(2, slide_with([right_chart]))
-  expect shown.map(slide => compositor.show(slide, hand(90)).backing) == [:off, :light_50, :off]
+  shown = [slide_with([])] + List.filled(3, slide_with([right_chart]))
+  expect shown.map(slide => compositor.show(slide, hand(90)).backing)
+    == [:off, :light_50, :light_50, :off]
 }
 
 const small = Settings {
@@ -253,7 +254,7 @@ test "a speck that leaves the corner free moves nobody" {
 
 test "a speck that's over the limit moves the interpreter" {
   for frame, placement in placements_for(white_with([]), white_with([Rect { ..speck, width: 4 }])) {
-    expect placement.corner == if frame < 11 { :bottom_right } else { :bottom_left }
+    expect placement.corner == if frame < 12 { :bottom_right } else { :bottom_left }
   }
 }
 
@@ -266,7 +267,7 @@ test "a shrunk slide gets its size back around the interpreter, if that corner i
   lines = [10, 80].map(y => Rect { x: 0, y, width: 160, height: 1 })
   for frame, placement in placements_for(white_with(lines), white_with([speck])) {
     expect placement.corner == :bottom_right
-    expect (placement.shrunk_slide is none) == (frame >= 12)
+    expect (placement.shrunk_slide is none) == (frame >= 13)
   }
 }
 
@@ -316,7 +317,7 @@ test "the log has a line for each change of position or backing" {
   var compositor = Compositor(usual)
   _ = compositor.show(slide_with([]), hand(120))
   for _ in 0..5 { _ = compositor.show(slide_with([]), hand(220)) }
-  for _ in 0..2 {
+  for _ in 0..3 {
     _ = compositor.show(slide_with([left_chart, right_chart]), hand(220))
   }
 
@@ -324,7 +325,7 @@ test "the log has a line for each change of position or backing" {
     "frame 0: bottom_right 12x12+52+18, backing off, 0 pixels hidden",
     "frame 1: bottom_right 12x12+52+18, backing dark_75, 0 pixels hidden",
     "frame 4: bottom_right 12x12+52+18, backing dark_50, 0 pixels hidden",
-    "frame 7: bottom_right 12x12+52+18, slide shrunk to 52x30+0+0, backing off, 0 pixels hidden",
+    "frame 8: bottom_right 12x12+52+18, slide shrunk to 52x30+0+0, backing off, 0 pixels hidden",
   ]
 
   _ = compositor.show(slide_with([left_chart, right_chart]), hand(220))

@@ -32,37 +32,45 @@ fn looks_the_same(a: Placement, b: Placement) -> Bool {
   a.signer_area == b.signer_area and a.shrunk_slide == b.shrunk_slide
 }
 
-// Once the hold is over, the interpreter is in the best position on one of the next two frames.
-pub fn is_best_within_two_frames(
+// Once the hold is over, the interpreter is in the best position on one of the next three frames.
+pub fn is_best_within_three_frames(
   edit compositor: Compositor,
   first: Input,
   second: Input,
+  third: Input,
 ) -> ProofOnly<Bool> {
   require compositor.latest is some(last)
     and last.frames_held >= compositor.settings.min_hold_frames
   claim if succeeds { result }
 
   on_first = compositor.compose(first.slide, first.signer).placement
-  spec between = compositor
+  spec after_first = compositor
   on_second = compositor.compose(second.slide, second.signer).placement
+  spec after_second = compositor
+  on_third = compositor.compose(third.slide, third.signer).placement
   proof_only(
-    (old compositor).is_best(first.slide, on_first) or between.is_best(second.slide, on_second)
+    (old compositor).is_best(first.slide, on_first)
+      or after_first.is_best(second.slide, on_second)
+      or after_second.is_best(third.slide, on_third)
   )
 }
 
-// If the position was the best for one frame, the next moves nobody, whatever it shows. So nor does
-// the one frame of a cut between slides.
-pub fn stays_for_one_odd_frame(
+// If the position was the best for one frame, the next two move nobody, whatever they show. So nor
+// does a cut between slides, even with a blended frame in it.
+pub fn stays_for_two_frames(
   edit compositor: Compositor,
   first: Input,
   second: Input,
+  third: Input,
 ) -> ProofOnly<Bool> {
   claim if succeeds { result }
 
   on_first = compositor.compose(first.slide, first.signer).placement
   on_second = compositor.compose(second.slide, second.signer).placement
+  on_third = compositor.compose(third.slide, third.signer).placement
   proof_only(
-    not (old compositor).is_best(first.slide, on_first) or looks_the_same(on_first, on_second)
+    not (old compositor).is_best(first.slide, on_first)
+      or (looks_the_same(on_first, on_second) and looks_the_same(on_first, on_third))
   )
 }
 
@@ -82,6 +90,20 @@ pub fn stays_through_an_odd_frame(
   first = compositor.compose(still.slide, still.signer).placement
   spec is_best = before.is_best(still.slide, first)
   for at, signer in signers {
+    invariant compositor.latest is some(now)
+      and looks_the_same(now, first)
+      and (not is_best or now.corner == first.corner)
+    invariant compositor.has_layout_of(before)
+      and compositor.settings == before.settings
+      and compositor.pinned == before.pinned
+    invariant at == odd_at + 1 or compositor.last_slide() == still.slide
+
+    // Only the odd frame and the one after it can be worse than the best.
+    invariant not is_best
+      or compositor.frames_worse() <= if odd_at < at <= odd_at + 2 { at - odd_at } else { 0 }
+
+    prove if is_best and at != odd_at + 1 { compositor.is_best(still.slide, first) }
+
     slide = if at == odd_at { odd_slide } else { still.slide[..] }
     if not looks_the_same(compositor.compose(slide, signer).placement, first) {
       return proof_only(not is_best)

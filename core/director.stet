@@ -77,7 +77,9 @@ pub type Director {
 
   // How many frames in a row have had this position. It's only 0 before the first frame.
   pub readonly frames_held: Size = 0,
-  last_best: Position = customary_position,
+
+  // The best position on each of the last two frames, with the latest last.
+  last_bests: [Position; 2] = [customary_position; 2],
 }
 
 pub fn Director.new(min_hold_frames: Size) -> Director {
@@ -91,12 +93,14 @@ pub fn Director.corner(self) -> Corner? {
   if @frames_held == 0 { none } else { @position.corner }
 }
 
-// Whether the position was the best one on the last frame.
-pub spec fn Director.is_settled(self) -> Bool { @last_best == @position }
+// On how many of the latest frames in a row the position wasn't the best, counting up to two.
+pub spec fn Director.frames_worse(self) -> Int {
+  if @last_bests[1] == @position { 0 } else if @last_bests[0] == @position { 1 } else { 2 }
+}
 
-// Whether the hold is over, and a better position has already had to wait for a frame.
+// Whether the position has been worse than the best for two frames since the hold ended.
 pub spec fn Director.is_overdue(self) -> Bool {
-  @last_best != @position and @frames_held > @min_hold_frames
+  @frames_worse() == 2 and @frames_held >= @min_hold_frames + 2
 }
 
 // Returns the position for the next frame.
@@ -117,14 +121,13 @@ pub fn Director.advance(edit self, survey: Survey) -> Position {
   claim if survey.calls_away_from(result.corner) {
     0 < old @frames_held < @min_hold_frames
   } else {
-    @is_settled() == survey.is_best(result, current)
+    @frames_worse()
+      == if survey.is_best(result, current) { 0 } else { min((old self).frames_worse() + 1, 2) }
   }
 
-  claim if (old self).is_settled() and not survey.calls_away_from(old @position.corner) {
+  claim if (old self).frames_worse() < 2 and not survey.calls_away_from(old @position.corner) {
     not has_moved
   }
-
-  claim if old @frames_held >= @min_hold_frames { survey.is_best(result, current) or @is_overdue() }
 
   best = survey.best(@corner())
   if best != @position and @may_move_to(best, survey.calls_away_from(@position.corner)) {
@@ -133,19 +136,22 @@ pub fn Director.advance(edit self, survey: Survey) -> Position {
 
   @frames_held += 1
 
-  // A pin that's waiting for the hold may yet be released. If it had counted as a first frame's
+  // A pin that's waiting for the hold may yet be released. If it had counted toward a
   // wait, one odd frame could then move the interpreter.
   is_pin_waiting = survey.calls_away_from(@position.corner)
-  @last_best = if is_pin_waiting { Survey { ..survey, pinned: none }.best(@corner()) } else { best }
+  counted = if is_pin_waiting { Survey { ..survey, pinned: none }.best(@corner()) } else { best }
+  @last_bests = [@last_bests[1], counted]
   @position
 }
 
 // On the frame where one slide replaces another, everything has just changed and no corner looks
-// free. So a new choice waits for a second frame. It never waits for a third, or a video whose best
-// corner keeps changing could leave the interpreter over its content for good. A move to a pinned
-// corner is the operator's choice, so it only waits for the hold.
+// free. One odd frame does that twice, as it comes and as it goes. So a new choice waits for two
+// frames. It never waits for more, or a video whose best corner keeps changing could leave the
+// interpreter over its content for good. A move to a pinned corner is the operator's choice, so it
+// only waits for the hold.
 fn Director.may_move_to(self, best: Position, is_called_away: Bool) -> Bool {
   if @frames_held == 0 { return true }
-  has_waited = @last_best != @position and @frames_held > @min_hold_frames
-  @frames_held >= @min_hold_frames and (is_called_away or best == @last_best or has_waited)
+  has_waited = @last_bests == [best, best]
+  is_overdue = not @last_bests.has(@position) and @frames_held - @min_hold_frames >= 2
+  @frames_held >= @min_hold_frames and (is_called_away or has_waited or is_overdue)
 }

@@ -25,9 +25,9 @@ test "the first frame gets the corner that hides the least" {
 
 test "a free corner is kept, and one that isn't is left for the emptiest" {
   (specks, chart) = (hiding([10, 4, 0, 3]), hiding([11, 4, 0, 3]))
-  expect positions(1, [all_free, specks, specks, specks, chart, chart]) == "0 0 0 0 0 2"
-  expect positions(1, [all_busy, specks, specks]) == "0s 0s 0"
-  expect positions(1, [all_busy, chart, chart]) == "0s 0s 2"
+  expect positions(1, [all_free, specks, specks, specks, chart, chart, chart]) == "0 0 0 0 0 0 2"
+  expect positions(1, [all_busy, specks, specks, specks]) == "0s 0s 0s 0"
+  expect positions(1, [all_busy, chart, chart, chart]) == "0s 0s 0s 2"
 }
 
 test "the slide shrinks only when every corner is over the limit" {
@@ -38,27 +38,29 @@ test "the slide shrinks only when every corner is over the limit" {
 test "a protected corner isn't free, however little it hides" {
   guarded = Survey { ..hiding([1, 5, 4, 4]), is_protected: [true, false, false, false] }
   expect positions(9, [guarded]) == "2"
-  expect positions(1, [all_free, guarded, guarded]) == "0 0 2"
-  expect positions(1, [all_busy, guarded, guarded]) == "0s 0s 2"
+  expect positions(1, [all_free, guarded, guarded, guarded]) == "0 0 0 2"
+  expect positions(1, [all_busy, guarded, guarded, guarded]) == "0s 0s 0s 2"
   expect positions(9, [Survey { ..guarded, hidden: [1, 11, 11, 11] }]) == "0s"
 }
 
 test "the slide shrinks as little as it can, and around the interpreter if that's as good" {
   expect positions(1, [Survey { ..all_busy, shrunk_widths: [80, 90, 100, 90] }]) == "2s"
-  expect positions(1, [only_top_left, all_busy, all_busy, all_free, all_free]) == "3 3 3s 3s 3"
+  expect positions(1, [only_top_left] + List.filled(3, all_busy) + List.filled(3, all_free))
+    == "3 3 3 3s 3s 3s 3"
 }
 
 test "a move comes as soon as the hold is over, and no sooner" {
   expect positions(3, [all_free] + List.filled(4, only_top_left)) == "0 0 0 3 3"
 }
 
-test "one frame of a slide change moves nobody, even just as the hold ends" {
-  expect positions(each(0..4), [all_free, all_free, all_busy, all_free]) == "0 0 0 0"
-  expect positions(2, [all_free, only_top_left, all_busy, only_bottom_left]) == "0 0 0 1"
+test "two frames of a slide change move nobody, even just as the hold ends" {
+  expect positions(each(0..5), [all_free, all_free, all_busy, all_busy, all_free]) == "0 0 0 0 0"
+  expect positions(2, [all_free, only_top_left, all_busy, all_busy, only_bottom_left])
+    == "0 0 0 0 1"
 }
 
 test "two corners that take turns at being best don't keep the interpreter over content" {
-  expect positions(1, [all_free, only_top_left, only_bottom_left]) == "0 0 1"
+  expect positions(1, [all_free, only_bottom_left, only_top_left, only_bottom_left]) == "0 0 0 1"
 }
 
 fn Survey.pinning(self, corner: Corner) -> Survey { Survey { ..self, pinned: corner } }
@@ -69,10 +71,23 @@ test "a pinned corner is taken at once, with a shrunk slide if it isn't free" {
   expect positions(1, [all_free, only_top_left.pinning(:top_right)]) == "0 2s"
 }
 
-test "in a pinned corner, the slide shrinks and is restored after a frame's wait" {
+test "in a pinned corner, the slide shrinks and is restored after two frames' wait" {
   (free, busy) = (all_free.pinning(:bottom_left), only_top_left.pinning(:bottom_left))
-  expect positions(1, [free, busy, free, busy, busy, free, busy, free, free])
-    == "1 1 1 1 1s 1s 1s 1s 1"
+  expect positions(1, [
+    free,
+    busy,
+    busy,
+    free,
+    busy,
+    busy,
+    busy,
+    free,
+    free,
+    busy,
+    free,
+    free,
+    free,
+  ]) == "1 1 1 1 1 1 1s 1s 1s 1s 1s 1s 1"
   expect positions(3, [free, busy, busy, busy, free, free, free]) == "1 1 1 1s 1s 1s 1"
 }
 
@@ -85,10 +100,12 @@ test "a pin waits for the hold, and no longer" {
 
 test "a pin that's released while it waits leaves no trace" {
   corner = each(Corner.bottom_left, :top_right, :top_left)
-  expect positions(2, [all_free, all_free.pinning(corner), only_bottom_left, all_free]) == "0 0 0 0"
-  expect positions(2, [all_free, only_bottom_left.pinning(corner), only_bottom_left]) == "0 0 1"
+  (free, busy) = (all_free.pinning(corner), only_bottom_left.pinning(corner))
+  expect positions(3, [all_free, free, free, only_bottom_left, all_free]) == "0 0 0 0 0"
+  expect positions(3, [all_free, busy, busy, only_bottom_left]) == "0 0 0 1"
 }
 
-test "pinning the interpreter's own corner doesn't restart a frame's wait" {
-  expect positions(1, [all_free, only_top_left, only_top_left.pinning(:bottom_right)]) == "0 0 0s"
+test "pinning the interpreter's own corner doesn't restart a wait" {
+  pinned = only_top_left.pinning(:bottom_right)
+  expect positions(1, [all_free, only_top_left, each(only_top_left, pinned), pinned]) == "0 0 0 0s"
 }

@@ -59,23 +59,33 @@ test "the slide shrinks while the pinned corner isn't free, however empty the ot
   pinned.pin(:bottom_right)
   for frame, placement in pinned.show_passing_block() {
     expect placement.corner == :bottom_right
-    expect placement.hidden_pixels == if frame == 10 { 200 } else { 0 }
+    expect placement.hidden_pixels == if 10 <= frame <= 11 { 200 } else { 0 }
     expect placement.shrunk_slide
-      == if 11 <= frame <= 21 { some(block(120, 68, 0, 11)) } else { none }
+      == if 12 <= frame <= 22 { some(block(120, 68, 0, 11)) } else { none }
   }
 
   for frame, placement in unpinned.show_passing_block() {
-    expect placement.corner == if frame < 11 { :bottom_right } else { :bottom_left }
+    expect placement.corner == if frame < 12 { :bottom_right } else { :bottom_left }
+    expect placement.hidden_pixels == if 10 <= frame <= 11 { 200 } else { 0 }
   }
 }
 
-test "after a release, a better corner waits for a frame" {
+test "a move to a pinned corner has no wait, even on the frame that content appears" {
+  var compositor = Compositor(usual)
+  _ = compositor.show(white(), 10)
+  compositor.pin(:top_left)
+  placement = compositor.show_once(busy_bottom_right())
+  expect placement.corner == :top_left and placement.shrunk_slide is none
+}
+
+test "after a release, a better corner waits for two frames" {
   var compositor = Compositor(usual)
   compositor.pin(:bottom_right)
   _ = compositor.show(white(), 10) + compositor.show(busy_bottom_right(), 10)
   compositor.release_pin()
-  expect compositor.show(busy_bottom_right(), 2).map(each => (each.corner, each.shrunk_slide))
-    == [(:bottom_right, some(block(120, 68, 0, 11))), (:bottom_left, none)]
+  shrunk = some(block(120, 68, 0, 11))
+  expect compositor.show(busy_bottom_right(), 3).map(each => (each.corner, each.shrunk_slide))
+    == [(:bottom_right, shrunk), (:bottom_right, shrunk), (:bottom_left, none)]
 }
 
 test "the interpreter arrives with a shrunk slide if the corner has content, or is protected" {
@@ -175,15 +185,16 @@ test "a pinned interpreter goes by the hold and by that corner alone" (seed: u32
     }),
   })
 
-  var number = 0, pinned: Corner? = none
+  var number = 0, pinned: Corner? = none, earlier = List<Placement>()
   for _ in 0..60 {
-    number_before = number
     if rng.chance(0.5) { number = rng.below(16) }
     if rng.chance(0.2) { pinned = Corner.all.get(rng.below(5)) }
     if pinned is some(corner) { compositor.pin(corner) } else { compositor.release_pin() }
     latest = compositor.latest
     now = compositor.show_once(slides[number])
-    expect now.pinned == pinned
+    expect now.pinned == pinned and now.template == number
+    last_two = copy earlier.last_items(2)
+    earlier.push(now)
 
     corner = pinned else continue
     (is_shrunk, should_shrink) = (now.shrunk_slide is not none, is_taken(corner, number))
@@ -192,10 +203,13 @@ test "a pinned interpreter goes by the hold and by that corner alone" (seed: u32
     } else if latest is some(last) and last.corner == corner {
       expect now.corner == corner
 
-      // On a pin's first frame, a wait that began before it may end. The director's tests have
+      // On a pin's first two frames, a wait that began before it may end. The director's tests have
       // that.
-      if last.pinned == pinned {
-        has_waited = should_shrink == is_taken(corner, number_before)
+      if last_two.all(each => each.pinned == pinned) {
+        has_waited = last_two.all(each => {
+          each.template is some(shown) and should_shrink == is_taken(corner, shown)
+        })
+
         expect is_shrunk == if has_waited { should_shrink } else { last.shrunk_slide is not none }
       }
     } else {
