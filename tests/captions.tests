@@ -1,0 +1,49 @@
+// Slide frames that have the captions in them, as a caller sees them.
+
+import interpreter { Compositor, Placement, Rect, Settings, Template }
+import ./cases { block, usual, white }
+import ./plain { Image }
+import ./samples { flat, gray, painted, transparent }
+
+const box = Rect { x: 13, y: 77, width: 134, height: 10 }
+
+// Shows a slide for 40 frames, with a black caption box on frames 10 to 19 and 30 to 39.
+fn placements_for(slide: Image, templates: [Template]) -> List<Placement> {
+  var compositor = Compositor(Settings { ..usual, captions: [box], templates })
+  frames = [slide.bytes(), painted(slide, box, gray(0)).bytes()]
+  signer = flat(usual.signer_size, transparent).bytes()
+  List.filled_by(40, frame => compositor.compose(frames[frame / 10 % 2], signer).placement)
+}
+
+test "a caption box doesn't make a black panel the background" {
+  for placement in placements_for(painted(white(), block(73, 90, 87, 0), gray(0)), []) {
+    expect placement.corner == :bottom_left and placement.shrunk_slide is none
+  }
+}
+
+test "a caption box doesn't change the template in use" {
+  pictures = [white(), painted(white(), block(160, 14, 0, 76), gray(0))]
+  for placement in placements_for(
+    white(),
+    pictures.map(each => Template { picture: each.bytes() }),
+  ) {
+    expect placement.template == 0
+    expect placement.corner == :bottom_right and placement.shrunk_slide is none
+  }
+}
+
+fn first_placement(settings: Settings, slide: Image) -> Placement {
+  var compositor = Compositor(settings)
+  compositor.compose(slide.bytes(), flat(settings.signer_size, transparent).bytes()).placement
+}
+
+test "a template is in use if a quarter of the pixels outside the caption areas match it" {
+  band = block(160, 10, 0, 80)
+  slide = painted(painted(white(), block(160, 60, 0, 20), gray(0)), band, gray(each(255, 0)))
+
+  // Areas that overlap leave the same pixels.
+  captions = List.filled(each(1, 2), band)
+  settings = Settings { ..usual, captions, templates: [Template { picture: white().bytes() }] }
+  expect first_placement(settings, slide).template == 0
+  expect first_placement(settings, painted(slide, block(1, 1, 0, 0), gray(0))).template is none
+}
