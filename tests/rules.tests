@@ -1,7 +1,7 @@
 // Checks the rules on whole presentations, by looking only at what a caller gets back.
 
 import interpreter {
-  Backing, Color, Compositor, Corner, Extent, Frame, Placement, Rect, Settings, Side,
+  Backing, Color, Compositor, Corner, Extent, Frame, Placement, Rect, Settings, Side, Template,
 }
 import random { Rng }
 import ./plain { Image, Panel, Pixel }
@@ -149,6 +149,32 @@ test "one odd frame in a still slide moves nothing, during the hold or after it"
   for frame in 0..12 {
     slide = if frame == odd_at { odd } else { still }
     expect compositor.compose(slide.bytes(), signer).placement.frames_held == frame + 1
+  }
+}
+
+// Two compositors see the same talk, apart from what's in the caption areas.
+test "what the slides show inside caption areas never changes a placement" (seed: u32) {
+  var rng = random.new(seed)
+  var settings = any_settings(edit rng)
+  size = settings.slide_size
+  settings.captions.push(samples.any_area(edit rng, size))
+  pages = List.filled_by(3, _ => any_picture(edit rng, size))
+  settings.templates = pages[..rng.below(3)].map(page => Template { picture: page.bytes() })
+  var plain_talk = Compositor(settings) catch :no_room { return }
+  var captioned_talk = Compositor(settings), slide = pages[0]
+  for _ in 0..8 {
+    if rng.chance(0.4) {
+      slide = painted(pages[rng.below(3)], samples.any_area(edit rng, size), gray(0))
+    }
+
+    var captioned = slide
+    for area in settings.captions {
+      captioned = painted(captioned, area, pages[rng.below(3)].at(area.x, area.y))
+    }
+
+    signer = any_picture(edit rng, settings.signer_size).bytes()
+    expect plain_talk.compose(slide.bytes(), signer).placement
+      == captioned_talk.compose(captioned.bytes(), signer).placement
   }
 }
 
