@@ -11,7 +11,7 @@ pub module
 must only panic explicitly
 
 import ./core/backing { Contrast }
-import ./core/content { Baseline }
+import ./core/content { Baseline, Point }
 import ./core/director { Director, Survey }
 import ./core/geometry
 import ./core/layout { Layout, Stage }
@@ -43,7 +43,7 @@ pub data Settings {
   // Each position lasts for at least this many frames.
   min_hold_frames: Size,
 
-  // These areas always show the slide's own pixels.
+  // These areas always show the slide's own pixels, and what they show never changes a placement.
   captions: List<Rect> = [],
 
   // Two colors differ if red, green or blue is more than this apart.
@@ -149,6 +149,7 @@ pub type Compositor {
   director: Director,
   painter: Painter,
   zones: List<List<Zone>>,  // For each template.
+  points: List<Point>,      // Those that count toward the background.
 
   // The last frame's placement.
   pub readonly latest: Placement? = none,
@@ -169,6 +170,7 @@ pub type Compositor {
       and templates.are_zones_of(@zones[at], template, @settings.slide_size)
   }
 
+  claim @points == model.points_outside(@settings.captions, @settings.slide_size)
   claim @painter.suits(@layout)
     and @painter.surround == @settings.surround
     and @painter.tolerance == @settings.color_tolerance
@@ -243,6 +245,7 @@ pub fn Compositor.new(take settings: Settings) -> Compositor fails SettingsError
       settings.hand_colors, settings.min_hold_frames,
     ),
     zones: settings.templates.map(template => templates.zones_of(template, settings.slide_size)),
+    points: content.points_outside(settings.captions, settings.slide_size),
     layout: found,
     settings,
   }
@@ -358,7 +361,7 @@ pub fn Compositor.compose_into(edit self, slide: [u8], signer: [u8], edit out: [
   baseline: Baseline = if in_use is some(number) {
     :template(@settings.templates[number], @zones[number])
   } else {
-    :background(content.background_of(sources.slide, @settings.color_tolerance))
+    :background(content.background_of(sources.slide, @points, @settings.color_tolerance))
   }
 
   survey = @survey(@painter.draft(@layout, sources, baseline, edit out), baseline.protected())
@@ -464,7 +467,8 @@ internal spec fn Compositor.place_at(self, corner: Corner) -> Rect { @layout.spo
 // How much of the next slide's content the interpreter would hide in a corner.
 spec fn Compositor.content_at(self, slide: [u8], corner: Corner) -> Int {
   picture = model.picture_of(slide, @settings.slide_size) else return 0
-  blank = model.blank_of(picture, @settings.templates, @settings.color_tolerance)
+  blank =
+    model.blank_of(picture, @settings.templates, @settings.captions, @settings.color_tolerance)
   model.look_at(picture, @last_slide(), blank, @settings.color_tolerance)
     .content_in(@layout.spot(corner).signer)
 }

@@ -244,7 +244,8 @@ pub fn goes_by_the_background(
   next = compositor.compose(input.slide, input.signer).placement
   spec (settings, area) = (before.settings, before.place_at(corner))
   spec slide = settings.scene(input.slide, input.signer, next).canvas.slide
-  spec background = model.background(slide, settings.color_tolerance)
+  spec background =
+    model.background(model.samples(slide, settings.captions), settings.color_tolerance)
   spec count = model.look_at(
     slide,
     before.last_slide(),

@@ -22,6 +22,10 @@ fn count_on(edit watch: Watch, slide: Image, baseline: Baseline) -> Int {
   total
 }
 
+fn background_in(pixels: [u8], size: Extent, captions: [Rect], tolerance: u8) -> Color {
+  background_of(Picture { pixels, size }, points_outside(captions, size), tolerance)
+}
+
 test "content is what differs from the background, or has just changed" {
   white = Color { red: 255, green: 255, blue: 255 }
   blank = samples.flat(Extent { width: 30, height: 4 }, gray(255))
@@ -42,7 +46,7 @@ test "a flat chart doesn't outvote a grainy background" {
     Rect { x: 0, y: 0, width: 64, height: 28 },
     gray(0),
   )
-  expect 124 <= background_of(Picture { pixels: slide.bytes(), size }, 10).red <= 132
+  expect 124 <= background_in(slide.bytes(), size, [], 10).red <= 132
 }
 
 test "a blank page has no content if its grain is within the tolerance" (seed: u32) {
@@ -56,7 +60,16 @@ test "a blank page has no content if its grain is within the tolerance" (seed: u
   }
 
   var watch = Watch(Rect { x: 0, y: 0, width: size.width, height: size.height }, 10)
-  expect count(edit watch, page, background_of(Picture { pixels: page.bytes(), size }, 10)) == 0
+  expect count(edit watch, page, background_in(page.bytes(), size, [], 10)) == 0
+}
+
+test "the background is white if every point is in a caption area, and one point is enough" {
+  size = Extent { width: 16, height: 16 }
+  (black, top) = (samples.flat(size, gray(0)).bytes(), Rect { x: 0, y: 0, width: 16, height: 15 })
+  bottom = Rect { x: 0, y: 15, width: 16, height: 1 }
+  expect background_in(black, size, [top, bottom], 10) == Color { red: 255, green: 255, blue: 255 }
+  expect background_in(black, size, [top, Rect { ..bottom, width: 15 }], 10)
+    == Color { red: 0, green: 0, blue: 0 }
 }
 
 const screens = [(640, 360), (1024, 768), (1280, 720), (1920, 1080), (1080, 1920), (2560, 1440)]
@@ -80,7 +93,7 @@ test "lines or bars that cover up to a third of a page aren't its background" (s
     for level in marks { pixels.grow_by(4 * width, level) }
   }
 
-  expect background_of(Picture { pixels, size: Extent { width, height } }, 10)
+  expect background_in(pixels, Extent { width, height }, [], 10)
     == Color { red: 255, green: 255, blue: 255 }
 }
 
@@ -92,9 +105,9 @@ test "the background and the counts are the plain version's" (seed: u32, toleran
   slides = List.filled_by(3, i => samples.grainy(edit rng, size, base, Int(tolerance) * i / 2 + 1))
   var watch = Watch(area, tolerance)
   for i, slide in slides {
-    bytes = slide.bytes()
-    found = background_of(Picture { pixels: bytes, size }, tolerance)
-    expected = plain.background(slide, tolerance)
+    captions = List.filled_by(rng.below(4), _ => samples.any_area(edit rng, size))
+    found = background_in(slide.bytes(), size, captions, tolerance)
+    expected = plain.background(slide, tolerance, captions)
     expect found
       == Color { red: u8(expected.red), green: u8(expected.green), blue: u8(expected.blue) }
     expect count(edit watch, slide, found)

@@ -206,15 +206,29 @@ pub spec fn differ(a: Color, b: Color, tolerance: u8) -> Bool {
     and -tolerance <= Int(a.blue) - b.blue <= tolerance)
 }
 
-// The slide is sampled once in each cell of a grid of 16 by 16.
-pub spec fn sample(slide: Picture, i: Int) -> Color {
+// There's a point in each cell of a grid of 16 by 16. These give its place, by the cell's number.
+pub spec fn point_x(point: Int, size: Extent) -> Int {
+  point_in_cell(point % 16, 2 * point, size.width)
+}
+
+pub spec fn point_y(point: Int, size: Extent) -> Int {
+  point_in_cell(point / 16, 2 * point + 1, size.height)
+}
+
+pub spec fn points_outside(captions: [Rect], size: Extent) -> [Int] {
+  range_list(0, 256)
+    .filter(point => not is_in(captions, point_x(point, size), point_y(point, size)))
+}
+
+pub spec fn sample(slide: Picture, point: Int) -> Color {
   opaque
 
-  color_at(
-    slide,
-    point_in_cell(i % 16, 2 * i, slide.size.width),
-    point_in_cell(i / 16, 2 * i + 1, slide.size.height),
-  )
+  color_at(slide, point_x(point, slide.size), point_y(point, slide.size))
+}
+
+// The colors that count toward the background.
+pub spec fn samples(slide: Picture, captions: [Rect]) -> [Color] {
+  points_outside(captions, slide.size).map(point => sample(slide, point))
 }
 
 // Each seed gives a different number of 4091ths of the way through the cell.
@@ -222,31 +236,35 @@ pub spec fn point_in_cell(cell: Int, seed: Int, side: Int) -> Int {
   (4091 * cell + (seed + 100) * (seed + 100) * (seed + 100) % 4091) * side / (16 * 4091)
 }
 
+const white = Color { red: 255, green: 255, blue: 255 }
+
+pub spec fn nth(samples: [Color], i: Int) -> Color { samples.get(i) else white }
+
 // Whether over half of the samples are exactly this color.
-pub spec fn has_majority(slide: Picture, color: Color) -> Bool {
-  range_list(0, 256).count(i => sample(slide, i) == color) > 128
+pub spec fn has_majority(samples: [Color], color: Color) -> Bool {
+  2 * range_list(0, samples.size).count(i => nth(samples, i) == color) > samples.size
 }
 
-pub spec fn votes(slide: Picture, tolerance: u8, color: Color) -> Int {
+pub spec fn votes(samples: [Color], tolerance: u8, color: Color) -> Int {
   opaque
 
-  range_list(0, 256).count(i => not differ(sample(slide, i), color, tolerance))
+  range_list(0, samples.size).count(i => not differ(nth(samples, i), color, tolerance))
 }
 
 // Of the first `count` samples, the earliest that has the most votes.
-pub spec fn leader(slide: Picture, tolerance: u8, count: Int) -> Color {
+pub spec fn leader(samples: [Color], tolerance: u8, count: Int) -> Color {
   claim every i in 0..count {
-    votes(slide, tolerance, sample(slide, i)) <= votes(slide, tolerance, result)
+    votes(samples, tolerance, nth(samples, i)) <= votes(samples, tolerance, result)
   }
 
-  if count <= 1 { return sample(slide, 0) }
-  (so_far, next) = (leader(slide, tolerance, count - 1), sample(slide, count - 1))
-  if votes(slide, tolerance, next) > votes(slide, tolerance, so_far) { next } else { so_far }
+  if count <= 1 { return nth(samples, 0) }
+  (so_far, next) = (leader(samples, tolerance, count - 1), nth(samples, count - 1))
+  if votes(samples, tolerance, next) > votes(samples, tolerance, so_far) { next } else { so_far }
 }
 
 // The votes for a color that come from samples with at most this level in a channel.
 pub spec fn votes_up_to(
-  slide: Picture,
+  samples: [Color],
   tolerance: u8,
   color: Color,
   channel: Int,
@@ -254,36 +272,37 @@ pub spec fn votes_up_to(
 ) -> Int {
   opaque
 
-  range_list(0, 256).count(i => is_vote_up_to(slide, tolerance, color, channel, top, i))
+  range_list(0, samples.size).count(i => is_vote_up_to(samples, tolerance, color, channel, top, i))
 }
 
 pub spec fn is_vote_up_to(
-  slide: Picture,
+  samples: [Color],
   tolerance: u8,
   color: Color,
   channel: Int,
   top: Int,
   i: Int,
 ) -> Bool {
-  not differ(sample(slide, i), color, tolerance) and color_level(sample(slide, i), channel) <= top
+  not differ(nth(samples, i), color, tolerance) and color_level(nth(samples, i), channel) <= top
 }
 
 // The lowest level, starting at `from`, that has half of a color's votes at or below it.
-pub spec fn median(slide: Picture, tolerance: u8, color: Color, channel: Int, from: u8) -> u8 {
+pub spec fn median(samples: [Color], tolerance: u8, color: Color, channel: Int, from: u8) -> u8 {
   decreases 255 - from
 
   has_half =
-    2 * votes_up_to(slide, tolerance, color, channel, from) >= votes(slide, tolerance, color)
-  if has_half or from == 255 { from } else { median(slide, tolerance, color, channel, from + 1) }
+    2 * votes_up_to(samples, tolerance, color, channel, from) >= votes(samples, tolerance, color)
+  if has_half or from == 255 { from } else { median(samples, tolerance, color, channel, from + 1) }
 }
 
 // The median, in each channel, of the samples that voted for the leader.
-pub spec fn background(slide: Picture, tolerance: u8) -> Color {
-  winner = leader(slide, tolerance, 256)
+pub spec fn background(samples: [Color], tolerance: u8) -> Color {
+  if samples.is_empty() { return white }
+  winner = leader(samples, tolerance, samples.size)
   Color {
-    red: median(slide, tolerance, winner, 0, winner.red.saturating_sub(tolerance)),
-    green: median(slide, tolerance, winner, 1, winner.green.saturating_sub(tolerance)),
-    blue: median(slide, tolerance, winner, 2, winner.blue.saturating_sub(tolerance)),
+    red: median(samples, tolerance, winner, 0, winner.red.saturating_sub(tolerance)),
+    green: median(samples, tolerance, winner, 1, winner.green.saturating_sub(tolerance)),
+    blue: median(samples, tolerance, winner, 2, winner.blue.saturating_sub(tolerance)),
   }
 }
 
@@ -322,9 +341,14 @@ pub spec fn template_in_use(slide: Picture, templates: [Template], tolerance: u8
 // What the slide would be with no content.
 pub spec type Blank = background(Color) | template(Template)
 
-pub spec fn blank_of(slide: Picture, templates: [Template], tolerance: u8) -> Blank {
+pub spec fn blank_of(
+  slide: Picture,
+  templates: [Template],
+  captions: [Rect],
+  tolerance: u8,
+) -> Blank {
   number = template_in_use(slide, templates, tolerance)
-    else return :background(background(slide, tolerance))
+    else return :background(background(samples(slide, captions), tolerance))
   :template(templates[number])
 }
 

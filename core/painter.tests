@@ -49,7 +49,7 @@ test "whatever was drafted, the counts, backing and pixels are the plain version
     hidden = painter.draft(
       layout,
       sources,
-      :background(content.background_of(sources.slide, 10)),
+      :background(content.background_of(sources.slide, content.points_outside([], frame), 10)),
       edit out,
     )
     background = plain.background(slide, 10)

@@ -64,8 +64,8 @@ fn compare_talk() {
     slide = image_of(recording.slide(), settings.slide_size)
     last = image_of(before, settings.slide_size)
     area = frame.placement.signer_area
-    if frame.placement.hidden_pixels
-        != plain.content_count(slide, last, area, plain.background(slide, 10), 10) {
+    background = plain.background(slide, 10, settings.captions)
+    if frame.placement.hidden_pixels != plain.content_count(slide, last, area, background, 10) {
       fail Mismatch { slide_size: settings.slide_size, what: "{frame.placement}" }
     }
   }

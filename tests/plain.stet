@@ -59,17 +59,19 @@ fn point_in_cell(cell: Int, seed: Int, side: Int) -> Int {
   (4091 * cell + (seed + 100).pow(3) % 4091) * side / (16 * 4091)
 }
 
-pub fn background(slide: Image, tolerance: Int) -> Pixel {
-  samples = image(Extent { width: 16, height: 16 }, (x, y) => {
-    seed = 2 * (16 * y + x)
-    slide.at(
-      point_in_cell(x, seed, slide.size.width),
-      point_in_cell(y, seed + 1, slide.size.height),
-    )
-  }).pixels
+pub fn background(slide: Image, tolerance: Int, captions: [Rect] = []) -> Pixel {
+  var samples = List<Pixel>()
+  for row in 0..16 {
+    for column in 0..16 {
+      seed = 2 * (16 * row + column)
+      x = point_in_cell(column, seed, slide.size.width)
+      y = point_in_cell(row, seed + 1, slide.size.height)
+      if not captions.any(area => is_inside(area, x, y)) { samples.push(slide.at(x, y)) }
+    }
+  }
 
   winner = samples.min_by(sample => samples.count(other => differs(sample, other, tolerance)))
-    else panic("there are 256 samples")
+    else return Pixel { red: 255, green: 255, blue: 255, alpha: 255 }
   voters = samples.filter(sample => not differs(sample, winner, tolerance))
   Pixel {
     red: median(voters.map(voter => voter.red)),

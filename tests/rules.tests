@@ -96,7 +96,7 @@ test "every frame is the plain version's, and has a clear backing if there is on
 
     if placement.shrunk_slide is none {
       tolerance = settings.color_tolerance
-      background = plain.background(shot.slide, tolerance)
+      background = plain.background(shot.slide, tolerance, settings.captions)
       expect placement.hidden_pixels
         == plain.content_count(shot.slide, shots[max(i - 1, 0)].slide, area, background, tolerance)
     }

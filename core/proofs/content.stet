@@ -107,7 +107,6 @@ proof fn count_of_still_row(look: Look, area: Rect, y: Int) {
   claim look.content_in_row(area, y) == Look { ..look, last: none }.content_in_row(area, y)
 }
 
-// Whether the first `count` are the slide's samples.
-spec fn Samples.are_from(self, slide: Picture, count: Int) -> Bool {
-  count <= sample_count and every i in 0..count { model.sample(slide, i) == @color(i) }
+spec fn Samples.are(self, colors: [Color]) -> Bool {
+  @count == colors.size and every i in 0..@count { model.nth(colors, i) == @color(i) }
 }

@@ -226,44 +226,44 @@ pub proof fn level_is_drawn(
 }
 
 // A color that most samples have exactly is among the leader's voters, and so is their median.
-pub proof fn majority_wins(slide: Picture, tolerance: u8, color: Color) {
-  require has_majority(slide, color)
-  claim background(slide, tolerance) == color
+pub proof fn majority_wins(samples: [Color], tolerance: u8, color: Color) {
+  require has_majority(samples, color)
+  claim background(samples, tolerance) == color
 
-  all = range_list(0, 256)
-  winner = leader(slide, tolerance, 256)
-  prove votes(slide, tolerance, color) > 128
+  all = range_list(0, samples.size)
+  winner = leader(samples, tolerance, samples.size)
+  prove 2 * votes(samples, tolerance, color) > samples.size
   counts_overlap(
     all,
-    i => sample(slide, i) == color,
-    i => not differ(sample(slide, i), winner, tolerance),
+    i => nth(samples, i) == color,
+    i => not differ(nth(samples, i), winner, tolerance),
   )
-  majority_is_median(slide, tolerance, color, winner, 0, winner.red.saturating_sub(tolerance))
-  majority_is_median(slide, tolerance, color, winner, 1, winner.green.saturating_sub(tolerance))
-  majority_is_median(slide, tolerance, color, winner, 2, winner.blue.saturating_sub(tolerance))
+  majority_is_median(samples, tolerance, color, winner, 0, winner.red.saturating_sub(tolerance))
+  majority_is_median(samples, tolerance, color, winner, 1, winner.green.saturating_sub(tolerance))
+  majority_is_median(samples, tolerance, color, winner, 2, winner.blue.saturating_sub(tolerance))
 }
 
 proof fn majority_is_median(
-  slide: Picture,
+  samples: [Color],
   tolerance: u8,
   color: Color,
   winner: Color,
   channel: Int,
   from: u8,
 ) {
-  require has_majority(slide, color), not differ(color, winner, tolerance)
-  require from <= color_level(color, channel), votes(slide, tolerance, winner) > 128
-  claim median(slide, tolerance, winner, channel, from) == color_level(color, channel)
+  require has_majority(samples, color), not differ(color, winner, tolerance)
+  require from <= color_level(color, channel), 2 * votes(samples, tolerance, winner) > samples.size
+  claim median(samples, tolerance, winner, channel, from) == color_level(color, channel)
   decreases 255 - from
 
   if from < color_level(color, channel) {
-    below_is_a_minority(slide, tolerance, color, winner, channel, from, 256)
-    majority_is_median(slide, tolerance, color, winner, channel, from + 1)
+    below_is_a_minority(samples, tolerance, color, winner, channel, from, samples.size)
+    majority_is_median(samples, tolerance, color, winner, channel, from + 1)
   }
 }
 
 proof fn below_is_a_minority(
-  slide: Picture,
+  samples: [Color],
   tolerance: u8,
   color: Color,
   winner: Color,
@@ -275,12 +275,12 @@ proof fn below_is_a_minority(
 
   require not differ(color, winner, tolerance), top < color_level(color, channel), count >= 0
 
-  claim some_samples.count(i => is_vote_up_to(slide, tolerance, winner, channel, top, i))
-      + some_samples.count(i => sample(slide, i) == color)
-    <= some_samples.count(i => not differ(sample(slide, i), winner, tolerance))
+  claim some_samples.count(i => is_vote_up_to(samples, tolerance, winner, channel, top, i))
+      + some_samples.count(i => nth(samples, i) == color)
+    <= some_samples.count(i => not differ(nth(samples, i), winner, tolerance))
 
   if count > 0 {
-    below_is_a_minority(slide, tolerance, color, winner, channel, top, count - 1)
+    below_is_a_minority(samples, tolerance, color, winner, channel, top, count - 1)
   }
 }
 
