@@ -19,6 +19,7 @@
 13. Once the interpreter is in the pinned corner, they stay in it until the pin is changed or released.
 14. If nothing is ever pinned, pins play no part in any answer, and no placement names one.
 15. While the position is the best for a still slide, one odd frame in the middle of it moves nothing, then or later.
+16. What the slides show inside caption areas never changes any placement.
 
 ## Other rules
 - The interpreter has one size for the whole presentation. A preferred height below the minimum is ignored.

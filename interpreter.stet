@@ -18,7 +18,7 @@ import ./core/layout { Layout, Stage }
 import ./core/model { Canvas, Scene, Shrunk }
 import ./core/painter { Painter, Sources }
 import ./core/picture { Picture }
-import ./core/templates { Zone }
+import ./core/templates { CaptionMap, Zone }
 
 // README.md describes these.
 pub type Backing = backing.Backing
@@ -148,8 +148,9 @@ pub type Compositor {
   layout: Layout,
   director: Director,
   painter: Painter,
-  zones: List<List<Zone>>,  // For each template.
-  points: List<Point>,      // Those that count toward the background.
+  zones: List<List<Zone>>,   // For each template.
+  points: List<Point>,       // Those that count toward the background.
+  caption_map: CaptionMap?,  // Only templates need one.
 
   // The last frame's placement.
   pub readonly latest: Placement? = none,
@@ -171,6 +172,12 @@ pub type Compositor {
   }
 
   claim @points == model.points_outside(@settings.captions, @settings.slide_size)
+  claim if @caption_map is some(map) {
+    map.captions == @settings.captions and map.suits(@settings.slide_size)
+  } else {
+    @settings.templates.is_empty()
+  }
+
   claim @painter.suits(@layout)
     and @painter.surround == @settings.surround
     and @painter.tolerance == @settings.color_tolerance
@@ -246,6 +253,11 @@ pub fn Compositor.new(take settings: Settings) -> Compositor fails SettingsError
     ),
     zones: settings.templates.map(template => templates.zones_of(template, settings.slide_size)),
     points: content.points_outside(settings.captions, settings.slide_size),
+    caption_map: if settings.templates.is_empty() {
+      none
+    } else {
+      CaptionMap(settings.captions, settings.slide_size)
+    },
     layout: found,
     settings,
   }
@@ -357,7 +369,12 @@ pub fn Compositor.compose_into(edit self, slide: [u8], signer: [u8], edit out: [
     signer: Picture { pixels: signer, size: @settings.signer_size },
   }
 
-  in_use = templates.in_use(@settings.templates, sources.slide, @settings.color_tolerance)
+  in_use = if @caption_map is some(map) {
+    templates.in_use(@settings.templates, sources.slide, map, @settings.color_tolerance)
+  } else {
+    none
+  }
+
   baseline: Baseline = if in_use is some(number) {
     :template(@settings.templates[number], @zones[number])
   } else {
@@ -444,13 +461,13 @@ internal spec fn Settings.scene(self, slide: [u8], signer: [u8], placement: Plac
 
 spec fn Settings.name_the_template(self, slide: [u8], placement: Placement) -> Bool {
   picture = model.picture_of(slide, @slide_size) else return false
-  placement.template == model.template_in_use(picture, @templates, @color_tolerance)
+  placement.template == model.template_in_use(picture, @templates, @captions, @color_tolerance)
 }
 
 // The protected areas of the template in use.
 spec fn Settings.protected_on(self, slide: [u8]) -> [Rect] {
   picture = model.picture_of(slide, @slide_size) else return []
-  number = model.template_in_use(picture, @templates, @color_tolerance) else return []
+  number = model.template_in_use(picture, @templates, @captions, @color_tolerance) else return []
   @templates[number].protected
 }
 

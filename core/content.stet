@@ -200,10 +200,23 @@ inline fn point_in_cell(cell: Int, seed: Int, side: Side) -> Int {
   (cell_steps * cell + base * base * base % cell_steps) * side / (grid_side * cell_steps)
 }
 
-// Returns how many pixels in row `y` of the slide match the template.
-pub simd fn matches_in_row(slide: Picture, template: Template, tolerance: u8, y: Size) -> Offset {
+// Returns how many pixels in row `y` of the slide match the template, and aren't in an ignored
+// zone.
+pub simd fn matches_in_row(
+  slide: Picture,
+  template: Template,
+  zones: [Zone],
+  tolerance: u8,
+  y: Size,
+  captions: ProofOnly<List<Rect>>,
+) -> Offset {
   require template.picture.size == slide.pixels.size, y < slide.size.height
-  claim result == model.matches_in_row(slide, template, tolerance, y)
+  require slide.size.width + block_pixels <= zones.size
+  proved require every x in 0..slide.size.width {
+    (zones[x] == :ignored) == model.is_in(captions, x, y)
+  }
+
+  claim result == model.matches_in_row(slide, template, captions, tolerance, y)
 
   whole = Rect { x: 0, y: 0, width: slide.size.width, height: slide.size.height }
   picture = Picture { pixels: template.picture, size: slide.size }
@@ -213,20 +226,21 @@ pub simd fn matches_in_row(slide: Picture, template: Template, tolerance: u8, y:
   var count: Size = 0
   blocks.each_block(row, (at, now, lanes) => {
     invariant at == 4 * done and done <= whole.width
-    invariant count
-      == range_list(0, done).count(x => model.matches(slide, template, tolerance, x, y))
+    invariant count == range_list(0, done)
+      .count(x => model.is_counted_match(slide, template, captions, tolerance, x, y))
 
     spec size = min(block_pixels, whole.width - done)
     prove lanes.count_ones() == size
     blank = blocks.load_part(blank_row[at..][..4 * lanes.count_ones()])
     prove every k in 0..size { color_in(now, k) == model.color_at(slide, done + k, y) }
     prove every k in 0..size { color_in(blank, k) == model.color_at(picture, done + k, y) }
-    matching = lanes & ~unlike(now, blank, tolerance, lanes)
+    ignored = in_zone(zones[at / 4..], :ignored, lanes)
+    matching = lanes & ~ignored & ~unlike(now, blank, tolerance, lanes)
     proof blocks.count_bits(
       matching,
       done,
       size,
-      x => model.matches(slide, template, tolerance, x, y),
+      x => model.is_counted_match(slide, template, captions, tolerance, x, y),
     )
     count += matching.count_ones()
     spec done += size

@@ -311,31 +311,71 @@ pub spec fn matches(slide: Picture, template: Template, tolerance: u8, x: Int, y
   not differ(color_at(slide, x, y), color_at(blank, x, y), tolerance)
 }
 
-pub spec fn matches_in_row(slide: Picture, template: Template, tolerance: u8, y: Int) -> Int {
+// Only the pixels outside the caption areas count in choosing a template.
+pub spec fn matches_in_row(
+  slide: Picture,
+  template: Template,
+  captions: [Rect],
+  tolerance: u8,
+  y: Int,
+) -> Int {
   opaque
 
   claim 0 <= result <= slide.size.width
 
-  range_list(0, slide.size.width).count(x => matches(slide, template, tolerance, x, y))
+  range_list(0, slide.size.width)
+    .count(x => is_counted_match(slide, template, captions, tolerance, x, y))
 }
 
-pub spec fn match_count(slide: Picture, template: Template, tolerance: u8) -> Int {
-  range_list(0, slide.size.height).sum(y => matches_in_row(slide, template, tolerance, y))
+pub spec fn is_counted_match(
+  slide: Picture,
+  template: Template,
+  captions: [Rect],
+  tolerance: u8,
+  x: Int,
+  y: Int,
+) -> Bool {
+  not is_in(captions, x, y) and matches(slide, template, tolerance, x, y)
 }
 
-// Whether a quarter of the pixels match the template, and no more match another.
-pub spec fn is_closest(template: Template, slide: Picture, all: [Template], tolerance: u8) -> Bool {
-  count = match_count(slide, template, tolerance)
-  4 * count >= slide.size.width * slide.size.height
-    and every other in all { match_count(slide, other, tolerance) <= count }
+pub spec fn match_count(
+  slide: Picture,
+  template: Template,
+  captions: [Rect],
+  tolerance: u8,
+) -> Int {
+  range_list(0, slide.size.height).sum(y => matches_in_row(slide, template, captions, tolerance, y))
 }
 
-pub spec fn template_in_use(slide: Picture, templates: [Template], tolerance: u8) -> Int? {
+pub spec fn pixels_outside(captions: [Rect], size: Extent) -> Int {
+  range_list(0, size.height)
+    .sum(y => range_list(0, size.width).count(x => not is_in(captions, x, y)))
+}
+
+// Whether a quarter of those pixels match the template, and no more match another.
+pub spec fn is_closest(
+  template: Template,
+  slide: Picture,
+  all: [Template],
+  captions: [Rect],
+  tolerance: u8,
+) -> Bool {
+  count = match_count(slide, template, captions, tolerance)
+  4 * count >= pixels_outside(captions, slide.size)
+    and every other in all { match_count(slide, other, captions, tolerance) <= count }
+}
+
+pub spec fn template_in_use(
+  slide: Picture,
+  templates: [Template],
+  captions: [Rect],
+  tolerance: u8,
+) -> Int? {
   opaque
 
   claim if result is some(number) { 0 <= number < templates.size }
 
-  templates.find_where(template => is_closest(template, slide, templates, tolerance))
+  templates.find_where(template => is_closest(template, slide, templates, captions, tolerance))
 }
 
 // What the slide would be with no content.
@@ -347,7 +387,7 @@ pub spec fn blank_of(
   captions: [Rect],
   tolerance: u8,
 ) -> Blank {
-  number = template_in_use(slide, templates, tolerance)
+  number = template_in_use(slide, templates, captions, tolerance)
     else return :background(background(samples(slide, captions), tolerance))
   :template(templates[number])
 }

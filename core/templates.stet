@@ -57,36 +57,77 @@ pub fn Template.fault(self, size: Extent) -> TemplateFault? {
   :protected_area_outside(try @protected.find_where(area => not area.fits_in(size)))
 }
 
-// Returns the number of the first template that the most pixels match, if a quarter of them do.
-pub fn in_use(templates: [Template], slide: Picture, tolerance: u8) -> Int? {
-  proved require every template in templates { template.suits(slide.size) }
-  claim result == model.template_in_use(slide, templates, tolerance)
+// The pixels that are ignored in choosing a template, which are those in caption areas.
+pub data CaptionMap { captions: ProofOnly<List<Rect>>, zones: List<Zone>, pixels_outside: Size }
 
-  if templates.is_empty() { return none }
-  counts = match_counts(templates, slide, tolerance)
-  best = try counts.find_max_by(count => count)
-  if 4 * counts[best] < slide.size.width * slide.size.height { none } else { best }
+pub spec fn CaptionMap.suits(self, size: Extent) -> Bool {
+  @pixels_outside == model.pixels_outside(@captions, size)
+    and @zones.size == size.width * size.height + block_pixels
+    and every y in 0..size.height, x in 0..size.width {
+      (@zones[y * size.width + x] == :ignored) == model.is_in(@captions, x, y)
+    }
 }
 
-fn match_counts(templates: [Template], slide: Picture, tolerance: u8) -> List<Size> {
-  proved require every template in templates { template.suits(slide.size) }
+pub fn CaptionMap.new(captions: [Rect], size: Extent) -> CaptionMap {
+  proved require every area in captions { area.fits_in(size) }
+  claim result.captions == captions and result.suits(size)
+
+  var zones = List.filled(size.width * size.height + block_pixels, Zone.ordinary)
+  mark(captions, :ignored, size, edit zones)
+  rows: List<Offset> = List.filled_by(
+    size.height,
+    y => zones[y * size.width..][..size.width].count(zone => zone != :ignored),
+  )
+  CaptionMap { captions: proof_only(captions), pixels_outside: rows.sum(), zones }
+}
+
+// Returns the number of the first template that the most pixels outside the caption areas match, if
+// a quarter of them do.
+pub fn in_use(templates: [Template], slide: Picture, map: CaptionMap, tolerance: u8) -> Int? {
+  proved require map.suits(slide.size)
+    and every template in templates { template.suits(slide.size) }
+  claim result == model.template_in_use(slide, templates, map.captions, tolerance)
+
+  counts = match_counts(templates, slide, map, tolerance)
+  best = try counts.find_max_by(count => count)
+  if 4 * counts[best] < map.pixels_outside { none } else { best }
+}
+
+fn match_counts(
+  templates: [Template],
+  slide: Picture,
+  map: CaptionMap,
+  tolerance: u8,
+) -> List<Size> {
+  proved require map.suits(slide.size)
+    and every template in templates { template.suits(slide.size) }
   claim result.size == templates.size and every number, template in templates {
-    result[number] == model.match_count(slide, template, tolerance)
+    result[number] == model.match_count(slide, template, map.captions, tolerance)
   }
 
   // Each row is compared with every template in turn, so that the slide is only fetched once.
-  rows = parallel.filled_by(slide.size.height, y => row_counts(templates, slide, tolerance, y))
+  rows = parallel.filled_by(slide.size.height, y => row_counts(templates, slide, map, tolerance, y))
   List.filled_by(templates.size, number => rows.sum(counts => counts[number]))
 }
 
-fn row_counts(templates: [Template], slide: Picture, tolerance: u8, y: Size) -> List<Offset> {
+fn row_counts(
+  templates: [Template],
+  slide: Picture,
+  map: CaptionMap,
+  tolerance: u8,
+  y: Size,
+) -> List<Offset> {
   require y < slide.size.height
-  proved require every template in templates { template.suits(slide.size) }
+  proved require map.suits(slide.size)
+    and every template in templates { template.suits(slide.size) }
   claim result.size == templates.size and every number, template in templates {
-    result[number] == model.matches_in_row(slide, template, tolerance, y)
+    result[number] == model.matches_in_row(slide, template, map.captions, tolerance, y)
   }
 
-  templates.map(template => content.matches_in_row(slide, template, tolerance, y))
+  zones = map.zones[y * slide.size.width..]
+  templates.map(
+    template => content.matches_in_row(slide, template, zones, tolerance, y, map.captions)
+  )
 }
 
 // Which kind of area a pixel is in.

@@ -155,6 +155,30 @@ fn compare_templates(size: Extent) {
   }
 }
 
+// Just a quarter of the pixels beside an odd-sized caption area are white, and then one fewer.
+fn check_quarter_beside_caption() {
+  (size, caption) =
+    (Extent { width: 1921, height: 1080 }, Rect { x: 0, y: 0, width: 333, height: 1080 })
+  white = List.filled(size.byte_count(), u8(255))
+  var compositor = Compositor(Settings {
+    slide_size: size,
+    signer_size: size,
+    min_height: 360,
+    min_hold_frames: 90,
+    captions: [caption],
+    templates: [Template { picture: white }],
+  })
+
+  var slide = copy white
+  for y in 270..size.height { slide.chunk(y, 4 * size.width)[4 * caption.width..].fill(0) }
+  with_quarter = compositor.compose(slide, white).placement
+  slide[4 * caption.width] = 0
+  with_less = compositor.compose(slide, white).placement
+  if with_quarter.template != 0 or with_less.template is not none {
+    fail Mismatch { slide_size: size, what: "{with_quarter}, and {with_less}" }
+  }
+}
+
 fn near_bottom_right(edit rng: Rng, size: Extent) -> Rect {
   (width, height) = (1 + rng.below(size.width / 4), 1 + rng.below(size.height / 4))
   Rect {
@@ -208,6 +232,7 @@ fn main() {
   check_many_captions()
   compare_talk()
   compare_templates(Extent { width: 1921, height: 1080 })
+  check_quarter_beside_caption()
 
   var rng = random.new(1)
   slide_size = Extent { width: 3840, height: 2160 }

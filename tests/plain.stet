@@ -84,18 +84,26 @@ pub fn background(slide: Image, tolerance: Int, captions: [Rect] = []) -> Pixel 
 fn median(levels: [Int]) -> Int { levels.sorted()[(levels.size - 1) / 2] }
 
 // Returns the number of the template that's in use, given each one's picture.
-pub fn template_in_use(slide: Image, pictures: [Image], tolerance: Int) -> Int? {
+pub fn template_in_use(
+  slide: Image,
+  pictures: [Image],
+  tolerance: Int,
+  captions: [Rect] = [],
+) -> Int? {
+  var counted = List<(Int, Int)>()
+  for y in 0..slide.size.height {
+    for x in 0..slide.size.width {
+      if not captions.any(area => is_inside(area, x, y)) { counted.push((x, y)) }
+    }
+  }
+
   var in_use: Int? = none, most = 0
   for number, picture in pictures {
-    var count = 0
-    for at, pixel in slide.pixels {
-      if not differs(pixel, picture.pixels[at], tolerance) { count += 1 }
-    }
-
+    count = counted.count(((x, y)) => not differs(slide.at(x, y), picture.at(x, y), tolerance))
     if count > most { (in_use, most) = (number, count) }
   }
 
-  if 4 * most < slide.pixels.size { none } else { in_use }
+  if 4 * most < counted.size { none } else { in_use }
 }
 
 pub fn content_count(

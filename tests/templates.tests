@@ -96,7 +96,7 @@ test "a pixel matches up to the tolerance, and no further" {
   expect first_placement(settings, flat(usual.slide_size, color(255, 244, 255))).template is none
 }
 
-test "ignored, protected and caption areas count in choosing the template" {
+test "ignored and protected areas count in choosing the template, unless they're in a caption area" {
   dot = block(1, 1, 80, 45)
   dotted = painted(white(), dot, gray(0))
   templates = [white(), dotted].map(image => Template {
@@ -106,7 +106,8 @@ test "ignored, protected and caption areas count in choosing the template" {
   })
 
   settings = Settings { ..using(templates), captions: [dot], min_shrunk_width: 1 }
-  expect first_placement(settings, dotted).template == 1
+  expect first_placement(using(templates), dotted).template == 1
+  expect first_placement(settings, dotted).template == 0
 }
 
 // The pictures are so alike that ties are common, and so are counts near a quarter.
@@ -126,6 +127,14 @@ test "the template in use is the plain version's" (seed: u32) {
 
   expect first_placement(settings, pictures[0]).template
     == plain.template_in_use(pictures[0], pictures[1..], tolerance)
+
+  // These leave the bottom row, which is room enough.
+  above = Extent { ..size, height: size.height - 1 }
+  captions = List.filled_by(1 + rng.below(3), _ => samples.any_area(edit rng, above))
+  expect first_placement(
+    Settings { ..settings, captions, min_shrunk_width: 1 },
+    pictures[0],
+  ).template == plain.template_in_use(pictures[0], pictures[1..], tolerance, captions)
 }
 
 test "a deck's decorations aren't content, whatever its template's alpha" {
