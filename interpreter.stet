@@ -277,7 +277,7 @@ pub fn Compositor.compose(edit self, slide: [u8], signer: [u8]) -> Frame fails W
       .is_drawn(result.placement.backing, result.pixels)
   }
 
-  claim if succeeds { @settings.name_the_template(slide, result.placement) }
+  claim if succeeds { result.placement.template == @settings.template_for(slide) }
   claim if succeeds { @hides_the_least(old self, slide, result.placement) }
   claim if succeeds { (old self).is_pin_obeyed(result.placement) }
   claim if succeeds {
@@ -348,7 +348,7 @@ pub fn Compositor.compose_into(edit self, slide: [u8], signer: [u8], edit out: [
     @settings.scene(slide, signer, result).is_drawn(result.backing, out)
   }
 
-  claim if succeeds { @settings.name_the_template(slide, result) }
+  claim if succeeds { result.template == @settings.template_for(slide) }
   claim if succeeds { @hides_the_least(old self, slide, result) }
   claim if succeeds { (old self).is_pin_obeyed(result) }
   claim if succeeds { @keeps_hands_clear(old self, slide, signer, result) }
@@ -459,15 +459,14 @@ internal spec fn Settings.scene(self, slide: [u8], signer: [u8], placement: Plac
   }
 }
 
-spec fn Settings.name_the_template(self, slide: [u8], placement: Placement) -> Bool {
-  picture = model.picture_of(slide, @slide_size) else return false
-  placement.template == model.template_in_use(picture, @templates, @captions, @color_tolerance)
+internal spec fn Settings.template_for(self, slide: [u8]) -> Int? {
+  picture = model.picture_of(slide, @slide_size) else return none
+  model.template_in_use(picture, @templates, @captions, @color_tolerance)
 }
 
 // The protected areas of the template in use.
 spec fn Settings.protected_on(self, slide: [u8]) -> [Rect] {
-  picture = model.picture_of(slide, @slide_size) else return []
-  number = model.template_in_use(picture, @templates, @captions, @color_tolerance) else return []
+  number = @template_for(slide) else return []
   @templates[number].protected
 }
 
@@ -482,7 +481,7 @@ internal spec fn Compositor.has_layout_of(self, other: Compositor) -> Bool {
 internal spec fn Compositor.place_at(self, corner: Corner) -> Rect { @layout.spot(corner).signer }
 
 // How much of the next slide's content the interpreter would hide in a corner.
-spec fn Compositor.content_at(self, slide: [u8], corner: Corner) -> Int {
+internal spec fn Compositor.content_at(self, slide: [u8], corner: Corner) -> Int {
   picture = model.picture_of(slide, @settings.slide_size) else return 0
   blank =
     model.blank_of(picture, @settings.templates, @settings.captions, @settings.color_tolerance)

@@ -231,6 +231,48 @@ pub fn frees_a_bare_corner(
   proof_only(not is_bare or (before.is_free(input.slide, corner) and not is_passed_over))
 }
 
+// What the caption areas show, on the next slide or the last, makes no difference to the template
+// in use, to the content in any corner, or to whether that's free.
+pub proof fn captions_are_ignored(
+  a: Compositor,
+  b: Compositor,
+  a_slide: [u8],
+  b_slide: [u8],
+  corner: Corner,
+) {
+  spec settings = a.settings
+  spec (size, captions, tolerance) =
+    (settings.slide_size, settings.captions, settings.color_tolerance)
+
+  require b.settings == settings, b.place_at(corner) == a.place_at(corner)
+  require differ_only_in_captions(settings, a_slide, b_slide)
+  require (a.last_slide().is_empty() and b.last_slide().is_empty())
+    or differ_only_in_captions(settings, a.last_slide(), b.last_slide())
+
+  claim settings.template_for(a_slide) == settings.template_for(b_slide)
+  claim a.content_at(a_slide, corner) == b.content_at(b_slide, corner)
+  claim a.is_free(a_slide, corner) == b.is_free(b_slide, corner)
+
+  if model.picture_of(a_slide, size) is some(first)
+      and model.picture_of(b_slide, size) is some(second) {
+    model.captions_leave_the_blank(first, second, settings.templates, captions, tolerance)
+    blank = model.blank_of(first, settings.templates, captions, tolerance)
+    prove identical(blank, model.blank_of(second, settings.templates, captions, tolerance))
+    model.captions_leave_the_content(
+      model.look_at(first, a.last_slide(), blank, tolerance),
+      model.look_at(second, b.last_slide(), blank, tolerance),
+      captions,
+      a.place_at(corner),
+    )
+  }
+}
+
+spec fn differ_only_in_captions(settings: Settings, a: [u8], b: [u8]) -> Bool {
+  model.picture_of(a, settings.slide_size) is some(first)
+    and model.picture_of(b, settings.slide_size) is some(second)
+    and model.are_same_outside(settings.captions, first, second)
+}
+
 // Without templates, none is named, and a corner is free by the background's count alone.
 pub fn goes_by_the_background(
   edit compositor: Compositor,

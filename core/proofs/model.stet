@@ -284,6 +284,51 @@ proof fn below_is_a_minority(
   }
 }
 
+pub spec fn are_same_outside(captions: [Rect], a: Picture, b: Picture) -> Bool {
+  a.size == b.size and every y in 0..a.size.height, x in 0..a.size.width {
+    is_in(captions, x, y) or color_at(a, x, y) == color_at(b, x, y)
+  }
+}
+
+pub proof fn captions_leave_the_blank(
+  a: Picture,
+  b: Picture,
+  templates: [Template],
+  captions: [Rect],
+  tolerance: u8,
+) {
+  require are_same_outside(captions, a, b)
+  claim template_in_use(a, templates, captions, tolerance)
+    == template_in_use(b, templates, captions, tolerance)
+  claim samples(a, captions) == samples(b, captions)
+
+  prove every point in points_outside(captions, a.size) { sample(a, point) == sample(b, point) }
+  prove every template in templates {
+    match_count(a, template, captions, tolerance) == match_count(b, template, captions, tolerance)
+  } by {
+    prove every y in 0..a.size.height {
+      matches_in_row(a, template, captions, tolerance, y)
+        == matches_in_row(b, template, captions, tolerance, y)
+    }
+  }
+}
+
+pub proof fn captions_leave_the_content(a: Look, b: Look, captions: [Rect], area: Rect) {
+  require are_same_outside(captions, a.slide, b.slide),
+    identical(a.blank, b.blank),
+    a.tolerance == b.tolerance
+  require (a.last is none and b.last is none)
+    or (a.last is some(a_last)
+      and b.last is some(b_last)
+      and a_last.size == a.slide.size
+      and are_same_outside(captions, a_last, b_last))
+  require area.fits_in(a.slide.size), area.avoids(captions)
+  claim a.content_in(area) == b.content_in(area)
+
+  prove every x: Int, y: Int { not (area.has_pixel(x, y) and is_in(captions, x, y)) }
+  prove every y in 0..a.slide.size.height { a.content_in_row(area, y) == b.content_in_row(area, y) }
+}
+
 pub proof fn bare_area_has_no_content(look: Look, area: Rect) {
   require every x: Int, y: Int { not (area.has_pixel(x, y) and look.is_content(x, y)) }
   claim look.content_in(area) == 0
