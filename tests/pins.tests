@@ -136,6 +136,23 @@ test "a pin that comes during the hold is named at once, and obeyed as the hold 
   expect compositor.logged_frames() == [0, 3]
 }
 
+test "pinning the interpreter's own corner just as the hold ends shrinks the slide on time" {
+  var compositor = Compositor(usual)
+  _ = compositor.show(white(), 1) + compositor.show(busy_bottom_right(), 2)
+  compositor.pin(:bottom_right)
+  expect compositor.show_once(busy_bottom_right()).shrunk_slide == block(120, 68, 0, 11)
+}
+
+test "so does pinning it again, in place of a pin that has moved nobody" {
+  var compositor = Compositor(usual)
+  compositor.pin(:bottom_right)
+  _ = compositor.show(white(), 1) + compositor.show(busy_bottom_right(), 1)
+  compositor.pin(:top_left)
+  _ = compositor.show_once(busy_bottom_right())
+  compositor.pin(:bottom_right)
+  expect compositor.show_once(busy_bottom_right()).shrunk_slide == block(120, 68, 0, 11)
+}
+
 // An interpreter at the bottom right leaves 100 columns between them and the caption area.
 fn pinned_beside_a_caption(min_shrunk_width: Int) -> Compositor {
   var compositor =
