@@ -1,3 +1,5 @@
+import random { Rng }
+
 fn hiding(hidden: [Size; 4]) -> Survey {
   Survey { hidden, free_limit: 10, shrunk_widths: [100; 4] }
 }
@@ -108,4 +110,53 @@ test "a pin that's released while it waits leaves no trace" {
 test "pinning the interpreter's own corner doesn't restart a wait" {
   pinned = only_top_left.pinning(:bottom_right)
   expect positions(1, [all_free, only_top_left, each(only_top_left, pinned), pinned]) == "0 0 0 0s"
+}
+
+// Each corner is blank or busy, and mostly stays as it was.
+fn any_talk(edit rng: Rng, frame_count: Size) -> List<Survey> {
+  var survey = all_free
+  List.filled_by(frame_count, _ => {
+    if rng.chance(0.3) {
+      for edit count in survey.hidden { count = 50 * rng.below(2) }
+    }
+
+    if rng.chance(0.2) { survey.pinned = Corner.all.get(rng.below(8)) }
+    survey
+  })
+}
+
+test "a pin that has moved nobody might as well never have been given" (seed: u32) {
+  var rng = random.new(seed)
+  hold = rng.below(7)
+  var interrupted = Director(hold), undisturbed = Director(hold), pinned: Corner? = none
+  for survey in any_talk(edit rng, 200) {
+    // The extra pin only comes on frames where it can't be obeyed, and where the real one stays.
+    other = Corner.all[rng.below(4)]
+    is_held = 0 < interrupted.frames_held < hold
+    has_extra = is_held and other != interrupted.position.corner and survey.pinned == pinned
+    pinned = survey.pinned
+    expect interrupted.advance(
+      if has_extra and rng.chance(0.5) { survey.pinning(other) } else { survey }
+    ) == undisturbed.advance(survey)
+  }
+}
+
+test "a pin of the interpreter's own corner counts the frames before it toward the wait" (
+  seed: u32,
+) {
+  var rng = random.new(seed)
+  hold = rng.below(7)
+  var director = Director(hold), frames_wrong = 0
+  for talk_frame in any_talk(edit rng, 200) {
+    (before, is_hold_over) = (director.position, director.frames_held >= max(hold, 1))
+    survey = if rng.chance(0.2) { talk_frame.pinning(before.corner) } else { talk_frame }
+    is_wrong = before.is_slide_shrunk == survey.is_free(before.corner)
+    frames_wrong = if is_wrong { frames_wrong + 1 } else { 0 }
+    now = director.advance(survey)
+    if is_hold_over and frames_wrong >= 3 and survey.pinned == before.corner {
+      expect now == Position { ..before, is_slide_shrunk: not before.is_slide_shrunk }
+    }
+
+    if director.frames_held == 1 { frames_wrong = 0 }
+  }
 }
