@@ -1,7 +1,7 @@
 # Notes
 
 ## Open questions about the spec
-- Should a pin cut the hold short? The ticket for pins says that the interpreter goes to a pinned corner "on the next frame", but SPEC.md and rule 4 say that the position never changes before the minimum number of frames, and the ticket doesn't lift that. So for now a pin that comes during the hold waits, and moves them on the first frame that the hold allows.
+- Should a pin of the interpreter's own corner leave no trace if it's released during the hold? It has moved nobody, but it did rule out the other corners, and after a release those are newly best. So for now they wait two frames from the release, and content can stay hidden for up to two frames after the hold.
 
 ## Rules that must always hold
 1. I see all of the interpreter, the right way round: never cropped, and never mirrored.
@@ -25,8 +25,8 @@
 - The interpreter has one size for the whole presentation. A preferred height below the minimum is ignored.
 - Shrinking the slide and restoring it are changes of position, so they wait for the hold too. Until then, the interpreter may hide content, and the placement says how much.
 - A newly best position waits two frames, so that a cut between slides or one odd frame moves nobody. Once the hold is over, the position is never worse than the best for three frames in a row, even if the best keeps changing. A move to a pinned corner doesn't wait for that.
-- While a pin waits for the hold, placements already name it. If it's released or replaced before it has moved anyone, it leaves no other trace.
-- Pinning the interpreter's own corner restarts neither the hold nor a wait that has begun. After a release, a position that the pin had ruled out is newly best.
+- While a pin waits for the hold, placements already name it. If it's released or replaced before it has moved anyone, it leaves no other trace: its frames count toward a wait as if the pin before it, if any, had stayed.
+- Pinning the interpreter's own corner restarts neither the hold nor a wait that has begun. The frames before it count as if it had been pinned on them too. After a release, a position that the pin had ruled out is newly best.
 - A tie keeps the current corner. Otherwise the order is bottom right, bottom left, top right, top left.
 - When the slide shrinks and nothing is pinned, the interpreter changes corner only if that leaves a larger slide.
 - If the backing isn't clear and none is steady, it changes at once to the weakest that's clear. If none is clear, it changes at once for one that clears over 2% more of the outline, and otherwise when it has been bettered for `min_hold_frames` frames in a row. Those include frames since it was chosen on which it was clear, and so was a weaker one.

@@ -70,6 +70,7 @@ fn Survey.best(self, current: Corner?) -> Position {
 }
 
 const customary_position = Position { corner: :bottom_right, is_slide_shrunk: false }
+const blank_survey = Survey { hidden: [0; 4], free_limit: 0, shrunk_widths: [0; 4] }
 
 pub type Director {
   pub readonly min_hold_frames: Size,
@@ -78,8 +79,9 @@ pub type Director {
   // How many frames in a row have had this position. It's only 0 before the first frame.
   pub readonly frames_held: Size = 0,
 
-  // The best position on each of the last two frames, with the latest last.
-  last_bests: [Position; 2] = [customary_position; 2],
+  // What the last two frames offered, with the latest last. A pin that was waiting for the hold may
+  // yet be withdrawn, so its frames have the pin that it replaced.
+  recent: [Survey; 2] = [blank_survey; 2],
 }
 
 pub fn Director.new(min_hold_frames: Size) -> Director {
@@ -95,7 +97,8 @@ pub fn Director.corner(self) -> Corner? {
 
 // On how many of the latest frames in a row the position wasn't the best, counting up to two.
 pub spec fn Director.frames_worse(self) -> Int {
-  if @last_bests[1] == @position { 0 } else if @last_bests[0] == @position { 1 } else { 2 }
+  if @recent[1].is_best(@position, @corner()) { return 0 }
+  if @recent[0].is_best(@position, @corner()) { 1 } else { 2 }
 }
 
 // Whether the position has been worse than the best for two frames since the hold ended.
@@ -130,17 +133,11 @@ pub fn Director.advance(edit self, survey: Survey) -> Position {
   }
 
   best = survey.best(@corner())
-  if best != @position and @may_move_to(best, survey.calls_away_from(@position.corner)) {
-    (@position, @frames_held) = (best, 0)
-  }
+  if best != @position and @may_move_to(best, survey) { (@position, @frames_held) = (best, 0) }
 
   @frames_held += 1
-
-  // A pin that's waiting for the hold may yet be released. If it had counted toward a
-  // wait, one odd frame could then move the interpreter.
-  is_pin_waiting = survey.calls_away_from(@position.corner)
-  counted = if is_pin_waiting { Survey { ..survey, pinned: none }.best(@corner()) } else { best }
-  @last_bests = [@last_bests[1], counted]
+  pinned = if survey.calls_away_from(@position.corner) { @recent[1].pinned } else { survey.pinned }
+  @recent = [@recent[1], Survey { ..survey, pinned }]
   @position
 }
 
@@ -149,9 +146,17 @@ pub fn Director.advance(edit self, survey: Survey) -> Position {
 // frames. It never waits for more, or a video whose best corner keeps changing could leave the
 // interpreter over its content for good. A move to a pinned corner is the operator's choice, so it
 // only waits for the hold.
-fn Director.may_move_to(self, best: Position, is_called_away: Bool) -> Bool {
+fn Director.may_move_to(self, best: Position, survey: Survey) -> Bool {
   if @frames_held == 0 { return true }
-  has_waited = @last_bests == [best, best]
-  is_overdue = not @last_bests.has(@position) and @frames_held - @min_hold_frames >= 2
-  @frames_held >= @min_hold_frames and (is_called_away or has_waited or is_overdue)
+  if @frames_held < @min_hold_frames { return false }
+  if survey.calls_away_from(@position.corner) { return true }
+
+  // A pin of their own corner restarts no wait, so it's taken to have been there all along.
+  has_waited = @recent.all(past => {
+    Survey { ..past, pinned: survey.pinned else past.pinned }.best(@corner()) == best
+  })
+
+  is_overdue =
+    @frames_held - @min_hold_frames >= 2 and @recent.all(past => past.best(@corner()) != @position)
+  has_waited or is_overdue
 }

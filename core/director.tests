@@ -107,6 +107,15 @@ test "a pin that's released while it waits leaves no trace" {
   expect positions(3, [all_free, busy, busy, only_bottom_left]) == "0 0 0 1"
 }
 
+test "a corner that a pin ruled out is newly best on its release, even if another pin came between" {
+  (own, other) = (only_top_left.pinning(:bottom_right), only_top_left.pinning(:top_right))
+  between = each(own, other)
+  expect positions(
+    3,
+    [all_free.pinning(:bottom_right), between, between] + List.filled(3, only_top_left),
+  ) == "0 0 0 0 0 3"
+}
+
 test "pinning the interpreter's own corner doesn't restart a wait" {
   pinned = only_top_left.pinning(:bottom_right)
   expect positions(1, [all_free, only_top_left, each(only_top_left, pinned), pinned]) == "0 0 0 0s"
