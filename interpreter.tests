@@ -162,6 +162,27 @@ test "hands whose brightness swings get one backing that suits them all" {
   expect compositor.take_log().map(placement => placement.frame) == [0, 1, 23]
 }
 
+// Blocks of these grays, side by side.
+fn blocks_of(levels: [Int]) -> Image {
+  var image = flat(small.signer_size, transparent)
+  for at, level in levels {
+    image = painted(image, Rect { x: 2 + 13 * at, y: 10, width: 10, height: 10 }, gray(level))
+  }
+
+  image
+}
+
+test "a backing stays while all are equally unclear, though a position would start with none" {
+  var compositor = Compositor(small), fresh = Compositor(small)
+  (slide, mixed) = (flat(small.slide_size, gray(255)), blocks_of([40, 130, 220]))
+  for signer in List.filled(10, blocks_of([220])) + List.filled(10, mixed) {
+    expect compositor.show(slide, signer).backing == :dark_50
+  }
+
+  expect compositor.take_log().map(placement => placement.frame) == [0]
+  expect fresh.show(slide, mixed).backing == :off
+}
+
 const full_hd = Extent { width: 1920, height: 1080 }
 
 const wide = Settings {
