@@ -560,7 +560,8 @@ spec fn Compositor.is_pin_obeyed(self, next: Placement) -> Bool {
 }
 
 // The backing is clear if any is. A position's first is the best, and so is any new one that isn't
-// steady. One that isn't clear stays until it no longer serves, or has been bettered for the hold.
+// steady. One that isn't clear stays until it no longer serves, or has been bettered for the hold,
+// and only gives way to one that's clearer.
 spec fn Compositor.keeps_hands_clear(
   self,
   before: Compositor,
@@ -579,7 +580,9 @@ spec fn Compositor.keeps_hands_clear(
   if not is_same_position(last, next) { return is_best and count == 0 }
   if last.backing != next.backing {
     was_due = last_count == hold or not scene.is_served_by(last.backing, min_contrast)
-    count == 0 and (@painter.dimmer.is_steady(next.backing) or (is_best and was_due))
+    count == 0
+      and scene.is_worth_changing(last.backing, next.backing, min_contrast)
+      and (@painter.dimmer.is_steady(next.backing) or (is_best and was_due))
   } else if scene.is_weakest_clear(next.backing, min_contrast) {
     count == 0
   } else {

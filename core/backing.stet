@@ -165,6 +165,11 @@ pub fn Dimmer.advance(edit self, contrast: Contrast) -> Backing {
       and (not contrast.is_served_by(last) or old @frames_bettered == @hold_frames)
   }
 
+  // A backing that isn't clear is only dropped for one that's clearer.
+  claim if old @current is some(last) and result != last and not contrast.is_clear_with(last) {
+    contrast.unclear_with(result) < contrast.unclear_with(last)
+  }
+
   claim if old @current is none { contrast.is_best(result) }
   claim @frames_bettered <= old @frames_bettered + 1
   claim if old @current != result or (contrast.is_best(result) and contrast.is_clear_with(result)) {

@@ -540,6 +540,12 @@ pub spec fn Scene.is_best(self, backing: Backing, min_contrast: Int) -> Bool {
   }
 }
 
+// A backing that isn't clear should only give way to one that leaves fewer pixels unclear.
+pub spec fn Scene.is_worth_changing(self, last: Backing, next: Backing, min_contrast: Int) -> Bool {
+  @is_clear_with(last, min_contrast)
+    or @unclear_with(next, min_contrast) < @unclear_with(last, min_contrast)
+}
+
 pub spec fn Scene.is_weakest_clear(self, backing: Backing, min_contrast: Int) -> Bool {
   @is_clear_with(backing, min_contrast) and @is_best(backing, min_contrast)
 }

@@ -183,6 +183,10 @@ pub fn Painter.finish(
         or old @dimmer.frames_bettered == @dimmer.hold_frames)
   }
 
+  claim if position == old @position and old @dimmer.current is some(last) and result != last {
+    @scene(layout, sources).is_worth_changing(last, result, @min_contrast)
+  }
+
   claim @dimmer.history.last() is some(latest)
     and latest.counts(@scene(layout, sources).outline(), @min_contrast)
     and @dimmer.history
