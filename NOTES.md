@@ -20,6 +20,7 @@
 14. If nothing is ever pinned, pins play no part in any answer, and no placement names one.
 15. While the position is the best for a still slide, one odd frame in the middle of it moves nothing, then or later.
 16. What the slides show inside caption areas never changes any placement.
+17. While no backing is clear, the backing changes within a position only for one that's clearer.
 
 ## Other rules
 - The interpreter has one size for the whole presentation. A preferred height below the minimum is ignored.
@@ -29,8 +30,8 @@
 - Pinning the interpreter's own corner restarts neither the hold nor a wait that has begun. The frames before it count as if it had been pinned on them too. After a release, a position that the pin had ruled out is newly best.
 - A tie keeps the current corner. Otherwise the order is bottom right, bottom left, top right, top left.
 - When the slide shrinks and nothing is pinned, the interpreter changes corner only if that leaves a larger slide.
-- If the backing isn't clear and none is steady, it changes at once to the weakest that's clear. If none is clear, it changes at once for one that clears over 2% more of the outline, and otherwise when it has been bettered for `min_hold_frames` frames in a row. Those include frames since it was chosen on which it was clear, and so was a weaker one.
-- A tie between backings keeps the current one. Otherwise dark comes before light.
+- If the backing isn't clear and none is steady, it changes at once to the weakest that's clear. If none is clear, it changes at once for one that clears over 2% more of the outline, and otherwise when it has been bettered for `min_hold_frames` frames in a row. When none is clear, only one that leaves fewer pixels unclear betters it. The run includes frames since it was chosen on which it was clear, and so was a weaker one.
+- A tie between backings keeps the current one. Otherwise the weaker comes first, and then dark before light.
 - The outline is the pixels that are at least half opaque and are beside one that isn't. An interpreter's frame with no transparency has none, and needs no backing.
 - A faded pixel's own color is its scaled, premultiplied color divided by its alpha, rounded down. So it can be one level below the color in the interpreter's frame.
 - Settings are refused for a caption area first, then for the first template that's wrong, and then for `:no_room`. Within a template, its size is reported first, then its first ignored area that's outside, and then its first protected one.

@@ -583,11 +583,11 @@ spec fn Compositor.keeps_hands_clear(
     count == 0
       and scene.is_worth_changing(last.backing, next.backing, min_contrast)
       and (@painter.dimmer.is_steady(next.backing) or (is_best and was_due))
-  } else if scene.is_weakest_clear(next.backing, min_contrast) {
+  } else if is_best {
     count == 0
   } else {
     may_stay = count == hold and scene.is_clear_with(next.backing, min_contrast)
-    count <= min(last_count + 1, hold) and (is_best or count == last_count + 1 or may_stay)
+    count <= min(last_count + 1, hold) and (count == last_count + 1 or may_stay)
   }
 }
 

@@ -87,10 +87,10 @@ pub spec fn Contrast.is_best(self, backing: Backing) -> Bool {
   }
 }
 
-// A tie goes to `current`.
+// A tie goes to `current`, or else to the first in the table, which has the weakest first.
 fn Contrast.best(self, current: Backing) -> Backing {
   claim @is_best(result)
-  claim if @is_best(current) and @is_clear_with(current) { result == current }
+  claim if @is_best(current) { result == current }
 
   var best = current
   for backing in Backing.all {
@@ -100,8 +100,9 @@ fn Contrast.best(self, current: Backing) -> Backing {
   best
 }
 
+// Strength only matters among those that are clear.
 fn Contrast.rank(self, backing: Backing) -> (Size, u8) {
-  (if @is_clear_with(backing) { 0 } else { @unclear_with(backing) }, backing.strength)
+  if @is_clear_with(backing) { (0, backing.strength) } else { (@unclear_with(backing), 0) }
 }
 
 // A backing that followed every frame would flash as the hands moved. So this changes to one that's
@@ -172,9 +173,7 @@ pub fn Dimmer.advance(edit self, contrast: Contrast) -> Backing {
 
   claim if old @current is none { contrast.is_best(result) }
   claim @frames_bettered <= old @frames_bettered + 1
-  claim if old @current != result or (contrast.is_best(result) and contrast.is_clear_with(result)) {
-    @frames_bettered == 0
-  }
+  claim if old @current != result or contrast.is_best(result) { @frames_bettered == 0 }
 
   // Only a backing that's clear may be bettered for longer than the hold.
   claim if old @current == result and not contrast.is_best(result) {

@@ -64,6 +64,15 @@ test "if none is clear it takes the clearest, and ignores small changes" {
   expect backings(1, [first, near, near]) == [:dark_50, :dark_50, :light_100]
 }
 
+test "a frame on which it ties for the clearest ends a run of being bettered" {
+  first = Contrast { outline: 1000, unclear: [900, 800, 700, 100, 500, 400, 300, 200, 110] }
+  tied = Contrast { ..first, unclear: [100; backing_count] }
+  near = Contrast { ..first, unclear: [900, 90, 90, 100, 90, 400, 300, 200, 110] }
+  expect backings(1, [first, near, tied, near, near])
+    == [:dark_50, :dark_50, :dark_50, :dark_50, :dark_25]
+  expect backings(1, [tied]) == [:off]
+}
+
 test "after a reset it doesn't linger" {
   var dimmer = Dimmer(9)
   expect dimmer.advance(hard) == :light_50

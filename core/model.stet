@@ -545,7 +545,3 @@ pub spec fn Scene.is_worth_changing(self, last: Backing, next: Backing, min_cont
   @is_clear_with(last, min_contrast)
     or @unclear_with(next, min_contrast) < @unclear_with(last, min_contrast)
 }
-
-pub spec fn Scene.is_weakest_clear(self, backing: Backing, min_contrast: Int) -> Bool {
-  @is_clear_with(backing, min_contrast) and @is_best(backing, min_contrast)
-}

@@ -198,7 +198,7 @@ pub fn Painter.finish(
   claim @dimmer.frames_bettered <= old @dimmer.frames_bettered + 1
   claim if position != old @position
       or old @dimmer.current != result
-      or @scene(layout, sources).is_weakest_clear(result, @min_contrast) {
+      or @scene(layout, sources).is_best(result, @min_contrast) {
     @dimmer.frames_bettered == 0
   }
 
