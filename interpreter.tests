@@ -231,6 +231,13 @@ test "the least width is a third of the frame's by default, rounded up" {
   }
 }
 
+test "a least width that's too large is refused, and the refusal names it" {
+  expect Compositor(Settings { ..small, min_shrunk_width: 120 }) succeeds
+  expect Compositor(Settings { ..small, min_shrunk_width: 121 }) fails :no_room
+  expect "{SettingsError.no_room}"
+    == "the captions, an interpreter of min_height and a slide of min_shrunk_width don't all fit"
+}
+
 test "only the roomiest corner has to leave the least width, and the slide shrinks for that one" {
   // An interpreter on the left leaves 80 columns between them and this area, and one on the
   // right 120.
@@ -355,8 +362,6 @@ test "the log has a line for each change of position or backing" {
 
 test "a failure says what's wrong" {
   expect "{SettingsError.caption_outside_slide(1)}" == "caption area 1 isn't inside the slide"
-  expect "{SettingsError.no_room}"
-    == "the captions, the slide and an interpreter of min_height don't all fit"
   expect "{WrongSize { kind: :signer, expected: 8, actual: 6 }}"
     == "the signer frame has 6 bytes, and should have 8"
 }
