@@ -137,6 +137,24 @@ test "a shrunk slide is never narrower than the least width" (seed: u32) {
   }
 }
 
+test "a refusal for lack of room names each setting that could be eased to make room" (seed: u32) {
+  var rng = random.new(seed)
+  settings = Settings { ..any_settings(edit rng), min_height: 1 + rng.below(20) }
+  refusal = refusal_of(settings) else return
+  for (name, eased) in [
+    ("captions", Settings { ..settings, captions: [] }),
+    ("min_height", Settings { ..settings, min_height: 1 }),
+    ("min_shrunk_width", Settings { ..settings, min_shrunk_width: 1 }),
+  ] {
+    if refusal_of(eased) is none { expect refusal.contains(name) }
+  }
+}
+
+fn refusal_of(settings: Settings) -> Text? {
+  _ = Compositor(settings) catch refusal { return "{refusal}" }
+  none
+}
+
 // The first frame's position is the best for its slide, so nothing should ever move.
 test "one odd frame in a still slide moves nothing, during the hold or after it" (seed: u32) {
   var rng = random.new(seed)
