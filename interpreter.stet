@@ -91,7 +91,8 @@ SettingsError is Shown {
     match self {
       :caption_outside_slide(index) => "caption area {index} isn't inside the slide"
       :bad_template(index, fault) => "template {index}: {fault}"
-      :no_room => "the captions, the slide and an interpreter of min_height don't all fit"
+      :no_room =>
+        "the captions, an interpreter of min_height and a slide of min_shrunk_width don't all fit"
     }
   }
 }
