@@ -153,6 +153,24 @@ test "so does pinning it again, in place of a pin that has moved nobody" {
   expect compositor.show_once(busy_bottom_right()).shrunk_slide == block(120, 68, 0, 11)
 }
 
+test "a pin on the very frame of a cut shrinks a blank slide, and one a frame later doesn't" {
+  (delay, black) = (each(0, 1), flat(usual.slide_size, gray(0)))
+  var compositor = Compositor(usual)
+  _ = compositor.show(white(), 10) + compositor.show(black, delay)
+  compositor.pin(:top_left)
+  for placement in compositor.show(black, 3) {
+    expect placement.corner == :top_left and (placement.shrunk_slide is none) == (delay == 1)
+  }
+}
+
+test "a corner keeps its name when captions push its place into the other half" {
+  captions = [block(100, 17, 0, 8), block(100, 17, 0, 60)]
+  var compositor = Compositor(Settings { ..usual, captions })
+  compositor.pin(:bottom_left)
+  placement = compositor.show_once(white())
+  expect placement.corner == :bottom_left and placement.signer_area == block(40, 40, 100, 50)
+}
+
 // An interpreter at the bottom right leaves 100 columns between them and the caption area.
 fn pinned_beside_a_caption(min_shrunk_width: Int) -> Compositor {
   var compositor =
