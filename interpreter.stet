@@ -474,10 +474,6 @@ spec fn Settings.protected_on(self, slide: [u8]) -> [Rect] {
 // The slide that the next one is compared with. It's empty before the first.
 internal spec fn Compositor.last_slide(self) -> [u8] { @painter.last_slide }
 
-internal spec fn Compositor.has_layout_of(self, other: Compositor) -> Bool {
-  identical(@layout, other.layout)
-}
-
 // Where the interpreter stands for a corner.
 internal spec fn Compositor.place_at(self, corner: Corner) -> Rect { @layout.spot(corner).signer }
 

@@ -93,9 +93,6 @@ pub fn stays_through_an_odd_frame(
     invariant compositor.latest is some(now)
       and looks_the_same(now, first)
       and (not is_best or now.corner == first.corner)
-    invariant compositor.has_layout_of(before)
-      and compositor.settings == before.settings
-      and compositor.pinned == before.pinned
     invariant at == odd_at + 1 or compositor.last_slide() == still.slide
 
     // Only the odd frame and the one after it can be worse than the best.
