@@ -15,7 +15,7 @@
 9. A shrunk slide is never narrower than the least width.
 10. With a full-size slide, the interpreter never starts or takes up a position on a protected area of the template in use.
 11. A corner that shows only the template in use, with nothing protected and nothing just changed, is free.
-12. Without templates, content goes by the slide's commonest color and the frame before, nothing is protected or ignored, and no placement names a template.
+12. Without templates, content goes by the slide's commonest color outside the caption areas and the frame before, nothing is protected or ignored, and no placement names a template.
 13. Once the interpreter is in the pinned corner, they stay in it until the pin is changed or released.
 14. If nothing is ever pinned, pins play no part in any answer, and no placement names one.
 15. While the position is the best for a still slide, one odd frame in the middle of it moves nothing, then or later.
@@ -25,7 +25,7 @@
 ## Other rules
 - The interpreter has one size for the whole presentation. A preferred height below the minimum is ignored.
 - Shrinking the slide and restoring it are changes of position, so they wait for the hold too. Until then, the interpreter may hide content, and the placement says how much.
-- A newly best position waits two frames, so that a cut between slides or one odd frame moves nobody. Once the hold is over, the position is never worse than the best for three frames in a row, even if the best keeps changing. A move to a pinned corner doesn't wait for that.
+- A newly best position waits two frames, so that a cut between slides or one odd frame moves nobody. Once the hold is over, the position is never worse than the best for three frames in a row, even if the best keeps changing. A move to a pinned corner only waits for the hold.
 - While a pin waits for the hold, placements already name it. If it's released or replaced before it has moved anyone, it leaves no other trace: its frames count toward a wait as if the pin before it, if any, had stayed.
 - Pinning the interpreter's own corner restarts neither the hold nor a wait that has begun. The frames before it count as if it had been pinned on them too. After a release, a position that the pin had ruled out is newly best.
 - A tie keeps the current corner. Otherwise the order is bottom right, bottom left, top right, top left.
