@@ -128,8 +128,8 @@ test "the template in use is the plain version's" (seed: u32) {
   expect first_placement(settings, pictures[0]).template
     == plain.template_in_use(pictures[0], pictures[1..], tolerance)
 
-  // These leave the bottom row, which is room enough.
-  above = Extent { ..size, height: size.height - 1 }
+  // These leave enough rows for a shrunk slide that's one pixel wide.
+  above = Extent { ..size, height: size.height - size.height.ceil_div(size.width) }
   captions = List.filled_by(1 + rng.below(3), _ => samples.any_area(edit rng, above))
   expect first_placement(
     Settings { ..settings, captions, min_shrunk_width: 1 },
