@@ -10,8 +10,9 @@ pub module
 // A panic would stop a live presentation, so every index and sum in the package has to be proved.
 must only panic explicitly
 
+import ./core/background { Point }
 import ./core/backing { Contrast }
-import ./core/content { Baseline, Point }
+import ./core/content { Baseline }
 import ./core/director { Director, Survey }
 import ./core/geometry
 import ./core/layout { Layout, Stage }
@@ -253,7 +254,7 @@ pub fn Compositor.new(take settings: Settings) -> Compositor fails SettingsError
       settings.hand_colors, settings.min_hold_frames,
     ),
     zones: settings.templates.map(template => templates.zones_of(template, settings.slide_size)),
-    points: content.points_outside(settings.captions, settings.slide_size),
+    points: background.points_outside(settings.captions, settings.slide_size),
     caption_map: if settings.templates.is_empty() {
       none
     } else {
@@ -379,7 +380,7 @@ pub fn Compositor.compose_into(edit self, slide: [u8], signer: [u8], edit out: [
   baseline: Baseline = if in_use is some(number) {
     :template(@settings.templates[number], @zones[number])
   } else {
-    :background(content.background_of(sources.slide, @points, @settings.color_tolerance))
+    :background(background.background_of(sources.slide, @points, @settings.color_tolerance))
   }
 
   survey = @survey(@painter.draft(@layout, sources, baseline, edit out), baseline.protected())

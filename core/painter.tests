@@ -1,4 +1,5 @@
 import random { Rng }
+import ./background
 import ./geometry { Extent }
 import ./layout { Stage }
 import ../tests/plain { Image, Panel }
@@ -49,14 +50,16 @@ test "whatever was drafted, the counts, backing and pixels are the plain version
     hidden = painter.draft(
       layout,
       sources,
-      :background(content.background_of(sources.slide, content.points_outside([], frame), 10)),
+      :background(
+        background.background_of(sources.slide, background.points_outside([], frame), 10)
+      ),
       edit out,
     )
-    background = plain.background(slide, 10)
+    page = plain.background(slide, 10)
     for at, corner in Corner.all {
       area = layout.spot(corner).signer
       expect hidden[at]
-        == plain.content_count(slide, if i == 0 { slide } else { before }, area, background, 10)
+        == plain.content_count(slide, if i == 0 { slide } else { before }, area, page, 10)
     }
 
     next = if rng.chance(0.3) { any_position(edit rng) } else { position }

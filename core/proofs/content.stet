@@ -106,7 +106,3 @@ proof fn count_of_still_row(look: Look, area: Rect, y: Int) {
     == Look { ..look, slide: last, last: none }.content_in_row(area, y)
   claim look.content_in_row(area, y) == Look { ..look, last: none }.content_in_row(area, y)
 }
-
-spec fn Samples.are(self, colors: [Color]) -> Bool {
-  @count == colors.size and every i in 0..@count { model.nth(colors, i) == @color(i) }
-}
