@@ -1,63 +1,14 @@
-// Finds a slide's content: the pixels that differ from its background or its template, or have just
-// changed. Two colors differ if red, green or blue is more than the tolerance apart.
+// Counts the content in one area of the slides: the pixels that differ from the slide's background
+// or its template, or have just changed.
 
 part proofs/content
 
-import masks
 import ./blocks { Block, block_bytes, block_pixels, opaque }
-import ./geometry { Extent, Offset, Rect, Side }
+import ./compare { color_in, color_of, differs, is_all, unlike }
+import ./geometry { Extent, Offset, Rect }
 import ./model { Blank, Look }
-import ./picture { Color, Picture, difference }
-import ./templates { Template, Zone }
-
-// Returns how many pixels in row `y` of the slide match the template, and aren't in an ignored
-// zone.
-pub simd fn matches_in_row(
-  slide: Picture,
-  template: Template,
-  zones: [Zone],
-  tolerance: u8,
-  y: Size,
-  captions: ProofOnly<List<Rect>>,
-) -> Offset {
-  require template.picture.size == slide.pixels.size, y < slide.size.height
-  require slide.size.width + block_pixels <= zones.size
-  proved require every x in 0..slide.size.width {
-    (zones[x] == :ignored) == model.is_in(captions, x, y)
-  }
-
-  claim result == model.matches_in_row(slide, template, captions, tolerance, y)
-
-  whole = Rect { x: 0, y: 0, width: slide.size.width, height: slide.size.height }
-  picture = Picture { pixels: template.picture, size: slide.size }
-  (row, blank_row) = (slide.row_of(whole, y), picture.row_of(whole, y))
-  proof row_has_colors(row, slide, whole, y)
-  spec var done = 0
-  var count: Size = 0
-  blocks.each_block(row, (at, now, lanes) => {
-    invariant at == 4 * done and done <= whole.width
-    invariant count == range_list(0, done)
-      .count(x => model.is_counted_match(slide, template, captions, tolerance, x, y))
-
-    spec size = min(block_pixels, whole.width - done)
-    prove lanes.count_ones() == size
-    blank = blocks.load_part(blank_row[at..][..4 * lanes.count_ones()])
-    prove every k in 0..size { color_in(now, k) == model.color_at(slide, done + k, y) }
-    prove every k in 0..size { color_in(blank, k) == model.color_at(picture, done + k, y) }
-    ignored = in_zone(zones[at / 4..], :ignored, lanes)
-    matching = lanes & ~ignored & ~unlike(now, blank, tolerance, lanes)
-    proof blocks.count_bits(
-      matching,
-      done,
-      size,
-      x => model.is_counted_match(slide, template, captions, tolerance, x, y),
-    )
-    count += matching.count_ones()
-    spec done += size
-  })
-
-  count
-}
+import ./picture { Color, Picture }
+import ./templates { Template, Zone, in_zone }
 
 // What a slide is compared with, besides the one before.
 pub type Baseline = background(Color) | template(read Template, [Zone])
@@ -309,16 +260,6 @@ simd fn Watch.count_on_template(
   count
 }
 
-// Returns a bit for each of these lanes whose pixel is in the zone.
-inline fn in_zone(zones: [Zone], zone: Zone, lanes: u16) -> u16 {
-  require block_pixels <= zones.size
-  claim every k in 0..64 {
-    has_bit(result, k) == (k < block_pixels and has_bit(lanes, k) and zones[k] == zone)
-  }
-
-  masks.bitmask_x16(k => zones[k] == zone) & lanes
-}
-
 simd fn Watch.remember(edit self, row: [u8], y: Size, look: ProofOnly<Look>) {
   require row.size == 4 * @area.width, y < @area.height
   proved require @is_next(row, y, look)
@@ -364,86 +305,13 @@ inline fn Seen.block_before(self, now: Block, colors: [u8], at: Size) -> Block {
   }
 }
 
-simd fn is_all(row: [u8], color: u32) -> Bool {
-  claim if result {
-    every x in 0..row.size / 4 { color_in(row, x) == color_of(color) }
-  }
-
-  matches(row, _ => blocks.filled(color))
-}
-
 simd fn is_same(row: [u8], colors: [u8]) -> Bool {
   require row.size / 4 * 3 + block_bytes <= colors.size
   claim if result {
     every x in 0..row.size / 4 { color_in(row, x) == packed_color(colors, x) }
   }
 
-  matches(row, at => unpacked(colors, at))
-}
-
-// Whether the row has exactly these colors. Most do, so it doesn't stop early.
-inline fn matches(row: [u8], expected_at: fn(Size) -> Block) -> Bool {
-  claim if result {
-    every x in 0..row.size / 4 {
-      if expected_at(x / block_pixels * block_bytes) returns expected {
-        color_in(row, x) == color_in(expected, x % block_pixels)
-      }
-    }
-  }
-
-  var wrong_bits = [u8(0); block_bytes], at: Size = 0
-  while at + block_bytes <= row.size {
-    invariant at % block_bytes == 0 and at <= row.size
-    invariant every i in 0..at {
-      if expected_at(i / block_bytes * block_bytes) returns expected {
-        wrong_bits[i % block_bytes] != 0 or row[i] == expected[i % block_bytes]
-      }
-    }
-
-    (now, expected) = (blocks.load(row, at), expected_at(at))
-    for k in 0..block_bytes { wrong_bits[k] |= now[k] ^ expected[k] }
-    at += block_bytes
-  }
-
-  if marks(wrong_bits, 0) != 0 { return false }
-  if at == row.size { return true }
-  unlike(blocks.load_part(row[at..]), expected_at(at), 0, blocks.first_lanes((row.size - at) / 4))
-    == 0
-}
-
-inline fn differs(a: u32, b: u32, tolerance: u8) -> Bool {
-  claim result == model.differ(color_of(a), color_of(b), tolerance)
-
-  a != b
-    and [0, 8, 16].any(
-      shift => difference(u8((a >> shift) & 255), u8((b >> shift) & 255)) > tolerance
-    )
-}
-
-// Returns a bit for each of these lanes in which the two blocks' colors differ.
-inline fn unlike(a: Block, b: Block, tolerance: u8, lanes: u16) -> u16 {
-  claim every k in 0..64 {
-    has_bit(result, k)
-      == (k < block_pixels
-        and has_bit(lanes, k)
-        and model.differ(color_in(a, k), color_in(b, k), tolerance))
-  }
-
-  var gaps = [u8(0); block_bytes]
-  for k in 0..block_bytes { gaps[k] = difference(a[k], b[k]) }
-  marks(gaps, tolerance) & lanes
-}
-
-// Returns a bit for each pixel whose red, green or blue is over the tolerance.
-inline fn marks(gaps: Block, tolerance: u8) -> u16 {
-  claim every k in 0..block_pixels {
-    has_bit(result, k)
-      == (gaps[4 * k] > tolerance or gaps[4 * k + 1] > tolerance or gaps[4 * k + 2] > tolerance)
-  }
-
-  var excess = [u8(0); block_bytes]
-  for k in 0..block_bytes { excess[k] = gaps[k].saturating_sub(tolerance) }
-  blocks.mask_of(excess, pixel => pixel & ~opaque != 0)
+  compare.is_exactly(row, at => unpacked(colors, at))
 }
 
 // A slide's alpha is ignored, so only three bytes of each pixel are remembered.

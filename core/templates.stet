@@ -1,8 +1,9 @@
 // A template is one of a deck's blank slides, with the areas that its pixels can't speak for.
 
+import masks
 import parallel
 import ./blocks { block_pixels }
-import ./content
+import ./compare { color_in, unlike }
 import ./geometry { Extent, Offset, Rect }
 import ./model
 import ./picture { Picture }
@@ -125,9 +126,56 @@ fn row_counts(
   }
 
   zones = map.zones[y * slide.size.width..]
-  templates.map(
-    template => content.matches_in_row(slide, template, zones, tolerance, y, map.captions)
-  )
+  templates.map(template => matches_in_row(slide, template, zones, tolerance, y, map.captions))
+}
+
+// Returns how many pixels in row `y` of the slide match the template, and aren't in an ignored
+// zone.
+simd fn matches_in_row(
+  slide: Picture,
+  template: Template,
+  zones: [Zone],
+  tolerance: u8,
+  y: Size,
+  captions: ProofOnly<List<Rect>>,
+) -> Offset {
+  require template.picture.size == slide.pixels.size, y < slide.size.height
+  require slide.size.width + block_pixels <= zones.size
+  proved require every x in 0..slide.size.width {
+    (zones[x] == :ignored) == model.is_in(captions, x, y)
+  }
+
+  claim result == model.matches_in_row(slide, template, captions, tolerance, y)
+
+  whole = Rect { x: 0, y: 0, width: slide.size.width, height: slide.size.height }
+  picture = Picture { pixels: template.picture, size: slide.size }
+  (row, blank_row) = (slide.row_of(whole, y), picture.row_of(whole, y))
+  proof compare.row_has_colors(row, slide, whole, y)
+  spec var done = 0
+  var count: Size = 0
+  blocks.each_block(row, (at, now, lanes) => {
+    invariant at == 4 * done and done <= whole.width
+    invariant count == range_list(0, done)
+      .count(x => model.is_counted_match(slide, template, captions, tolerance, x, y))
+
+    spec size = min(block_pixels, whole.width - done)
+    prove lanes.count_ones() == size
+    blank = blocks.load_part(blank_row[at..][..4 * lanes.count_ones()])
+    prove every k in 0..size { color_in(now, k) == model.color_at(slide, done + k, y) }
+    prove every k in 0..size { color_in(blank, k) == model.color_at(picture, done + k, y) }
+    ignored = in_zone(zones[at / 4..], :ignored, lanes)
+    matching = lanes & ~ignored & ~unlike(now, blank, tolerance, lanes)
+    proof blocks.count_bits(
+      matching,
+      done,
+      size,
+      x => model.is_counted_match(slide, template, captions, tolerance, x, y),
+    )
+    count += matching.count_ones()
+    spec done += size
+  })
+
+  count
 }
 
 // Which kind of area a pixel is in.
@@ -155,6 +203,16 @@ pub fn zones_of(template: Template, size: Extent) -> List<Zone> {
   mark(template.ignored, :ignored, size, edit zones)
   mark(template.protected, :protected, size, edit zones)
   zones
+}
+
+// Returns a bit for each of these lanes whose pixel is in the zone.
+pub inline fn in_zone(zones: [Zone], zone: Zone, lanes: u16) -> u16 {
+  require block_pixels <= zones.size
+  claim every k in 0..64 {
+    has_bit(result, k) == (k < block_pixels and has_bit(lanes, k) and zones[k] == zone)
+  }
+
+  masks.bitmask_x16(k => zones[k] == zone) & lanes
 }
 
 fn mark(areas: [Rect], zone: Zone, size: Extent, edit zones: [Zone]) {

@@ -2,43 +2,17 @@
 
 part of content
 
-spec fn color_of(pixel: u32) -> Color {
-  Color {
-    red: u8(blocks.channel_of(pixel, 0)),
-    green: u8(blocks.channel_of(pixel, 1)),
-    blue: u8(blocks.channel_of(pixel, 2)),
-  }
-}
-
-spec fn color_from(bytes: [u8], at: Int) -> Color {
-  Color {
-    red: bytes.get(at) else 0,
-    green: bytes.get(at + 1) else 0,
-    blue: bytes.get(at + 2) else 0,
-  }
-}
-
-spec fn color_in(pixels: [u8], x: Int) -> Color { color_from(pixels, 4 * x) }
-spec fn packed_color(colors: [u8], x: Int) -> Color { color_from(colors, 3 * x) }
-
-spec fn has_colors(row: [u8], slide: Picture, area: Rect, y: Int) -> Bool {
-  every x in 0..area.width {
-    color_in(row, x) == model.color_at(slide, area.x + x, area.y + y)
-  }
-}
-
-proof fn row_has_colors(row: [u8], slide: Picture, area: Rect, y: Int) {
-  require model.is_row_of(row, slide, area, y)
-  claim has_colors(row, slide, area, y)
-}
+spec fn packed_color(colors: [u8], x: Int) -> Color { compare.color_from(colors, 3 * x) }
 
 // Whether these are the colors and the zones of the template in use, along the area's row `y`.
 spec fn is_template_row(colors: [u8], zones: [Zone], look: Look, area: Rect, y: Int) -> Bool {
   :template(template) = look.blank else return false
   picture = model.picture_of(template.picture, look.slide.size) else return false
-  has_colors(colors, picture, area, y) and area.width <= zones.size and every x in 0..area.width {
-    zones[x] == templates.zone_at(template, area.x + x, area.y + y)
-  }
+  compare.has_colors(colors, picture, area, y)
+    and area.width <= zones.size
+    and every x in 0..area.width {
+      zones[x] == templates.zone_at(template, area.x + x, area.y + y)
+    }
 }
 
 spec fn Watch.remembers(self, y: Int, picture: Picture?) -> Bool {
@@ -69,7 +43,7 @@ spec fn Watch.is_next(self, row: [u8], y: Int, look: Look) -> Bool {
   0 <= y < @area.height
     and row.size == 4 * @area.width
     and look.tolerance == @tolerance
-    and has_colors(row, look.slide, @area, y)
+    and compare.has_colors(row, look.slide, @area, y)
     and @has_reached(@area.y + y, look.slide, look.last)
 }
 
