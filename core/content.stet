@@ -121,14 +121,16 @@ inline fn Watch.count_on_background(
       proof count_of_still_row(look, @area, @area.y + y)
       tally.count
     }
-    else => @recount(row, y, background, look)
+    else => @count_and_remember(row, y, background, look)
   }
 }
 
 // A row's colors are followed by enough others, or padding, to load them as whole blocks.
 fn Watch.start_of(self, y: Offset) -> Size { 3 * @area.width * y }
 
-simd fn Watch.recount(
+// This stores each block as it counts it. Calling `remember` afterward would take a second pass
+// over the row, which made a frame of video 2 to 3% slower.
+simd fn Watch.count_and_remember(
   edit self,
   row: [u8],
   y: Size,
@@ -194,7 +196,7 @@ simd fn Watch.recount(
     )
     count += (unlike_background | changed).count_ones()
     still_count += unlike_background.count_ones()
-    blocks.store_part(packed(now), edit colors[at / 4 * 3..][..3 * lanes.count_ones()])
+    store_packed(now, lanes, edit colors, at)
     spec done += size
   })
 
@@ -211,7 +213,8 @@ simd fn Watch.recount(
   count
 }
 
-// Unlike `recount`, this leaves the last slide's row in the watch's memory.
+// A flat row has no shortcut here, since the template's row needn't be flat. But it still needn't
+// be stored, so storing is left to `remember`.
 simd fn Watch.count_on_template(
   self,
   row: [u8],
@@ -260,6 +263,7 @@ simd fn Watch.count_on_template(
   count
 }
 
+// Stores a row without counting it, so it has no tally.
 simd fn Watch.remember(edit self, row: [u8], y: Size, look: ProofOnly<Look>) {
   require row.size == 4 * @area.width, y < @area.height
   proved require @is_next(row, y, look)
@@ -281,12 +285,13 @@ simd fn Watch.remember(edit self, row: [u8], y: Size, look: ProofOnly<Look>) {
 
     spec size = min(block_pixels, row.size / 4 - done)
     prove lanes.count_ones() == size
-    blocks.store_part(packed(now), edit colors[at / 4 * 3..][..3 * lanes.count_ones()])
+    store_packed(now, lanes, edit colors, at)
     spec done += size
   })
 
   @rows[y] = :varied(none)
   prove @remembers(y, look.slide)
+  proof others_are_kept(old self, self, y, look)
 }
 
 inline fn Watch.make_room(edit self) {
@@ -321,6 +326,13 @@ inline fn packed(block: Block) -> Block {
   var colors = [u8(0); block_bytes]
   for k in 0..block_bytes { colors[k] = block[min(k + k / 3, block_bytes - 1)] }
   colors
+}
+
+// Stores these lanes of the block that's at byte `at` of its row.
+inline fn store_packed(block: Block, lanes: u16, edit colors: [u8], at: Size) {
+  proved require at / 4 * 3 + block_bytes <= colors.size
+
+  blocks.store_part(packed(block), edit colors[at / 4 * 3..][..3 * lanes.count_ones()])
 }
 
 // Returns the block that was at byte `at` of its row.
