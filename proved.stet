@@ -337,7 +337,7 @@ pub fn has_the_plain_pixels(edit compositor: Compositor, slide: Image, signer: I
     slide,
     signer,
     placement.signer_area,
-    Panel { level: placement.backing.level, strength: placement.backing.strength },
+    Panel(placement.backing),
     placement.shrunk_slide,
     Pixel { red: surround.red, green: surround.green, blue: surround.blue, alpha: 255 },
     compositor.settings.captions,

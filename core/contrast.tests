@@ -52,8 +52,7 @@ test "the counts are the plain version's" (seed: u32, min_contrast: u8) {
   for hand_colors in [[], List.filled_by(rng.between(1, 9), _ => samples.any_color(edit rng))] {
     contrast = measured(signer, canvas, area, min_contrast, hand_colors)
     for backing in Backing.all {
-      panel = Panel { level: backing.level, strength: backing.strength }
-      expected = plain.outline_contrasts(signer, canvas, area, panel, hand_colors)
+      expected = plain.outline_contrasts(signer, canvas, area, Panel(backing), hand_colors)
       expect contrast.outline == expected.size
       expect contrast.unclear_with(backing) == expected.count(gap => gap < min_contrast)
     }

@@ -64,7 +64,7 @@ test "a blended signer and its outline are the plain version's" (seed: u32, back
   place = samples.any_area(edit rng, slide.size)
   shown =
     plain.resized(plain.premultiplied(signer), Extent { width: place.width, height: place.height })
-  panel = Panel { level: backing.level, strength: backing.strength }
+  panel = Panel(backing)
   (pixels, contrast) = with_signer(slide, signer, place, backing)
   expect pixels == plain.with_signer(slide, shown, place, panel).bytes()
 

@@ -5,12 +5,10 @@ import ./layout { Stage }
 import ../tests/plain { Image, Panel }
 import ../tests/samples { gray }
 
-fn panel(backing: Backing) -> Panel { Panel { level: backing.level, strength: backing.strength } }
-
 fn plain_contrast(signer: Image, canvas: Image, area: Rect) -> Contrast {
   var contrast = no_outline
   for at, backing in Backing.all {
-    gaps = plain.outline_contrasts(signer, canvas, area, panel(backing))
+    gaps = plain.outline_contrasts(signer, canvas, area, Panel(backing))
     (contrast.outline, contrast.unclear[at]) = (gaps.size, gaps.count(gap => gap < 48))
   }
 
@@ -76,6 +74,6 @@ test "whatever was drafted, the counts, backing and pixels are the plain version
     }
 
     expect chosen == dimmer.advance(plain_contrast(shown, canvas, spot.signer))
-    expect out == plain.with_signer(canvas, shown, spot.signer, panel(chosen)).bytes()
+    expect out == plain.with_signer(canvas, shown, spot.signer, Panel(chosen)).bytes()
   }
 }

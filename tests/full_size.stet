@@ -32,7 +32,7 @@ fn compare_pixels(settings: Settings, slide: [u8], signer: [u8], frame: Frame) {
     image_of(slide, settings.slide_size),
     image_of(signer, settings.signer_size),
     placement.signer_area,
-    Panel { level: placement.backing.level, strength: placement.backing.strength },
+    Panel(placement.backing),
     placement.shrunk_slide,
     Pixel { red: 32, green: 32, blue: 32, alpha: 255 },
     settings.captions,
@@ -84,8 +84,7 @@ fn compare_backing(settings: Settings, signer: [u8]) {
   (area, canvas) = (placement.signer_area, image_of(slide, settings.slide_size))
   shown = plain.resized(plain.premultiplied(image_of(signer, settings.signer_size)), area.size())
   weakest = Backing.all.first_where(backing => {
-    panel = Panel { level: backing.level, strength: backing.strength }
-    gaps = plain.outline_contrasts(shown, canvas, area, panel, settings.hand_colors)
+    gaps = plain.outline_contrasts(shown, canvas, area, Panel(backing), settings.hand_colors)
     50 * gaps.count(gap => gap < settings.min_contrast) <= gaps.size
   })
 

@@ -289,6 +289,10 @@ pub fn resized(source: Image, to: Extent) -> Image {
 // A flat panel of gray at `level`, whose opacity is `strength` in 255ths.
 pub data Panel { level: Int, strength: Int }
 
+pub fn Panel.new(backing: Backing) -> Panel {
+  Panel { level: backing.level, strength: backing.strength }
+}
+
 fn Panel.over(self, behind: Int) -> Int {
   rounded(behind * (255 - @strength) + @level * @strength, 255)
 }

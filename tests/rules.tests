@@ -64,8 +64,6 @@ fn any_presentation(edit rng: Rng, settings: Settings, has_pins: Bool) -> List<S
   shots
 }
 
-fn panel(backing: Backing) -> Panel { Panel { level: backing.level, strength: backing.strength } }
-
 test "every frame is the plain version's, and has a clear backing if there is one" (seed: u32) {
   var rng = random.new(seed)
   settings = any_settings(edit rng)
@@ -85,10 +83,10 @@ test "every frame is the plain version's, and has a clear backing if there is on
     }
 
     expect shot.frame.pixels
-      == plain.with_signer(canvas, signer, area, panel(placement.backing)).bytes()
+      == plain.with_signer(canvas, signer, area, Panel(placement.backing)).bytes()
 
     clear = Backing.all.filter(backing => {
-      gaps = plain.outline_contrasts(signer, canvas, area, panel(backing), settings.hand_colors)
+      gaps = plain.outline_contrasts(signer, canvas, area, Panel(backing), settings.hand_colors)
       50 * gaps.count(gap => gap < settings.min_contrast) <= gaps.size
     })
 
@@ -385,7 +383,7 @@ test "the backing goes by which ones are steady, and starts afresh in each posit
     }
 
     clear = Backing.all.filter(backing => {
-      plain.outline_contrasts(signer, canvas, placement.signer_area, panel(backing))
+      plain.outline_contrasts(signer, canvas, placement.signer_area, Panel(backing))
         .all(gap => gap >= 40)
     })
 
