@@ -1,3 +1,6 @@
+import ./tests/helpers {
+  blank, first_placement, logged_frames, play, show, usual, white, white_with,
+}
 import ./tests/plain { Image, Pixel }
 import ./tests/samples { flat, gray, painted, transparent }
 
@@ -5,7 +8,7 @@ const slide_size = Extent { width: 64, height: 36 }
 const signer_size = Extent { width: 24, height: 24 }
 const caption_band = Rect { x: 4, y: 30, width: 56, height: 4 }
 
-const usual = Settings {
+const tiny = Settings {
   slide_size,
   signer_size,
   min_height: 12,
@@ -26,13 +29,9 @@ fn hand(level: Int) -> Image {
   painted(flat(signer_size, transparent), Rect { x: 6, y: 6, width: 12, height: 12 }, gray(level))
 }
 
-fn Compositor.show(edit self, slide: Image, signer: Image) -> Placement {
-  @compose(slide.bytes(), signer.bytes()).placement
-}
-
 test "the interpreter stands clear of the chart, and above the captions" {
-  var compositor = Compositor(usual)
-  expect compositor.show(slide_with([right_chart]), hand(120)) == Placement {
+  var compositor = Compositor(tiny)
+  expect show(edit compositor, slide_with([right_chart]), hand(120)) == Placement {
     frame: 0,
     corner: :bottom_left,
     signer_area: Rect { x: 0, y: 18, width: 12, height: 12 },
@@ -44,16 +43,16 @@ test "the interpreter stands clear of the chart, and above the captions" {
 }
 
 test "a chart that appears behind the interpreter is only hidden until the hold is over" {
-  var compositor = Compositor(usual)
+  var compositor = Compositor(tiny)
   shown = [slide_with([])] + List.filled(3, slide_with([right_chart]))
-  placements = shown.map(slide => compositor.show(slide, hand(170)))
+  placements = shown.map(slide => show(edit compositor, slide, hand(170)))
   expect placements.map(each => (each.corner, each.hidden_pixels))
     == [(:bottom_right, 0), (:bottom_right, 100), (:bottom_right, 100), (:bottom_left, 0)]
 }
 
 test "the slide shrinks when no corner is free" {
-  var compositor = Compositor(usual)
-  placement = compositor.show(slide_with([left_chart, right_chart]), hand(120))
+  var compositor = Compositor(tiny)
+  placement = show(edit compositor, slide_with([left_chart, right_chart]), hand(120))
   expect placement.shrunk_slide == Rect { x: 0, y: 0, width: 52, height: 30 }
   expect placement.hidden_pixels == 0
 }
@@ -74,50 +73,43 @@ test "a chart's gridlines aren't taken for the background" {
   }
 
   var compositor = Compositor(roomy)
-  expect compositor.show(slide, hand(120)).corner == :top_right
+  expect show(edit compositor, slide, hand(120)).corner == :top_right
 }
 
 test "a faint header doesn't make a pale chart look like blank paper" {
   header = Rect { x: 0, y: 0, width: 320, height: 24 }
   page = painted(flat(roomy.slide_size, gray(255)), header, gray(248))
   var compositor = Compositor(roomy)
-  expect compositor.show(painted(page, bottom_right_chart, gray(240)), hand(120)).corner
+  expect show(edit compositor, painted(page, bottom_right_chart, gray(240)), hand(120)).corner
     == :bottom_left
 }
 
 test "a page number may be hidden, but only up to the limit" {
   dots = [(0, 0), (63, 0), (0, 20), (63, 20)].map(((x, y)) => Rect { x, y, width: 1, height: 1 })
-  var strict = Compositor(Settings { ..usual, free_per_mille: 6 })
-  var lenient = Compositor(Settings { ..usual, free_per_mille: 7 })
-  expect strict.show(slide_with(dots), hand(120)).shrunk_slide is not none
-  expect lenient.show(slide_with(dots), hand(120)).shrunk_slide is none
+  var strict = Compositor(Settings { ..tiny, free_per_mille: 6 })
+  var lenient = Compositor(Settings { ..tiny, free_per_mille: 7 })
+  expect show(edit strict, slide_with(dots), hand(120)).shrunk_slide is not none
+  expect show(edit lenient, slide_with(dots), hand(120)).shrunk_slide is none
 }
 
 test "pale hands get a dark backing on white, and dark hands a light one on black" {
-  var on_white = Compositor(usual), on_black = Compositor(usual)
-  expect on_white.show(flat(slide_size, gray(255)), hand(220)).backing == :dark_50
-  expect on_black.show(flat(slide_size, gray(0)), hand(40)).backing == :light_50
+  var on_white = Compositor(tiny), on_black = Compositor(tiny)
+  expect show(edit on_white, flat(slide_size, gray(255)), hand(220)).backing == :dark_50
+  expect show(edit on_black, flat(slide_size, gray(0)), hand(40)).backing == :light_50
 }
 
 test "a backing doesn't follow the interpreter to a corner that has no need of it" {
-  var compositor = Compositor(Settings { ..usual, min_hold_frames: 1 })
+  var compositor = Compositor(Settings { ..tiny, min_hold_frames: 1 })
   shown = [slide_with([])] + List.filled(3, slide_with([right_chart]))
-  expect shown.map(slide => compositor.show(slide, hand(90)).backing)
+  expect shown.map(slide => show(edit compositor, slide, hand(90)).backing)
     == [:off, :light_50, :light_50, :off]
-}
-
-const small = Settings {
-  slide_size: Extent { width: 160, height: 90 },
-  signer_size: Extent { width: 40, height: 40 },
-  min_height: 40,
-  min_hold_frames: 3,
 }
 
 const pale = Color { red: 240, green: 215, blue: 200 }
 
 // Long dark hair, a gray top and a pale fist.
 fn figure() -> Image {
-  var image = flat(small.signer_size, transparent)
+  var image = flat(usual.signer_size, transparent)
   hair = Pixel { red: 30, green: 20, blue: 20, alpha: 255 }
   image = painted(image, Rect { x: 2, y: 2, width: 10, height: 30 }, hair)
   image = painted(image, Rect { x: 14, y: 10, width: 14, height: 28 }, gray(110))
@@ -125,8 +117,7 @@ fn figure() -> Image {
 }
 
 fn backing_for_figure(slide_level: Int, hand_colors: [Color]) -> Backing {
-  var compositor = Compositor(Settings { ..small, hand_colors })
-  compositor.show(flat(small.slide_size, gray(slide_level)), figure()).backing
+  first_placement(Settings { ..usual, hand_colors }, blank(slide_level), figure()).backing
 }
 
 test "a pale fist gets the backing that it needs, whatever the hair and the top need" {
@@ -146,25 +137,26 @@ test "a frame with no hand on its outline needs no backing" {
 }
 
 test "hands whose brightness swings get one backing that suits them all" {
-  var compositor = Compositor(small)
-  (slide, block) = (flat(small.slide_size, gray(128)), Rect { x: 10, y: 10, width: 20, height: 20 })
+  var compositor = Compositor(usual)
+  (slide, block) = (blank(128), Rect { x: 10, y: 10, width: 20, height: 20 })
   backings = List.filled_by(26, frame => {
     level = if frame % 2 == 1 and frame <= 19 { 156 } else { 100 }
-    compositor.show(
+    show(
+      edit compositor,
       slide,
-      painted(flat(small.signer_size, transparent), block, gray(level)),
+      painted(flat(usual.signer_size, transparent), block, gray(level)),
     ).backing
   })
 
   expect backings[0] == :light_25
   expect backings[1..23] == List.filled(22, Backing.dark_75)
   expect backings[23..] == List.filled(3, Backing.light_25)
-  expect compositor.take_log().map(placement => placement.frame) == [0, 1, 23]
+  expect logged_frames(edit compositor) == [0, 1, 23]
 }
 
 // Blocks of these grays, side by side.
 fn blocks_of(levels: [Int]) -> Image {
-  var image = flat(small.signer_size, transparent)
+  var image = flat(usual.signer_size, transparent)
   for at, level in levels {
     image = painted(image, Rect { x: 2 + 13 * at, y: 10, width: 10, height: 10 }, gray(level))
   }
@@ -173,14 +165,14 @@ fn blocks_of(levels: [Int]) -> Image {
 }
 
 test "a backing stays while all are equally unclear, though a position would start with none" {
-  var compositor = Compositor(small), fresh = Compositor(small)
-  (slide, mixed) = (flat(small.slide_size, gray(255)), blocks_of([40, 130, 220]))
+  var compositor = Compositor(usual), fresh = Compositor(usual)
+  (slide, mixed) = (white(), blocks_of([40, 130, 220]))
   for signer in List.filled(10, blocks_of([220])) + List.filled(10, mixed) {
-    expect compositor.show(slide, signer).backing == :dark_50
+    expect show(edit compositor, slide, signer).backing == :dark_50
   }
 
-  expect compositor.take_log().map(placement => placement.frame) == [0]
-  expect fresh.show(slide, mixed).backing == :off
+  expect logged_frames(edit compositor) == [0]
+  expect show(edit fresh, slide, mixed).backing == :off
 }
 
 const full_hd = Extent { width: 1920, height: 1080 }
@@ -223,7 +215,7 @@ test "settings are refused if the minimum height leaves too narrow a slide" {
 test "the least width is a third of the frame's by default, rounded up" {
   // These leave 54 or 53 of the 160 columns.
   width = each(106, 107)
-  settings = Settings { ..small, signer_size: Extent { width, height: 90 }, min_height: 90 }
+  settings = Settings { ..usual, signer_size: Extent { width, height: 90 }, min_height: 90 }
   if width == 106 {
     expect Compositor(settings) succeeds
   } else {
@@ -232,8 +224,8 @@ test "the least width is a third of the frame's by default, rounded up" {
 }
 
 test "a least width that's too large is refused, and the refusal names it" {
-  expect Compositor(Settings { ..small, min_shrunk_width: 120 }) succeeds
-  expect Compositor(Settings { ..small, min_shrunk_width: 121 }) fails :no_room
+  expect Compositor(Settings { ..usual, min_shrunk_width: 120 }) succeeds
+  expect Compositor(Settings { ..usual, min_shrunk_width: 121 }) fails :no_room
   expect "{SettingsError.no_room}"
     == "the captions, an interpreter of min_height and a slide of min_shrunk_width don't all fit"
 }
@@ -242,82 +234,75 @@ test "only the roomiest corner has to leave the least width, and the slide shrin
   // An interpreter on the left leaves 80 columns between them and this area, and one on the
   // right 120.
   settings = Settings {
-    ..small,
+    ..usual,
     captions: [Rect { x: 120, y: 45, width: 40, height: 2 }],
     min_shrunk_width: 120,
   }
 
-  var compositor = Compositor(settings), slide = flat(small.slide_size, gray(255))
+  var compositor = Compositor(settings), slide = white()
   expect Compositor(Settings { ..settings, min_shrunk_width: 121 }) fails :no_room
 
   slide = painted(slide, Rect { x: 150, y: 0, width: 1, height: 90 }, gray(0))
-  expect compositor.show(slide, figure()).corner == :bottom_left
+  expect show(edit compositor, slide, figure()).corner == :bottom_left
   slide = painted(slide, Rect { x: 10, y: 0, width: 1, height: 90 }, gray(0))
-  for _ in 0..3 { _ = compositor.show(slide, figure()) }
+  for _ in 0..3 { _ = show(edit compositor, slide, figure()) }
   expect compositor.latest?.corner == :bottom_right
   expect compositor.latest?.shrunk_slide?.width == 120
 }
 
-fn white_with(marks: [Rect]) -> Image {
-  var slide = flat(small.slide_size, gray(255))
-  for mark in marks { slide = painted(slide, mark, gray(0)) }
-  slide
-}
-
 // Shows one slide for frames 0 to 9, and another for frames 10 to 19.
-fn placements_for(first: Image, second: Image) -> List<Placement> {
-  var compositor = Compositor(small)
-  (slides, signer) = ([first.bytes(), second.bytes()], figure().bytes())
-  List.filled_by(20, frame => compositor.compose(slides[frame / 10], signer).placement)
+fn across_a_cut(first: Image, second: Image) -> List<Placement> {
+  var compositor = Compositor(usual)
+  play(edit compositor, first, 10, figure()) + play(edit compositor, second, 10, figure())
 }
 
 const speck = Rect { x: 150, y: 80, width: 3, height: 1 }
 
 test "a speck that leaves the corner free moves nobody" {
-  for frame, placement in placements_for(white_with([]), white_with([speck])) {
+  for frame, placement in across_a_cut(white_with([]), white_with([speck])) {
     expect placement.corner == :bottom_right and placement.shrunk_slide is none
     expect placement.hidden_pixels == if frame < 10 { 0 } else { 3 }
   }
 }
 
 test "a speck that's over the limit moves the interpreter" {
-  for frame, placement in placements_for(white_with([]), white_with([Rect { ..speck, width: 4 }])) {
+  for frame, placement in across_a_cut(white_with([]), white_with([Rect { ..speck, width: 4 }])) {
     expect placement.corner == if frame < 12 { :bottom_right } else { :bottom_left }
   }
 }
 
 test "the first position avoids even a speck" {
   slide = white_with([speck])
-  expect placements_for(slide, slide).all(placement => placement.corner == :bottom_left)
+  expect across_a_cut(slide, slide).all(placement => placement.corner == :bottom_left)
 }
 
 test "a shrunk slide gets its size back around the interpreter, if that corner is free" {
   lines = [10, 80].map(y => Rect { x: 0, y, width: 160, height: 1 })
-  for frame, placement in placements_for(white_with(lines), white_with([speck])) {
+  for frame, placement in across_a_cut(white_with(lines), white_with([speck])) {
     expect placement.corner == :bottom_right
     expect (placement.shrunk_slide is none) == (frame >= 13)
   }
 }
 
 test "the default settings stay as callers know them" {
-  expect (usual.color_tolerance, usual.free_per_mille, usual.min_contrast) == (10, 2, 48)
-  expect usual.surround == Color { red: 32, green: 32, blue: 32 }
-  expect usual.preferred_height is none and usual.hand_colors.is_empty()
+  expect (tiny.color_tolerance, tiny.free_per_mille, tiny.min_contrast) == (10, 2, 48)
+  expect tiny.surround == Color { red: 32, green: 32, blue: 32 }
+  expect tiny.preferred_height is none and tiny.hand_colors.is_empty()
 }
 
 test "settings that can't be met are refused" {
   outside = Rect { ..caption_band, x: 9 }
   expect Compositor(Settings {
-    ..usual,
+    ..tiny,
     captions: [caption_band, outside],
   }) fails :caption_outside_slide(1)
 
-  expect Compositor(Settings { ..usual, min_height: 31 }) fails :no_room
-  expect Compositor(Settings { ..usual, min_height: 30 }) succeeds
+  expect Compositor(Settings { ..tiny, min_height: 31 }) fails :no_room
+  expect Compositor(Settings { ..tiny, min_height: 30 }) succeeds
 }
 
 test "a frame of the wrong size is refused, and isn't counted" {
-  var compositor = Compositor(usual), out = List.filled(9216, u8(0))
+  var compositor = Compositor(tiny), out = List.filled(9216, u8(0))
   slide = slide_with([]).bytes()
   signer = hand(120).bytes()
   expect compositor.compose_into(slide[4..], signer, edit out) fails WrongSize {
@@ -342,11 +327,11 @@ test "a frame of the wrong size is refused, and isn't counted" {
 }
 
 test "the log has a line for each change of position or backing" {
-  var compositor = Compositor(usual)
-  _ = compositor.show(slide_with([]), hand(120))
-  for _ in 0..5 { _ = compositor.show(slide_with([]), hand(220)) }
+  var compositor = Compositor(tiny)
+  _ = show(edit compositor, slide_with([]), hand(120))
+  for _ in 0..5 { _ = show(edit compositor, slide_with([]), hand(220)) }
   for _ in 0..3 {
-    _ = compositor.show(slide_with([left_chart, right_chart]), hand(220))
+    _ = show(edit compositor, slide_with([left_chart, right_chart]), hand(220))
   }
 
   expect compositor.take_log().map(placement => "{placement}") == [
@@ -356,7 +341,7 @@ test "the log has a line for each change of position or backing" {
     "frame 8: bottom_right 12x12+52+18, slide shrunk to 52x30+0+0, backing off, 0 pixels hidden",
   ]
 
-  _ = compositor.show(slide_with([left_chart, right_chart]), hand(220))
+  _ = show(edit compositor, slide_with([left_chart, right_chart]), hand(220))
   expect compositor.take_log().is_empty()
 }
 

@@ -1,40 +1,34 @@
 // Slide frames that have the captions in them, as a caller sees them.
 
 import interpreter { Compositor, Placement, Rect, Settings, Template }
-import ./cases { block, usual, white }
+import ./helpers { block, first_placement, play, usual, white }
 import ./plain { Image }
-import ./samples { flat, gray, painted, transparent }
+import ./samples { gray, painted }
 
 const box = Rect { x: 13, y: 77, width: 134, height: 10 }
 
 // Shows a slide for 40 frames, with a black caption box on frames 10 to 19 and 30 to 39.
-fn placements_for(slide: Image, templates: [Template]) -> List<Placement> {
+fn with_blinking_box(slide: Image, templates: [Template]) -> List<Placement> {
   var compositor = Compositor(Settings { ..usual, captions: [box], templates })
-  frames = [slide.bytes(), painted(slide, box, gray(0)).bytes()]
-  signer = flat(usual.signer_size, transparent).bytes()
-  List.filled_by(40, frame => compositor.compose(frames[frame / 10 % 2], signer).placement)
+  captioned = painted(slide, box, gray(0))
+  [slide, captioned, slide, captioned].flat_map(shown => play(edit compositor, shown, 10))
 }
 
 test "a caption box doesn't make a black panel the background" {
-  for placement in placements_for(painted(white(), block(73, 90, 87, 0), gray(0)), []) {
+  for placement in with_blinking_box(painted(white(), block(73, 90, 87, 0), gray(0)), []) {
     expect placement.corner == :bottom_left and placement.shrunk_slide is none
   }
 }
 
 test "a caption box doesn't change the template in use" {
   pictures = [white(), painted(white(), block(160, 14, 0, 76), gray(0))]
-  for placement in placements_for(
+  for placement in with_blinking_box(
     white(),
     pictures.map(each => Template { picture: each.bytes() }),
   ) {
     expect placement.template == 0
     expect placement.corner == :bottom_right and placement.shrunk_slide is none
   }
-}
-
-fn first_placement(settings: Settings, slide: Image) -> Placement {
-  var compositor = Compositor(settings)
-  compositor.compose(slide.bytes(), flat(settings.signer_size, transparent).bytes()).placement
 }
 
 test "a template is in use if a quarter of the pixels outside the caption areas match it" {

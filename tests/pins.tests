@@ -4,19 +4,8 @@ import interpreter {
   Compositor, Corner, Extent, Placement, Rect, Settings, SlideTooNarrow, Template, WrongSize,
 }
 import random
-import ./cases { block, busy_bottom_right, usual, white }
-import ./plain { Image }
-import ./samples { flat, gray, painted, transparent }
-
-// Shows one slide for some frames, with a transparent interpreter.
-fn Compositor.show(edit self, slide: Image, frame_count: Size) -> List<Placement> {
-  (pixels, signer) = (slide.bytes(), flat(@settings.signer_size, transparent).bytes())
-  List.filled_by(frame_count, _ => @compose(pixels, signer).placement)
-}
-
-fn Compositor.show_once(edit self, slide: Image) -> Placement { @show(slide, 1)[0] }
-
-fn Compositor.logged_frames(edit self) -> List<Int> { @take_log().map(each => each.frame) }
+import ./helpers { blank, block, busy_bottom_right, logged_frames, play, show, usual, white }
+import ./samples { flat, gray, painted }
 
 test "a placement's text ends with the pin, after any template" {
   var bare = Compositor(usual)
@@ -24,47 +13,49 @@ test "a placement's text ends with the pin, after any template" {
     Compositor(Settings { ..usual, templates: [Template { picture: white().bytes() }] })
   bare.pin(:top_left)
   templated.pin(:top_left)
-  expect "{bare.show_once(white())}"
+  expect "{show(edit bare, white())}"
     == "frame 0: top_left 40x40+0+0, backing off, 0 pixels hidden, pinned to top_left"
-  expect "{templated.show_once(white())}"
+  expect "{show(edit templated, white())}"
     == "frame 0: top_left 40x40+0+0, backing off, 0 pixels hidden, template 0, pinned to top_left"
 }
 
 test "a pin moves the interpreter on the next frame, and a release leaves them there" {
   corner = each(Corner.bottom_left, :bottom_right)
-  var compositor = Compositor(usual), placements = compositor.show(white(), 10)
+  var compositor = Compositor(usual), placements = play(edit compositor, white(), 10)
   compositor.pin(corner)
-  placements += compositor.show(white(), 5)
+  placements += play(edit compositor, white(), 5)
   compositor.release_pin()
-  placements += compositor.show(white(), 5)
+  placements += play(edit compositor, white(), 5)
   for frame, placement in placements {
     expect placement.corner == if frame < 10 { :bottom_right } else { corner }
     expect placement.pinned == if 10 <= frame <= 14 { some(corner) } else { none }
   }
 
   if corner is :bottom_left {
-    expect compositor.logged_frames() == [0, 10]
+    expect logged_frames(edit compositor) == [0, 10]
   } else {
-    expect compositor.logged_frames() == [0] and placements[10].frames_held == 11
+    expect logged_frames(edit compositor) == [0] and placements[10].frames_held == 11
   }
 }
 
 // Of 30 frames, 10 to 19 have a block at the bottom right.
-fn Compositor.show_passing_block(edit self) -> List<Placement> {
-  @show(white(), 10) + @show(busy_bottom_right(), 10) + @show(white(), 10)
+fn play_passing_block(edit compositor: Compositor) -> List<Placement> {
+  play(edit compositor, white(), 10)
+    + play(edit compositor, busy_bottom_right(), 10)
+    + play(edit compositor, white(), 10)
 }
 
 test "the slide shrinks while the pinned corner isn't free, however empty the others are" {
   var pinned = Compositor(usual), unpinned = Compositor(usual)
   pinned.pin(:bottom_right)
-  for frame, placement in pinned.show_passing_block() {
+  for frame, placement in play_passing_block(edit pinned) {
     expect placement.corner == :bottom_right
     expect placement.hidden_pixels == if 10 <= frame <= 11 { 200 } else { 0 }
     expect placement.shrunk_slide
       == if 12 <= frame <= 22 { some(block(120, 68, 0, 11)) } else { none }
   }
 
-  for frame, placement in unpinned.show_passing_block() {
+  for frame, placement in play_passing_block(edit unpinned) {
     expect placement.corner == if frame < 12 { :bottom_right } else { :bottom_left }
     expect placement.hidden_pixels == if 10 <= frame <= 11 { 200 } else { 0 }
   }
@@ -72,19 +63,19 @@ test "the slide shrinks while the pinned corner isn't free, however empty the ot
 
 test "a move to a pinned corner has no wait, even on the frame that content appears" {
   var compositor = Compositor(usual)
-  _ = compositor.show(white(), 10)
+  _ = play(edit compositor, white(), 10)
   compositor.pin(:top_left)
-  placement = compositor.show_once(busy_bottom_right())
+  placement = show(edit compositor, busy_bottom_right())
   expect placement.corner == :top_left and placement.shrunk_slide is none
 }
 
 test "after a release, a better corner waits for two frames" {
   var compositor = Compositor(usual)
   compositor.pin(:bottom_right)
-  _ = compositor.show(white(), 10) + compositor.show(busy_bottom_right(), 10)
+  _ = play(edit compositor, white(), 10) + play(edit compositor, busy_bottom_right(), 10)
   compositor.release_pin()
   shrunk = some(block(120, 68, 0, 11))
-  expect compositor.show(busy_bottom_right(), 3).map(each => (each.corner, each.shrunk_slide))
+  expect play(edit compositor, busy_bottom_right(), 3).map(each => (each.corner, each.shrunk_slide))
     == [(:bottom_right, shrunk), (:bottom_right, shrunk), (:bottom_left, none)]
 }
 
@@ -97,68 +88,68 @@ test "the interpreter arrives with a shrunk slide if the corner has content, or 
   }
 
   var compositor = Compositor(settings)
-  expect compositor.show(slide, 10).all(each => each.corner == :bottom_right)
+  expect play(edit compositor, slide, 10).all(each => each.corner == :bottom_right)
   compositor.pin(:bottom_left)
-  placement = compositor.show_once(slide)
+  placement = show(edit compositor, slide)
   expect placement.corner == :bottom_left and placement.hidden_pixels == 0
   expect placement.shrunk_slide == block(120, 68, 40, 11)
 }
 
 test "a new pin replaces the old, and outlasts a frame that's refused" {
   var compositor = Compositor(usual)
-  _ = compositor.show(white(), 10)
+  _ = play(edit compositor, white(), 10)
   compositor.pin(:top_left)
   compositor.pin(:top_right)
   if each(false, true) {
     expect compositor.compose([], []) fails WrongSize { kind: :slide, .. }
   }
 
-  placement = compositor.show_once(white())
+  placement = show(edit compositor, white())
   expect placement.frame == 10 and placement.corner == :top_right and placement.pinned == :top_right
 }
 
 test "a pin that no frame sees changes nothing, and nor does a release with no pin" {
-  var compositor = Compositor(usual), placements = compositor.show(white(), 10)
+  var compositor = Compositor(usual), placements = play(edit compositor, white(), 10)
   if each(false, true) { compositor.pin(:top_left) }
   compositor.release_pin()
-  placements += compositor.show(white(), 10)
+  placements += play(edit compositor, white(), 10)
   expect placements.all(each => each.corner == :bottom_right and each.pinned is none)
-  expect compositor.logged_frames() == [0]
+  expect logged_frames(edit compositor) == [0]
 }
 
 test "a pin that comes during the hold is named at once, and obeyed as the hold ends" {
   var compositor = Compositor(usual)
-  _ = compositor.show_once(white())
+  _ = show(edit compositor, white())
   compositor.pin(:top_left)
-  placements = compositor.show(white(), 3)
+  placements = play(edit compositor, white(), 3)
   expect placements.map(each => each.corner) == [:bottom_right, :bottom_right, :top_left]
   expect placements.all(each => each.pinned == :top_left)
-  expect compositor.logged_frames() == [0, 3]
+  expect logged_frames(edit compositor) == [0, 3]
 }
 
 test "pinning the interpreter's own corner just as the hold ends shrinks the slide on time" {
   var compositor = Compositor(usual)
-  _ = compositor.show(white(), 1) + compositor.show(busy_bottom_right(), 2)
+  _ = play(edit compositor, white(), 1) + play(edit compositor, busy_bottom_right(), 2)
   compositor.pin(:bottom_right)
-  expect compositor.show_once(busy_bottom_right()).shrunk_slide == block(120, 68, 0, 11)
+  expect show(edit compositor, busy_bottom_right()).shrunk_slide == block(120, 68, 0, 11)
 }
 
-test "so does pinning it again, in place of a pin that has moved nobody" {
+test "pinning their own corner again, in place of a waiting pin, shrinks the slide on time" {
   var compositor = Compositor(usual)
   compositor.pin(:bottom_right)
-  _ = compositor.show(white(), 1) + compositor.show(busy_bottom_right(), 1)
+  _ = play(edit compositor, white(), 1) + play(edit compositor, busy_bottom_right(), 1)
   compositor.pin(:top_left)
-  _ = compositor.show_once(busy_bottom_right())
+  _ = show(edit compositor, busy_bottom_right())
   compositor.pin(:bottom_right)
-  expect compositor.show_once(busy_bottom_right()).shrunk_slide == block(120, 68, 0, 11)
+  expect show(edit compositor, busy_bottom_right()).shrunk_slide == block(120, 68, 0, 11)
 }
 
 test "a pin on the very frame of a cut shrinks a blank slide, and one a frame later doesn't" {
-  (delay, black) = (each(0, 1), flat(usual.slide_size, gray(0)))
+  (delay, black) = (each(0, 1), blank(0))
   var compositor = Compositor(usual)
-  _ = compositor.show(white(), 10) + compositor.show(black, delay)
+  _ = play(edit compositor, white(), 10) + play(edit compositor, black, delay)
   compositor.pin(:top_left)
-  for placement in compositor.show(black, 3) {
+  for placement in play(edit compositor, black, 3) {
     expect placement.corner == :top_left and (placement.shrunk_slide is none) == (delay == 1)
   }
 }
@@ -167,7 +158,7 @@ test "a corner keeps its name when captions push its place into the other half" 
   captions = [block(100, 17, 0, 8), block(100, 17, 0, 60)]
   var compositor = Compositor(Settings { ..usual, captions })
   compositor.pin(:bottom_left)
-  placement = compositor.show_once(white())
+  placement = show(edit compositor, white())
   expect placement.corner == :bottom_left and placement.signer_area == block(40, 40, 100, 50)
 }
 
@@ -176,7 +167,7 @@ fn pinned_beside_a_caption(min_shrunk_width: Int) -> Compositor {
   var compositor =
     Compositor(Settings { ..usual, captions: [block(20, 10, 0, 40)], min_shrunk_width })
   compositor.pin(:bottom_left)
-  expect compositor.show(white(), 10).all(each => each.corner == :bottom_left)
+  expect play(edit compositor, white(), 10).all(each => each.corner == :bottom_left)
   compositor
 }
 
@@ -185,14 +176,14 @@ const too_narrow = SlideTooNarrow { corner: :bottom_right, width: 100, least_wid
 test "a pin is refused if its corner's shrunk slide is too narrow, and the earlier pin stays" {
   var compositor = pinned_beside_a_caption(101)
   expect compositor.pin(:bottom_right) fails too_narrow
-  placement = compositor.show_once(white())
+  placement = show(edit compositor, white())
   expect placement.corner == :bottom_left and placement.pinned == :bottom_left
 }
 
 test "a pin whose corner leaves just the least width is accepted" {
   var compositor = pinned_beside_a_caption(100)
   compositor.pin(:bottom_right)
-  placement = compositor.show_once(white())
+  placement = show(edit compositor, white())
   expect placement.corner == :bottom_right and placement.shrunk_slide is none
 }
 
@@ -226,7 +217,7 @@ test "a pinned interpreter goes by the hold and by that corner alone" (seed: u32
     if rng.chance(0.2) { pinned = Corner.all.get(rng.below(5)) }
     if pinned is some(corner) { compositor.pin(corner) } else { compositor.release_pin() }
     latest = compositor.latest
-    now = compositor.show_once(slides[number])
+    now = show(edit compositor, slides[number])
     expect now.pinned == pinned and now.template == number
     last_two = copy earlier.last_items(2)
     earlier.push(now)

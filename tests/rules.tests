@@ -4,6 +4,7 @@ import interpreter {
   Backing, Color, Compositor, Corner, Extent, Frame, Placement, Rect, Settings, Side, Template,
 }
 import random { Rng }
+import ./helpers { show }
 import ./plain { Image, Panel, Pixel }
 import ./samples { flat, gray, painted, transparent }
 
@@ -255,7 +256,7 @@ test "the first frame hides the least that any corner would, or else shrinks the
     free_per_mille: 100,
   })
 
-  placement = compositor.compose(slide.bytes(), signer.bytes()).placement
+  placement = show(edit compositor, slide, signer)
 
   background = plain.background(slide, 10)
   least = [(0, 0), (44, 0), (0, 21), (44, 21)]
@@ -303,7 +304,7 @@ test "the interpreter only leaves a corner that isn't free, for the one that hid
     })
 
     latest = compositor.latest
-    now = compositor.compose(slide.bytes(), signer.bytes()).placement
+    now = show(edit compositor, slide, signer)
     if latest is some(last) and hidden[Int(last.corner)] <= limit {
       expect now.corner == last.corner
       if now.frames_held == 1 { expect now.shrunk_slide is none }
@@ -374,7 +375,7 @@ test "the backing goes by which ones are steady, and starts afresh in each posit
     fist = Rect { x: 1, y: 1, width: 2, height: 2 }
     signer = painted(flat(compositor.settings.signer_size, transparent), fist, gray(hand))
     last = compositor.latest?.backing else :off
-    placement = compositor.compose(slide.bytes(), signer.bytes()).placement
+    placement = show(edit compositor, slide, signer)
 
     canvas = if placement.shrunk_slide is some(place) {
       plain.with_slide_shrunk(slide, place, gray(32), [])

@@ -1,10 +1,8 @@
 // Decks that have templates, as a caller sees them.
 
-import interpreter {
-  Compositor, Corner, Extent, Placement, Rect, Settings, SettingsError, Template,
-}
+import interpreter { Compositor, Corner, Extent, Rect, Settings, SettingsError, Template }
 import random { Rng }
-import ./cases { block, usual, white }
+import ./helpers { blank, block, first_placement, logged_frames, play, show, usual, white }
 import ./plain { Image, Pixel }
 import ./samples { flat, gray, painted, transparent }
 
@@ -59,17 +57,6 @@ test "a refusal names the template, and says what's wrong with it" {
     == "template 0: ignored area 2 isn't inside the slide"
   expect "{SettingsError.bad_template(3, :protected_area_outside(0))}"
     == "template 3: protected area 0 isn't inside the slide"
-}
-
-// Shows the slides in order, with a transparent interpreter.
-fn Compositor.play(edit self, slides: [Image]) -> List<Placement> {
-  signer = flat(@settings.signer_size, transparent).bytes()
-  slides.map(slide => @compose(slide.bytes(), signer).placement)
-}
-
-fn first_placement(settings: Settings, slide: Image) -> Placement {
-  var compositor = Compositor(settings)
-  compositor.play([slide])[0]
 }
 
 fn chart(width: Int) -> Image {
@@ -151,22 +138,21 @@ test "a deck's decorations aren't content, whatever its template's alpha" {
 test "a change of template is content for one frame, and adds nothing to the log" {
   with_logo = painted(deck(), block(10, 4, 145, 70), color(200, 0, 0))
   var compositor = Compositor(using([deck(), with_logo, with_logo].map(template_of)))
-  for frame, placement in compositor.play(List.filled(10, deck()) + List.filled(10, with_logo)) {
+  for frame, placement in play(edit compositor, deck(), 10) + play(edit compositor, with_logo, 10) {
     expect placement.corner == :bottom_right and placement.shrunk_slide is none
     expect placement.template == frame / 10
     expect placement.hidden_pixels == if frame == 10 { 40 } else { 0 }
   }
 
-  expect compositor.take_log().map(placement => placement.frame) == [0]
+  expect logged_frames(edit compositor) == [0]
 }
 
 test "the backing goes by what's behind the hands, even if that's the template" {
   slide = painted(white(), block(40, 40, 120, 50), gray(0))
   signer = painted(flat(usual.signer_size, transparent), block(20, 20, 10, 10), gray(20))
-  var knowing = Compositor(using([template_of(slide)])), unknowing = Compositor(usual)
-  expect "{knowing.compose(slide.bytes(), signer.bytes()).placement}"
+  expect "{first_placement(using([template_of(slide)]), slide, signer)}"
     == "frame 0: bottom_right 40x40+120+50, backing light_50, 0 pixels hidden, template 0"
-  placement = unknowing.compose(slide.bytes(), signer.bytes()).placement
+  placement = first_placement(usual, slide, signer)
   expect placement.corner == :bottom_left and placement.shrunk_slide is none
 }
 
@@ -180,7 +166,7 @@ fn blinking(area: Rect) -> List<Image> {
 test "an ignored area is never content, even as it changes, but the pixels beside it are" {
   settings = using([Template { ..template_of(deck()), ignored: [clock] }])
   var compositor = Compositor(settings)
-  for placement in compositor.play(blinking(clock)) {
+  for placement in blinking(clock).map(slide => show(edit compositor, slide)) {
     expect placement.corner == :bottom_right and placement.shrunk_slide is none
     expect placement.hidden_pixels == 0
   }
@@ -193,7 +179,7 @@ test "only the areas of the template in use apply" {
   unused = Template { ..template_of(white()), ignored: [clock], protected: [block(9, 9, 0, 60)] }
   expect "{first_placement(using([unused, template_of(deck())]), blinking(clock)[0])}"
     == "frame 0: bottom_left 40x40+0+50, backing off, 0 pixels hidden, template 1"
-  expect "{first_placement(using([unused]), painted(flat(usual.slide_size, gray(90)), clock, gray(0)))}"
+  expect "{first_placement(using([unused]), painted(blank(90), clock, gray(0)))}"
     == "frame 0: bottom_left 40x40+0+50, backing off, 0 pixels hidden"
 }
 
@@ -202,7 +188,7 @@ test "a protected area that appears under the interpreter is hidden until the ho
   sponsored = Template { ..template_of(night), protected: [block(10, 10, 145, 75)] }
   var compositor =
     Compositor(Settings { ..using([template_of(deck()), sponsored]), min_hold_frames: 10 })
-  placements = compositor.play(List.filled(3, deck()) + List.filled(17, night))
+  placements = play(edit compositor, deck(), 3) + play(edit compositor, night, 17)
   expect placements.map(placement => placement.hidden_pixels)
     == [0, 0, 0, 1600] + List.filled(6, 100) + List.filled(10, 0)
   for frame, placement in placements {
@@ -307,7 +293,7 @@ test "a talk's templates, counts and positions keep the rules" (seed: u32) {
       corner => hidden[Int(corner)] <= limit and areas[Int(corner)].avoids(protected)
     )
     last = compositor.latest
-    now = compositor.play([slide])[0]
+    now = show(edit compositor, slide)
     expect now.template == in_use
     if now.shrunk_slide is none { expect now.hidden_pixels == hidden[Int(now.corner)] }
     if last is some(previous) and free.has(previous.corner) {
