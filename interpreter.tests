@@ -1,23 +1,24 @@
+// Examples of the first position, the moves, the backing, the sizes and the calls, in that order.
+// Those of captions, odd frames, pins and templates are in tests/.
+
 import ./tests/helpers {
   blank, first_placement, logged_frames, play, show, usual, white, white_with,
 }
 import ./tests/plain { Image, Pixel }
 import ./tests/samples { flat, gray, painted, transparent }
 
-const slide_size = Extent { width: 64, height: 36 }
-const signer_size = Extent { width: 24, height: 24 }
 const caption_band = Rect { x: 4, y: 30, width: 56, height: 4 }
 
 const tiny = Settings {
-  slide_size,
-  signer_size,
+  slide_size: Extent { width: 64, height: 36 },
+  signer_size: Extent { width: 24, height: 24 },
   min_height: 12,
   min_hold_frames: 3,
   captions: [caption_band],
 }
 
-fn slide_with(charts: [Rect]) -> Image {
-  var slide = flat(slide_size, gray(255))
+fn tiny_slide_with(charts: [Rect]) -> Image {
+  var slide = flat(tiny.slide_size, gray(255))
   for chart in charts { slide = painted(slide, chart, gray(90)) }
   slide
 }
@@ -26,12 +27,36 @@ const right_chart = Rect { x: 44, y: 2, width: 18, height: 26 }
 const left_chart = Rect { x: 2, y: 2, width: 18, height: 26 }
 
 fn hand(level: Int) -> Image {
-  painted(flat(signer_size, transparent), Rect { x: 6, y: 6, width: 12, height: 12 }, gray(level))
+  painted(
+    flat(tiny.signer_size, transparent),
+    Rect { x: 6, y: 6, width: 12, height: 12 },
+    gray(level),
+  )
 }
 
+const pale = Color { red: 240, green: 215, blue: 200 }
+
+// Long dark hair, a gray top and a pale fist.
+fn figure() -> Image {
+  var image = flat(usual.signer_size, transparent)
+  hair = Pixel { red: 30, green: 20, blue: 20, alpha: 255 }
+  image = painted(image, Rect { x: 2, y: 2, width: 10, height: 30 }, hair)
+  image = painted(image, Rect { x: 14, y: 10, width: 14, height: 28 }, gray(110))
+  painted(image, Rect { x: 31, y: 4, width: 6, height: 6 }, samples.opaque(pale))
+}
+
+const speck = Rect { x: 150, y: 80, width: 3, height: 1 }
+
+// Shows one slide for frames 0 to 9, and another for frames 10 to 19.
+fn across_a_cut(first: Image, second: Image) -> List<Placement> {
+  var compositor = Compositor(usual)
+  play(edit compositor, first, 10, figure()) + play(edit compositor, second, 10, figure())
+}
+
+// The first position.
+
 test "the interpreter stands clear of the chart, and above the captions" {
-  var compositor = Compositor(tiny)
-  expect show(edit compositor, slide_with([right_chart]), hand(120)) == Placement {
+  expect first_placement(tiny, tiny_slide_with([right_chart]), hand(120)) == Placement {
     frame: 0,
     corner: :bottom_left,
     signer_area: Rect { x: 0, y: 18, width: 12, height: 12 },
@@ -42,24 +67,15 @@ test "the interpreter stands clear of the chart, and above the captions" {
   }
 }
 
-test "a chart that appears behind the interpreter is only hidden until the hold is over" {
-  var compositor = Compositor(tiny)
-  shown = [slide_with([])] + List.filled(3, slide_with([right_chart]))
-  placements = shown.map(slide => show(edit compositor, slide, hand(170)))
-  expect placements.map(each => (each.corner, each.hidden_pixels))
-    == [(:bottom_right, 0), (:bottom_right, 100), (:bottom_right, 100), (:bottom_left, 0)]
-}
-
 test "the slide shrinks when no corner is free" {
-  var compositor = Compositor(tiny)
-  placement = show(edit compositor, slide_with([left_chart, right_chart]), hand(120))
+  placement = first_placement(tiny, tiny_slide_with([left_chart, right_chart]), hand(120))
   expect placement.shrunk_slide == Rect { x: 0, y: 0, width: 52, height: 30 }
   expect placement.hidden_pixels == 0
 }
 
 const roomy = Settings {
   slide_size: Extent { width: 320, height: 192 },
-  signer_size,
+  signer_size: tiny.signer_size,
   min_height: 60,
   min_hold_frames: 3,
 }
@@ -72,15 +88,13 @@ test "a chart's gridlines aren't taken for the background" {
     slide = painted(slide, Rect { x, y: 0, width: 1, height: 192 }, gray(0))
   }
 
-  var compositor = Compositor(roomy)
-  expect show(edit compositor, slide, hand(120)).corner == :top_right
+  expect first_placement(roomy, slide, hand(120)).corner == :top_right
 }
 
 test "a faint header doesn't make a pale chart look like blank paper" {
   header = Rect { x: 0, y: 0, width: 320, height: 24 }
   page = painted(flat(roomy.slide_size, gray(255)), header, gray(248))
-  var compositor = Compositor(roomy)
-  expect show(edit compositor, painted(page, bottom_right_chart, gray(240)), hand(120)).corner
+  expect first_placement(roomy, painted(page, bottom_right_chart, gray(240)), hand(120)).corner
     == :bottom_left
 }
 
@@ -88,32 +102,59 @@ test "a page number may be hidden, but only up to the limit" {
   dots = [(0, 0), (63, 0), (0, 20), (63, 20)].map(((x, y)) => Rect { x, y, width: 1, height: 1 })
   var strict = Compositor(Settings { ..tiny, free_per_mille: 6 })
   var lenient = Compositor(Settings { ..tiny, free_per_mille: 7 })
-  expect show(edit strict, slide_with(dots), hand(120)).shrunk_slide is not none
-  expect show(edit lenient, slide_with(dots), hand(120)).shrunk_slide is none
+  expect show(edit strict, tiny_slide_with(dots), hand(120)).shrunk_slide is not none
+  expect show(edit lenient, tiny_slide_with(dots), hand(120)).shrunk_slide is none
 }
+
+test "the first position avoids even a speck" {
+  slide = white_with([speck])
+  expect across_a_cut(slide, slide).all(placement => placement.corner == :bottom_left)
+}
+
+// The moves.
+
+test "a chart that appears behind the interpreter is only hidden until the hold is over" {
+  var compositor = Compositor(tiny)
+  shown = [tiny_slide_with([])] + List.filled(3, tiny_slide_with([right_chart]))
+  placements = shown.map(slide => show(edit compositor, slide, hand(170)))
+  expect placements.map(each => (each.corner, each.hidden_pixels))
+    == [(:bottom_right, 0), (:bottom_right, 100), (:bottom_right, 100), (:bottom_left, 0)]
+}
+
+test "a speck that leaves the corner free moves nobody" {
+  for frame, placement in across_a_cut(white(), white_with([speck])) {
+    expect placement.corner == :bottom_right and placement.shrunk_slide is none
+    expect placement.hidden_pixels == if frame < 10 { 0 } else { 3 }
+  }
+}
+
+test "a speck that's over the limit moves the interpreter" {
+  for frame, placement in across_a_cut(white(), white_with([Rect { ..speck, width: 4 }])) {
+    expect placement.corner == if frame < 12 { :bottom_right } else { :bottom_left }
+  }
+}
+
+test "a shrunk slide gets its size back around the interpreter, if that corner is free" {
+  lines = [10, 80].map(y => Rect { x: 0, y, width: 160, height: 1 })
+  for frame, placement in across_a_cut(white_with(lines), white_with([speck])) {
+    expect placement.corner == :bottom_right
+    expect (placement.shrunk_slide is none) == (frame >= 13)
+  }
+}
+
+// The backing.
 
 test "pale hands get a dark backing on white, and dark hands a light one on black" {
   var on_white = Compositor(tiny), on_black = Compositor(tiny)
-  expect show(edit on_white, flat(slide_size, gray(255)), hand(220)).backing == :dark_50
-  expect show(edit on_black, flat(slide_size, gray(0)), hand(40)).backing == :light_50
+  expect show(edit on_white, flat(tiny.slide_size, gray(255)), hand(220)).backing == :dark_50
+  expect show(edit on_black, flat(tiny.slide_size, gray(0)), hand(40)).backing == :light_50
 }
 
 test "a backing doesn't follow the interpreter to a corner that has no need of it" {
   var compositor = Compositor(Settings { ..tiny, min_hold_frames: 1 })
-  shown = [slide_with([])] + List.filled(3, slide_with([right_chart]))
+  shown = [tiny_slide_with([])] + List.filled(3, tiny_slide_with([right_chart]))
   expect shown.map(slide => show(edit compositor, slide, hand(90)).backing)
     == [:off, :light_50, :light_50, :off]
-}
-
-const pale = Color { red: 240, green: 215, blue: 200 }
-
-// Long dark hair, a gray top and a pale fist.
-fn figure() -> Image {
-  var image = flat(usual.signer_size, transparent)
-  hair = Pixel { red: 30, green: 20, blue: 20, alpha: 255 }
-  image = painted(image, Rect { x: 2, y: 2, width: 10, height: 30 }, hair)
-  image = painted(image, Rect { x: 14, y: 10, width: 14, height: 28 }, gray(110))
-  painted(image, Rect { x: 31, y: 4, width: 6, height: 6 }, samples.opaque(pale))
 }
 
 fn backing_for_figure(slide_level: Int, hand_colors: [Color]) -> Backing {
@@ -174,6 +215,8 @@ test "a backing stays while all are equally unclear, though a position would sta
   expect logged_frames(edit compositor) == [0]
   expect show(edit fresh, slide, mixed).backing == :off
 }
+
+// The sizes of the interpreter and of a shrunk slide.
 
 const full_hd = Extent { width: 1920, height: 1080 }
 
@@ -250,39 +293,7 @@ test "only the roomiest corner has to leave the least width, and the slide shrin
   expect compositor.latest?.shrunk_slide?.width == 120
 }
 
-// Shows one slide for frames 0 to 9, and another for frames 10 to 19.
-fn across_a_cut(first: Image, second: Image) -> List<Placement> {
-  var compositor = Compositor(usual)
-  play(edit compositor, first, 10, figure()) + play(edit compositor, second, 10, figure())
-}
-
-const speck = Rect { x: 150, y: 80, width: 3, height: 1 }
-
-test "a speck that leaves the corner free moves nobody" {
-  for frame, placement in across_a_cut(white_with([]), white_with([speck])) {
-    expect placement.corner == :bottom_right and placement.shrunk_slide is none
-    expect placement.hidden_pixels == if frame < 10 { 0 } else { 3 }
-  }
-}
-
-test "a speck that's over the limit moves the interpreter" {
-  for frame, placement in across_a_cut(white_with([]), white_with([Rect { ..speck, width: 4 }])) {
-    expect placement.corner == if frame < 12 { :bottom_right } else { :bottom_left }
-  }
-}
-
-test "the first position avoids even a speck" {
-  slide = white_with([speck])
-  expect across_a_cut(slide, slide).all(placement => placement.corner == :bottom_left)
-}
-
-test "a shrunk slide gets its size back around the interpreter, if that corner is free" {
-  lines = [10, 80].map(y => Rect { x: 0, y, width: 160, height: 1 })
-  for frame, placement in across_a_cut(white_with(lines), white_with([speck])) {
-    expect placement.corner == :bottom_right
-    expect (placement.shrunk_slide is none) == (frame >= 13)
-  }
-}
+// The settings, the refusals and the log.
 
 test "the default settings stay as callers know them" {
   expect (tiny.color_tolerance, tiny.free_per_mille, tiny.min_contrast) == (10, 2, 48)
@@ -303,7 +314,7 @@ test "settings that can't be met are refused" {
 
 test "a frame of the wrong size is refused, and isn't counted" {
   var compositor = Compositor(tiny), out = List.filled(9216, u8(0))
-  slide = slide_with([]).bytes()
+  slide = tiny_slide_with([]).bytes()
   signer = hand(120).bytes()
   expect compositor.compose_into(slide[4..], signer, edit out) fails WrongSize {
     kind: :slide,
@@ -328,10 +339,10 @@ test "a frame of the wrong size is refused, and isn't counted" {
 
 test "the log has a line for each change of position or backing" {
   var compositor = Compositor(tiny)
-  _ = show(edit compositor, slide_with([]), hand(120))
-  for _ in 0..5 { _ = show(edit compositor, slide_with([]), hand(220)) }
+  _ = show(edit compositor, tiny_slide_with([]), hand(120))
+  for _ in 0..5 { _ = show(edit compositor, tiny_slide_with([]), hand(220)) }
   for _ in 0..3 {
-    _ = show(edit compositor, slide_with([left_chart, right_chart]), hand(220))
+    _ = show(edit compositor, tiny_slide_with([left_chart, right_chart]), hand(220))
   }
 
   expect compositor.take_log().map(placement => "{placement}") == [
@@ -341,7 +352,7 @@ test "the log has a line for each change of position or backing" {
     "frame 8: bottom_right 12x12+52+18, slide shrunk to 52x30+0+0, backing off, 0 pixels hidden",
   ]
 
-  _ = show(edit compositor, slide_with([left_chart, right_chart]), hand(220))
+  _ = show(edit compositor, tiny_slide_with([left_chart, right_chart]), hand(220))
   expect compositor.take_log().is_empty()
 }
 
