@@ -2,7 +2,7 @@
 // Those of captions, odd frames, pins and templates are in tests/.
 
 import ./tests/helpers {
-  blank, first_placement, logged_frames, play, show, usual, white, white_with,
+  blank, busy_bottom_right, first_placement, logged_frames, play, show, usual, white, white_with,
 }
 import ./tests/plain { Image, Pixel }
 import ./tests/samples { flat, gray, painted, transparent }
@@ -335,6 +335,24 @@ test "a frame of the wrong size is refused, and isn't counted" {
   }
 
   expect compositor.compose_into(slide, signer, edit out).frame == 0
+}
+
+test "frames that are refused don't count toward the wait" {
+  var compositor = Compositor(usual)
+  var placements =
+    play(edit compositor, white(), 10) + play(edit compositor, busy_bottom_right(), 1)
+  for _ in 0..2 {
+    expect compositor.compose(busy_bottom_right().bytes()[4..], figure().bytes()) fails WrongSize {
+      kind: :slide,
+      ..,
+    }
+  }
+
+  placements += play(edit compositor, busy_bottom_right(), 9)
+  for frame, placement in placements {
+    expect placement.corner == if frame < 12 { :bottom_right } else { :bottom_left }
+    expect placement.hidden_pixels == if 10 <= frame <= 11 { 200 } else { 0 }
+  }
 }
 
 test "the log has a line for each change of position or backing" {

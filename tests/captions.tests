@@ -1,9 +1,9 @@
 // Slide frames that have the captions in them, as a caller sees them.
 
-import interpreter { Compositor, Placement, Rect, Settings, Template }
-import ./helpers { block, first_placement, play, usual, white }
-import ./plain { Image }
-import ./samples { gray, painted }
+import interpreter { Color, Compositor, Placement, Rect, Settings, Template }
+import ./helpers { block, first_placement, play, usual, white, white_with }
+import ./plain { Image, Pixel }
+import ./samples { flat, gray, painted, transparent }
 
 const box = Rect { x: 13, y: 77, width: 134, height: 10 }
 
@@ -40,4 +40,30 @@ test "a template is in use if a quarter of the pixels outside the caption areas 
   settings = Settings { ..usual, captions, templates: [Template { picture: white().bytes() }] }
   expect first_placement(settings, slide).template == 0
   expect first_placement(settings, painted(slide, block(1, 1, 0, 0), gray(0))).template is none
+}
+
+test "a caption area keeps its pixels beside a shrunk slide, and the whole frame is opaque" {
+  area = block(60, 6, 50, 84)
+  var slide = painted(white_with([block(160, 1, 0, 10), block(160, 1, 0, 70)]), area, Pixel {
+    red: 200,
+    green: 0,
+    blue: 0,
+    alpha: 0,
+  })
+
+  for edit pixel in slide.pixels { pixel.alpha = 0 }
+  var compositor = Compositor(Settings {
+    ..usual,
+    surround: Color { red: 10, green: 20, blue: 30 },
+    preferred_height: 20,
+    captions: [area],
+  })
+
+  frame = compositor.compose(slide.bytes(), flat(usual.signer_size, transparent).bytes())
+  expect frame.placement.signer_area == block(40, 40, 120, 50)
+  expect frame.placement.shrunk_slide == block(120, 68, 0, 8)
+  expect frame.pixels.chunk(0, 4) == [10, 20, 30, 255]
+  expect frame.pixels.chunk(160 * 89 + 159, 4) == [10, 20, 30, 255]
+  expect frame.pixels.chunk(160 * 8, 4) == [255, 255, 255, 255]
+  expect frame.pixels.chunk(160 * 84 + 50, 4) == [200, 0, 0, 255]
 }

@@ -144,6 +144,19 @@ test "pinning their own corner again, in place of a waiting pin, shrinks the sli
   expect show(edit compositor, busy_bottom_right()).shrunk_slide == block(120, 68, 0, 11)
 }
 
+test "a pin of their own corner makes the others wait two frames from its release, even in the hold" {
+  // A pin that's released before frame 0 is as good as none.
+  (released_at, moved_at) = each((0, 3), (2, 4), (3, 5))
+  var compositor = Compositor(usual)
+  compositor.pin(:bottom_right)
+  for frame in 0..10 {
+    if frame == released_at { compositor.release_pin() }
+    placement = show(edit compositor, if frame == 0 { white() } else { busy_bottom_right() })
+    expect placement.corner == if frame < moved_at { :bottom_right } else { :bottom_left }
+    expect placement.shrunk_slide is none
+  }
+}
+
 test "a pin on the very frame of a cut shrinks a blank slide, and one a frame later doesn't" {
   (delay, black) = (each(0, 1), blank(0))
   var compositor = Compositor(usual)

@@ -2,7 +2,10 @@
 
 import interpreter { Compositor, Corner, Extent, Rect, Settings, SettingsError, Template }
 import random { Rng }
-import ./helpers { blank, block, first_placement, logged_frames, play, show, usual, white }
+import ./helpers {
+  blank, block, busy_bottom_right, first_placement, logged_frames, play, show, usual, white,
+  white_with,
+}
 import ./plain { Image, Pixel }
 import ./samples { flat, gray, painted, transparent }
 
@@ -147,6 +150,22 @@ test "a change of template is content for one frame, and adds nothing to the log
   expect logged_frames(edit compositor) == [0]
 }
 
+// README.md has its reader check a template in this way.
+test "pinning each corner in turn finds a flaw in a template that isn't in the emptiest" {
+  settings = Settings { ..using([template_of(white())]), free_per_mille: 1000, min_hold_frames: 1 }
+  slide = white_with([block(10, 4, 145, 70)])
+  unpinned = first_placement(settings, slide)
+  expect unpinned.corner == :bottom_left and unpinned.hidden_pixels == 0
+
+  var compositor = Compositor(settings)
+  for corner in [Corner.bottom_right, :bottom_left, :top_right, :top_left] {
+    compositor.pin(corner)
+    placement = show(edit compositor, slide)
+    expect placement.corner == corner and placement.shrunk_slide is none
+    expect placement.hidden_pixels == if corner is :bottom_right { 40 } else { 0 }
+  }
+}
+
 test "the backing goes by what's behind the hands, even if that's the template" {
   slide = painted(white(), block(40, 40, 120, 50), gray(0))
   signer = painted(flat(usual.signer_size, transparent), block(20, 20, 10, 10), gray(20))
@@ -181,6 +200,18 @@ test "only the areas of the template in use apply" {
     == "frame 0: bottom_left 40x40+0+50, backing off, 0 pixels hidden, template 1"
   expect "{first_placement(using([unused]), painted(blank(90), clock, gray(0)))}"
     == "frame 0: bottom_left 40x40+0+50, backing off, 0 pixels hidden"
+}
+
+test "what one template ignored has just changed, if it's gone when another comes into use" {
+  ruled = white_with([block(160, 6, 0, 42)])
+  ignoring = Template { ..template_of(white()), ignored: [block(20, 10, 130, 60)] }
+  var compositor = Compositor(using([ignoring, template_of(ruled)]))
+  placements = play(edit compositor, busy_bottom_right(), 10) + play(edit compositor, ruled, 10)
+  for frame, placement in placements {
+    expect placement.corner == :bottom_right and placement.shrunk_slide is none
+    expect placement.template == frame / 10
+    expect placement.hidden_pixels == if frame == 10 { 200 } else { 0 }
+  }
 }
 
 test "a protected area that appears under the interpreter is hidden until the hold is over" {
