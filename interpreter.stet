@@ -12,6 +12,7 @@ must only panic explicitly
 
 import ./core/background { Point }
 import ./core/backing { Contrast }
+import ./core/caption_map { CaptionMap }
 import ./core/content { Baseline }
 import ./core/director { Director, Survey }
 import ./core/geometry
@@ -19,7 +20,7 @@ import ./core/layout { Layout, Stage }
 import ./core/model { Canvas, Scene, Shrunk }
 import ./core/painter { Painter, Sources }
 import ./core/picture { Picture }
-import ./core/templates { CaptionMap, Zone }
+import ./core/templates { Zone }
 
 // README.md describes these.
 pub type Backing = backing.Backing

@@ -8,7 +8,8 @@ import ./compare { color_in, color_of, differs, is_all, unlike }
 import ./geometry { Extent, Offset, Rect }
 import ./model { Blank, Look }
 import ./picture { Color, Picture }
-import ./templates { Template, Zone, in_zone }
+import ./pixel_maps { lanes_with }
+import ./templates { Template, Zone }
 
 // What a slide is compared with, besides the one before.
 pub type Baseline = background(Color) | template(read Template, [Zone])
@@ -252,8 +253,8 @@ simd fn Watch.count_on_template(
     }
 
     differing = unlike(now, blank, tolerance, lanes) | unlike(now, before, tolerance, lanes)
-    ignored = in_zone(zones[at / 4..], :ignored, lanes)
-    protected = in_zone(zones[at / 4..], :protected, lanes)
+    ignored = lanes_with(zones[at / 4..], Zone.ignored, lanes)
+    protected = lanes_with(zones[at / 4..], Zone.protected, lanes)
     found = protected | (differing & ~ignored)
     proof blocks.count_bits(found, done, size, x => look.is_content(area.x + x, frame_y))
     count += found.count_ones()

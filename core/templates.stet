@@ -1,12 +1,13 @@
 // A template is one of a deck's blank slides, with the areas that its pixels can't speak for.
 
-import masks
 import parallel
 import ./blocks { block_pixels }
+import ./caption_map { CaptionMap }
 import ./compare { color_in, unlike }
 import ./geometry { Extent, Offset, Rect }
 import ./model
 import ./picture { Picture }
+import ./pixel_maps { lanes_with }
 
 pub data Template {
   picture: List<u8>,           // A frame of the slide's size. Its alpha doesn't matter.
@@ -58,32 +59,8 @@ pub fn Template.fault(self, size: Extent) -> TemplateFault? {
   :protected_area_outside(try @protected.find_where(area => not area.fits_in(size)))
 }
 
-// The pixels that are ignored in choosing a template, which are those in caption areas.
-pub data CaptionMap { captions: ProofOnly<List<Rect>>, zones: List<Zone>, pixels_outside: Size }
-
-pub spec fn CaptionMap.suits(self, size: Extent) -> Bool {
-  @pixels_outside == model.pixels_outside(@captions, size)
-    and @zones.size == size.width * size.height + block_pixels
-    and every y in 0..size.height, x in 0..size.width {
-      (@zones[y * size.width + x] == :ignored) == model.is_in(@captions, x, y)
-    }
-}
-
-pub fn CaptionMap.new(captions: [Rect], size: Extent) -> CaptionMap {
-  proved require every area in captions { area.fits_in(size) }
-  claim result.captions == captions and result.suits(size)
-
-  var zones = List.filled(size.width * size.height + block_pixels, Zone.ordinary)
-  mark(captions, :ignored, size, edit zones)
-  rows: List<Offset> = List.filled_by(
-    size.height,
-    y => zones[y * size.width..][..size.width].count(zone => zone != :ignored),
-  )
-  CaptionMap { captions: proof_only(captions), pixels_outside: rows.sum(), zones }
-}
-
 // Returns the number of the first template that the most pixels outside the caption areas match, if
-// a quarter of them do.
+// a quarter of them do. A template's ignored and protected areas count like the rest of it.
 pub fn in_use(templates: [Template], slide: Picture, map: CaptionMap, tolerance: u8) -> Int? {
   proved require map.suits(slide.size)
     and every template in templates { template.suits(slide.size) }
@@ -125,25 +102,22 @@ fn row_counts(
     result[number] == model.matches_in_row(slide, template, map.captions, tolerance, y)
   }
 
-  zones = map.zones[y * slide.size.width..]
-  templates.map(template => matches_in_row(slide, template, zones, tolerance, y, map.captions))
+  is_caption = map.is_caption[y * slide.size.width..]
+  templates.map(template => matches_in_row(slide, template, is_caption, tolerance, y, map.captions))
 }
 
-// Returns how many pixels in row `y` of the slide match the template, and aren't in an ignored
-// zone.
+// Returns how many pixels in row `y` of the slide match the template, outside the caption areas.
 simd fn matches_in_row(
   slide: Picture,
   template: Template,
-  zones: [Zone],
+  is_caption: [Bool],
   tolerance: u8,
   y: Size,
   captions: ProofOnly<List<Rect>>,
 ) -> Offset {
   require template.picture.size == slide.pixels.size, y < slide.size.height
-  require slide.size.width + block_pixels <= zones.size
-  proved require every x in 0..slide.size.width {
-    (zones[x] == :ignored) == model.is_in(captions, x, y)
-  }
+  require slide.size.width + block_pixels <= is_caption.size
+  proved require every x in 0..slide.size.width { is_caption[x] == model.is_in(captions, x, y) }
 
   claim result == model.matches_in_row(slide, template, captions, tolerance, y)
 
@@ -163,8 +137,8 @@ simd fn matches_in_row(
     blank = blocks.load_part(blank_row[at..][..4 * lanes.count_ones()])
     prove every k in 0..size { color_in(now, k) == model.color_at(slide, done + k, y) }
     prove every k in 0..size { color_in(blank, k) == model.color_at(picture, done + k, y) }
-    ignored = in_zone(zones[at / 4..], :ignored, lanes)
-    matching = lanes & ~ignored & ~unlike(now, blank, tolerance, lanes)
+    in_captions = lanes_with(is_caption[at / 4..], true, lanes)
+    matching = lanes & ~in_captions & ~unlike(now, blank, tolerance, lanes)
     proof blocks.count_bits(
       matching,
       done,
@@ -178,7 +152,7 @@ simd fn matches_in_row(
   count
 }
 
-// Which kind of area a pixel is in.
+// Which kind of the template's own areas a pixel is in. That only matters in counting content.
 pub type Zone = ordinary | ignored | protected
 
 pub spec fn zone_at(template: Template, x: Int, y: Int) -> Zone {
@@ -187,58 +161,18 @@ pub spec fn zone_at(template: Template, x: Int, y: Int) -> Zone {
 }
 
 pub spec fn are_zones_of(zones: [Zone], template: Template, size: Extent) -> Bool {
-  zones.size == size.width * size.height + block_pixels
-    and every y in 0..size.height, x in 0..size.width {
-      zones[y * size.width + x] == zone_at(template, x, y)
-    }
+  zones.size == pixel_maps.size_for(size) and every y in 0..size.height, x in 0..size.width {
+    zones[y * size.width + x] == zone_at(template, x, y)
+  }
 }
 
-// Returns each pixel's zone, so that counting content takes no longer for many areas than for one.
-// There's enough padding at the end to read whole blocks.
+// Returns a map of each pixel's zone.
 pub fn zones_of(template: Template, size: Extent) -> List<Zone> {
   proved require template.suits(size)
   claim are_zones_of(result, template, size)
 
-  var zones = List.filled(size.width * size.height + block_pixels, Zone.ordinary)
-  mark(template.ignored, :ignored, size, edit zones)
-  mark(template.protected, :protected, size, edit zones)
+  var zones = List.filled(pixel_maps.size_for(size), Zone.ordinary)
+  pixel_maps.mark(template.ignored, Zone.ignored, size, edit zones)
+  pixel_maps.mark(template.protected, Zone.protected, size, edit zones)
   zones
-}
-
-// Returns a bit for each of these lanes whose pixel is in the zone.
-pub inline fn in_zone(zones: [Zone], zone: Zone, lanes: u16) -> u16 {
-  require block_pixels <= zones.size
-  claim every k in 0..64 {
-    has_bit(result, k) == (k < block_pixels and has_bit(lanes, k) and zones[k] == zone)
-  }
-
-  masks.bitmask_x16(k => zones[k] == zone) & lanes
-}
-
-fn mark(areas: [Rect], zone: Zone, size: Extent, edit zones: [Zone]) {
-  proved require zones.size >= size.width * size.height
-  proved require every area in areas { area.fits_in(size) }
-  claim every y in 0..size.height, x in 0..size.width {
-    at = y * size.width + x
-    zones[at] == if model.is_in(areas, x, y) { zone } else { (old zones)[at] }
-  }
-
-  for area in areas { mark_area(area, zone, size, edit zones) }
-}
-
-fn mark_area(area: Rect, zone: Zone, size: Extent, edit zones: [Zone]) {
-  proved require zones.size >= size.width * size.height and area.fits_in(size)
-  claim every y in 0..size.height, x in 0..size.width {
-    at = y * size.width + x
-    zones[at] == if area.has_pixel(x, y) { zone } else { (old zones)[at] }
-  }
-
-  for row in area.y..area.bottom() {
-    invariant every y in 0..size.height, x in 0..size.width {
-      at = y * size.width + x
-      zones[at] == if y < row and area.has_pixel(x, y) { zone } else { (old zones)[at] }
-    }
-
-    zones[row * size.width + area.x..][..area.width].fill(zone)
-  }
 }
