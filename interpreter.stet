@@ -10,17 +10,15 @@ pub module
 // A panic would stop a live presentation, so every index and sum in the package has to be proved.
 must only panic explicitly
 
-import ./core/background { Point }
 import ./core/backing { Contrast }
-import ./core/caption_map { CaptionMap }
-import ./core/content { Baseline }
+import ./core/baseline { BaselineFinder }
 import ./core/director { Director, Survey }
 import ./core/geometry
 import ./core/layout { Layout, Stage }
 import ./core/model { Canvas, Scene, Shrunk }
 import ./core/painter { Painter, Sources }
 import ./core/picture { Picture }
-import ./core/templates { Zone }
+import ./core/templates
 
 // README.md describes these.
 pub type Backing = backing.Backing
@@ -151,9 +149,7 @@ pub type Compositor {
   layout: Layout,
   director: Director,
   painter: Painter,
-  zones: List<List<Zone>>,   // For each template.
-  points: List<Point>,       // Those that count toward the background.
-  caption_map: CaptionMap?,  // Only templates need one.
+  baselines: BaselineFinder,
 
   // The last frame's placement.
   pub readonly latest: Placement? = none,
@@ -169,18 +165,8 @@ pub type Compositor {
     @layout.shown_size().height,
     @settings.preferred_height else @settings.min_height,
   )
-  claim @zones.size == @settings.templates.size and every at, template in @settings.templates {
-    template.suits(@settings.slide_size)
-      and templates.are_zones_of(@zones[at], template, @settings.slide_size)
-  }
-
-  claim @points == model.points_outside(@settings.captions, @settings.slide_size)
-  claim if @caption_map is some(map) {
-    map.captions == @settings.captions and map.suits(@settings.slide_size)
-  } else {
-    @settings.templates.is_empty()
-  }
-
+  claim every template in @settings.templates { template.suits(@settings.slide_size) }
+  claim @baselines.suits(@settings.templates, @settings.captions, @settings.slide_size)
   claim @painter.suits(@layout)
     and @painter.surround == @settings.surround
     and @painter.tolerance == @settings.color_tolerance
@@ -254,13 +240,7 @@ pub fn Compositor.new(take settings: Settings) -> Compositor fails SettingsError
       found, settings.surround, settings.color_tolerance, settings.min_contrast,
       settings.hand_colors, settings.min_hold_frames,
     ),
-    zones: settings.templates.map(template => templates.zones_of(template, settings.slide_size)),
-    points: background.points_outside(settings.captions, settings.slide_size),
-    caption_map: if settings.templates.is_empty() {
-      none
-    } else {
-      CaptionMap(settings.captions, settings.slide_size)
-    },
+    baselines: BaselineFinder(settings.templates, settings.captions, settings.slide_size),
     layout: found,
     settings,
   }
@@ -372,18 +352,12 @@ pub fn Compositor.compose_into(edit self, slide: [u8], signer: [u8], edit out: [
     signer: Picture { pixels: signer, size: @settings.signer_size },
   }
 
-  in_use = if @caption_map is some(map) {
-    templates.in_use(@settings.templates, sources.slide, map, @settings.color_tolerance)
-  } else {
-    none
-  }
-
-  baseline: Baseline = if in_use is some(number) {
-    :template(@settings.templates[number], @zones[number])
-  } else {
-    :background(background.background_of(sources.slide, @points, @settings.color_tolerance))
-  }
-
+  baseline = @baselines.find(
+    sources.slide,
+    @settings.templates,
+    @settings.color_tolerance,
+    proof_only(@settings.captions),
+  )
   survey = @survey(@painter.draft(@layout, sources, baseline, edit out), baseline.protected())
   prove every corner: Corner {
     survey.hidden_at(corner) == (old self).content_at(slide, corner)
@@ -403,7 +377,7 @@ pub fn Compositor.compose_into(edit self, slide: [u8], signer: [u8], edit out: [
     frames_held: @director.frames_held,
     backing: chosen_backing,
     hidden_pixels: if position.is_slide_shrunk { 0 } else { survey.hidden_at(position.corner) },
-    template: in_use,
+    template: baseline.template_number(),
     pinned: @pinned,
   }
 

@@ -3,35 +3,14 @@
 
 part proofs/content
 
+import ./baseline { Baseline }
 import ./blocks { Block, block_bytes, block_pixels, opaque }
 import ./compare { color_in, color_of, differs, is_all, unlike }
-import ./geometry { Extent, Offset, Rect }
-import ./model { Blank, Look }
+import ./geometry { Offset, Rect }
+import ./model { Look }
 import ./picture { Color, Picture }
 import ./pixel_maps { lanes_with }
-import ./templates { Template, Zone }
-
-// What a slide is compared with, besides the one before.
-pub type Baseline = background(Color) | template(read Template, [Zone])
-
-pub fn Baseline.protected(self) -> [Rect] {
-  if self is :template(template, _) { template.protected } else { [] }
-}
-
-pub spec fn Baseline.blank(self) -> Blank {
-  match self {
-    :background(color) => :background(color)
-    :template(template, _) => :template(template)
-  }
-}
-
-pub spec fn Baseline.suits(self, size: Extent) -> Bool {
-  match self {
-    :background(_) => true
-    :template(template, zones) =>
-      template.suits(size) and templates.are_zones_of(zones, template, size)
-  }
-}
+import ./templates { Zone }
 
 // Watches one area of the slides. It remembers only that area of the last one.
 pub type Watch {
@@ -88,7 +67,7 @@ pub inline fn Watch.count_content(
   row = slide.row_of(@area, index)
   match baseline {
     :background(color) => @count_on_background(row, index, color.pixel(), proof_only(look))
-    :template(template, zones) => {
+    :template(_, template, zones) => {
       picture = Picture { pixels: template.picture, size: slide.size }
       blank_row = picture.row_of(@area, index)
       row_zones = zones[y * slide.size.width + @area.x..]

@@ -1,6 +1,7 @@
 import random
 import ./background
 import ./geometry { Extent }
+import ./templates { Template }
 import ../tests/plain { Image }
 import ../tests/samples { gray }
 
@@ -103,7 +104,7 @@ test "the counts are the plain version's as a template comes and goes" (seed: u3
     slide = samples.painted(slide, patch, gray(255 - 6 * rng.below(4)))
     before = if i == 0 { slide } else { last }
     if rng.chance(0.5) {
-      expect count_on(edit watch, slide, :template(template, zones))
+      expect count_on(edit watch, slide, :template(0, template, zones))
         == plain.content_count_over(slide, before, area, picture, ignored, protected, 10)
     } else {
       expect count(edit watch, slide, Color { red: 249, green: 249, blue: 249 })

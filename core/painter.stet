@@ -8,7 +8,8 @@ part proofs/painter
 
 import parallel
 import ./backing { Backing, Contrast, Dimmer, no_outline }
-import ./content { Baseline, Watch }
+import ./baseline { Baseline }
+import ./content { Watch }
 import ./director { Position }
 import ./drawing { Backdrop, Overlay, Pen, Shrinking }
 import ./geometry { Corner, Extent, Rect, max_side }

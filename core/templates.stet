@@ -59,16 +59,43 @@ pub fn Template.fault(self, size: Extent) -> TemplateFault? {
   :protected_area_outside(try @protected.find_where(area => not area.fits_in(size)))
 }
 
+// What's worked out at the start for a list of templates, to choose among them and count content.
+pub type Deck {
+  caption_map: CaptionMap,
+  pub readonly zones: List<List<Zone>>,  // For each template.
+}
+
+// Whether it was made for these.
+pub spec fn Deck.suits(self, templates: [Template], captions: [Rect], size: Extent) -> Bool {
+  @caption_map.captions == captions
+    and @caption_map.suits(size)
+    and @zones.size == templates.size
+    and every at, template in templates {
+      template.suits(size) and are_zones_of(@zones[at], template, size)
+    }
+}
+
+pub fn Deck.new(templates: [Template], captions: [Rect], size: Extent) -> Deck {
+  proved require every template in templates { template.suits(size) }
+  proved require every area in captions { area.fits_in(size) }
+  claim result.suits(templates, captions, size)
+
+  Deck {
+    caption_map: CaptionMap(captions, size),
+    zones: templates.map(template => zones_of(template, size)),
+  }
+}
+
 // Returns the number of the first template that the most pixels outside the caption areas match, if
 // a quarter of them do. A template's ignored and protected areas count like the rest of it.
-pub fn in_use(templates: [Template], slide: Picture, map: CaptionMap, tolerance: u8) -> Int? {
-  proved require map.suits(slide.size)
-    and every template in templates { template.suits(slide.size) }
-  claim result == model.template_in_use(slide, templates, map.captions, tolerance)
+pub fn Deck.template_in_use(self, templates: [Template], slide: Picture, tolerance: u8) -> Int? {
+  spec captions = @caption_map.captions
+  proved require @suits(templates, captions, slide.size)
+  claim result == model.template_in_use(slide, templates, captions, tolerance)
 
-  counts = match_counts(templates, slide, map, tolerance)
+  counts = match_counts(templates, slide, @caption_map, tolerance)
   best = try counts.find_max_by(count => count)
-  if 4 * counts[best] < map.pixels_outside { none } else { best }
+  if 4 * counts[best] < @caption_map.pixels_outside { none } else { best }
 }
 
 fn match_counts(
