@@ -12,7 +12,7 @@ must only panic explicitly
 
 import ./core/backing { Contrast }
 import ./core/baseline { BaselineFinder }
-import ./core/director { Director, Survey }
+import ./core/director { Director, Survey, wait_frames }
 import ./core/geometry
 import ./core/layout { Layout, Stage }
 import ./core/model { Canvas, Scene, Shrunk }
@@ -365,7 +365,7 @@ pub fn Compositor.compose_into(edit self, slide: [u8], signer: [u8], edit out: [
       and survey.shrunk_widths[Int(corner)] == @layout.spot(corner).shrunk_slide.width
   }
 
-  position = @director.advance(survey)
+  position = @director.advance(survey, @pinned)
   chosen_backing = @painter.finish(@layout, position, sources, edit out)
 
   spot = @layout.spot(position.corner)
@@ -407,7 +407,6 @@ fn Compositor.survey(self, hidden: [Size; 4], protected: [Rect]) -> Survey {
     free_limit: shown.width * shown.height * @settings.free_per_mille / 1000,
     shrunk_widths,
     is_protected,
-    pinned: @pinned,
   }
 }
 
@@ -506,11 +505,11 @@ spec fn Compositor.hides_the_least(self, before: Compositor, slide: [u8], next: 
 
   is_best = before.is_best(slide, next)
   (count, last_count) = (@frames_worse(), before.frames_worse())
-  due_count = if is_best { 0 } else { min(last_count + 1, 2) }
+  due_count = if is_best { 0 } else { min(last_count + 1, wait_frames) }
   if before.allows_corner(next.corner) and count != due_count { return false }
   last = before.latest else return is_best
   if not is_same_position(last, next) {
-    is_due = last_count == 2 or not before.allows_corner(last.corner)
+    is_due = last_count == wait_frames or not before.allows_corner(last.corner)
     return is_best and not before.is_best(slide, last) and is_due
   }
 
