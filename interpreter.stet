@@ -281,43 +281,6 @@ pub fn Compositor.compose(edit self, slide: [u8], signer: [u8]) -> Frame fails W
   Frame { pixels, placement }
 }
 
-// Sends the interpreter to a corner, and keeps them there, in place of any earlier pin. They go on
-// the next frame, or if their position hasn't had `min_hold_frames` yet, as soon as it has. A
-// failure changes nothing.
-pub fn Compositor.pin(edit self, corner: Corner) fails SlideTooNarrow {
-  spec shrunk = old @layout.spot(corner).shrunk_slide
-  spec least = old @settings.min_shrunk_width else (old @settings.slide_size.width + 2) / 3
-
-  claim fails == (shrunk.width < least)
-  claim if fails SlideTooNarrow(refusal) {
-    refusal.corner == corner and refusal.width == shrunk.width and refusal.least_width == least
-  }
-
-  claim identical(self, if succeeds { Compositor { ..old self, pinned: corner } } else { old self })
-  claim never panics
-
-  width = @layout.spot(corner).shrunk_slide.width
-  least_width = @layout.stage.min_shrunk_width
-  if width < least_width { fail SlideTooNarrow { corner, width, least_width } }
-  @pinned = corner
-}
-
-// Lets the slides decide the corner again. It does nothing if no corner is pinned.
-pub fn Compositor.release_pin(edit self) {
-  claim identical(self, Compositor { ..old self, pinned: none })
-
-  @pinned = none
-}
-
-// Returns the log since the last call. It has the first frame's placement, and each one whose
-// position or backing differs from the frame's before.
-pub fn Compositor.take_log(edit self) -> List<Placement> {
-  claim result == (old self).unread_log()
-  claim identical(self, Compositor { ..old self, log: [] })
-
-  replace(edit @log, [])
-}
-
 // Like `compose`, but overwrites `out`, which has the slide's size. That saves allocating a frame.
 pub fn Compositor.compose_into(edit self, slide: [u8], signer: [u8], edit out: [u8]) -> Placement
     fails WrongSize {
@@ -385,6 +348,43 @@ pub fn Compositor.compose_into(edit self, slide: [u8], signer: [u8], edit out: [
   @latest = placement
   @frame_count += 1
   placement
+}
+
+// Sends the interpreter to a corner, and keeps them there, in place of any earlier pin. They go on
+// the next frame, or if their position hasn't had `min_hold_frames` yet, as soon as it has. A
+// failure changes nothing.
+pub fn Compositor.pin(edit self, corner: Corner) fails SlideTooNarrow {
+  spec shrunk = old @layout.spot(corner).shrunk_slide
+  spec least = old @settings.min_shrunk_width else (old @settings.slide_size.width + 2) / 3
+
+  claim fails == (shrunk.width < least)
+  claim if fails SlideTooNarrow(refusal) {
+    refusal.corner == corner and refusal.width == shrunk.width and refusal.least_width == least
+  }
+
+  claim identical(self, if succeeds { Compositor { ..old self, pinned: corner } } else { old self })
+  claim never panics
+
+  width = @layout.spot(corner).shrunk_slide.width
+  least_width = @layout.stage.min_shrunk_width
+  if width < least_width { fail SlideTooNarrow { corner, width, least_width } }
+  @pinned = corner
+}
+
+// Lets the slides decide the corner again. It does nothing if no corner is pinned.
+pub fn Compositor.release_pin(edit self) {
+  claim identical(self, Compositor { ..old self, pinned: none })
+
+  @pinned = none
+}
+
+// Returns the log since the last call. It has the first frame's placement, and each one whose
+// position or backing differs from the frame's before.
+pub fn Compositor.take_log(edit self) -> List<Placement> {
+  claim result == (old self).unread_log()
+  claim identical(self, Compositor { ..old self, log: [] })
+
+  replace(edit @log, [])
 }
 
 fn check_size(kind: FrameKind, pixels: [u8], size: Extent) fails WrongSize {
