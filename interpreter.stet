@@ -260,19 +260,32 @@ pub fn Compositor.compose(edit self, slide: [u8], signer: [u8]) -> Frame fails W
       .is_drawn(result.placement.backing, result.pixels)
   }
 
+  // The content, and the position that follows from it.
   claim if succeeds { result.placement.template == @settings.template_for(slide) }
-  claim if succeeds { @hides_the_least(old self, slide, result.placement) }
+  claim if succeeds { (old self).is_hidden_count_true(slide, result.placement) }
+  claim if succeeds { (old self).moves_only_to_the_best(slide, result.placement) }
+  claim if succeeds { @keeps_the_wait(old self, slide, result.placement) }
   claim if succeeds { (old self).is_pin_obeyed(result.placement) }
+
+  // The backing.
+  claim if succeeds { @settings.keep_hands_clear(slide, signer, result.placement) }
   claim if succeeds {
-    @keeps_hands_clear(old self, slide, signer, result.placement)
+    @changes_backing_when_due(old self, slide, signer, result.placement)
   }
 
   claim if succeeds {
-    @keeps_backing_steady(old self, slide, signer, result.placement)
+    @counts_frames_bettered(old self, slide, signer, result.placement)
   }
 
+  claim if succeeds {
+    @records_the_contrast(old self, slide, signer, result.placement)
+  }
+
+  // What's kept for later calls.
+  claim if succeeds { @last_slide() == slide and identical(@layout, old @layout) }
   claim if succeeds { @unread_log() == (old self).log_with(result.placement) }
   claim if fails { identical(self, old self) }
+
   claim terminates
   claim never panics except [Compositor.compose_into, Director.advance]
 
@@ -294,13 +307,24 @@ pub fn Compositor.compose_into(edit self, slide: [u8], signer: [u8], edit out: [
     @settings.scene(slide, signer, result).is_drawn(result.backing, out)
   }
 
+  // The content, and the position that follows from it.
   claim if succeeds { result.template == @settings.template_for(slide) }
-  claim if succeeds { @hides_the_least(old self, slide, result) }
+  claim if succeeds { (old self).is_hidden_count_true(slide, result) }
+  claim if succeeds { (old self).moves_only_to_the_best(slide, result) }
+  claim if succeeds { @keeps_the_wait(old self, slide, result) }
   claim if succeeds { (old self).is_pin_obeyed(result) }
-  claim if succeeds { @keeps_hands_clear(old self, slide, signer, result) }
-  claim if succeeds { @keeps_backing_steady(old self, slide, signer, result) }
+
+  // The backing.
+  claim if succeeds { @settings.keep_hands_clear(slide, signer, result) }
+  claim if succeeds { @changes_backing_when_due(old self, slide, signer, result) }
+  claim if succeeds { @counts_frames_bettered(old self, slide, signer, result) }
+  claim if succeeds { @records_the_contrast(old self, slide, signer, result) }
+
+  // What's kept for later calls.
+  claim if succeeds { @last_slide() == slide and identical(@layout, old @layout) }
   claim if succeeds { @unread_log() == (old self).log_with(result) }
   claim if fails { identical(self, old self) and out == old out }
+
   claim terminates
 
   // All that can panic in these two is a count of frames, as the `must` line above shows.
@@ -492,30 +516,32 @@ pub spec fn Compositor.is_best(self, slide: [u8], placement: Placement) -> Bool 
   }
 }
 
-// The hidden content is counted truly, and every move is from a position that isn't the best to one
-// that is. A move is put off for two frames, unless it's to a pinned corner from another, and once
-// the hold is over, for no longer.
-spec fn Compositor.hides_the_least(self, before: Compositor, slide: [u8], next: Placement) -> Bool {
-  hidden = if next.shrunk_slide is none { before.content_at(slide, next.corner) } else { 0 }
-  if next.hidden_pixels != hidden
-      or @last_slide() != slide
-      or not identical(@layout, before.layout) {
-    return false
-  }
-
-  is_best = before.is_best(slide, next)
-  (count, last_count) = (@frames_worse(), before.frames_worse())
-  due_count = if is_best { 0 } else { min(last_count + 1, wait_frames) }
-  if before.allows_corner(next.corner) and count != due_count { return false }
-  last = before.latest else return is_best
-  if not is_same_position(last, next) {
-    is_due = last_count == wait_frames or not before.allows_corner(last.corner)
-    return is_best and not before.is_best(slide, last) and is_due
-  }
-
-  is_best or not before.director.is_overdue()
+spec fn Compositor.is_hidden_count_true(self, slide: [u8], next: Placement) -> Bool {
+  next.hidden_pixels == if next.shrunk_slide is none { @content_at(slide, next.corner) } else { 0 }
 }
 
+// The first position is the best, and every move is from one that isn't the best to one that is.
+spec fn Compositor.moves_only_to_the_best(self, slide: [u8], next: Placement) -> Bool {
+  last = @latest else return @is_best(slide, next)
+  is_same_position(last, next) or (@is_best(slide, next) and not @is_best(slide, last))
+}
+
+// A move is put off for `wait_frames`, unless it's to a pinned corner from another, and once the
+// hold is over, for no longer. That goes by `frames_worse`, which counts truly unless a pin is
+// waiting.
+spec fn Compositor.keeps_the_wait(self, before: Compositor, slide: [u8], next: Placement) -> Bool {
+  is_best = before.is_best(slide, next)
+  frames_worse = if is_best { 0 } else { min(before.frames_worse() + 1, wait_frames) }
+  if before.allows_corner(next.corner) and @frames_worse() != frames_worse { return false }
+  last = before.latest else return true
+  if is_same_position(last, next) {
+    is_best or not before.director.is_overdue()
+  } else {
+    before.frames_worse() == wait_frames or not before.allows_corner(last.corner)
+  }
+}
+
+// On how many of the latest frames in a row the position wasn't the best, up to `wait_frames`.
 internal spec fn Compositor.frames_worse(self) -> Int { @director.frames_worse() }
 
 // Whether no other corner is pinned.
@@ -531,10 +557,23 @@ spec fn Compositor.is_pin_obeyed(self, next: Placement) -> Bool {
   next.pinned == @pinned and (@allows_corner(next.corner) or is_held)
 }
 
-// The backing is clear if any is. A position's first is the best, and so is any new one that isn't
-// steady. One that isn't clear stays until it no longer serves, or has been bettered for the hold,
-// and only gives way to one that's clearer.
-spec fn Compositor.keeps_hands_clear(
+// The last placement, unless the next one starts a new position.
+spec fn Compositor.latest_in_position_of(self, next: Placement) -> Placement? {
+  last = @latest else return none
+  if is_same_position(last, next) { some(last) } else { none }
+}
+
+// The backing is clear if any is, and is otherwise within 2% of the clearest.
+spec fn Settings.keep_hands_clear(self, slide: [u8], signer: [u8], placement: Placement) -> Bool {
+  require is_frame_of(slide, @slide_size), is_frame_of(signer, @signer_size)
+
+  @scene(slide, signer, placement).is_served_by(placement.backing, @min_contrast)
+}
+
+// A position starts with the best backing, and from then on goes by which ones are steady. A change
+// to one that isn't steady is to the best, and waits until the last no longer serves, or has been
+// bettered for the hold. One that isn't clear only gives way to one that's clearer.
+spec fn Compositor.changes_backing_when_due(
   self,
   before: Compositor,
   slide: [u8],
@@ -543,31 +582,42 @@ spec fn Compositor.keeps_hands_clear(
 ) -> Bool {
   require is_frame_of(slide, @settings.slide_size), is_frame_of(signer, @settings.signer_size)
 
-  scene = @settings.scene(slide, signer, next)
-  (min_contrast, hold) = (@settings.min_contrast, @settings.min_hold_frames)
-  (count, last_count) = (@frames_bettered(), before.frames_bettered())
-  if not scene.is_served_by(next.backing, min_contrast) { return false }
+  (scene, min_contrast) = (@settings.scene(slide, signer, next), @settings.min_contrast)
   is_best = scene.is_best(next.backing, min_contrast)
-  last = before.latest else return is_best and count == 0
-  if not is_same_position(last, next) { return is_best and count == 0 }
-  if last.backing != next.backing {
-    was_due = last_count == hold or not scene.is_served_by(last.backing, min_contrast)
-    count == 0
-      and scene.is_worth_changing(last.backing, next.backing, min_contrast)
-      and (@painter.dimmer.is_steady(next.backing) or (is_best and was_due))
-  } else if is_best {
-    count == 0
-  } else {
-    may_stay = count == hold and scene.is_clear_with(next.backing, min_contrast)
-    count <= min(last_count + 1, hold) and (count == last_count + 1 or may_stay)
-  }
+  last = before.latest_in_position_of(next) else return is_best
+  if not @painter.dimmer.is_steady_step(last.backing, next.backing) { return false }
+  if last.backing == next.backing { return true }
+  is_due = before.frames_bettered() == @settings.min_hold_frames
+    or not scene.is_served_by(last.backing, min_contrast)
+  scene.is_worth_changing(last.backing, next.backing, min_contrast)
+    and (@painter.dimmer.is_steady(next.backing) or (is_best and is_due))
 }
 
+// `frames_bettered` counts truly, and never passes the hold. So only a backing that's clear can
+// stay once it has been bettered for that long.
+spec fn Compositor.counts_frames_bettered(
+  self,
+  before: Compositor,
+  slide: [u8],
+  signer: [u8],
+  next: Placement,
+) -> Bool {
+  require is_frame_of(slide, @settings.slide_size), is_frame_of(signer, @settings.signer_size)
+
+  (scene, min_contrast) = (@settings.scene(slide, signer, next), @settings.min_contrast)
+  is_kept = before.latest_in_position_of(next)?.backing == next.backing
+  if not is_kept or scene.is_best(next.backing, min_contrast) { return @frames_bettered() == 0 }
+  (one_more, hold) = (before.frames_bettered() + 1, @settings.min_hold_frames)
+  @frames_bettered() == min(one_more, hold)
+    and (one_more <= hold or scene.is_clear_with(next.backing, min_contrast))
+}
+
+// On how many of the latest frames in a row the backing was kept, though it wasn't the best.
 spec fn Compositor.frames_bettered(self) -> Int { @painter.dimmer.frames_bettered }
 
-// The history has the true counts for each frame of the position, and while that lasts, the backing
-// goes by which ones the history shows to be steady.
-spec fn Compositor.keeps_backing_steady(
+// The history, which says which backings are steady, has the true counts for each frame of the
+// position.
+spec fn Compositor.records_the_contrast(
   self,
   before: Compositor,
   slide: [u8],
@@ -577,16 +627,9 @@ spec fn Compositor.keeps_backing_steady(
   require is_frame_of(slide, @settings.slide_size), is_frame_of(signer, @settings.signer_size)
 
   latest = @history().last() else return false
-  if not latest.counts(@settings.scene(slide, signer, next).outline(), @settings.min_contrast) {
-    return false
-  }
-
-  if before.latest is some(last) and is_same_position(last, next) {
-    @history() == before.history() + [latest]
-      and @painter.dimmer.is_steady_step(last.backing, next.backing)
-  } else {
-    @history() == [latest]
-  }
+  is_new_position = before.latest_in_position_of(next) is none
+  latest.counts(@settings.scene(slide, signer, next).outline(), @settings.min_contrast)
+    and @history() == if is_new_position { [latest] } else { before.history() + [latest] }
 }
 
 // How clear each backing was, on each frame of the position so far.
@@ -597,11 +640,7 @@ pub spec fn Compositor.unread_log(self) -> [Placement] { @log }
 
 // What the log has to be once the next frame has had this placement.
 spec fn Compositor.log_with(self, next: Placement) -> [Placement] {
-  if @latest is some(last) and is_same_position(last, next) and last.backing == next.backing {
-    @log
-  } else {
-    @log + [next]
-  }
+  if @latest_in_position_of(next)?.backing == next.backing { @log } else { @log + [next] }
 }
 
 spec fn is_same_position(a: Placement, b: Placement) -> Bool {
