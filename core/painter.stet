@@ -171,41 +171,41 @@ pub fn Painter.finish(
   proved require @suits(layout) and sources.suit(layout) and out.size == sources.slide.pixels.size
   proved require @scene(layout, sources).is_drawn(@backing, out)
   proved require @has_measured(@scene(layout, sources))
-  claim @suits(layout) and @position == position and @backing == result
-  claim @last_slide == old @last_slide
+
+  // The backing on the frame before, unless this one starts a new position.
+  spec last_backing = if position == old @position { old @dimmer.current } else { none }
+
+  // The frame is drawn with this position and backing, and the next draft starts from them.
   claim @scene(layout, sources).is_drawn(result, out)
+  claim @suits(layout) and @position == position and @backing == result
+  claim @dimmer.current == result and @dimmer.hold_frames == old @dimmer.hold_frames
+  claim @last_slide == old @last_slide
+
+  // The backing is clear if any is, and a position starts with the best.
   claim @scene(layout, sources).is_served_by(result, @min_contrast)
-  claim if position == old @position
-      and old @dimmer.current is some(last)
-      and result != last
-      and not @dimmer.is_steady(result) {
+  claim if last_backing is none { @scene(layout, sources).is_best(result, @min_contrast) }
+
+  // Within a position, it goes by which ones are steady.
+  claim if last_backing is some(last) { @dimmer.is_steady_step(last, result) }
+
+  // A change to one that isn't steady is to the best, and waits until the last no longer serves, or
+  // has been bettered for the hold.
+  claim if last_backing is some(last) and result != last and not @dimmer.is_steady(result) {
     @scene(layout, sources).is_best(result, @min_contrast)
       and (not @scene(layout, sources).is_served_by(last, @min_contrast)
         or old @dimmer.frames_bettered == @dimmer.hold_frames)
   }
 
-  claim if position == old @position and old @dimmer.current is some(last) and result != last {
+  // One that isn't clear only gives way to one that's clearer.
+  claim if last_backing is some(last) and result != last {
     @scene(layout, sources).is_worth_changing(last, result, @min_contrast)
   }
 
-  claim @dimmer.history.last() is some(latest)
-    and latest.counts(@scene(layout, sources).outline(), @min_contrast)
-    and @dimmer.history
-      == if position == old @position { old @dimmer.history + [latest] } else { [latest] }
-  claim if position == old @position and old @dimmer.current is some(last) {
-    @dimmer.is_steady_step(last, result)
-  }
-
+  // `frames_bettered` counts truly, and only a backing that's clear is bettered for longer than the
+  // hold.
   claim @dimmer.frames_bettered <= old @dimmer.frames_bettered + 1
-  claim if position != old @position
-      or old @dimmer.current != result
-      or @scene(layout, sources).is_best(result, @min_contrast) {
+  claim if last_backing != result or @scene(layout, sources).is_best(result, @min_contrast) {
     @dimmer.frames_bettered == 0
-  }
-
-  claim @dimmer.current == result and @dimmer.hold_frames == old @dimmer.hold_frames
-  claim if position != old @position or old @dimmer.current is none {
-    @scene(layout, sources).is_best(result, @min_contrast)
   }
 
   claim if old @dimmer.current == result
@@ -214,6 +214,12 @@ pub fn Painter.finish(
       or (@dimmer.frames_bettered == @dimmer.hold_frames
         and @scene(layout, sources).is_clear_with(result, @min_contrast))
   }
+
+  // The history has the true counts for each frame of the position.
+  claim @dimmer.history.last() is some(latest)
+    and latest.counts(@scene(layout, sources).outline(), @min_contrast)
+    and @dimmer.history
+      == if position == old @position { old @dimmer.history + [latest] } else { [latest] }
 
   if position != @position {
     @position = position
