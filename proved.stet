@@ -442,6 +442,9 @@ pub fn shows_a_patch(
       area.y + y,
       channel,
     )
+
+    // The patch is opaque, so nothing behind it shows through.
+    prove scene.level(frame.placement.backing, area.x + x, area.y + y, channel) == level
   }
 
   spec shown =
